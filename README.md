@@ -1,0 +1,3 @@
+# cushion-map
+
+Draws nested budgets as rectangles shaded like cushions.

@@ -1,0 +1,67 @@
+fn outline(node: Node) -> Text {
+  inside = node.children.map(child => outline(child)).join(", ")
+  if node.is_award() { "{node.name} {node.amount}" } else { "{node.name} {node.amount} ({inside})" }
+}
+
+fn read_rows(rows: Str) -> Text { outline(read("Faculty,Department,Award,Amount\n{rows}")) }
+
+test "rows in any order become a tree, with the largest child first" {
+  expect read_rows("Arts,Music,Opera,5\nScience,Physics,Laser,7.5\nArts,Drama,Mime,6\n")
+    == " 18.50 (Arts 11.00 (Drama 6.00 (Mime 6.00), Music 5.00 (Opera 5.00)), "
+      + "Science 7.50 (Physics 7.50 (Laser 7.50)))"
+}
+
+test "an award can sit at any level" {
+  expect read_rows("Arts,,Prize,2\n,,Reserve,1\n") == " 3.00 (Arts 2.00 (Prize 2.00), Reserve 1.00)"
+  expect outline(read("Award,Amount\nPrize,2")) == " 2.00 (Prize 2.00)"
+}
+
+test "rows with the same names stay separate awards" {
+  expect read_rows("Arts,,Trip,2\nArts,,Trip,2\n,,Arts,1\n")
+    == " 5.00 (Arts 4.00 (Trip 2.00, Trip 2.00), Arts 1.00)"
+}
+
+test "departments with one name in two faculties stay separate" {
+  expect read_rows("A,Office,x,2\nB,Office,y,1\n")
+    == " 3.00 (A 2.00 (Office 2.00 (x 2.00)), B 1.00 (Office 1.00 (y 1.00)))"
+}
+
+test "spaces, empty rows and the encoding of an accent don't matter" {
+  expect read_rows("Caf\u{e9},,a, 2 \r\n,,,\r\n\r\n Cafe\u{301}\u{a0},,\"b, c\",0\r\n")
+    == " 2.00 (Café 2.00 (a 2.00, b, c 0.00))"
+}
+
+test "a row that can't be read exactly is refused, with its line" {
+  for (row, problem) in [
+    ("A,B,5", Problem.wrong_cell_count),
+    ("A,B,C,1,200", :wrong_cell_count),
+    ("A,B, ,5", :blank_name),
+    (",B,C,5", :blank_group),
+    ("A,B,C,", :bad_amount),
+    ("A,B,C,\"1,200\"", :bad_amount),
+    ("A,B,C,1.005", :bad_amount),
+    ("A,B,C,99999999999999999999", :bad_amount),
+    ("A,B,C,-0.01", :negative_amount),
+    ("A,B,C,92233720368547758.07", :total_too_large),
+  ] {
+    expect read_rows("A,B,first,0.01\n{row}\n") fails BadRow(bad)
+      and bad == BadRow { line: 3, problem }
+  }
+}
+
+test "a header is required" {
+  expect read("Amount\n5\n") fails BadRow { line: 1, problem: :too_few_columns }
+  expect read("Opera,5\nMime,6\n") fails BadRow { line: 1, problem: :no_header }
+}
+
+test "a budget with no money is refused" {
+  expect read(each("", "Award,Amount\n", "Award,Amount\nPrize,0\n")) fails NothingToDraw {}
+}
+
+test "damaged input is read or refused, and never panics" (position: u8, new_byte: u8?) {
+  var input = copy "F,D,A,Sum\nArts,Music,\"Op, era\",5.25\nArts,,Café,0\n".bytes
+  at = Int(position) % input.size
+  if new_byte is some(byte) { input[at] = byte } else { input.truncate(at) }
+  root = read(input.utf8_lossy()) catch _ { return }
+  expect root.amount > 0
+}
