@@ -1,0 +1,35 @@
+// Rectangles of whole pixels.
+
+pub const max_side = 16_384
+
+pub type Side = Int where 1 <= it <= max_side
+pub type Offset = Int where 0 <= it < max_side
+
+// A rectangle always has at least one pixel. Rows are counted from the top.
+pub data Rect { x: Offset, y: Offset, width: Side, height: Side }
+  where x + width <= max_side and y + height <= max_side
+
+pub type Axis = across | down
+
+pub fn Rect.right(self) -> Int { @x + @width }
+
+pub fn Rect.bottom(self) -> Int { @y + @height }
+
+pub fn Rect.area(self) -> Int { @width * @height }
+
+pub fn Rect.length(self, axis: Axis) -> Side {
+  match axis {
+    :across => @width
+    :down => @height
+  }
+}
+
+// Cuts the rectangle in two, `at` pixels along the axis.
+pub fn Rect.cut(self, axis: Axis, at: Int) -> (Rect, Rect) {
+  require 0 < at < @length(axis)
+
+  match axis {
+    :across => (Rect { ..self, width: at }, Rect { ..self, x: @x + at, width: @width - at })
+    :down => (Rect { ..self, height: at }, Rect { ..self, y: @y + at, height: @height - at })
+  }
+}
