@@ -4,11 +4,18 @@ import csv
 import io
 import system
 import ./budget { Node }
+import ./index
+import ./layout
+import ./pooling { MinArea }
+import ./rect { Rect, Side }
 import ./sheet
 
-// Adds up a budget.
+// Lays a budget out as nested rectangles, and prints an index of them.
 data Options {
-  file: cli.File?,  // a CSV file of groups, awards and amounts, or else standard input
+  file: cli.File?,         // a CSV file of groups, awards and amounts, or else standard input
+  width: Side = 1920,      // the picture's width in pixels
+  height: Side = 1080,     // the picture's height in pixels
+  min_area: MinArea = 36,  // pool whatever would get fewer pixels than this
 }
 
 Options is cli.Cli { file as "FILE" }
@@ -29,9 +36,9 @@ fn read_budget(file: cli.File?) -> Node {
 
 fn run(options: Options) {
   root = read_budget(options.file)
-  io.write_stdout("{root.amount} in {root.award_count.with_noun("award", "awards")}\n") catch e {
-    fail Failure.write_failed("{e}")
-  }
+  whole = Rect { x: 0, y: 0, width: options.width, height: options.height }
+  tiles = layout.lay_out(root, whole, options.min_area)
+  io.with_stdout(add => index.write(tiles, add)) catch e { fail Failure.write_failed("{e}") }
 }
 
 fn report_error(exit_code: u8, message: Str) -> u8 {

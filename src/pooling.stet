@@ -8,6 +8,13 @@ pub type Content = single(read Node) | pool([Node])
 
 pub data Piece { content: Content, amount: Amount, award_count: Size }
 
+pub fn Piece.name(self) -> Text {
+  match @content {
+    :single(node) => node.name
+    :pool(_) => @award_count.with_noun("small award", "small awards")
+  }
+}
+
 pub fn single(node: Node) -> Piece {
   Piece { content: :single(node), amount: node.amount, award_count: node.award_count }
 }

@@ -20,7 +20,7 @@ expect_text() {
 
 printf 'Faculty,Award,Amount\nArts,Opera,100\nScience,Laser,300\n' > in.csv
 expect_exit 0 "$PROGRAM" in.csv
-expect_text out '400.00 in 2 awards'
+expect_text out '0,,total,,400.00,2,0,0,1920,1080'
 
 expect_exit 2 "$PROGRAM" missing
 expect_text err 'no such file or folder'
