@@ -19,10 +19,10 @@ expect_text() {
 }
 
 printf 'Faculty,Award,Amount\nArts,Opera,100\nScience,Laser,300\n' > in.csv
-expect_exit 0 "$PROGRAM" in.csv
+expect_exit 0 "$PROGRAM" in.csv -o map.png
 expect_text out '0,,total,,400.00,2,0,0,1920,1080'
 
-expect_exit 2 "$PROGRAM" missing
+expect_exit 2 "$PROGRAM" missing -o map.png
 expect_text err 'no such file or folder'
 
 expect_exit 0 "$PROGRAM" --help

@@ -1,0 +1,91 @@
+import ./budget { Node }
+import ./samples { SmallSide, any_budget, picture }
+import ./sheet
+
+fn painted(tiles: [Tile]) -> Canvas {
+  var canvas = Canvas.new(tiles[0].rect.width, tiles[0].rect.height)
+  paint(tiles, edit canvas)
+  canvas
+}
+
+fn painted_rows(rows: Str, width: Int, height: Int) -> Canvas {
+  root = sheet.read("Faculty,Department,Award,Amount\n{rows}")
+  painted(layout.lay_out(root, picture(width, height), 4))
+}
+
+fn Canvas.shade_at(self, x: Int, y: Int) -> Int { @row(y)[x] % 256 }
+
+fn Canvas.ramp_at(self, x: Int, y: Int) -> Int { @row(y)[x] / 256 }
+
+// The plain version: adds up the exact slope of each parabola that's over the pixel, in floats.
+fn plain_shade(tiles: [Tile], x: Int, y: Int) -> Int {
+  var across = 0.0, down = 0.0
+  for tile in tiles[1..] {
+    from_left = (F64(x - tile.rect.x) + 0.5) / F64(tile.rect.width)
+    from_top = (F64(y - tile.rect.y) + 0.5) / F64(tile.rect.height)
+    if 0.0 < from_left < 1.0 and 0.0 < from_top < 1.0 {
+      edge_slope = if tile.is_final() { 0.8 } else { 0.6 * 0.75.powi(tile.depth - 1) }
+      across += edge_slope * (1.0 - 2.0 * from_left)
+      down += edge_slope * (1.0 - 2.0 * from_top)
+    }
+  }
+
+  shade_for(across, down)
+}
+
+// The table rounds each slope, which can change the shade by one.
+fn expect_plain_shades(root: Node, width: Int, height: Int) {
+  tiles = layout.lay_out(root, picture(width, height), 4)
+  canvas = painted(tiles)
+  for y in 0..height {
+    for x in 0..width {
+      expect (canvas.shade_at(x, y) - plain_shade(tiles, x, y)).abs() <= 1
+    }
+  }
+}
+
+test "differences give the shades of the true surface" (
+  seed: u32,
+  width: SmallSide,
+  height: SmallSide,
+) {
+  expect_plain_shades(any_budget(seed), width, height)
+}
+
+test "differences don't drift along the longest side" {
+  expect_plain_shades(any_budget(3), 16_384, 2)
+  expect_plain_shades(any_budget(3), 2, 16_384)
+}
+
+test "the steepest corner of a deep tree stays in the table" {
+  var node = budget.award("award", 1)
+  for _ in 0..100 { node = budget.group("group", [node]) }
+  expect_plain_shades(node, 16_384, 1)
+  expect_plain_shades(node, 1, 16_384)
+}
+
+fn shade_at_center(rows: Str) -> Int {
+  canvas = painted_rows(rows, 200, 60)
+  (canvas.shade_at(99, 30) + canvas.shade_at(100, 30)) / 2
+}
+
+test "the higher the level that a crease divides, the darker it is" {
+  no_crease = shade_at_center("F,A,a,2\n")
+  between_awards = shade_at_center("F,A,a,1\nF,A,b,1\n")
+  between_departments = shade_at_center("F,A,a,1\nF,B,b,1\n")
+  between_faculties = shade_at_center("F,A,a,1\nG,B,b,1\n")
+  expect between_awards + 15 < no_crease
+  expect between_departments + 15 < between_awards
+  expect between_faculties + 15 < between_departments
+}
+
+test "each faculty has a hue, and its pool has the paler ramp of that hue" {
+  canvas = painted_rows("A,,a,2\nA,,b,2\nB,,c,2\nB,,d,0\n", 60, 20)
+  expect [10, 30, 50].map(x => canvas.ramp_at(x, 10)) == [0, 0, 2]
+  expect canvas.ramp_at(59, 19) == 3
+}
+
+test "with only one faculty, each department has a hue" {
+  canvas = painted_rows("F,A,a,1\nF,A,b,1\nF,B,c,1\n", 60, 20)
+  expect [10, 30, 50].map(x => canvas.ramp_at(x, 10)) == [0, 0, 2]
+}
