@@ -1,0 +1,101 @@
+// A small proportional font for Latin letters, which builds accented ones from their parts.
+//
+// font.txt has blocks of glyphs. A block's first line names its characters, and the rest draw them
+// from the top of a capital down. An accent that goes above a letter is drawn in the first two
+// rows.
+import unicode
+
+// A line has three rows for an accent and its gap, seven for a capital, and two for a descender.
+pub const line_height = 12
+const capital_top = 3
+const baseline = 10
+
+pub const space_width = 4
+
+// One column of a line's pixels. The lowest bit is the top row.
+pub type Column = u16
+
+const sheet: [u8] = embed "font.txt"
+const glyphs = read_glyphs(sheet.utf8_lossy())
+
+fn read_glyphs(text: Str) -> Map<Char, List<Column>> {
+  var found = Map<Char, List<Column>>()
+  for block in text.split_text("\n\n") {
+    lines = block.lines().map(line => line.words().list())
+    for at, name in lines[0] {
+      found[character_named(name)] = columns_of(lines[1..].map(row => row[at]))
+    }
+  }
+
+  found
+}
+
+fn character_named(name: Str) -> Char {
+  digits = name.strip_prefix("U+") else return name.char_list()[0]
+  code = digits.parse_digits(16) else panic("a code point is in hex")
+  Char.of(u32(code)) else panic("a code point is a character")
+}
+
+fn columns_of(rows: [Str]) -> List<Column> {
+  var columns = List.filled(rows[0].size, Column(0))
+  for y, row in rows {
+    for x, mark in row.bytes {
+      if mark == '#' { columns[x] |= Column(1) << (capital_top + y) }
+    }
+  }
+
+  columns
+}
+
+// Returns a word's pixels, or none if the font can't draw all of it.
+pub fn typeset(word: Str) -> List<Column>? {
+  var letters = List<List<Column>>(), previous = Char(' ')
+  for character in unicode.nfkd(word).chars {
+    if unicode.is_default_ignorable(character) { continue }
+    glyph = try glyphs.get(character)
+    if unicode.category(character) is :nonspacing_mark {
+      var letter = try letters.pop()
+      if previous == 'i' and is_above(glyph) { letter = try glyphs.get('ı') }
+      letters.push(try with_accent(letter, glyph))
+    } else {
+      letters.push(glyph)
+    }
+
+    previous = character
+  }
+
+  var columns = List<Column>()
+  for at, letter in letters {
+    if at > 0 { columns.push(0) }
+    columns.extend(letter)
+  }
+
+  columns
+}
+
+// Returns the rows that have any ink.
+fn rows_of(glyph: [Column]) -> Column {
+  var rows = Column(0)
+  for column in glyph { rows |= column }
+  rows
+}
+
+fn is_above(accent: [Column]) -> Bool { rows_of(accent) >> baseline == 0 }
+
+// Returns none if the line has no room for the accent, as over another one or under a descender.
+fn with_accent(letter: [Column], accent: [Column]) -> List<Column>? {
+  var placed = copy accent
+  if is_above(accent) {
+    top = u64(rows_of(letter)).trailing_zeros()
+    if top < capital_top { return none }
+    for edit column in placed { column = (column >> capital_top) << (top - capital_top) }
+  } else if rows_of(letter) >> baseline != 0 {
+    return none
+  }
+
+  width = max(letter.size, accent.size)
+  var columns = List.filled(width, Column(0))
+  for x, column in letter { columns[(width - letter.size) / 2 + x] |= column }
+  for x, column in placed { columns[(width - placed.size) / 2 + x] |= column }
+  columns
+}
