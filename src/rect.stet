@@ -33,3 +33,7 @@ pub fn Rect.cut(self, axis: Axis, at: Int) -> (Rect, Rect) {
     :down => (Rect { ..self, height: at }, Rect { ..self, y: @y + at, height: @height - at })
   }
 }
+
+pub fn Rect.overlaps(self, other: Rect) -> Bool {
+  @x < other.right() and other.x < @right() and @y < other.bottom() and other.y < @bottom()
+}

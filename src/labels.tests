@@ -1,0 +1,83 @@
+import ./budget
+import ./samples { any_budget, picture }
+import ./sheet
+
+type ScreenSide = Int where 1 <= it <= 700
+
+fn set(text: Str) -> List<Column> {
+  words = text.words().map(word => font.typeset(word) else panic("the font has these letters"))
+  words.join([Column(0); font.space_width])
+}
+
+fn outcomes_for(rows: Str, width: Int, height: Int) -> List<Outcome> {
+  root = sheet.read("Faculty,Award,Amount\n{rows}")
+  place(layout.lay_out(root, picture(width, height), 1))
+}
+
+fn award_outcome(name: Str, width: Int, height: Int) -> Outcome {
+  outcomes_for(",{name},1250.50", width, height)[1]
+}
+
+test "a name needs its whole width and height, to the pixel" {
+  width = set("Astronomy").size + 4
+  expect award_outcome("Astronomy", width, 16) is :name_only(label)
+    and label.lines == [set("Astronomy")]
+    and label.frame == picture(width, 16)
+  expect award_outcome("Astronomy", width - 1, 100) is :no_room
+  expect award_outcome("Astronomy", 100, 15) is :no_room
+}
+
+test "a name breaks between words, and the amount follows if there's room" {
+  width = set("Deep sea").size + 4
+  expect award_outcome("Deep sea vents", width, 27) is :no_room
+  expect award_outcome("Deep sea vents", width, 39) is :name_only(label)
+    and label.lines == [set("Deep sea"), set("vents")]
+  expect award_outcome("Deep sea vents", width, 40) is :with_amount(label)
+    and label.lines == [set("Deep sea"), set("vents"), set("1,250.50")]
+}
+
+test "an award's label goes below its group's heading" {
+  outcomes = outcomes_for("Arts,Opera,1000", 100, 44)
+  expect outcomes[1] is :with_amount(label) and label.lines == [set("Arts (1,000)")]
+  expect outcomes[2] is :with_amount(label) and label.frame.y == 16
+  expect outcomes_for("Arts,Opera,1000", 100, 31)[2] is :no_room
+}
+
+test "a pool says how many awards it holds" {
+  expect place(layout.lay_out(sheet.read("A,B\na,1\nb,2"), picture(100, 50), 5000))[1]
+      is :with_amount(label)
+    and label.lines == [set("2 small awards"), set("3")]
+}
+
+test "a name that the font can't draw in full gets no label" {
+  expect award_outcome("Physics 物理", 500, 500) is :no_glyph
+}
+
+fn inked_columns(columns: [Column]) -> List<Column> { columns.filter(column => column != 0) }
+
+test "a label has all of its name, is inside its tile, and is under no other label" (
+  seed: u32,
+  width: ScreenSide,
+  height: ScreenSide,
+) {
+  root = any_budget(seed)
+  tiles = layout.lay_out(root, picture(width, height), 36)
+  var frames = List<Rect>()
+  for at, outcome in place(tiles) {
+    label = outcome.label() else continue
+    shown = inked_columns(label.lines.flat_map(line => copy line))
+    name = inked_columns(set(tiles[at].piece.name()))
+    expect shown.first_items(name.size) == name
+    expect (shown.size > name.size) == (outcome is :with_amount(_))
+
+    (frame, rect) = (label.frame, tiles[at].rect)
+    expect rect.x <= frame.x and frame.x + frame.width <= rect.x + rect.width
+    expect rect.y <= frame.y and frame.y + frame.height <= rect.y + rect.height
+    for other in frames {
+      expect max(frame.x, other.x) >= min(frame.x + frame.width, other.x + other.width)
+        or max(frame.y, other.y) >= min(frame.y + frame.height, other.y + other.height)
+    }
+
+    frames.push(frame)
+  }
+}
