@@ -1,10 +1,11 @@
 // Writes the index: a CSV row for each tile, and one for each award inside a pool.
 import csv
 import ./budget { Node }
+import ./labels { Outcome }
 import ./layout { Tile }
 
 const header: List<Text> = [
-  "id", "parent", "kind", "path", "amount", "awards", "x", "y", "width", "height",
+  "id", "parent", "kind", "path", "amount", "awards", "x", "y", "width", "height", "label",
 ]
 
 // The names that lead from the whole budget to a node, for nodes that are visited depth first.
@@ -20,24 +21,26 @@ fn Trail.visit(edit self, depth: Size, name: Str) {
 }
 
 // Passes the index to `add`, a row at a time. A tile's id is its position in `tiles`.
-pub fn write<E>(tiles: [Tile], add: fn([u8]) fails E) {
+pub fn write<E>(tiles: [Tile], outcomes: [Outcome], add: fn([u8]) fails E) {
+  require outcomes.size == tiles.size
+
   // The office will open this in a spreadsheet, which mustn't run a name as a formula.
   var out = csv.Writer.for_people(',', line_ending: :lf), trail = Trail {}
   out.write_row(header)
   for id, tile in tiles {
     trail.visit(tile.depth, tile.piece.name())
-    out.write_row(tile_row(id, tile, trail.path))
+    out.write_row(tile_row(id, tile, trail.path, outcomes[id]))
     add(out.take_text())
 
     :pool(members) = tile.piece.content else continue
     each_award(members, tile.depth, edit trail, (award, path) => {
-      out.write_row(["", "{id}", "pooled", path, "{award.amount}", "1", "", "", "", ""])
+      out.write_row(["", "{id}", "pooled", path, "{award.amount}", "1", "", "", "", "", ""])
       add(out.take_text())
     })
   }
 }
 
-fn tile_row(id: Size, tile: Tile, path: Str) -> List<Text> {
+fn tile_row(id: Size, tile: Tile, path: Str, outcome: Outcome) -> List<Text> {
   parent = if tile.parent is some(position) { "{position}" } else { "" }
   kind = match tile.piece.content {
     :single(_) if tile.parent is none => "total"
@@ -56,7 +59,18 @@ fn tile_row(id: Size, tile: Tile, path: Str) -> List<Text> {
     "{tile.rect.y}",
     "{tile.rect.width}",
     "{tile.rect.height}",
+    describe(outcome),
   ]
+}
+
+fn describe(outcome: Outcome) -> Str {
+  match outcome {
+    :with_amount(_) => "name and amount"
+    :name_only(_) => "name"
+    :no_room => "no room"
+    :no_glyph => "not in font"
+    :unnamed => ""
+  }
 }
 
 // Visits each award in or below `nodes`, which are at `depth`, with its path.

@@ -4,7 +4,8 @@ import ./sheet
 fn rows_for(awards: Str) -> List<Text> {
   root = sheet.read("Faculty,Department,Award,Amount\n{awards}")
   var bytes = List<u8>()
-  write(layout.lay_out(root, picture(20, 10), 30), row => bytes.extend(row))
+  tiles = layout.lay_out(root, picture(20, 10), 30)
+  write(tiles, labels.place(tiles), row => bytes.extend(row))
   bytes.utf8_lossy().lines()[1..].map(line => copy line)
 }
 
@@ -13,19 +14,20 @@ test "each pooled award is listed under its pool, even from a group that was poo
     "Arts,,Opera,50\nArts,Dance,Tap,6\nArts,Dance,Jig,4\nArts,,Mime,0\nLaw,,Tort,40\n"
   )
     == [
-      "0,,total,,100.00,5,0,0,20,10",
-      "1,0,group,Arts,60.00,4,0,0,12,10",
-      "2,1,award,Arts / Opera,50.00,1,0,0,10,10",
-      "3,1,pool,Arts / 3 small awards,10.00,3,10,0,2,10",
-      ",3,pooled,Arts / Dance / Tap,6.00,1,,,,",
-      ",3,pooled,Arts / Dance / Jig,4.00,1,,,,",
-      ",3,pooled,Arts / Mime,0.00,1,,,,",
-      "4,0,group,Law,40.00,1,12,0,8,10",
-      "5,4,award,Law / Tort,40.00,1,12,0,8,10",
+      "0,,total,,100.00,5,0,0,20,10,",
+      "1,0,group,Arts,60.00,4,0,0,12,10,no room",
+      "2,1,award,Arts / Opera,50.00,1,0,0,10,10,no room",
+      "3,1,pool,Arts / 3 small awards,10.00,3,10,0,2,10,no room",
+      ",3,pooled,Arts / Dance / Tap,6.00,1,,,,,",
+      ",3,pooled,Arts / Dance / Jig,4.00,1,,,,,",
+      ",3,pooled,Arts / Mime,0.00,1,,,,,",
+      "4,0,group,Law,40.00,1,12,0,8,10,no room",
+      "5,4,award,Law / Tort,40.00,1,12,0,8,10,no room",
     ]
 }
 
 test "a name can't break a row or run as a formula" {
-  expect rows_for(",,\"a, \"\"b\"\"\",1\n")[1] == "1,0,award,\"a, \"\"b\"\"\",1.00,1,0,0,20,10"
+  expect rows_for(",,\"a, \"\"b\"\"\",1\n")[1]
+    == "1,0,award,\"a, \"\"b\"\"\",1.00,1,0,0,20,10,no room"
   expect csv.rows(rows_for(",,=1+1,1\n")[1], ',')[0][3] == "'=1+1"
 }

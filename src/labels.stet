@@ -72,11 +72,12 @@ fn label_tile(tile: Tile, room: Rect, zoom: Int) -> Outcome {
 
   // Large tiles get large letters, and the outermost groups get the largest.
   limit = zoom * if style is :heading and tile.depth == 1 { 3 } else { 2 }
-  largest = min(1 + room.area().isqrt() / 160, limit)
+  largest = min(1 + room.area().isqrt() / 256, limit)
   for scale in reverse 1..largest + 1 {
-    lines = match style {
-      :heading => wrap(words + [figure], text_width(room, scale))
-      :centered => wrap(words, text_width(room, scale)) + [figure]
+    var lines = wrap(words, text_width(room, scale))
+    match style {
+      :heading => add_word(edit lines, figure, text_width(room, scale))
+      :centered => lines.push(copy figure)
     }
 
     if fit(lines, room, scale, style) is some(label) { return :with_amount(label) }
@@ -103,16 +104,17 @@ fn text_width(room: Rect, scale: Scale) -> Int { room.width / scale - 2 * paddin
 // Joins words into lines of up to `width` columns. A longer word gets a line of its own.
 fn wrap(words: [List<Column>], width: Int) -> List<List<Column>> {
   var lines = List<List<Column>>()
-  for word in words {
-    if edit lines.last() is some(line) and line.size + font.space_width + word.size <= width {
-      line.grow_by(font.space_width, 0)
-      line.extend(word)
-    } else {
-      lines.push(word)
-    }
-  }
-
+  for word in words { add_word(edit lines, word, width) }
   lines
+}
+
+fn add_word(edit lines: List<List<Column>>, word: [Column], width: Int) {
+  if edit lines.last() is some(line) and line.size + font.space_width + word.size <= width {
+    line.grow_by(font.space_width, 0)
+    line.extend(word)
+  } else {
+    lines.push(copy word)
+  }
 }
 
 // Returns a label, unless any part of it would be outside the room.

@@ -1,4 +1,3 @@
-import ./budget
 import ./samples { any_budget, picture }
 import ./sheet
 

@@ -9,7 +9,9 @@ import ./budget { Node }
 import ./canvas { Canvas }
 import ./cushion
 import ./index
+import ./labels
 import ./layout
+import ./lettering
 import ./pooling { MinArea }
 import ./rect { Rect, Side }
 import ./sheet
@@ -55,6 +57,10 @@ fn run(options: Options) {
   tiles = layout.lay_out(root, whole, options.min_area)
   var canvas = Canvas.new(options.width, options.height)
   cushion.paint(tiles, edit canvas)
+  outcomes = labels.place(tiles)
+  for outcome in outcomes {
+    if outcome.label() is some(label) { lettering.draw(label, edit canvas) }
+  }
 
   io.save_or_print(options.out.path(), add => canvas.write_png(add)) catch e {
     fail Failure.write_failed("{e}")
@@ -62,7 +68,7 @@ fn run(options: Options) {
 
   // Two names can only be compared once the file exists.
   check_distinct(options.out, options.index, "--index would overwrite the picture")
-  io.save_or_print(options.index?.path(), add => index.write(tiles, add)) catch e {
+  io.save_or_print(options.index?.path(), add => index.write(tiles, outcomes, add)) catch e {
     fail Failure.write_failed("the picture was written, but not its index: {e}")
   }
 }

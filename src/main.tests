@@ -4,13 +4,13 @@ import server/scenarios { CommandResult, read_file, read_file_bytes, run_command
 const awards = "Faculty,Award,Amount\nArts,Opera,100\nScience,Laser,200\nScience,Lens,100\n"
 
 const awards_index = """
-  id,parent,kind,path,amount,awards,x,y,width,height
-  0,,total,,400.00,3,0,0,40,20
-  1,0,group,Science,300.00,2,0,0,30,20
-  2,1,award,Science / Laser,200.00,1,0,0,20,20
-  3,1,award,Science / Lens,100.00,1,20,0,10,20
-  4,0,group,Arts,100.00,1,30,0,10,20
-  5,4,award,Arts / Opera,100.00,1,30,0,10,20
+  id,parent,kind,path,amount,awards,x,y,width,height,label
+  0,,total,,400.00,3,0,0,40,20,
+  1,0,group,Science,300.00,2,0,0,30,20,no room
+  2,1,award,Science / Laser,200.00,1,0,0,20,20,no room
+  3,1,award,Science / Lens,100.00,1,20,0,10,20,no room
+  4,0,group,Arts,100.00,1,30,0,10,20,no room
+  5,4,award,Arts / Opera,100.00,1,30,0,10,20,no room
 
   """
 
@@ -81,5 +81,16 @@ test "an output that can't be written is reported" with scenarios {
       3,
       "the picture was written, but not its index: \"no/map.csv\": no such file or folder",
     )
+  })
+}
+
+test "the index says how each tile was labeled" with scenarios {
+  with_tool(() => {
+    input = "Award,Amount\nOpera,4\nLens,3.99\n物理,3.98\nAstrophysics,3.97\n"
+    rows = run_command("-o map.png --width 144 --height 30", input: input).stdout
+    expect rows.lines()[2..].map(row => copy row.cut_last(',').1)
+      == ["name and amount", "name and amount", "not in font", "no room"]
+    expect run_command("-o map.png --width 144 --height 20", input: input).stdout.lines()[2]
+      == "1,0,award,Opera,4.00,1,0,0,36,20,name"
   })
 }

@@ -17,13 +17,22 @@ const full_shade = 200
 // Each hue has a ramp, and then a paler one for pools.
 const ramp_count = 2 * hues.size
 
+pub const white = Ink(256 * ramp_count)
+
 // The red, green and blue of each ink.
-pub const colors: List<[u8; 3]> = List.filled_by(256 * ramp_count, ink => color_of(ink))
+pub const colors: List<[u8; 3]> = List.filled_by(Int(white) + 1, ink => color_of(ink))
 
 // Hues repeat after the twelfth.
 pub fn ramp(hue: Size, is_pool: Bool) -> Ink { Ink(256 * (2 * (hue % hues.size) + Int(is_pool))) }
 
+// Darkens an ink, though not so much that the cushions are lost.
+pub fn dimmed(ink: Ink) -> Ink { (ink & 0xff00) | ((ink & 0xff) * 2 / 5) }
+
+// Returns a dark shade from the same ramp.
+pub fn outline(ink: Ink) -> Ink { (ink & 0xff00) | 70 }
+
 fn color_of(ink: Int) -> [u8; 3] {
+  if ink == white { return [255, 255, 255] }
   (hue, is_pool, shade) = (hues[ink / 512], ink / 256 % 2 == 1, ink % 256)
   arrays.map([hue >> 16, (hue >> 8) & 255, hue & 255], level => {
     shaded(if is_pool { (level + 2 * 215) / 3 } else { level }, shade)

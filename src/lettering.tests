@@ -1,0 +1,64 @@
+import ./layout
+import ./samples { any_budget, picture }
+import ./sheet
+
+type ScreenSide = Int where 1 <= it <= 260
+
+const background: palette.Ink = 200
+
+fn drawn(label: Label, width: Int, height: Int) -> Canvas {
+  var canvas = Canvas.new(width, height)
+  for y in 0..height { canvas.row(y).fill(background) }
+  draw(label, edit canvas)
+  canvas
+}
+
+test "a centered label has white letters with an outline" {
+  outcomes = labels.place(layout.lay_out(sheet.read("Award,Amount\nTo,1"), picture(14, 16), 1))
+  canvas = drawn(outcomes[1].label() else panic("it fits"), 14, 16)
+  rows = List.filled_by(9, y => {
+    canvas.row(4 + y)
+      .map(ink => {
+        if ink == palette.white { "#" } else if ink == background { "." } else { "+" }
+      })
+      .join("")
+  })
+
+  expect rows == [
+    ".+++++++......",
+    ".+#####+......",
+    ".+++#+++++++..",
+    "...+#+.++##++.",
+    "...+#+.+#++#+.",
+    "...+#+.+#++#+.",
+    "...+#+.+#++#+.",
+    "...+#+.++##++.",
+    "...+++..++++..",
+  ]
+}
+
+test "all of a label is drawn, and nothing outside its frame changes" (
+  seed: u32,
+  width: ScreenSide,
+  height: ScreenSide,
+  choice: u8,
+) {
+  root = any_budget(seed)
+  placed = labels.place(layout.lay_out(root, picture(width, height), 36))
+    .filter(outcome => outcome.label() is not none)
+  if placed.is_empty() { return }
+  label = placed[Int(choice) % placed.size].label() else panic("it has a label")
+  (canvas, frame) = (drawn(label, width, height), label.frame)
+
+  var white_count = 0
+  for y in 0..height {
+    for x, ink in canvas.row(y) {
+      if ink == background { continue }
+      expect frame.x <= x < frame.x + frame.width and frame.y <= y < frame.y + frame.height
+      white_count += Int(ink == palette.white)
+    }
+  }
+
+  dot_count = label.lines.sum(line => line.sum(column => u64(column).count_ones()))
+  expect white_count == dot_count * label.scale * label.scale
+}
