@@ -1,7 +1,7 @@
 // Lays a whole budget out as nested rectangles, which are called tiles.
 import ./budget { Node }
 import ./pooling { MinArea, Piece }
-import ./rect { Rect }
+import ./rect { Rect, fill }
 import ./squarify
 
 pub data Tile {
@@ -19,13 +19,27 @@ pub fn Tile.group(self) -> read Node? {
 // Whether the tile is painted, and not divided further.
 pub fn Tile.is_final(self) -> Bool { @group() is none }
 
+// How many of the tiles cover a pixel.
+spec fn layers(tiles: [Tile], x: Int, y: Int) -> Int { tiles.count(tile => tile.rect.covers(x, y)) }
+
+spec fn final_layers(tiles: [Tile], x: Int, y: Int) -> Int {
+  tiles.count(tile => tile.is_final() and tile.rect.covers(x, y))
+}
+
 // Returns every tile, each followed by those inside it, largest first.
 pub fn lay_out(root: Node, picture: Rect, min_area: MinArea) -> List<Tile> {
+  // Every pixel belongs to exactly one final tile.
+  claim every x: Int, y: Int { final_layers(result, x, y) == Int(picture.covers(x, y)) }
+
   var tiles = List<Tile>()
   var waiting: List<Tile> = [
     Tile { piece: pooling.single(root), rect: picture, parent: none, depth: 0 },
   ]
   while waiting.pop() is some(tile) {
+    invariant every x: Int, y: Int {
+      final_layers(tiles, x, y) + layers(waiting, x, y) == Int(picture.covers(x, y))
+    }
+
     if tile.group() is some(group) {
       var children = subdivide(group, tile.rect, tiles.size, tile.depth + 1, min_area)
       children.reverse()
@@ -39,6 +53,9 @@ pub fn lay_out(root: Node, picture: Rect, min_area: MinArea) -> List<Tile> {
 }
 
 fn subdivide(group: Node, whole: Rect, parent: Size, depth: Size, min_area: MinArea) -> List<Tile> {
+  // Children exactly fill their parent.
+  claim every x: Int, y: Int { layers(result, x, y) == Int(whole.covers(x, y)) }
+
   pieces = pooling.pieces(group, whole.area(), min_area)
   rects = squarify.divide(whole, pieces.map(piece => piece.amount.units))
   List.filled_by(pieces.size, at => Tile { piece: pieces[at], rect: rects[at], parent, depth })

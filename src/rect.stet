@@ -17,6 +17,18 @@ pub fn Rect.bottom(self) -> Int { @y + @height }
 
 pub fn Rect.area(self) -> Int { @width * @height }
 
+pub spec fn Rect.covers(self, x: Int, y: Int) -> Bool {
+  @x <= x < @x + @width and @y <= y < @y + @height
+}
+
+// How many of the rectangles cover a pixel.
+pub spec fn layers(rects: [Rect], x: Int, y: Int) -> Int { rects.count(rect => rect.covers(x, y)) }
+
+// Whether the parts cover each pixel of the whole once, and nothing outside it.
+pub spec fn fill(parts: [Rect], whole: Rect) -> Bool {
+  every x: Int, y: Int { layers(parts, x, y) == Int(whole.covers(x, y)) }
+}
+
 pub fn Rect.length(self, axis: Axis) -> Side {
   match axis {
     :across => @width

@@ -3,7 +3,7 @@
 // This is the squarified treemap of Bruls, Huizing and van Wijk, in whole pixels: lay a strip of
 // parts along the shorter side, and repeat in what's left. Each cut is rounded to a pixel, and
 // divides only the space that's left, so rounding never leaves a gap.
-import ./rect { Axis, Rect, Side }
+import ./rect { Axis, Rect, Side, fill, layers }
 
 // A strip holds the next `count` parts, which weigh `weight` together.
 type Strip { count: Int, weight: Int, thickness: Int }
@@ -11,9 +11,15 @@ type Strip { count: Int, weight: Int, thickness: Int }
 // Returns one rectangle for each weight, in order. The weights should be largest first.
 pub fn divide(whole: Rect, weights: [Int]) -> List<Rect> {
   require 1 <= weights.size <= whole.area()
+  claim result.size == weights.size
+  claim fill(result, whole)
 
   var parts = List<Rect>(), space = whole, weight_left = weights.sum()
   loop {
+    invariant every x: Int, y: Int {
+      layers(parts, x, y) + Int(space.covers(x, y)) == Int(whole.covers(x, y))
+    }
+
     (forward, sideways) = if space.width >= space.height {
       (Axis.across, Axis.down)
     } else {
@@ -82,10 +88,16 @@ fn count_nearest(weights: [Int], target: Int) -> Int {
 // Cuts a strip along the axis into one part for each weight, of at least one pixel.
 fn slice(strip: Rect, axis: Axis, weights: [Int]) -> List<Rect> {
   require 1 <= weights.size <= strip.length(axis)
+  claim result.size == weights.size
+  claim fill(result, strip)
 
   total = weights.sum()
   var parts = List<Rect>(), space = strip, weight_done = 0
   for at in 0..weights.size - 1 {
+    invariant every x: Int, y: Int {
+      layers(parts, x, y) + Int(space.covers(x, y)) == Int(strip.covers(x, y))
+    }
+
     // Rounding each edge from the start of the strip keeps errors from adding up.
     weight_done += weights[at]
     used = strip.length(axis) - space.length(axis)
