@@ -9,6 +9,13 @@ pub type Node {
   pub readonly award_count: Size,
   pub readonly children: List<Node>,  // largest first, and empty for an award
 }
+  // A group's totals are those of its children.
+  claim @children.is_empty() or @amount.units == @children.sum(child => child.amount.units)
+  claim @award_count
+    == if @children.is_empty() { 1 } else { @children.sum(child => child.award_count) }
+  claim every i in 0..@children.size, j in i..@children.size {
+    @children[i].amount >= @children[j].amount
+  }
 
 pub fn award(take name: Text, amount: Amount) -> Node {
   Node { name, amount, award_count: 1, children: [] }
@@ -17,6 +24,8 @@ pub fn award(take name: Text, amount: Amount) -> Node {
 // Children with equal amounts keep their order.
 pub fn group(take name: Text, take children: List<Node>) -> Node {
   require not children.is_empty()
+  claim result.amount.units == (old children).sum(child => child.amount.units)
+  claim result.award_count == (old children).sum(child => child.award_count)
 
   children.sort_by_int(child => -child.amount.units)
   Node { name, amount: total(children), award_count: award_count(children), children }

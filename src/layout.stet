@@ -26,16 +26,34 @@ spec fn final_layers(tiles: [Tile], x: Int, y: Int) -> Int {
   tiles.count(tile => tile.is_final() and tile.rect.covers(x, y))
 }
 
+spec fn money(tiles: [Tile]) -> Int { tiles.sum(tile => tile.piece.amount.units) }
+
+spec fn awards(tiles: [Tile]) -> Int { tiles.sum(tile => tile.piece.award_count) }
+
+spec fn final_money(tiles: [Tile]) -> Int {
+  tiles.sum(tile => if tile.is_final() { tile.piece.amount.units } else { 0 })
+}
+
+spec fn final_awards(tiles: [Tile]) -> Int {
+  tiles.sum(tile => if tile.is_final() { tile.piece.award_count } else { 0 })
+}
+
 // Returns every tile, each followed by those inside it, largest first.
 pub fn lay_out(root: Node, picture: Rect, min_area: MinArea) -> List<Tile> {
   // Every pixel belongs to exactly one final tile.
   claim every x: Int, y: Int { final_layers(result, x, y) == Int(picture.covers(x, y)) }
+
+  // The final tiles hold all of the money and all of the awards.
+  claim final_money(result) == root.amount.units
+  claim final_awards(result) == root.award_count
 
   var tiles = List<Tile>()
   var waiting: List<Tile> = [
     Tile { piece: pooling.single(root), rect: picture, parent: none, depth: 0 },
   ]
   while waiting.pop() is some(tile) {
+    invariant final_money(tiles) + money(waiting) == root.amount.units
+    invariant final_awards(tiles) + awards(waiting) == root.award_count
     invariant every x: Int, y: Int {
       final_layers(tiles, x, y) + layers(waiting, x, y) == Int(picture.covers(x, y))
     }
@@ -55,6 +73,7 @@ pub fn lay_out(root: Node, picture: Rect, min_area: MinArea) -> List<Tile> {
 fn subdivide(group: Node, whole: Rect, parent: Size, depth: Size, min_area: MinArea) -> List<Tile> {
   // Children exactly fill their parent.
   claim every x: Int, y: Int { layers(result, x, y) == Int(whole.covers(x, y)) }
+  claim money(result) == group.amount.units and awards(result) == group.award_count
 
   pieces = pooling.pieces(group, whole.area(), min_area)
   rects = squarify.divide(whole, pieces.map(piece => piece.amount.units))

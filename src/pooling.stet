@@ -6,7 +6,16 @@ pub type MinArea = Int where it >= 1
 // What one rectangle stands for. A pool's members are siblings.
 pub type Content = single(read Node) | pool([Node])
 
-pub data Piece { content: Content, amount: Amount, award_count: Size }
+pub type Piece {
+  pub readonly content: Content,
+  pub readonly amount: Amount,
+  pub readonly award_count: Size,
+}
+  claim match @content {
+    :single(node) => @amount == node.amount and @award_count == node.award_count
+    :pool(members) => @amount.units == members.sum(node => node.amount.units)
+      and @award_count == members.sum(node => node.award_count)
+  }
 
 pub fn Piece.name(self) -> Text {
   match @content {
@@ -30,11 +39,23 @@ fn pool(members: [Node]) -> Piece {
 // Returns the pieces that share a group's `area` pixels, largest first. There's at most one pool,
 // and at least a pixel for each piece.
 pub fn pieces(group: Node, area: Int, min_area: MinArea) -> List<Piece> {
-  children = group.children[..]
-  var drawn = children.find_where(child => is_too_small(child.amount, group.amount, area, min_area))
-    else children.size
-  if drawn < children.size { drawn = min(drawn, area - 1) }  // The pool needs a pixel too.
+  require not group.is_award(), area >= 1
 
+  // No money and no award vanishes.
+  claim result.sum(piece => piece.amount.units) == group.amount.units
+  claim result.sum(piece => piece.award_count) == group.award_count
+
+  // Only what's too small is pooled, unless awards may be as small as the pool's one pixel.
+  claim every piece in result {
+    match piece.content {
+      :single(node) => has_room(node, group, area, min_area)
+      :pool(members) => min_area == 1
+        or every node in members { not has_room(node, group, area, min_area) }
+    }
+  }
+
+  children = group.children[..]
+  drawn = drawn_count(group, area, min_area)
   var found = children[..drawn].map(child => single(child))
   if drawn < children.size {
     rest = pool(children[drawn..])
@@ -42,6 +63,35 @@ pub fn pieces(group: Node, area: Int, min_area: MinArea) -> List<Piece> {
   }
 
   found
+}
+
+// Returns how many of the children, from the largest, get a rectangle of their own.
+fn drawn_count(group: Node, area: Int, min_area: MinArea) -> Size {
+  require area >= 1
+
+  claim result <= group.children.size
+  claim every at in 0..result { has_room(group.children[at], group, area, min_area) }
+  claim min_area == 1 or every at in result..group.children.size {
+    not has_room(group.children[at], group, area, min_area)
+  }
+
+  children = group.children[..]
+  count = children.find_where(child => is_too_small(child.amount, group.amount, area, min_area))
+    else return children.size
+  if count < area { return count }
+
+  // Every pixel is taken, which can only happen if `min_area` is 1, and the pool needs one too.
+  spec smallest = children[count - 1].amount.units
+  prove every child in children[..count] { child.amount.units >= smallest }
+  prove children[..count].sum(child => child.amount.units) >= count * smallest
+  prove group.amount.units >= count * smallest
+  prove group.amount.units >= area * smallest
+  prove min_area == 1
+  area - 1
+}
+
+spec fn has_room(child: Node, group: Node, area: Int, min_area: Int) -> Bool {
+  child.amount > 0 and child.amount.units * area >= min_area * group.amount.units
 }
 
 // Whether an amount's exact share of `area` pixels is less than `min_area`.
