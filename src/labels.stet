@@ -19,6 +19,9 @@ pub type Label {
   pub readonly scale: Scale,
   pub readonly style: Style,
 }
+  // All of the text is inside the frame.
+  claim every line in @lines { @scale * (line.size + 2 * padding) <= @frame.width }
+  claim @scale * (@lines.size * line_height + 2 * padding) <= @frame.height
 
 pub type Outcome = with_amount(Label) | name_only(Label) | no_room | no_glyph | unnamed
 
@@ -29,8 +32,18 @@ pub fn Outcome.label(self) -> read Label? {
   }
 }
 
+spec fn Outcome.stays_inside(self, rect: Rect) -> Bool {
+  match self {
+    :with_amount(label) | :name_only(label) => label.frame.is_inside(rect)
+    :no_room | :no_glyph | :unnamed => true
+  }
+}
+
 // Returns an outcome for each tile. The tiles are in the order that `layout.lay_out` gives.
 pub fn place(tiles: [Tile]) -> List<Outcome> {
+  claim result.size == tiles.size
+  claim every at, outcome in result { outcome.stays_inside(tiles[at].rect) }
+
   // Labels grow with the picture, once it's larger than an ordinary screen.
   zoom = 1 + tiles[0].rect.area().isqrt() / 2500
 
@@ -53,6 +66,8 @@ pub fn place(tiles: [Tile]) -> List<Outcome> {
 
 // Returns the part of a rectangle that's below any frames that overlap it.
 fn room_below(rect: Rect, frames: [Rect?]) -> Rect? {
+  claim if result is some(free) { free.is_inside(rect) }
+
   var room = rect
   for taken in frames {
     if taken is some(frame) and frame.overlaps(room) {
@@ -65,6 +80,8 @@ fn room_below(rect: Rect, frames: [Rect?]) -> Rect? {
 }
 
 fn label_tile(tile: Tile, room: Rect, zoom: Int) -> Outcome {
+  claim result.stays_inside(room)
+
   if room.height < line_height + 2 * padding { return :no_room }
   style = if tile.is_final() { Style.centered } else { Style.heading }
   words = typeset_words(tile.piece.name()) else return :no_glyph
@@ -119,6 +136,8 @@ fn add_word(edit lines: List<List<Column>>, word: [Column], width: Int) {
 
 // Returns a label, unless any part of it would be outside the room.
 fn fit(take lines: List<List<Column>>, room: Rect, scale: Scale, style: Style) -> Label? {
+  claim if result is some(label) { label.lines == old lines and label.frame.is_inside(room) }
+
   var widest = 0
   for line in lines { widest = max(widest, line.size) }
   width = scale * (widest + 2 * padding)

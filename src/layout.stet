@@ -26,6 +26,10 @@ spec fn final_layers(tiles: [Tile], x: Int, y: Int) -> Int {
   tiles.count(tile => tile.is_final() and tile.rect.covers(x, y))
 }
 
+spec fn child_layers(tiles: [Tile], parent: Int, x: Int, y: Int) -> Int {
+  tiles.count(tile => tile.parent is some(at) and at == parent and tile.rect.covers(x, y))
+}
+
 spec fn money(tiles: [Tile]) -> Int { tiles.sum(tile => tile.piece.amount.units) }
 
 spec fn awards(tiles: [Tile]) -> Int { tiles.sum(tile => tile.piece.award_count) }
@@ -43,6 +47,13 @@ pub fn lay_out(root: Node, picture: Rect, min_area: MinArea) -> List<Tile> {
   // Every pixel belongs to exactly one final tile.
   claim every x: Int, y: Int { final_layers(result, x, y) == Int(picture.covers(x, y)) }
 
+  // Children exactly fill their parent.
+  claim every at: Int, x: Int, y: Int {
+    if 0 <= at < result.size and not result[at].is_final() {
+      child_layers(result, at, x, y) == Int(result[at].rect.covers(x, y))
+    }
+  }
+
   // The final tiles hold all of the money and all of the awards.
   claim final_money(result) == root.amount.units
   claim final_awards(result) == root.award_count
@@ -52,6 +63,11 @@ pub fn lay_out(root: Node, picture: Rect, min_area: MinArea) -> List<Tile> {
     Tile { piece: pooling.single(root), rect: picture, parent: none, depth: 0 },
   ]
   while waiting.pop() is some(tile) {
+    invariant every at: Int, x: Int, y: Int {
+      child_layers(tiles, at, x, y) + child_layers(waiting, at, x, y)
+        == Int(0 <= at < tiles.size and not tiles[at].is_final() and tiles[at].rect.covers(x, y))
+    }
+
     invariant final_money(tiles) + money(waiting) == root.amount.units
     invariant final_awards(tiles) + awards(waiting) == root.award_count
     invariant every x: Int, y: Int {
@@ -73,6 +89,10 @@ pub fn lay_out(root: Node, picture: Rect, min_area: MinArea) -> List<Tile> {
 fn subdivide(group: Node, whole: Rect, parent: Size, depth: Size, min_area: MinArea) -> List<Tile> {
   // Children exactly fill their parent.
   claim every x: Int, y: Int { layers(result, x, y) == Int(whole.covers(x, y)) }
+  claim every at: Int, x: Int, y: Int {
+    child_layers(result, at, x, y) == Int(at == parent and whole.covers(x, y))
+  }
+
   claim money(result) == group.amount.units and awards(result) == group.award_count
 
   pieces = pooling.pieces(group, whole.area(), min_area)

@@ -49,3 +49,10 @@ pub fn Rect.cut(self, axis: Axis, at: Int) -> (Rect, Rect) {
 pub fn Rect.overlaps(self, other: Rect) -> Bool {
   @x < other.right() and other.x < @right() and @y < other.bottom() and other.y < @bottom()
 }
+
+pub spec fn Rect.is_inside(self, outer: Rect) -> Bool {
+  outer.x <= @x
+    and @x + @width <= outer.x + outer.width
+    and outer.y <= @y
+    and @y + @height <= outer.y + outer.height
+}
