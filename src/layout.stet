@@ -1,7 +1,7 @@
 // Lays a whole budget out as nested rectangles, which are called tiles.
 import ./budget { Node }
 import ./pooling { MinArea, Piece }
-import ./rect { Rect, fill }
+import ./rect { Rect }
 import ./squarify
 
 pub data Tile {

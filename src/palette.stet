@@ -1,8 +1,6 @@
 // The picture's colors. A pixel is stored as an ink: the start of a ramp that runs from dark to
 // light, plus a shade from 0 to 255.
 
-import arrays
-
 pub type Ink = u16
 
 // Neighbors in this list are far apart in color, since groups of similar size tend to touch.
@@ -34,9 +32,12 @@ pub fn outline(ink: Ink) -> Ink { (ink & 0xff00) | 70 }
 fn color_of(ink: Int) -> [u8; 3] {
   if ink == white { return [255, 255, 255] }
   (hue, is_pool, shade) = (hues[ink / 512], ink / 256 % 2 == 1, ink % 256)
-  arrays.map([hue >> 16, (hue >> 8) & 255, hue & 255], level => {
-    shaded(if is_pool { (level + 2 * 215) / 3 } else { level }, shade)
-  })
+  var rgb = [u8(0); 3]
+  for at, level in [hue >> 16, (hue >> 8) & 255, hue & 255] {
+    rgb[at] = shaded(if is_pool { (level + 2 * 215) / 3 } else { level }, shade)
+  }
+
+  rgb
 }
 
 fn shaded(level: Int, shade: Int) -> u8 {
