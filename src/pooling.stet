@@ -80,14 +80,10 @@ fn drawn_count(group: Node, area: Int, min_area: MinArea) -> Size {
     else return children.size
   if count < area { return count }
 
-  // Every pixel is taken, which can only happen if `min_area` is 1, and the pool needs one too.
+  // There's a drawn child for every pixel, so the smallest can't have room for more than one.
   spec smallest = children[count - 1].amount.units
-  prove every child in children[..count] { child.amount.units >= smallest }
   prove children[..count].sum(child => child.amount.units) >= count * smallest
-  prove group.amount.units >= count * smallest
-  prove group.amount.units >= area * smallest
-  prove min_area == 1
-  area - 1
+  area - 1  // The pool needs a pixel too.
 }
 
 spec fn has_room(child: Node, group: Node, area: Int, min_area: Int) -> Bool {

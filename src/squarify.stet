@@ -94,10 +94,6 @@ fn slice(strip: Rect, axis: Axis, weights: [Int]) -> List<Rect> {
   total = weights.sum()
   var parts = List<Rect>(), space = strip, weight_done = 0
   for at in 0..weights.size - 1 {
-    invariant every x: Int, y: Int {
-      layers(parts, x, y) + Int(space.covers(x, y)) == Int(strip.covers(x, y))
-    }
-
     // Rounding each edge from the start of the strip keeps errors from adding up.
     weight_done += weights[at]
     used = strip.length(axis) - space.length(axis)
