@@ -30,8 +30,17 @@ Options is cli.Cli { file as "FILE", out as "-o --out" }
 
 type Failure = bad_budget(Text) | read_failed(Text) | same_file(Text) | write_failed(Text)
 
-fn read_budget(file: cli.File?) -> Node {
-  bytes = io.reader_or_stdin(file?.path()).read_all() catch e { fail Failure.read_failed("{e}") }
+// Also returns the identity of the file, if the input is one, as it is after `< FILE`.
+fn read_input(file: cli.File?) -> (List<u8>, io.Stat?) {
+  if file is some(named) {
+    return (io.reader(named.path()).read_all(), io.stat(named.path()))
+  }
+
+  redirected = io.open_stdin() else return (io.read_stdin(), none)
+  (redirected.read_all(), redirected.stat())
+}
+
+fn parse_budget(bytes: [u8]) -> Node {
   text = bytes.utf8() else fail Failure.bad_budget("the budget isn't UTF-8")
   sheet.read(text) catch e {
     fail Failure.bad_budget(match e {
@@ -42,16 +51,22 @@ fn read_budget(file: cli.File?) -> Node {
   }
 }
 
-fn check_distinct(first: cli.File?, second: cli.File?, message: Str) {
-  (some(one), some(other)) = (first, second) else return
-  is_same = io.is_same_file(one.path(), other.path()) catch e { fail Failure.write_failed("{e}") }
-  if is_same { fail Failure.same_file(message) }
+fn identify(output: cli.File?) -> io.Stat? {
+  named = try output
+  io.stat(named.path()) catch e { fail Failure.write_failed("{e}") }
+}
+
+fn check_spares(output: cli.File?, kept: io.Stat?, message: Str) {
+  if kept is some(one) and identify(output) is some(other) and one.is_same_file(other) {
+    fail Failure.same_file(message)
+  }
 }
 
 fn run(options: Options) {
-  root = read_budget(options.file)
-  check_distinct(options.file, options.out, "--out would overwrite the budget")
-  check_distinct(options.file, options.index, "--index would overwrite the budget")
+  (bytes, source) = read_input(options.file) catch e { fail Failure.read_failed("{e}") }
+  root = parse_budget(bytes)
+  check_spares(options.out, source, "--out would overwrite the budget")
+  check_spares(options.index, source, "--index would overwrite the budget")
 
   whole = Rect { x: 0, y: 0, width: options.width, height: options.height }
   tiles = layout.lay_out(root, whole, options.min_area)
@@ -67,7 +82,7 @@ fn run(options: Options) {
   }
 
   // Two names can only be compared once the file exists.
-  check_distinct(options.out, options.index, "--index would overwrite the picture")
+  check_spares(options.index, identify(options.out), "--index would overwrite the picture")
   io.save_or_print(options.index?.path(), add => index.write(tiles, outcomes, add)) catch e {
     fail Failure.write_failed("the picture was written, but not its index: {e}")
   }

@@ -22,6 +22,19 @@ printf 'Faculty,Award,Amount\nArts,Opera,100\nScience,Laser,300\n' > in.csv
 expect_exit 0 "$PROGRAM" in.csv -o map.png
 expect_text out '0,,total,,400.00,2,0,0,1920,1080'
 
+# The budget may be redirected or piped, and isn't overwritten even then.
+cp out expected
+cp in.csv kept.csv
+expect_exit 0 "$PROGRAM" -o map.png < in.csv
+diff expected out
+cat in.csv | expect_exit 0 "$PROGRAM" -o map.png
+diff expected out
+expect_exit 2 "$PROGRAM" -o in.csv < in.csv
+expect_text err 'would overwrite the budget'
+ln -s in.csv link.csv
+expect_exit 2 "$PROGRAM" in.csv -o map.png --index link.csv
+cmp in.csv kept.csv
+
 expect_exit 2 "$PROGRAM" missing -o map.png
 expect_text err 'no such file or folder'
 
