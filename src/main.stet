@@ -57,8 +57,8 @@ fn identify(output: cli.File?) -> io.Stat? {
 }
 
 fn check_spares(output: cli.File?, kept: io.Stat?, message: Str) {
-  if kept is some(one) and identify(output) is some(other) and one.is_same_file(other) {
-    fail Failure.same_file(message)
+  if kept is some(one) and one.kind is :file and identify(output) is some(other) {
+    if one.is_same_file(other) { fail Failure.same_file(message) }
   }
 }
 

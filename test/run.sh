@@ -35,6 +35,8 @@ ln -s in.csv link.csv
 expect_exit 2 "$PROGRAM" in.csv -o map.png --index link.csv
 cmp in.csv kept.csv
 
+expect_exit 0 "$PROGRAM" in.csv -o /dev/null --index /dev/null
+
 expect_exit 2 "$PROGRAM" missing -o map.png
 expect_text err 'no such file or folder'
 
