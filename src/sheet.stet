@@ -19,7 +19,7 @@ pub data BadRow { line: Int, problem: Problem }
 pub data NothingToDraw {}
 
 // A group whose rows are still being read. Its subgroups are added once they're complete.
-type OpenGroup { name: Text, parent: Size, children: List<Node> = [] }
+type OpenGroup { name: Text, parent: Size, awards: List<Node> = [], subgroups: List<Node> = [] }
 
 // The first group is the whole budget, and every other comes after its parent.
 type Builder {
@@ -81,7 +81,7 @@ fn Builder.add_row(edit self, cells: [Text]) {
     }
   }
 
-  @groups[parent].children.push(budget.award(name, amount))
+  @groups[parent].awards.push(budget.award(name, amount))
 }
 
 fn Builder.find_or_open(edit self, parent: Size, take name: Text) -> Size {
@@ -94,9 +94,13 @@ fn Builder.find_or_open(edit self, parent: Size, take name: Text) -> Size {
 
 fn Builder.finish(take self) -> Node {
   loop {
-    OpenGroup { name, parent, children } = @groups.pop() else panic("the whole budget is a group")
+    OpenGroup { name, parent, awards, subgroups } =
+      @groups.pop() else panic("the whole budget is a group")
+    var children = awards, later = subgroups
+    later.reverse()  // They were completed from the last to the first.
+    children.append(later)
     group = budget.group(name, children)
     if @groups.is_empty() { return group }
-    @groups[parent].children.push(group)
+    @groups[parent].subgroups.push(group)
   }
 }

@@ -11,6 +11,10 @@ test "rows in any order become a tree, with the largest child first" {
       + "Science 7.50 (Physics 7.50 (Laser 7.50)))"
 }
 
+test "groups with equal amounts keep their order, after any such awards" {
+  expect read_rows("A,,a,1\nB,,b,1\n,,c,1\n") == " 3.00 (c 1.00, A 1.00 (a 1.00), B 1.00 (b 1.00))"
+}
+
 test "an award can sit at any level" {
   expect read_rows("Arts,,Prize,2\n,,Reserve,1\n") == " 3.00 (Arts 2.00 (Prize 2.00), Reserve 1.00)"
   expect outline(read("Award,Amount\nPrize,2")) == " 2.00 (Prize 2.00)"
