@@ -94,6 +94,9 @@ fn subdivide(group: Node, whole: Rect, parent: Size, depth: Size, min_area: MinA
   }
 
   claim money(result) == group.amount.units and awards(result) == group.award_count
+  claim every tile in result {
+    tile.piece.follows_rule(group, whole.width * whole.height, min_area)
+  }
 
   pieces = pooling.pieces(group, whole.area(), min_area)
   rects = squarify.divide(whole, pieces.map(piece => piece.amount.units))

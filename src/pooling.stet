@@ -45,14 +45,7 @@ pub fn pieces(group: Node, area: Int, min_area: MinArea) -> List<Piece> {
   claim result.sum(piece => piece.amount.units) == group.amount.units
   claim result.sum(piece => piece.award_count) == group.award_count
 
-  // Only what's too small is pooled, unless awards may be as small as the pool's one pixel.
-  claim every piece in result {
-    match piece.content {
-      :single(node) => has_room(node, group, area, min_area)
-      :pool(members) => min_area == 1
-        or every node in members { not has_room(node, group, area, min_area) }
-    }
-  }
+  claim every piece in result { piece.follows_rule(group, area, min_area) }
 
   children = group.children[..]
   drawn = drawn_count(group, area, min_area)
@@ -84,6 +77,16 @@ fn drawn_count(group: Node, area: Int, min_area: MinArea) -> Size {
   spec smallest = children[count - 1].amount.units
   prove children[..count].sum(child => child.amount.units) >= count * smallest
   area - 1  // The pool needs a pixel too.
+}
+
+// Only what has room is drawn. Only what has none is pooled, unless an award may be as small as the
+// pool's one pixel.
+pub spec fn Piece.follows_rule(self, group: Node, area: Int, min_area: Int) -> Bool {
+  match @content {
+    :single(node) => has_room(node, group, area, min_area)
+    :pool(members) => min_area == 1
+      or every node in members { not has_room(node, group, area, min_area) }
+  }
 }
 
 spec fn has_room(child: Node, group: Node, area: Int, min_area: Int) -> Bool {
