@@ -6,6 +6,7 @@
   tiny award. So a pool can hold a single award, or only awards of zero.
 - **Are two rows with the same names one award?** They stay two, since the office wants to see every
   award. Groups with the same name and the same parent are one group.
+- **Does a label need its amount?** No. The whole name is the label, and the amount is an extra.
 - **How large can a picture be?** The spec says one screen. Each side can be up to 16,384 pixels.
 
 ## Rules that must always hold
@@ -16,3 +17,22 @@
 5. A label appears only if it fits completely: inside its rectangle, uncut, and under no other label.
 6. The index describes the picture that was drawn.
 7. A budget that can't be read exactly is refused, and is never overwritten.
+
+## Other rules
+- A negative amount is refused, and so is a budget whose total is zero or above 92233720368547758.07.
+- A first row that ends with a number, even a year, is refused, since it may be an award.
+- An award needs a name. A blank group can't have a named one inside it, as merged cells would give.
+- Spaces around a cell and empty rows are ignored. Case matters in a name, but not how an accent is
+  encoded. An amount may have an exponent, as in 1e3.
+- Siblings are laid out largest first, and a pool takes its place by its total. Among equal amounts,
+  awards keep the order of their rows and come before groups.
+- A group that's too small is pooled whole. An award of zero is always pooled.
+- With `--min-area 1`, if a group has an award for every pixel and a pool too, the last award joins
+  the pool.
+- Edges are whole pixels, so a tiny award beside a huge one is a thin strip, larger than its share.
+- Hues go to the outermost level that has more than one rectangle, and repeat after twelve.
+- A group's heading is drawn over its children, whose own labels move below it or are left out.
+- A label breaks only at spaces. Ligatures, superscripts and subscripts are drawn as plain characters.
+- A path that a spreadsheet would run as a formula gets a ' before it in the index.
+- Each output file is replaced whole or not at all, the picture first. An `--index` that names the
+  picture is refused once the picture is written.
