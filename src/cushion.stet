@@ -22,7 +22,7 @@ const steepest = 3.2
 const table_side = 1024
 const slope_shift = 21  // 2 * slope_limit >> slope_shift is table_side.
 
-const lighting: List<u8> = List.filled_by(table_side * table_side, at => {
+pub const lighting: List<u8> = List.filled_by(table_side * table_side, at => {
   shade_for(real_slope(at % table_side), real_slope(at / table_side))
 })
 

@@ -1,0 +1,187 @@
+// This folder has the plain version of the program, which is written to be read and not to be fast.
+// The real one has to give the same pixels, the same index and the same refusals.
+import csv
+import random
+import ../canvas as fast_canvas
+import ../cushion as fast_cushion
+import ../index as fast_index
+import ../labels as fast_labels
+import ../layout as fast_layout
+import ../lettering as fast_lettering
+import ../palette
+import ../rect { Rect }
+import ../samples { picture }
+import ../sheet as fast_sheet
+import ./canvas { Canvas }
+import ./cushion
+import ./index
+import ./labels
+import ./layout
+import ./lettering
+import ./sheet
+
+type Answer = drawn(index: Text, rgb: List<u8>) | refused(Text)
+
+fn plain_answer(input: [u8], whole: Rect, min_area: Int) -> Answer {
+  text = input.utf8() else return :refused("the budget isn't UTF-8")
+  root = sheet.read(text) catch e {
+    return :refused(match e {
+      sheet.BadRow(row) => "line {row.line}: {row.problem.message}"
+      sheet.NothingToDraw(_) => "the budget has no money to draw"
+      csv.ParseError(error) => "{error}"
+    })
+  }
+
+  tiles = layout.lay_out(root, whole, min_area)
+  var canvas = Canvas.new(whole.width, whole.height), rows = List<u8>()
+  cushion.paint(tiles, edit canvas)
+  outcomes = labels.place(tiles)
+  for outcome in outcomes {
+    if outcome.label() is some(label) { lettering.draw(label, edit canvas) }
+  }
+
+  index.write(tiles, outcomes, row => rows.extend(row))
+  :drawn(rows.utf8_lossy(), canvas.rgb())
+}
+
+fn fast_answer(input: [u8], whole: Rect, min_area: Int) -> Answer {
+  text = input.utf8() else return :refused("the budget isn't UTF-8")
+  root = fast_sheet.read(text) catch e {
+    return :refused(match e {
+      fast_sheet.BadRow(row) => "line {row.line}: {row.problem.message}"
+      fast_sheet.NothingToDraw(_) => "the budget has no money to draw"
+      csv.ParseError(error) => "{error}"
+    })
+  }
+
+  tiles = fast_layout.lay_out(root, whole, min_area)
+  var canvas = fast_canvas.Canvas.new(whole.width, whole.height), rows = List<u8>()
+  fast_cushion.paint(tiles, edit canvas)
+  outcomes = fast_labels.place(tiles)
+  for outcome in outcomes {
+    if outcome.label() is some(label) { fast_lettering.draw(label, edit canvas) }
+  }
+
+  fast_index.write(tiles, outcomes, row => rows.extend(row))
+  var rgb = List<u8>()
+  for y in 0..whole.height {
+    for ink in canvas.row(y) { rgb.extend(palette.colors[ink]) }
+  }
+
+  :drawn(rows.utf8_lossy(), rgb)
+}
+
+fn expect_same(input: [u8], width: Int, height: Int, min_area: Int = 36) {
+  whole = picture(width, height)
+  expect fast_answer(input, whole, min_area) == plain_answer(input, whole, min_area)
+}
+
+const example: [u8] = embed "../../examples/awards.csv"
+
+const words: List<Text> = [
+  "a", "of", "I", "Deep", "sea", "Astrophysics", "large-scale", "children's", "(pilot)", "2027",
+]
+
+const odd_words: List<Text> = [
+  " ",
+  ",",
+  ";",
+  "\"",
+  "\n",
+  "\r\n",
+  "\r",
+  "\t",
+  "=",
+  "+",
+  "-",
+  "@",
+  "'",
+  "-1",
+  "+44 20",
+  "true",
+  "\u{e9}",
+  "e\u{301}",
+  "\u{301}",
+  "\u{a0}",
+  "\u{feff}",
+  "\u{200b}",
+  "物",
+  "CO₂",
+  "’",
+  "＝",
+  "\u{0}",
+  "\u{7f}",
+  "\u{b}",
+  "|",
+  "\\",
+  "%",
+  "#",
+]
+
+const odd_amounts: List<Text> = ["0", "1", "1", "0.5", "007.10", "1e3", " 2 ", "+3", "\"4.25\""]
+
+fn one_of(edit rng: random.Rng, choices: [Text]) -> Text { choices[rng.below(choices.size)] }
+
+fn any_name(edit rng: random.Rng) -> Text {
+  var name = one_of(edit rng, words)
+  for _ in 0..rng.below(if rng.below(20) == 0 { 80 } else { 4 }) {
+    name = match rng.below(10) {
+      0 => one_of(edit rng, odd_words) + name
+      1 => name + one_of(edit rng, odd_words)
+      else => "{name} {one_of(edit rng, words)}"
+    }
+  }
+
+  needs_quotes = name.bytes.any(byte => byte is ',' | '"' | '\r' | '\n')
+  if needs_quotes or rng.below(8) == 0 { "\"{name.replace("\"", "\"\"")}\"" } else { name }
+}
+
+fn any_amount(edit rng: random.Rng, digits: Int) -> Text {
+  if rng.below(5) == 0 { return one_of(edit rng, odd_amounts) }
+  "{rng.below(10.pow(digits + rng.below(3)))}.{rng.below(100).zero_pad(2)}"
+}
+
+// A valid budget with up to three levels of groups.
+fn any_sheet(edit rng: random.Rng, row_count: Int) -> List<u8> {
+  (levels, digits) = (rng.below(4), rng.below(12))
+  var groups = List<Text>(), text = one_of(edit rng, ["", "", "\u{feff}", "\n\r\n"])
+  for _ in 0..1 + rng.below(4) { groups.push(any_name(edit rng)) }
+  text.add("{"Group,".repeat(levels)}Award,Amount")
+  for _ in 0..row_count {
+    text.add(if rng.below(5) == 0 { one_of(edit rng, ["\r\n", "\n\n", "\n, ,\n"]) } else { "\n" })
+    depth = if rng.below(4) == 0 { rng.below(levels + 1) } else { levels }
+    for level in 0..levels {
+      text.add(if level < depth { "{one_of(edit rng, groups)}," } else { "," })
+    }
+
+    text.add("{any_name(edit rng)},{any_amount(edit rng, digits)}")
+  }
+
+  text.add(one_of(edit rng, ["", "\n", "\r\n"]))
+  text.into_bytes()
+}
+
+test "the example" { expect_same(example, 800, 450) }
+
+test "generated budgets" (seed: u32) {
+  var rng = random.new(seed)
+  input = any_sheet(edit rng, 1 + seed % 50)
+  expect_same(input, 1 + rng.below(250), 1 + rng.below(150), 1 << rng.below(10))
+}
+
+test "long budgets" {
+  var rng = random.new(each(0..3))
+  expect_same(any_sheet(edit rng, 2500), 300, 200, 8)
+}
+
+test "damaged budgets" (seed: u32) {
+  var rng = random.new(seed)
+  var input = any_sheet(edit rng, seed % 20)
+  for _ in 0..1 + rng.below(2) {
+    at = rng.below(input.size)
+    damage = one_of(edit rng, ["\"", ",", "\r", "\n", "-", ".", "x", " ", "92233720368547758"])
+    input.replace_range(at, at + rng.below(2), damage.into_bytes())
+  }
+
+  expect_same(input, 20, 20)
+}

@@ -1,0 +1,106 @@
+// Reads a budget from CSV. Below a header, each row is one award: the groups that hold it from the
+// outermost in, then its name, and then its amount.
+import csv
+import unicode
+import ./budget { Amount, Money, Node }
+
+pub table Problem  | message: Str {
+  too_few_columns  | "expected a header with at least two columns, a name and an amount"
+  no_header        | "expected a header, but this row ends with a number"
+  wrong_cell_count | "the row doesn't have as many cells as the header"
+  blank_name       | "the award has no name"
+  blank_group      | "a group is blank, but one inside it isn't"
+  bad_amount       | "expected an amount such as 1200 or 1200.50"
+  negative_amount  | "a negative amount has no area to draw"
+  total_too_large  | "the amounts add up to more than 92233720368547758.07"
+}
+
+pub data BadRow { line: Int, problem: Problem }
+pub data NothingToDraw {}
+
+// A group whose rows are still being read. Its subgroups are added once they're complete.
+type OpenGroup { name: Text, parent: Size, awards: List<Node> = [], subgroups: List<Node> = [] }
+
+// The first group is the whole budget, and every other comes after its parent.
+type Builder {
+  groups: List<OpenGroup> = [OpenGroup { name: "", parent: 0 }],
+  positions: Map<(Size, Text), Size> = Map(),  // by a group's parent and name
+  total: Amount = 0,
+}
+
+// Returns the group that holds the whole budget, whose name is empty.
+pub fn read(text: Str) -> Node {
+  var reader = csv.reader(text, ',')
+  if not reader.next() { fail NothingToDraw {} }
+  column_count = reader.row.size
+  check_header(reader.row) catch problem { fail BadRow { line: reader.line, problem } }
+
+  var builder = Builder {}
+  while reader.next() {
+    if reader.row.all(cell => unicode.trim(cell).is_empty()) { continue }
+    if reader.row.size != column_count {
+      fail BadRow { line: reader.line, problem: :wrong_cell_count }
+    }
+
+    builder.add_row(reader.row) catch problem { fail BadRow { line: reader.line, problem } }
+  }
+
+  if builder.total == 0 { fail NothingToDraw {} }
+  builder.finish()
+}
+
+fn check_header(cells: [Text]) {
+  if cells.size < 2 { fail Problem.too_few_columns }
+
+  // Taking the first award for a header would lose it.
+  if unicode.trim(cells[cells.size - 1]).to_float() is not none { fail Problem.no_header }
+}
+
+fn read_amount(cell: Str) -> Amount {
+  money = Money.read(unicode.trim(cell)) else fail Problem.bad_amount
+  Amount.of(money) else fail Problem.negative_amount
+}
+
+// Composes accents, so that names which look the same are the same.
+fn read_name(cell: Str) -> Text { unicode.nfc(unicode.trim(cell)) }
+
+fn Builder.add_row(edit self, cells: [Text]) {
+  amount = read_amount(cells[cells.size - 1])
+  @total = @total.checked_add(amount) else fail Problem.total_too_large
+  name = read_name(cells[cells.size - 2])
+  if name.is_empty() { fail Problem.blank_name }
+
+  var parent: Size = 0, has_passed_blank = false
+  for cell in cells[..cells.size - 2] {
+    group_name = read_name(cell)
+    if group_name.is_empty() {
+      has_passed_blank = true
+    } else {
+      if has_passed_blank { fail Problem.blank_group }
+      parent = @find_or_open(parent, group_name)
+    }
+  }
+
+  @groups[parent].awards.push(budget.award(name, amount))
+}
+
+fn Builder.find_or_open(edit self, parent: Size, take name: Text) -> Size {
+  key = (parent, name)
+  if @positions.get(key) is some(position) { return position }
+  @groups.push(OpenGroup { name: key.1, parent })
+  @positions[key] = @groups.size - 1
+  @groups.size - 1
+}
+
+fn Builder.finish(take self) -> Node {
+  loop {
+    OpenGroup { name, parent, awards, subgroups } =
+      @groups.pop() else panic("the whole budget is a group")
+    var children = awards, later = subgroups
+    later.reverse()  // They were completed from the last to the first.
+    children.append(later)
+    group = budget.group(name, children)
+    if @groups.is_empty() { return group }
+    @groups[parent].subgroups.push(group)
+  }
+}
