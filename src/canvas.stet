@@ -1,4 +1,6 @@
 // The picture in memory.
+import ./adler { Checksum }
+import ./buffer { Buffer }
 import ./palette { Ink }
 import ./png
 import ./rect { Side }
@@ -12,7 +14,21 @@ pub fn Canvas.new(width: Side, height: Side) -> Canvas {
 pub fn Canvas.row(self, y: Int) -> edit [Ink] { @inks[y * @width..(y + 1) * @width] }
 
 pub fn Canvas.write_png<E>(self, add: fn([u8]) fails E) {
-  png.write(@width, @height, (y, edit rgb) => look_up_colors(@row(y), edit rgb), add)
+  add(png.start(@width, @height))
+  var checksum = Checksum.new(), out = Buffer.new()
+  for top in 0..@height by 16 {
+    band = png.write_band(
+      @width,
+      min(16, @height - top),
+      (y, edit rgb) => look_up_colors(@row(top + y), edit rgb[..3 * @width]),
+      edit out,
+    )
+    checksum = checksum.followed_by(band)
+    add(out.bytes())
+    out.clear()
+  }
+
+  add(png.end(checksum))
 }
 
 fn look_up_colors(inks: [Ink], edit rgb: [u8]) {

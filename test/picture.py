@@ -51,12 +51,19 @@ def png_lines(width, height):
     assert stream.eof and not pending and (kinds[0], kinds[-1]) == (b"IHDR", b"IEND")
 
 
+def paeth(left, above, corner):
+    return min(left, above, corner, key=lambda byte: abs(left + above - corner - byte))
+
+
 def read_picture(width, height):
-    pixels, above = {}, bytes(3 * width)
+    pixels, above = {}, bytes(3 + 3 * width)
     for y, line in enumerate(png_lines(width, height)):
-        assert line[0] == 2
-        above = bytes((a + b) % 256 for a, b in zip(above, line[1:]))
-        pixels.update(((x, y), above[3 * x:3 * x + 3]) for x in range(width))
+        predict = {1: lambda left, *_: left, 4: paeth}[line[0]]
+        row = bytearray(3)
+        for at, byte in enumerate(line[1:]):
+            row.append((byte + predict(row[at], above[at + 3], above[at])) % 256)
+        above = bytes(row)
+        pixels.update(((x, y), above[3 * x + 3:3 * x + 6]) for x in range(width))
     assert len(pixels) == width * height
     return pixels
 
