@@ -1,38 +1,61 @@
 // The tree of amounts: awards, and the groups that hold them.
+import ./names { Name, Names }
 
 pub type Money = Decimal(2)
 pub type Amount = Money where it >= 0
 
-pub type Node {
+// The root's name is empty.
+pub data Budget { root: Group, names: Names }
+
+pub data Award { name: Name, amount: Amount }
+
+// Each list is largest first.
+pub type Group {
   pub readonly name: Text,
   pub readonly amount: Amount,
   pub readonly award_count: Size,
-  pub readonly children: List<Node>,  // largest first, and empty for an award
+  pub readonly awards: List<Award>,
+  pub readonly subgroups: List<Group>,
 }
   // A group's totals are those of its children.
-  claim @children.is_empty() or @amount.units == @children.sum(child => child.amount.units)
-  claim @award_count
-    == if @children.is_empty() { 1 } else { @children.sum(child => child.award_count) }
-  claim every i in 0..@children.size, j in i..@children.size {
-    @children[i].amount >= @children[j].amount
+  claim @amount.units
+    == @awards.sum(award => award.amount.units) + @subgroups.sum(child => child.amount.units)
+  claim @award_count == @awards.size + @subgroups.sum(child => child.award_count)
+  claim every i in 0..@awards.size, j in i..@awards.size { @awards[i].amount >= @awards[j].amount }
+  claim every i in 0..@subgroups.size, j in i..@subgroups.size {
+    @subgroups[i].amount >= @subgroups[j].amount
   }
 
-pub fn award(take name: Text, amount: Amount) -> Node {
-  Node { name, amount, award_count: 1, children: [] }
+// Awards with equal amounts keep their order.
+pub fn group(take name: Text, take awards: List<Award>) -> Group {
+  claim result.amount.units == (old awards).sum(award => award.amount.units)
+  claim result.award_count == (old awards).size
+
+  awards.sort_by_int(award => -award.amount.units)
+  amount = Money.units(awards.sum(award => award.amount.units))
+  Group { name, amount, award_count: awards.size, awards, subgroups: [] }
 }
 
-// Children with equal amounts keep their order.
-pub fn group(take name: Text, take children: List<Node>) -> Node {
-  require not children.is_empty()
-  claim result.amount.units == (old children).sum(child => child.amount.units)
-  claim result.award_count == (old children).sum(child => child.award_count)
+// Subgroups with equal amounts keep their order.
+pub fn Group.with_subgroups(take self, take subgroups: List<Group>) -> Group {
+  require @subgroups.is_empty()
+  claim result.amount.units == @amount.units + (old subgroups).sum(child => child.amount.units)
+  claim result.award_count == @award_count + (old subgroups).sum(child => child.award_count)
 
-  children.sort_by_int(child => -child.amount.units)
-  Node { name, amount: total(children), award_count: award_count(children), children }
+  subgroups.sort_by_int(child => -child.amount.units)
+  amount = Money.units(@amount.units + subgroups.sum(child => child.amount.units))
+  award_count = @award_count + subgroups.sum(child => child.award_count)
+  Group { name: take @name, amount, award_count, awards: take @awards, subgroups }
 }
 
-pub fn Node.is_award(self) -> Bool { @children.is_empty() }
+// Some of a group's children, with each list largest first.
+pub data Children { awards: [Award], subgroups: [Group] }
 
-pub fn total(nodes: [Node]) -> Amount { Money.units(nodes.sum(node => node.amount.units)) }
+pub fn Group.children(self) -> Children { Children { awards: @awards, subgroups: @subgroups } }
 
-pub fn award_count(nodes: [Node]) -> Size { nodes.sum(node => node.award_count) }
+// Returns how many of the awards, which are largest first, go before a group or a pool.
+pub fn count_before(awards: [Award], amount: Amount) -> Size {
+  claim result <= awards.size
+
+  awards.partition_point(award => award.amount >= amount)
+}

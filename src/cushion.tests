@@ -1,4 +1,4 @@
-import ./budget { Node }
+import ./budget { Group }
 import ./samples { SmallSide, any_budget, picture }
 import ./sheet
 
@@ -9,7 +9,7 @@ fn painted(tiles: [Tile]) -> Canvas {
 }
 
 fn painted_rows(rows: Str, width: Int, height: Int) -> Canvas {
-  root = sheet.read("Faculty,Department,Award,Amount\n{rows}")
+  root = sheet.read("Faculty,Department,Award,Amount\n{rows}").root
   painted(layout.lay_out(root, picture(width, height), 4))
 }
 
@@ -34,7 +34,7 @@ fn plain_shade(tiles: [Tile], x: Int, y: Int) -> Int {
 }
 
 // The table rounds each slope, which can change the shade by one.
-fn expect_plain_shades(root: Node, width: Int, height: Int) {
+fn expect_plain_shades(root: Group, width: Int, height: Int) {
   tiles = layout.lay_out(root, picture(width, height), 4)
   canvas = painted(tiles)
   for y in 0..height {
@@ -49,17 +49,17 @@ test "differences give the shades of the true surface" (
   width: SmallSide,
   height: SmallSide,
 ) {
-  expect_plain_shades(any_budget(seed), width, height)
+  expect_plain_shades(any_budget(seed).root, width, height)
 }
 
 test "differences don't drift along the longest side" {
-  expect_plain_shades(any_budget(3), 16_384, 2)
-  expect_plain_shades(any_budget(3), 2, 16_384)
+  expect_plain_shades(any_budget(3).root, 16_384, 2)
+  expect_plain_shades(any_budget(3).root, 2, 16_384)
 }
 
 test "the steepest corner of a deep tree stays in the table" {
-  var node = budget.award("award", 1)
-  for _ in 0..100 { node = budget.group("group", [node]) }
+  var node = sheet.read("Award,Amount\naward,1").root
+  for _ in 1..100 { node = budget.group("group", []).with_subgroups([node]) }
   expect_plain_shades(node, 16_384, 1)
   expect_plain_shades(node, 1, 16_384)
 }

@@ -1,8 +1,9 @@
 // Writes the index: a CSV row for each tile, and one for each award inside a pool.
 import csv
-import ./budget { Node }
+import ./budget { Award, Children }
 import ./labels { Outcome }
 import ./layout { Tile }
+import ./names { Names }
 
 const header: List<Text> = [
   "id", "parent", "kind", "path", "amount", "awards", "x", "y", "width", "height", "label",
@@ -21,19 +22,19 @@ fn Trail.visit(edit self, depth: Size, name: Str) {
 }
 
 // Passes the index to `add`, a row at a time. A tile's id is its position in `tiles`.
-pub fn write<E>(tiles: [Tile], outcomes: [Outcome], add: fn([u8]) fails E) {
+pub fn write<E>(tiles: [Tile], outcomes: [Outcome], names: Names, add: fn([u8]) fails E) {
   require outcomes.size == tiles.size
 
   // The office will open this in a spreadsheet, which mustn't run a name as a formula.
   var out = csv.Writer.for_people(',', line_ending: :lf), trail = Trail {}
   out.write_row(header)
   for id, tile in tiles {
-    trail.visit(tile.depth, tile.piece.name())
+    trail.visit(tile.depth, tile.piece.name_at(0, names))
     out.write_row(tile_row(id, tile, trail.path, outcomes[id]))
     add(out.take_text())
 
     :pool(members) = tile.piece.content else continue
-    each_award(members, tile.depth, edit trail, (award, path) => {
+    each_award(members, tile.depth, names, edit trail, (award, path) => {
       out.write_row(["", "{id}", "pooled", path, "{award.amount}", "1", "", "", "", "", ""])
       add(out.take_text())
     })
@@ -43,8 +44,8 @@ pub fn write<E>(tiles: [Tile], outcomes: [Outcome], add: fn([u8]) fails E) {
 fn tile_row(id: Size, tile: Tile, path: Str, outcome: Outcome) -> List<Text> {
   parent = if tile.parent is some(position) { "{position}" } else { "" }
   kind = match tile.piece.content {
-    :single(_) if tile.parent is none => "total"
-    :single(node) => if node.is_award() { "award" } else { "group" }
+    :group(_) => if tile.parent is none { "total" } else { "group" }
+    :awards(_) => "award"
     :pool(_) => "pool"
   }
 
@@ -73,14 +74,30 @@ fn describe(outcome: Outcome) -> Str {
   }
 }
 
-// Visits each award in or below `nodes`, which are at `depth`, with its path.
-fn each_award<E>(nodes: [Node], depth: Size, edit trail: Trail, visit: fn(Node, Str) fails E) {
-  var waiting: List<([Node], Size)> = [(nodes, depth)]
-  while waiting.pop() is some((siblings, level)) {
-    [node, ..] = siblings else continue
-    trail.visit(level, node.name)
-    if node.is_award() { visit(node, trail.path) }
-    waiting.push((siblings[1..], level))
-    waiting.push((node.children, level + 1))
+// Visits each award in or below `members`, which are at `depth`, with its path.
+fn each_award<E>(
+  members: Children,
+  depth: Size,
+  names: Names,
+  edit trail: Trail,
+  visit: fn(Award, Str) fails E,
+) {
+  var waiting: List<(Children, Size)> = [(members, depth)]
+  while waiting.pop() is some((Children { awards, subgroups }, level)) {
+    count = if subgroups is [next, ..] {
+      budget.count_before(awards, next.amount)
+    } else {
+      awards.size
+    }
+
+    for award in awards[..count] {
+      trail.visit(level, names.text_of(award.name))
+      visit(award, trail.path)
+    }
+
+    if subgroups.is_empty() { continue }
+    trail.visit(level, subgroups[0].name)
+    waiting.push((Children { awards: awards[count..], subgroups: subgroups[1..] }, level))
+    waiting.push((subgroups[0].children(), level + 1))
   }
 }

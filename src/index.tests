@@ -1,11 +1,12 @@
+import ./budget { Budget }
 import ./samples { picture }
 import ./sheet
 
 fn rows_for(awards: Str) -> List<Text> {
-  root = sheet.read("Faculty,Department,Award,Amount\n{awards}")
+  Budget { root, names } = sheet.read("Faculty,Department,Award,Amount\n{awards}")
   var bytes = List<u8>()
   tiles = layout.lay_out(root, picture(20, 10), 30)
-  write(tiles, labels.place(tiles), row => bytes.extend(row))
+  write(tiles, labels.place(tiles, names), names, row => bytes.extend(row))
   bytes.utf8_lossy().lines()[1..].map(line => copy line)
 }
 

@@ -4,6 +4,7 @@ import unicode
 import ./budget { Amount }
 import ./font { Column, line_height }
 import ./layout { Tile }
+import ./names { Names }
 import ./rect { Rect }
 
 // Sizes in the font's pixels are multiplied by a label's scale.
@@ -40,7 +41,7 @@ spec fn Outcome.stays_inside(self, rect: Rect) -> Bool {
 }
 
 // Returns an outcome for each tile. The tiles are in the order that `layout.lay_out` gives.
-pub fn place(tiles: [Tile]) -> List<Outcome> {
+pub fn place(tiles: [Tile], names: Names) -> List<Outcome> {
   claim result.size == tiles.size
   claim every at, outcome in result { outcome.stays_inside(tiles[at].rect) }
 
@@ -52,7 +53,7 @@ pub fn place(tiles: [Tile]) -> List<Outcome> {
   for tile in tiles[1..] {
     ancestors.truncate(tile.depth)
     outcome = if room_below(tile.rect, ancestors) is some(room) {
-      label_tile(tile, room, zoom)
+      label_tile(tile, names, room, zoom)
     } else {
       Outcome.no_room
     }
@@ -79,12 +80,12 @@ fn room_below(rect: Rect, frames: [Rect?]) -> Rect? {
   room
 }
 
-fn label_tile(tile: Tile, room: Rect, zoom: Int) -> Outcome {
+fn label_tile(tile: Tile, names: Names, room: Rect, zoom: Int) -> Outcome {
   claim result.stays_inside(room)
 
   if room.height < line_height + 2 * padding { return :no_room }
   style = if tile.is_final() { Style.centered } else { Style.heading }
-  words = typeset_words(tile.piece.name()) else return :no_glyph
+  words = typeset_words(tile.piece.name_at(0, names)) else return :no_glyph
   figure = font.typeset(amount_text(tile.piece.amount, style)) else panic("the font has digits")
 
   // Large tiles get large letters, and the outermost groups get the largest.

@@ -1,3 +1,4 @@
+import ./budget { Budget }
 import ./samples { any_budget, picture }
 import ./sheet
 
@@ -9,8 +10,8 @@ fn set(text: Str) -> List<Column> {
 }
 
 fn outcomes_for(rows: Str, width: Int, height: Int) -> List<Outcome> {
-  root = sheet.read("Faculty,Award,Amount\n{rows}")
-  place(layout.lay_out(root, picture(width, height), 1))
+  Budget { root, names } = sheet.read("Faculty,Award,Amount\n{rows}")
+  place(layout.lay_out(root, picture(width, height), 1), names)
 }
 
 fn award_outcome(name: Str, width: Int, height: Int) -> Outcome {
@@ -43,8 +44,8 @@ test "an award's label goes below its group's heading" {
 }
 
 test "a pool says how many awards it holds" {
-  expect place(layout.lay_out(sheet.read("A,B\na,1\nb,2"), picture(100, 50), 5000))[1]
-      is :with_amount(label)
+  Budget { root, names } = sheet.read("A,B\na,1\nb,2")
+  expect place(layout.lay_out(root, picture(100, 50), 5000), names)[1] is :with_amount(label)
     and label.lines == [set("2 small awards"), set("3")]
 }
 
@@ -59,13 +60,13 @@ test "a label has all of its name, is inside its tile, and is under no other lab
   width: ScreenSide,
   height: ScreenSide,
 ) {
-  root = any_budget(seed)
+  Budget { root, names } = any_budget(seed)
   tiles = layout.lay_out(root, picture(width, height), 36)
   var frames = List<Rect>()
-  for at, outcome in place(tiles) {
+  for at, outcome in place(tiles, names) {
     label = outcome.label() else continue
     shown = inked_columns(label.lines.flat_map(line => copy line))
-    name = inked_columns(set(tiles[at].piece.name()))
+    name = inked_columns(set(tiles[at].piece.name_at(0, names)))
     expect shown.first_items(name.size) == name
     expect (shown.size > name.size) == (outcome is :with_amount(_))
 

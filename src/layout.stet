@@ -1,5 +1,5 @@
 // Lays a whole budget out as nested rectangles, which are called tiles.
-import ./budget { Node }
+import ./budget { Group }
 import ./pooling { MinArea, Piece }
 import ./rect { Rect }
 import ./squarify
@@ -12,8 +12,8 @@ pub data Tile {
 }
 
 // Returns the group that this tile is divided among, or none for an award or a pool.
-pub fn Tile.group(self) -> read Node? {
-  if @piece.content is :single(node) and not node.is_award() { node } else { none }
+pub fn Tile.group(self) -> read Group? {
+  if @piece.content is :group(group) { group } else { none }
 }
 
 // Whether the tile is painted, and not divided further.
@@ -43,7 +43,7 @@ spec fn final_awards(tiles: [Tile]) -> Int {
 }
 
 // Returns every tile, each followed by those inside it, largest first.
-pub fn lay_out(root: Node, picture: Rect, min_area: MinArea) -> List<Tile> {
+pub fn lay_out(root: Group, picture: Rect, min_area: MinArea) -> List<Tile> {
   // Every pixel belongs to exactly one final tile.
   claim every x: Int, y: Int { final_layers(result, x, y) == Int(picture.covers(x, y)) }
 
@@ -60,7 +60,7 @@ pub fn lay_out(root: Node, picture: Rect, min_area: MinArea) -> List<Tile> {
 
   var tiles = List<Tile>()
   var waiting: List<Tile> = [
-    Tile { piece: pooling.single(root), rect: picture, parent: none, depth: 0 },
+    Tile { piece: pooling.of_group(root), rect: picture, parent: none, depth: 0 },
   ]
   while waiting.pop() is some(tile) {
     invariant every at: Int, x: Int, y: Int {
@@ -86,7 +86,13 @@ pub fn lay_out(root: Node, picture: Rect, min_area: MinArea) -> List<Tile> {
   tiles
 }
 
-fn subdivide(group: Node, whole: Rect, parent: Size, depth: Size, min_area: MinArea) -> List<Tile> {
+fn subdivide(
+  group: Group,
+  whole: Rect,
+  parent: Size,
+  depth: Size,
+  min_area: MinArea,
+) -> List<Tile> {
   // Children exactly fill their parent.
   claim every x: Int, y: Int { layers(result, x, y) == Int(whole.covers(x, y)) }
   claim every at: Int, x: Int, y: Int {
@@ -98,7 +104,15 @@ fn subdivide(group: Node, whole: Rect, parent: Size, depth: Size, min_area: MinA
     tile.piece.follows_rule(group, whole.width * whole.height, min_area)
   }
 
-  pieces = pooling.pieces(group, whole.area(), min_area)
+  var pieces = List<Piece>()
+  for piece in pooling.pieces(group, whole.area(), min_area) {
+    if piece.content is :awards(series) {
+      for at in 0..series.size { pieces.push(pooling.of_awards(series[at..at + 1])) }
+    } else {
+      pieces.push(piece)
+    }
+  }
+
   rects = squarify.divide(whole, pieces.map(piece => piece.amount.units))
   List.filled_by(pieces.size, at => Tile { piece: pieces[at], rect: rects[at], parent, depth })
 }

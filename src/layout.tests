@@ -1,3 +1,4 @@
+import ./budget { Budget }
 import ./samples { SmallSide, any_budget, award_names, picture }
 
 // Returns each pixel of each rectangle, in order, including any repeats.
@@ -18,7 +19,7 @@ test "final tiles fill the picture, and children fill their parent" (
   height: SmallSide,
   min_area: SmallSide,
 ) {
-  root = any_budget(seed)
+  root = any_budget(seed).root
   tiles = lay_out(root, picture(width, height), min_area)
   expect pixels(tiles.filter(tile => tile.is_final()).map(tile => tile.rect))
     == pixels([picture(width, height)])
@@ -35,14 +36,15 @@ test "final tiles fill the picture, and children fill their parent" (
 }
 
 test "each award is in exactly one final tile" (seed: u32, side: SmallSide, min_area: SmallSide) {
-  root = any_budget(seed)
-  var names = List<Text>()
+  Budget { root, names } = any_budget(seed)
+  var found = List<Text>()
   for tile in lay_out(root, picture(side, side), min_area) {
     match tile.piece.content {
-      :single(node) => if node.is_award() { names.push(node.name) }
-      :pool(members) => names.append(members.flat_map(award_names))
+      :awards(series) => found.append(series.map(award => copy names.text_of(award.name)))
+      :pool(members) => found.append(award_names(members, names))
+      :group(_) => {}
     }
   }
 
-  expect names.sorted() == award_names(root).sorted()
+  expect found.sorted() == award_names(root.children(), names).sorted()
 }

@@ -1,3 +1,4 @@
+import ./budget { Budget }
 import ./layout
 import ./samples { any_budget, picture }
 import ./sheet
@@ -14,7 +15,8 @@ fn drawn(label: Label, width: Int, height: Int) -> Canvas {
 }
 
 test "a centered label has white letters with an outline" {
-  outcomes = labels.place(layout.lay_out(sheet.read("Award,Amount\nTo,1"), picture(14, 16), 1))
+  Budget { root, names } = sheet.read("Award,Amount\nTo,1")
+  outcomes = labels.place(layout.lay_out(root, picture(14, 16), 1), names)
   canvas = drawn(outcomes[1].label() else panic("it fits"), 14, 16)
   rows = List.filled_by(9, y => {
     canvas.row(4 + y)
@@ -43,8 +45,8 @@ test "all of a label is drawn, and nothing outside its frame changes" (
   height: ScreenSide,
   choice: u8,
 ) {
-  root = any_budget(seed)
-  placed = labels.place(layout.lay_out(root, picture(width, height), 36))
+  Budget { root, names } = any_budget(seed)
+  placed = labels.place(layout.lay_out(root, picture(width, height), 36), names)
     .filter(outcome => outcome.label() is not none)
   if placed.is_empty() { return }
   label = placed[Int(choice) % placed.size].label() else panic("it has a label")

@@ -5,7 +5,7 @@ import cli
 import csv
 import io
 import system
-import ./budget { Node }
+import ./budget { Budget }
 import ./canvas { Canvas }
 import ./cushion
 import ./index
@@ -40,7 +40,7 @@ fn read_input(file: cli.File?) -> (List<u8>, io.Stat?) {
   (redirected.read_all(), redirected.stat())
 }
 
-fn parse_budget(bytes: [u8]) -> Node {
+fn parse_budget(bytes: [u8]) -> Budget {
   text = bytes.utf8() else fail Failure.bad_budget("the budget isn't UTF-8")
   sheet.read(text) catch e {
     fail Failure.bad_budget(match e {
@@ -64,7 +64,7 @@ fn check_spares(output: cli.File?, kept: io.Stat?, message: Str) {
 
 fn run(options: Options) {
   (bytes, source) = read_input(options.file) catch e { fail Failure.read_failed("{e}") }
-  root = parse_budget(bytes)
+  Budget { root, names } = parse_budget(bytes)
   check_spares(options.out, source, "--out would overwrite the budget")
   check_spares(options.index, source, "--index would overwrite the budget")
 
@@ -72,7 +72,7 @@ fn run(options: Options) {
   tiles = layout.lay_out(root, whole, options.min_area)
   var canvas = Canvas.new(options.width, options.height)
   cushion.paint(tiles, edit canvas)
-  outcomes = labels.place(tiles)
+  outcomes = labels.place(tiles, names)
   for outcome in outcomes {
     if outcome.label() is some(label) { lettering.draw(label, edit canvas) }
   }
@@ -83,7 +83,7 @@ fn run(options: Options) {
 
   // Two names can only be compared once the file exists.
   check_spares(options.index, identify(options.out), "--index would overwrite the picture")
-  io.save_or_print(options.index?.path(), add => index.write(tiles, outcomes, add)) catch e {
+  io.save_or_print(options.index?.path(), add => index.write(tiles, outcomes, names, add)) catch e {
     fail Failure.write_failed("the picture was written, but not its index: {e}")
   }
 }

@@ -1,10 +1,11 @@
 // Decides which of a group's children are drawn, and pools the rest.
-import ./budget { Amount, Node }
+import ./budget { Amount, Award, Children, Group, Money }
+import ./names { Names }
 
 pub type MinArea = Int where it >= 1
 
-// What one rectangle stands for. A pool's members are siblings.
-pub type Content = single(read Node) | pool([Node])
+// A group or a pool gets one rectangle, and each of a series of awards gets its own.
+pub type Content = awards([Award]) | group(read Group) | pool(Children)
 
 pub type Piece {
   pub readonly content: Content,
@@ -12,85 +13,137 @@ pub type Piece {
   pub readonly award_count: Size,
 }
   claim match @content {
-    :single(node) => @amount == node.amount and @award_count == node.award_count
-    :pool(members) => @amount.units == members.sum(node => node.amount.units)
-      and @award_count == members.sum(node => node.award_count)
+    :awards(awards) =>
+      @amount.units == awards.sum(award => award.amount.units) and @award_count == awards.size
+    :group(group) => @amount == group.amount and @award_count == group.award_count
+    :pool(members) => @amount.units
+        == members.awards.sum(award => award.amount.units)
+          + members.subgroups.sum(child => child.amount.units)
+      and @award_count == members.awards.size + members.subgroups.sum(child => child.award_count)
   }
 
-pub fn Piece.name(self) -> Text {
+pub fn Piece.tile_count(self) -> Size {
+  if @content is :awards(awards) { awards.size } else { 1 }
+}
+
+pub fn Piece.name_at(self, at: Size, names: Names) -> Text {
   match @content {
-    :single(node) => node.name
+    :awards(awards) => names.text_of(awards[at].name)
+    :group(group) => group.name
     :pool(_) => @award_count.with_noun("small award", "small awards")
   }
 }
 
-pub fn single(node: Node) -> Piece {
-  Piece { content: :single(node), amount: node.amount, award_count: node.award_count }
+pub fn Piece.amount_at(self, at: Size) -> Amount {
+  if @content is :awards(awards) { awards[at].amount } else { @amount }
 }
 
-fn pool(members: [Node]) -> Piece {
+pub fn of_group(group: Group) -> Piece {
+  Piece { content: :group(group), amount: group.amount, award_count: group.award_count }
+}
+
+pub fn of_awards(awards: [Award]) -> Piece {
+  amount = Money.units(awards.sum(award => award.amount.units))
+  Piece { content: :awards(awards), amount, award_count: awards.size }
+}
+
+fn pool(awards: [Award], subgroups: [Group]) -> Piece {
+  units = awards.sum(award => award.amount.units) + subgroups.sum(child => child.amount.units)
   Piece {
-    content: :pool(members),
-    amount: budget.total(members),
-    award_count: budget.award_count(members),
+    content: :pool(Children { awards, subgroups }),
+    amount: Money.units(units),
+    award_count: awards.size + subgroups.sum(child => child.award_count),
   }
 }
 
-// Returns the pieces that share a group's `area` pixels, largest first. There's at most one pool,
-// and at least a pixel for each piece.
-pub fn pieces(group: Node, area: Int, min_area: MinArea) -> List<Piece> {
-  require not group.is_award(), area >= 1
-
-  // No money and no award vanishes.
-  claim result.sum(piece => piece.amount.units) == group.amount.units
-  claim result.sum(piece => piece.award_count) == group.award_count
-
-  claim every piece in result { piece.follows_rule(group, area, min_area) }
-
-  children = group.children[..]
-  drawn = drawn_count(group, area, min_area)
-  var found = children[..drawn].map(child => single(child))
-  if drawn < children.size {
-    rest = pool(children[drawn..])
-    found.insert(found.partition_point(piece => piece.amount >= rest.amount), rest)
-  }
-
-  found
-}
-
-// Returns how many of the children, from the largest, get a rectangle of their own.
-fn drawn_count(group: Node, area: Int, min_area: MinArea) -> Size {
+// Returns the pieces that share a group's `area` pixels, with their tiles largest first. There's at
+// most one pool, and at least a pixel for each tile.
+pub fn pieces(group: Group, area: Int, min_area: MinArea) -> List<Piece> {
   require area >= 1
 
-  claim result <= group.children.size
-  claim every at in 0..result { has_room(group.children[at], group, area, min_area) }
-  claim min_area == 1 or every at in result..group.children.size {
-    not has_room(group.children[at], group, area, min_area)
+  // No money and no award vanishes.
+  tested claim result.sum(piece => piece.amount.units) == group.amount.units
+  tested claim result.sum(piece => piece.award_count) == group.award_count
+
+  tested claim every piece in result { piece.follows_rule(group, area, min_area) }
+
+  (award_count, subgroup_count) = drawn_counts(group, area, min_area)
+  var others = group.subgroups[..subgroup_count].map(child => of_group(child))
+  if award_count < group.awards.size or subgroup_count < group.subgroups.size {
+    rest = pool(group.awards[award_count..], group.subgroups[subgroup_count..])
+    others.insert(others.partition_point(piece => piece.amount >= rest.amount), rest)
   }
 
-  children = group.children[..]
-  count = children.find_where(child => is_too_small(child.amount, group.amount, area, min_area))
-    else return children.size
-  if count < area { return count }
+  merge(group.awards[..award_count], others)
+}
 
-  // There's a drawn child for every pixel, so the smallest can't have room for more than one.
-  spec smallest = children[count - 1].amount.units
-  prove children[..count].sum(child => child.amount.units) >= count * smallest
-  area - 1  // The pool needs a pixel too.
+// A series is a unit of work for one core, so it's kept short.
+const longest_series = 512
+
+// Puts the awards among the other pieces, in order of their amounts.
+fn merge(awards: [Award], take others: List<Piece>) -> List<Piece> {
+  var merged = List<Piece>(), placed: Size = 0, next: Size = 0
+  while placed < awards.size or next < others.size {
+    waiting = awards[placed..min(placed + longest_series, awards.size)]
+    count = if next < others.size {
+      budget.count_before(waiting, others[next].amount)
+    } else {
+      waiting.size
+    }
+
+    if count > 0 {
+      merged.push(of_awards(awards[placed..placed + count]))
+      placed += count
+    } else {
+      merged.push(others[next])
+      next += 1
+    }
+  }
+
+  merged
+}
+
+// Returns how many of the awards, and how many of the subgroups, get a rectangle of their own.
+fn drawn_counts(group: Group, area: Int, min_area: MinArea) -> (Size, Size) {
+  require area >= 1
+
+  tested claim result.0 <= group.awards.size and result.1 <= group.subgroups.size
+  tested claim every at, award in group.awards {
+    is_fair(award.amount, at < result.0, group, area, min_area)
+  }
+
+  tested claim every at, child in group.subgroups {
+    is_fair(child.amount, at < result.1, group, area, min_area)
+  }
+
+  (awards, subgroups) = (group.awards[..], group.subgroups[..])
+  award_count =
+    awards.partition_point(award => not is_too_small(award.amount, group.amount, area, min_area))
+  subgroup_count =
+    subgroups.partition_point(child => not is_too_small(child.amount, group.amount, area, min_area))
+  has_pool = award_count < awards.size or subgroup_count < subgroups.size
+  if not has_pool or award_count + subgroup_count < area { return (award_count, subgroup_count) }
+
+  // There's a drawn child for every pixel, so they're all equal. The last gives its pixel to the
+  // pool.
+  if subgroup_count > 0 { (award_count, subgroup_count - 1) } else { (award_count - 1, 0) }
+}
+
+pub spec fn Piece.follows_rule(self, group: Group, area: Int, min_area: Int) -> Bool {
+  match @content {
+    :awards(awards) => every award in awards { is_fair(award.amount, true, group, area, min_area) }
+    :group(child) => is_fair(child.amount, true, group, area, min_area)
+    :pool(members) => (every award in members.awards {
+      is_fair(award.amount, false, group, area, min_area)
+    }) and every child in members.subgroups { is_fair(child.amount, false, group, area, min_area) }
+  }
 }
 
 // Only what has room is drawn. Only what has none is pooled, unless an award may be as small as the
 // pool's one pixel.
-pub spec fn Piece.follows_rule(self, group: Node, area: Int, min_area: Int) -> Bool {
-  match @content {
-    :single(node) => has_room(node, group, area, min_area)
-    :pool(members) => min_area == 1
-      or every node in members { not has_room(node, group, area, min_area) }
-  }
-}
-
-spec fn has_room(child: Node, group: Node, area: Int, min_area: Int) -> Bool {
-  child.amount > 0 and child.amount.units * area >= min_area * group.amount.units
+spec fn is_fair(amount: Amount, is_drawn: Bool, group: Group, area: Int, min_area: Int) -> Bool {
+  has_room = amount > 0 and amount.units * area >= min_area * group.amount.units
+  if is_drawn { has_room } else { min_area == 1 or not has_room }
 }
 
 // Whether an amount's exact share of `area` pixels is less than `min_area`.

@@ -1,9 +1,14 @@
+fn listed(awards: [Award]) -> Text { awards.map(award => "{award.amount.units / 100}").join(" ") }
+
 fn pieces_of(amounts: [Int], area: Int, min_area: MinArea) -> Text {
-  group = budget.group("", amounts.map(amount => budget.award("{amount}", budget.Money(amount))))
+  var names = Names.new()
+  name = names.add("award")
+  group = budget.group("", amounts.map(amount => Award { name, amount: Money(amount) }))
   pieces(group, area, min_area)
     .map(piece => match piece.content {
-      :single(node) => copy node.name
-      :pool(members) => "[{members.map(node => copy node.name).join(" ")}]={piece.amount}"
+      :awards(awards) => listed(awards)
+      :group(child) => copy child.name
+      :pool(members) => "[{listed(members.awards)}]={piece.amount}"
     })
     .join(" ")
 }

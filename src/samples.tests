@@ -1,6 +1,7 @@
 // Budgets for the other modules' tests.
 import random
-import ./budget { Money, Node }
+import ./budget { Award, Budget, Children, Group, Money }
+import ./names { Names }
 import ./rect { Rect }
 
 pub type SmallSide = Int where 1 <= it <= 48
@@ -9,26 +10,27 @@ pub fn picture(width: Int, height: Int) -> Rect { Rect { x: 0, y: 0, width, heig
 
 // A ragged tree of up to four levels, whose amounts range from zero to millions. No two nodes have
 // the same name.
-pub fn any_budget(seed: u32) -> Node {
-  var rng = random.new(seed)
-  any_group(edit rng, "n", 3)
+pub fn any_budget(seed: u32) -> Budget {
+  var rng = random.new(seed), names = Names.new()
+  root = any_group(edit rng, edit names, "n", 3)
+  Budget { root, names }
 }
 
-fn any_group(edit rng: random.Rng, name: Str, levels_below: Int) -> Node {
-  var children = List<Node>()
+fn any_group(edit rng: random.Rng, edit names: Names, name: Str, levels_below: Int) -> Group {
+  var awards = List<Award>(), subgroups = List<Group>()
   for at in 0..1 + rng.below(6) {
-    children.push(
-      if levels_below > 0 and rng.below(2) == 0 {
-        any_group(edit rng, "{name} {at}", levels_below - 1)
-      } else {
-        budget.award("{name} {at}", Money.units(rng.below(1 << (5 * rng.below(7)))))
-      }
-    )
+    if levels_below > 0 and rng.below(2) == 0 {
+      subgroups.push(any_group(edit rng, edit names, "{name} {at}", levels_below - 1))
+    } else {
+      amount = Money.units(rng.below(1 << (5 * rng.below(7))))
+      awards.push(Award { name: names.add("{name} {at}"), amount })
+    }
   }
 
-  budget.group(name, children)
+  budget.group(name, awards).with_subgroups(subgroups)
 }
 
-pub fn award_names(node: Node) -> List<Text> {
-  if node.children.is_empty() { [node.name] } else { node.children.flat_map(award_names) }
+pub fn award_names(children: Children, names: Names) -> List<Text> {
+  children.awards.map(award => copy names.text_of(award.name))
+    + children.subgroups.flat_map(child => award_names(child.children(), names))
 }

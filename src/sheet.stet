@@ -1,8 +1,10 @@
 // Reads a budget from CSV. Below a header, each row is one award: the groups that hold it from the
 // outermost in, then its name, and then its amount.
 import csv
+import parallel
 import unicode
-import ./budget { Amount, Money, Node }
+import ./budget { Amount, Award, Budget, Group, Money }
+import ./names { Names }
 
 pub table Problem  | message: Str {
   too_few_columns  | "expected a header with at least two columns, a name and an amount"
@@ -19,17 +21,17 @@ pub data BadRow { line: Int, problem: Problem }
 pub data NothingToDraw {}
 
 // A group whose rows are still being read. Its subgroups are added once they're complete.
-type OpenGroup { name: Text, parent: Size, awards: List<Node> = [], subgroups: List<Node> = [] }
+type OpenGroup { name: Text, parent: Size, awards: List<Award> = [], subgroups: List<Group> = [] }
 
 // The first group is the whole budget, and every other comes after its parent.
 type Builder {
   groups: List<OpenGroup> = [OpenGroup { name: "", parent: 0 }],
   positions: Map<(Size, Text), Size> = Map(),  // by a group's parent and name
   total: Amount = 0,
+  names: Names = Names.new(),
 }
 
-// Returns the group that holds the whole budget, whose name is empty.
-pub fn read(text: Str) -> Node {
+pub fn read(text: Str) -> Budget {
   var reader = csv.reader(text, ',')
   if not reader.next() { fail NothingToDraw {} }
   column_count = reader.row.size
@@ -81,7 +83,8 @@ fn Builder.add_row(edit self, cells: [Text]) {
     }
   }
 
-  @groups[parent].awards.push(budget.award(name, amount))
+  award = Award { name: @names.add(name), amount }
+  @groups[parent].awards.push(award)
 }
 
 fn Builder.find_or_open(edit self, parent: Size, take name: Text) -> Size {
@@ -92,15 +95,17 @@ fn Builder.find_or_open(edit self, parent: Size, take name: Text) -> Size {
   @groups.size - 1
 }
 
-fn Builder.finish(take self) -> Node {
+fn Builder.finish(take self) -> Budget {
+  bounds = List.filled_by(@groups.size + 1, at => at)
+  var closed = parallel.map_parts(edit @groups, bounds, (_, edit part) => {
+    budget.group(replace(edit part[0].name, ""), part[0].awards.take())
+  })
+
   loop {
-    OpenGroup { name, parent, awards, subgroups } =
-      @groups.pop() else panic("the whole budget is a group")
-    var children = awards, later = subgroups
-    later.reverse()  // They were completed from the last to the first.
-    children.append(later)
-    group = budget.group(name, children)
-    if @groups.is_empty() { return group }
-    @groups[parent].subgroups.push(group)
+    var open = @groups.pop() else panic("the whole budget is a group")
+    open.subgroups.reverse()  // They were completed from the last to the first.
+    group = closed.remove(@groups.size).with_subgroups(open.subgroups.take())
+    if @groups.is_empty() { return Budget { root: group, names: take @names } }
+    @groups[open.parent].subgroups.push(group)
   }
 }

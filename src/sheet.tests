@@ -1,7 +1,11 @@
-fn outline(node: Node) -> Text {
-  inside = node.children.map(child => outline(child)).join(", ")
-  if node.is_award() { "{node.name} {node.amount}" } else { "{node.name} {node.amount} ({inside})" }
+// Lists a group's awards, and then its subgroups.
+fn outline_group(group: Group, names: Names) -> Text {
+  inside = group.awards.map(award => "{names.text_of(award.name)} {award.amount}")
+    + group.subgroups.map(child => outline_group(child, names))
+  "{group.name} {group.amount} ({inside.join(", ")})"
 }
+
+fn outline(whole: Budget) -> Text { outline_group(whole.root, whole.names) }
 
 fn read_rows(rows: Str) -> Text { outline(read("Faculty,Department,Award,Amount\n{rows}")) }
 
@@ -16,13 +20,13 @@ test "groups with equal amounts keep their order, after any such awards" {
 }
 
 test "an award can sit at any level" {
-  expect read_rows("Arts,,Prize,2\n,,Reserve,1\n") == " 3.00 (Arts 2.00 (Prize 2.00), Reserve 1.00)"
+  expect read_rows("Arts,,Prize,2\n,,Reserve,1\n") == " 3.00 (Reserve 1.00, Arts 2.00 (Prize 2.00))"
   expect outline(read("Award,Amount\nPrize,2")) == " 2.00 (Prize 2.00)"
 }
 
 test "rows with the same names stay separate awards" {
   expect read_rows("Arts,,Trip,2\nArts,,Trip,2\n,,Arts,1\n")
-    == " 5.00 (Arts 4.00 (Trip 2.00, Trip 2.00), Arts 1.00)"
+    == " 5.00 (Arts 1.00, Arts 4.00 (Trip 2.00, Trip 2.00))"
 }
 
 test "departments with one name in two faculties stay separate" {
@@ -66,6 +70,6 @@ test "damaged input is read or refused, and never panics" (position: u8, new_byt
   var input = copy "F,D,A,Sum\nArts,Music,\"Op, era\",5.25\nArts,,Café,0\n".bytes
   at = Int(position) % input.size
   if new_byte is some(byte) { input[at] = byte } else { input.truncate(at) }
-  root = read(input.utf8_lossy()) catch _ { return }
-  expect root.amount > 0
+  whole = read(input.utf8_lossy()) catch _ { return }
+  expect whole.root.amount > 0
 }

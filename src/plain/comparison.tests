@@ -2,6 +2,7 @@
 // The real one has to give the same pixels, the same index and the same refusals.
 import csv
 import random
+import ../budget { Budget }
 import ../canvas as fast_canvas
 import ../cushion as fast_cushion
 import ../index as fast_index
@@ -46,7 +47,7 @@ fn plain_answer(input: [u8], whole: Rect, min_area: Int) -> Answer {
 
 fn fast_answer(input: [u8], whole: Rect, min_area: Int) -> Answer {
   text = input.utf8() else return :refused("the budget isn't UTF-8")
-  root = fast_sheet.read(text) catch e {
+  Budget { root, names } = fast_sheet.read(text) catch e {
     return :refused(match e {
       fast_sheet.BadRow(row) => "line {row.line}: {row.problem.message}"
       fast_sheet.NothingToDraw(_) => "the budget has no money to draw"
@@ -57,12 +58,12 @@ fn fast_answer(input: [u8], whole: Rect, min_area: Int) -> Answer {
   tiles = fast_layout.lay_out(root, whole, min_area)
   var canvas = fast_canvas.Canvas.new(whole.width, whole.height), rows = List<u8>()
   fast_cushion.paint(tiles, edit canvas)
-  outcomes = fast_labels.place(tiles)
+  outcomes = fast_labels.place(tiles, names)
   for outcome in outcomes {
     if outcome.label() is some(label) { fast_lettering.draw(label, edit canvas) }
   }
 
-  fast_index.write(tiles, outcomes, row => rows.extend(row))
+  fast_index.write(tiles, outcomes, names, row => rows.extend(row))
   var rgb = List<u8>()
   for y in 0..whole.height {
     for ink in canvas.row(y) { rgb.extend(palette.colors[ink]) }
@@ -167,6 +168,11 @@ test "generated budgets" (seed: u32) {
   var rng = random.new(seed)
   input = any_sheet(edit rng, 1 + seed % 50)
   expect_same(input, 1 + rng.below(250), 1 + rng.below(150), 1 << rng.below(10))
+}
+
+test "ties, in a picture with a pixel or so for each child" {
+  rows = "G,Award,Amount\nA,a,1\n,b,1\nB,c,{each(0..3)}\n,d,{each(0..3)}\n{each("", "C")},e,0\n"
+  expect_same(rows, each(1..7), 1, each(1, 2))
 }
 
 test "long budgets" {

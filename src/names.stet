@@ -1,0 +1,50 @@
+// The awards' names, packed into pages so that each needs no memory of its own.
+
+const page_stride = 1 << 40
+
+// A name comes after a byte that holds its size, or after this byte and eight that do.
+const long_marker = 255
+
+// A page's number times `page_stride`, plus a position in that page.
+pub type Name { place: Int where it >= 0 }
+
+pub type Names { pages: List<List<u8>> }
+
+pub fn Names.new() -> Names { Names { pages: [[]] } }
+
+// The name has to be UTF-8.
+pub inline fn Names.add(edit self, name: [u8]) -> Name {
+  number = @pages.size - 1
+  edit page = @pages[number]
+  place = number * page_stride + page.size
+  if name.size < long_marker {
+    page.push(u8(name.size))
+  } else {
+    page.push(long_marker)
+    page.put_le64(u64(name.size))
+  }
+
+  page.extend(name)
+  Name { place }
+}
+
+pub inline fn Names.bytes_of(self, name: Name) -> [u8] {
+  from self
+
+  (page, at) = (@pages[name.place / page_stride][..], name.place % page_stride)
+  if page[at] == long_marker { return page[at + 9..at + 9 + Int(page.load_le64(at + 1))] }
+  page[at + 1..at + 1 + page[at]]
+}
+
+pub fn Names.text_of(self, name: Name) -> Str {
+  from self
+
+  @bytes_of(name).utf8() else panic("a name is UTF-8")
+}
+
+test "names of any size read back" {
+  texts = [0, 1, 254, 255, 256, 70_000, 3].map(size => "x".repeat(size))
+  var names = Names.new(), added = List<Name>()
+  for text in texts { added.push(names.add(text)) }
+  expect added.map(name => copy names.text_of(name)) == texts
+}
