@@ -4,7 +4,7 @@
 // tile is a linear function of x alone, and its slope down is one of y alone. The inner loop steps
 // a slope by its constant difference, and looks the shade up by the two slopes.
 import ./canvas { Canvas }
-import ./layout { Tile }
+import ./layout { Run }
 import ./palette { Ink }
 import ./rect { Rect, Side }
 
@@ -54,27 +54,29 @@ type Surface {
   group_bulge: Int = first_group_bulge,
 }
 
-fn Surface.with_bulge(self, tile: Tile) -> Surface {
-  bulge = if tile.is_final() { final_bulge } else { @group_bulge }
+fn Surface.with_bulge(self, rect: Rect, bulge: Int) -> Surface {
   Surface {
-    across: @across.with_bulge(tile.rect.x, tile.rect.width, bulge),
-    down: @down.with_bulge(tile.rect.y, tile.rect.height, bulge),
+    across: @across.with_bulge(rect.x, rect.width, bulge),
+    down: @down.with_bulge(rect.y, rect.height, bulge),
     group_bulge: @group_bulge * 3 / 4,
   }
 }
 
-// Paints every final tile. The tiles are in the order that `layout.lay_out` gives.
-pub fn paint(tiles: [Tile], edit canvas: Canvas) {
+// Paints every final tile. The runs are in the order that `layout.lay_out` gives.
+pub fn paint(runs: [Run], edit canvas: Canvas) {
   // Each tile at the outermost level that's divided gets a hue.
-  hue_depth = tiles.first_where(tile => tile.rect != tiles[0].rect)?.depth
-  var surfaces: List<Surface> = [Surface {}], hues_used: Size = 0  // a surface for each depth
-  for tile in tiles[1..] {
-    surfaces.truncate(tile.depth)
-    surfaces.push(surfaces[tile.depth - 1].with_bulge(tile))
-    if tile.depth == hue_depth { hues_used += 1 }
-    if tile.is_final() {
-      ramp = palette.ramp(max(hues_used - 1, 0), tile.piece.content is :pool(_))
-      shade(tile.rect, surfaces[tile.depth], ramp, edit canvas)
+  hue_depth = runs.first_where(run => run.rect() != runs[0].rect())?.depth
+  var grounds: List<(Surface, Size)> = [(Surface {}, 0)], hues_used: Size = 0
+  for run in runs[1..] {
+    (surface, inherited) = grounds[run.parent else panic("only the first run has no parent")]
+    has_own_hues = run.depth == hue_depth
+    hue = if has_own_hues { hues_used } else { inherited }
+    if has_own_hues { hues_used += run.tiles.size }
+    grounds.push((surface.with_bulge(run.rect(), surface.group_bulge), hue))
+    if not run.is_final() { continue }
+    for at in 0..run.tiles.size {
+      ramp = palette.ramp(hue + at * Int(has_own_hues), run.piece.content is :pool(_))
+      shade(run.rect(at), surface.with_bulge(run.rect(at), final_bulge), ramp, edit canvas)
     }
   }
 }

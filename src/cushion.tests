@@ -1,10 +1,10 @@
 import ./budget { Group }
-import ./samples { SmallSide, any_budget, picture }
+import ./samples { SmallSide, Tile, any_budget, picture, tiles_of }
 import ./sheet
 
-fn painted(tiles: [Tile]) -> Canvas {
-  var canvas = Canvas.new(tiles[0].rect.width, tiles[0].rect.height)
-  paint(tiles, edit canvas)
+fn painted(runs: [Run]) -> Canvas {
+  var canvas = Canvas.new(runs[0].rect().width, runs[0].rect().height)
+  paint(runs, edit canvas)
   canvas
 }
 
@@ -24,7 +24,7 @@ fn plain_shade(tiles: [Tile], x: Int, y: Int) -> Int {
     from_left = (F64(x - tile.rect.x) + 0.5) / F64(tile.rect.width)
     from_top = (F64(y - tile.rect.y) + 0.5) / F64(tile.rect.height)
     if 0.0 < from_left < 1.0 and 0.0 < from_top < 1.0 {
-      edge_slope = if tile.is_final() { 0.8 } else { 0.6 * 0.75.powi(tile.depth - 1) }
+      edge_slope = if tile.is_final { 0.8 } else { 0.6 * 0.75.powi(tile.depth - 1) }
       across += edge_slope * (1.0 - 2.0 * from_left)
       down += edge_slope * (1.0 - 2.0 * from_top)
     }
@@ -35,8 +35,8 @@ fn plain_shade(tiles: [Tile], x: Int, y: Int) -> Int {
 
 // The table rounds each slope, which can change the shade by one.
 fn expect_plain_shades(root: Group, width: Int, height: Int) {
-  tiles = layout.lay_out(root, picture(width, height), 4)
-  canvas = painted(tiles)
+  runs = layout.lay_out(root, picture(width, height), 4)
+  (canvas, tiles) = (painted(runs), tiles_of(runs))
   for y in 0..height {
     for x in 0..width {
       expect (canvas.shade_at(x, y) - plain_shade(tiles, x, y)).abs() <= 1

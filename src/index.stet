@@ -1,8 +1,8 @@
 // Writes the index: a CSV row for each tile, and one for each award inside a pool.
 import csv
 import ./budget { Award, Children }
-import ./labels { Outcome }
-import ./layout { Tile }
+import ./labels { Outcome, Outcomes }
+import ./layout { Run }
 import ./names { Names }
 
 const header: List<Text> = [
@@ -21,30 +21,42 @@ fn Trail.visit(edit self, depth: Size, name: Str) {
   @ends.push(@path.size)
 }
 
-// Passes the index to `add`, a row at a time. A tile's id is its position in `tiles`.
-pub fn write<E>(tiles: [Tile], outcomes: [Outcome], names: Names, add: fn([u8]) fails E) {
-  require outcomes.size == tiles.size
+// Passes the index to `add`, a row at a time.
+pub fn write<E>(runs: [Run], outcomes: [Outcomes], names: Names, add: fn([u8]) fails E) {
+  require outcomes.size == runs.size
 
   // The office will open this in a spreadsheet, which mustn't run a name as a formula.
   var out = csv.Writer.for_people(',', line_ending: :lf), trail = Trail {}
   out.write_row(header)
-  for id, tile in tiles {
-    trail.visit(tile.depth, tile.piece.name_at(0, names))
-    out.write_row(tile_row(id, tile, trail.path, outcomes[id]))
-    add(out.take_text())
+  ids = layout.first_ids(runs)
+  for position in List.filled_by(runs.size, at => at).sorted_by(at => ids[at]) {
+    (run, id) = (runs[position], ids[position])
+    parent = if run.parent is some(at) { "{ids[at]}" } else { "" }
+    for at in 0..run.tiles.size {
+      trail.visit(run.depth, run.piece.name_at(at, names))
+      out.write_row(tile_row(id + at, parent, run, at, trail.path, outcomes[position]))
+      add(out.take_text())
+    }
 
-    :pool(members) = tile.piece.content else continue
-    each_award(members, tile.depth, names, edit trail, (award, path) => {
+    :pool(members) = run.piece.content else continue
+    each_award(members, run.depth, names, edit trail, (award, path) => {
       out.write_row(["", "{id}", "pooled", path, "{award.amount}", "1", "", "", "", "", ""])
       add(out.take_text())
     })
   }
 }
 
-fn tile_row(id: Size, tile: Tile, path: Str, outcome: Outcome) -> List<Text> {
-  parent = if tile.parent is some(position) { "{position}" } else { "" }
-  kind = match tile.piece.content {
-    :group(_) => if tile.parent is none { "total" } else { "group" }
+fn tile_row(
+  id: Size,
+  parent: Str,
+  run: Run,
+  at: Size,
+  path: Str,
+  outcomes: Outcomes,
+) -> List<Text> {
+  rect = run.rect(at)
+  kind = match run.piece.content {
+    :group(_) => if run.parent is none { "total" } else { "group" }
     :awards(_) => "award"
     :pool(_) => "pool"
   }
@@ -54,13 +66,13 @@ fn tile_row(id: Size, tile: Tile, path: Str, outcome: Outcome) -> List<Text> {
     parent,
     kind,
     path,
-    "{tile.piece.amount}",
-    "{tile.piece.award_count}",
-    "{tile.rect.x}",
-    "{tile.rect.y}",
-    "{tile.rect.width}",
-    "{tile.rect.height}",
-    describe(outcome),
+    "{run.piece.amount_at(at)}",
+    "{run.piece.award_count / run.tiles.size}",
+    "{rect.x}",
+    "{rect.y}",
+    "{rect.width}",
+    "{rect.height}",
+    if labels.outcome_at(outcomes, at) is some(outcome) { describe(outcome) } else { "no room" },
   ]
 }
 

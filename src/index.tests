@@ -5,8 +5,8 @@ import ./sheet
 fn rows_for(awards: Str) -> List<Text> {
   Budget { root, names } = sheet.read("Faculty,Department,Award,Amount\n{awards}")
   var bytes = List<u8>()
-  tiles = layout.lay_out(root, picture(20, 10), 30)
-  write(tiles, labels.place(tiles, names), names, row => bytes.extend(row))
+  runs = layout.lay_out(root, picture(20, 10), 30)
+  write(runs, labels.place(runs, names), names, row => bytes.extend(row))
   bytes.utf8_lossy().lines()[1..].map(line => copy line)
 }
 

@@ -1,9 +1,10 @@
 // Decides which tiles get a label, and where. A label is a whole name, broken only between words,
 // and then the amount if that fits too.
+import parallel
 import unicode
 import ./budget { Amount }
 import ./font { Column, line_height }
-import ./layout { Tile }
+import ./layout { Run }
 import ./names { Names }
 import ./rect { Rect }
 
@@ -40,38 +41,75 @@ spec fn Outcome.stays_inside(self, rect: Rect) -> Bool {
   }
 }
 
-// Returns an outcome for each tile. The tiles are in the order that `layout.lay_out` gives.
-pub fn place(tiles: [Tile], names: Names) -> List<Outcome> {
-  claim result.size == tiles.size
-  claim every at, outcome in result { outcome.stays_inside(tiles[at].rect) }
+// The outcomes of a run's tiles, in order, by their positions. Those with no room are left out.
+pub type Outcomes = List<(Size, Outcome)>
+
+pub fn outcome_at(outcomes: Outcomes, at: Size) -> read Outcome? {
+  found = outcomes.partition_point(entry => entry.0 < at)
+  if found < outcomes.size and outcomes[found].0 == at { outcomes[found].1 } else { none }
+}
+
+spec fn stay_inside(outcomes: Outcomes, run: Run) -> Bool {
+  every entry in outcomes {
+    entry.0 < run.tiles.size and entry.1.stays_inside(run.tiles[entry.0].rect())
+  }
+}
+
+// Returns the outcomes for each run. The runs are in the order that `layout.lay_out` gives.
+pub fn place(runs: [Run], names: Names) -> List<Outcomes> {
+  claim result.size == runs.size
+  claim every at, outcomes in result { stay_inside(outcomes, runs[at]) }
 
   // Labels grow with the picture, once it's larger than an ordinary screen.
-  zoom = 1 + tiles[0].rect.area().isqrt() / 2500
+  zoom = 1 + runs[0].rect().area().isqrt() / 2500
 
   // Only a tile's ancestors overlap it, so theirs are the only labels that can be in its way.
-  var outcomes: List<Outcome> = [:unnamed], ancestors: List<Rect?> = [none]
-  for tile in tiles[1..] {
-    ancestors.truncate(tile.depth)
-    outcome = if room_below(tile.rect, ancestors) is some(room) {
-      label_tile(tile, names, room, zoom)
-    } else {
-      Outcome.no_room
-    }
+  var placed: List<Outcomes> = [[(0, :unnamed)]]
+  while placed.size < runs.size {
+    first = placed.size
+    count = runs[first..].partition_point(run => run.depth == runs[first].depth)
+    level = parallel.map(runs[first..first + count], run => {
+      label_run(run, names, headings_over(run, runs, placed), zoom)
+    })
 
-    ancestors.push(outcome.label()?.frame)
-    outcomes.push(outcome)
+    placed.append(level)
+  }
+
+  placed
+}
+
+// Returns the frames of the labels of a run's ancestors, from the outermost in.
+fn headings_over(run: Run, runs: [Run], placed: [Outcomes]) -> List<Rect> {
+  var frames = List<Rect>(), ancestor = run.parent
+  while ancestor is some(at) {
+    if placed[at] is [(_, outcome)] and outcome.label() is some(label) { frames.push(label.frame) }
+    ancestor = runs[at].parent
+  }
+
+  frames.reverse()
+  frames
+}
+
+fn label_run(run: Run, names: Names, headings: [Rect], zoom: Int) -> Outcomes {
+  claim stay_inside(result, run)
+
+  var outcomes = Outcomes()
+  for at in 0..run.tiles.size {
+    room = room_below(run.tiles[at].rect(), headings) else continue
+    outcome = label_tile(run, at, names, room, zoom)
+    if outcome is not :no_room { outcomes.push((at, outcome)) }
   }
 
   outcomes
 }
 
 // Returns the part of a rectangle that's below any frames that overlap it.
-fn room_below(rect: Rect, frames: [Rect?]) -> Rect? {
+fn room_below(rect: Rect, frames: [Rect]) -> Rect? {
   claim if result is some(free) { free.is_inside(rect) }
 
   var room = rect
-  for taken in frames {
-    if taken is some(frame) and frame.overlaps(room) {
+  for frame in frames {
+    if frame.overlaps(room) {
       if frame.bottom() >= room.bottom() { return none }
       room = room.cut(:down, frame.bottom() - room.y).1
     }
@@ -80,16 +118,17 @@ fn room_below(rect: Rect, frames: [Rect?]) -> Rect? {
   room
 }
 
-fn label_tile(tile: Tile, names: Names, room: Rect, zoom: Int) -> Outcome {
+fn label_tile(run: Run, at: Size, names: Names, room: Rect, zoom: Int) -> Outcome {
   claim result.stays_inside(room)
 
   if room.height < line_height + 2 * padding { return :no_room }
-  style = if tile.is_final() { Style.centered } else { Style.heading }
-  words = typeset_words(tile.piece.name_at(0, names)) else return :no_glyph
-  figure = font.typeset(amount_text(tile.piece.amount, style)) else panic("the font has digits")
+  style = if run.is_final() { Style.centered } else { Style.heading }
+  words = typeset_words(run.piece.name_at(at, names)) else return :no_glyph
+  figure =
+    font.typeset(amount_text(run.piece.amount_at(at), style)) else panic("the font has digits")
 
   // Large tiles get large letters, and the outermost groups get the largest.
-  limit = zoom * if style is :heading and tile.depth == 1 { 3 } else { 2 }
+  limit = zoom * if style is :heading and run.depth == 1 { 3 } else { 2 }
   largest = min(1 + room.area().isqrt() / 256, limit)
   for scale in reverse 1..largest + 1 {
     var lines = wrap(words, text_width(room, scale))

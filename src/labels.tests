@@ -1,5 +1,5 @@
 import ./budget { Budget }
-import ./samples { any_budget, picture }
+import ./samples { any_budget, picture, tiles_of }
 import ./sheet
 
 type ScreenSide = Int where 1 <= it <= 700
@@ -9,9 +9,20 @@ fn set(text: Str) -> List<Column> {
   words.join([Column(0); font.space_width])
 }
 
+fn tile_outcomes(runs: [Run], names: Names) -> List<Outcome> {
+  placed = place(runs, names)
+  tiles_of(runs).map(tile => {
+    if outcome_at(placed[tile.position], tile.at) is some(outcome) {
+      copy outcome
+    } else {
+      Outcome.no_room
+    }
+  })
+}
+
 fn outcomes_for(rows: Str, width: Int, height: Int) -> List<Outcome> {
   Budget { root, names } = sheet.read("Faculty,Award,Amount\n{rows}")
-  place(layout.lay_out(root, picture(width, height), 1), names)
+  tile_outcomes(layout.lay_out(root, picture(width, height), 1), names)
 }
 
 fn award_outcome(name: Str, width: Int, height: Int) -> Outcome {
@@ -45,7 +56,8 @@ test "an award's label goes below its group's heading" {
 
 test "a pool says how many awards it holds" {
   Budget { root, names } = sheet.read("A,B\na,1\nb,2")
-  expect place(layout.lay_out(root, picture(100, 50), 5000), names)[1] is :with_amount(label)
+  expect tile_outcomes(layout.lay_out(root, picture(100, 50), 5000), names)[1]
+      is :with_amount(label)
     and label.lines == [set("2 small awards"), set("3")]
 }
 
@@ -61,12 +73,13 @@ test "a label has all of its name, is inside its tile, and is under no other lab
   height: ScreenSide,
 ) {
   Budget { root, names } = any_budget(seed)
-  tiles = layout.lay_out(root, picture(width, height), 36)
+  runs = layout.lay_out(root, picture(width, height), 36)
+  tiles = tiles_of(runs)
   var frames = List<Rect>()
-  for at, outcome in place(tiles, names) {
+  for at, outcome in tile_outcomes(runs, names) {
     label = outcome.label() else continue
     shown = inked_columns(label.lines.flat_map(line => copy line))
-    name = inked_columns(set(tiles[at].piece.name_at(0, names)))
+    name = inked_columns(set(runs[tiles[at].position].piece.name_at(tiles[at].at, names)))
     expect shown.first_items(name.size) == name
     expect (shown.size > name.size) == (outcome is :with_amount(_))
 

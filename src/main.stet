@@ -69,12 +69,14 @@ fn run(options: Options) {
   check_spares(options.index, source, "--index would overwrite the budget")
 
   whole = Rect { x: 0, y: 0, width: options.width, height: options.height }
-  tiles = layout.lay_out(root, whole, options.min_area)
+  runs = layout.lay_out(root, whole, options.min_area)
   var canvas = Canvas.new(options.width, options.height)
-  cushion.paint(tiles, edit canvas)
-  outcomes = labels.place(tiles, names)
-  for outcome in outcomes {
-    if outcome.label() is some(label) { lettering.draw(label, edit canvas) }
+  cushion.paint(runs, edit canvas)
+  outcomes = labels.place(runs, names)
+  for placed in outcomes {
+    for (_, outcome) in placed {
+      if outcome.label() is some(label) { lettering.draw(label, edit canvas) }
+    }
   }
 
   io.save_or_print(options.out.path(), add => canvas.write_png(add)) catch e {
@@ -83,7 +85,7 @@ fn run(options: Options) {
 
   // Two names can only be compared once the file exists.
   check_spares(options.index, identify(options.out), "--index would overwrite the picture")
-  io.save_or_print(options.index?.path(), add => index.write(tiles, outcomes, names, add)) catch e {
+  io.save_or_print(options.index?.path(), add => index.write(runs, outcomes, names, add)) catch e {
     fail Failure.write_failed("the picture was written, but not its index: {e}")
   }
 }

@@ -56,3 +56,15 @@ pub spec fn Rect.is_inside(self, outer: Rect) -> Bool {
     and outer.y <= @y
     and @y + @height <= outer.y + outer.height
 }
+
+// A rectangle in a quarter of the memory.
+pub type PackedRect { x: u16, y: u16, width: u16, height: u16 }
+  where width >= 1 and height >= 1 and Int(x) + width <= max_side and Int(y) + height <= max_side
+
+pub fn Rect.packed(self) -> PackedRect {
+  claim result.rect() == self
+
+  PackedRect { x: u16(@x), y: u16(@y), width: u16(@width), height: u16(@height) }
+}
+
+pub fn PackedRect.rect(self) -> Rect { Rect { x: @x, y: @y, width: @width, height: @height } }

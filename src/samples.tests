@@ -1,6 +1,7 @@
 // Budgets for the other modules' tests.
 import random
 import ./budget { Award, Budget, Children, Group, Money }
+import ./layout { Run }
 import ./names { Names }
 import ./rect { Rect }
 
@@ -28,6 +29,21 @@ fn any_group(edit rng: random.Rng, edit names: Names, name: Str, levels_below: I
   }
 
   budget.group(name, awards).with_subgroups(subgroups)
+}
+
+// One of a run's tiles. `position` is that of the run.
+pub data Tile { position: Size, at: Size, rect: Rect, parent: Size?, depth: Size, is_final: Bool }
+
+pub fn tiles_of(runs: [Run]) -> List<Tile> {
+  var tiles = List<Tile>()
+  for position, run in runs {
+    for at in 0..run.tiles.size {
+      (parent, depth) = (run.parent, run.depth)
+      tiles.push(Tile { position, at, rect: run.rect(at), parent, depth, is_final: run.is_final() })
+    }
+  }
+
+  tiles
 }
 
 pub fn award_names(children: Children, names: Names) -> List<Text> {

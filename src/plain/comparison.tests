@@ -55,15 +55,17 @@ fn fast_answer(input: [u8], whole: Rect, min_area: Int) -> Answer {
     })
   }
 
-  tiles = fast_layout.lay_out(root, whole, min_area)
+  runs = fast_layout.lay_out(root, whole, min_area)
   var canvas = fast_canvas.Canvas.new(whole.width, whole.height), rows = List<u8>()
-  fast_cushion.paint(tiles, edit canvas)
-  outcomes = fast_labels.place(tiles, names)
-  for outcome in outcomes {
-    if outcome.label() is some(label) { fast_lettering.draw(label, edit canvas) }
+  fast_cushion.paint(runs, edit canvas)
+  outcomes = fast_labels.place(runs, names)
+  for placed in outcomes {
+    for (_, outcome) in placed {
+      if outcome.label() is some(label) { fast_lettering.draw(label, edit canvas) }
+    }
   }
 
-  fast_index.write(tiles, outcomes, names, row => rows.extend(row))
+  fast_index.write(runs, outcomes, names, row => rows.extend(row))
   var rgb = List<u8>()
   for y in 0..whole.height {
     for ink in canvas.row(y) { rgb.extend(palette.colors[ink]) }
