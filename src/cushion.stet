@@ -2,11 +2,14 @@
 //
 // Each level adds a parabola across its tile and another down it. So the surface's slope across a
 // tile is a linear function of x alone, and its slope down is one of y alone. The inner loop steps
-// a slope by its constant difference, and looks the shade up by the two slopes.
+// a slope by its constant difference, and looks the shade up by the two slopes, for up to 64
+// pixels at once.
+import masks
 import ./canvas { Canvas }
 import ./layout { Run }
-import ./palette { Ink }
-import ./rect { Rect, Side }
+import ./lookup { Block, look_up }
+import ./palette { Ramp }
+import ./rect { PackedRect, Rect, Side }
 
 // Slopes are in fixed point, and a bulge's size is its slope at the edge. Each group's bulge is
 // three quarters of its parent's, so together they stay below four times the first. A final tile's
@@ -62,11 +65,26 @@ fn Surface.with_bulge(self, rect: Rect, bulge: Int) -> Surface {
   }
 }
 
-// Paints every final tile. The runs are in the order that `layout.lay_out` gives.
-pub fn paint(runs: [Run], edit canvas: Canvas) {
+// Final tiles that are siblings. Neither their tops nor their bottoms ever rise from one to the
+// next, so those that reach into a band can be found by bisection.
+pub type Stack {
+  tiles: [PackedRect],
+  ground: Surface,
+  first_hue: Size,
+  hue_step: Size,  // 1 if each tile has its own hue, and otherwise 0
+  is_pool: Bool,
+}
+
+pub fn Stack.top(self) -> Int { @tiles[0].rect().y }
+
+pub fn Stack.bottom(self) -> Int { @tiles[@tiles.size - 1].rect().bottom() }
+
+// Returns every final tile. The runs are in the order that `layout.lay_out` gives.
+pub fn stacks(runs: [Run]) -> List<Stack> {
   // Each tile at the outermost level that's divided gets a hue.
   hue_depth = runs.first_where(run => run.rect() != runs[0].rect())?.depth
   var grounds: List<(Surface, Size)> = [(Surface {}, 0)], hues_used: Size = 0
+  var found = List<Stack>()
   for run in runs[1..] {
     (surface, inherited) = grounds[run.parent else panic("only the first run has no parent")]
     has_own_hues = run.depth == hue_depth
@@ -74,24 +92,76 @@ pub fn paint(runs: [Run], edit canvas: Canvas) {
     if has_own_hues { hues_used += run.tiles.size }
     grounds.push((surface.with_bulge(run.rect(), surface.group_bulge), hue))
     if not run.is_final() { continue }
-    for at in 0..run.tiles.size {
-      ramp = palette.ramp(hue + at * Int(has_own_hues), run.piece.content is :pool(_))
-      shade(run.rect(at), surface.with_bulge(run.rect(at), final_bulge), ramp, edit canvas)
+
+    (hue_step, is_pool) = (Int(has_own_hues), run.piece.content is :pool(_))
+    var at: Size = 0
+    while at < run.tiles.size {
+      tiles = run.tiles[at..at + stack_size(run.tiles[at..])]
+      found.push(Stack {
+        tiles,
+        ground: surface,
+        first_hue: hue + at * hue_step,
+        hue_step,
+        is_pool,
+      })
+
+      at += tiles.size
     }
+  }
+
+  found
+}
+
+fn stack_size(tiles: [PackedRect]) -> Size {
+  for at in 1..tiles.size {
+    (previous, tile) = (tiles[at - 1].rect(), tiles[at].rect())
+    if tile.y < previous.y or tile.bottom() < previous.bottom() { return at }
+  }
+
+  tiles.size
+}
+
+// Paints the rows that the canvas has.
+pub simd fn Stack.paint(self, edit canvas: Canvas) {
+  area = canvas.area
+  for at in @tiles.partition_point(tile => tile.rect().bottom() <= area.y)..@tiles.size {
+    tile = @tiles[at].rect()
+    if tile.y >= area.bottom() { return }
+    y = max(tile.y, area.y)
+    part = Rect { ..tile, y, height: min(tile.bottom(), area.bottom()) - y }
+    ramp = palette.ramp(@first_hue + at * @hue_step, @is_pool)
+    shade(part, @ground.with_bulge(tile, final_bulge), ramp, edit canvas)
   }
 }
 
-fn shade(rect: Rect, surface: Surface, ramp: Ink, edit canvas: Canvas) {
-  var down = surface.down.offset_at(rect.y)
-  for y in rect.y..rect.bottom() {
-    start = (down >> slope_shift) * table_side
-    shades = lighting[start..start + table_side]
-    var across = surface.across.offset_at(rect.x)
-    for edit ink in canvas.row(y)[rect.x..rect.right()] {
-      ink = ramp | Ink(shades[across >> slope_shift])
-      across += surface.across.step
-    }
+inline fn shade(part: Rect, surface: Surface, ramp: Ramp, edit canvas: Canvas) {
+  var x: Int = part.x
+  while x < part.right() {
+    window = window_at(surface.across, x, min(part.right() - x, 64))
+    var down = surface.down.offset_at(part.y)
+    canvas.paint(Rect { ..part, x, width: window.width }, ramp, () => {
+      start = (down >> slope_shift) * table_side + window.first_column
+      down += surface.down.step
+      look_up(lighting[start..start + 256], window.indexes)
+    })
 
-    down += surface.down.step
+    x += window.width
   }
+}
+
+// The next `width` pixels have slopes across that are within 256 of the table's columns.
+type Window { first_column: Int, indexes: Block, width: Int }
+
+// The slope falls to the right. Lanes after the first `limit` aren't in the tile, and may wrap.
+inline fn window_at(across: Slope, x: Int, limit: Int) -> Window {
+  (first, step) = (u32(across.offset_at(x)), u32(-across.step))
+  first_column = max(first >> slope_shift, 255) - 255
+  var columns = [u16(0); 64], indexes = [u8(0); 64]
+  for k in 0..64 {
+    columns[k] = u16((first -% u32(k) *% step) >> slope_shift) -% u16(first_column)
+  }
+
+  for k in 0..64 { indexes[k] = u8.wrap(columns[k]) }
+  width = min(masks.bitmask_x64(k => columns[k] > 255).trailing_zeros(), limit)
+  Window { first_column, indexes, width }
 }

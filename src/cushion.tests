@@ -3,8 +3,8 @@ import ./samples { SmallSide, Tile, any_budget, picture, tiles_of }
 import ./sheet
 
 fn painted(runs: [Run]) -> Canvas {
-  var canvas = Canvas.new(runs[0].rect().width, runs[0].rect().height)
-  paint(runs, edit canvas)
+  var canvas = Canvas.new(runs[0].rect())
+  for stack in stacks(runs) { stack.paint(edit canvas) }
   canvas
 }
 
@@ -13,9 +13,7 @@ fn painted_rows(rows: Str, width: Int, height: Int) -> Canvas {
   painted(layout.lay_out(root, picture(width, height), 4))
 }
 
-fn Canvas.shade_at(self, x: Int, y: Int) -> Int { @row(y)[x] % 256 }
-
-fn Canvas.ramp_at(self, x: Int, y: Int) -> Int { @row(y)[x] / 256 }
+fn Canvas.shade_at(self, x: Int, y: Int) -> Int { @shades_in(y)[x] }
 
 // The plain version: adds up the exact slope of each parabola that's over the pixel, in floats.
 fn plain_shade(tiles: [Tile], x: Int, y: Int) -> Int {
@@ -63,6 +61,8 @@ test "the steepest corner of a deep tree stays in the table" {
   expect_plain_shades(node, 16_384, 1)
   expect_plain_shades(node, 1, 16_384)
 }
+
+test "no cushion has the shade of a letter" { expect not lighting.has(palette.white) }
 
 fn shade_at_center(rows: Str) -> Int {
   canvas = painted_rows(rows, 200, 60)

@@ -1,44 +1,75 @@
 // Draws labels on the picture.
 import ./canvas { Canvas }
-import ./font { line_height }
-import ./labels { Label, padding }
+import ./font { Column, line_height }
+import ./labels { Label, Scale, padding }
 import ./palette
 
-// Draws white letters, on a darkened frame for a heading, and otherwise with a dark outline.
+// Draws white letters, on a darkened frame for a heading, and otherwise with a dark outline. It
+// leaves out the rows that the canvas doesn't have.
 pub fn draw(label: Label, edit canvas: Canvas) {
-  (frame, scale) = (label.frame, label.scale)
-  match label.style {
-    :heading => for y in frame.y..frame.bottom() {
-      for edit ink in canvas.row(y)[frame.x..frame.right()] { ink = palette.dimmed(ink) }
+  (frame, scale, area) = (label.frame, label.scale, canvas.area)
+  if label.style is :heading {
+    for y in max(frame.y, area.y)..min(frame.bottom(), area.bottom()) {
+      dim(edit canvas.shades_in(y)[frame.x..frame.right()])
     }
-    :centered => each_dot(label, (left, top) => {
-      for y in top - 1..top + scale + 1 {
-        for edit ink in canvas.row(y)[left - 1..left + scale + 1] { ink = palette.outline(ink) }
-      }
-    })
   }
 
-  each_dot(label, (left, top) => {
-    for y in top..top + scale { canvas.row(y)[left..left + scale].fill(palette.white) }
-  })
-}
-
-// Visits the top left corner of each of the font's pixels that has ink.
-fn each_dot(label: Label, visit: fn(Int, Int)) {
-  (frame, scale) = (label.frame, label.scale)
   for number, line in label.lines {
     top = frame.y + scale * (padding + number * line_height)
-    left = frame.x + match label.style {
+    (first, end) = (max(top - 1, area.y), min(top + scale * line_height + 1, area.bottom()))
+    if first >= end { continue }
+
+    left = frame.x - 1 + match label.style {
       :heading => scale * padding
       :centered => (frame.width - scale * line.size) / 2
     }
 
-    for x, column in line {
-      var rows = column
-      while rows != 0 {
-        visit(left + scale * x, top + scale * u64(rows).trailing_zeros())
-        rows &= rows - 1
+    columns = stretched(line, scale)
+    for y in first..end {
+      row = font_row(y - top, scale)
+      nearby = match label.style {
+        :heading => Column(0)
+        :centered => font_row(y - top - 1, scale) | row | font_row(y - top + 1, scale)
       }
+
+      draw_row(columns, row, nearby, edit canvas.shades_in(y)[left..left + columns.size - 2])
+    }
+  }
+}
+
+simd fn dim(edit shades: [u8]) {
+  for edit shade in shades { shade = palette.dimmed(shade) }
+}
+
+// Returns a column for each of the picture's pixels, with two blank ones at each end.
+fn stretched(line: [Column], scale: Scale) -> List<Column> {
+  var columns = List.filled(scale * line.size + 4, Column(0))
+  for offset in 2..2 + scale {
+    for x, column in line { columns[offset + scale * x] = column }
+  }
+
+  columns
+}
+
+// Returns the bit of a column that's `distance` pixels below its top, if there is one.
+fn font_row(distance: Int, scale: Scale) -> Column {
+  if 0 <= distance < scale * line_height { Column(1) << (distance / scale) } else { 0 }
+}
+
+// A pixel is outlined if its own column, or one beside it, has ink in any of the `nearby` rows.
+simd fn draw_row(columns: [Column], row: Column, nearby: Column, edit shades: [u8]) {
+  require columns.size == shades.size + 2
+
+  for x in 0..shades.size {
+    // The line above may have a letter here already.
+    is_white = (columns[x + 1] & row != 0) | (shades[x] == palette.white)
+    is_outline = (columns[x] | columns[x + 1] | columns[x + 2]) & nearby != 0
+    shades[x] = if is_white {
+      palette.white
+    } else if is_outline {
+      palette.outline
+    } else {
+      shades[x]
     }
   }
 }

@@ -5,11 +5,11 @@ import ./sheet
 
 type ScreenSide = Int where 1 <= it <= 260
 
-const background: palette.Ink = 200
+const background: u8 = 200
 
 fn drawn(label: Label, width: Int, height: Int) -> Canvas {
-  var canvas = Canvas.new(width, height)
-  for y in 0..height { canvas.row(y).fill(background) }
+  var canvas = Canvas.new(picture(width, height))
+  for y in 0..height { canvas.shades_in(y).fill(background) }
   draw(label, edit canvas)
   canvas
 }
@@ -19,7 +19,7 @@ test "a centered label has white letters with an outline" {
   outcomes = labels.place(layout.lay_out(root, picture(14, 16), 1), names)
   canvas = drawn(outcomes[1][0].1.label() else panic("it fits"), 14, 16)
   rows = List.filled_by(9, y => {
-    canvas.row(4 + y)
+    canvas.shades_in(4 + y)
       .map(ink => {
         if ink == palette.white { "#" } else if ink == background { "." } else { "+" }
       })
@@ -55,7 +55,7 @@ test "all of a label is drawn, and nothing outside its frame changes" (
 
   var white_count = 0
   for y in 0..height {
-    for x, ink in canvas.row(y) {
+    for x, ink in canvas.shades_in(y) {
       if ink == background { continue }
       expect frame.x <= x < frame.x + frame.width and frame.y <= y < frame.y + frame.height
       white_count += Int(ink == palette.white)

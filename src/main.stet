@@ -5,13 +5,16 @@ import cli
 import csv
 import io
 import system
+import ./adler { Checksum }
 import ./budget { Budget }
+import ./buffer { Buffer }
 import ./canvas { Canvas }
 import ./cushion
 import ./index
 import ./labels
 import ./layout
-import ./lettering
+import ./picture
+import ./png
 import ./pooling { MinArea }
 import ./rect { Rect, Side }
 import ./sheet
@@ -70,16 +73,20 @@ fn run(options: Options) {
 
   whole = Rect { x: 0, y: 0, width: options.width, height: options.height }
   runs = layout.lay_out(root, whole, options.min_area)
-  var canvas = Canvas.new(options.width, options.height)
-  cushion.paint(runs, edit canvas)
-  outcomes = labels.place(runs, names)
-  for placed in outcomes {
-    for (_, outcome) in placed {
-      if outcome.label() is some(label) { lettering.draw(label, edit canvas) }
+  (stacks, outcomes) = (cushion.stacks(runs), labels.place(runs, names))
+  bands = picture.bands(whole, stacks, outcomes)
+  io.save_or_print(options.out.path(), add => {
+    add(png.start(whole.width, whole.height))
+    var checksum = Checksum.new(), out = Buffer.new()
+    var canvas = Canvas.new(Rect { ..whole, height: 1 })
+    for band in bands {
+      out.clear()
+      checksum = checksum.followed_by(band.write(edit canvas, edit out))
+      add(out.bytes())
     }
-  }
 
-  io.save_or_print(options.out.path(), add => canvas.write_png(add)) catch e {
+    add(png.end(checksum))
+  }) catch e {
     fail Failure.write_failed("{e}")
   }
 

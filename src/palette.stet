@@ -1,7 +1,6 @@
-// The picture's colors. A pixel is stored as an ink: the start of a ramp that runs from dark to
-// light, plus a shade from 0 to 255.
+// The picture's colors. A pixel is stored as a ramp, which runs from dark to light, and a shade.
 
-pub type Ink = u16
+pub type Ramp = u8
 
 // Neighbors in this list are far apart in color, since groups of similar size tend to touch.
 const hues = [
@@ -15,29 +14,27 @@ const full_shade = 200
 // Each hue has a ramp, and then a paler one for pools.
 const ramp_count = 2 * hues.size
 
-pub const white = Ink(256 * ramp_count)
+// The shade of a letter, in any ramp. No cushion is this light.
+pub const white: u8 = 255
+pub const outline: u8 = 70
 
-// The red, green and blue of each ink.
-pub const colors: List<[u8; 3]> = List.filled_by(Int(white) + 1, ink => color_of(ink))
+const levels: List<u8> =
+  List.filled_by(ramp_count * 768, at => level_at(at / 768, at / 256 % 3, at % 256))
+
+// Returns the red of each of the 256 shades, then the green of each, and then the blue.
+pub inline fn levels_of(of: Ramp) -> [u8] { levels[768 * Int(of)..768 * Int(of) + 768] }
 
 // Hues repeat after the twelfth.
-pub fn ramp(hue: Size, is_pool: Bool) -> Ink { Ink(256 * (2 * (hue % hues.size) + Int(is_pool))) }
+pub fn ramp(hue: Size, is_pool: Bool) -> Ramp { Ramp(2 * (hue % hues.size) + Int(is_pool)) }
 
-// Darkens an ink, though not so much that the cushions are lost.
-pub fn dimmed(ink: Ink) -> Ink { (ink & 0xff00) | ((ink & 0xff) * 2 / 5) }
+// Darkens a shade, though not so much that the cushions are lost.
+pub fn dimmed(shade: u8) -> u8 { u8(u16(shade) * 2 / 5) }
 
-// Returns a dark shade from the same ramp.
-pub fn outline(ink: Ink) -> Ink { (ink & 0xff00) | 70 }
-
-fn color_of(ink: Int) -> [u8; 3] {
-  if ink == white { return [255, 255, 255] }
-  (hue, is_pool, shade) = (hues[ink / 512], ink / 256 % 2 == 1, ink % 256)
-  var rgb = [u8(0); 3]
-  for at, level in [hue >> 16, (hue >> 8) & 255, hue & 255] {
-    rgb[at] = shaded(if is_pool { (level + 2 * 215) / 3 } else { level }, shade)
-  }
-
-  rgb
+fn level_at(ramp_number: Int, channel: Int, shade: Int) -> u8 {
+  if shade == white { return 255 }
+  (hue, is_pool) = (hues[ramp_number / 2], ramp_number % 2 == 1)
+  level = (hue >> (16 - 8 * channel)) & 255
+  shaded(if is_pool { (level + 2 * 215) / 3 } else { level }, shade)
 }
 
 fn shaded(level: Int, shade: Int) -> u8 {

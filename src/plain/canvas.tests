@@ -1,5 +1,5 @@
 // The picture in memory.
-import ../palette { Ink }
+import ./palette { Ink }
 import ../rect { Side }
 
 pub type Canvas { pub readonly width: Side, pub readonly height: Side, inks: List<Ink> }

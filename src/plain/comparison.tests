@@ -2,14 +2,17 @@
 // The real one has to give the same pixels, the same index and the same refusals.
 import csv
 import random
+import ../adler { Checksum }
 import ../budget { Budget }
+import ../buffer { Buffer }
 import ../canvas as fast_canvas
 import ../cushion as fast_cushion
+import ../decoder { read_png }
 import ../index as fast_index
 import ../labels as fast_labels
 import ../layout as fast_layout
-import ../lettering as fast_lettering
-import ../palette
+import ../picture as drawing { bands_of_height }
+import ../png
 import ../rect { Rect }
 import ../samples { picture }
 import ../sheet as fast_sheet
@@ -56,22 +59,19 @@ fn fast_answer(input: [u8], whole: Rect, min_area: Int) -> Answer {
   }
 
   runs = fast_layout.lay_out(root, whole, min_area)
-  var canvas = fast_canvas.Canvas.new(whole.width, whole.height), rows = List<u8>()
-  fast_cushion.paint(runs, edit canvas)
-  outcomes = fast_labels.place(runs, names)
-  for placed in outcomes {
-    for (_, outcome) in placed {
-      if outcome.label() is some(label) { fast_lettering.draw(label, edit canvas) }
-    }
-  }
-
+  (stacks, outcomes) = (fast_cushion.stacks(runs), fast_labels.place(runs, names))
+  var rows = List<u8>(), file = Buffer.new(), checksum = Checksum.new()
   fast_index.write(runs, outcomes, names, row => rows.extend(row))
-  var rgb = List<u8>()
-  for y in 0..whole.height {
-    for ink in canvas.row(y) { rgb.extend(palette.colors[ink]) }
+
+  // Short bands cut through more of the tiles and the labels.
+  var canvas = fast_canvas.Canvas.new(picture(1, 1))
+  file.add(png.start(whole.width, whole.height))
+  for band in bands_of_height(13, whole, stacks, outcomes) {
+    checksum = checksum.followed_by(band.write(edit canvas, edit file))
   }
 
-  :drawn(rows.utf8_lossy(), rgb)
+  file.add(png.end(checksum))
+  :drawn(rows.utf8_lossy(), read_png(file.bytes(), whole.width, whole.height))
 }
 
 fn expect_same(input: [u8], width: Int, height: Int, min_area: Int = 36) {

@@ -6,7 +6,7 @@
 import ./canvas { Canvas }
 import ../cushion { lighting }
 import ./layout { Tile }
-import ../palette { Ink }
+import ./palette { Ink }
 import ../rect { Rect, Side }
 
 // Slopes are in fixed point, and a bulge's size is its slope at the edge. Each group's bulge is

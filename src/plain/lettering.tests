@@ -2,7 +2,7 @@
 import ./canvas { Canvas }
 import ../font { line_height }
 import ./labels { Label, padding }
-import ../palette
+import ./palette
 
 // Draws white letters, on a darkened frame for a heading, and otherwise with a dark outline.
 pub fn draw(label: Label, edit canvas: Canvas) {
