@@ -47,8 +47,40 @@ fn columns_of(rows: [Str]) -> List<Column> {
   columns
 }
 
+// A space's is empty, as is that of any byte that isn't printable ASCII.
+const ascii_glyphs: List<List<Column>> = List.filled_by(256, code => ascii_glyph(u8(code)))
+const ascii_widths: List<u8> = ascii_glyphs.map(glyph => u8(glyph.size))
+
+const printable = ascii_set_where(byte => byte is ' '..='~')
+
+fn ascii_glyph(byte: u8) -> List<Column> {
+  if byte is not '!'..='~' { return [] }
+  glyphs.get(Char(byte)) else panic("the font has all of printable ASCII")
+}
+
+pub fn is_printable_ascii(text: [u8]) -> Bool { text.skip(0, printable) == text.size }
+
+pub fn ascii_width(byte: u8) -> u8 { ascii_widths[byte] }
+
 // Returns a word's pixels, or none if the font can't draw all of it.
 pub fn typeset(word: Str) -> List<Column>? {
+  var width = 0
+  for byte in word.bytes {
+    if ascii_width(byte) == 0 { return typeset_unicode(word) }
+    width += ascii_width(byte) + 1
+  }
+
+  var columns = List.filled(max(width - 1, 0), Column(0)), x: Size = 0
+  for byte in word.bytes {
+    columns[x..x + ascii_width(byte)].copy_from(ascii_glyphs[byte])
+    x += ascii_width(byte) + 1
+  }
+
+  columns
+}
+
+// Gives the same answer as `typeset`, without its shortcut for ASCII.
+pub fn typeset_unicode(word: Str) -> List<Column>? {
   var letters = List<List<Column>>(), previous = Char(' ')
   for character in unicode.nfkd(word).chars {
     if unicode.is_default_ignorable(character) { continue }

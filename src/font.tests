@@ -44,6 +44,10 @@ test "a word is never drawn with a part left out" {
   expect typeset(each("a物", "Ωmega", "\u{301}a", "Ế", "a\u{7}")) is none
 }
 
+test "the shortcut for ASCII changes nothing" (word: Text) {
+  expect typeset(word) == typeset_unicode(word)
+}
+
 test "any text is drawn within its line, or refused" (word: Text) {
   if typeset(word) is some(columns) { expect rows_of(columns) < 1 << line_height }
 }

@@ -10,6 +10,7 @@ import ./rect { Rect }
 
 // Sizes in the font's pixels are multiplied by a label's scale.
 pub const padding = 2
+const shortest = line_height + 2 * padding
 pub type Scale = Int where it >= 1
 
 // A group's label is a heading in its top left corner, over its children. Others are centered.
@@ -95,12 +96,35 @@ fn label_run(run: Run, names: Names, headings: [Rect], zoom: Int) -> Outcomes {
 
   var outcomes = Outcomes()
   for at in 0..run.tiles.size {
+    if run.tiles[at].rect().height < shortest { continue }
     room = room_below(run.tiles[at].rect(), headings) else continue
+    if run.piece.content is :awards(awards) {
+      if at + 4 < awards.size { names.prefetch(awards[at + 4].name) }
+      if surely_has_no_room(names.bytes_of(awards[at].name), room) { continue }
+    }
+
     outcome = label_tile(run, at, names, room, zoom)
     if outcome is not :no_room { outcomes.push((at, outcome)) }
   }
 
   outcomes
+}
+
+// Most names are far too long for their tiles, and an ASCII one needn't be typeset to see that.
+// This wraps it as `wrap` would, at the smallest scale.
+fn surely_has_no_room(name: [u8], room: Rect) -> Bool {
+  if not font.is_printable_ascii(name) { return false }
+  width = text_width(room, 1)
+  var lines_left = (room.height - 2 * padding) / line_height, used = width
+  for word in name.words() {
+    size = word.sum(byte => Int(font.ascii_width(byte)) + 1) - 1
+    used += font.space_width + size
+    if used <= width { continue }
+    if size > width or lines_left <= 0 { return true }
+    (lines_left, used) = (lines_left - 1, size)
+  }
+
+  false
 }
 
 // Returns the part of a rectangle that's below any frames that overlap it.
@@ -121,7 +145,7 @@ fn room_below(rect: Rect, frames: [Rect]) -> Rect? {
 fn label_tile(run: Run, at: Size, names: Names, room: Rect, zoom: Int) -> Outcome {
   claim result.stays_inside(room)
 
-  if room.height < line_height + 2 * padding { return :no_room }
+  if room.height < shortest { return :no_room }
   style = if run.is_final() { Style.centered } else { Style.heading }
   words = typeset_words(run.piece.name_at(at, names)) else return :no_glyph
   figure =

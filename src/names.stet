@@ -36,6 +36,13 @@ pub inline fn Names.bytes_of(self, name: Name) -> [u8] {
   page[at + 1..at + 1 + page[at]]
 }
 
+// Names are read in order of their amounts, which is no order at all in memory.
+pub inline fn Names.prefetch(self, name: Name) {
+  (page, at) = (@pages[name.place / page_stride][..], name.place % page_stride)
+  page.prefetch(at)
+  page.prefetch(at + 64)
+}
+
 pub fn Names.text_of(self, name: Name) -> Str {
   from self
 

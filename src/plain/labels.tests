@@ -68,7 +68,8 @@ fn label_tile(tile: Tile, room: Rect, zoom: Int) -> Outcome {
   if room.height < line_height + 2 * padding { return :no_room }
   style = if tile.is_final() { Style.centered } else { Style.heading }
   words = typeset_words(tile.piece.name()) else return :no_glyph
-  figure = font.typeset(amount_text(tile.piece.amount, style)) else panic("the font has digits")
+  figure =
+    font.typeset_unicode(amount_text(tile.piece.amount, style)) else panic("the font has digits")
 
   // Large tiles get large letters, and the outermost groups get the largest.
   limit = zoom * if style is :heading and tile.depth == 1 { 3 } else { 2 }
@@ -89,7 +90,7 @@ fn label_tile(tile: Tile, room: Rect, zoom: Int) -> Outcome {
 
 fn typeset_words(name: Str) -> List<List<Column>>? {
   var words = List<List<Column>>()
-  for word in unicode.words(name) { words.push(try font.typeset(word)) }
+  for word in unicode.words(name) { words.push(try font.typeset_unicode(word)) }
   words
 }
 
