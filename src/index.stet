@@ -1,115 +1,184 @@
 // Writes the index: a CSV row for each tile, and one for each award inside a pool.
 import csv
-import ./budget { Award, Children }
-import ./labels { Outcome, Outcomes }
+import ./budget { Award }
+import ./buffer { Buffer }
+import ./cells { Quoting, put, put_amount, put_number }
+import ./labels { Outcomes }
 import ./layout { Run }
 import ./names { Names }
+import ./outline { Outline, Stretch }
 
-const header: List<Text> = [
-  "id", "parent", "kind", "path", "amount", "awards", "x", "y", "width", "height", "label",
-]
+pub const header = "id,parent,kind,path,amount,awards,x,y,width,height,label\n"
 
-// The names that lead from the whole budget to a node, for nodes that are visited depth first.
-type Trail { path: Text = "", ends: List<Size> = [] }
+// The most bytes in a row's numbers, quotes and label.
+const longest_rest = 128
 
-// Steps to a child of the last node that was visited at `depth - 1`.
-fn Trail.visit(edit self, depth: Size, name: Str) {
-  @ends.truncate(depth)
-  @path.truncate(@ends.last() else 0)
-  if depth > 1 { @path.add(" / ") }
-  @path.add(name)
-  @ends.push(@path.size)
+const prefetch_distance = 12
+
+pub type Index {
+  runs: [Run],
+  outcomes: [Outcomes],
+  names: read Names,
+  ids: List<Size>,
+  outline: Outline,
 }
 
-// Passes the index to `add`, a row at a time.
-pub fn write<E>(runs: [Run], outcomes: [Outcomes], names: Names, add: fn([u8]) fails E) {
+pub fn Index.new(
+  runs: [Run],
+  outcomes: [Outcomes],
+  names: Names,
+  part_size: Int = 1 << 18,
+) -> Index {
   require outcomes.size == runs.size
 
-  // The office will open this in a spreadsheet, which mustn't run a name as a formula.
-  var out = csv.Writer.for_people(',', line_ending: :lf), trail = Trail {}
-  out.write_row(header)
   ids = layout.first_ids(runs)
-  for position in List.filled_by(runs.size, at => at).sorted_by(at => ids[at]) {
-    (run, id) = (runs[position], ids[position])
-    parent = if run.parent is some(at) { "{ids[at]}" } else { "" }
-    for at in 0..run.tiles.size {
-      trail.visit(run.depth, run.piece.name_at(at, names))
-      out.write_row(tile_row(id + at, parent, run, at, trail.path, outcomes[position]))
-      add(out.take_text())
-    }
+  Index { runs, outcomes, names, outline: outline.of(runs, ids, part_size), ids }
+}
 
-    :pool(members) = run.piece.content else continue
-    each_award(members, run.depth, names, edit trail, (award, path) => {
-      out.write_row(["", "{id}", "pooled", path, "{award.amount}", "1", "", "", "", "", ""])
-      add(out.take_text())
-    })
+// The index is `header`, and then each of the parts.
+pub fn Index.part_count(self) -> Size { @outline.parts.size }
+
+pub fn Index.write_part(self, number: Size, edit out: Buffer) {
+  for stretch in @outline.parts[number] {
+    prefix = @outline.prefix(stretch.heading)
+    match stretch.rows {
+      :tiles(from, to) => @write_tiles(stretch.run, from, to, prefix, edit out)
+      :pooled(awards) => @write_pooled(@ids[stretch.run], awards, prefix, edit out)
+    }
   }
 }
 
-fn tile_row(
-  id: Size,
-  parent: Str,
-  run: Run,
-  at: Size,
-  path: Str,
-  outcomes: Outcomes,
-) -> List<Text> {
-  rect = run.rect(at)
-  kind = match run.piece.content {
-    :group(_) => if run.parent is none { "total" } else { "group" }
-    :awards(_) => "award"
-    :pool(_) => "pool"
+// The office will open this in a spreadsheet, which mustn't run a name as a formula.
+fn escaped(row: [Text]) -> Text {
+  var writer = csv.Writer.for_people(',', line_ending: :lf)
+  writer.write_row(row)
+  writer.take_text()
+}
+
+// What siblings' rows share, from after the id to before the name.
+type Lead { text: List<u8>, path_start: Size, quoting: Quoting }
+
+// The library has rules about how a cell begins, so it's asked about each prefix. Where there is
+// none, it writes the rows itself.
+fn Lead.new(before_path: Str, prefix: Str) -> Lead {
+  sample = escaped(["0", "{prefix}x"])
+  quoting = if prefix.is_empty() {
+    Quoting.unusual
+  } else if sample == "0,{prefix}x\n" {
+    Quoting.bare
+  } else if sample == "0,\"{prefix}x\"\n" {
+    Quoting.quoted
+  } else {
+    Quoting.unusual
   }
 
-  [
-    "{id}",
-    parent,
+  Lead { text: concat([before_path, prefix]), path_start: before_path.size, quoting }
+}
+
+// Writes a row as far as its amount in `out`'s spare space, and returns its size. Returns none if
+// the library has to write it.
+inline fn Lead.begin_row(self, id: Size?, award: Award, names: Names, edit out: Buffer) -> Int? {
+  if @quoting is :unusual { return none }
+  (name, size) = names.padded(award.name)
+  out.reserve(@text.size + size + longest_rest + cells.slack)
+  edit row = out.spare()
+  start = if id is some(number) { put_number(number, edit row, 0) } else { 0 }
+  var at = put(@text, edit row, start)
+  quoting = cells.copy_text(name, size, edit row[at..])
+  if quoting is :unusual { return none }
+
+  at += size
+  if quoting is :quoted or @quoting is :quoted {
+    path = start + @path_start
+    row.copy_items(path, path + 1, at - path)
+    (row[path], row[at + 1]) = ('"', '"')
+    at += 2
+  }
+
+  row[at] = ','
+  put_amount(award.amount, edit row, at + 1)
+}
+
+simd fn Index.write_pooled(self, pool: Size, awards: [Award], prefix: Str, edit out: Buffer) {
+  lead = Lead.new(",{pool},pooled,", prefix)
+  for at, award in awards {
+    if awards.get(at + prefetch_distance) is some(later) { @names.prefetch(later.name) }
+    if lead.begin_row(none, award, @names, edit out) is some(size) {
+      end = put(",1,,,,,\n", edit out.spare(), size)
+      out.advance(end)
+    } else {
+      path = prefix + @names.text_of(award.name)
+      out.add(escaped(["", "{pool}", "pooled", path, "{award.amount}", "1", "", "", "", "", ""]))
+    }
+  }
+}
+
+simd fn Index.write_tiles(
+  self,
+  position: Size,
+  from: Size,
+  to: Size,
+  prefix: Str,
+  edit out: Buffer,
+) {
+  run = @runs[position]
+  :awards(awards) = run.piece.content else return out.add(@tile_row(position, 0, prefix))
+  lead = Lead.new(",{@parent_id(run)},award,", prefix)
+  for at in from..to {
+    if awards.get(at + prefetch_distance) is some(later) { @names.prefetch(later.name) }
+    var end = lead.begin_row(@ids[position] + at, awards[at], @names, edit out) else {
+      out.add(@tile_row(position, at, prefix))
+      continue
+    }
+
+    rect = run.rect(at)
+    edit row = out.spare()
+    end = put(",1,", edit row, end)
+    for number in [Int(rect.x), rect.y, rect.width, rect.height] {
+      end = put_number(number, edit row, end)
+      end = put(",", edit row, end)
+    }
+
+    end = put(describe(@outcomes[position], at), edit row, end)
+    row[end] = '\n'
+    out.advance(end + 1)
+  }
+}
+
+fn Index.parent_id(self, run: Run) -> Text {
+  if run.parent is some(at) { "{@ids[at]}" } else { "" }
+}
+
+fn Index.tile_row(self, position: Size, at: Size, prefix: Str) -> Text {
+  run = @runs[position]
+  rect = run.rect(at)
+  (kind, award_count) = match run.piece.content {
+    :group(_) => (if run.parent is none { "total" } else { "group" }, run.piece.award_count)
+    :awards(_) => ("award", 1)
+    :pool(_) => ("pool", run.piece.award_count)
+  }
+
+  escaped([
+    "{@ids[position] + at}",
+    @parent_id(run),
     kind,
-    path,
+    prefix + run.piece.name_at(at, @names),
     "{run.piece.amount_at(at)}",
-    "{run.piece.award_count / run.tiles.size}",
+    "{award_count}",
     "{rect.x}",
     "{rect.y}",
     "{rect.width}",
     "{rect.height}",
-    if labels.outcome_at(outcomes, at) is some(outcome) { describe(outcome) } else { "no room" },
-  ]
+    describe(@outcomes[position], at),
+  ])
 }
 
-fn describe(outcome: Outcome) -> Str {
-  match outcome {
-    :with_amount(_) => "name and amount"
-    :name_only(_) => "name"
-    :no_room => "no room"
-    :no_glyph => "not in font"
-    :unnamed => ""
-  }
-}
-
-// Visits each award in or below `members`, which are at `depth`, with its path.
-fn each_award<E>(
-  members: Children,
-  depth: Size,
-  names: Names,
-  edit trail: Trail,
-  visit: fn(Award, Str) fails E,
-) {
-  var waiting: List<(Children, Size)> = [(members, depth)]
-  while waiting.pop() is some((Children { awards, subgroups }, level)) {
-    count = if subgroups is [next, ..] {
-      budget.count_before(awards, next.amount)
-    } else {
-      awards.size
-    }
-
-    for award in awards[..count] {
-      trail.visit(level, names.text_of(award.name))
-      visit(award, trail.path)
-    }
-
-    if subgroups.is_empty() { continue }
-    trail.visit(level, subgroups[0].name)
-    waiting.push((Children { awards: awards[count..], subgroups: subgroups[1..] }, level))
-    waiting.push((subgroups[0].children(), level + 1))
+fn describe(outcomes: Outcomes, at: Size) -> Str {
+  match labels.outcome_at(outcomes, at) {
+    some(:with_amount(_)) => "name and amount"
+    some(:name_only(_)) => "name"
+    some(:no_room) | none => "no room"
+    some(:no_glyph) => "not in font"
+    some(:unnamed) => ""
   }
 }

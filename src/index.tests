@@ -4,10 +4,11 @@ import ./sheet
 
 fn rows_for(awards: Str) -> List<Text> {
   Budget { root, names } = sheet.read("Faculty,Department,Award,Amount\n{awards}")
-  var bytes = List<u8>()
   runs = layout.lay_out(root, picture(20, 10), 30)
-  write(runs, labels.place(runs, names), names, row => bytes.extend(row))
-  bytes.utf8_lossy().lines()[1..].map(line => copy line)
+  outcomes = labels.place(runs, names)
+  var out = Buffer.new()
+  Index.new(runs, outcomes, names).write_part(0, edit out)
+  out.bytes().utf8_lossy().lines().map(line => copy line)
 }
 
 test "each pooled award is listed under its pool, even from a group that was pooled whole" {

@@ -92,7 +92,16 @@ fn run(options: Options) {
 
   // Two names can only be compared once the file exists.
   check_spares(options.index, identify(options.out), "--index would overwrite the picture")
-  io.save_or_print(options.index?.path(), add => index.write(runs, outcomes, names, add)) catch e {
+  io.save_or_print(options.index?.path(), add => {
+    add(index.header)
+    rows = index.Index.new(runs, outcomes, names)
+    var out = Buffer.new()
+    for number in 0..rows.part_count() {
+      out.clear()
+      rows.write_part(number, edit out)
+      add(out.bytes())
+    }
+  }) catch e {
     fail Failure.write_failed("the picture was written, but not its index: {e}")
   }
 }

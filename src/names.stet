@@ -8,32 +8,41 @@ const long_marker = 255
 // A page's number times `page_stride`, plus a position in that page.
 pub type Name { place: Int where it >= 0 }
 
-pub type Names { pages: List<List<u8>> }
+// A page has this many bytes after its last name, so that a name can be read in whole blocks.
+const padding = 64
+
+// `used` is where the next name goes in the last page.
+pub type Names { pages: List<List<u8>>, used: Size = 0 }
 
 pub fn Names.new() -> Names { Names { pages: [[]] } }
 
 // The name has to be UTF-8.
 pub inline fn Names.add(edit self, name: [u8]) -> Name {
-  number = @pages.size - 1
+  (number, at) = (@pages.size - 1, @used)
+  start = at + if name.size < long_marker { 1 } else { 9 }
+  @used = start + name.size
   edit page = @pages[number]
-  place = number * page_stride + page.size
-  if name.size < long_marker {
-    page.push(u8(name.size))
-  } else {
-    page.push(long_marker)
-    page.put_le64(u64(name.size))
-  }
+  page.grow_to(start + name.size + padding, 0)
+  page[at] = u8(min(name.size, long_marker))
+  if name.size >= long_marker { page.store_le64(at + 1, u64(name.size)) }
+  page[start..start + name.size].copy_from(name)
+  Name { place: number * page_stride + at }
+}
 
-  page.extend(name)
-  Name { place }
+// Returns the name with at least `padding` bytes after it, and its size.
+pub inline fn Names.padded(self, name: Name) -> ([u8], Size) {
+  from self
+
+  (page, at) = (@pages[name.place / page_stride][..], name.place % page_stride)
+  if page[at] == long_marker { return (page[at + 9..], Int(page.load_le64(at + 1))) }
+  (page[at + 1..], page[at])
 }
 
 pub inline fn Names.bytes_of(self, name: Name) -> [u8] {
   from self
 
-  (page, at) = (@pages[name.place / page_stride][..], name.place % page_stride)
-  if page[at] == long_marker { return page[at + 9..at + 9 + Int(page.load_le64(at + 1))] }
-  page[at + 1..at + 1 + page[at]]
+  (bytes, size) = @padded(name)
+  bytes[..size]
 }
 
 // Names are read in order of their amounts, which is no order at all in memory.

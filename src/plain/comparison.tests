@@ -60,8 +60,10 @@ fn fast_answer(input: [u8], whole: Rect, min_area: Int) -> Answer {
 
   runs = fast_layout.lay_out(root, whole, min_area)
   (stacks, outcomes) = (fast_cushion.stacks(runs), fast_labels.place(runs, names))
-  var rows = List<u8>(), file = Buffer.new(), checksum = Checksum.new()
-  fast_index.write(runs, outcomes, names, row => rows.extend(row))
+  var rows = Buffer.new(), file = Buffer.new(), checksum = Checksum.new()
+  listing = fast_index.Index.new(runs, outcomes, names, part_size: 2000)
+  rows.add(fast_index.header)
+  for number in 0..listing.part_count() { listing.write_part(number, edit rows) }
 
   // Short bands cut through more of the tiles and the labels.
   var canvas = fast_canvas.Canvas.new(picture(1, 1))
@@ -71,7 +73,7 @@ fn fast_answer(input: [u8], whole: Rect, min_area: Int) -> Answer {
   }
 
   file.add(png.end(checksum))
-  :drawn(rows.utf8_lossy(), read_png(file.bytes(), whole.width, whole.height))
+  :drawn(rows.bytes().utf8_lossy(), read_png(file.bytes(), whole.width, whole.height))
 }
 
 fn expect_same(input: [u8], width: Int, height: Int, min_area: Int = 36) {
