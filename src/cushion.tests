@@ -1,6 +1,5 @@
 import ./budget { Group }
 import ./samples { SmallSide, Tile, any_budget, picture, tiles_of }
-import ./sheet
 
 fn painted(runs: [Run]) -> Canvas {
   var canvas = Canvas.new(runs[0].rect())
@@ -9,7 +8,7 @@ fn painted(runs: [Run]) -> Canvas {
 }
 
 fn painted_rows(rows: Str, width: Int, height: Int) -> Canvas {
-  root = sheet.read("Faculty,Department,Award,Amount\n{rows}").root
+  root = samples.read_budget("Faculty,Department,Award,Amount\n{rows}").root
   painted(layout.lay_out(root, picture(width, height), 4))
 }
 
@@ -56,7 +55,7 @@ test "differences don't drift along the longest side" {
 }
 
 test "the steepest corner of a deep tree stays in the table" {
-  var node = sheet.read("Award,Amount\naward,1").root
+  var node = samples.read_budget("Award,Amount\naward,1").root
   for _ in 1..100 { node = budget.group("group", []).with_subgroups([node]) }
   expect_plain_shades(node, 16_384, 1)
   expect_plain_shades(node, 1, 16_384)

@@ -1,9 +1,8 @@
 import ./budget { Budget }
 import ./samples { picture }
-import ./sheet
 
 fn rows_for(awards: Str) -> List<Text> {
-  Budget { root, names } = sheet.read("Faculty,Department,Award,Amount\n{awards}")
+  Budget { root, names } = samples.read_budget("Faculty,Department,Award,Amount\n{awards}")
   runs = layout.lay_out(root, picture(20, 10), 30)
   outcomes = labels.place(runs, names)
   var out = Buffer.new()

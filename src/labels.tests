@@ -1,6 +1,5 @@
 import ./budget { Budget }
 import ./samples { any_budget, picture, tiles_of }
-import ./sheet
 
 type ScreenSide = Int where 1 <= it <= 700
 
@@ -21,7 +20,7 @@ fn tile_outcomes(runs: [Run], names: Names) -> List<Outcome> {
 }
 
 fn outcomes_for(rows: Str, width: Int, height: Int) -> List<Outcome> {
-  Budget { root, names } = sheet.read("Faculty,Award,Amount\n{rows}")
+  Budget { root, names } = samples.read_budget("Faculty,Award,Amount\n{rows}")
   tile_outcomes(layout.lay_out(root, picture(width, height), 1), names)
 }
 
@@ -55,7 +54,7 @@ test "an award's label goes below its group's heading" {
 }
 
 test "a pool says how many awards it holds" {
-  Budget { root, names } = sheet.read("A,B\na,1\nb,2")
+  Budget { root, names } = samples.read_budget("A,B\na,1\nb,2")
   expect tile_outcomes(layout.lay_out(root, picture(100, 50), 5000), names)[1]
       is :with_amount(label)
     and label.lines == [set("2 small awards"), set("3")]

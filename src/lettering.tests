@@ -1,7 +1,6 @@
 import ./budget { Budget }
 import ./layout
 import ./samples { any_budget, picture }
-import ./sheet
 
 type ScreenSide = Int where 1 <= it <= 260
 
@@ -15,7 +14,7 @@ fn drawn(label: Label, width: Int, height: Int) -> Canvas {
 }
 
 test "a centered label has white letters with an outline" {
-  Budget { root, names } = sheet.read("Award,Amount\nTo,1")
+  Budget { root, names } = samples.read_budget("Award,Amount\nTo,1")
   outcomes = labels.place(layout.lay_out(root, picture(14, 16), 1), names)
   canvas = drawn(outcomes[1][0].1.label() else panic("it fits"), 14, 16)
   rows = List.filled_by(9, y => {

@@ -2,7 +2,6 @@
 //
 // Only this module reads or writes files.
 import cli
-import csv
 import io
 import system
 import ./adler { Checksum }
@@ -34,24 +33,38 @@ Options is cli.Cli { file as "FILE", out as "-o --out" }
 type Failure = bad_budget(Text) | read_failed(Text) | same_file(Text) | write_failed(Text)
 
 // Also returns the identity of the file, if the input is one, as it is after `< FILE`.
-fn read_input(file: cli.File?) -> (List<u8>, io.Stat?) {
-  if file is some(named) {
-    return (io.reader(named.path()).read_all(), io.stat(named.path()))
-  }
-
-  redirected = io.open_stdin() else return (io.read_stdin(), none)
-  (redirected.read_all(), redirected.stat())
+fn open_input(file: cli.File?) -> (io.Reader, io.Stat?) {
+  if file is some(named) { return (io.reader(named.path()), io.stat(named.path())) }
+  redirected = io.open_stdin() else return (io.stdin(), none)
+  identity = redirected.stat()
+  (redirected.into_reader(), identity)
 }
 
-fn parse_budget(bytes: [u8]) -> Budget {
-  text = bytes.utf8() else fail Failure.bad_budget("the budget isn't UTF-8")
-  sheet.read(text) catch e {
-    fail Failure.bad_budget(match e {
-      sheet.BadRow(row) => "line {row.line}: {row.problem.message}"
-      sheet.NothingToDraw(_) => "the budget has no money to draw"
-      csv.ParseError(error) => "{error}"
-    })
+// Returns the whole rows in the next `size` bytes, or in as many more as it takes to get one.
+fn next_rows(edit input: io.Reader, size: Size) -> List<u8>? {
+  var wanted = size
+  loop {
+    is_last = input.fill(wanted) < wanted
+    if input.buffered().is_empty() { return none }
+    end = if is_last {
+      input.buffered().size
+    } else {
+      sheet.end_of_rows(input.buffered()[..wanted]) else 0
+    }
+
+    if end > 0 {
+      rows = copy input.buffered()[..end]
+      input.skip(end)
+      return rows
+    }
+
+    wanted *= 2
   }
+}
+
+fn read_budget(file: cli.File?) -> (Budget, io.Stat?) {
+  (input, source) = open_input(file)
+  (sheet.read(input, next_rows), source)
 }
 
 fn identify(output: cli.File?) -> io.Stat? {
@@ -66,8 +79,13 @@ fn check_spares(output: cli.File?, kept: io.Stat?, message: Str) {
 }
 
 fn run(options: Options) {
-  (bytes, source) = read_input(options.file) catch e { fail Failure.read_failed("{e}") }
-  Budget { root, names } = parse_budget(bytes)
+  (Budget { root, names }, source) = read_budget(options.file) catch e {
+    fail match e {
+      sheet.Refusal(refusal) => Failure.bad_budget(refusal.message())
+      io.Error(error) => Failure.read_failed("{error}")
+    }
+  }
+
   check_spares(options.out, source, "--out would overwrite the budget")
   check_spares(options.index, source, "--index would overwrite the budget")
 

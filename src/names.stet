@@ -14,7 +14,20 @@ const padding = 64
 // `used` is where the next name goes in the last page.
 pub type Names { pages: List<List<u8>>, used: Size = 0 }
 
-pub fn Names.new() -> Names { Names { pages: [[]] } }
+// `room` is how many bytes to expect: those of the names, and one more for each.
+pub fn Names.new(room: Size = 0) -> Names { Names { pages: [List.filled(room + padding, 0)] } }
+
+// Takes over the other's pages. Pass the result to `moved`, for each of its names.
+pub fn Names.append(edit self, take other: Names) -> Size {
+  first_page = @pages.size
+  @used = other.used
+  @pages.append(take other.pages)
+  first_page
+}
+
+pub fn Name.moved(self, first_page: Size) -> Name {
+  Name { place: @place + first_page * page_stride }
+}
 
 // The name has to be UTF-8.
 pub inline fn Names.add(edit self, name: [u8]) -> Name {

@@ -1,3 +1,5 @@
+import ./samples { read_budget }
+
 // Lists a group's awards, and then its subgroups.
 fn outline_group(group: Group, names: Names) -> Text {
   inside = group.awards.map(award => "{names.text_of(award.name)} {award.amount}")
@@ -7,7 +9,9 @@ fn outline_group(group: Group, names: Names) -> Text {
 
 fn outline(whole: Budget) -> Text { outline_group(whole.root, whole.names) }
 
-fn read_rows(rows: Str) -> Text { outline(read("Faculty,Department,Award,Amount\n{rows}")) }
+fn read_rows(rows: Str) -> Text {
+  outline(read_budget("Faculty,Department,Award,Amount\n{rows}"))
+}
 
 test "rows in any order become a tree, with the largest child first" {
   expect read_rows("Arts,Music,Opera,5\nScience,Physics,Laser,7.5\nArts,Drama,Mime,6\n")
@@ -21,7 +25,7 @@ test "groups with equal amounts keep their order, after any such awards" {
 
 test "an award can sit at any level" {
   expect read_rows("Arts,,Prize,2\n,,Reserve,1\n") == " 3.00 (Reserve 1.00, Arts 2.00 (Prize 2.00))"
-  expect outline(read("Award,Amount\nPrize,2")) == " 2.00 (Prize 2.00)"
+  expect outline(read_budget("Award,Amount\nPrize,2")) == " 2.00 (Prize 2.00)"
 }
 
 test "rows with the same names stay separate awards" {
@@ -52,24 +56,24 @@ test "a row that can't be read exactly is refused, with its line" {
     ("A,B,C,-0.01", :negative_amount),
     ("A,B,C,92233720368547758.07", :total_too_large),
   ] {
-    expect read_rows("A,B,first,0.01\n{row}\n") fails BadRow(bad)
-      and bad == BadRow { line: 3, problem }
+    expect read_rows("A,B,first,0.01\n{row}\n") fails Refusal(refusal)
+      and refusal == :bad_row(3, problem)
   }
 }
 
 test "a header is required" {
-  expect read("Amount\n5\n") fails BadRow { line: 1, problem: :too_few_columns }
-  expect read("Opera,5\nMime,6\n") fails BadRow { line: 1, problem: :no_header }
+  expect read_budget("Amount\n5\n") fails :bad_row(1, :too_few_columns)
+  expect read_budget("Opera,5\nMime,6\n") fails :bad_row(1, :no_header)
 }
 
 test "a budget with no money is refused" {
-  expect read(each("", "Award,Amount\n", "Award,Amount\nPrize,0\n")) fails NothingToDraw {}
+  expect read_budget(each("", "Award,Amount\n", "Award,Amount\nPrize,0\n")) fails :nothing_to_draw
 }
 
 test "damaged input is read or refused, and never panics" (position: u8, new_byte: u8?) {
   var input = copy "F,D,A,Sum\nArts,Music,\"Op, era\",5.25\nArts,,Café,0\n".bytes
   at = Int(position) % input.size
   if new_byte is some(byte) { input[at] = byte } else { input.truncate(at) }
-  whole = read(input.utf8_lossy()) catch _ { return }
+  whole = read_budget(input.utf8_lossy()) catch _ { return }
   expect whole.root.amount > 0
 }

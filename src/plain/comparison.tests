@@ -14,8 +14,7 @@ import ../layout as fast_layout
 import ../picture as drawing { bands_of_height }
 import ../png
 import ../rect { Rect }
-import ../samples { picture }
-import ../sheet as fast_sheet
+import ../samples { picture, read_budget }
 import ./canvas { Canvas }
 import ./cushion
 import ./index
@@ -49,13 +48,9 @@ fn plain_answer(input: [u8], whole: Rect, min_area: Int) -> Answer {
 }
 
 fn fast_answer(input: [u8], whole: Rect, min_area: Int) -> Answer {
-  text = input.utf8() else return :refused("the budget isn't UTF-8")
-  Budget { root, names } = fast_sheet.read(text) catch e {
-    return :refused(match e {
-      fast_sheet.BadRow(row) => "line {row.line}: {row.problem.message}"
-      fast_sheet.NothingToDraw(_) => "the budget has no money to draw"
-      csv.ParseError(error) => "{error}"
-    })
+  chunk_size = 1 + input.size / (1 + input.size % 7)
+  Budget { root, names } = read_budget(input, chunk_size) catch refusal {
+    return :refused(refusal.message())
   }
 
   runs = fast_layout.lay_out(root, whole, min_area)
@@ -193,5 +188,6 @@ test "damaged budgets" (seed: u32) {
     input.replace_range(at, at + rng.below(2), damage.into_bytes())
   }
 
+  if rng.below(8) == 0 { input[rng.below(input.size)] = 0xe9 }
   expect_same(input, 20, 20)
 }

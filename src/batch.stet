@@ -1,0 +1,206 @@
+// Reads some whole rows of a budget quickly, without knowing the rows before them. It gives up on
+// any mistake, and leaves sheet.stet to find and report it.
+import csv
+import masks
+import unicode
+import ./budget { Amount, Award, Money }
+import ./names { Names }
+
+// The rows that begin with the same bytes, up to their names. `end` is where their awards end.
+pub data Family { prefix: List<u8>, end: Size }
+
+// The families are in the order that they first appear, and the awards are sorted by family.
+pub data Batch {
+  families: List<Family>,
+  awards: List<Award>,
+  names: Names,
+  total: Amount,
+  line_count: Size,
+}
+
+type Row { amount: Amount, family: Size, name_start: Size, name_end: Size }
+
+// A row's name is in `input`, or else in `rewritten` as if that followed the input.
+type Scan {
+  input: [u8],
+  rewritten: List<u8> = [],
+  rows: List<Row> = [],
+  families: Map<[u8], Size> = Map(),
+  total: Amount = 0,
+}
+
+// Where a row's last two cells start, and what's known of it so far. Each cell has a bit in
+// `odd_cells`, with the last one lowest, that's set if it has a quote, a CR or any but ASCII.
+type Line {
+  start: Size,
+  name_start: Size,
+  amount_start: Size,
+  cell_count: Size = 1,
+  odd_cells: u8 = 0,
+}
+
+fn line_at(start: Size) -> Line { Line { start, name_start: start, amount_start: start } }
+
+pub simd fn read(input: [u8], column_count: Size) -> Batch? {
+  var scan = Scan { input }, line = line_at(0), line_count: Size = 0, quoted = u64(0)
+  var marks = [u16(0); 4096 + 64]
+  for base in 0..input.size by 4096 {
+    part = input[base..min(base + 4096, input.size)]
+    count = find_marks(part, edit marks, edit quoted, edit line_count)
+    for offset in marks[..count] {
+      at = base + offset
+      if input[at] == ',' {
+        (line.name_start, line.amount_start) = (line.amount_start, at + 1)
+        line.cell_count += 1
+        line.odd_cells = line.odd_cells <<% 1
+      } else if input[at] == '\n' {
+        end = at - Int(at > line.start and input[at - 1] == '\r')
+        if not scan.add(line, end, column_count) { return none }
+        line = line_at(at + 1)
+      } else {
+        line.odd_cells |= 1
+      }
+    }
+  }
+
+  if quoted != 0 or not scan.add(line, input.size, column_count) { return none }
+  scan.sorted(line_count)
+}
+
+// Lists where the separators and the odd bytes are, and returns how many there are. `quoted` is all
+// ones inside quotes, and otherwise zero.
+inline fn find_marks(
+  part: [u8],
+  edit marks: [u16],
+  edit quoted: u64,
+  edit line_count: Size,
+) -> Size {
+  var count: Size = 0, last = [u8(0); 64]
+  last[..part.size % 64].copy_from(part[part.size / 64 * 64..])
+  for at in 0..part.size by 64 {
+    block = if at + 64 <= part.size { part[at..at + 64] } else { last[..] }
+    quotes = masks.bitmask_x64(k => block[k] == '"')
+    breaks = masks.bitmask_x64(k => block[k] == '\n')
+    commas = masks.bitmask_x64(k => block[k] == ',')
+    odd = quotes | masks.bitmask_x64(k => (block[k] == '\r') | (block[k] >= 128))
+    line_count += breaks.count_ones()
+
+    // A byte is inside quotes if an odd number of them come before it.
+    var inside = quotes
+    for shift in [1, 2, 4, 8, 16, 32] { inside ^= inside <<% shift }
+    inside ^= quoted
+    quoted = 0 -% (inside >> 63)
+
+    // Listing more than there are saves a branch that's hard to predict.
+    var found = ((breaks | commas) & ~inside) | odd
+    end = count + found.count_ones()
+    while count < end {
+      for edit mark in marks[count..count + 6] {
+        mark = u16(at + found.trailing_zeros())
+        found = masks.clear_first_set_bit(found)
+      }
+
+      count += 6
+    }
+
+    count = end
+  }
+
+  count
+}
+
+// Returns false if the line is neither an award nor empty.
+inline fn Scan.add(edit self, line: Line, end: Size, column_count: Size) -> Bool {
+  line.cell_count == column_count and @add_award(line, end) or is_empty_row(@input[line.start..end])
+}
+
+inline fn Scan.add_award(edit self, line: Line, end: Size) -> Bool {
+  input = @input
+  amount = read_amount(input[line.amount_start..end]) else return false
+  var name_start = line.name_start, name_end: Size = line.amount_start - 1
+  if name_start == name_end { return false }
+  if line.odd_cells & 2 != 0 or input[name_start] <= ' ' or input[name_end - 1] <= ' ' {
+    cell = input[name_start..name_end]
+    name_start = input.size + @rewritten.size
+    if not add_name(cell, edit @rewritten) { return false }
+    name_end = input.size + @rewritten.size
+  }
+
+  @total = @total.checked_add(amount) else return false
+  next: Size = @families.size
+  family = @families.get_or_insert(input[line.start..line.name_start], next)
+  @rows.push(Row { amount, family, name_start, name_end })
+  true
+}
+
+fn is_empty_row(line: [u8]) -> Bool {
+  if line.is_empty() { return true }
+  var reader = csv.reader_with_blank_lines(line.utf8() else return false, ',')
+  has_row = reader.next() catch _ { return false }
+  has_row and reader.row.all(cell => unicode.trim(cell).is_empty())
+}
+
+inline fn read_amount(cell: [u8]) -> Amount? {
+  size = cell.size
+  if 4 <= size <= 18
+      and cell[size - 3] == '.'
+      and cell[size - 2].is_digit()
+      and cell[size - 1].is_digit() {
+    cents = 10 * Int(cell[size - 2] - '0') + Int(cell[size - 1] - '0')
+    if cell[..size - 3].parse_digits(10) is some(whole) { return Money.units(100 * whole + cents) }
+  }
+
+  read_other_amount(cell)
+}
+
+fn read_other_amount(cell: [u8]) -> Amount? {
+  text = try (inside_quotes(cell) else cell).utf8()
+  if text.has('\r') { return none }
+  Amount.of(try Money.read(unicode.trim(text)))
+}
+
+fn inside_quotes(cell: [u8]) -> [u8]? { (try cell.strip_prefix("\"")).strip_suffix("\"") }
+
+const quote_or_cr = ascii_set("\"\r")
+
+// Returns false if the cell is malformed or blank.
+fn add_name(cell: [u8], edit out: List<u8>) -> Bool {
+  inside =
+    inside_quotes(cell) else return cell.find_in(quote_or_cr) is none and add_tidied(cell, edit out)
+  if not inside.has('"') { return add_tidied(inside, edit out) }
+  not inside.replace("\"\"", "").has('"') and add_tidied(inside.replace("\"\"", "\""), edit out)
+}
+
+fn add_tidied(name: [u8], edit out: List<u8>) -> Bool {
+  text = unicode.trim(name.utf8() else return false)
+  if name.is_ascii() { out.extend(text) } else { out.extend(unicode.nfc(text)) }
+  not text.is_empty()
+}
+
+// Siblings' names end up side by side, which keeps them in the cache while the index is written.
+fn Scan.sorted(self, line_count: Size) -> Batch {
+  var ends = List.filled(@families.size + 1, 0), order = List.filled(@rows.size, 0)
+  for row in @rows { ends[row.family + 1] += 1 }
+  for at in 1..ends.size { ends[at] += ends[at - 1] }
+  for at, row in @rows {
+    order[ends[row.family]] = at
+    ends[row.family] += 1
+  }
+
+  var awards = List<Award>(), families = List<Family>()
+  var names = Names.new(@rows.sum(row => row.name_end - row.name_start + 1))
+  awards.reserve_exact(order.size)
+  for at in order {
+    Row { amount, name_start: start, name_end: end, .. } = @rows[at]
+    name = if start < @input.size {
+      @input[start..end]
+    } else {
+      @rewritten[start - @input.size..end - @input.size]
+    }
+
+    awards.push(Award { name: names.add(name), amount })
+  }
+
+  for prefix, number in @families { families.push(Family { prefix, end: ends[number] }) }
+  Batch { families, awards, names, total: @total, line_count }
+}
