@@ -2,20 +2,20 @@
 //
 // Only this module reads or writes files.
 import cli
+import cores
+import file_changes
 import io
 import system
-import ./adler { Checksum }
 import ./budget { Budget }
-import ./buffer { Buffer }
-import ./canvas { Canvas }
 import ./cushion
 import ./index
 import ./labels
 import ./layout
+import ./outputs { Outputs }
 import ./picture
-import ./png
 import ./pooling { MinArea }
 import ./rect { Rect, Side }
+import ./relay { Board, Jobs }
 import ./sheet
 
 // Draws a budget as nested rectangles that are shaded like cushions.
@@ -93,35 +93,72 @@ fn run(options: Options) {
   runs = layout.lay_out(root, whole, options.min_area)
   (stacks, outcomes) = (cushion.stacks(runs), labels.place(runs, names))
   bands = picture.bands(whole, stacks, outcomes)
-  io.save_or_print(options.out.path(), add => {
-    add(png.start(whole.width, whole.height))
-    var checksum = Checksum.new(), out = Buffer.new()
-    var canvas = Canvas.new(Rect { ..whole, height: 1 })
-    for band in bands {
-      out.clear()
-      checksum = checksum.followed_by(band.write(edit canvas, edit out))
-      add(out.bytes())
+  rows = index.Index.new(runs, outcomes, names)
+  save(Outputs { whole, bands, index: rows }, options)
+}
+
+fn save(outputs: Outputs, options: Options) {
+  // It isn't worth starting a core for only a few pieces.
+  core_count = max(min(cores.count(), min(outputs.piece_count() / 4, 256)), 1)
+  with Board = Jobs.new(outputs.piece_count(), 3 * core_count) {
+    if core_count == 1 {
+      save_picture(outputs, options)
+      return save_index(outputs, options.index)
     }
 
-    add(png.end(checksum))
-  }) catch e {
+    cores.each(core_count, core => match core {
+      0 => save_picture(outputs, options)
+      1 => if not save_index_early(outputs, options.index) { save_index(outputs, options.index) }
+      else => outputs.help(outputs.piece_count()) catch _ {}  // The core that failed reports it.
+    })
+  }
+}
+
+fn save_picture(outputs: Outputs, options: Options) {
+  io.save_or_print(options.out.path(), add => outputs.write_picture(add)) catch e {
     fail Failure.write_failed("{e}")
   }
 
   // Two names can only be compared once the file exists.
   check_spares(options.index, identify(options.out), "--index would overwrite the picture")
-  io.save_or_print(options.index?.path(), add => {
-    add(index.header)
-    rows = index.Index.new(runs, outcomes, names)
-    var out = Buffer.new()
-    for number in 0..rows.part_count() {
-      out.clear()
-      rows.write_part(number, edit out)
-      add(out.bytes())
-    }
-  }) catch e {
-    fail Failure.write_failed("the picture was written, but not its index: {e}")
+  Board.release()
+}
+
+fn save_index(outputs: Outputs, file: cli.File?) {
+  {
+    outputs.help(outputs.bands.size)
+    relay.wait_for_release()
+    io.save_or_print(file?.path(), add => outputs.write_index(add))
+  } catch e {
+    fail lost_index("{e}")
   }
+}
+
+// Writes the index while the picture is still being saved, but doesn't put it in place until that
+// has succeeded. Returns false, having written nothing, unless it goes to a file that can be
+// replaced.
+fn save_index_early(outputs: Outputs, file: cli.File?) -> Bool {
+  named = file else return false
+  existing = io.stat(named.path()) catch _ { return false }
+  if existing is some(stat) and stat.kind is not :file { return false }
+
+  var has_begun = false
+  file_changes.save_by_writer(named.path(), (edit out) => {
+    has_begun = true
+    outputs.write_index(bytes => out.add(bytes))
+    out.sync()
+    relay.wait_for_release()
+  }) catch e {
+    if not has_begun { return false }
+    relay.wait_for_release() catch _ { return true }  // The picture's failure is the one to report.
+    fail lost_index("{e}")
+  }
+
+  true
+}
+
+fn lost_index(reason: Str) -> Failure {
+  :write_failed("the picture was written, but not its index: {reason}")
 }
 
 fn report_error(exit_code: u8, message: Str) -> u8 {

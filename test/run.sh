@@ -42,3 +42,34 @@ expect_text err 'no such file or folder'
 
 expect_exit 0 "$PROGRAM" --help
 expect_text out usage
+
+# With several cores, the index is written while the picture is being saved.
+export STET_CORES=4
+STET_CORES=1 "$PROGRAM" in.csv -o alone.png --index alone.csv
+expect_exit 0 "$PROGRAM" in.csv -o map.png --index map.csv
+cmp alone.png map.png
+cmp alone.csv map.csv
+cat alone.png alone.csv > both
+"$PROGRAM" in.csv -o /dev/stdout --index /dev/stdout | cmp - both
+"$PROGRAM" in.csv -o /dev/stdout | cmp - both
+
+echo old > map.csv
+expect_exit 3 "$PROGRAM" in.csv -o no/map.png --index map.csv
+expect_text err 'cushion-map: "no/map.png"'
+expect_text map.csv old
+expect_exit 3 "$PROGRAM" in.csv -o no/map.png --index no/map.csv
+expect_text err 'cushion-map: "no/map.png"'
+expect_exit 3 "$PROGRAM" in.csv -o no/map.png --index /dev/stdout
+test ! -s out
+
+expect_exit 3 "$PROGRAM" in.csv -o first.png --index no/map.csv
+expect_text err 'the picture was written, but not its index'
+cmp alone.png first.png
+expect_exit 2 "$PROGRAM" in.csv -o same.png --index ./same.png
+cmp alone.png same.png
+
+ln -s map.csv linked.csv
+expect_exit 0 "$PROGRAM" in.csv -o map.png --index linked.csv
+test -L linked.csv
+cmp alone.csv map.csv
+test "$(ls -A)" = "$(ls)"  # No half-written file is left behind.
