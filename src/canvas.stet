@@ -1,5 +1,4 @@
 // A band of the picture's rows, in memory. Rows are counted from the top of the whole picture.
-import hint
 import masks
 import ./lookup { Block, look_up }
 import ./palette { Ramp }
@@ -75,12 +74,7 @@ pub simd fn Canvas.find_colors(self, y: Int, edit rgb: [u8]) {
 
     // The colors are right as far as the first pixel that has another ramp.
     others = masks.bitmask_x64(k => these_ramps[k] != these_ramps[0])
-    if others == 0 {
-      x += 64
-    } else {
-      hint.cold_path()
-      x += others.trailing_zeros()
-    }
+    if others == 0 { x += 64 } else { x += others.trailing_zeros() }
   }
 }
 

@@ -1,11 +1,14 @@
 // cushion-map [FILE] --out PICTURE [--index INDEX]
 //
 // Only this module reads or writes files.
+part early_sync
+
 import cli
 import cores
 import file_changes
 import io
-import system
+import system { Disk, Fs }
+import tasks
 import ./budget { Budget }
 import ./cushion
 import ./index
@@ -115,8 +118,12 @@ fn save(outputs: Outputs, options: Options) {
 }
 
 fn save_picture(outputs: Outputs, options: Options) {
-  io.save_or_print(options.out.path(), add => outputs.write_picture(add)) catch e {
-    fail Failure.write_failed("{e}")
+  with Draft = DraftState {}, Disk, Fs = DraftWatcher {} {
+    io.save_or_print(options.out.path(), add => {
+      with_early_syncs(options.out.path(), add, write => outputs.write_picture(write))
+    }) catch e {
+      fail Failure.write_failed("{e}")
+    }
   }
 
   // Two names can only be compared once the file exists.
@@ -143,15 +150,17 @@ fn save_index_early(outputs: Outputs, file: cli.File?) -> Bool {
   if existing is some(stat) and stat.kind is not :file { return false }
 
   var has_begun = false
-  file_changes.save_by_writer(named.path(), (edit out) => {
-    has_begun = true
-    outputs.write_index(bytes => out.add(bytes))
-    out.sync()
-    relay.wait_for_release()
-  }) catch e {
-    if not has_begun { return false }
-    relay.wait_for_release() catch _ { return true }  // The picture's failure is the one to report.
-    fail lost_index("{e}")
+  with Draft = DraftState {}, Disk, Fs = DraftWatcher {} {
+    file_changes.save_by_writer(named.path(), (edit out) => {
+      has_begun = true
+      with_early_syncs(named.path(), bytes => out.add(bytes), write => outputs.write_index(write))
+      out.sync()
+      relay.wait_for_release()
+    }) catch e {
+      if not has_begun { return false }
+      relay.wait_for_release() catch _ { return true }  // The picture's failure comes first.
+      fail lost_index("{e}")
+    }
   }
 
   true
