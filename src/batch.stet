@@ -87,7 +87,7 @@ inline fn find_marks(
 
     // A byte is inside quotes if an odd number of them come before it.
     var inside = quotes
-    for shift in [1, 2, 4, 8, 16, 32] { inside ^= inside <<% shift }
+    for step in 0..6 { inside ^= inside <<% (1 << step) }
     inside ^= quoted
     quoted = 0 -% (inside >> 63)
 

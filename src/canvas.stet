@@ -1,14 +1,23 @@
 // A band of the picture's rows, in memory. Rows are counted from the top of the whole picture.
-import masks
-import ./lookup { Block, look_up }
+import ./lookup { Block, block_of, look_up, table_of }
 import ./palette { Ramp }
 import ./rect { Rect, Side }
 
+// The pixels of a row that have one ramp. They go on until the next span starts.
+type Span { start: Size, ramp: Ramp }
+
+const no_ramp: Ramp = 255
+
 // Each row has a block to spare, so that its last pixels can be handled a block at a time too.
-pub type Canvas { pub readonly area: Rect, shades: List<u8>, ramps: List<Ramp> }
+pub type Canvas {
+  pub readonly area: Rect,
+  shades: List<u8> = [],
+  spans: List<List<Span>> = [],
+  last_ramps: List<Ramp> = [],  // that of each row's last span
+}
 
 pub fn Canvas.new(area: Rect) -> Canvas {
-  var canvas = Canvas { area, shades: [], ramps: [] }
+  var canvas = Canvas { area }
   canvas.move_to(area)
   canvas
 }
@@ -18,9 +27,10 @@ pub fn Canvas.move_to(edit self, area: Rect) {
   require area.x == 0
 
   @area = area
-  size = @position(0, area.bottom())
-  @shades.grow_to(size, 0)
-  @ramps.grow_to(size, 0)
+  @shades.grow_to(@position(0, area.bottom()), 0)
+  @spans.grow_to(area.height, [])
+  for edit row in @spans { row.clear() }
+  @last_ramps = List.filled(area.height, no_ramp)
 }
 
 inline fn Canvas.position(self, x: Int, y: Int) -> Int { (y - @area.y) * (@area.width + 64) + x }
@@ -29,52 +39,50 @@ pub fn Canvas.shades_in(self, y: Int) -> edit [u8] {
   @shades[@position(0, y)..@position(@area.width, y)]
 }
 
-pub fn Canvas.ramp_at(self, x: Int, y: Int) -> Ramp { @ramps[@position(x, y)] }
+pub fn Canvas.ramp_at(self, x: Int, y: Int) -> Ramp? {
+  @spans[y - @area.y].last_where(span => span.start <= x)?.ramp
+}
 
-// Paints a rectangle that's up to a block wide. `next_row` gives its shades, from the top down.
-pub inline fn Canvas.paint(edit self, part: Rect, ramp: Ramp, next_row: fn() -> Block) {
-  require part.width <= 64
+// Gives these rows a ramp from here to their ends, so each row has to be painted from left to
+// right.
+pub inline fn Canvas.begin_ramp(edit self, part: Rect, ramp: Ramp) {
+  first = part.y - @area.y
+  for at, edit last in @last_ramps[first..first + part.height] {
+    if last == ramp { continue }
+    last = ramp
+    @spans[first + at].push(Span { start: part.x, ramp })
+  }
+}
 
-  var at = @position(part.x, part.y)
-  (stride, width) = (@area.width + 64, u8(part.width))
-  edit all_shades = @shades[..]
-  edit all_ramps = @ramps[..]
-  for _ in 0..part.height {
+// Paints a column that's a block wide, with the shades that `next_row` gives from the top down.
+// What's beyond a tile is painted over by those on its right.
+pub inline fn Canvas.paint(edit self, x: Int, y: Int, height: Side, next_row: fn() -> Block) {
+  var at = @position(x, y)
+  stride = @area.width + 64
+  edit shades = @shades[..]
+  for _ in 0..height {
     row = next_row()
-    edit shades = all_shades[at..at + 64]
-    for k in 0..64 {
-      if u8(k) < width { shades[k] = row[k] }
-    }
-
-    edit ramps = all_ramps[at..at + 64]
-    for k in 0..64 {
-      if u8(k) < width { ramps[k] = ramp }
-    }
-
+    shades[at..at + 64].copy_from(row)
     at += stride
   }
 }
 
 // Sets the red, green and blue of a row's pixels. `rgb` needs room for a block more.
 pub simd fn Canvas.find_colors(self, y: Int, edit rgb: [u8]) {
-  (start, end) = (@position(0, y), @position(0, y + 1))
-  (shades, ramps) = (@shades[start..end], @ramps[start..end])
-  var x: Size = 0
-  while x < @area.width {
-    (these_shades, these_ramps) = (shades[x..x + 64], ramps[x..x + 64])
-    var block = [u8(0); 64]
-    for k in 0..64 { block[k] = these_shades[k] }
-    levels = palette.levels_of(these_ramps[0])
-    (red, green, blue) = (
-      look_up(levels[..256], block),
-      look_up(levels[256..512], block),
-      look_up(levels[512..], block),
-    )
-    interleave(red, green, blue, edit rgb[3 * x..3 * x + 192])
-
-    // The colors are right as far as the first pixel that has another ramp.
-    others = masks.bitmask_x64(k => these_ramps[k] != these_ramps[0])
-    if others == 0 { x += 64 } else { x += others.trailing_zeros() }
+  (shades, spans) = (@shades[@position(0, y)..@position(0, y + 1)], @spans[y - @area.y][..])
+  for at, span in spans {
+    levels = palette.levels_of(span.ramp)
+    (reds, greens, blues) =
+      (table_of(levels[..256]), table_of(levels[256..512]), table_of(levels[512..]))
+    for x in span.start..(spans.get(at + 1)?.start else @area.width) by 64 {
+      block = block_of(shades[x..x + 64])
+      interleave(
+        look_up(reds, block),
+        look_up(greens, block),
+        look_up(blues, block),
+        edit rgb[3 * x..3 * x + 192],
+      )
+    }
   }
 }
 

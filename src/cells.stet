@@ -2,7 +2,7 @@
 // returns where its text ends, and may write over `slack` bytes after that.
 import masks
 import ./budget { Amount }
-import ./lookup { look_up }
+import ./lookup { block_of, look_up, table_of }
 
 pub const slack = 64
 
@@ -32,13 +32,11 @@ fn class_of(byte: u8) -> u8 {
 pub inline fn copy_text(padded: [u8], size: Size, edit out: [u8]) -> Quoting {
   var commas = u64(0), doubts = u64(0), non_ascii = u64(0), carried = u64(0)
   for at in 0..size by 64 {
-    source = padded[at..at + 64]
-    var block = [u8(0); 64]
-    for k in 0..64 { block[k] = source[k] }
+    block = block_of(padded[at..at + 64])
     out[at..at + 64].copy_from(block)
 
     // A sign is harmless straight after a letter or a digit.
-    (found, inside) = (look_up(classes, block), ~u64(0) >> max(at + 64 - size, 0))
+    (found, inside) = (look_up(table_of(classes), block), ~u64(0) >> max(at + 64 - size, 0))
     words = masks.bitmask_x64(k => found[k] == alphanumeric)
     loose_signs = masks.bitmask_x64(k => found[k] == sign) & ~((words <<% 1) | carried)
     carried = words >> 63

@@ -7,7 +7,7 @@
 import masks
 import ./canvas { Canvas }
 import ./layout { Run }
-import ./lookup { Block, look_up }
+import ./lookup { Block, look_up, table_of }
 import ./palette { Ramp }
 import ./rect { PackedRect, Rect, Side }
 
@@ -69,23 +69,25 @@ fn Surface.with_bulge(self, rect: Rect, bulge: Int) -> Surface {
 // next, so those that reach into a band can be found by bisection.
 pub type Stack {
   tiles: [PackedRect],
+  pub readonly top: Int,
+  pub readonly bottom: Int,
+  first_id: Size,
   ground: Surface,
   first_hue: Size,
   hue_step: Size,  // 1 if each tile has its own hue, and otherwise 0
   is_pool: Bool,
 }
 
-pub fn Stack.top(self) -> Int { @tiles[0].rect().y }
-
-pub fn Stack.bottom(self) -> Int { @tiles[@tiles.size - 1].rect().bottom() }
-
-// Returns every final tile. The runs are in the order that `layout.lay_out` gives.
+// Returns every final tile, in the order of their ids. Of two tiles in a row, the left one is then
+// always first. The runs are in the order that `layout.lay_out` gives.
 pub fn stacks(runs: [Run]) -> List<Stack> {
+  ids = layout.first_ids(runs)
+
   // Each tile at the outermost level that's divided gets a hue.
   hue_depth = runs.first_where(run => run.rect() != runs[0].rect())?.depth
   var grounds: List<(Surface, Size)> = [(Surface {}, 0)], hues_used: Size = 0
   var found = List<Stack>()
-  for run in runs[1..] {
+  for number, run in runs[1..] {
     (surface, inherited) = grounds[run.parent else panic("only the first run has no parent")]
     has_own_hues = run.depth == hue_depth
     hue = if has_own_hues { hues_used } else { inherited }
@@ -99,6 +101,9 @@ pub fn stacks(runs: [Run]) -> List<Stack> {
       tiles = run.tiles[at..at + stack_size(run.tiles[at..])]
       found.push(Stack {
         tiles,
+        top: tiles[0].rect().y,
+        bottom: tiles[tiles.size - 1].rect().bottom(),
+        first_id: ids[1 + number] + at,
         ground: surface,
         first_hue: hue + at * hue_step,
         hue_step,
@@ -109,6 +114,7 @@ pub fn stacks(runs: [Run]) -> List<Stack> {
     }
   }
 
+  found.sort_by_int(stack => stack.first_id)
   found
 }
 
@@ -121,11 +127,30 @@ fn stack_size(tiles: [PackedRect]) -> Size {
   tiles.size
 }
 
-// Paints the rows that the canvas has.
-pub simd fn Stack.paint(self, edit canvas: Canvas) {
+// A stack without those of its tiles that are above some row.
+pub type Remainder { stack: read Stack, first: Size }
+
+pub fn Stack.from_row(self, y: Int) -> Remainder {
+  Remainder { stack: self, first: @tiles.partition_point(tile => tile.rect().bottom() <= y) }
+}
+
+// Paints the rows that the canvas has. The stacks have to be in the order that `stacks` gives.
+pub simd fn paint(remainders: [Remainder], edit canvas: Canvas) {
+  for at, remainder in remainders {
+    if remainders.get(at + 4) is some(later) {
+      later.stack.tiles.prefetch(later.first)
+      later.stack.tiles.prefetch(later.first + 8)
+    }
+
+    remainder.stack.paint(remainder.first, edit canvas)
+  }
+}
+
+inline fn Stack.paint(self, first: Size, edit canvas: Canvas) {
   area = canvas.area
-  for at in @tiles.partition_point(tile => tile.rect().bottom() <= area.y)..@tiles.size {
+  for at in first..@tiles.size {
     tile = @tiles[at].rect()
+    if tile.bottom() <= area.y { continue }
     if tile.y >= area.bottom() { return }
     y = max(tile.y, area.y)
     part = Rect { ..tile, y, height: min(tile.bottom(), area.bottom()) - y }
@@ -135,14 +160,15 @@ pub simd fn Stack.paint(self, edit canvas: Canvas) {
 }
 
 inline fn shade(part: Rect, surface: Surface, ramp: Ramp, edit canvas: Canvas) {
+  canvas.begin_ramp(part, ramp)
   var x: Int = part.x
   while x < part.right() {
     window = window_at(surface.across, x, min(part.right() - x, 64))
     var down = surface.down.offset_at(part.y)
-    canvas.paint(Rect { ..part, x, width: window.width }, ramp, () => {
+    canvas.paint(x, part.y, part.height, () => {
       start = (down >> slope_shift) * table_side + window.first_column
       down += surface.down.step
-      look_up(lighting[start..start + 256], window.indexes)
+      look_up(table_of(lighting[start..start + 256]), window.indexes)
     })
 
     x += window.width

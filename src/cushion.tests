@@ -3,7 +3,8 @@ import ./samples { SmallSide, Tile, any_budget, picture, tiles_of }
 
 fn painted(runs: [Run]) -> Canvas {
   var canvas = Canvas.new(runs[0].rect())
-  for stack in stacks(runs) { stack.paint(edit canvas) }
+  all = stacks(runs)
+  paint(all.map(stack => stack.from_row(0)), edit canvas)
   canvas
 }
 

@@ -2,14 +2,32 @@
 
 pub type Block = [u8; 64]
 
-// A table of up to 64 bytes is read by one shuffle, so this reads each quarter, and then chooses.
-pub inline fn look_up(entries: [u8], indexes: Block) -> Block {
+// 256 entries. One shuffle reads a quarter of them.
+pub type Table = [Block; 4]
+
+pub inline fn block_of(bytes: [u8]) -> Block {
+  require bytes.size == 64
+
+  var block = [u8(0); 64]
+  for k in 0..64 { block[k] = bytes[k] }
+  block
+}
+
+pub inline fn table_of(entries: [u8]) -> Table {
   require entries.size == 256
 
+  var quarters = [[u8(0); 64]; 4]
+  for number in 0..4 {
+    quarters[number] = block_of(entries[64 * number..64 * number + 64])
+  }
+
+  quarters
+}
+
+pub inline fn look_up(quarters: Table, indexes: Block) -> Block {
   var found = [[u8(0); 64]; 4]
   for number in 0..4 {
-    var quarter = [u8(0); 64]
-    for k in 0..64 { quarter[k] = entries[64 * number + k] }
+    quarter = quarters[number]
     for k in 0..64 { found[number][k] = quarter[indexes[k] & 63] }
   }
 

@@ -95,9 +95,9 @@ fn run(options: Options) {
   whole = Rect { x: 0, y: 0, width: options.width, height: options.height }
   runs = layout.lay_out(root, whole, options.min_area)
   (stacks, outcomes) = (cushion.stacks(runs), labels.place(runs, names))
-  bands = picture.bands(whole, stacks, outcomes)
+  bands = picture.Picture.new(whole, picture.band_height_for(whole), stacks, outcomes)
   rows = index.Index.new(runs, outcomes, names)
-  save(Outputs { whole, bands, index: rows }, options)
+  save(Outputs { picture: bands, index: rows }, options)
 }
 
 fn save(outputs: Outputs, options: Options) {
@@ -133,7 +133,7 @@ fn save_picture(outputs: Outputs, options: Options) {
 
 fn save_index(outputs: Outputs, file: cli.File?) {
   {
-    outputs.help(outputs.bands.size)
+    outputs.help(outputs.picture.band_count())
     relay.wait_for_release()
     io.save_or_print(file?.path(), add => outputs.write_index(add))
   } catch e {

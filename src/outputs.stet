@@ -2,20 +2,20 @@
 import ./adler { Checksum }
 import ./canvas { Canvas }
 import ./index { Index }
-import ./picture { Band }
+import ./picture { Picture }
 import ./png
 import ./rect { Rect }
 import ./relay { Piece }
 
-pub data Outputs { whole: Rect, bands: [Band], index: read Index }
+pub data Outputs { picture: read Picture, index: read Index }
 
-pub fn Outputs.piece_count(self) -> Size { @bands.size + @index.part_count() }
+pub fn Outputs.piece_count(self) -> Size { @picture.band_count() + @index.part_count() }
 
 fn Outputs.make(self, number: Size, edit canvas: Canvas, edit piece: Piece) {
-  if number < @bands.size {
-    piece.checksum = @bands[number].write(edit canvas, edit piece.bytes)
+  if number < @picture.band_count() {
+    piece.checksum = @picture.write_band(number, edit canvas, edit piece.bytes)
   } else {
-    @index.write_part(number - @bands.size, edit piece.bytes)
+    @index.write_part(number - @picture.band_count(), edit piece.bytes)
   }
 }
 
@@ -34,8 +34,8 @@ fn Outputs.pass_on<E>(self, first: Size, end: Size, write: fn(Piece) fails E) {
 
 pub fn Outputs.write_picture<E>(self, add: fn([u8]) fails E) {
   var checksum = Checksum.new()
-  add(png.start(@whole.width, @whole.height))
-  @pass_on(0, @bands.size, piece => {
+  add(png.start(@picture.whole.width, @picture.whole.height))
+  @pass_on(0, @picture.band_count(), piece => {
     checksum = checksum.followed_by(piece.checksum)
     add(piece.bytes.bytes())
   })
@@ -45,5 +45,5 @@ pub fn Outputs.write_picture<E>(self, add: fn([u8]) fails E) {
 
 pub fn Outputs.write_index<E>(self, add: fn([u8]) fails E) {
   add(index.header)
-  @pass_on(@bands.size, @piece_count(), piece => add(piece.bytes.bytes()))
+  @pass_on(@picture.band_count(), @piece_count(), piece => add(piece.bytes.bytes()))
 }

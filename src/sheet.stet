@@ -78,7 +78,11 @@ pub fn read<S: Owned, E: Copy>(
 // Returns where the last whole row ends, which is at a line break that's outside quotes.
 pub simd fn end_of_rows(bytes: [u8]) -> Size? {
   var parity = u8(0)
-  for byte in bytes { parity ^= u8(byte == '"') }
+  for byte in bytes {
+    parity = parity +% if byte == '"' { u8(1) } else { 0 }
+  }
+
+  parity &= 1
   for at in reverse 0..bytes.size {
     if bytes[at] == '\n' and parity == 0 { return at + 1 }
     parity ^= u8(bytes[at] == '"')

@@ -11,7 +11,7 @@ import ../decoder { read_png }
 import ../index as fast_index
 import ../labels as fast_labels
 import ../layout as fast_layout
-import ../picture as drawing { bands_of_height }
+import ../picture as drawing { Picture }
 import ../png
 import ../rect { Rect }
 import ../samples { picture, read_budget }
@@ -63,8 +63,9 @@ fn fast_answer(input: [u8], whole: Rect, min_area: Int) -> Answer {
   // Short bands cut through more of the tiles and the labels.
   var canvas = fast_canvas.Canvas.new(picture(1, 1))
   file.add(png.start(whole.width, whole.height))
-  for band in bands_of_height(13, whole, stacks, outcomes) {
-    checksum = checksum.followed_by(band.write(edit canvas, edit file))
+  bands = Picture.new(whole, 13, stacks, outcomes)
+  for number in 0..bands.band_count() {
+    checksum = checksum.followed_by(bands.write_band(number, edit canvas, edit file))
   }
 
   file.add(png.end(checksum))
