@@ -1,9 +1,10 @@
-// Reads some whole rows of a budget quickly, without knowing the rows before them. It gives up on
+// Reads some whole lines of a budget quickly, without knowing the rows before them. It gives up on
 // any mistake, and leaves sheet.stet to find and report it.
 import csv
 import masks
 import unicode
 import ./budget { Amount, Award, Money }
+import ./lookup { Block, block_of }
 import ./names { Names }
 
 // The rows that begin with the same bytes, up to their names. `end` is where their awards end.
@@ -16,9 +17,13 @@ pub data Batch {
   names: Names,
   total: Amount,
   line_count: Size,
+  column_count: Size,  // that of each award's row
 }
 
 type Row { amount: Amount, family: Size, name_start: Size, name_end: Size }
+
+// Where a family's prefix was seen. No prefix has the default size.
+type Sighting { start: Size = 0, size: Int = -1, family: Size = 0 }
 
 // A row's name is in `input`, or else in `rewritten` as if that followed the input.
 type Scan {
@@ -26,7 +31,9 @@ type Scan {
   rewritten: List<u8> = [],
   rows: List<Row> = [],
   families: Map<[u8], Size> = Map(),
+  recent: List<Sighting> = List.filled(1024, Sighting {}),  // by a hash of the prefix
   total: Amount = 0,
+  column_count: Size = 0,
 }
 
 // Where a row's last two cells start, and what's known of it so far. Each cell has a bit in
@@ -41,8 +48,9 @@ type Line {
 
 fn line_at(start: Size) -> Line { Line { start, name_start: start, amount_start: start } }
 
-pub simd fn read(input: [u8], column_count: Size) -> Batch? {
+pub simd fn read(input: [u8]) -> Batch? {
   var scan = Scan { input }, line = line_at(0), line_count: Size = 0, quoted = u64(0)
+  scan.rows.reserve(input.size / 64)
   var marks = [u16(0); 4096 + 64]
   for base in 0..input.size by 4096 {
     part = input[base..min(base + 4096, input.size)]
@@ -55,7 +63,7 @@ pub simd fn read(input: [u8], column_count: Size) -> Batch? {
         line.odd_cells = line.odd_cells <<% 1
       } else if input[at] == '\n' {
         end = at - Int(at > line.start and input[at - 1] == '\r')
-        if not scan.add(line, end, column_count) { return none }
+        if not scan.add(line, end) { return none }
         line = line_at(at + 1)
       } else {
         line.odd_cells |= 1
@@ -63,7 +71,7 @@ pub simd fn read(input: [u8], column_count: Size) -> Batch? {
     }
   }
 
-  if quoted != 0 or not scan.add(line, input.size, column_count) { return none }
+  if line.start < input.size { return none }
   scan.sorted(line_count)
 }
 
@@ -110,13 +118,15 @@ inline fn find_marks(
 }
 
 // Returns false if the line is neither an award nor empty.
-inline fn Scan.add(edit self, line: Line, end: Size, column_count: Size) -> Bool {
-  line.cell_count == column_count and @add_award(line, end) or is_empty_row(@input[line.start..end])
+inline fn Scan.add(edit self, line: Line, end: Size) -> Bool {
+  if @rows.is_empty() { @column_count = max(line.cell_count, 2) }
+  line.cell_count == @column_count and @add_award(line, end)
+    or is_empty_row(@input[line.start..end])
 }
 
 inline fn Scan.add_award(edit self, line: Line, end: Size) -> Bool {
   input = @input
-  amount = read_amount(input[line.amount_start..end]) else return false
+  amount = read_amount(input, line.amount_start, end) else return false
   var name_start = line.name_start, name_end: Size = line.amount_start - 1
   if name_start == name_end { return false }
   if line.odd_cells & 2 != 0 or input[name_start] <= ' ' or input[name_end - 1] <= ' ' {
@@ -127,10 +137,33 @@ inline fn Scan.add_award(edit self, line: Line, end: Size) -> Bool {
   }
 
   @total = @total.checked_add(amount) else return false
-  next: Size = @families.size
-  family = @families.get_or_insert(input[line.start..line.name_start], next)
+  family = @family_of(line.start, line.name_start)
   @rows.push(Row { amount, family, name_start, name_end })
   true
+}
+
+// Compares a whole block with the last row that had the same hash, which takes no branch on its
+// size.
+inline fn Scan.family_of(edit self, start: Size, end: Size) -> Size {
+  (input, size) = (@input, end - start)
+  if size >= 64 or start + 64 > input.size { return @look_up_family(start, end) }
+
+  used = ~(~u64(0) <<% (8 * min(size, 7)))
+  (head, tail) = (input.load_le64(start) & used, input.load_le64(max(end - 8, start)) & used)
+  slot = (((head <<% 8) ^ tail ^ u64(size)) *% 0x9e37_79b9_7f4a_7c15) >> 54
+  seen = @recent[slot]
+  (here, there) = (block_of(input[start..start + 64]), block_of(input[seen.start..seen.start + 64]))
+  common = masks.bitmask_x64(k => here[k] != there[k]).trailing_zeros()
+  if seen.size == size and common >= size { return seen.family }
+
+  family = @look_up_family(start, end)
+  @recent[slot] = Sighting { start, size, family }
+  family
+}
+
+fn Scan.look_up_family(edit self, start: Size, end: Size) -> Size {
+  next: Size = @families.size
+  @families.get_or_insert(@input[start..end], next)
 }
 
 fn is_empty_row(line: [u8]) -> Bool {
@@ -140,17 +173,21 @@ fn is_empty_row(line: [u8]) -> Bool {
   has_row and reader.row.all(cell => unicode.trim(cell).is_empty())
 }
 
-inline fn read_amount(cell: [u8]) -> Amount? {
-  size = cell.size
-  if 4 <= size <= 18
-      and cell[size - 3] == '.'
-      and cell[size - 2].is_digit()
-      and cell[size - 1].is_digit() {
-    cents = 10 * Int(cell[size - 2] - '0') + Int(cell[size - 1] - '0')
-    if cell[..size - 3].parse_digits(10) is some(whole) { return Money.units(100 * whole + cents) }
+// Reads up to eight digits and two decimal places without a branch on how many there are.
+inline fn read_amount(input: [u8], start: Size, end: Size) -> Amount? {
+  if 4 <= end - start <= 11 and end >= 11 and input[end - 3] == '.' {
+    ones = u64(0x0101_0101_0101_0101)
+    digits = (input.load_le64(end - 11) ^ (ones * '0')) & (~u64(0) <<% (8 * (11 - (end - start))))
+    (tens, units) = (input[end - 2] ^ '0', input[end - 1] ^ '0')
+    if (digits | (digits +% ones * 6)) & (ones * 0xf0) == 0 and tens <= 9 and units <= 9 {
+      pairs = (digits * 10 + (digits >> 8)) & 0x00ff_00ff_00ff_00ff
+      fours = (pairs * 100 + (pairs >> 16)) & 0x0000_ffff_0000_ffff
+      whole = Int(fours & 0xffff) * 10_000 + Int(fours >> 32)
+      return Money.units(100 * whole + 10 * Int(tens) + units)
+    }
   }
 
-  read_other_amount(cell)
+  read_other_amount(input[start..end])
 }
 
 fn read_other_amount(cell: [u8]) -> Amount? {
@@ -202,5 +239,5 @@ fn Scan.sorted(self, line_count: Size) -> Batch {
   }
 
   for prefix, number in @families { families.push(Family { prefix, end: ends[number] }) }
-  Batch { families, awards, names, total: @total, line_count }
+  Batch { families, awards, names, total: @total, line_count, column_count: @column_count }
 }

@@ -19,7 +19,7 @@ import ./picture
 import ./pooling { MinArea }
 import ./rect { Rect, Side }
 import ./relay { Board, Jobs }
-import ./sheet
+import ./sheet { Builder }
 
 // Draws a budget as nested rectangles that are shaded like cushions.
 data Options {
@@ -35,39 +35,66 @@ Options is cli.Cli { file as "FILE", out as "-o --out" }
 
 type Failure = bad_budget(Text) | read_failed(Text) | same_file(Text) | write_failed(Text)
 
+const chunk_size = 1 << 17
+
 // Also returns the identity of the file, if the input is one, as it is after `< FILE`.
-fn open_input(file: cli.File?) -> (io.Reader, io.Stat?) {
-  if file is some(named) { return (io.reader(named.path()), io.stat(named.path())) }
-  redirected = io.open_stdin() else return (io.stdin(), none)
-  identity = redirected.stat()
-  (redirected.into_reader(), identity)
+fn read_budget(options: Options) -> (Budget, io.Stat?) {
+  if options.file is some(named) {
+    (reader, source) = (io.reader(named.path()), io.stat(named.path()))
+    limit_cores(source, options)
+    return (
+      if is_long(source) { read_long_file(io.open(named.path())) } else { read_stream(reader) },
+      source,
+    )
+  }
+
+  redirected = io.open_stdin() else return (read_stream(io.stdin()), none)
+  source = redirected.stat()
+  limit_cores(source, options)
+  (
+    if is_long(source) {
+      read_long_file(redirected)
+    } else {
+      read_stream(redirected.into_reader())
+    },
+    source,
+  )
 }
 
-// Returns the whole rows in the next `size` bytes, or in as many more as it takes to get one.
-fn next_rows(edit input: io.Reader, size: Size) -> List<u8>? {
-  var wanted = size
-  loop {
-    is_last = input.fill(wanted) < wanted
-    if input.buffered().is_empty() { return none }
-    end = if is_last {
-      input.buffered().size
-    } else {
-      sheet.end_of_rows(input.buffered()[..wanted]) else 0
-    }
+fn is_long(source: io.Stat?) -> Bool {
+  source is some(stat) and stat.kind is :file and stat.size > chunk_size
+}
 
-    if end > 0 {
-      rows = copy input.buffered()[..end]
-      input.skip(end)
-      return rows
-    }
-
-    wanted *= 2
+// A small job would be over before more threads had started.
+fn limit_cores(source: io.Stat?, options: Options) {
+  if source?.kind == :file and not is_long(source) and options.width * options.height < 1 << 19 {
+    cores.at_most(1)
   }
 }
 
-fn read_budget(file: cli.File?) -> (Budget, io.Stat?) {
-  (input, source) = open_input(file)
-  (sheet.read(input, next_rows), source)
+// Each core reads its own chunks, which is faster than taking turns.
+fn read_long_file(file: io.File) -> Budget {
+  size = file.size()
+  builder = cores.fold(
+    List.filled_by(size.ceil_div(chunk_size), number => number * chunk_size),
+    :in_order,
+    Builder.new(),
+    at => sheet.scan(file.read_exact(at, min(chunk_size, size - at)) else fail file.error(:busy)),
+    (edit so_far, take chunk) => so_far.add(chunk),
+  )
+  builder.finish()
+}
+
+fn read_stream(take input: io.Reader) -> Budget {
+  (builder, _) = cores.fold_stream(
+    input,
+    (edit rest) => rest.next(),
+    :in_order,
+    Builder.new(),
+    (take bytes) => sheet.scan(bytes),
+    (edit so_far, take chunk) => so_far.add(chunk),
+  )
+  builder.finish()
 }
 
 fn identify(output: cli.File?) -> io.Stat? {
@@ -82,7 +109,7 @@ fn check_spares(output: cli.File?, kept: io.Stat?, message: Str) {
 }
 
 fn run(options: Options) {
-  (Budget { root, names }, source) = read_budget(options.file) catch e {
+  (Budget { root, names }, source) = read_budget(options) catch e {
     fail match e {
       sheet.Refusal(refusal) => Failure.bad_budget(refusal.message())
       io.Error(error) => Failure.read_failed("{error}")

@@ -11,7 +11,7 @@ pub type Name { place: Int where it >= 0 }
 // A page has this many bytes after its last name, so that a name can be read in whole blocks.
 const padding = 64
 
-// `used` is where the next name goes in the last page.
+// `used` is where the next name goes in the first page.
 pub type Names { pages: List<List<u8>>, used: Size = 0 }
 
 // `room` is how many bytes to expect: those of the names, and one more for each.
@@ -20,7 +20,6 @@ pub fn Names.new(room: Size = 0) -> Names { Names { pages: [List.filled(room + p
 // Takes over the other's pages. Pass the result to `moved`, for each of its names.
 pub fn Names.append(edit self, take other: Names) -> Size {
   first_page = @pages.size
-  @used = other.used
   @pages.append(take other.pages)
   first_page
 }
@@ -31,15 +30,15 @@ pub fn Name.moved(self, first_page: Size) -> Name {
 
 // The name has to be UTF-8.
 pub inline fn Names.add(edit self, name: [u8]) -> Name {
-  (number, at) = (@pages.size - 1, @used)
+  at = @used
   start = at + if name.size < long_marker { 1 } else { 9 }
   @used = start + name.size
-  edit page = @pages[number]
+  edit page = @pages[0]
   page.grow_to(start + name.size + padding, 0)
   page[at] = u8(min(name.size, long_marker))
   if name.size >= long_marker { page.store_le64(at + 1, u64(name.size)) }
   page[start..start + name.size].copy_from(name)
-  Name { place: number * page_stride + at }
+  Name { place: at }
 }
 
 // Returns the name with at least `padding` bytes after it, and its size.

@@ -10,20 +10,10 @@ pub type SmallSide = Int where 1 <= it <= 48
 
 pub fn picture(width: Int, height: Int) -> Rect { Rect { x: 0, y: 0, width, height } }
 
-type Source { bytes: List<u8>, at: Size = 0 }
-
-fn Source.next_rows(edit self, size: Size) -> List<u8>? {
-  rest = @bytes[@at..]
-  if rest.is_empty() { return none }
-  var wanted = size
-  while wanted < rest.size and sheet.end_of_rows(rest[..wanted]) is none { wanted *= 2 }
-  rows = copy rest[..sheet.end_of_rows(rest.first_items(wanted)) else rest.size]
-  @at += rows.size
-  rows
-}
-
 pub fn read_budget(input: [u8], chunk_size: Size = 1000) -> Budget {
-  sheet.read(Source { bytes: input }, Source.next_rows, chunk_size)
+  var builder = sheet.Builder.new()
+  for chunk in input.chunks(chunk_size) { builder.add(sheet.scan(chunk)) }
+  builder.finish()
 }
 
 // A ragged tree of up to four levels, whose amounts range from zero to millions. No two nodes have

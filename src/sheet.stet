@@ -1,6 +1,5 @@
 // Reads a budget from CSV. Below a header, each row is one award: the groups that hold it from the
 // outermost in, then its name, and then its amount.
-import cores
 import csv
 import parallel
 import unicode
@@ -34,11 +33,14 @@ pub fn Refusal.message(self) -> Text {
   }
 }
 
+// Fewer bytes than this are quicker to read plainly.
+const shortest_batch = 1024
+
 // A group whose rows are still being read. Its subgroups are added once they're complete.
 type OpenGroup { name: Text, parent: Size, awards: List<Award> = [], subgroups: List<Group> = [] }
 
 // The first group is the whole budget, and every other comes after its parent.
-type Builder {
+pub type Builder {
   groups: List<OpenGroup> = [OpenGroup { name: "", parent: 0 }],
   positions: Map<(Size, Text), Size> = Map(),  // by a group's parent and name
   by_prefix: Map<List<u8>, Size> = Map(),      // by how a row spells its groups
@@ -47,57 +49,55 @@ type Builder {
   column_count: Size? = none,  // known once the header has been read
   line_count: Size = 0,
   refusal: Refusal? = none,
+  unfinished: List<u8> = [],   // the start of a row
+  is_in_quotes: Bool = false,  // at the end of `unfinished`
 }
 
-// `next` takes some whole rows from the source, and is told about how many bytes they should be.
-pub fn read<S: Owned, E: Copy>(
-  take source: S,
-  next: concurrent fn(edit S, Size) -> List<u8>? fails E,
-  chunk_size: Size = 1 << 17,
-) -> Budget {
-  var builder = Builder {}
-  while builder.column_count is none and builder.refusal is none {
-    builder.add_plainly(next(edit source, 1) else fail Refusal.nothing_to_draw)
-  }
+pub fn Builder.new() -> Builder { Builder {} }
 
-  column_count = builder.column_count else 2
-  (built, _) = cores.fold_stream(
-    source,
-    (edit rest) => next(edit rest, chunk_size),
-    :in_order,
-    builder,
-    (take chunk) => (batch.read(chunk, column_count), chunk),
-    (edit so_far, take both) => so_far.add_chunk(take both.0, both.1),
-  )
+// Some of the input, cut anywhere. `rows` are its whole lines, from `start` to `end`, as they read
+// if `start` isn't inside quotes.
+pub type Chunk { bytes: List<u8>, start: Size, end: Size, rows: Batch? }
 
-  if built.refusal is some(refusal) { fail refusal }
-  if built.total == 0 { fail Refusal.nothing_to_draw }
-  built.finish()
+// Does most of the work of reading a chunk, and needs nothing from those before it.
+pub fn scan(take bytes: List<u8>) -> Chunk {
+  (start, end) = ((bytes.find('\n') else -1) + 1, (bytes.find_last('\n') else -1) + 1)
+  rows = batch.read(bytes[start..end])
+  Chunk { bytes, start, end, rows }
+}
+
+// Takes the chunks in order.
+pub fn Builder.add(edit self, take chunk: Chunk) {
+  Chunk { bytes, start, end, rows } = take chunk
+  @add_bytes(bytes[..start])
+  was_right = @unfinished.is_empty() and @add_batch(rows)
+  @add_bytes(bytes[if was_right { end } else { start }..])
+}
+
+// Adds the rows that these bytes complete.
+fn Builder.add_bytes(edit self, bytes: [u8]) {
+  @is_in_quotes = @is_in_quotes != (bytes.count(byte => byte == '"') % 2 == 1)
+  end = end_of_rows(bytes, @is_in_quotes) else return @unfinished.extend(bytes)
+  var rows = replace(edit @unfinished, copy bytes[end..])
+  rows.extend(bytes[..end])
+  if rows.size < shortest_batch or not @add_batch(batch.read(rows)) { @add_plainly(rows) }
 }
 
 // Returns where the last whole row ends, which is at a line break that's outside quotes.
-pub simd fn end_of_rows(bytes: [u8]) -> Size? {
-  var parity = u8(0)
-  for byte in bytes {
-    parity = parity +% if byte == '"' { u8(1) } else { 0 }
-  }
-
-  parity &= 1
-  for at in reverse 0..bytes.size {
-    if bytes[at] == '\n' and parity == 0 { return at + 1 }
-    parity ^= u8(bytes[at] == '"')
+fn end_of_rows(bytes: [u8], ends_in_quotes: Bool) -> Size? {
+  var is_in_quotes = ends_in_quotes
+  for at, byte in reverse bytes {
+    if byte == '\n' and not is_in_quotes { return at + 1 }
+    if byte == '"' { is_in_quotes = not is_in_quotes }
   }
 
   none
 }
 
-fn Builder.add_chunk(edit self, take found: Batch?, chunk: [u8]) {
-  if @refusal is none and take found is some(rows) and @add_batch(rows) { return }
-  @add_plainly(chunk)
-}
-
 // Returns false, having added no award, if the batch has a mistake.
-fn Builder.add_batch(edit self, take rows: Batch) -> Bool {
+fn Builder.add_batch(edit self, take found: Batch?) -> Bool {
+  var rows = found else return false
+  if @refusal is not none or @column_count != rows.column_count { return false }
   total = @total.checked_add(rows.total) else return false
   var parents = List<Size>()
   for family in rows.families {
@@ -130,10 +130,10 @@ fn Builder.group_for_prefix(edit self, prefix: [u8]) -> Size? {
   position
 }
 
-// Reads any chunk, and keeps the first mistake. Bytes that aren't UTF-8 outrank it, wherever they
+// Reads any rows, and keeps the first mistake. Bytes that aren't UTF-8 outrank it, wherever they
 // are.
-fn Builder.add_plainly(edit self, chunk: [u8]) {
-  text = chunk.utf8() else {
+fn Builder.add_plainly(edit self, rows: [u8]) {
+  text = rows.utf8() else {
     @refusal = :not_utf8
     return
   }
@@ -144,8 +144,7 @@ fn Builder.add_plainly(edit self, chunk: [u8]) {
 }
 
 fn Builder.add_rows(edit self, text: Str) {
-  // The reader drops a byte-order mark that starts its text, which is only right for the first
-  // chunk.
+  // The reader drops a byte-order mark that starts its text, which is only right on the first line.
   (guarded, lines_before) = if @line_count == 0 {
     (copy text, 0)
   } else {
@@ -220,7 +219,11 @@ fn Builder.find_or_open(edit self, parent: Size, take name: Text) -> Size {
   @groups.size - 1
 }
 
-fn Builder.finish(take self) -> Budget {
+pub fn Builder.finish(take self) -> Budget {
+  @add_plainly(@unfinished.take())
+  if @refusal is some(refusal) { fail refusal }
+  if @total == 0 { fail Refusal.nothing_to_draw }
+
   bounds = List.filled_by(@groups.size + 1, at => at)
   var closed = parallel.map_parts(edit @groups, bounds, (_, edit part) => {
     budget.group(replace(edit part[0].name, ""), part[0].awards.take())

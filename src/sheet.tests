@@ -61,6 +61,12 @@ test "a row that can't be read exactly is refused, with its line" {
   }
 }
 
+test "it doesn't matter where the input is cut" {
+  input = "\u{feff}\nG,A,Sum\r\n\"x\n\",\"a\nb,c,1\nd,e,2\n\",1.50\r\n\u{feff}x,é,2\nx,\"\"\"\",3"
+  expect outline(read_budget(input, each(1..70)))
+    == " 6.50 (x 4.50 (\" 3.00, a\nb,c,1\nd,e,2 1.50), \u{feff}x 2.00 (é 2.00))"
+}
+
 test "a header is required" {
   expect read_budget("Amount\n5\n") fails :bad_row(1, :too_few_columns)
   expect read_budget("Opera,5\nMime,6\n") fails :bad_row(1, :no_header)
