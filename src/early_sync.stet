@@ -2,7 +2,7 @@
 // ends the save, which then takes as long as all the rest.
 part of main
 
-const sync_step = 1 << 20
+const sync_step = 1 << 21
 const draft_changed = tasks.Notify.new()
 
 // The hidden file that a save writes. An output such as a pipe has none.

@@ -27,7 +27,7 @@ pub fn Index.new(
   runs: [Run],
   outcomes: [Outcomes],
   names: Names,
-  part_size: Int = 1 << 18,
+  part_size: Int = 1 << 17,
 ) -> Index {
   require outcomes.size == runs.size
 

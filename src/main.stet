@@ -130,7 +130,7 @@ fn run(options: Options) {
 fn save(outputs: Outputs, options: Options) {
   // It isn't worth starting a core for only a few pieces.
   core_count = max(min(cores.count(), min(outputs.piece_count() / 4, 256)), 1)
-  with Board = Jobs.new(outputs.piece_count(), 3 * core_count) {
+  with Board = Jobs.new(outputs.piece_count(), 2 * core_count) {
     if core_count == 1 {
       save_picture(outputs, options)
       return save_index(outputs, options.index)

@@ -10,7 +10,7 @@ import ./png
 import ./rect { Rect }
 
 // A band stays in a core's cache. A very short one would cut too many tiles, and compress worse.
-const band_pixels = 1 << 17
+const band_pixels = 1 << 16
 const shortest_band = 16
 
 const shortest_section = 128

@@ -83,7 +83,7 @@ simd fn put_blocks(before: Bits, bytes: [u8], edit out: [u8]) -> Bits {
   require before.size == 0, bytes.size >= 64
 
   var position = [u64(before.count); 8], unfinished = [before.pending; 8]
-  var next = huffman.encode_block(bytes[..64])
+  var next = huffman.encode_block(bytes[..64]), scratch = [u8(0); 128]
   for number in 0..bytes.size / 64 {
     joined = next
     var ends = plus_earlier(plus_earlier(plus_earlier(joined.lengths, 1), 2), 4)
@@ -108,7 +108,7 @@ simd fn put_blocks(before: Bits, bytes: [u8], edit out: [u8]) -> Bits {
     // Starting the next block here keeps the processor busy while this one's results arrive.
     ahead = min(64 * number + 64, bytes.size - 64)
     next = huffman.encode_block(bytes[ahead..ahead + 64])
-    store_pairs(low, high, offsets, edit out)
+    store_pairs(low, high, offsets, edit scratch, edit out)
   }
 
   Bits { size: Int(position[0] >> 3), pending: unfinished[7], count: Int(position[0] & 7) }
@@ -133,8 +133,14 @@ inline fn plus_earlier(lanes: Lanes, places: Int) -> Lanes {
 }
 
 // Stores each lane's two words at its offset, in order.
-inline fn store_pairs(low: Lanes, high: Lanes, offsets: Lanes, edit out: [u8]) {
-  var even = [u64(0); 8], odd = [u64(0); 8], pairs = [u8(0); 128]
+inline fn store_pairs(
+  low: Lanes,
+  high: Lanes,
+  offsets: Lanes,
+  edit pairs: [u8; 128],
+  edit out: [u8],
+) {
+  var even = [u64(0); 8], odd = [u64(0); 8]
   for k in 0..8 {
     even[k] = if k % 2 == 0 { low[k] } else { high[k - 1] }
   }
