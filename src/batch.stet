@@ -7,13 +7,15 @@ import ./budget { Amount, Award, Money }
 import ./lookup { Block, block_of }
 import ./names { Names }
 
-// The rows that begin with the same bytes, up to their names. `end` is where their awards end.
-pub data Family { prefix: List<u8>, end: Size }
+// The rows that begin with the same bytes, up to their names. Their awards are from `start` to
+// `end`.
+pub data Family { prefix: List<u8>, start: Size, end: Size }
 
 // The families are in the order that they first appear, and the awards are sorted by family.
 pub data Batch {
   families: List<Family>,
   awards: List<Award>,
+  row_numbers: List<Int>,  // of each award, among the awards
   names: Names,
   total: Amount,
   line_count: Size,
@@ -238,6 +240,17 @@ fn Scan.sorted(self, line_count: Size) -> Batch {
     awards.push(Award { name: names.add(name), amount })
   }
 
-  for prefix, number in @families { families.push(Family { prefix, end: ends[number] }) }
-  Batch { families, awards, names, total: @total, line_count, column_count: @column_count }
+  for prefix, number in @families {
+    families.push(Family { prefix, start: families.last()?.end else 0, end: ends[number] })
+  }
+
+  Batch {
+    families,
+    awards,
+    row_numbers: order,
+    names,
+    total: @total,
+    line_count,
+    column_count: @column_count,
+  }
 }

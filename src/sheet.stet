@@ -105,19 +105,30 @@ fn Builder.add_batch(edit self, take found: Batch?) -> Bool {
   }
 
   first_page = @names.append(take rows.names)
-  var start: Size = 0
-  for at, family in rows.families {
-    edit awards = @groups[parents[at]].awards
-    for award in rows.awards[start..family.end] {
-      awards.push(Award { ..award, name: award.name.moved(first_page) })
+  if Set.of(parents).size == parents.size {
+    for at, family in rows.families {
+      @add_awards(parents[at], rows.awards[family.start..family.end], first_page)
+    }
+  } else {
+    // A group is spelled in two ways, and its awards still have to keep the order of their rows.
+    var by_row: List<(Size, Size)> = List.filled(rows.awards.size, (0, 0))
+    for number, family in rows.families {
+      for at in family.start..family.end { by_row[rows.row_numbers[at]] = (parents[number], at) }
     }
 
-    start = family.end
+    for (parent, at) in by_row { @add_awards(parent, rows.awards[at..at + 1], first_page) }
   }
 
   @total = total
   @line_count += rows.line_count
   true
+}
+
+fn Builder.add_awards(edit self, parent: Size, awards: [Award], first_page: Size) {
+  edit siblings = @groups[parent].awards
+  for award in awards {
+    siblings.push(Award { ..award, name: award.name.moved(first_page) })
+  }
 }
 
 fn Builder.group_for_prefix(edit self, prefix: [u8]) -> Size? {

@@ -23,6 +23,10 @@ test "groups with equal amounts keep their order, after any such awards" {
   expect read_rows("A,,a,1\nB,,b,1\n,,c,1\n") == " 3.00 (c 1.00, A 1.00 (a 1.00), B 1.00 (b 1.00))"
 }
 
+test "equal awards keep their order, even if their group is spelled in two ways" {
+  expect read_rows("A,,a,1\n\"A\",,b,1\nA,,c,1\n") == " 3.00 (A 3.00 (a 1.00, b 1.00, c 1.00))"
+}
+
 test "an award can sit at any level" {
   expect read_rows("Arts,,Prize,2\n,,Reserve,1\n") == " 3.00 (Reserve 1.00, Arts 2.00 (Prize 2.00))"
   expect outline(read_budget("Award,Amount\nPrize,2")) == " 2.00 (Prize 2.00)"

@@ -147,6 +147,7 @@ fn any_sheet(edit rng: random.Rng, row_count: Int) -> List<u8> {
   (levels, digits) = (rng.below(4), rng.below(12))
   var groups = List<Text>(), text = one_of(edit rng, ["", "", "\u{feff}", "\n\r\n"])
   for _ in 0..1 + rng.below(4) { groups.push(any_name(edit rng)) }
+  groups.extend(["Arts", " Arts", "\"Arts\""].map(spelling => copy spelling))
   text.add("{"Group,".repeat(levels)}Award,Amount")
   for _ in 0..row_count {
     text.add(if rng.below(5) == 0 { one_of(edit rng, ["\r\n", "\n\n", "\n, ,\n"]) } else { "\n" })
