@@ -11,12 +11,34 @@ pub data Run {
   tiles: List<PackedRect>,
   parent: Size?,  // a position in the list of runs, or none for the whole picture
   depth: Size,
-}
+} where tiles.size == piece.tile_count()
 
 pub fn Run.rect(self, at: Int = 0) -> Rect { @tiles[at].rect() }
 
 // Whether the tiles are painted, and not divided further.
 pub fn Run.is_final(self) -> Bool { @piece.content is not :group(_) }
+
+// How many of the run's tiles cover a pixel.
+spec fn Run.layers(self, x: Int, y: Int) -> Int { @tiles.count(tile => tile.rect().covers(x, y)) }
+
+spec fn layers(runs: [Run], x: Int, y: Int) -> Int { runs.sum(run => run.layers(x, y)) }
+
+spec fn final_layers(runs: [Run], x: Int, y: Int) -> Int {
+  runs.sum(run => if run.is_final() { run.layers(x, y) } else { 0 })
+}
+
+spec fn child_layers(runs: [Run], parent: Int, x: Int, y: Int) -> Int {
+  runs.sum(run => if run.parent is some(at) and at == parent { run.layers(x, y) } else { 0 })
+}
+
+// How many times the children of the run at a position should cover a pixel.
+spec fn group_layers(runs: [Run], at: Int, x: Int, y: Int) -> Int {
+  if 0 <= at < runs.size and not runs[at].is_final() {
+    Int(runs[at].rect().covers(x, y))
+  } else {
+    0
+  }
+}
 
 spec fn money(runs: [Run]) -> Int { runs.sum(run => run.piece.amount.units) }
 
@@ -33,21 +55,55 @@ spec fn final_awards(runs: [Run]) -> Int {
 // Returns every run, a level at a time. Each level is in the order of its parents, and then largest
 // first.
 pub fn lay_out(root: Group, picture: Rect, min_area: MinArea) -> List<Run> {
+  // Every pixel belongs to exactly one final tile.
+  claim every x: Int, y: Int { final_layers(result, x, y) == Int(picture.covers(x, y)) }
+
+  // Children exactly fill their parent.
+  claim every at: Int, x: Int, y: Int {
+    if 0 <= at < result.size and not result[at].is_final() {
+      child_layers(result, at, x, y) == Int(result[at].rect().covers(x, y))
+    }
+  }
+
   // The final tiles hold all of the money and all of the awards.
-  tested claim final_money(result) == root.amount.units
-  tested claim final_awards(result) == root.award_count
+  claim final_money(result) == root.amount.units
+  claim final_awards(result) == root.award_count
 
   var runs = List<Run>()
   var level: List<Run> = [
     Run { piece: pooling.of_group(root), tiles: [picture.packed()], parent: none, depth: 0 },
   ]
   while not level.is_empty() {
+    invariant final_money(runs) + money(level) == root.amount.units
+    invariant final_awards(runs) + awards(level) == root.award_count
+    invariant every x: Int, y: Int {
+      final_layers(runs, x, y) + layers(level, x, y) == Int(picture.covers(x, y))
+    }
+
+    invariant every at: Int, x: Int, y: Int {
+      child_layers(runs, at, x, y) + child_layers(level, at, x, y) == group_layers(runs, at, x, y)
+    }
+
     families = parallel.filled_by(level.size, at => {
       :group(group) = level[at].piece.content else return List<Run>()
       subdivide(group, level[at].rect(), runs.size + at, level[at].depth + 1, min_area)
     })
 
-    below = families.flatten()
+    var below = List<Run>()
+    for done, family in take families {
+      invariant final_money(level[..done]) + money(below) == money(level[..done])
+      invariant final_awards(level[..done]) + awards(below) == awards(level[..done])
+      invariant every x: Int, y: Int {
+        final_layers(level[..done], x, y) + layers(below, x, y) == layers(level[..done], x, y)
+      }
+
+      invariant every at: Int, x: Int, y: Int {
+        child_layers(below, at, x, y) == group_layers(level[..done], at - runs.size, x, y)
+      }
+
+      below.append(family)
+    }
+
     runs.append(level)
     level = below
   }
@@ -56,15 +112,27 @@ pub fn lay_out(root: Group, picture: Rect, min_area: MinArea) -> List<Run> {
 }
 
 fn subdivide(group: Group, whole: Rect, parent: Size, depth: Size, min_area: MinArea) -> List<Run> {
-  tested claim money(result) == group.amount.units and awards(result) == group.award_count
-  tested claim every run in result {
+  // Children exactly fill their parent.
+  claim every x: Int, y: Int { layers(result, x, y) == Int(whole.covers(x, y)) }
+  claim every at: Int, x: Int, y: Int {
+    child_layers(result, at, x, y) == Int(at == parent and whole.covers(x, y))
+  }
+
+  claim money(result) == group.amount.units and awards(result) == group.award_count
+  claim every run in result {
     run.piece.follows_rule(group, whole.width * whole.height, min_area)
   }
 
   pieces = pooling.pieces(group, whole.area(), min_area)
   rects = squarify.divide(whole, weights_of(pieces))
   var runs = List<Run>(), used: Size = 0
-  for piece in pieces {
+  for done, piece in pieces {
+    invariant used <= rects.size and used == pieces[..done].sum(each => each.tile_count())
+    invariant every x: Int, y: Int { layers(runs, x, y) == rect.layers(rects[..used], x, y) }
+    invariant every at: Int, x: Int, y: Int {
+      child_layers(runs, at, x, y) == if at == parent { layers(runs, x, y) } else { 0 }
+    }
+
     tiles = rects[used..used + piece.tile_count()].map(part => part.packed())
     runs.push(Run { piece, tiles, parent, depth })
     used += piece.tile_count()
@@ -74,6 +142,8 @@ fn subdivide(group: Group, whole: Rect, parent: Size, depth: Size, min_area: Min
 }
 
 fn weights_of(pieces: [Piece]) -> List<Int> {
+  claim result.size == pieces.sum(piece => piece.tile_count())
+
   var weights = List<Int>()
   weights.reserve(pieces.sum(piece => piece.tile_count()))
   for piece in pieces {

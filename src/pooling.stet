@@ -62,10 +62,10 @@ pub fn pieces(group: Group, area: Int, min_area: MinArea) -> List<Piece> {
   require area >= 1
 
   // No money and no award vanishes.
-  tested claim result.sum(piece => piece.amount.units) == group.amount.units
-  tested claim result.sum(piece => piece.award_count) == group.award_count
+  claim result.sum(piece => piece.amount.units) == group.amount.units
+  claim result.sum(piece => piece.award_count) == group.award_count
 
-  tested claim every piece in result { piece.follows_rule(group, area, min_area) }
+  claim every piece in result { piece.follows_rule(group, area, min_area) }
 
   (award_count, subgroup_count) = drawn_counts(group, area, min_area)
   var others = group.subgroups[..subgroup_count].map(child => of_group(child))
@@ -84,6 +84,13 @@ const longest_series = 512
 fn merge(awards: [Award], take others: List<Piece>) -> List<Piece> {
   var merged = List<Piece>(), placed: Size = 0, next: Size = 0
   while placed < awards.size or next < others.size {
+    invariant placed <= awards.size and next <= others.size
+    invariant merged.sum(piece => piece.amount.units)
+      == awards[..placed].sum(award => award.amount.units)
+        + others[..next].sum(piece => piece.amount.units)
+    invariant merged.sum(piece => piece.award_count)
+      == placed + others[..next].sum(piece => piece.award_count)
+
     waiting = awards[placed..min(placed + longest_series, awards.size)]
     count = if next < others.size {
       budget.count_before(waiting, others[next].amount)
@@ -107,12 +114,12 @@ fn merge(awards: [Award], take others: List<Piece>) -> List<Piece> {
 fn drawn_counts(group: Group, area: Int, min_area: MinArea) -> (Size, Size) {
   require area >= 1
 
-  tested claim result.0 <= group.awards.size and result.1 <= group.subgroups.size
-  tested claim every at, award in group.awards {
+  claim result.0 <= group.awards.size and result.1 <= group.subgroups.size
+  claim every at, award in group.awards {
     is_fair(award.amount, at < result.0, group, area, min_area)
   }
 
-  tested claim every at, child in group.subgroups {
+  claim every at, child in group.subgroups {
     is_fair(child.amount, at < result.1, group, area, min_area)
   }
 
@@ -126,6 +133,15 @@ fn drawn_counts(group: Group, area: Int, min_area: MinArea) -> (Size, Size) {
 
   // There's a drawn child for every pixel, so they're all equal. The last gives its pixel to the
   // pool.
+  spec least = (min_area * group.amount.units).ceil_div(area)
+  prove every at in 0..award_count { awards[at].amount.units >= max(least, 1) }
+  prove every at in 0..subgroup_count { subgroups[at].amount.units >= max(least, 1) }
+  prove awards[..award_count].sum(award => award.amount.units) >= award_count * max(least, 1)
+  prove subgroups[..subgroup_count].sum(child => child.amount.units)
+    >= subgroup_count * max(least, 1)
+  prove group.amount.units >= (award_count + subgroup_count) * max(least, 1)
+  prove group.amount.units >= area * max(least, 1)
+  prove min_area == 1
   if subgroup_count > 0 { (award_count, subgroup_count - 1) } else { (award_count - 1, 0) }
 }
 
