@@ -42,23 +42,19 @@ fn read_budget(options: Options) -> (Budget, io.Stat?) {
   if options.file is some(named) {
     (reader, source) = (io.reader(named.path()), io.stat(named.path()))
     limit_cores(source, options)
-    return (
-      if is_long(source) { read_long_file(io.open(named.path())) } else { read_stream(reader) },
-      source,
-    )
+    if is_long(source) { return (read_long_file(io.open(named.path())), source) }
+    return (read_stream(reader), source)
   }
 
   redirected = io.open_stdin() else return (read_stream(io.stdin()), none)
   source = redirected.stat()
   limit_cores(source, options)
-  (
-    if is_long(source) {
-      read_long_file(redirected)
-    } else {
-      read_stream(redirected.into_reader())
-    },
-    source,
-  )
+  if not is_long(source) { return (read_whole_file(redirected), source) }
+  found = redirected.fail_if_changed(() => read_long_file(redirected)) catch _ {
+    read_whole_file(redirected)
+  }
+
+  (found, source)
 }
 
 fn is_long(source: io.Stat?) -> Bool {
@@ -82,6 +78,13 @@ fn read_long_file(file: io.File) -> Budget {
     at => sheet.scan(file.read_exact(at, min(chunk_size, size - at)) else fail file.error(:busy)),
     (edit so_far, take chunk) => so_far.add(chunk),
   )
+  builder.finish()
+}
+
+// This starts again if the file changes while it's being read.
+fn read_whole_file(file: io.File) -> Budget {
+  var builder = Builder.new()
+  builder.add(sheet.scan(file.read_all()))
   builder.finish()
 }
 

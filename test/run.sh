@@ -73,3 +73,18 @@ expect_exit 0 "$PROGRAM" in.csv -o map.png --index linked.csv
 test -L linked.csv
 cmp alone.csv map.csv
 test "$(ls -A)" = "$(ls)"  # No half-written file is left behind.
+
+# A long budget is read in chunks, which cut through cells that have line breaks.
+awk 'BEGIN {
+  print "Group,Award,Amount"
+  for (n = 0; n < 30000; n++) printf "G%d,\"Award\nG,x,1\n%d\",%d.50\n", n % 7, n, n % 100
+}' > long.csv
+"$PROGRAM" long.csv -o map.png > expected
+expect_text expected '0,,total,,1500000.00,30000,'
+"$PROGRAM" -o map.png < long.csv | cmp - expected
+cat long.csv | "$PROGRAM" -o map.png | cmp - expected
+echo 'G,Refund,-1' >> long.csv
+expect_exit 1 "$PROGRAM" long.csv -o map.png
+expect_text err 'line 90002: a negative amount'
+expect_exit 1 "$PROGRAM" -o map.png < long.csv
+expect_text err 'line 90002: a negative amount'
