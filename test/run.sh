@@ -72,6 +72,7 @@ ln -s map.csv linked.csv
 expect_exit 0 "$PROGRAM" in.csv -o map.png --index linked.csv
 test -L linked.csv
 cmp alone.csv map.csv
+"$PROGRAM" in.csv -o /dev/stdout --index cut.csv | head -c 1 > out
 test "$(ls -A)" = "$(ls)"  # No half-written file is left behind.
 
 # A long budget is read in chunks, which cut through cells that have line breaks.
