@@ -141,7 +141,9 @@ fn save(outputs: Outputs, options: Options) {
 
     cores.each(core_count, core => match core {
       0 => save_picture(outputs, options)
-      1 => if not save_index_early(outputs, options) { save_index(outputs, options.index) }
+      1 => if not save_index_early(outputs, options.index, options.out) {
+        save_index(outputs, options.index)
+      }
       else => outputs.help(outputs.piece_count()) catch _ {}  // The core that failed reports it.
     })
   }
@@ -174,12 +176,12 @@ fn save_index(outputs: Outputs, file: cli.File?) {
 // Writes the index while the picture is still being saved, but doesn't put it in place until that
 // has succeeded. Returns false, having written nothing, unless it goes to a file that can be
 // replaced.
-fn save_index_early(outputs: Outputs, options: Options) -> Bool {
-  named = options.index else return false
+fn save_index_early(outputs: Outputs, file: cli.File?, picture_file: cli.File) -> Bool {
+  named = file else return false
 
   // A picture's pipe may be closed, which ends the program and would leave the index's draft
   // behind.
-  if not is_file_or_new(named) or not is_file_or_new(options.out) { return false }
+  if not is_file_or_new(named) or not is_file_or_new(picture_file) { return false }
 
   var has_begun = false
   with Draft = DraftState {}, Disk, Fs = DraftWatcher {} {
