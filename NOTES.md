@@ -36,3 +36,4 @@
 - A path that a spreadsheet would run as a formula gets a ' before it in the index.
 - Each output file is replaced whole or not at all, the picture first. An `--index` that names the
   picture is refused once the picture is written.
+- A run that's killed may leave a hidden draft beside each output. The next run removes it.

@@ -41,7 +41,8 @@ The `award` and `pool` rows add up to the total, and so do the `award` and `pool
 
 ## What's proved
 These hold for every layout that's produced. That one always is, with no panic, is only tested.
-- Every pixel belongs to exactly one final rectangle, which is an award or a pool.
+- Every pixel belongs to exactly one final rectangle, which is an award or a pool. That it's painted
+  as part of that rectangle is only tested.
 - A group's children cover each of its pixels once, and nothing outside it.
 - The final rectangles hold all of the tree's money and its full count of awards. Reading the tree
   from CSV, and that each award is listed once by name, are only tested.
@@ -55,6 +56,18 @@ These hold for every layout that's produced. That one always is, with no panic, 
 - The shades from integer differences are within one level of those of the exact surface.
 - The PNG file reads back in two other decoders, and the index agrees with it and with the budget.
 - A bad budget is refused, and no output overwrites the budget.
+- The pixels, the index and the refusals are those of the plain version in src/plain, which only the
+  tests use. A change to any of them has to be made there too.
+- The outputs are the same on one core as on four, and the index is only replaced after the picture.
 
-On the machine where it was written, 1,500 awards on one screen took 0.02 s, and a million took 1 s.
-A million on the largest picture, 16,384 pixels each way, took 5 s and 800 MB.
+## Speed
+`python3 bench/time.py tmp/main` times a university's budget. These times are from four cores with
+AVX-512, and include syncing both files to the disk. They vary by a third with the machine's load.
+
+| Awards | Picture | Time | Memory | PNG file |
+|-|-|-|-|-|
+| 20,000 | 3840 by 2160 | 20 ms | 11 MB | 9 MB |
+| 1,000,000 | 15,360 by 8,640 | 0.25 s | 95 MB | 159 MB |
+
+Every stage uses all of the cores. The budget is read in chunks, and only its names and amounts are
+kept. The picture is painted and compressed a band of rows at a time, so it's never all in memory.
