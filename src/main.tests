@@ -1,5 +1,7 @@
 // These tests run the real main on a simulated machine.
-import server/scenarios { CommandResult, read_file, read_file_bytes, run_command, write_file }
+import server/scenarios {
+  CommandResult, main_host, power_loss, read_file, read_file_bytes, run_command, write_file,
+}
 
 const awards = "Faculty,Award,Amount\nArts,Opera,100\nScience,Laser,200\nScience,Lens,100\n"
 
@@ -92,5 +94,83 @@ test "the index says how each tile was labeled" with scenarios {
       == ["name and amount", "name and amount", "not in font", "no room"]
     expect run_command("-o map.png --width 144 --height 20", input: input).stdout.lines()[2]
       == "1,0,award,Opera,4.00,1,0,0,36,20,name"
+  })
+}
+
+// Both outputs exist already, and hold "old".
+fn with_old_outputs(core_count: Int, budget_text: Str, scene: fn()) {
+  scenarios.run(
+    main,
+    autostart: false,
+    settings: ["STET_CORES={core_count}"],
+    files: [("in.csv", budget_text), ("map.png", "old"), ("map.csv", "old")],
+    scene,
+  )
+}
+
+fn file_names() -> List<Text> { main_host().edit_disk(disk => disk.files.keys().sorted()) }
+
+// The picture is longer than `sync_step`, so the first sync is one that runs in the background.
+test "a background sync that fails leaves the old picture, and no index" with scenarios {
+  with_old_outputs(each(1, 4), awards, () => {
+    main_host().edit_disk(disk => { disk.failing_syncs = 1 })
+    expect run_command("in.csv -o map.png --width 16384 --height 400")
+      == refusal(3, "\"map.png\": the system reported an error")
+    expect read_file("map.png") == "old"
+    expect file_names() == ["in.csv", "map.csv", "map.png"]
+  })
+}
+
+// Runs a command that `with_faults` disturbs, and then cuts the power. Each output has to be old or
+// whole, and the index is never newer than the picture.
+fn expect_old_or_whole(width: Int, height: Int, with_faults: fn(fn())) -> CommandResult {
+  size = "--width {width} --height {height}"
+  expect run_command("in.csv -o new.png --index new.csv {size}") == CommandResult {}
+  var outcome = CommandResult { exit_code: -1 }
+  with_faults(() => {
+    outcome = run_command("in.csv -o map.png --index map.csv {size}")
+  })
+
+  power_loss()
+
+  has_new_picture = read_file_bytes("map.png") == read_file_bytes("new.png")
+  has_new_index = read_file("map.csv") == read_file("new.csv")
+  expect has_new_picture or read_file("map.png") == "old"
+  expect if has_new_index { has_new_picture } else { read_file("map.csv") == "old" }
+  expect has_new_index or outcome.exit_code != 0
+
+  // The next run removes any drafts.
+  expect run_command("in.csv -o map.png --index map.csv --width 1 --height 1") == CommandResult {}
+  expect file_names() == ["in.csv", "map.csv", "map.png", "new.csv", "new.png"]
+  outcome
+}
+
+test "any one write or sync of a long index can fail" with scenarios {
+  set_time_limit(120s)
+  most_changes = 26  // A run makes fewer than this.
+
+  // Each row repeats the group's name, which makes the index long enough for a background sync.
+  rows = "{"Arts".repeat(sync_step / 32)},Opera,1\n".repeat(8)
+  with_old_outputs(4, "Faculty,Award,Amount\n{rows}", () => {
+    spared = each(0..=most_changes)
+    var has_failed = false
+    outcome = expect_old_or_whole(9, 9, command => {
+      main_host().edit_disk(disk => { disk.failing_changes = [spared] })
+      command()
+      has_failed = main_host().edit_disk(disk => disk.failing_changes.take().is_empty())
+    })
+
+    // A run goes on if it can't copy the old file's permissions, or can't begin the index early.
+    expect outcome.exit_code == 0 or (has_failed and outcome.exit_code == 3)
+    expect spared < most_changes or not has_failed
+  })
+}
+
+test "a run can be killed, or lose its power or its disk, at any point" with scenarios {
+  set_time_limit(120s)
+
+  // This is the smallest picture that's saved by two cores.
+  with_old_outputs(each(1, 2), awards, () => {
+    _ = expect_old_or_whole(1024, 512, command => simulate(() => command()))
   })
 }
