@@ -1,4 +1,9 @@
 import ./budget { Budget }
+import ./canvas { Canvas }
+import ./lettering
+import ./plain/canvas as plain_canvas
+import ./plain/labels as plain_labels
+import ./plain/lettering as plain_lettering
 import ./samples { any_budget, picture, tiles_of }
 
 type ScreenSide = Int where 1 <= it <= 700
@@ -91,5 +96,30 @@ test "a label has all of its name, is inside its tile, and is under no other lab
     }
 
     frames.push(frame)
+  }
+}
+
+// A heading in the largest picture has a scale of 21.
+test "letters of any size are drawn as the plain version draws them" {
+  (scale, is_heading) = (each(1..=21), each(false, true))
+  lines: List<List<Column>> = [set("Égy"), set("Å 1")]
+  room = picture(30 * scale + 1, 30 * scale + 1)
+  label =
+    fit(lines, room, scale, if is_heading { :heading } else { :centered }) else panic("it fits")
+  plain_label = plain_labels.fit(lines, room, scale, if is_heading { :heading } else { :centered })
+    else panic("it fits")
+
+  var expected = plain_canvas.Canvas.new(room.width, room.height)
+  for y in 0..room.height { expected.row(y).fill(200) }
+  plain_lettering.draw(plain_label, edit expected)
+
+  var band = Canvas.new(room)
+  for y in 0..room.height {
+    band.move_to(Rect { ..room, y, height: 1 })
+    band.shades_in(y).fill(200)
+    lettering.draw(label, edit band)
+
+    // The plain version's white is an ink beyond the first ramp.
+    expect band.shades_in(y) == expected.row(y).map(ink => u8(min(ink, 255)))
   }
 }

@@ -13,7 +13,7 @@ import ../labels as fast_labels
 import ../layout as fast_layout
 import ../picture as drawing { Picture }
 import ../png
-import ../rect { Rect }
+import ../rect { Rect, Side, max_side }
 import ../samples { picture, read_budget }
 import ./canvas { Canvas }
 import ./cushion
@@ -47,7 +47,7 @@ fn plain_answer(input: [u8], whole: Rect, min_area: Int) -> Answer {
   :drawn(rows.utf8_lossy(), canvas.rgb())
 }
 
-fn fast_answer(input: [u8], whole: Rect, min_area: Int) -> Answer {
+fn fast_answer(input: [u8], whole: Rect, min_area: Int, band_height: Int) -> Answer {
   chunk_size = 1 + input.size / (1 + input.size % 7)
   Budget { root, names } = read_budget(input, chunk_size) catch refusal {
     return :refused(refusal.message())
@@ -60,10 +60,9 @@ fn fast_answer(input: [u8], whole: Rect, min_area: Int) -> Answer {
   rows.add(fast_index.header)
   for number in 0..listing.part_count() { listing.write_part(number, edit rows) }
 
-  // Short bands cut through more of the tiles and the labels.
   var canvas = fast_canvas.Canvas.new(picture(1, 1))
   file.add(png.start(whole.width, whole.height))
-  bands = Picture.new(whole, 13, stacks, outcomes)
+  bands = Picture.new(whole, band_height, stacks, outcomes)
   for number in 0..bands.band_count() {
     checksum = checksum.followed_by(bands.write_band(number, edit canvas, edit file))
   }
@@ -72,9 +71,10 @@ fn fast_answer(input: [u8], whole: Rect, min_area: Int) -> Answer {
   :drawn(rows.bytes().utf8_lossy(), read_png(file.bytes(), whole.width, whole.height))
 }
 
-fn expect_same(input: [u8], width: Int, height: Int, min_area: Int = 36) {
+// Short bands cut through more of the tiles and the labels.
+fn expect_same(input: [u8], width: Int, height: Int, min_area: Int = 36, band_height: Int = 13) {
   whole = picture(width, height)
-  expect fast_answer(input, whole, min_area) == plain_answer(input, whole, min_area)
+  expect fast_answer(input, whole, min_area, band_height) == plain_answer(input, whole, min_area)
 }
 
 const example: [u8] = embed "../../examples/awards.csv"
@@ -142,9 +142,9 @@ fn any_amount(edit rng: random.Rng, digits: Int) -> Text {
   "{rng.below(10.pow(digits + rng.below(3)))}.{rng.below(100).zero_pad(2)}"
 }
 
-// A valid budget with up to three levels of groups.
-fn any_sheet(edit rng: random.Rng, row_count: Int) -> List<u8> {
-  (levels, digits) = (rng.below(4), rng.below(12))
+// A valid budget with `levels` columns of groups.
+fn any_sheet(edit rng: random.Rng, row_count: Int, levels: Int) -> List<u8> {
+  digits = rng.below(12)
   var groups = List<Text>(), text = one_of(edit rng, ["", "", "\u{feff}", "\n\r\n"])
   for _ in 0..1 + rng.below(4) { groups.push(any_name(edit rng)) }
   groups.extend(["Arts", " Arts", "\"Arts\""].map(spelling => copy spelling))
@@ -167,7 +167,8 @@ test "the example" { expect_same(example, 800, 450) }
 
 test "generated budgets" (seed: u32) {
   var rng = random.new(seed)
-  input = any_sheet(edit rng, 1 + seed % 50)
+  levels = rng.below(4)
+  input = any_sheet(edit rng, 1 + seed % 50, levels)
   expect_same(input, 1 + rng.below(250), 1 + rng.below(150), 1 << rng.below(10))
 }
 
@@ -177,13 +178,63 @@ test "ties, in a picture with a pixel or so for each child" {
 }
 
 test "long budgets" {
-  var rng = random.new(each(0..3))
-  expect_same(any_sheet(edit rng, 2500), 300, 200, 8)
+  levels = each(0..4)
+  var rng = random.new(u32(levels))
+  expect_same(any_sheet(edit rng, 2500, levels), 300, 200, 8)
+}
+
+test "deep budgets" (seed: u32) {
+  var rng = random.new(seed)
+  levels = 4 + rng.below(40)
+  input = any_sheet(edit rng, 1 + seed % 30, levels)
+  expect_same(input, 1 + rng.below(150), 1 + rng.below(300), 1 << rng.below(10), 1 + rng.below(150))
+}
+
+// It has many pages of names, and groups with many series of awards.
+test "a very long budget" {
+  set_time_limit(120s)
+  var rng = random.new(1)
+  expect_same(any_sheet(edit rng, 30_000, each(1, 5)), 500, 400, 1)
+}
+
+// Above 2500 by 2500 pixels, letters can be twice as large.
+test "a large picture" {
+  set_time_limit(120s)
+  (width, height) = each((2600, 2500), (max_side, 700))
+  expect_same(example, width, height, band_height: drawing.band_height_for(picture(width, height)))
+}
+
+// The plain version can't paint the largest pictures, but it can label them.
+test "the labels of a picture of any size" (seed: u32, width: Side, height: Side) {
+  var rng = random.new(seed)
+  levels = rng.below(4)
+  input = if seed % 4 == 0 { copy example } else { any_sheet(edit rng, 1 + seed % 50, levels) }
+  whole = picture(max_side + 1 - width, max_side + 1 - height)
+  Budget { root, names } = read_budget(input) catch :nothing_to_draw { return }
+  runs = fast_layout.lay_out(root, whole, 36)
+  var found = List<(Size, Rect, Int, List<List<u16>>)>()
+  ids = fast_layout.first_ids(runs)
+  for position, outcomes in fast_labels.place(runs, names) {
+    for (at, outcome) in outcomes {
+      label = outcome.label() else continue
+      found.push((ids[position] + at, label.frame, label.scale, label.lines))
+    }
+  }
+
+  plain_root = sheet.read(input.utf8_lossy())
+  var expected = List<(Size, Rect, Int, List<List<u16>>)>()
+  for id, outcome in labels.place(layout.lay_out(plain_root, whole, 36)) {
+    label = outcome.label() else continue
+    expected.push((id, label.frame, label.scale, label.lines))
+  }
+
+  expect found.sorted_by(entry => entry.0) == expected
 }
 
 test "damaged budgets" (seed: u32) {
   var rng = random.new(seed)
-  var input = any_sheet(edit rng, seed % 20)
+  levels = rng.below(4)
+  var input = any_sheet(edit rng, seed % 20, levels)
   for _ in 0..1 + rng.below(2) {
     at = rng.below(input.size)
     damage = one_of(edit rng, ["\"", ",", "\r", "\n", "-", ".", "x", " ", "92233720368547758"])

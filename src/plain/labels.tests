@@ -119,7 +119,7 @@ fn add_word(edit lines: List<List<Column>>, word: [Column], width: Int) {
 }
 
 // Returns a label, unless any part of it would be outside the room.
-fn fit(take lines: List<List<Column>>, room: Rect, scale: Scale, style: Style) -> Label? {
+pub fn fit(take lines: List<List<Column>>, room: Rect, scale: Scale, style: Style) -> Label? {
   var widest = 0
   for line in lines { widest = max(widest, line.size) }
   width = scale * (widest + 2 * padding)
