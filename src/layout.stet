@@ -119,26 +119,39 @@ fn subdivide(group: Group, whole: Rect, parent: Size, depth: Size, min_area: Min
   }
 
   claim money(result) == group.amount.units and awards(result) == group.award_count
-  claim every run in result {
-    run.piece.follows_rule(group, whole.width * whole.height, min_area)
-  }
+  claim pooling.are_pooled_fairly(
+    result.map(run => run.piece),
+    group,
+    whole.width * whole.height,
+    min_area,
+  )
 
   pieces = pooling.pieces(group, whole.area(), min_area)
   rects = squarify.divide(whole, weights_of(pieces))
   var runs = List<Run>(), used: Size = 0
   for done, piece in pieces {
     invariant used <= rects.size and used == pieces[..done].sum(each => each.tile_count())
+    invariant runs.map(run => run.piece) == pieces[..done]
     invariant every x: Int, y: Int { layers(runs, x, y) == rect.layers(rects[..used], x, y) }
     invariant every at: Int, x: Int, y: Int {
       child_layers(runs, at, x, y) == if at == parent { layers(runs, x, y) } else { 0 }
     }
 
-    tiles = rects[used..used + piece.tile_count()].map(part => part.packed())
+    tiles = packed(rects[used..used + piece.tile_count()])
     runs.push(Run { piece, tiles, parent, depth })
     used += piece.tile_count()
   }
 
   runs
+}
+
+fn packed(rects: [Rect]) -> List<PackedRect> {
+  claim result.map(tile => tile.rect()) == rects
+  claim every x: Int, y: Int {
+    result.count(tile => tile.rect().covers(x, y)) == rect.layers(rects, x, y)
+  }
+
+  rects.map(part => part.packed())
 }
 
 fn weights_of(pieces: [Piece]) -> List<Int> {
