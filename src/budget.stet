@@ -26,10 +26,17 @@ pub type Group {
     @subgroups[i].amount >= @subgroups[j].amount
   }
 
+// How many times an award is in the group, at any depth. Each row's award has a `Name` of its own.
+pub spec fn Group.copies_of(self, award: Award) -> Int {
+  @awards.count_of(award) + @subgroups.sum(child => child.copies_of(award))
+}
+
 // Awards with equal amounts keep their order.
 pub fn group(take name: Text, take awards: List<Award>) -> Group {
   claim result.amount.units == (old awards).sum(award => award.amount.units)
   claim result.award_count == (old awards).size
+  claim result.name == old name and result.subgroups.is_empty()
+  claim is_permutation(result.awards, old awards)
 
   awards.sort_by_int(award => -award.amount.units)
   amount = Money.units(awards.sum(award => award.amount.units))
@@ -41,6 +48,8 @@ pub fn Group.with_subgroups(take self, take subgroups: List<Group>) -> Group {
   require @subgroups.is_empty()
   claim result.amount.units == @amount.units + (old subgroups).sum(child => child.amount.units)
   claim result.award_count == @award_count + (old subgroups).sum(child => child.award_count)
+  claim result.name == @name and result.awards == @awards
+  claim is_permutation(result.subgroups, old subgroups)
 
   subgroups.sort_by_int(child => -child.amount.units)
   amount = Money.units(@amount.units + subgroups.sum(child => child.amount.units))

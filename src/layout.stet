@@ -1,6 +1,8 @@
 // Lays a whole budget out as nested rectangles, which are called tiles.
+part proofs/layout
+
 import parallel
-import ./budget { Group }
+import ./budget { Award, Group }
 import ./pooling { MinArea, Piece }
 import ./rect { PackedRect, Rect }
 import ./squarify
@@ -52,6 +54,36 @@ spec fn final_awards(runs: [Run]) -> Int {
   runs.sum(run => if run.is_final() { run.piece.award_count } else { 0 })
 }
 
+spec fn copies(runs: [Run], award: Award) -> Int { runs.sum(run => run.piece.copies_of(award)) }
+
+spec fn final_copies(runs: [Run], award: Award) -> Int {
+  runs.sum(run => if run.is_final() { run.piece.copies_of(award) } else { 0 })
+}
+
+spec fn children_of(runs: [Run], parent: Int) -> List<Run> {
+  runs.filter(run => run.parent is some(at) and at == parent)
+}
+
+// The rules for the runs that are directly inside a group's tile.
+spec fn divides(family: [Run], group: Group, whole: Rect, min_area: Int) -> Bool {
+  opaque
+
+  pieces = family.map(run => run.piece)
+  pooling.hold_children(pieces, group)
+    and pooling.money(pieces) == group.amount.units
+    and pooling.count_awards(pieces) == group.award_count
+    and pooling.are_largest_first(pieces)
+    and pooling.are_pooled_fairly(pieces, group, whole.width * whole.height, min_area)
+}
+
+spec fn Run.is_divided_by(self, family: [Run], min_area: Int) -> Bool {
+  if @piece.content is :group(group) {
+    divides(family, group, @tiles[0].rect(), min_area)
+  } else {
+    family.is_empty()
+  }
+}
+
 // Returns every run, a level at a time. Each level is in the order of its parents, and then largest
 // first.
 pub fn lay_out(root: Group, picture: Rect, min_area: MinArea) -> List<Run> {
@@ -69,10 +101,19 @@ pub fn lay_out(root: Group, picture: Rect, min_area: MinArea) -> List<Run> {
   claim final_money(result) == root.amount.units
   claim final_awards(result) == root.award_count
 
+  // Each award is drawn or pooled once.
+  claim every award: Award { final_copies(result, award) == root.copies_of(award) }
+
+  // The first tile is the whole budget, and each group's tile is divided among its own children.
+  claim result.size >= 1 and result[0].rect() == picture
+  claim result[0].piece.content is :group(group) and group == root
+  claim every at, run in result { run.is_divided_by(children_of(result, at), min_area) }
+
   var runs = List<Run>()
   var level: List<Run> = [
     Run { piece: pooling.of_group(root), tiles: [picture.packed()], parent: none, depth: 0 },
   ]
+  spec first = level[0]
   while not level.is_empty() {
     invariant final_money(runs) + money(level) == root.amount.units
     invariant final_awards(runs) + awards(level) == root.award_count
@@ -82,6 +123,19 @@ pub fn lay_out(root: Group, picture: Rect, min_area: MinArea) -> List<Run> {
 
     invariant every at: Int, x: Int, y: Int {
       child_layers(runs, at, x, y) + child_layers(level, at, x, y) == group_layers(runs, at, x, y)
+    }
+
+    invariant every award: Award {
+      final_copies(runs, award) + copies(level, award) == root.copies_of(award)
+    }
+
+    invariant (runs + level).size >= 1 and (runs + level)[0] == first
+    invariant every run in runs + level {
+      run.parent is none or (run.parent is some(at) and at < runs.size)
+    }
+
+    invariant every at, run in runs {
+      run.is_divided_by(children_of(runs, at) + children_of(level, at), min_area)
     }
 
     families = parallel.filled_by(level.size, at => {
@@ -101,9 +155,23 @@ pub fn lay_out(root: Group, picture: Rect, min_area: MinArea) -> List<Run> {
         child_layers(below, at, x, y) == group_layers(level[..done], at - runs.size, x, y)
       }
 
+      invariant every award: Award {
+        final_copies(level[..done], award) + copies(below, award) == copies(level[..done], award)
+      }
+
+      invariant every run in below {
+        run.parent is some(at) and runs.size <= at < runs.size + done
+      }
+
+      invariant every at in 0..done {
+        level[at].is_divided_by(children_of(below, runs.size + at), min_area)
+      }
+
+      proof add_family(below, family, runs.size, done)
       below.append(family)
     }
 
+    proof add_level(runs, level, below, min_area)
     runs.append(level)
     level = below
   }
@@ -119,12 +187,9 @@ fn subdivide(group: Group, whole: Rect, parent: Size, depth: Size, min_area: Min
   }
 
   claim money(result) == group.amount.units and awards(result) == group.award_count
-  claim pooling.are_pooled_fairly(
-    result.map(run => run.piece),
-    group,
-    whole.width * whole.height,
-    min_area,
-  )
+  claim every award: Award { copies(result, award) == group.copies_of(award) }
+  claim every run in result { run.parent == parent }
+  claim divides(result, group, whole, min_area)
 
   pieces = pooling.pieces(group, whole.area(), min_area)
   rects = squarify.divide(whole, weights_of(pieces))
@@ -140,6 +205,10 @@ fn subdivide(group: Group, whole: Rect, parent: Size, depth: Size, min_area: Min
     tiles = packed(rects[used..used + piece.tile_count()])
     runs.push(Run { piece, tiles, parent, depth })
     used += piece.tile_count()
+  }
+
+  prove every award: Award { copies(runs, award) == group.copies_of(award) } by {
+    pooling.copies_are_kept(pieces, group, award)
   }
 
   runs

@@ -220,6 +220,14 @@ pub spec fn money(pieces: [Piece]) -> Int { pieces.sum(piece => piece.amount.uni
 
 pub spec fn count_awards(pieces: [Piece]) -> Int { pieces.sum(piece => piece.award_count) }
 
+pub spec fn Piece.copies_of(self, award: Award) -> Int {
+  match @content {
+    :awards(series) => series.count_of(award)
+    :group(child) => child.copies_of(award)
+    :pool(rest) => rest.awards.count_of(award) + rest.subgroups.sum(child => child.copies_of(award))
+  }
+}
+
 // Whether the pieces are groups or pools, and largest first.
 spec fn are_sorted_wholes(pieces: [Piece]) -> Bool {
   (every piece in pieces { piece.content is not :awards(_) })
@@ -256,6 +264,13 @@ pub spec fn hold_children(pieces: [Piece], group: Group) -> Bool {
     and drawn(pieces).subgroups + pooled(pieces).subgroups == group.subgroups
     and count_pools(pieces) == Int(pooled(pieces).awards.size + pooled(pieces).subgroups.size > 0)
     and every piece in pieces { piece.tile_count() >= 1 }
+}
+
+pub proof fn copies_are_kept(pieces: [Piece], group: Group, award: Award) {
+  require hold_children(pieces, group)
+  claim pieces.sum(piece => piece.copies_of(award)) == group.copies_of(award)
+
+  copies_by_kind(pieces, award)
 }
 
 // Whether a piece's tile may go before another. Among equal amounts, awards come first.

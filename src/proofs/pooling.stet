@@ -52,3 +52,13 @@ proof fn split_totals(group: Group, a: Size, s: Size) {
       + group.subgroups[..s].sum(child => child.award_count)
       + group.subgroups[s..].sum(child => child.award_count)
 }
+
+proof fn copies_by_kind(pieces: [Piece], award: Award) {
+  claim pieces.sum(piece => piece.copies_of(award))
+    == drawn(pieces).awards.count_of(award)
+      + pooled(pieces).awards.count_of(award)
+      + drawn(pieces).subgroups.sum(child => child.copies_of(award))
+      + pooled(pieces).subgroups.sum(child => child.copies_of(award))
+
+  if pieces.size > 0 { copies_by_kind(pieces[..pieces.size - 1], award) }
+}
