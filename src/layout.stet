@@ -64,6 +64,10 @@ spec fn children_of(runs: [Run], parent: Int) -> List<Run> {
   runs.filter(run => run.parent is some(at) and at == parent)
 }
 
+spec fn rects_of(runs: [Run]) -> List<Rect> {
+  runs.flat_map(run => run.tiles.map(tile => tile.rect()))
+}
+
 // The rules for the runs that are directly inside a group's tile.
 spec fn divides(family: [Run], group: Group, whole: Rect, min_area: Int) -> Bool {
   opaque
@@ -74,6 +78,7 @@ spec fn divides(family: [Run], group: Group, whole: Rect, min_area: Int) -> Bool
     and pooling.count_awards(pieces) == group.award_count
     and pooling.are_largest_first(pieces)
     and pooling.are_pooled_fairly(pieces, group, whole.width * whole.height, min_area)
+    and squarify.follow_weights(rects_of(family), pooling.tile_amounts(pieces), whole)
 }
 
 spec fn Run.is_divided_by(self, family: [Run], min_area: Int) -> Bool {
@@ -196,7 +201,7 @@ fn subdivide(group: Group, whole: Rect, parent: Size, depth: Size, min_area: Min
   var runs = List<Run>(), used: Size = 0
   for done, piece in pieces {
     invariant used <= rects.size and used == pieces[..done].sum(each => each.tile_count())
-    invariant runs.map(run => run.piece) == pieces[..done]
+    invariant runs.map(run => run.piece) == pieces[..done] and rects_of(runs) == rects[..used]
     invariant every x: Int, y: Int { layers(runs, x, y) == rect.layers(rects[..used], x, y) }
     invariant every at: Int, x: Int, y: Int {
       child_layers(runs, at, x, y) == if at == parent { layers(runs, x, y) } else { 0 }
@@ -225,11 +230,24 @@ fn packed(rects: [Rect]) -> List<PackedRect> {
 
 fn weights_of(pieces: [Piece]) -> List<Int> {
   claim result.size == pieces.sum(piece => piece.tile_count())
+  claim result == pooling.tile_amounts(pieces)
+  claim result.sum() == pooling.money(pieces) and every weight in result { weight >= 0 }
 
   var weights = List<Int>()
   weights.reserve(pieces.sum(piece => piece.tile_count()))
-  for piece in pieces {
-    for at in 0..piece.tile_count() { weights.push(piece.amount_at(at).units) }
+  for done, piece in pieces {
+    invariant weights == pooling.tile_amounts(pieces[..done])
+      and weights.sum() == pooling.money(pieces[..done])
+    invariant weights.size == pooling.count_tiles(pieces[..done])
+      and every weight in weights { weight >= 0 }
+
+    spec earlier = weights
+    for at in 0..piece.tile_count() {
+      invariant weights == earlier + piece.tile_amounts()[..at]
+        and every weight in weights { weight >= 0 }
+
+      weights.push(piece.amount_at(at).units)
+    }
   }
 
   weights

@@ -218,6 +218,21 @@ pub spec fn count_tiles(pieces: [Piece]) -> Int { pieces.sum(piece => piece.tile
 
 pub spec fn money(pieces: [Piece]) -> Int { pieces.sum(piece => piece.amount.units) }
 
+// The amount of each tile, in order.
+pub spec fn tile_amounts(pieces: [Piece]) -> List<Int> {
+  pieces.flat_map(piece => piece.tile_amounts())
+}
+
+pub spec fn Piece.tile_amounts(self) -> List<Int> {
+  claim result.size == @tile_count() and result.sum() == @amount.units
+
+  if @content is :awards(series) {
+    series.map(award => award.amount.units)
+  } else {
+    [@amount.units]
+  }
+}
+
 pub spec fn count_awards(pieces: [Piece]) -> Int { pieces.sum(piece => piece.award_count) }
 
 pub spec fn Piece.copies_of(self, award: Award) -> Int {

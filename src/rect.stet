@@ -57,6 +57,25 @@ pub spec fn Rect.is_inside(self, outer: Rect) -> Bool {
     and @y + @height <= outer.y + outer.height
 }
 
+// Whether the other is wholly to the right or wholly below. Then they don't overlap, and if they
+// share a row, this one is on the left.
+pub spec fn Rect.precedes(self, other: Rect) -> Bool {
+  @x + @width <= other.x or @y + @height <= other.y
+}
+
+pub spec fn are_in_order(rects: [Rect]) -> Bool {
+  every i in 0..rects.size, j in i + 1..rects.size { rects[i].precedes(rects[j]) }
+}
+
+pub spec fn Rect.start(self, axis: Axis) -> Int {
+  match axis {
+    :across => @x
+    :down => @y
+  }
+}
+
+pub spec fn Rect.end(self, axis: Axis) -> Int { @start(axis) + @length(axis) }
+
 // A rectangle in a quarter of the memory.
 pub type PackedRect { x: u16, y: u16, width: u16, height: u16 }
   where width >= 1 and height >= 1 and Int(x) + width <= max_side and Int(y) + height <= max_side

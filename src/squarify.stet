@@ -3,22 +3,121 @@
 // This is the squarified treemap of Bruls, Huizing and van Wijk, in whole pixels: lay a strip of
 // parts along the shorter side, and repeat in what's left. Each cut is rounded to a pixel, and
 // divides only the space that's left, so rounding never leaves a gap.
-import ./rect { Axis, Rect, Side, fill, layers }
+part proofs/squarify
+
+import ./rect { Axis, Rect, Side, are_in_order, fill, layers }
 
 // A strip holds the next `count` parts, which weigh `weight` together.
 type Strip { count: Int, weight: Int, thickness: Int }
+
+pub spec fn are_weights(weights: [Int]) -> Bool {
+  (every weight in weights { weight >= 0 }) and weights.sum() <= Int.max_value()
+}
+
+// Whether a cut `at` pixels along `length` is at the pixel that's nearest to `part / total` of the
+// way. It may be further if it `cant_go_back`, and less far if it `cant_go_on`.
+spec fn is_fair_cut(
+  at: Int,
+  length: Int,
+  part: Int,
+  total: Int,
+  cant_go_back: Bool,
+  cant_go_on: Bool,
+) -> Bool {
+  excess = at * total - length * part
+  (2 * excess <= total or cant_go_back) and (2 * excess >= -total or cant_go_on)
+}
+
+// Whether the parts lie end to end along the axis, with lengths that follow their weights. A cut is
+// only moved to leave a pixel for the part before it, or for each of those after it.
+spec fn are_slices(parts: [Rect], weights: [Int], strip: Rect, axis: Axis) -> Bool {
+  every at, part in parts {
+    at < weights.size
+      and is_slice(part, at, weights, strip, axis)
+      and part.start(axis) == if at == 0 { strip.start(axis) } else { parts[at - 1].end(axis) }
+  }
+}
+
+spec fn is_slice(part: Rect, at: Int, weights: [Int], strip: Rect, axis: Axis) -> Bool {
+  opaque
+
+  require 0 <= at < weights.size
+
+  part.start(other(axis)) == strip.start(other(axis))
+    and part.end(other(axis)) == strip.end(other(axis))
+    and is_fair_cut(
+      part.end(axis) - strip.start(axis),
+      strip.length(axis),
+      weights[..at + 1].sum(),
+      weights.sum(),
+      part.length(axis) == 1,
+      strip.end(axis) - part.end(axis) == weights.size - 1 - at,
+    )
+}
+
+spec fn other(axis: Axis) -> Axis {
+  if axis is :across { :down } else { :across }
+}
+
+// Whether the parts are a strip for the first of the weights, along one side of the space that
+// reaches from them to the whole's bottom right corner. Its thickness follows its weight, but is at
+// least a pixel, and leaves a pixel for each part after it.
+spec fn is_strip(parts: [Rect], weights: [Int], whole: Rect) -> Bool {
+  opaque
+
+  1 <= parts.size <= weights.size and any strip: Rect, forward: Axis {
+    length = whole.end(forward) - strip.start(forward)
+    thickness = strip.length(forward)
+    strip.end(other(forward)) == whole.end(other(forward))
+      and fill(parts, strip)
+      and are_slices(parts, weights[..parts.size], strip, other(forward))
+      and is_fair_cut(
+        thickness,
+        length,
+        weights[..parts.size].sum(),
+        weights.sum(),
+        thickness == 1,
+        (length - thickness - 1) * strip.length(other(forward)) < weights.size - parts.size,
+      )
+  }
+}
+
+// Each part is in a strip, so its area is its share of the space that the earlier strips left,
+// apart from rounding.
+pub spec fn follow_weights(parts: [Rect], weights: [Int], whole: Rect) -> Bool {
+  parts.size <= weights.size and every at in 0..parts.size {
+    any first in 0..at + 1, end in at + 1..parts.size + 1 {
+      is_strip(parts[first..end], weights[first..], whole)
+    }
+  }
+}
 
 // Returns one rectangle for each weight, in order. The weights should be largest first.
 pub fn divide(whole: Rect, weights: [Int]) -> List<Rect> {
   require 1 <= weights.size <= whole.area()
   claim result.size == weights.size
+  proved require are_weights(weights)
   claim fill(result, whole)
+  claim follow_weights(result, weights, whole)
+  claim are_in_order(result) and every part in result { part.is_inside(whole) }
+  claim never panics
+  claim terminates
 
   var parts = List<Rect>(), space = whole, weight_left = weights.sum()
   loop {
     invariant every x: Int, y: Int {
       layers(parts, x, y) + Int(space.covers(x, y)) == Int(whole.covers(x, y))
     }
+
+    invariant 1 <= weights.size - parts.size <= space.width * space.height
+    invariant weight_left == weights[parts.size..].sum()
+    invariant space.is_inside(whole)
+      and space.right() == whole.right()
+      and space.bottom() == whole.bottom()
+    invariant are_in_order(parts)
+      and every part in parts { part.is_inside(whole) and part.precedes(space) }
+    invariant follow_weights(parts, weights, whole)
+    decreases weights.size - parts.size
 
     (forward, sideways) = if space.width >= space.height {
       (Axis.across, Axis.down)
@@ -27,11 +126,19 @@ pub fn divide(whole: Rect, weights: [Int]) -> List<Rect> {
     }
 
     waiting = weights[parts.size..]
+    proof parts_are_weights(weights, parts.size)
     strip = plan_strip(waiting, weight_left, space.length(forward), space.length(sideways))
-    if strip.count == waiting.size { return parts + slice(space, sideways, waiting) }
+    proof parts_are_weights(waiting, strip.count)
+    if strip.count == waiting.size {
+      last = slice(space, sideways, waiting)
+      proof add_strip(parts, last, weights, whole, space, forward)
+      return parts + last
+    }
 
     (filled, rest) = space.cut(forward, strip.thickness)
-    parts.append(slice(filled, sideways, waiting[..strip.count]))
+    next = slice(filled, sideways, waiting[..strip.count])
+    proof add_strip(parts, next, weights, whole, filled, forward)
+    parts.append(next)
     space = rest
     weight_left -= strip.weight
   }
@@ -40,8 +147,26 @@ pub fn divide(whole: Rect, weights: [Int]) -> List<Rect> {
 // Chooses the next strip of a space that's `length` long and `breadth` broad. Every part, in the
 // strip or after it, is left at least one pixel.
 fn plan_strip(weights: [Int], total: Int, length: Side, breadth: Side) -> Strip {
+  proved require are_weights(weights)
+    and total == weights.sum()
+    and 1 <= weights.size <= length * breadth
+  claim 1 <= result.count <= min(weights.size, breadth)
+    and result.weight == weights[..result.count].sum()
+  claim result.thickness >= 1
+    and weights.size - result.count <= (length - result.thickness) * breadth
+  claim is_fair_cut(
+    result.thickness,
+    length,
+    result.weight,
+    total,
+    result.thickness == 1,
+    (length - result.thickness - 1) * breadth < weights.size - result.count,
+  )
+  claim never panics
+
   fewest = max(weights.size - (length - 1) * breadth, 1)
   count = best_count(weights, total, length, breadth).clamp(fewest, breadth)
+  proof parts_are_weights(weights, count)
   weight = weights[..count].sum()
   thickest = length - (weights.size - count).ceil_div(breadth)
   Strip { count, weight, thickness: share(length, weight, total).clamp(1, thickest) }
@@ -49,12 +174,19 @@ fn plan_strip(weights: [Int], total: Int, length: Side, breadth: Side) -> Strip 
 
 // Returns how many parts would make the best strip.
 fn best_count(weights: [Int], total: Int, length: Side, breadth: Side) -> Int {
+  proved require are_weights(weights) and total == weights.sum() and weights.size >= 1
+  claim 1 <= result <= weights.size
+  claim never panics
+
   if weights[0] == 0 { return 1 }
   scale = F64(breadth) * F64(total) / F64(length)
 
   // Add parts for as long as that makes the most stretched one squarer.
   var count = 1, sum = weights[0], best = worst_stretch(weights[..1], sum, scale)
   while count < weights.size {
+    invariant 1 <= count <= weights.size and sum == weights[..count].sum()
+
+    proof parts_are_weights(weights, count + 1)
     stretch = worst_stretch(weights[..count + 1], sum + weights[count], scale)
     if stretch > best { break }
     (count, sum, best) = (count + 1, sum + weights[count], stretch)
@@ -62,8 +194,10 @@ fn best_count(weights: [Int], total: Int, length: Side, breadth: Side) -> Int {
 
   // Rounding its thickness changes the area of a thin strip by a lot, so refill it to match, unless
   // that would make slivers.
+  proof parts_are_weights(weights, count)
   thickness = max(share(length, sum, total), 1)
   refill = weights[..max(count_nearest(weights, share(total, thickness, length)), 1)]
+  proof parts_are_weights(weights, refill.size)
   if worst_stretch(refill, refill.sum(), scale) <= 2.0 * best { refill.size } else { count }
 }
 
@@ -89,26 +223,62 @@ fn count_nearest(weights: [Int], target: Int) -> Int {
 fn slice(strip: Rect, axis: Axis, weights: [Int]) -> List<Rect> {
   require 1 <= weights.size <= strip.length(axis)
   claim result.size == weights.size
+  proved require are_weights(weights)
   claim fill(result, strip)
+  claim are_slices(result, weights, strip, axis)
+  claim are_in_order(result) and every part in result { part.is_inside(strip) }
+  claim never panics
 
   total = weights.sum()
   var parts = List<Rect>(), space = strip, weight_done = 0
   for at in 0..weights.size - 1 {
+    invariant parts.size == at
+      and weight_done == weights[..at].sum()
+      and space.length(axis) >= weights.size - at
+    invariant space.is_inside(strip)
+      and space.end(axis) == strip.end(axis)
+      and space.length(other(axis)) == strip.length(other(axis))
+    invariant space.start(axis) == if at == 0 { strip.start(axis) } else { parts[at - 1].end(axis) }
+    invariant every x: Int, y: Int {
+      layers(parts, x, y) + Int(space.covers(x, y)) == Int(strip.covers(x, y))
+    }
+
+    invariant are_slices(parts, weights, strip, axis)
+    invariant are_in_order(parts) and every part in parts {
+      part.is_inside(strip) and part.end(axis) <= space.start(axis)
+    }
+
+    proof parts_are_weights(weights, at + 1)
+
     // Rounding each edge from the start of the strip keeps errors from adding up.
     weight_done += weights[at]
     used = strip.length(axis) - space.length(axis)
     wanted = share(strip.length(axis), weight_done, total) - used
     (part, rest) = space.cut(axis, wanted.clamp(1, space.length(axis) - (weights.size - 1 - at)))
+    proof clamped_cut(
+      used + wanted,
+      used + part.length(axis),
+      strip.length(axis),
+      weight_done,
+      total,
+    )
+    prove is_slice(part, at, weights, strip, axis)
     parts.push(part)
     space = rest
   }
 
+  prove is_slice(space, weights.size - 1, weights, strip, axis)
   parts.push(space)
   parts
 }
 
 // Returns part / whole of an amount, to the nearest whole number. A part of nothing is nothing.
 fn share(amount: Int, part: Int, whole: Int) -> Int {
+  proved require amount >= 0 and 0 <= part <= whole
+  claim 0 <= result <= amount
+  claim -whole <= 2 * (result * whole - amount * part) <= whole
+  claim never panics
+
   if whole == 0 { return 0 }
   amount.mul_div(part, whole, :half_up) else panic("a part is no larger than its whole")
 }

@@ -1,0 +1,50 @@
+// Lemmas about weights and strips.
+part of squarify
+
+proof fn parts_are_weights(weights: [Int], count: Int) {
+  require are_weights(weights), 0 <= count <= weights.size
+  claim are_weights(weights[..count]) and are_weights(weights[count..])
+  claim weights[..count].sum() >= 0 and weights[count..].sum() >= 0
+  claim weights[..count].sum() + weights[count..].sum() == weights.sum()
+}
+
+proof fn add_strip(
+  parts: [Rect],
+  next: [Rect],
+  weights: [Int],
+  whole: Rect,
+  strip: Rect,
+  forward: Axis,
+) {
+  require follow_weights(parts, weights, whole),
+    next.size >= 1,
+    parts.size + next.size <= weights.size
+
+  spec waiting = weights[parts.size..]
+  spec length = whole.end(forward) - strip.start(forward)
+  spec thickness = strip.length(forward)
+
+  require strip.end(other(forward)) == whole.end(other(forward)), fill(next, strip)
+  require are_slices(next, waiting[..next.size], strip, other(forward))
+  require is_fair_cut(
+    thickness,
+    length,
+    waiting[..next.size].sum(),
+    waiting.sum(),
+    thickness == 1,
+    (length - thickness - 1) * strip.length(other(forward)) < waiting.size - next.size,
+  )
+
+  claim follow_weights(parts + next, weights, whole)
+
+  prove is_strip(next, waiting, whole) by { unfold is_strip(next, waiting, whole) }
+  prove (parts + next)[parts.size..parts.size + next.size] == next
+  prove every first in 0..parts.size + 1, end in first..parts.size + 1 {
+    (parts + next)[first..end] == parts[first..end]
+  }
+}
+
+proof fn clamped_cut(nearest: Int, at: Int, length: Int, part: Int, total: Int) {
+  require total >= 0, is_fair_cut(nearest, length, part, total, false, false)
+  claim is_fair_cut(at, length, part, total, at > nearest, at < nearest)
+}
