@@ -1,3 +1,4 @@
+import random
 import ./budget { Budget }
 import ./samples { SmallSide, any_budget, award_names, picture, tiles_of }
 
@@ -50,4 +51,30 @@ test "each award is in exactly one final tile" (seed: u32, side: SmallSide, min_
   }
 
   expect found.sorted() == award_names(root.children(), names).sorted()
+}
+
+type ScreenSide = Int where 1 <= it <= 2000
+
+// The claims are about one cut at a time. This shows that their rounding doesn't add up.
+test "each tile is within two pixels each way of its share of its parent" (
+  seed: u32,
+  width: ScreenSide,
+  height: ScreenSide,
+  min_area: SmallSide,
+) {
+  var rng = random.new(seed), rows = "Faculty,Award,Amount\n,Reserve,{1 + seed % 1000}e{seed % 9}\n"
+  spread = 1 + rng.below(20)
+  for _ in 0..rng.below(2000) {
+    rows.add("F{rng.below(3)},a,{rng.below(2 << rng.below(spread))}\n")
+  }
+
+  root = samples.read_budget(rows).root
+  runs = lay_out(root, picture(width, height), min_area)
+  for tile in tiles_of(runs) {
+    parent = runs[tile.parent else continue]
+    amount = runs[tile.position].piece.amount_at(tile.at)
+    fair = i128(amount.units) * parent.rect().area() / parent.piece.amount.units
+    expect max(tile.rect.width - 2, 0) * max(tile.rect.height - 2, 0) <= fair
+    expect fair <= (tile.rect.width + 2) * (tile.rect.height + 2)
+  }
 }
