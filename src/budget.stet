@@ -26,6 +26,15 @@ pub type Group {
     @subgroups[i].amount >= @subgroups[j].amount
   }
 
+pub fn Group.has_children(self) -> Bool { @awards.size > 0 or @subgroups.size > 0 }
+
+// The group itself, and those at any depth inside it.
+pub spec fn Group.group_count(self) -> Int {
+  claim result >= 1
+
+  1 + @subgroups.sum(child => child.group_count())
+}
+
 // How many times an award is in the group, at any depth. Each row's award has a `Name` of its own.
 pub spec fn Group.copies_of(self, award: Award) -> Int {
   @awards.count_of(award) + @subgroups.sum(child => child.copies_of(award))

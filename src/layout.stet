@@ -4,7 +4,7 @@ part proofs/layout
 import parallel
 import ./budget { Award, Group }
 import ./pooling { MinArea, Piece }
-import ./rect { PackedRect, Rect }
+import ./rect { PackedRect, Rect, max_side }
 import ./squarify
 
 // The tile of a group or a pool, or those of a series of awards.
@@ -89,9 +89,52 @@ spec fn Run.is_divided_by(self, family: [Run], min_area: Int) -> Bool {
   }
 }
 
+// Whether the run has tiles, which are in order and inside the rectangle.
+pub spec fn Run.lies_in(self, whole: Rect) -> Bool {
+  @tiles.size >= 1
+    and (every tile in @tiles { tile.rect().is_inside(whole) })
+    and every a in 0..@tiles.size, b in a + 1..@tiles.size {
+      @tiles[a].rect().precedes(@tiles[b].rect())
+    }
+}
+
+pub spec fn Run.is_within(self, parent: Run) -> Bool {
+  not parent.is_final() and @depth == parent.depth + 1 and @lies_in(parent.tiles[0].rect())
+}
+
+pub spec fn Run.precedes(self, other: Run) -> Bool {
+  every tile in @tiles, later in other.tiles { tile.rect().precedes(later.rect()) }
+}
+
+// Whether the runs are a level at a time, with siblings in order.
+pub spec fn are_in_order(runs: [Run]) -> Bool {
+  every i in 0..runs.size, j in i + 1..runs.size {
+    runs[i].depth <= runs[j].depth
+      and if runs[i].parent == runs[j].parent { runs[i].precedes(runs[j]) }
+  }
+}
+
+// What the later stages need to know about the runs. The first is a group, and each of the others
+// is within an earlier one.
+pub spec fn are_nested(runs: [Run]) -> Bool {
+  runs.size >= 1
+    and runs[0].parent is none
+    and runs[0].depth == 0
+    and not runs[0].is_final()
+    and (every at in 1..runs.size {
+      runs[at].parent is some(parent) and parent < at and runs[at].is_within(runs[parent])
+    })
+    and are_in_order(runs)
+}
+
 // Returns every run, a level at a time. Each level is in the order of its parents, and then largest
 // first.
 pub fn lay_out(root: Group, picture: Rect, min_area: MinArea) -> List<Run> {
+  require root.has_children()
+  claim never panics
+  claim terminates
+  claim are_nested(result)
+
   // Every pixel belongs to exactly one final tile.
   claim every x: Int, y: Int { final_layers(result, x, y) == Int(picture.covers(x, y)) }
 
@@ -119,6 +162,7 @@ pub fn lay_out(root: Group, picture: Rect, min_area: MinArea) -> List<Run> {
     Run { piece: pooling.of_group(root), tiles: [picture.packed()], parent: none, depth: 0 },
   ]
   spec first = level[0]
+  spec var depth = 0
   while not level.is_empty() {
     invariant final_money(runs) + money(level) == root.amount.units
     invariant final_awards(runs) + awards(level) == root.award_count
@@ -142,6 +186,11 @@ pub fn lay_out(root: Group, picture: Rect, min_area: MinArea) -> List<Run> {
     invariant every at, run in runs {
       run.is_divided_by(children_of(runs, at) + children_of(level, at), min_area)
     }
+
+    invariant are_nested(runs + level) and depth <= runs.size
+    invariant every run in level { run.depth == depth and run.piece.can_be_divided() }
+    invariant every run in level { run.piece.group_count() + depth <= root.group_count() }
+    decreases root.group_count() - depth
 
     families = parallel.filled_by(level.size, at => {
       :group(group) = level[at].piece.content else return List<Run>()
@@ -172,11 +221,23 @@ pub fn lay_out(root: Group, picture: Rect, min_area: MinArea) -> List<Run> {
         level[at].is_divided_by(children_of(below, runs.size + at), min_area)
       }
 
+      invariant are_in_order(below)
+      invariant every run in below { run.piece.group_count() + depth < root.group_count() }
+      invariant every run in below {
+        run.depth == depth + 1
+          and run.piece.can_be_divided()
+          and run.parent is some(at)
+          and runs.size <= at < runs.size + done
+          and run.is_within(level[at - runs.size])
+      }
+
       proof add_family(below, family, runs.size, done)
       below.append(family)
     }
 
     proof add_level(runs, level, below, min_area)
+    proof stay_nested(runs, level, below, depth)
+    spec depth += 1
     runs.append(level)
     level = below
   }
@@ -185,6 +246,8 @@ pub fn lay_out(root: Group, picture: Rect, min_area: MinArea) -> List<Run> {
 }
 
 fn subdivide(group: Group, whole: Rect, parent: Size, depth: Size, min_area: MinArea) -> List<Run> {
+  proved require group.has_children()
+
   // Children exactly fill their parent.
   claim every x: Int, y: Int { layers(result, x, y) == Int(whole.covers(x, y)) }
   claim every at: Int, x: Int, y: Int {
@@ -195,8 +258,16 @@ fn subdivide(group: Group, whole: Rect, parent: Size, depth: Size, min_area: Min
   claim every award: Award { copies(result, award) == group.copies_of(award) }
   claim every run in result { run.parent == parent }
   claim divides(result, group, whole, min_area)
+  claim are_in_order(result)
+  claim every run in result { run.piece.group_count() < group.group_count() }
+  claim every run in result {
+    run.depth == depth and run.piece.can_be_divided() and run.lies_in(whole)
+  }
+
+  claim never panics
 
   pieces = pooling.pieces(group, whole.area(), min_area)
+  proof pooling.have_fewer_groups(pieces, group)
   rects = squarify.divide(whole, weights_of(pieces))
   var runs = List<Run>(), used: Size = 0
   for done, piece in pieces {
@@ -207,6 +278,14 @@ fn subdivide(group: Group, whole: Rect, parent: Size, depth: Size, min_area: Min
       child_layers(runs, at, x, y) == if at == parent { layers(runs, x, y) } else { 0 }
     }
 
+    invariant are_in_order(runs)
+    invariant every run in runs { run.depth == depth and run.lies_in(whole) }
+    invariant every run in runs, tile in run.tiles, later in used..rects.size {
+      tile.rect().precedes(rects[later])
+    }
+
+    prove pooling.count_tiles(pieces)
+      == pooling.count_tiles(pieces[..done + 1]) + pooling.count_tiles(pieces[done + 1..])
     tiles = packed(rects[used..used + piece.tile_count()])
     runs.push(Run { piece, tiles, parent, depth })
     used += piece.tile_count()
@@ -221,6 +300,7 @@ fn subdivide(group: Group, whole: Rect, parent: Size, depth: Size, min_area: Min
 
 fn packed(rects: [Rect]) -> List<PackedRect> {
   claim result.map(tile => tile.rect()) == rects
+  claim result.size == rects.size and every at, tile in result { tile.rect() == rects[at] }
   claim every x: Int, y: Int {
     result.count(tile => tile.rect().covers(x, y)) == rect.layers(rects, x, y)
   }
@@ -229,6 +309,8 @@ fn packed(rects: [Rect]) -> List<PackedRect> {
 }
 
 fn weights_of(pieces: [Piece]) -> List<Int> {
+  proved require pooling.count_tiles(pieces) <= max_side * max_side
+  claim never panics
   claim result.size == pieces.sum(piece => piece.tile_count())
   claim result == pooling.tile_amounts(pieces)
   claim result.sum() == pooling.money(pieces) and every weight in result { weight >= 0 }

@@ -50,6 +50,12 @@ pub fn of_awards(awards: [Award]) -> Piece {
 }
 
 fn pool(awards: [Award], subgroups: [Group]) -> Piece {
+  proved require awards.sum(award => award.amount.units)
+      + subgroups.sum(child => child.amount.units)
+    <= Int.max_value()
+  proved require awards.size + subgroups.sum(child => child.award_count) <= 1 << 56
+  claim never panics
+
   units = awards.sum(award => award.amount.units) + subgroups.sum(child => child.amount.units)
   Piece {
     content: :pool(Children { awards, subgroups }),
@@ -69,6 +75,9 @@ pub fn pieces(group: Group, area: Int, min_area: MinArea) -> List<Piece> {
 
   claim hold_children(result, group)
   claim count_tiles(result) <= area
+  claim if group.has_children() { count_tiles(result) >= 1 }
+  claim every piece in result { piece.can_be_divided() }
+  claim never panics
   claim are_largest_first(result)
   claim are_pooled_fairly(result, group, area, min_area)
 
@@ -117,6 +126,8 @@ fn merge(awards: [Award], take others: List<Piece>) -> List<Piece> {
   }
 
   proved require are_sorted_wholes(others)
+  proved require awards.sum(award => award.amount.units) <= Int.max_value()
+  claim never panics
 
   claim money(result) == awards.sum(award => award.amount.units) + money(others)
   claim count_awards(result) == awards.size + count_awards(others)
@@ -125,7 +136,7 @@ fn merge(awards: [Award], take others: List<Piece>) -> List<Piece> {
   claim drawn(result).subgroups == drawn(others).subgroups
   claim pooled(result) == pooled(others)
   claim count_pools(result) == count_pools(others)
-  claim every piece in result { piece.tile_count() >= 1 }
+  claim every piece in result { piece.tile_count() >= 1 and piece.can_be_divided() }
   claim are_largest_first(result)
 
   var merged = List<Piece>(), placed: Size = 0, next: Size = 0
@@ -139,7 +150,7 @@ fn merge(awards: [Award], take others: List<Piece>) -> List<Piece> {
     invariant drawn(merged).subgroups == drawn(others[..next]).subgroups
     invariant pooled(merged) == pooled(others[..next])
     invariant count_pools(merged) == count_pools(others[..next])
-    invariant every piece in merged { piece.tile_count() >= 1 }
+    invariant every piece in merged { piece.tile_count() >= 1 and piece.can_be_divided() }
     invariant are_largest_first(merged)
     invariant every piece in merged, at in 0..piece.tile_count() {
       (placed == awards.size or piece.goes_before(at, awards[placed].amount, true))
@@ -169,6 +180,7 @@ fn merge(awards: [Award], take others: List<Piece>) -> List<Piece> {
 fn drawn_counts(group: Group, area: Int, min_area: MinArea) -> (Size, Size) {
   require area >= 1
 
+  claim never panics
   claim result.0 <= group.awards.size and result.1 <= group.subgroups.size
   spec pooled_count = group.awards.size + group.subgroups.size - result.0 - result.1
   spec is_crowded = min_area == 1 and result.0 + result.1 + 1 == area and pooled_count > 1
@@ -235,6 +247,16 @@ pub spec fn Piece.tile_amounts(self) -> List<Int> {
 
 pub spec fn count_awards(pieces: [Piece]) -> Int { pieces.sum(piece => piece.award_count) }
 
+pub spec fn Piece.can_be_divided(self) -> Bool {
+  if @content is :group(group) { group.has_children() }
+}
+
+pub spec fn Piece.group_count(self) -> Int {
+  claim result >= 0
+
+  if @content is :group(group) { group.group_count() } else { 0 }
+}
+
 pub spec fn Piece.copies_of(self, award: Award) -> Int {
   match @content {
     :awards(series) => series.count_of(award)
@@ -245,7 +267,7 @@ pub spec fn Piece.copies_of(self, award: Award) -> Int {
 
 // Whether the pieces are groups or pools, and largest first.
 spec fn are_sorted_wholes(pieces: [Piece]) -> Bool {
-  (every piece in pieces { piece.content is not :awards(_) })
+  (every piece in pieces { piece.content is not :awards(_) and piece.can_be_divided() })
     and every i in 0..pieces.size, j in i..pieces.size { pieces[i].amount >= pieces[j].amount }
 }
 
@@ -286,6 +308,17 @@ pub proof fn copies_are_kept(pieces: [Piece], group: Group, award: Award) {
   claim pieces.sum(piece => piece.copies_of(award)) == group.copies_of(award)
 
   copies_by_kind(pieces, award)
+}
+
+pub proof fn have_fewer_groups(pieces: [Piece], group: Group) {
+  require hold_children(pieces, group)
+  claim every piece in pieces { piece.group_count() < group.group_count() }
+
+  prove every piece in pieces {
+    if piece.content is :group(child) { drawn(pieces).subgroups.has(child) }
+  }
+
+  prove every child in group.subgroups { child.group_count() < group.group_count() }
 }
 
 // Whether a piece's tile may go before another. Among equal amounts, awards come first.

@@ -31,3 +31,24 @@ proof fn add_level(runs: [Run], level: [Run], below: [Run], min_area: Int) {
   prove every at in 0..runs.size { children_of(below, at) == [] }
   prove every at in runs.size..runs.size + level.size { children_of(runs + level, at) == [] }
 }
+
+proof fn stay_nested(runs: [Run], level: [Run], below: [Run], depth: Int) {
+  require are_nested(runs + level), are_in_order(below), level.size >= 1
+  require every run in runs + level {
+    run.parent is none or (run.parent is some(at) and at < runs.size)
+  }
+
+  require every run in level { run.depth == depth }
+  require every run in below {
+    run.depth == depth + 1
+      and run.parent is some(at)
+      and runs.size <= at < runs.size + level.size
+      and run.is_within(level[at - runs.size])
+  }
+
+  claim are_nested(runs + level + below)
+
+  prove every run in runs + level {
+    run.depth <= (runs + level)[runs.size + level.size - 1].depth
+  }
+}

@@ -42,6 +42,11 @@ proof fn insert_pool(first: [Piece], rest: Piece, last: [Piece]) {
 
 proof fn split_totals(group: Group, a: Size, s: Size) {
   require a <= group.awards.size, s <= group.subgroups.size
+  claim group.awards[..a].sum(award => award.amount.units) >= 0
+    and group.awards[a..].sum(award => award.amount.units) >= 0
+  claim group.subgroups[..s].sum(child => child.amount.units) >= 0
+    and group.subgroups[s..].sum(child => child.amount.units) >= 0
+  claim group.subgroups[..s].sum(child => child.award_count) >= 0
   claim group.amount.units
     == group.awards[..a].sum(award => award.amount.units)
       + group.awards[a..].sum(award => award.amount.units)
