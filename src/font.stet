@@ -58,14 +58,27 @@ fn ascii_glyph(byte: u8) -> List<Column> {
   glyphs.get(Char(byte)) else panic("the font has all of printable ASCII")
 }
 
-pub fn is_printable_ascii(text: [u8]) -> Bool { text.skip(0, printable) == text.size }
+pub fn is_printable_ascii(text: [u8]) -> Bool {
+  claim result == every byte in text { ' ' <= byte <= '~' }
+
+  text.skip(0, printable) == text.size
+}
 
 pub fn ascii_width(byte: u8) -> u8 { ascii_widths[byte] }
 
+// The width of a word of printable ASCII, which has a blank column between each two letters.
+pub spec fn ascii_word_width(word: [u8]) -> Int { word.sum(byte => Int(ascii_width(byte)) + 1) - 1 }
+
 // Returns a word's pixels, or none if the font can't draw all of it.
 pub fn typeset(word: Str) -> List<Column>? {
+  claim if word.size > 0 and every byte in word.bytes { '!' <= byte <= '~' } {
+    result is some(columns) and columns.size == ascii_word_width(word.bytes)
+  }
+
   var width = 0
-  for byte in word.bytes {
+  for at, byte in word.bytes {
+    invariant width == ascii_word_width(word.bytes[..at]) + 1 and width >= at
+
     if ascii_width(byte) == 0 { return typeset_unicode(word) }
     width += ascii_width(byte) + 1
   }

@@ -1,5 +1,7 @@
 // Decides which tiles get a label, and where. A label is a whole name, broken only between words,
 // and then the amount if that fits too.
+part proofs/labels
+
 import parallel
 import unicode
 import ./budget { Amount }
@@ -56,6 +58,58 @@ spec fn stay_inside(outcomes: Outcomes, run: Run) -> Bool {
   }
 }
 
+// Lines or words, each followed by a space.
+spec fn spaced(parts: [List<Column>]) -> List<Column> {
+  parts.flat_map(part => part + [0, 0, 0, 0])
+}
+
+// A label's lines are all of its tile's words in order, and then any amount.
+spec fn Outcome.is_true_of(self, run: Run, at: Size, names: Names) -> Bool {
+  opaque
+
+  match self {
+    :with_amount(label) => words_at(run, at, names) is some(words)
+      and figure_at(run, at) is some(figure)
+      and spaced(label.lines) == spaced(words + [figure])
+    :name_only(label) =>
+      words_at(run, at, names) is some(words) and spaced(label.lines) == spaced(words)
+    :no_glyph => words_at(run, at, names) is none
+    :no_room | :unnamed => false
+  }
+}
+
+spec data Wrapped { line_count: Int, last_width: Int }
+
+// Each word goes on the last line if it fits there, and otherwise begins a line.
+spec fn wrapped(widths: [Int], limit: Int) -> Wrapped {
+  claim result.line_count >= 0 and (result.line_count == 0) == widths.is_empty()
+
+  width = widths.last() else return Wrapped { line_count: 0, last_width: 0 }
+  before = wrapped(widths[..widths.size - 1], limit)
+  joined = before.last_width + font.space_width + width
+  if before.line_count > 0 and joined <= limit {
+    Wrapped { line_count: before.line_count, last_width: joined }
+  } else {
+    Wrapped { line_count: before.line_count + 1, last_width: width }
+  }
+}
+
+// Whether words of these widths fit in the room, in the smallest letters.
+spec fn can_fit(widths: [Int], room: Rect) -> Bool {
+  limit = room.width - 2 * padding
+  widths.size > 0
+    and (every width in widths { 0 <= width <= limit })
+    and wrapped(widths, limit).line_count * line_height + 2 * padding <= room.height
+}
+
+spec fn name_fits(run: Run, at: Size, names: Names, room: Rect) -> Bool {
+  words_at(run, at, names) is some(words) and can_fit(words.map(word => word.size), room)
+}
+
+spec fn has_label(outcomes: Outcomes, at: Int) -> Bool {
+  any entry in outcomes { entry.0 == at and entry.1 is :with_amount(_) | :name_only(_) }
+}
+
 // Returns the outcomes for each run. The runs are in the order that `layout.lay_out` gives.
 pub fn place(runs: [Run], names: Names) -> List<Outcomes> {
   claim result.size == runs.size
@@ -93,9 +147,26 @@ fn headings_over(run: Run, runs: [Run], placed: [Outcomes]) -> List<Rect> {
 
 fn label_run(run: Run, names: Names, headings: [Rect], zoom: Int) -> Outcomes {
   claim stay_inside(result, run)
+  claim every entry in result { entry.1.is_true_of(run, entry.0, names) }
+  claim every at in 0..run.tiles.size, room: Rect {
+    if room.is_lower_part_of(run.tiles[at].rect())
+        and avoids(room, headings)
+        and name_fits(run, at, names, room) {
+      has_label(result, at)
+    }
+  }
 
   var outcomes = Outcomes()
   for at in 0..run.tiles.size {
+    invariant every entry in outcomes { entry.1.is_true_of(run, entry.0, names) }
+    invariant every done in 0..at, free: Rect {
+      if free.is_lower_part_of(run.tiles[done].rect())
+          and avoids(free, headings)
+          and name_fits(run, done, names, free) {
+        has_label(outcomes, done)
+      }
+    }
+
     if run.tiles[at].rect().height < shortest { continue }
     room = room_below(run.tiles[at].rect(), headings) else continue
     if run.piece.content is :awards(awards) {
@@ -113,10 +184,28 @@ fn label_run(run: Run, names: Names, headings: [Rect], zoom: Int) -> Outcomes {
 // Most names are far too long for their tiles, and an ASCII one needn't be typeset to see that.
 // This wraps it as `wrap` would, at the smallest scale.
 fn surely_has_no_room(name: [u8], room: Rect) -> Bool {
+  claim if result {
+    font.is_printable_ascii(name) and not can_fit(ascii_widths(name.word_list()), room)
+  }
+
   if not font.is_printable_ascii(name) { return false }
   width = text_width(room, 1)
   var lines_left = (room.height - 2 * padding) / line_height, used = width
+  spec all = name.word_list()
+  spec var done = 0
   for word in name.words() {
+    invariant 0 <= done <= all.size and _rest.remaining() == all[done..]
+    invariant lines_left
+      == (room.height - 2 * padding) / line_height
+        - wrapped(ascii_widths(all[..done]), width).line_count
+    invariant used
+      == if done == 0 { width } else { wrapped(ascii_widths(all[..done]), width).last_width }
+
+    spec done += 1
+    prove word == all[done - 1] and word.size > 0
+    prove ascii_widths(all[..done]) == ascii_widths(all[..done - 1]) + [font.ascii_word_width(word)]
+    prove ascii_widths(all[..done]) == ascii_widths(all)[..done]
+    proof more_words_need_more_lines(ascii_widths(all), done, width)
     size = word.sum(byte => Int(font.ascii_width(byte)) + 1) - 1
     used += font.space_width + size
     if used <= width { continue }
@@ -127,12 +216,30 @@ fn surely_has_no_room(name: [u8], room: Rect) -> Bool {
   false
 }
 
+spec fn ascii_widths(words: [List<u8>]) -> List<Int> {
+  words.map(word => font.ascii_word_width(word))
+}
+
+spec fn avoids(rect: Rect, frames: [Rect]) -> Bool {
+  every frame in frames { not frame.overlaps(rect) }
+}
+
 // Returns the part of a rectangle that's below any frames that overlap it.
 fn room_below(rect: Rect, frames: [Rect]) -> Rect? {
-  claim if result is some(free) { free.is_inside(rect) }
+  claim if result is some(free) { free.is_lower_part_of(rect) and avoids(free, frames) }
+  claim every part: Rect {
+    if part.is_lower_part_of(rect) and avoids(part, frames) {
+      result is some(free) and part.is_lower_part_of(free)
+    }
+  }
 
   var room = rect
-  for frame in frames {
+  for done, frame in frames {
+    invariant room.is_lower_part_of(rect) and avoids(room, frames[..done])
+    invariant every part: Rect {
+      if part.is_lower_part_of(rect) and avoids(part, frames) { part.is_lower_part_of(room) }
+    }
+
     if frame.overlaps(room) {
       if frame.bottom() >= room.bottom() { return none }
       room = room.cut(:down, frame.bottom() - room.y).1
@@ -144,12 +251,13 @@ fn room_below(rect: Rect, frames: [Rect]) -> Rect? {
 
 fn label_tile(run: Run, at: Size, names: Names, room: Rect, zoom: Int) -> Outcome {
   claim result.stays_inside(room)
+  claim result is :no_room or result.is_true_of(run, at, names)
+  claim if name_fits(run, at, names, room) { result is :with_amount(_) | :name_only(_) }
 
   if room.height < shortest { return :no_room }
-  style = if run.is_final() { Style.centered } else { Style.heading }
-  words = typeset_words(run.piece.name_at(at, names)) else return :no_glyph
-  figure =
-    font.typeset(amount_text(run.piece.amount_at(at), style)) else panic("the font has digits")
+  style = style_of(run)
+  words = words_at(run, at, names) else return :no_glyph
+  figure = figure_at(run, at) else panic("the font has digits")
 
   // Large tiles get large letters, and the outermost groups get the largest.
   limit = zoom * if style is :heading and run.depth == 1 { 3 } else { 2 }
@@ -168,10 +276,60 @@ fn label_tile(run: Run, at: Size, names: Names, room: Rect, zoom: Int) -> Outcom
   :name_only(label)
 }
 
+fn style_of(run: Run) -> Style {
+  if run.is_final() { :centered } else { :heading }
+}
+
+fn words_at(run: Run, at: Size, names: Names) -> List<List<Column>>? {
+  claim if result is some(words)
+      and run.piece.content is :awards(awards)
+      and font.is_printable_ascii(names.bytes_of(awards[at].name)) {
+    words.map(word => word.size) == ascii_widths(names.bytes_of(awards[at].name).word_list())
+  }
+
+  typeset_words(run.piece.name_at(at, names))
+}
+
+fn figure_at(run: Run, at: Size) -> List<Column>? {
+  font.typeset(amount_text(run.piece.amount_at(at), style_of(run)))
+}
+
 fn typeset_words(name: Str) -> List<List<Column>>? {
+  claim if result is some(typeset) {
+    typeset.size == words_of(name).size
+      and every at, word in words_of(name) { font.typeset(word) == typeset[at] }
+  }
+
+  claim if result is some(typeset) and font.is_printable_ascii(name) {
+    typeset.map(word => word.size) == ascii_widths(name.bytes.word_list())
+  }
+
   var words = List<List<Column>>()
-  for word in unicode.words(name) { words.push(try font.typeset(word)) }
+  all = words_of(name)
+  for done, word in all {
+    invariant words.size == done and every at in 0..done { font.typeset(all[at]) == words[at] }
+    invariant if font.is_printable_ascii(name) {
+      every at in 0..done { words[at].size == font.ascii_word_width(all[at].bytes) }
+    }
+
+    words.push(try font.typeset(word))
+  }
+
   words
+}
+
+// Both ways give the same words, but only the first is known to agree with `surely_has_no_room`.
+fn words_of(name: Str) -> List<Str> {
+  from name
+  claim if font.is_printable_ascii(name) {
+    result.size == name.bytes.word_list().size and every at, word in result {
+      word.bytes == name.bytes.word_list()[at]
+        and word.size > 0
+        and every byte in word.bytes { '!' <= byte <= '~' }
+    }
+  }
+
+  if font.is_printable_ascii(name) { name.words().list() } else { unicode.words(name) }
 }
 
 fn amount_text(amount: Amount, style: Style) -> Text {
@@ -184,12 +342,31 @@ fn text_width(room: Rect, scale: Scale) -> Int { room.width / scale - 2 * paddin
 
 // Joins words into lines of up to `width` columns. A longer word gets a line of its own.
 fn wrap(words: [List<Column>], width: Int) -> List<List<Column>> {
+  spec widths = words.map(word => word.size)
+  claim spaced(result) == spaced(words)
+  claim result.size == wrapped(widths, width).line_count
+  claim if every word in words { word.size <= width } {
+    every line in result { line.size <= width }
+  }
+
   var lines = List<List<Column>>()
-  for word in words { add_word(edit lines, word, width) }
+  for done, word in words {
+    invariant spaced(lines) == spaced(words[..done])
+    invariant lines.size == wrapped(widths[..done], width).line_count
+    invariant done == 0 or lines[lines.size - 1].size == wrapped(widths[..done], width).last_width
+    invariant if every each in words { each.size <= width } {
+      every line in lines { line.size <= width }
+    }
+
+    add_word(edit lines, word, width)
+  }
+
   lines
 }
 
 fn add_word(edit lines: List<List<Column>>, word: [Column], width: Int) {
+  claim spaced(lines) == spaced(old lines) + spaced([word])
+
   if edit lines.last() is some(line) and line.size + font.space_width + word.size <= width {
     line.grow_by(font.space_width, 0)
     line.extend(word)
@@ -201,9 +378,21 @@ fn add_word(edit lines: List<List<Column>>, word: [Column], width: Int) {
 // Returns a label, unless any part of it would be outside the room.
 fn fit(take lines: List<List<Column>>, room: Rect, scale: Scale, style: Style) -> Label? {
   claim if result is some(label) { label.lines == old lines and label.frame.is_inside(room) }
+  claim if scale == 1
+      and room.width >= 2 * padding
+      and (every line in old lines { line.size + 2 * padding <= room.width })
+      and (old lines).size * line_height + 2 * padding <= room.height {
+    result is not none
+  }
 
   var widest = 0
-  for line in lines { widest = max(widest, line.size) }
+  for done, line in lines {
+    invariant every each in lines[..done] { each.size <= widest }
+    invariant widest == 0 or any each in lines { each.size == widest }
+
+    widest = max(widest, line.size)
+  }
+
   width = scale * (widest + 2 * padding)
   height = scale * (lines.size * line_height + 2 * padding)
   if width > room.width or height > room.height { return none }

@@ -57,6 +57,13 @@ pub spec fn Rect.is_inside(self, outer: Rect) -> Bool {
     and @y + @height <= outer.y + outer.height
 }
 
+pub spec fn Rect.is_lower_part_of(self, outer: Rect) -> Bool {
+  @x == outer.x
+    and @width == outer.width
+    and @y >= outer.y
+    and @y + @height == outer.y + outer.height
+}
+
 // Whether the other is wholly to the right or wholly below. Then they don't overlap, and if they
 // share a row, this one is on the left.
 pub spec fn Rect.precedes(self, other: Rect) -> Bool {
