@@ -48,6 +48,16 @@ spec fn Outcome.stays_inside(self, rect: Rect) -> Bool {
 pub type Outcomes = List<(Size, Outcome)>
 
 pub fn outcome_at(outcomes: Outcomes, at: Size) -> read Outcome? {
+  claim if are_in_order(outcomes) {
+    every entry in outcomes {
+      if entry.0 == at { result is some(outcome) and outcome == entry.1 }
+    }
+  }
+
+  claim if result is not none {
+    any entry in outcomes { entry.0 == at }
+  }
+
   found = outcomes.partition_point(entry => entry.0 < at)
   if found < outcomes.size and outcomes[found].0 == at { outcomes[found].1 } else { none }
 }
@@ -56,6 +66,78 @@ spec fn stay_inside(outcomes: Outcomes, run: Run) -> Bool {
   every entry in outcomes {
     entry.0 < run.tiles.size and entry.1.stays_inside(run.tiles[entry.0].rect())
   }
+}
+
+spec fn are_in_order(outcomes: Outcomes) -> Bool {
+  every i in 0..outcomes.size, j in i + 1..outcomes.size { outcomes[i].0 < outcomes[j].0 }
+}
+
+spec fn Outcome.frame(self) -> Rect? {
+  match self {
+    :with_amount(label) | :name_only(label) => label.frame
+    :no_room | :no_glyph | :unnamed => none
+  }
+}
+
+// Whether none of these labels overlaps the rectangle.
+spec fn is_clear(rect: Rect, placed: [Outcomes]) -> Bool {
+  every outcomes in placed, entry in outcomes {
+    if entry.1.frame() is some(frame) { not frame.overlaps(rect) }
+  }
+}
+
+// The rules for a run's labels, given those of the runs before it.
+spec fn follow_rules(outcomes: Outcomes, run: Run, earlier: [Outcomes], names: Names) -> Bool {
+  opaque
+
+  (every entry in outcomes { entry.1.is_true_of(run, entry.0, names) })
+    and (every entry in outcomes {
+      if entry.1.frame() is some(frame) { is_clear(frame, earlier) }
+    })
+    and every at in 0..run.tiles.size, room: Rect {
+      if room.is_lower_part_of(run.tiles[at].rect())
+          and is_clear(room, earlier)
+          and name_fits(run, at, names, room) {
+        has_label(outcomes, at)
+      }
+    }
+}
+
+// The same, given just the headings that could be in the way.
+spec fn follow_rules_under(outcomes: Outcomes, run: Run, headings: [Rect], names: Names) -> Bool {
+  opaque
+
+  (every entry in outcomes { entry.1.is_true_of(run, entry.0, names) })
+    and (every entry in outcomes {
+      if entry.1.frame() is some(frame) { avoids(frame, headings) }
+    })
+    and every at in 0..run.tiles.size, room: Rect {
+      if room.is_lower_part_of(run.tiles[at].rect())
+          and avoids(room, headings)
+          and name_fits(run, at, names, room) {
+        has_label(outcomes, at)
+      }
+    }
+}
+
+// Whether the frames are those of the labels of a run's ancestors.
+spec fn are_headings(frames: [Rect], runs: [Run], parent: Size?, placed: [Outcomes]) -> Bool {
+  opaque
+
+  parent is some(inner)
+    and (every frame in frames {
+      any outcomes in placed, entry in outcomes { entry.1.frame() == frame }
+    })
+    and every outer, outcomes in placed, entry in outcomes {
+      if layout.encloses(runs, outer, inner) and entry.1.frame() is some(frame) {
+        frames.has(frame)
+      }
+    }
+}
+
+spec fn are_inside(placed: [Outcomes], runs: [Run]) -> Bool {
+  placed.size <= runs.size
+    and every at, outcomes in placed { stay_inside(outcomes, runs[at]) and are_in_order(outcomes) }
 }
 
 // Lines or words, each followed by a space.
@@ -112,8 +194,10 @@ spec fn has_label(outcomes: Outcomes, at: Int) -> Bool {
 
 // Returns the outcomes for each run. The runs are in the order that `layout.lay_out` gives.
 pub fn place(runs: [Run], names: Names) -> List<Outcomes> {
-  claim result.size == runs.size
-  claim every at, outcomes in result { stay_inside(outcomes, runs[at]) }
+  proved require layout.are_nested(runs)
+  claim result.size == runs.size and are_inside(result, runs)
+  claim every at in 1..runs.size { follow_rules(result[at], runs[at], result[..at], names) }
+  claim every entry in result[0] { entry.1 is :unnamed }
 
   // Labels grow with the picture, once it's larger than an ordinary screen.
   zoom = 1 + runs[0].rect().area().isqrt() / 2500
@@ -121,22 +205,73 @@ pub fn place(runs: [Run], names: Names) -> List<Outcomes> {
   // Only a tile's ancestors overlap it, so theirs are the only labels that can be in its way.
   var placed: List<Outcomes> = [[(0, :unnamed)]]
   while placed.size < runs.size {
+    invariant placed.size >= 1 and are_inside(placed, runs)
+    invariant every entry in placed[0] { entry.1 is :unnamed }
+    invariant every at in 1..placed.size { follow_rules(placed[at], runs[at], placed[..at], names) }
+
     first = placed.size
     count = runs[first..].partition_point(run => run.depth == runs[first].depth)
     level = parallel.map(runs[first..first + count], run => {
       label_run(run, names, headings_over(run, runs, placed), zoom)
     })
 
+    prove every at in first..first + count { runs[at].depth == runs[first].depth }
+    prove are_inside(placed + level, runs)
+    prove every at in 0..count {
+      follow_rules(level[at], runs[first + at], (placed + level)[..first + at], names)
+    } by {
+      only_headings_matter(
+        level[at],
+        runs,
+        first + at,
+        headings_over(runs[first + at], runs, placed),
+        placed,
+        level[..at],
+        names,
+      )
+      prove (placed + level)[..first + at] == placed + level[..at]
+    }
+
+    prove every at in 0..first { (placed + level)[..at] == placed[..at] }
     placed.append(level)
   }
 
   placed
 }
 
+// No label is over or under another.
+pub proof fn labels_are_apart(runs: [Run], names: Names, i: Size, a: Size, j: Size, b: Size) {
+  require layout.are_nested(runs)
+
+  spec placed = place(runs, names)
+  claim if i <= j < runs.size and a < placed[i].size and b < placed[j].size and (i < j or a < b) {
+    if placed[i][a].1.frame() is some(one) and placed[j][b].1.frame() is some(other) {
+      not one.overlaps(other)
+    }
+  }
+}
+
 // Returns the frames of the labels of a run's ancestors, from the outermost in.
 fn headings_over(run: Run, runs: [Run], placed: [Outcomes]) -> List<Rect> {
+  proved require layout.are_nested(runs) and are_inside(placed, runs)
+  proved require run.parent is some(parent) and parent < runs.size and not runs[parent].is_final()
+  claim are_headings(result, runs, run.parent, placed)
+
   var frames = List<Rect>(), ancestor = run.parent
+  spec inner = run.parent else 0
   while ancestor is some(at) {
+    invariant if ancestor is some(next) { next < runs.size and not runs[next].is_final() }
+    invariant every frame in frames {
+      any outcomes in placed, entry in outcomes { entry.1.frame() == frame }
+    }
+
+    invariant every outer, outcomes in placed, entry in outcomes {
+      if layout.encloses(runs, outer, inner) and entry.1.frame() is some(frame) {
+        frames.has(frame) or (ancestor is some(next) and layout.encloses(runs, outer, next))
+      }
+    }
+
+    prove if at < placed.size and placed[at].size > 1 { placed[at][0].0 < placed[at][1].0 }
     if placed[at] is [(_, outcome)] and outcome.label() is some(label) { frames.push(label.frame) }
     ancestor = runs[at].parent
   }
@@ -146,19 +281,17 @@ fn headings_over(run: Run, runs: [Run], placed: [Outcomes]) -> List<Rect> {
 }
 
 fn label_run(run: Run, names: Names, headings: [Rect], zoom: Int) -> Outcomes {
-  claim stay_inside(result, run)
-  claim every entry in result { entry.1.is_true_of(run, entry.0, names) }
-  claim every at in 0..run.tiles.size, room: Rect {
-    if room.is_lower_part_of(run.tiles[at].rect())
-        and avoids(room, headings)
-        and name_fits(run, at, names, room) {
-      has_label(result, at)
-    }
-  }
+  claim stay_inside(result, run) and are_in_order(result)
+  claim follow_rules_under(result, run, headings, names)
 
   var outcomes = Outcomes()
   for at in 0..run.tiles.size {
-    invariant every entry in outcomes { entry.1.is_true_of(run, entry.0, names) }
+    invariant every entry in outcomes { entry.0 < at and entry.1.is_true_of(run, entry.0, names) }
+    invariant every entry in outcomes {
+      if entry.1.frame() is some(frame) { avoids(frame, headings) }
+    }
+
+    invariant stay_inside(outcomes, run) and are_in_order(outcomes)
     invariant every done in 0..at, free: Rect {
       if free.is_lower_part_of(run.tiles[done].rect())
           and avoids(free, headings)

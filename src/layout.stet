@@ -127,6 +127,36 @@ pub spec fn are_nested(runs: [Run]) -> Bool {
     and are_in_order(runs)
 }
 
+// Whether the run at `outer` is the one at `inner`, or one of its ancestors.
+pub spec fn encloses(runs: [Run], outer: Int, inner: Int) -> Bool {
+  decreases inner
+
+  outer == inner
+    or (0 <= inner < runs.size
+      and runs[inner].parent is some(parent)
+      and parent < inner
+      and encloses(runs, outer, parent))
+}
+
+// A tile is inside its ancestors' tiles, and overlaps no other tile of an earlier run.
+pub proof fn only_ancestors_overlap(runs: [Run], i: Int, a: Int, j: Int, b: Int) {
+  require are_nested(runs),
+    0 <= i < j < runs.size,
+    0 <= a < runs[i].tiles.size,
+    0 <= b < runs[j].tiles.size
+  require runs[i].tiles[a].rect().overlaps(runs[j].tiles[b].rect())
+  claim encloses(runs, i, j) and runs[i].depth < runs[j].depth and not runs[i].is_final()
+  decreases i + j
+
+  if runs[j].parent is some(parent) {
+    if i < parent { only_ancestors_overlap(runs, i, a, parent, 0) }
+    if i > parent {
+      only_ancestors_overlap(runs, parent, 0, i, a)
+      in_earlier_child(runs, parent, i, a, j, b)
+    }
+  }
+}
+
 // Returns every run, a level at a time. Each level is in the order of its parents, and then largest
 // first.
 pub fn lay_out(root: Group, picture: Rect, min_area: MinArea) -> List<Run> {

@@ -52,3 +52,25 @@ proof fn stay_nested(runs: [Run], level: [Run], below: [Run], depth: Int) {
     run.depth <= (runs + level)[runs.size + level.size - 1].depth
   }
 }
+
+// What's inside a group, and no later in the list than one of its children, can't overlap that
+// child.
+proof fn in_earlier_child(runs: [Run], parent: Int, i: Int, a: Int, j: Int, b: Int) {
+  require are_nested(runs),
+    0 <= parent < i < j < runs.size,
+    0 <= a < runs[i].tiles.size,
+    0 <= b < runs[j].tiles.size
+  require encloses(runs, parent, i), runs[j].parent is some(at) and at == parent
+  claim runs[i].tiles[a].rect().precedes(runs[j].tiles[b].rect())
+  decreases i
+
+  if runs[i].parent is some(above) and above != parent {
+    encloses_only_later(runs, parent, above)
+    in_earlier_child(runs, parent, above, 0, j, b)
+  }
+}
+
+proof fn encloses_only_later(runs: [Run], outer: Int, inner: Int) {
+  require encloses(runs, outer, inner)
+  claim outer <= inner
+}
