@@ -81,6 +81,8 @@ pub type Stack {
 // Returns every final tile, in the order of their ids. Of two tiles in a row, the left one is then
 // always first. The runs are in the order that `layout.lay_out` gives.
 pub fn stacks(runs: [Run]) -> List<Stack> {
+  proved require layout.are_nested(runs)
+
   ids = layout.first_ids(runs)
 
   // Each tile at the outermost level that's divided gets a hue.

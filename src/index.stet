@@ -30,6 +30,7 @@ pub fn Index.new(
   part_size: Int = 1 << 17,
 ) -> Index {
   require outcomes.size == runs.size
+  proved require layout.are_nested(runs)
 
   ids = layout.first_ids(runs)
   Index { runs, outcomes, names, outline: outline.of(runs, ids, part_size), ids }

@@ -365,15 +365,41 @@ fn weights_of(pieces: [Piece]) -> List<Int> {
   weights
 }
 
+// No two tiles have the same id, and a final tile precedes every tile with a higher one.
+pub spec fn are_ids(ids: [Size], runs: [Run]) -> Bool {
+  ids.size == runs.size and every i in 0..runs.size, j in 0..runs.size {
+    if i != j and ids[i] <= ids[j] {
+      ids[i] + runs[i].tiles.size <= ids[j]
+        and (not runs[i].is_final() or runs[i].precedes(runs[j]))
+    }
+  }
+}
+
 // Numbers the tiles so that each is followed by those inside it, and returns each run's first.
 pub fn first_ids(runs: [Run]) -> List<Size> {
+  proved require are_nested(runs)
+  claim are_ids(result, runs)
+
   var counts: List<Size> = runs.map(run => run.tiles.size)
   for at, run in reverse runs {
+    invariant counts.size == runs.size
+    invariant every outer in 0..runs.size {
+      counts[outer] == runs[outer].tiles.size + tiles_inside(runs, outer, max(at, outer + 1))
+    }
+
     if run.parent is some(parent) { counts[parent] += counts[at] }
   }
 
   var ids = List<Size>(), next_inside = List<Size>()
   for at, run in runs {
+    invariant ids.size == at and next_inside.size == at
+    invariant every done in 0..at { ids[done] == id_of(runs, done) }
+    invariant every done in 0..at {
+      if not runs[done].is_final() {
+        next_inside[done] == end_of(runs, done) - tiles_inside(runs, done, at)
+      }
+    }
+
     var id: Size = 0
     if run.parent is some(parent) {
       id = next_inside[parent]
@@ -382,6 +408,10 @@ pub fn first_ids(runs: [Run]) -> List<Size> {
 
     ids.push(id)
     next_inside.push(id + 1)
+  }
+
+  prove every i in 0..runs.size, j in i + 1..runs.size { are_numbered(runs, i, j) } by {
+    numbered(runs, i, j)
   }
 
   ids
