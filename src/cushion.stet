@@ -4,12 +4,14 @@
 // tile is a linear function of x alone, and its slope down is one of y alone. The inner loop steps
 // a slope by its constant difference, and looks the shade up by the two slopes, for up to 64
 // pixels at once.
+part proofs/cushion
+
 import masks
 import ./canvas { Canvas }
 import ./layout { Run }
 import ./lookup { Block, look_up, table_of }
 import ./palette { Ramp }
-import ./rect { PackedRect, Rect, Side }
+import ./rect { Axis, PackedRect, Rect, Side, max_side }
 
 // Slopes are in fixed point, and a bulge's size is its slope at the edge. Each group's bulge is
 // three quarters of its parent's, so together they stay below four times the first. A final tile's
@@ -41,8 +43,34 @@ fn shade_for(across: F64, down: F64) -> u8 {
 // The slope along one axis, which is `at_zero + step * position` at the middle of a pixel.
 type Slope { at_zero: Int = 0, step: Int = 0 }
 
+spec fn Slope.at(self, position: Int) -> Int { @at_zero + @step * position }
+
+// Whether the slope is at most `limit` either way, for `length` pixels from `start`.
+spec fn Slope.is_within(self, limit: Int, start: Int, length: Int) -> Bool {
+  -2 * limit <= @step <= 0
+    and 0 <= @at_zero <= limit * 2 * max_side
+    and every position in start..start + length { -limit <= @at(position) <= limit }
+}
+
+// The slope of one parabola, at the middle of a pixel.
+spec fn bulge_slope(start: Int, length: Side, bulge: Int, position: Int) -> Int {
+  claim if bulge >= 0 and start <= position < start + length {
+    -bulge <= result <= max(bulge - 1, 0)
+  }
+
+  (bulge / length) * (length - 1 - 2 * (position - start))
+}
+
 // Adds a parabola that rises from `start`, and comes back down `length` pixels later.
 fn Slope.with_bulge(self, start: Int, length: Side, bulge: Int) -> Slope {
+  claim every position: Int {
+    result.at(position) == @at(position) + bulge_slope(start, length, bulge, position)
+  }
+
+  claim if bulge >= 0 and 0 <= start <= max_side - length {
+    0 <= @step - result.step <= 2 * bulge and 0 <= result.at_zero - @at_zero <= bulge * 2 * max_side
+  }
+
   half_step = bulge / length
   Slope { at_zero: @at_zero + half_step * (2 * start + length - 1), step: @step - 2 * half_step }
 }
@@ -57,12 +85,37 @@ type Surface {
   group_bulge: Int = first_group_bulge,
 }
 
+spec fn Surface.slope(self, axis: Axis, position: Int) -> Int {
+  if axis is :across { @across.at(position) } else { @down.at(position) }
+}
+
+spec fn Surface.is_within(self, limit: Int, rect: Rect) -> Bool {
+  @across.is_within(limit, rect.x, rect.width) and @down.is_within(limit, rect.y, rect.height)
+}
+
 fn Surface.with_bulge(self, rect: Rect, bulge: Int) -> Surface {
   Surface {
     across: @across.with_bulge(rect.x, rect.width, bulge),
     down: @down.with_bulge(rect.y, rect.height, bulge),
     group_bulge: @group_bulge * 3 / 4,
   }
+}
+
+spec fn bulge_at_depth(depth: Int) -> Int {
+  claim 0 <= result <= first_group_bulge
+
+  if depth <= 1 { first_group_bulge } else { bulge_at_depth(depth - 1) * 3 / 4 }
+}
+
+// Adds up the slopes of the group at a position and of those around it. The whole budget is flat.
+spec fn ground_slope(runs: [Run], at: Int, axis: Axis, position: Int) -> Int {
+  decreases at
+
+  if not (0 <= at < runs.size) or runs[at].is_final() { return 0 }
+  parent = runs[at].parent else return 0
+  rect = runs[at].tiles[0].rect()
+  own = bulge_slope(rect.start(axis), rect.length(axis), bulge_at_depth(runs[at].depth), position)
+  if parent < at { own + ground_slope(runs, parent, axis, position) } else { own }
 }
 
 // Final tiles that are siblings. Neither their tops nor their bottoms ever rise from one to the
@@ -76,12 +129,66 @@ pub type Stack {
   first_hue: Size,
   hue_step: Size,  // 1 if each tile has its own hue, and otherwise 0
   is_pool: Bool,
+  run: ProofOnly<Int>,
+  first_tile: ProofOnly<Int>,
+}
+  claim are_stacked(@tiles)
+  claim every tile in @tiles { @top <= tile.rect().y and tile.rect().bottom() <= @bottom }
+  claim every tile in @tiles { @ground.is_within(4 * first_group_bulge, tile.rect()) }
+
+spec fn are_stacked(tiles: [PackedRect]) -> Bool {
+  every i in 0..tiles.size, j in i + 1..tiles.size {
+    (tile, later) = (tiles[i].rect(), tiles[j].rect())
+    tile.precedes(later) and tile.y <= later.y and tile.bottom() <= later.bottom()
+  }
+}
+
+pub spec fn Stack.precedes(self, other: Stack) -> Bool {
+  every tile in @tiles, later in other.tiles { tile.rect().precedes(later.rect()) }
+}
+
+pub spec fn Stack.lies_in(self, whole: Rect) -> Bool {
+  every tile in @tiles { tile.rect().is_inside(whole) }
+}
+
+pub spec fn are_in_order(all: [Stack]) -> Bool {
+  every i in 0..all.size, j in i + 1..all.size { all[i].precedes(all[j]) }
+}
+
+// Whether the stack has some of a final run's tiles, and stands on that run's own groups.
+spec fn Stack.is_from(self, runs: [Run]) -> Bool {
+  opaque
+
+  0 <= @run < runs.size
+    and runs[@run].is_final()
+    and 0 <= @first_tile < @first_tile + @tiles.size <= runs[@run].tiles.size
+    and @tiles == runs[@run].tiles[@first_tile..@first_tile + @tiles.size]
+    and @is_pool == (runs[@run].piece.content is :pool(_))
+    and every axis: Axis, position: Int {
+      @ground.slope(axis, position) == ground_slope(runs, runs[@run].parent else 0, axis, position)
+    }
+}
+
+spec fn have_tile(all: [Stack], run: Int, tile: Int) -> Bool {
+  any stack in all {
+    stack.run == run and 0 <= tile - stack.first_tile < stack.tiles.size
+  }
+}
+
+// Whether the stacks have every final tile, and nothing else.
+pub spec fn are_stacks_of(all: [Stack], runs: [Run]) -> Bool {
+  (every stack in all { stack.is_from(runs) })
+    and every at, run in runs, tile in 0..run.tiles.size {
+      not run.is_final() or have_tile(all, at, tile)
+    }
 }
 
 // Returns every final tile, in the order of their ids. Of two tiles in a row, the left one is then
 // always first. The runs are in the order that `layout.lay_out` gives.
 pub fn stacks(runs: [Run]) -> List<Stack> {
   proved require layout.are_nested(runs)
+  claim are_stacks_of(result, runs) and are_in_order(result)
+  claim every stack in result { stack.lies_in(runs[0].rect()) }
 
   ids = layout.first_ids(runs)
 
@@ -90,17 +197,29 @@ pub fn stacks(runs: [Run]) -> List<Stack> {
   var grounds: List<(Surface, Size)> = [(Surface {}, 0)], hues_used: Size = 0
   var found = List<Stack>()
   for number, run in runs[1..] {
+    invariant grounds.size == 1 + number
+    invariant every done, ground in grounds {
+      runs[done].is_final() or ground.0.is_ground_of(runs, done)
+    }
+
+    invariant are_stacks_before(found, runs, ids, 1 + number, 0)
+
     (surface, inherited) = grounds[run.parent else panic("only the first run has no parent")]
     has_own_hues = run.depth == hue_depth
     hue = if has_own_hues { hues_used } else { inherited }
     if has_own_hues { hues_used += run.tiles.size }
     grounds.push((surface.with_bulge(run.rect(), surface.group_bulge), hue))
+    proof ground_under(surface, runs, 1 + number)
+    proof next_ground(grounds[1 + number].0, surface, runs, 1 + number)
     if not run.is_final() { continue }
 
     (hue_step, is_pool) = (Int(has_own_hues), run.piece.content is :pool(_))
     var at: Size = 0
     while at < run.tiles.size {
+      invariant at <= run.tiles.size and are_stacks_before(found, runs, ids, 1 + number, at)
+
       tiles = run.tiles[at..at + stack_size(run.tiles[at..])]
+      spec earlier = found
       found.push(Stack {
         tiles,
         top: tiles[0].rect().y,
@@ -110,18 +229,32 @@ pub fn stacks(runs: [Run]) -> List<Stack> {
         first_hue: hue + at * hue_step,
         hue_step,
         is_pool,
+        run: proof_only(1 + number),
+        first_tile: proof_only(at),
       })
 
+      proof add_stack(earlier, found[found.size - 1], runs, ids)
       at += tiles.size
     }
   }
 
+  spec unsorted = found
   found.sort_by_int(stack => stack.first_id)
+  proof sorted_stacks(found, unsorted, runs, ids)
   found
 }
 
 fn stack_size(tiles: [PackedRect]) -> Size {
+  proved require tiles.size >= 1
+  proved require every i in 0..tiles.size, j in i + 1..tiles.size {
+    tiles[i].rect().precedes(tiles[j].rect())
+  }
+
+  claim 1 <= result <= tiles.size and are_stacked(tiles[..result])
+
   for at in 1..tiles.size {
+    invariant are_stacked(tiles[..at])
+
     (previous, tile) = (tiles[at - 1].rect(), tiles[at].rect())
     if tile.y < previous.y or tile.bottom() < previous.bottom() { return at }
   }

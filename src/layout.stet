@@ -138,6 +138,14 @@ pub spec fn encloses(runs: [Run], outer: Int, inner: Int) -> Bool {
       and encloses(runs, outer, parent))
 }
 
+pub proof fn lies_in_first(runs: [Run], at: Int) {
+  require are_nested(runs), 0 <= at < runs.size
+  claim runs[at].lies_in(runs[0].tiles[0].rect())
+  decreases at
+
+  if runs[at].parent is some(parent) { lies_in_first(runs, parent) }
+}
+
 // A tile is inside its ancestors' tiles, and overlaps no other tile of an earlier run.
 pub proof fn only_ancestors_overlap(runs: [Run], i: Int, a: Int, j: Int, b: Int) {
   require are_nested(runs),
