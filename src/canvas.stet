@@ -1,4 +1,6 @@
 // A band of the picture's rows, in memory. Rows are counted from the top of the whole picture.
+part proofs/canvas
+
 import ./lookup { Block, block_of, look_up, table_of }
 import ./palette { Ramp }
 import ./rect { Rect, Side }
@@ -16,6 +18,49 @@ pub type Canvas {
   last_ramps: List<Ramp> = [],  // that of each row's last span
 }
 
+// Whether there's room for the area's rows, and each row's spans are in order.
+pub spec fn Canvas.is_ready(self) -> Bool {
+  @area.x == 0
+    and @shades.size >= @area.height * (@area.width + 64)
+    and @spans.size >= @area.height
+    and @last_ramps.size == @area.height
+    and every row in 0..@area.height { are_spans(@spans[row], @last_ramps[row], @area.width) }
+}
+
+spec fn are_spans(spans: [Span], last_ramp: Ramp, width: Int) -> Bool {
+  last_ramp == (spans.last()?.ramp else no_ramp)
+    and (every span in spans { span.start < width and span.ramp < palette.ramp_count })
+    and every i in 0..spans.size, j in i..spans.size { spans[i].start <= spans[j].start }
+}
+
+// Whether a rectangle can still be painted, since nothing to the right of its left edge has been.
+pub spec fn Canvas.is_open_for(self, rect: Rect) -> Bool {
+  every row, spans in @spans, span in spans {
+    if rect.y <= @area.y + row < rect.y + rect.height { span.start <= rect.x }
+  }
+}
+
+pub spec fn Canvas.shade_of(self, x: Int, y: Int) -> Int {
+  @shades.get((y - @area.y) * (@area.width + 64) + x) else 0
+}
+
+pub spec fn Canvas.ramp_of(self, x: Int, y: Int) -> Int {
+  if 0 <= y - @area.y < @spans.size { ramp_in(@spans[y - @area.y], x) } else { no_ramp }
+}
+
+spec fn ramp_in(spans: [Span], x: Int) -> Int {
+  last = spans.last() else return no_ramp
+  if last.start <= x { last.ramp } else { ramp_in(spans[..spans.size - 1], x) }
+}
+
+// Whether only the shades differ.
+pub spec fn Canvas.has_ramps_of(self, other: Canvas) -> Bool {
+  @area == other.area
+    and @spans == other.spans
+    and @last_ramps == other.last_ramps
+    and @shades.size == other.shades.size
+}
+
 pub fn Canvas.new(area: Rect) -> Canvas {
   var canvas = Canvas { area }
   canvas.move_to(area)
@@ -25,6 +70,7 @@ pub fn Canvas.new(area: Rect) -> Canvas {
 // The pixels then hold anything, until they're painted.
 pub fn Canvas.move_to(edit self, area: Rect) {
   require area.x == 0
+  claim @area == area and @is_ready() and every rect: Rect { @is_open_for(rect) }
 
   @area = area
   @shades.grow_to(@position(0, area.bottom()), 0)
@@ -46,8 +92,40 @@ pub fn Canvas.ramp_at(self, x: Int, y: Int) -> Ramp? {
 // Gives these rows a ramp from here to their ends, so each row has to be painted from left to
 // right.
 pub inline fn Canvas.begin_ramp(edit self, part: Rect, ramp: Ramp) {
+  proved require @is_ready()
+    and part.is_inside(@area)
+    and @is_open_for(part)
+    and ramp < palette.ramp_count
+  claim @is_ready() and @area == old @area and @shades == old @shades
+  claim every x: Int, y: Int {
+    @ramp_of(x, y)
+      == if x >= part.x and part.y <= y < part.y + part.height {
+        Int(ramp)
+      } else {
+        (old self).ramp_of(x, y)
+      }
+  }
+
+  claim every later: Rect {
+    if (old self).is_open_for(later) and part.precedes(later) { @is_open_for(later) }
+  }
+
   first = part.y - @area.y
   for at, edit last in @last_ramps[first..first + part.height] {
+    invariant @spans.size == old @spans.size and @last_ramps.size == old @last_ramps.size
+    invariant every row in 0..@spans.size {
+      @spans[row]
+        == if first <= row < first + at and (old @last_ramps)[row] != ramp {
+          (old @spans)[row] + [Span { start: part.x, ramp }]
+        } else {
+          (old @spans)[row]
+        }
+    }
+
+    invariant every row in 0..@last_ramps.size {
+      @last_ramps[row] == if first <= row < first + at { ramp } else { (old @last_ramps)[row] }
+    }
+
     if last == ramp { continue }
     last = ramp
     @spans[first + at].push(Span { start: part.x, ramp })
@@ -56,13 +134,19 @@ pub inline fn Canvas.begin_ramp(edit self, part: Rect, ramp: Ramp) {
 
 // Paints a column that's a block wide, with the shades that `next_row` gives from the top down.
 // What's beyond a tile is painted over by those on its right.
-pub inline fn Canvas.paint(edit self, x: Int, y: Int, height: Side, next_row: fn() -> Block) {
-  var at = @position(x, y)
+pub inline fn Canvas.paint(edit self, x: Int, top: Int, height: Side, next_row: fn(Int) -> Block) {
+  proved require @is_ready() and @area.covers(x, top) and top + height <= @area.bottom()
+
+  var at = @position(x, top)
   stride = @area.width + 64
   edit shades = @shades[..]
-  for _ in 0..height {
-    row = next_row()
+  for y in top..top + height {
+    invariant at == (y - @area.y) * stride + x
+
+    row = next_row(y)
+    spec before = self
     shades[at..at + 64].copy_from(row)
+    proof only_block_changes(self, before, x, y, row)
     at += stride
   }
 }

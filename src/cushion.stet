@@ -40,6 +40,12 @@ fn shade_for(across: F64, down: F64) -> u8 {
   u8((45.0 + 175.0 * max(facing, 0.0)).to_int_clamped(0, 255))
 }
 
+spec fn cell_of(slope: Int) -> Int { (slope_limit + slope) >> slope_shift }
+
+spec fn shade_of(across: Int, down: Int) -> Int {
+  lighting.get(cell_of(down) * table_side + cell_of(across)) else 0
+}
+
 // The slope along one axis, which is `at_zero + step * position` at the middle of a pixel.
 type Slope { at_zero: Int = 0, step: Int = 0 }
 
@@ -52,6 +58,8 @@ spec fn Slope.is_within(self, limit: Int, start: Int, length: Int) -> Bool {
     and every position in start..start + length { -limit <= @at(position) <= limit }
 }
 
+spec fn Slope.cell_at(self, position: Int) -> Int { cell_of(@at(position)) }
+
 // The slope of one parabola, at the middle of a pixel.
 spec fn bulge_slope(start: Int, length: Side, bulge: Int, position: Int) -> Int {
   claim if bulge >= 0 and start <= position < start + length {
@@ -62,7 +70,7 @@ spec fn bulge_slope(start: Int, length: Side, bulge: Int, position: Int) -> Int 
 }
 
 // Adds a parabola that rises from `start`, and comes back down `length` pixels later.
-fn Slope.with_bulge(self, start: Int, length: Side, bulge: Int) -> Slope {
+inline fn Slope.with_bulge(self, start: Int, length: Side, bulge: Int) -> Slope {
   claim every position: Int {
     result.at(position) == @at(position) + bulge_slope(start, length, bulge, position)
   }
@@ -90,10 +98,14 @@ spec fn Surface.slope(self, axis: Axis, position: Int) -> Int {
 }
 
 spec fn Surface.is_within(self, limit: Int, rect: Rect) -> Bool {
-  @across.is_within(limit, rect.x, rect.width) and @down.is_within(limit, rect.y, rect.height)
+  0 <= @group_bulge <= first_group_bulge
+    and @across.is_within(limit, rect.x, rect.width)
+    and @down.is_within(limit, rect.y, rect.height)
 }
 
-fn Surface.with_bulge(self, rect: Rect, bulge: Int) -> Surface {
+spec fn Surface.shade_at(self, x: Int, y: Int) -> Int { shade_of(@across.at(x), @down.at(y)) }
+
+inline fn Surface.with_bulge(self, rect: Rect, bulge: Int) -> Surface {
   Surface {
     across: @across.with_bulge(rect.x, rect.width, bulge),
     down: @down.with_bulge(rect.y, rect.height, bulge),
@@ -133,6 +145,7 @@ pub type Stack {
   first_tile: ProofOnly<Int>,
 }
   claim are_stacked(@tiles)
+  claim @hue_step == 0 or (@hue_step == 1 and @first_hue + @tiles.size <= 1 << 56)
   claim every tile in @tiles { @top <= tile.rect().y and tile.rect().bottom() <= @bottom }
   claim every tile in @tiles { @ground.is_within(4 * first_group_bulge, tile.rect()) }
 
@@ -149,6 +162,10 @@ pub spec fn Stack.precedes(self, other: Stack) -> Bool {
 
 pub spec fn Stack.lies_in(self, whole: Rect) -> Bool {
   every tile in @tiles { tile.rect().is_inside(whole) }
+}
+
+pub spec fn Stack.is_left_of(self, x: Int) -> Bool {
+  every tile in @tiles { tile.rect().right() <= x }
 }
 
 pub spec fn are_in_order(all: [Stack]) -> Bool {
@@ -262,48 +279,214 @@ fn stack_size(tiles: [PackedRect]) -> Size {
   tiles.size
 }
 
+// The shade of a final tile's pixel, where the ground has these slopes.
+spec fn cushion_shade(tile: Rect, across: Int, down: Int, x: Int, y: Int) -> Int {
+  opaque
+
+  shade_of(
+    across + bulge_slope(tile.x, tile.width, final_bulge, x),
+    down + bulge_slope(tile.y, tile.height, final_bulge, y),
+  )
+}
+
+// Whether each of the canvas's pixels that's in one of the first `count` tiles has that tile's
+// shade and ramp.
+spec fn Stack.is_painted_up_to(self, count: Int, canvas: Canvas) -> Bool {
+  every at, tile in @tiles, x: Int, y: Int {
+    if at < count and tile.rect().covers(x, y) and canvas.area.covers(x, y) {
+      canvas.shade_of(x, y)
+          == cushion_shade(tile.rect(), @ground.across.at(x), @ground.down.at(y), x, y)
+        and canvas.ramp_of(x, y) == @ramp_of(at)
+    }
+  }
+}
+
+spec fn Stack.ramp_of(self, at: Int) -> Int {
+  opaque
+
+  (2 * (@first_hue + at * @hue_step) + Int(@is_pool)) % palette.ramp_count
+}
+
+pub spec fn Stack.is_painted(self, canvas: Canvas) -> Bool {
+  @is_painted_up_to(@tiles.size, canvas)
+}
+
+// Once the stacks are painted, each pixel has the shade of its own tile and that tile's groups, and
+// it's pale just if the tile is a pool.
+pub proof fn tiles_are_painted(runs: [Run], all: [Stack], canvas: Canvas, run: Size, at: Size) {
+  require are_stacks_of(all, runs), every stack in all { stack.is_painted(canvas) }
+  require run < runs.size, runs[run].is_final(), at < runs[run].tiles.size
+
+  spec tile = runs[run].tiles[at].rect()
+  spec parent = runs[run].parent else 0
+  claim every x: Int, y: Int {
+    (across, down) = (ground_slope(runs, parent, :across, x), ground_slope(runs, parent, :down, y))
+    if tile.covers(x, y) and canvas.area.covers(x, y) {
+      canvas.shade_of(x, y) == cushion_shade(tile, across, down, x, y)
+        and canvas.ramp_of(x, y) % 2 == Int(runs[run].piece.content is :pool(_))
+    }
+  }
+}
+
+spec fn Stack.can_be_painted_from(self, first: Int, canvas: Canvas) -> Bool {
+  every at, tile in @tiles { at < first or canvas.is_open_for(tile.rect()) }
+}
+
+// Whether what's above or to the left of all the tiles is as it was `before`, and what's after them
+// can still be painted.
+spec fn spare_others(tiles: [PackedRect], canvas: Canvas, before: Canvas) -> Bool {
+  canvas.is_ready()
+    and canvas.area == before.area
+    and (every x: Int, y: Int {
+      if canvas.area.covers(x, y) and every tile in tiles { not reaches(tile.rect(), x, y) } {
+        canvas.shade_of(x, y) == before.shade_of(x, y)
+          and canvas.ramp_of(x, y) == before.ramp_of(x, y)
+      }
+    })
+    and every later: Rect {
+      if before.is_open_for(later) and every tile in tiles { tile.rect().precedes(later) } {
+        canvas.is_open_for(later)
+      }
+    }
+}
+
+// Painting a tile may change anything from its left edge to the ends of its rows.
+spec fn reaches(tile: Rect, x: Int, y: Int) -> Bool {
+  x >= tile.x and tile.y <= y < tile.y + tile.height
+}
+
 // A stack without those of its tiles that are above some row.
-pub type Remainder { stack: read Stack, first: Size }
+pub type Remainder { pub readonly stack: read Stack, first: Size }
+
+// Whether it has every tile that reaches this row or a lower one.
+pub spec fn Remainder.has_row(self, y: Int) -> Bool {
+  @first <= @stack.tiles.size and every at in 0..@first { @stack.tiles[at].rect().bottom() <= y }
+}
 
 pub fn Stack.from_row(self, y: Int) -> Remainder {
+  claim identical(result.stack, self) and result.has_row(y)
+
   Remainder { stack: self, first: @tiles.partition_point(tile => tile.rect().bottom() <= y) }
 }
 
 // Paints the rows that the canvas has. The stacks have to be in the order that `stacks` gives.
 pub simd fn paint(remainders: [Remainder], edit canvas: Canvas) {
+  proved require canvas.is_ready() and every rect: Rect { canvas.is_open_for(rect) }
+  proved require every remainder in remainders {
+    remainder.has_row(canvas.area.y) and remainder.stack.is_left_of(canvas.area.width)
+  }
+
+  proved require every i in 0..remainders.size, j in i + 1..remainders.size {
+    remainders[i].stack.precedes(remainders[j].stack)
+  }
+
+  claim canvas.is_ready() and canvas.area == old canvas.area
+  claim every remainder in remainders { remainder.stack.is_painted(canvas) }
+  claim never panics
+
   for at, remainder in remainders {
+    invariant canvas.is_ready() and canvas.area == old canvas.area
+    invariant every done in 0..at { remainders[done].stack.is_painted(canvas) }
+    invariant every next in at..remainders.size {
+      remainders[next].stack.can_be_painted_from(0, canvas)
+    }
+
     if remainders.get(at + 4) is some(later) {
       later.stack.tiles.prefetch(later.first)
       later.stack.tiles.prefetch(later.first + 8)
     }
 
+    spec before = canvas
     remainder.stack.paint(remainder.first, edit canvas)
+    prove every done in 0..at { remainders[done].stack.is_painted(canvas) } by {
+      stays_painted(remainders[done].stack, remainder.stack, canvas, before)
+    }
   }
 }
 
 inline fn Stack.paint(self, first: Size, edit canvas: Canvas) {
+  proved require canvas.is_ready()
+    and @can_be_painted_from(0, canvas)
+    and @is_left_of(canvas.area.width)
+  proved require first <= @tiles.size
+    and every at in 0..first { @tiles[at].rect().bottom() <= canvas.area.y }
+  claim @is_painted(canvas) and spare_others(@tiles, canvas, old canvas)
+  claim never panics
+
   area = canvas.area
   for at in first..@tiles.size {
+    invariant @is_painted_up_to(at, canvas) and @can_be_painted_from(at, canvas)
+    invariant spare_others(@tiles, canvas, old canvas)
+
     tile = @tiles[at].rect()
     if tile.bottom() <= area.y { continue }
     if tile.y >= area.bottom() { return }
-    y = max(tile.y, area.y)
-    part = Rect { ..tile, y, height: min(tile.bottom(), area.bottom()) - y }
     ramp = palette.ramp(@first_hue + at * @hue_step, @is_pool)
-    shade(part, @ground.with_bulge(tile, final_bulge), ramp, edit canvas)
+    prove ramp == @ramp_of(at)
+    paint_tile(tile, @ground, ramp, edit canvas)
   }
 }
 
-inline fn shade(part: Rect, surface: Surface, ramp: Ramp, edit canvas: Canvas) {
+inline fn paint_tile(tile: Rect, ground: Surface, ramp: Ramp, edit canvas: Canvas) {
+  proved require canvas.is_ready() and canvas.is_open_for(tile) and ramp < palette.ramp_count
+  proved require tile.overlaps(canvas.area) and tile.right() <= canvas.area.width
+  proved require ground.is_within(4 * first_group_bulge, tile)
+  claim canvas.is_ready() and canvas.area == old canvas.area
+  claim every x: Int, y: Int {
+    if canvas.area.covers(x, y) and tile.covers(x, y) {
+      canvas.shade_of(x, y) == cushion_shade(tile, ground.across.at(x), ground.down.at(y), x, y)
+        and canvas.ramp_of(x, y) == ramp
+    }
+  }
+
+  claim every x: Int, y: Int {
+    if canvas.area.covers(x, y) and not reaches(tile, x, y) {
+      canvas.shade_of(x, y) == (old canvas).shade_of(x, y)
+        and canvas.ramp_of(x, y) == (old canvas).ramp_of(x, y)
+    }
+  }
+
+  claim every later: Rect {
+    if (old canvas).is_open_for(later) and tile.precedes(later) { canvas.is_open_for(later) }
+  }
+
+  claim never panics
+
+  top = max(tile.y, canvas.area.y)
+  part = Rect { ..tile, y: top, height: min(tile.bottom(), canvas.area.bottom()) - top }
+  surface = ground.with_bulge(tile, final_bulge)
   canvas.begin_ramp(part, ramp)
+  shade(part, surface, edit canvas)
+}
+
+inline fn shade(part: Rect, surface: Surface, edit canvas: Canvas) {
+  proved require canvas.is_ready()
+    and part.is_inside(canvas.area)
+    and surface.is_within(slope_limit, part)
+  proved require surface.across.cell_at(part.x) < table_side
+    and surface.down.cell_at(part.y) < table_side
+  claim is_shaded(canvas, old canvas, part, surface, part.x + part.width, part.x, part.y)
+  claim never panics
+
   var x: Int = part.x
   while x < part.right() {
+    invariant part.x <= x <= part.right()
+      and is_shaded(canvas, old canvas, part, surface, x, x, part.y)
+
+    proof slope_falls(surface.across, part.x, x)
     window = window_at(surface.across, x, min(part.right() - x, 64))
     var down = surface.down.offset_at(part.y)
-    canvas.paint(x, part.y, part.height, () => {
+    canvas.paint(x, part.y, part.height, y => {
+      invariant down == slope_limit + surface.down.at_zero + surface.down.step * y
+      invariant is_shaded(canvas, old canvas, part, surface, x, x + window.width, y)
+
+      proof slope_falls(surface.down, part.y, y)
+      prove 0 <= surface.down.cell_at(y) < table_side
       start = (down >> slope_shift) * table_side + window.first_column
       down += surface.down.step
-      look_up(table_of(lighting[start..start + 256]), window.indexes)
+      shades = look_up(table_of(lighting[start..start + 256]), window.indexes)
+      prove every at in x..x + window.width { shades[at - x] == surface.shade_at(at, y) }
+      shades
     })
 
     x += window.width
@@ -315,6 +498,17 @@ type Window { first_column: Int, indexes: Block, width: Int }
 
 // The slope falls to the right. Lanes after the first `limit` aren't in the tile, and may wrap.
 inline fn window_at(across: Slope, x: Int, limit: Int) -> Window {
+  proved require 1 <= limit <= 64
+    and 0 <= x < max_side
+    and across.is_within(slope_limit, x, limit)
+    and across.cell_at(x) < table_side
+  claim 1 <= result.width <= limit and 0 <= result.first_column <= table_side - 256
+  claim every k in 0..result.width {
+    result.first_column + result.indexes[k] == across.cell_at(x + k)
+  }
+
+  claim never panics
+
   (first, step) = (u32(across.offset_at(x)), u32(-across.step))
   first_column = max(first >> slope_shift, 255) - 255
   var columns = [u16(0); 64], indexes = [u8(0); 64]
@@ -325,4 +519,24 @@ inline fn window_at(across: Slope, x: Int, limit: Int) -> Window {
   for k in 0..64 { indexes[k] = u8.wrap(columns[k]) }
   width = min(masks.bitmask_x64(k => columns[k] > 255).trailing_zeros(), limit)
   Window { first_column, indexes, width }
+}
+
+// Whether the part is shaded as far as `left`, and above `row` as far as `right`. What's to its
+// right may hold anything, and the rest is as it was `before`.
+spec fn is_shaded(
+  canvas: Canvas,
+  before: Canvas,
+  part: Rect,
+  surface: Surface,
+  left: Int,
+  right: Int,
+  row: Int,
+) -> Bool {
+  canvas.has_ramps_of(before) and every x: Int, y: Int {
+    if part.covers(x, y) {
+      if x < left or (x < right and y < row) { canvas.shade_of(x, y) == surface.shade_at(x, y) }
+    } else if before.area.covers(x, y) and not reaches(part, x, y) {
+      canvas.shade_of(x, y) == before.shade_of(x, y)
+    }
+  }
 }

@@ -5,8 +5,15 @@ pub type Block = [u8; 64]
 // 256 entries. One shuffle reads a quarter of them.
 pub type Table = [Block; 4]
 
+pub spec fn entry(quarters: Table, at: Int) -> u8 {
+  require 0 <= at < 256
+
+  quarters[at / 64][at % 64]
+}
+
 pub inline fn block_of(bytes: [u8]) -> Block {
   require bytes.size == 64
+  claim every k in 0..64 { result[k] == bytes[k] }
 
   var block = [u8(0); 64]
   for k in 0..64 { block[k] = bytes[k] }
@@ -15,6 +22,7 @@ pub inline fn block_of(bytes: [u8]) -> Block {
 
 pub inline fn table_of(entries: [u8]) -> Table {
   require entries.size == 256
+  claim every at in 0..256 { entry(result, at) == entries[at] }
 
   var quarters = [[u8(0); 64]; 4]
   for number in 0..4 {
@@ -25,15 +33,27 @@ pub inline fn table_of(entries: [u8]) -> Table {
 }
 
 pub inline fn look_up(quarters: Table, indexes: Block) -> Block {
+  claim every k in 0..64 { result[k] == entry(quarters, indexes[k]) }
+
   var found = [[u8(0); 64]; 4]
   for number in 0..4 {
+    invariant every done in 0..number, k in 0..64 {
+      found[done][k] == quarters[done][indexes[k] % 64]
+    }
+
     quarter = quarters[number]
     for k in 0..64 { found[number][k] = quarter[indexes[k] & 63] }
   }
 
   var chosen = found[0]
   for number in 1..4 {
+    invariant every k in 0..64 { chosen[k] == found[min(indexes[k] / 64, number - 1)][k] }
+
     for k in 0..64 {
+      invariant every lane in 0..64 {
+        chosen[lane] == found[min(indexes[lane] / 64, number - Int(lane >= k))][lane]
+      }
+
       chosen[k] = if indexes[k] >= u8(64 * number) { found[number][k] } else { chosen[k] }
     }
   }

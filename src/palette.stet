@@ -12,7 +12,7 @@ const hues = [
 const full_shade = 200
 
 // Each hue has a ramp, and then a paler one for pools.
-const ramp_count = 2 * hues.size
+pub const ramp_count = 2 * hues.size
 
 // The shade of a letter, in any ramp. No cushion is this light.
 pub const white: u8 = 255

@@ -18,12 +18,33 @@ const shortest_section = 128
 // What reaches into some neighboring bands.
 type Section { stacks: List<Remainder>, labels: List<read Label> }
 
+// Whether these are the stacks that reach into the rows from `top` to `bottom`, in order.
+spec fn are_between(found: [Remainder], all: [Stack], top: Int, bottom: Int) -> Bool {
+  (every remainder in found {
+    remainder.has_row(top) and any stack in all { identical(remainder.stack, stack) }
+  })
+    and (every i in 0..found.size, j in i + 1..found.size {
+      found[i].stack.precedes(found[j].stack)
+    })
+    and every stack in all {
+      if stack.top < bottom and stack.bottom > top {
+        any remainder in found { identical(remainder.stack, stack) }
+      }
+    }
+}
+
 pub type Picture {
   pub readonly whole: Rect,
   band_height: Int where it >= 1,
   bands_per_section: Int where it >= 1,
+  pub readonly stacks: [Stack],
   sections: List<Section>,
 }
+  claim @whole.x == 0 and @whole.y == 0 and every stack in @stacks { stack.lies_in(@whole) }
+  claim every number, section in @sections {
+    height = @bands_per_section * @band_height
+    are_between(section.stacks, @stacks, number * height, (number + 1) * height)
+  }
 
 pub fn band_height_for(whole: Rect) -> Int { max(band_pixels / whole.width, shortest_band) }
 
@@ -33,6 +54,10 @@ pub fn Picture.new(
   stacks: [Stack],
   outcomes: [Outcomes],
 ) -> Picture {
+  proved require whole.x == 0 and whole.y == 0
+  proved require cushion.are_in_order(stacks) and every stack in stacks { stack.lies_in(whole) }
+  claim result.whole == whole and identical(result.stacks, stacks)
+
   var all_labels = List<(Rect, read Label)>()
   for placed in outcomes {
     for entry in placed {
@@ -44,11 +69,7 @@ pub fn Picture.new(
   height = bands_per_section * band_height
   sections = parallel.filled_by(whole.height.ceil_div(height), number => {
     (top, bottom) = (number * height, (number + 1) * height)
-    var section = Section { stacks: [], labels: [] }
-    for stack in stacks {
-      if stack.top < bottom and stack.bottom > top { section.stacks.push(stack.from_row(top)) }
-    }
-
+    var section = Section { stacks: stacks_between(stacks, top, bottom), labels: [] }
     for (frame, label) in all_labels {
       if frame.y < bottom and frame.bottom() > top { section.labels.push(label) }
     }
@@ -56,26 +77,52 @@ pub fn Picture.new(
     section
   })
 
-  Picture { whole, band_height, bands_per_section, sections }
+  Picture { whole, band_height, bands_per_section, stacks, sections }
+}
+
+fn stacks_between(stacks: [Stack], top: Int, bottom: Int) -> List<Remainder> {
+  proved require cushion.are_in_order(stacks)
+  claim are_between(result, stacks, top, bottom)
+
+  var found = List<Remainder>()
+  for at, stack in stacks {
+    invariant are_between(found, stacks[..at], top, bottom)
+
+    if stack.top < bottom and stack.bottom > top { found.push(stack.from_row(top)) }
+  }
+
+  found
 }
 
 pub fn Picture.band_count(self) -> Size { @whole.height.ceil_div(@band_height) }
 
 // Adds a band's part of the PNG file to `out`. `canvas` is only scratch space.
 pub fn Picture.write_band(self, number: Size, edit canvas: Canvas, edit out: Buffer) -> Checksum {
-  top = number * @band_height
-  area = Rect { ..@whole, y: top, height: min(@band_height, @whole.height - top) }
-  section = @sections[number / @bands_per_section]
-  canvas.move_to(area)
-  cushion.paint(section.stacks, edit canvas)
-  for label in section.labels {
+  @paint_band(number, edit canvas)
+  area = canvas.area
+  for label in @sections[number / @bands_per_section].labels {
     if label.frame.overlaps(area) { lettering.draw(label, edit canvas) }
   }
 
   png.write_band(
     area.width,
     area.height,
-    (y, edit rgb) => canvas.find_colors(top + y, edit rgb),
+    (y, edit rgb) => canvas.find_colors(area.y + y, edit rgb),
     edit out,
   )
+}
+
+fn Picture.paint_band(self, number: Size, edit canvas: Canvas) {
+  claim every x: Int, y: Int {
+    canvas.area.covers(x, y) == (@whole.covers(x, y) and y / @band_height == number)
+  }
+
+  claim canvas.is_ready() and every stack in @stacks { stack.is_painted(canvas) }
+
+  top = number * @band_height
+  canvas.move_to(Rect { ..@whole, y: top, height: min(@band_height, @whole.height - top) })
+  spec height = @bands_per_section * @band_height
+  prove number / @bands_per_section * height <= top
+  prove top + @band_height <= (number / @bands_per_section + 1) * height
+  cushion.paint(@sections[number / @bands_per_section].stacks, edit canvas)
 }

@@ -96,3 +96,13 @@ proof fn sorted_stacks(sorted: [Stack], all: [Stack], runs: [Run], ids: [Size]) 
     lower_id_precedes(sorted[i], sorted[j], runs, ids)
   }
 }
+
+proof fn slope_falls(slope: Slope, from: Int, to: Int) {
+  require slope.step <= 0, from <= to
+  claim slope.cell_at(to) <= slope.cell_at(from)
+}
+
+proof fn stays_painted(stack: Stack, later: Stack, canvas: Canvas, before: Canvas) {
+  require stack.is_painted(before), stack.precedes(later), spare_others(later.tiles, canvas, before)
+  claim stack.is_painted(canvas)
+}
