@@ -85,6 +85,34 @@ pub fn Canvas.shades_in(self, y: Int) -> edit [u8] {
   @shades[@position(0, y)..@position(@area.width, y)]
 }
 
+// Whether all that differs is the shades inside a rectangle.
+pub spec fn Canvas.is_same_outside(self, rect: Rect, other: Canvas) -> Bool {
+  @has_ramps_of(other) and every x: Int, y: Int {
+    if @area.covers(x, y) and not rect.covers(x, y) { @shade_of(x, y) == other.shade_of(x, y) }
+  }
+}
+
+// Changing part of what `shades_in` gives leaves the other pixels alone.
+pub proof fn only_row_changes(canvas: Canvas, before: Canvas, y: Int, rect: Rect) {
+  spec start = (y - before.area.y) * (before.area.width + 64)
+
+  require canvas.has_ramps_of(before), before.area.x == 0, rect.y <= y < rect.bottom()
+  require every at in 0..before.shades.size {
+    canvas.shades[at] == before.shades[at]
+      or rect.x <= at - start < min(rect.right(), before.area.width)
+  }
+
+  claim canvas.is_same_outside(rect, before)
+
+  prove every a: Int, b: Int {
+    if before.area.covers(a, b) and not rect.covers(a, b) {
+      canvas.shade_of(a, b) == before.shade_of(a, b)
+    }
+  } by {
+    rows_are_apart(b - before.area.y, y - before.area.y, before.area.width + 64)
+  }
+}
+
 pub fn Canvas.ramp_at(self, x: Int, y: Int) -> Ramp? {
   @spans[y - @area.y].last_where(span => span.start <= x)?.ramp
 }
@@ -151,14 +179,36 @@ pub inline fn Canvas.paint(edit self, x: Int, top: Int, height: Side, next_row: 
   }
 }
 
+// Whether each of a row's painted pixels that's left of `end` has the color of its own ramp and
+// shade.
+spec fn Canvas.has_colors(self, y: Int, end: Int, rgb: [u8]) -> Bool {
+  every x in 0..min(end, @area.width), channel in 0..3 {
+    @ramp_of(x, y) == no_ramp
+      or rgb.get(3 * x + channel) == palette.color_of(@ramp_of(x, y), @shade_of(x, y), channel)
+  }
+}
+
 // Sets the red, green and blue of a row's pixels. `rgb` needs room for a block more.
 pub simd fn Canvas.find_colors(self, y: Int, edit rgb: [u8]) {
+  proved require @is_ready() and @area.covers(0, y) and rgb.size >= 3 * (@area.width + 64)
+  claim @has_colors(y, @area.width, rgb)
+  claim never panics
+
+  proof rows_are_apart(y - @area.y, @area.height, @area.width + 64)
   (shades, spans) = (@shades[@position(0, y)..@position(0, y + 1)], @spans[y - @area.y][..])
+  proof ramp_between(spans, -1)
   for at, span in spans {
+    invariant @has_colors(y, spans.get(at)?.start else @area.width, rgb)
+
+    proof ramp_between(spans, at)
     levels = palette.levels_of(span.ramp)
     (reds, greens, blues) =
       (table_of(levels[..256]), table_of(levels[256..512]), table_of(levels[512..]))
-    for x in span.start..(spans.get(at + 1)?.start else @area.width) by 64 {
+    end = spans.get(at + 1)?.start else @area.width
+    var x: Int = span.start
+    while x < end {
+      invariant x >= span.start and @has_colors(y, min(x, end), rgb)
+
       block = block_of(shades[x..x + 64])
       interleave(
         look_up(reds, block),
@@ -166,12 +216,16 @@ pub simd fn Canvas.find_colors(self, y: Int, edit rgb: [u8]) {
         look_up(blues, block),
         edit rgb[3 * x..3 * x + 192],
       )
+      x += 64
     }
   }
 }
 
 inline fn interleave(red: Block, green: Block, blue: Block, edit rgb: [u8]) {
   require rgb.size == 192
+  claim every k in 0..64 {
+    rgb[3 * k] == red[k] and rgb[3 * k + 1] == green[k] and rgb[3 * k + 2] == blue[k]
+  }
 
   for k in 0..64 {
     rgb[3 * k] = red[k]

@@ -195,7 +195,7 @@ spec fn has_label(outcomes: Outcomes, at: Int) -> Bool {
 // Returns the outcomes for each run. The runs are in the order that `layout.lay_out` gives.
 pub fn place(runs: [Run], names: Names) -> List<Outcomes> {
   proved require layout.are_nested(runs)
-  claim result.size == runs.size and are_inside(result, runs)
+  claim result.size == runs.size and are_inside(result, runs) and lie_in(result, runs[0].rect())
   claim every at in 1..runs.size { follow_rules(result[at], runs[at], result[..at], names) }
   claim every entry in result[0] { entry.1 is :unnamed }
 
@@ -236,7 +236,12 @@ pub fn place(runs: [Run], names: Names) -> List<Outcomes> {
     placed.append(level)
   }
 
+  proof inside_picture(placed, runs)
   placed
+}
+
+pub spec fn lie_in(placed: [Outcomes], whole: Rect) -> Bool {
+  every outcomes in placed, entry in outcomes { entry.1.stays_inside(whole) }
 }
 
 // No label is over or under another.

@@ -1,21 +1,34 @@
 // Draws labels on the picture.
-import ./canvas { Canvas }
+import ./canvas { Canvas, only_row_changes }
 import ./font { Column, line_height }
 import ./labels { Label, Scale, padding }
 import ./palette
+import ./rect { max_side }
 
 // Draws white letters, on a darkened frame for a heading, and otherwise with a dark outline. It
 // leaves out the rows that the canvas doesn't have.
 pub fn draw(label: Label, edit canvas: Canvas) {
+  proved require canvas.is_ready() and label.frame.right() <= canvas.area.width
+  claim canvas.is_same_outside(label.frame, old canvas)
+  claim never panics
+
   (frame, scale, area) = (label.frame, label.scale, canvas.area)
   if label.style is :heading {
     for y in max(frame.y, area.y)..min(frame.bottom(), area.bottom()) {
+      invariant canvas.is_same_outside(frame, old canvas)
+
+      spec before = canvas
       dim(edit canvas.shades_in(y)[frame.x..frame.right()])
+      proof only_row_changes(canvas, before, y, frame)
     }
   }
 
   for number, line in label.lines {
+    invariant canvas.is_same_outside(frame, old canvas)
+
     top = frame.y + scale * (padding + number * line_height)
+    prove frame.y < top and top + scale * line_height < frame.bottom()
+    prove scale * line.size + 2 * scale * padding <= frame.width
     (first, end) = (max(top - 1, area.y), min(top + scale * line_height + 1, area.bottom()))
     if first >= end { continue }
 
@@ -26,13 +39,17 @@ pub fn draw(label: Label, edit canvas: Canvas) {
 
     columns = stretched(line, scale)
     for y in first..end {
+      invariant canvas.is_same_outside(frame, old canvas)
+
       row = font_row(y - top, scale)
       nearby = match label.style {
         :heading => Column(0)
         :centered => font_row(y - top - 1, scale) | row | font_row(y - top + 1, scale)
       }
 
+      spec before = canvas
       draw_row(columns, row, nearby, edit canvas.shades_in(y)[left..left + columns.size - 2])
+      proof only_row_changes(canvas, before, y, frame)
     }
   }
 }
@@ -43,6 +60,10 @@ simd fn dim(edit shades: [u8]) {
 
 // Returns a column for each of the picture's pixels, with two blank ones at each end.
 fn stretched(line: [Column], scale: Scale) -> List<Column> {
+  proved require scale <= max_side and scale * line.size <= max_side
+  claim result.size == scale * line.size + 4
+  claim never panics
+
   var columns = List.filled(scale * line.size + 4, Column(0))
   for offset in 2..2 + scale {
     for x, column in line { columns[offset + scale * x] = column }

@@ -21,6 +21,11 @@ pub const outline: u8 = 70
 const levels: List<u8> =
   List.filled_by(ramp_count * 768, at => level_at(at / 768, at / 256 % 3, at % 256))
 
+// The red, the green or the blue of a pixel, for channel 0, 1 or 2.
+pub spec fn color_of(of: Int, shade: Int, channel: Int) -> u8 {
+  levels.get(768 * of + 256 * channel + shade) else 0
+}
+
 // Returns the red of each of the 256 shades, then the green of each, and then the blue.
 pub inline fn levels_of(of: Ramp) -> [u8] { levels[768 * Int(of)..768 * Int(of) + 768] }
 

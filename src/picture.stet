@@ -41,6 +41,7 @@ pub type Picture {
   sections: List<Section>,
 }
   claim @whole.x == 0 and @whole.y == 0 and every stack in @stacks { stack.lies_in(@whole) }
+  claim every section in @sections, label in section.labels { label.frame.is_inside(@whole) }
   claim every number, section in @sections {
     height = @bands_per_section * @band_height
     are_between(section.stacks, @stacks, number * height, (number + 1) * height)
@@ -54,13 +55,17 @@ pub fn Picture.new(
   stacks: [Stack],
   outcomes: [Outcomes],
 ) -> Picture {
-  proved require whole.x == 0 and whole.y == 0
+  proved require whole.x == 0 and whole.y == 0 and labels.lie_in(outcomes, whole)
   proved require cushion.are_in_order(stacks) and every stack in stacks { stack.lies_in(whole) }
   claim result.whole == whole and identical(result.stacks, stacks)
 
   var all_labels = List<(Rect, read Label)>()
   for placed in outcomes {
+    invariant every pair in all_labels { pair.1.frame.is_inside(whole) }
+
     for entry in placed {
+      invariant every pair in all_labels { pair.1.frame.is_inside(whole) }
+
       if entry.1.label() is some(label) { all_labels.push((label.frame, label)) }
     }
   }
@@ -71,6 +76,8 @@ pub fn Picture.new(
     (top, bottom) = (number * height, (number + 1) * height)
     var section = Section { stacks: stacks_between(stacks, top, bottom), labels: [] }
     for (frame, label) in all_labels {
+      invariant every each in section.labels { each.frame.is_inside(whole) }
+
       if frame.y < bottom and frame.bottom() > top { section.labels.push(label) }
     }
 
@@ -101,6 +108,8 @@ pub fn Picture.write_band(self, number: Size, edit canvas: Canvas, edit out: Buf
   @paint_band(number, edit canvas)
   area = canvas.area
   for label in @sections[number / @bands_per_section].labels {
+    invariant canvas.is_ready() and canvas.area == area
+
     if label.frame.overlaps(area) { lettering.draw(label, edit canvas) }
   }
 

@@ -57,3 +57,12 @@ proof fn clear_below_headings(
     prove outer < placed.size
   }
 }
+
+proof fn inside_picture(placed: [Outcomes], runs: [Run]) {
+  require layout.are_nested(runs), are_inside(placed, runs)
+  claim lie_in(placed, runs[0].tiles[0].rect())
+
+  prove every at, run in runs { run.lies_in(runs[0].tiles[0].rect()) } by {
+    layout.lies_in_first(runs, at)
+  }
+}
