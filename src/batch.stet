@@ -1,5 +1,7 @@
 // Reads some whole lines of a budget quickly, without knowing the rows before them. It gives up on
 // any mistake, and leaves sheet.stet to find and report it.
+part proofs/batch
+
 import csv
 import masks
 import unicode
@@ -175,21 +177,90 @@ fn is_empty_row(line: [u8]) -> Bool {
   has_row and reader.row.all(cell => unicode.trim(cell).is_empty())
 }
 
-// Reads up to eight digits and two decimal places without a branch on how many there are.
 inline fn read_amount(input: [u8], start: Size, end: Size) -> Amount? {
-  if 4 <= end - start <= 11 and end >= 11 and input[end - 3] == '.' {
-    ones = u64(0x0101_0101_0101_0101)
-    digits = (input.load_le64(end - 11) ^ (ones * '0')) & (~u64(0) <<% (8 * (11 - (end - start))))
-    (tens, units) = (input[end - 2] ^ '0', input[end - 1] ^ '0')
-    if (digits | (digits +% ones * 6)) & (ones * 0xf0) == 0 and tens <= 9 and units <= 9 {
-      pairs = (digits * 10 + (digits >> 8)) & 0x00ff_00ff_00ff_00ff
-      fours = (pairs * 100 + (pairs >> 16)) & 0x0000_ffff_0000_ffff
-      whole = Int(fours & 0xffff) * 10_000 + Int(fours >> 32)
-      return Money.units(100 * whole + 10 * Int(tens) + units)
-    }
+  read_short_amount(input, start, end) else read_other_amount(input[start..end])
+}
+
+// Whether it's one to eight digits, a point and two more digits.
+spec fn is_short_amount(cell: [u8]) -> Bool {
+  4 <= cell.size <= 11 and every at, byte in cell {
+    if at == cell.size - 3 { byte == '.' } else { '0' <= byte <= '9' }
+  }
+}
+
+// Needs no branch on how many digits there are.
+inline fn read_short_amount(input: [u8], start: Size, end: Size) -> Amount? {
+  claim (result is not none)
+    == (start <= end <= input.size and end >= 11 and is_short_amount(input[start..end]))
+  claim if result is some(amount) {
+    amount.units
+      == 100 * value_of_digits(input[start..end - 3], 10) + value_of_digits(input[end - 2..end], 10)
   }
 
-  read_other_amount(input[start..end])
+  if not (4 <= end - start <= 11 and end >= 11 and input[end - 3] == '.') { return none }
+  digits = digit_values(input.load_le64(end - 11), 11 - (end - start))
+  (tens, units) = (input[end - 2] ^ '0', input[end - 1] ^ '0')
+  proof loaded_word_has_bytes(input, end - 11)
+  prove every k in 0..8 {
+    byte_of(digits, k) == if end - 11 + k < start { 0 } else { input[end - 11 + k] ^ '0' }
+  }
+
+  prove every at in start..end { (input[at] ^ '0' <= 9) == ('0' <= input[at] <= '9') } by {
+    digit_value(input[at])
+  }
+
+  prove every at in start..end - 3 { byte_of(digits, at + 11 - end) == input[at] ^ '0' }
+  if not (are_digits(digits) and tens <= 9 and units <= 9) { return none }
+
+  prove every at in start..end - 3 {
+    byte_of(digits, at + 11 - end) <= 9 and '0' <= input[at] <= '9'
+  }
+
+  proof digits_in_word(digits, input[start..end - 3], 8)
+  Money.units(100 * join_digits(digits) + 10 * Int(tens) + units)
+}
+
+const each_byte: u64 = 0x0101_0101_0101_0101
+
+// Takes '0' from each digit, and clears the first `skipped` bytes.
+inline fn digit_values(word: u64, skipped: Int) -> u64 {
+  require 0 <= skipped < 8
+  claim every k in 0..8 {
+    byte_of(result, k) == if k < skipped { 0 } else { byte_of(word, k) ^ '0' }
+  }
+
+  (word ^ (each_byte * '0')) & (~u64(0) <<% (8 * skipped))
+}
+
+inline fn are_digits(values: u64) -> Bool {
+  claim result == every k in 0..8 { byte_of(values, k) <= 9 }
+
+  (values | (values +% each_byte * 6)) & (each_byte * 0xf0) == 0
+}
+
+// The number whose digits are a word's first `count` bytes.
+spec fn number_in(digits: u64, count: Int) -> Int {
+  if 1 <= count <= 8 {
+    10 * number_in(digits, count - 1) + byte_of(digits, count - 1)
+  } else {
+    0
+  }
+}
+
+inline fn join_digits(digits: u64) -> Int {
+  proved require every k in 0..8 { byte_of(digits, k) <= 9 }
+  claim result == number_in(digits, 8)
+
+  pairs = (digits * 10 + (digits >> 8)) & 0x00ff_00ff_00ff_00ff
+  prove every k in 0..4 {
+    byte_of(pairs, 2 * k) == 10 * byte_of(digits, 2 * k) + byte_of(digits, 2 * k + 1)
+  } by bits
+
+  fours = (pairs * 100 + (pairs >> 16)) & 0x0000_ffff_0000_ffff
+  prove fours & 0xffff == 100 * byte_of(pairs, 0) + byte_of(pairs, 2) by bits
+  prove fours >> 32 == 100 * byte_of(pairs, 4) + byte_of(pairs, 6) by bits
+  proof number_in_full(digits)
+  Int(fours & 0xffff) * 10_000 + Int(fours >> 32)
 }
 
 fn read_other_amount(cell: [u8]) -> Amount? {
