@@ -12,24 +12,57 @@ pub type Name { place: Int where it >= 0 }
 const padding = 64
 
 // `used` is where the next name goes in the first page.
-pub type Names { pages: List<List<u8>>, used: Size = 0 }
+pub type Names { pages: List<List<u8>>, used: Int where 0 <= it < page_stride = 0 }
+  claim @pages.size >= 1
+
+// Whether the name stands for this text.
+pub spec fn Names.holds(self, name: Name, text: [u8]) -> Bool {
+  opaque
+
+  (number, at) = (name.place / page_stride, name.place % page_stride)
+  page = @pages.get(number) else return false
+  start = at + if text.size < long_marker { 1 } else { 9 }
+  start + text.size + padding <= page.size
+    and (number > 0 or start + text.size <= @used)
+    and page[at] == min(text.size, long_marker)
+    and (text.size < long_marker or page.load_le64(at + 1) == text.size)
+    and page[start..start + text.size] == text
+}
+
+pub spec fn Names.holds_all_of(self, earlier: Names) -> Bool {
+  every name: Name, text: List<u8> { not earlier.holds(name, text) or @holds(name, text) }
+}
 
 // `room` is how many bytes to expect: those of the names, and one more for each.
 pub fn Names.new(room: Size = 0) -> Names { Names { pages: [List.filled(room + padding, 0)] } }
 
 // Takes over the other's pages. Pass the result to `moved`, for each of its names.
 pub fn Names.append(edit self, take other: Names) -> Size {
+  claim @holds_all_of(old self)
+  claim every name: Name, moved: Name, text: List<u8> {
+    if (old other).holds(name, text) and moved.is_moved(name, result) { @holds(moved, text) }
+  }
+
   first_page = @pages.size
   @pages.append(take other.pages)
   first_page
 }
 
+pub spec fn Name.is_moved(self, original: Name, first_page: Int) -> Bool {
+  @place / page_stride == first_page + original.place / page_stride
+    and @place % page_stride == original.place % page_stride
+}
+
 pub fn Name.moved(self, first_page: Size) -> Name {
+  claim result.is_moved(self, first_page)
+
   Name { place: @place + first_page * page_stride }
 }
 
 // The name has to be UTF-8.
 pub inline fn Names.add(edit self, name: [u8]) -> Name {
+  claim @holds(result, name) and @holds_all_of(old self)
+
   at = @used
   start = at + if name.size < long_marker { 1 } else { 9 }
   @used = start + name.size
@@ -44,6 +77,11 @@ pub inline fn Names.add(edit self, name: [u8]) -> Name {
 // Returns the name with at least `padding` bytes after it, and its size.
 pub inline fn Names.padded(self, name: Name) -> ([u8], Size) {
   from self
+  claim every text: List<u8> {
+    if @holds(name, text) {
+      result.1 + padding <= result.0.size and result.0[..result.1] == text
+    }
+  }
 
   (page, at) = (@pages[name.place / page_stride][..], name.place % page_stride)
   if page[at] == long_marker { return (page[at + 9..], Int(page.load_le64(at + 1))) }
@@ -52,6 +90,7 @@ pub inline fn Names.padded(self, name: Name) -> ([u8], Size) {
 
 pub inline fn Names.bytes_of(self, name: Name) -> [u8] {
   from self
+  claim every text: List<u8> { not @holds(name, text) or result == text }
 
   (bytes, size) = @padded(name)
   bytes[..size]
