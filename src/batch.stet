@@ -39,6 +39,14 @@ type Scan {
   total: Amount = 0,
   column_count: Size = 0,
 }
+  claim @total.units == @rows.sum(row => row.amount.units)
+  claim every row in @rows { row.family < @families.size }
+  claim every number, entry in @families.entry_list() { entry.value == number }
+  claim @recent.size == 1024 and every seen in @recent {
+    seen.size == -1
+      or (0 <= seen.size <= @input.size - seen.start
+        and @families.get(@input[seen.start..seen.start + seen.size]) == seen.family)
+  }
 
 // Where a row's last two cells start, and what's known of it so far. Each cell has a bit in
 // `odd_cells`, with the last one lowest, that's set if it has a quote, a CR or any but ASCII.
@@ -140,15 +148,19 @@ inline fn Scan.add_award(edit self, line: Line, end: Size) -> Bool {
     name_end = input.size + @rewritten.size
   }
 
-  @total = @total.checked_add(amount) else return false
+  total = @total.checked_add(amount) else return false
   family = @family_of(line.start, line.name_start)
   @rows.push(Row { amount, family, name_start, name_end })
+  @total = total
   true
 }
 
 // Compares a whole block with the last row that had the same hash, which takes no branch on its
 // size.
 inline fn Scan.family_of(edit self, start: Size, end: Size) -> Size {
+  require start <= end
+  claim @families.get(@input[start..end]) == result
+
   (input, size) = (@input, end - start)
   if size >= 64 or start + 64 > input.size { return @look_up_family(start, end) }
 
@@ -158,6 +170,8 @@ inline fn Scan.family_of(edit self, start: Size, end: Size) -> Size {
   seen = @recent[slot]
   (here, there) = (block_of(input[start..start + 64]), block_of(input[seen.start..seen.start + 64]))
   common = masks.bitmask_x64(k => here[k] != there[k]).trailing_zeros()
+  prove every k in 0..common { input[start + k] == input[seen.start + k] }
+  prove if common >= size { input[start..end] == input[seen.start..seen.start + size] }
   if seen.size == size and common >= size { return seen.family }
 
   family = @look_up_family(start, end)
@@ -166,6 +180,8 @@ inline fn Scan.family_of(edit self, start: Size, end: Size) -> Size {
 }
 
 fn Scan.look_up_family(edit self, start: Size, end: Size) -> Size {
+  claim @families.get(@input[start..end]) == result
+
   next: Size = @families.size
   @families.get_or_insert(@input[start..end], next)
 }
@@ -287,31 +303,129 @@ fn add_tidied(name: [u8], edit out: List<u8>) -> Bool {
   not text.is_empty()
 }
 
-// Siblings' names end up side by side, which keeps them in the cache while the index is written.
-fn Scan.sorted(self, line_count: Size) -> Batch {
-  var ends = List.filled(@families.size + 1, 0), order = List.filled(@rows.size, 0)
-  for row in @rows { ends[row.family + 1] += 1 }
-  for at in 1..ends.size { ends[at] += ends[at - 1] }
-  for at, row in @rows {
+// The positions of a family's rows, in order.
+spec fn members(rows: [Row], family: Int) -> List<Int> {
+  claim result.size == rows.count(row => row.family == family)
+
+  last = rows.last() else return []
+  earlier = members(rows[..rows.size - 1], family)
+  if last.family == family { earlier + [rows.size - 1] } else { earlier }
+}
+
+spec fn start_of(rows: [Row], family: Int) -> Int { rows.count(row => row.family < family) }
+
+// A counting sort. Returns the rows' positions, and where each family's end.
+fn sort_by_family(rows: [Row], family_count: Size) -> (List<Int>, List<Int>) {
+  proved require every row in rows { row.family < family_count }
+  claim result.0.size == rows.size and result.1.size == family_count + 1
+  claim every family in 0..family_count {
+    result.1[family] == start_of(rows, family + 1)
+      and has_members(result.0, rows, family, rows.size)
+  }
+
+  var ends = List.filled(family_count + 1, 0), order = List.filled(rows.size, 0)
+  for at, row in rows {
+    invariant every family, count in ends { count == members(rows[..at], family - 1).size }
+
+    ends[row.family + 1] += 1
+  }
+
+  for at in 1..ends.size {
+    invariant every family, count in ends {
+      count == if family < at { start_of(rows, family) } else { members(rows, family - 1).size }
+    }
+
+    proof family_fits(rows, at - 1, rows.size)
+    ends[at] += ends[at - 1]
+  }
+
+  for at, row in rows {
+    invariant every family, end in ends {
+      end == start_of(rows, family) + members(rows[..at], family).size
+    }
+
+    invariant every family in 0..family_count { has_members(order, rows, family, at) }
+
+    spec before = order
     order[ends[row.family]] = at
+    prove every family in 0..family_count { has_members(order, rows, family, at + 1) } by {
+      place_row(order, before, rows, family, at)
+    }
+
     ends[row.family] += 1
   }
 
+  prove every family in 0..family_count { ends[family] == start_of(rows, family + 1) } by {
+    family_fits(rows, family, rows.size)
+  }
+
+  (order, ends)
+}
+
+// Whether a family's part of `order` begins with its members among the first `count` rows.
+spec fn has_members(order: [Int], rows: [Row], family: Int, count: Int) -> Bool {
+  opaque
+
+  0 <= count <= rows.size and every at, member in members(rows[..count], family) {
+    order.get(start_of(rows, family) + at) is some(placed) and placed == member
+  }
+}
+
+inline fn Scan.name_of(self, row: Row) -> [u8] {
+  from self
+
+  if row.name_start < @input.size {
+    @input[row.name_start..row.name_end]
+  } else {
+    @rewritten[row.name_start - @input.size..row.name_end - @input.size]
+  }
+}
+
+spec fn Scan.is_award_of(self, row: Int, award: Award, names: Names) -> Bool {
+  Row { amount, name_start, name_end, .. } = @rows.get(row) else return false
+  text = @input + @rewritten
+  award.amount == amount
+    and name_start <= name_end <= text.size
+    and names.holds(award.name, text[name_start..name_end])
+}
+
+spec fn Scan.is_family(self, number: Int, family: Family) -> Bool {
+  @families.get(family.prefix) is some(found)
+    and found == number
+    and family.start == start_of(@rows, number)
+    and family.end == start_of(@rows, number + 1)
+}
+
+// Siblings' names end up side by side, which keeps them in the cache while the index is written.
+fn Scan.sorted(self, line_count: Size) -> Batch {
+  // Each family has just its own rows, once and in order, and each has its own name and amount.
+  claim result.families.size == @families.size
+    and result.awards.size == @rows.size
+    and result.row_numbers.size == @rows.size
+  claim every number, family in result.families {
+    @is_family(number, family) and has_members(result.row_numbers, @rows, number, @rows.size)
+  }
+
+  claim every at, award in result.awards {
+    @is_award_of(result.row_numbers[at], award, result.names)
+  }
+
+  (order, ends) = sort_by_family(@rows, @families.size)
   var awards = List<Award>(), families = List<Family>()
   var names = Names.new(@rows.sum(row => row.name_end - row.name_start + 1))
   awards.reserve_exact(order.size)
-  for at in order {
-    Row { amount, name_start: start, name_end: end, .. } = @rows[at]
-    name = if start < @input.size {
-      @input[start..end]
-    } else {
-      @rewritten[start - @input.size..end - @input.size]
-    }
+  for done, at in order {
+    invariant awards.size == done
+      and every each, award in awards { @is_award_of(order[each], award, names) }
 
-    awards.push(Award { name: names.add(name), amount })
+    awards.push(Award { name: names.add(@name_of(@rows[at])), amount: @rows[at].amount })
   }
 
   for prefix, number in @families {
+    invariant families.size <= @families.size
+      and _rest.entry_list() == @families.entry_list()[families.size..]
+    invariant every each, family in families { @is_family(each, family) }
+
     families.push(Family { prefix, start: families.last()?.end else 0, end: ends[number] })
   }
 

@@ -26,3 +26,30 @@ proof fn number_in_full(digits: u64) {
 }
 
 proof fn digit_value(byte: u8) { claim (byte ^ '0' <= 9) == ('0' <= byte <= '9') }
+
+proof fn family_fits(rows: [Row], family: Int, count: Int) {
+  require 0 <= count <= rows.size
+  claim start_of(rows, family) + members(rows, family).size == start_of(rows, family + 1)
+  claim members(rows[..count], family).size <= members(rows, family).size
+}
+
+proof fn starts_rise(rows: [Row], family: Int, later: Int) {
+  claim if family <= later { start_of(rows, family) <= start_of(rows, later) }
+}
+
+proof fn place_row(order: [Int], before: [Int], rows: [Row], family: Int, at: Int) {
+  require 0 <= at < rows.size, has_members(before, rows, family, at)
+
+  spec own = rows[at].family
+  spec place = start_of(rows, own) + members(rows[..at], own).size
+
+  require 0 <= place < before.size, order == before.with_item_at(place, at)
+
+  claim has_members(order, rows, family, at + 1)
+
+  prove rows[..at + 1][..at] == rows[..at]
+  family_fits(rows, family, at + 1)
+  family_fits(rows, own, at + 1)
+  starts_rise(rows, family + 1, own)
+  starts_rise(rows, own + 1, family)
+}
