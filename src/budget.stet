@@ -40,6 +40,12 @@ pub spec fn Group.copies_of(self, award: Award) -> Int {
   @awards.count_of(award) + @subgroups.sum(child => child.copies_of(award))
 }
 
+// The same, but only where the names of the award's groups are `path`. This group's are `own_path`.
+pub spec fn Group.copies_at(self, own_path: [Text], path: [Text], award: Award) -> Int {
+  below = @subgroups.sum(child => child.copies_at(own_path + [child.name], path, award))
+  if own_path == path { below + @awards.count_of(award) } else { below }
+}
+
 // Awards with equal amounts keep their order.
 pub fn group(take name: Text, take awards: List<Award>) -> Group {
   claim result.amount.units == (old awards).sum(award => award.amount.units)

@@ -1,5 +1,7 @@
 // Reads a budget from CSV. Below a header, each row is one award: the groups that hold it from the
 // outermost in, then its name, and then its amount.
+part proofs/sheet
+
 import csv
 import parallel
 import unicode
@@ -37,9 +39,26 @@ pub fn Refusal.message(self) -> Text {
 const shortest_batch = 1024
 
 // A group whose rows are still being read. Its subgroups are added once they're complete.
-type OpenGroup { name: Text, parent: Size, awards: List<Award> = [], subgroups: List<Group> = [] }
+type OpenGroup {
+  name: Text,
+  parent: Size,
+  awards: List<Award> = [],
+  subgroups: List<Group> = [],
+  path: ProofOnly<List<Text>> = proof_only([]),
+}
 
 // The first group is the whole budget, and every other comes after its parent.
+spec fn form_tree(groups: [OpenGroup]) -> Bool {
+  groups.size >= 1 and groups[0].path == [] and every at in 1..groups.size {
+    groups[at].parent < at and groups[at].path == groups[groups[at].parent].path + [groups[at].name]
+  }
+}
+
+// How many times an award has been added to a group with this path.
+spec fn copies_added(groups: [OpenGroup], path: [Text], award: Award) -> Int {
+  groups.sum(open => if open.path == path { open.awards.count_of(award) } else { 0 })
+}
+
 pub type Builder {
   groups: List<OpenGroup> = [OpenGroup { name: "", parent: 0 }],
   positions: Map<(Size, Text), Size> = Map(),  // by a group's parent and name
@@ -52,6 +71,12 @@ pub type Builder {
   unfinished: List<u8> = [],   // the start of a row
   is_in_quotes: Bool = false,  // at the end of `unfinished`
 }
+  claim form_tree(@groups) and every open in @groups { open.subgroups.is_empty() }
+  claim every key, at in @positions {
+    0 < at < @groups.size and key == (@groups[at].parent, @groups[at].name)
+  }
+  // So groups with the same name and the same parent are one group.
+  claim every at in 1..@groups.size { @positions.get((@groups[at].parent, @groups[at].name)) == at }
 
 pub fn Builder.new() -> Builder { Builder {} }
 
@@ -207,9 +232,19 @@ fn Builder.add_row(edit self, cells: [Text]) {
   @groups[parent].awards.push(award)
 }
 
+spec fn path_of(cells: [Text]) -> List<Text> {
+  cells.map(cell => read_name(cell)).filter(name => not name.is_empty())
+}
+
 fn Builder.group_for(edit self, cells: [Text]) -> Size {
+  claim if succeeds {
+    result < @groups.size and @groups[result].path == path_of(cells)
+  }
+
   var parent: Size = 0, has_passed_blank = false
-  for cell in cells {
+  for at, cell in cells {
+    invariant parent < @groups.size and @groups[parent].path == path_of(cells[..at])
+
     group_name = read_name(cell)
     if group_name.is_empty() {
       has_passed_blank = true
@@ -223,9 +258,12 @@ fn Builder.group_for(edit self, cells: [Text]) -> Size {
 }
 
 fn Builder.find_or_open(edit self, parent: Size, take name: Text) -> Size {
+  proved require parent < @groups.size
+  claim result < @groups.size and @groups[result].path == (old @groups)[parent].path + [old name]
+
   key = (parent, name)
   if @positions.get(key) is some(position) { return position }
-  @groups.push(OpenGroup { name: key.1, parent })
+  @groups.push(OpenGroup { name: key.1, parent, path: proof_only(@groups[parent].path + [key.1]) })
   @positions[key] = @groups.size - 1
   @groups.size - 1
 }
@@ -234,17 +272,47 @@ pub fn Builder.finish(take self) -> Budget {
   @add_plainly(@unfinished.take())
   if @refusal is some(refusal) { fail refusal }
   if @total == 0 { fail Refusal.nothing_to_draw }
+  Builder { groups, names, .. } = take self
+  Budget { root: close(groups), names }
+}
 
-  bounds = List.filled_by(@groups.size + 1, at => at)
-  var closed = parallel.map_parts(edit @groups, bounds, (_, edit part) => {
+// Returns the whole budget's group.
+fn close(take groups: List<OpenGroup>) -> Group {
+  proved require form_tree(groups) and every open in groups { open.subgroups.is_empty() }
+
+  // The tree has each award that was added, once and under its own groups.
+  claim every path: List<Text>, award: Award {
+    result.copies_at([], path, award) == copies_added(old groups, path, award)
+  }
+
+  spec opened = groups
+  bounds = List.filled_by(groups.size + 1, at => at)
+  var closed = parallel.map_parts(edit groups, bounds, (_, edit part) => {
     budget.group(replace(edit part[0].name, ""), part[0].awards.take())
   })
 
   loop {
-    var open = @groups.pop() else panic("the whole budget is a group")
+    invariant 1 <= groups.size <= opened.size and closed.size == groups.size
+    invariant every at, open in groups {
+      open.parent == opened[at].parent and open.path == opened[at].path
+    }
+
+    invariant every at, each in closed {
+      each.name == opened[at].name and is_permutation(each.awards, opened[at].awards)
+    }
+
+    invariant every path: List<Text>, award: Award {
+      copies_in_subgroups(groups, path, award) == copies_added(opened[groups.size..], path, award)
+    }
+
+    spec waiting = groups
+    var open = groups.pop() else panic("the whole budget is a group")
     open.subgroups.reverse()  // They were completed from the last to the first.
-    group = closed.remove(@groups.size).with_subgroups(open.subgroups.take())
-    if @groups.is_empty() { return Budget { root: group, names: take @names } }
-    @groups[open.parent].subgroups.push(group)
+    group = closed.remove(groups.size).with_subgroups(open.subgroups.take())
+    proof closed_group(group, waiting, opened)
+    if groups.is_empty() { return group }
+    spec added = group
+    groups[open.parent].subgroups.push(group)
+    proof added_subgroup(groups, waiting[..groups.size], open.parent, added)
   }
 }
