@@ -71,6 +71,51 @@ test "it doesn't matter where the input is cut" {
     == " 6.50 (x 4.50 (\" 3.00, a\nb,c,1\nd,e,2 1.50), \u{feff}x 2.00 (é 2.00))"
 }
 
+fn outcome_of(take builder: Builder) -> Text {
+  outline(builder.finish()) catch refusal { refusal.message() }
+}
+
+// The header comes in a chunk of its own, so the rows are read as a batch unless it gives up.
+fn expect_batch_agrees(rows: Str) {
+  header = "Group,Award,Amount"
+  var fast = Builder.new(), slow = Builder.new()
+  fast.add(scan(header.bytes))
+  fast.add(scan("\n{rows}".bytes))
+  slow.add_plainly("{header}\n{rows}")
+  expect (rows, outcome_of(fast)) == (rows, outcome_of(slow))
+}
+
+test "a batch splits every short text as the library does, in any cell" {
+  set_time_limit(120s)
+  (before, after) = each(("", ",a,1\n"), ("G,", ",1\n"), ("G,a,", "\n"), ("G,a,1\n", "\n"))
+  symbols = "1,\"\n\r "
+  for size in 0..=5 {
+    for number in 0..symbols.size.pow(size) {
+      text = List.filled_by(size, at => symbols[number / symbols.size.pow(at) % symbols.size])
+      expect_batch_agrees("{before}{text.utf8_lossy()}{after}G,b,2\n")
+    }
+  }
+}
+
+// A batch looks at 64 bytes at a time, in parts of 4,096.
+test "any byte of a row can be at the edge of a block" {
+  rows = "\"G,\n\",\"a \"\"b\"\",\r\nc\",\"1.50\"\r\nG, é ,2.00\r\n"
+  for shift in 0..70 {
+    for size in [1 + shift, 4096 - shift] { expect_batch_agrees("G,{"x".repeat(size)},1\n{rows}") }
+  }
+}
+
+test "a row that's all separators or quotes fits in a batch's list of them" {
+  expect_batch_agrees("G,a,1\n{each(",", "\n", "\"", "é").repeat(9000)},,\nG,b,2\n")
+}
+
+test "a total that's only too large across two batches is refused" {
+  rows = "G,a,461168601842738.79\n".repeat(200)
+  chunk_size = each(100, 2000)
+  expect read_budget("G,A,Sum\n{rows}G,b,0.07\n", chunk_size).root.amount.units == Int.max_value()
+  expect read_budget("G,A,Sum\n{rows}G,b,0.08\n", chunk_size) fails :bad_row(202, :total_too_large)
+}
+
 test "a header is required" {
   expect read_budget("Amount\n5\n") fails :bad_row(1, :too_few_columns)
   expect read_budget("Opera,5\nMime,6\n") fails :bad_row(1, :no_header)
