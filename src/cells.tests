@@ -39,3 +39,13 @@ test "an amount of any length is written in full" {
   end = put_amount(Money.units(units), edit out, 1)
   expect out[1..end] == "{Money.units(units)}".bytes
 }
+
+test "each half of a number's digits can be anything" {
+  var out = [u8(0); 32]
+  for half in 0..10_000 {
+    for number in [half, half * 10_000, half * 10_000 + 9999 - half] {
+      end = put_number(number, edit out, 0)
+      expect out[..end] == "{number}".bytes
+    }
+  }
+}

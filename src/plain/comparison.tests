@@ -3,7 +3,7 @@
 import csv
 import random
 import ../adler { Checksum }
-import ../budget { Budget }
+import ../budget { Budget, Money }
 import ../buffer { Buffer }
 import ../canvas as fast_canvas
 import ../cushion as fast_cushion
@@ -188,6 +188,25 @@ test "deep budgets" (seed: u32) {
   levels = 4 + rng.below(40)
   input = any_sheet(edit rng, 1 + seed % 30, levels)
   expect_same(input, 1 + rng.below(150), 1 + rng.below(300), 1 << rng.below(10), 1 + rng.below(150))
+}
+
+// Nothing may overflow, however lopsided the budget or the picture is.
+test "the largest total, with extreme options" (seed: u32) {
+  var rng = random.new(seed), rows = "G,G,Award,Amount\n", left = Int.max_value()
+  for _ in 0..rng.below(30) {
+    units = (left / 2) >> rng.below(if rng.below(2) == 0 { 4 } else { 64 })
+    rows.add(
+      "G{rng.below(3)},{one_of(edit rng, ["", "a", "b"])},{any_name(edit rng)},{Money.units(units)}\n"
+    )
+    left -= units
+  }
+
+  rows.add("{one_of(edit rng, [",", "G0,a"])},Rest,{Money.units(left)}\n")
+  (width, height) =
+    [(1, 1), (2, 1), (max_side, 1), (1, max_side), (2000, 16), (200, 100)][rng.below(6)]
+  min_area = [1, 2, width * height, Int.max_value()][rng.below(4)]
+  expect read_budget(rows).root.amount.units == Int.max_value()
+  expect_same(rows, width, height, min_area)
 }
 
 // It has many pages of names, and groups with many series of awards.
