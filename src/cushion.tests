@@ -2,6 +2,8 @@ import ./budget { Group }
 import ./samples { SmallSide, Tile, any_budget, picture, tiles_of }
 
 fn painted(runs: [Run]) -> Canvas {
+  proved require layout.are_nested(runs)
+
   var canvas = Canvas.new(runs[0].rect())
   all = stacks(runs)
   paint(all.map(stack => stack.from_row(0)), edit canvas)

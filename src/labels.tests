@@ -14,6 +14,8 @@ fn set(text: Str) -> List<Column> {
 }
 
 fn tile_outcomes(runs: [Run], names: Names) -> List<Outcome> {
+  proved require layout.are_nested(runs)
+
   placed = place(runs, names)
   tiles_of(runs).map(tile => {
     if outcome_at(placed[tile.position], tile.at) is some(outcome) {
