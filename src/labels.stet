@@ -438,8 +438,9 @@ fn typeset_words(name: Str) -> List<List<Column>>? {
       and every at, word in words_of(name) { font.typeset(word) == typeset[at] }
   }
 
-  claim if result is some(typeset) and font.is_printable_ascii(name) {
-    typeset.map(word => word.size) == ascii_widths(name.bytes.word_list())
+  claim if font.is_printable_ascii(name) {
+    result is some(typeset)
+      and typeset.map(word => word.size) == ascii_widths(name.bytes.word_list())
   }
 
   var words = List<List<Column>>()
