@@ -40,25 +40,60 @@ too. The font has Latin letters and their common accents, and any other name is 
 The `award` and `pool` rows add up to the total, and so do the `award` and `pooled` rows.
 
 ## What's proved
-These hold for every layout that's produced. That one always is, with no panic, is only tested.
-- Every pixel belongs to exactly one final rectangle, which is an award or a pool. That it's painted
-  as part of that rectangle is only tested.
-- A group's children cover each of its pixels once, and nothing outside it.
-- The final rectangles hold all of the tree's money and its full count of awards. Reading the tree
-  from CSV, and that each award is listed once by name, are only tested.
-- When a group is divided, a child is drawn only if its share is at least `--min-area` pixels. If
-  that option is above 1, a child is pooled only if its share is less.
-- A label's lines fit in its frame, and the frame is inside its rectangle. That the lines spell the
-  whole name, are drawn within the frame and are under no other label is only tested.
+Each stage is proved by itself. That main passes each one's answer to the next is only tested.
+
+**Reading**
+- The shortcut for amounts such as 1200.50 gives the exact amount, and takes no other kind of text.
+- Sorting a chunk's rows by group keeps each row once, with its own amount and name. A stored name
+  reads back unchanged.
+- The tree has each award that was added to it, once and under the groups that it was added to. A
+  group's money and count of awards are those of its children.
+- Splitting the input into rows and cells, tidying names, reading other amounts, and adding each
+  chunk's awards to the right groups are only tested.
+
+**The layout**
+- Every tree that has an award gets a layout, with no panic.
+- Every pixel belongs to exactly one final rectangle, which is an award or a pool. A group's children
+  cover each of its pixels once, and nothing outside it.
+- Each award is drawn or pooled once. The rectangles directly inside a group's are its own children,
+  largest first, with at most one pool, and they hold all of its money and its awards.
+- A child is drawn just if its share of its group's rectangle is at least `--min-area` pixels. The
+  exception is at `--min-area 1`, where more may be pooled if the group has a rectangle for every pixel.
+- Each cut is at the pixel nearest to the amounts' share of the space that's being cut, unless it has
+  to move to leave each rectangle a pixel. That this rounding doesn't add up, and that rectangles are
+  close to square, are only tested.
+
+**The picture**
+- Before the labels go on, each pixel of a band has the shade of its own rectangle's bulge and those
+  of its groups, and is pale just if it's in a pool. Its color is the one for that shade and hue.
+- The lighting table, the palette, the choice of hues, and saving every band in a PNG file are only
+  tested.
+
+**Labels**
+- A label has all of its name's words, in order. Its lines fit in its frame, which is inside its
+  rectangle and overlaps no other label's. Drawing it changes no pixel outside that frame.
+- A group, an award or a pool gets a label if the font has its name, and that fits below any headings
+  in the smallest letters. The font has every name in printable ASCII.
+- The letters' shapes, and that every dot of a label is drawn, are only tested.
+
+**The index**
+- The list of rows to write has each rectangle and each pooled award once, under its own groups'
+  names, and nothing else. No two rectangles get the same id.
+- Turning that list into CSV text, and saving all of it in order, are only tested.
 
 ## What else is only tested
-- Rectangles are close to square, and their areas follow their amounts.
+- A valid budget always gets its picture and its index. Laying out, painting the cushions, drawing a
+  label and coloring a row are proved not to panic. The other steps have guards that are checked at
+  run time, where a bug would stop the program.
 - The shades from integer differences are within one level of those of the exact surface.
 - The PNG file reads back in two other decoders, and the index agrees with it and with the budget.
 - A bad budget is refused, and no output overwrites the budget.
 - The pixels, the index and the refusals are those of the plain version in src/plain, which only the
-  tests use. A change to any of them has to be made there too.
-- The outputs are the same on one core as on four, and the index is only replaced after the picture.
+  tests use. A change to any of them has to be made there too. They're compared on pictures of up to
+  11 million pixels, and on budgets of up to 30,000 rows or 40 levels. Labels are compared at any size.
+- The outputs are the same on one core as on four.
+- After a failed write or sync, a kill or a power cut, each output is the old file or the whole new
+  one, and the index is only replaced after the picture.
 
 ## Speed
 `python3 bench/time.py tmp/main` times a university's budget. These times are from four cores with
