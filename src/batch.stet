@@ -171,7 +171,6 @@ inline fn Scan.family_of(edit self, start: Size, end: Size) -> Size {
   (here, there) = (block_of(input[start..start + 64]), block_of(input[seen.start..seen.start + 64]))
   common = masks.bitmask_x64(k => here[k] != there[k]).trailing_zeros()
   prove every k in 0..common { input[start + k] == input[seen.start + k] }
-  prove if common >= size { input[start..end] == input[seen.start..seen.start + size] }
   if seen.size == size and common >= size { return seen.family }
 
   family = @look_up_family(start, end)
@@ -216,21 +215,10 @@ inline fn read_short_amount(input: [u8], start: Size, end: Size) -> Amount? {
   if not (4 <= end - start <= 11 and end >= 11 and input[end - 3] == '.') { return none }
   digits = digit_values(input.load_le64(end - 11), 11 - (end - start))
   (tens, units) = (input[end - 2] ^ '0', input[end - 1] ^ '0')
-  proof loaded_word_has_bytes(input, end - 11)
-  prove every k in 0..8 {
-    byte_of(digits, k) == if end - 11 + k < start { 0 } else { input[end - 11 + k] ^ '0' }
-  }
 
-  prove every at in start..end { (input[at] ^ '0' <= 9) == ('0' <= input[at] <= '9') } by {
-    digit_value(input[at])
-  }
+  prove every at in start..end { (input[at] ^ '0' <= 9) == ('0' <= input[at] <= '9') }
 
-  prove every at in start..end - 3 { byte_of(digits, at + 11 - end) == input[at] ^ '0' }
   if not (are_digits(digits) and tens <= 9 and units <= 9) { return none }
-
-  prove every at in start..end - 3 {
-    byte_of(digits, at + 11 - end) <= 9 and '0' <= input[at] <= '9'
-  }
 
   proof digits_in_word(digits, input[start..end - 3], 8)
   Money.units(100 * join_digits(digits) + 10 * Int(tens) + units)
@@ -275,7 +263,6 @@ inline fn join_digits(digits: u64) -> Int {
   fours = (pairs * 100 + (pairs >> 16)) & 0x0000_ffff_0000_ffff
   prove fours & 0xffff == 100 * byte_of(pairs, 0) + byte_of(pairs, 2) by bits
   prove fours >> 32 == 100 * byte_of(pairs, 4) + byte_of(pairs, 6) by bits
-  proof number_in_full(digits)
   Int(fours & 0xffff) * 10_000 + Int(fours >> 32)
 }
 
@@ -314,7 +301,7 @@ spec fn members(rows: [Row], family: Int) -> List<Int> {
 
 spec fn start_of(rows: [Row], family: Int) -> Int { rows.count(row => row.family < family) }
 
-// A counting sort. Returns the rows' positions, and where each family's end.
+// A counting sort. Returns the rows' positions, and where each family ends.
 fn sort_by_family(rows: [Row], family_count: Size) -> (List<Int>, List<Int>) {
   proved require every row in rows { row.family < family_count }
   claim result.0.size == rows.size and result.1.size == family_count + 1
@@ -324,18 +311,13 @@ fn sort_by_family(rows: [Row], family_count: Size) -> (List<Int>, List<Int>) {
   }
 
   var ends = List.filled(family_count + 1, 0), order = List.filled(rows.size, 0)
-  for at, row in rows {
-    invariant every family, count in ends { count == members(rows[..at], family - 1).size }
-
-    ends[row.family + 1] += 1
-  }
+  for row in rows { ends[row.family + 1] += 1 }
 
   for at in 1..ends.size {
     invariant every family, count in ends {
       count == if family < at { start_of(rows, family) } else { members(rows, family - 1).size }
     }
 
-    proof family_fits(rows, at - 1, rows.size)
     ends[at] += ends[at - 1]
   }
 
@@ -344,6 +326,7 @@ fn sort_by_family(rows: [Row], family_count: Size) -> (List<Int>, List<Int>) {
       end == start_of(rows, family) + members(rows[..at], family).size
     }
 
+    // Each family's part of `order` fills from its start, and never reaches the next one's.
     invariant every family in 0..family_count { has_members(order, rows, family, at) }
 
     spec before = order

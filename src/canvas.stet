@@ -103,14 +103,6 @@ pub proof fn only_row_changes(canvas: Canvas, before: Canvas, y: Int, rect: Rect
   }
 
   claim canvas.is_same_outside(rect, before)
-
-  prove every a: Int, b: Int {
-    if before.area.covers(a, b) and not rect.covers(a, b) {
-      canvas.shade_of(a, b) == before.shade_of(a, b)
-    }
-  } by {
-    rows_are_apart(b - before.area.y, y - before.area.y, before.area.width + 64)
-  }
 }
 
 pub fn Canvas.ramp_at(self, x: Int, y: Int) -> Ramp? {
@@ -140,20 +132,6 @@ pub inline fn Canvas.begin_ramp(edit self, part: Rect, ramp: Ramp) {
 
   first = part.y - @area.y
   for at, edit last in @last_ramps[first..first + part.height] {
-    invariant @spans.size == old @spans.size and @last_ramps.size == old @last_ramps.size
-    invariant every row in 0..@spans.size {
-      @spans[row]
-        == if first <= row < first + at and (old @last_ramps)[row] != ramp {
-          (old @spans)[row] + [Span { start: part.x, ramp }]
-        } else {
-          (old @spans)[row]
-        }
-    }
-
-    invariant every row in 0..@last_ramps.size {
-      @last_ramps[row] == if first <= row < first + at { ramp } else { (old @last_ramps)[row] }
-    }
-
     if last == ramp { continue }
     last = ramp
     @spans[first + at].push(Span { start: part.x, ramp })
@@ -172,9 +150,7 @@ pub inline fn Canvas.paint(edit self, x: Int, top: Int, height: Side, next_row: 
     invariant at == (y - @area.y) * stride + x
 
     row = next_row(y)
-    spec before = self
     shades[at..at + 64].copy_from(row)
-    proof only_block_changes(self, before, x, y, row)
     at += stride
   }
 }
@@ -194,9 +170,7 @@ pub simd fn Canvas.find_colors(self, y: Int, edit rgb: [u8]) {
   claim @has_colors(y, @area.width, rgb)
   claim never panics
 
-  proof rows_are_apart(y - @area.y, @area.height, @area.width + 64)
   (shades, spans) = (@shades[@position(0, y)..@position(0, y + 1)], @spans[y - @area.y][..])
-  proof ramp_between(spans, -1)
   for at, span in spans {
     invariant @has_colors(y, spans.get(at)?.start else @area.width, rgb)
 

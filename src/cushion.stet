@@ -270,8 +270,6 @@ fn stack_size(tiles: [PackedRect]) -> Size {
   claim 1 <= result <= tiles.size and are_stacked(tiles[..result])
 
   for at in 1..tiles.size {
-    invariant are_stacked(tiles[..at])
-
     (previous, tile) = (tiles[at - 1].rect(), tiles[at].rect())
     if tile.y < previous.y or tile.bottom() < previous.bottom() { return at }
   }
@@ -385,7 +383,6 @@ pub simd fn paint(remainders: [Remainder], edit canvas: Canvas) {
   claim never panics
 
   for at, remainder in remainders {
-    invariant canvas.is_ready() and canvas.area == old canvas.area
     invariant every done in 0..at { remainders[done].stack.is_painted(canvas) }
     invariant every next in at..remainders.size {
       remainders[next].stack.can_be_painted_from(0, canvas)
@@ -396,11 +393,7 @@ pub simd fn paint(remainders: [Remainder], edit canvas: Canvas) {
       later.stack.tiles.prefetch(later.first + 8)
     }
 
-    spec before = canvas
     remainder.stack.paint(remainder.first, edit canvas)
-    prove every done in 0..at { remainders[done].stack.is_painted(canvas) } by {
-      stays_painted(remainders[done].stack, remainder.stack, canvas, before)
-    }
   }
 }
 
@@ -416,7 +409,6 @@ inline fn Stack.paint(self, first: Size, edit canvas: Canvas) {
   area = canvas.area
   for at in first..@tiles.size {
     invariant @is_painted_up_to(at, canvas) and @can_be_painted_from(at, canvas)
-    invariant spare_others(@tiles, canvas, old canvas)
 
     tile = @tiles[at].rect()
     if tile.bottom() <= area.y { continue }
@@ -473,7 +465,6 @@ inline fn shade(part: Rect, surface: Surface, edit canvas: Canvas) {
     invariant part.x <= x <= part.right()
       and is_shaded(canvas, old canvas, part, surface, x, x, part.y)
 
-    proof slope_falls(surface.across, part.x, x)
     window = window_at(surface.across, x, min(part.right() - x, 64))
     var down = surface.down.offset_at(part.y)
     canvas.paint(x, part.y, part.height, y => {
@@ -481,12 +472,9 @@ inline fn shade(part: Rect, surface: Surface, edit canvas: Canvas) {
       invariant is_shaded(canvas, old canvas, part, surface, x, x + window.width, y)
 
       proof slope_falls(surface.down, part.y, y)
-      prove 0 <= surface.down.cell_at(y) < table_side
       start = (down >> slope_shift) * table_side + window.first_column
       down += surface.down.step
-      shades = look_up(table_of(lighting[start..start + 256]), window.indexes)
-      prove every at in x..x + window.width { shades[at - x] == surface.shade_at(at, y) }
-      shades
+      look_up(table_of(lighting[start..start + 256]), window.indexes)
     })
 
     x += window.width

@@ -76,9 +76,7 @@ pub fn typeset(word: Str) -> List<Column>? {
   }
 
   var width = 0
-  for at, byte in word.bytes {
-    invariant width == ascii_word_width(word.bytes[..at]) + 1 and width >= at
-
+  for byte in word.bytes {
     if ascii_width(byte) == 0 { return typeset_unicode(word) }
     width += ascii_width(byte) + 1
   }

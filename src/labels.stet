@@ -206,8 +206,6 @@ pub fn place(runs: [Run], names: Names) -> List<Outcomes> {
   var placed: List<Outcomes> = [[(0, :unnamed)]]
   while placed.size < runs.size {
     invariant placed.size >= 1 and are_inside(placed, runs)
-    invariant every entry in placed[0] { entry.1 is :unnamed }
-    invariant every at in 1..placed.size { follow_rules(placed[at], runs[at], placed[..at], names) }
 
     first = placed.size
     count = runs[first..].partition_point(run => run.depth == runs[first].depth)
@@ -216,7 +214,6 @@ pub fn place(runs: [Run], names: Names) -> List<Outcomes> {
     })
 
     prove every at in first..first + count { runs[at].depth == runs[first].depth }
-    prove are_inside(placed + level, runs)
     prove every at in 0..count {
       follow_rules(level[at], runs[first + at], (placed + level)[..first + at], names)
     } by {
@@ -229,10 +226,8 @@ pub fn place(runs: [Run], names: Names) -> List<Outcomes> {
         level[..at],
         names,
       )
-      prove (placed + level)[..first + at] == placed + level[..at]
     }
 
-    prove every at in 0..first { (placed + level)[..at] == placed[..at] }
     placed.append(level)
   }
 
@@ -296,7 +291,6 @@ fn label_run(run: Run, names: Names, headings: [Rect], zoom: Int) -> Outcomes {
       if entry.1.frame() is some(frame) { avoids(frame, headings) }
     }
 
-    invariant stay_inside(outcomes, run) and are_in_order(outcomes)
     invariant every done in 0..at, free: Rect {
       if free.is_lower_part_of(run.tiles[done].rect())
           and avoids(free, headings)
@@ -341,7 +335,6 @@ fn surely_has_no_room(name: [u8], room: Rect) -> Bool {
 
     spec done += 1
     prove word == all[done - 1] and word.size > 0
-    prove ascii_widths(all[..done]) == ascii_widths(all[..done - 1]) + [font.ascii_word_width(word)]
     prove ascii_widths(all[..done]) == ascii_widths(all)[..done]
     proof more_words_need_more_lines(ascii_widths(all), done, width)
     size = word.sum(byte => Int(font.ascii_width(byte)) + 1) - 1
@@ -372,12 +365,7 @@ fn room_below(rect: Rect, frames: [Rect]) -> Rect? {
   }
 
   var room = rect
-  for done, frame in frames {
-    invariant room.is_lower_part_of(rect) and avoids(room, frames[..done])
-    invariant every part: Rect {
-      if part.is_lower_part_of(rect) and avoids(part, frames) { part.is_lower_part_of(room) }
-    }
-
+  for frame in frames {
     if frame.overlaps(room) {
       if frame.bottom() >= room.bottom() { return none }
       room = room.cut(:down, frame.bottom() - room.y).1
@@ -444,16 +432,7 @@ fn typeset_words(name: Str) -> List<List<Column>>? {
   }
 
   var words = List<List<Column>>()
-  all = words_of(name)
-  for done, word in all {
-    invariant words.size == done and every at in 0..done { font.typeset(all[at]) == words[at] }
-    invariant if font.is_printable_ascii(name) {
-      every at in 0..done { words[at].size == font.ascii_word_width(all[at].bytes) }
-    }
-
-    words.push(try font.typeset(word))
-  }
-
+  for word in words_of(name) { words.push(try font.typeset(word)) }
   words
 }
 
@@ -490,12 +469,8 @@ fn wrap(words: [List<Column>], width: Int) -> List<List<Column>> {
 
   var lines = List<List<Column>>()
   for done, word in words {
-    invariant spaced(lines) == spaced(words[..done])
     invariant lines.size == wrapped(widths[..done], width).line_count
     invariant done == 0 or lines[lines.size - 1].size == wrapped(widths[..done], width).last_width
-    invariant if every each in words { each.size <= width } {
-      every line in lines { line.size <= width }
-    }
 
     add_word(edit lines, word, width)
   }
@@ -525,12 +500,7 @@ fn fit(take lines: List<List<Column>>, room: Rect, scale: Scale, style: Style) -
   }
 
   var widest = 0
-  for done, line in lines {
-    invariant every each in lines[..done] { each.size <= widest }
-    invariant widest == 0 or any each in lines { each.size == widest }
-
-    widest = max(widest, line.size)
-  }
+  for line in lines { widest = max(widest, line.size) }
 
   width = scale * (widest + 2 * padding)
   height = scale * (lines.size * line_height + 2 * padding)

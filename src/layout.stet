@@ -358,8 +358,6 @@ fn weights_of(pieces: [Piece]) -> List<Int> {
   for done, piece in pieces {
     invariant weights == pooling.tile_amounts(pieces[..done])
       and weights.sum() == pooling.money(pieces[..done])
-    invariant weights.size == pooling.count_tiles(pieces[..done])
-      and every weight in weights { weight >= 0 }
 
     spec earlier = weights
     for at in 0..piece.tile_count() {
@@ -390,7 +388,6 @@ pub fn first_ids(runs: [Run]) -> List<Size> {
 
   var counts: List<Size> = runs.map(run => run.tiles.size)
   for at, run in reverse runs {
-    invariant counts.size == runs.size
     invariant every outer in 0..runs.size {
       counts[outer] == runs[outer].tiles.size + tiles_inside(runs, outer, max(at, outer + 1))
     }

@@ -15,8 +15,6 @@ pub fn draw(label: Label, edit canvas: Canvas) {
   (frame, scale, area) = (label.frame, label.scale, canvas.area)
   if label.style is :heading {
     for y in max(frame.y, area.y)..min(frame.bottom(), area.bottom()) {
-      invariant canvas.is_same_outside(frame, old canvas)
-
       spec before = canvas
       dim(edit canvas.shades_in(y)[frame.x..frame.right()])
       proof only_row_changes(canvas, before, y, frame)
@@ -27,8 +25,9 @@ pub fn draw(label: Label, edit canvas: Canvas) {
     invariant canvas.is_same_outside(frame, old canvas)
 
     top = frame.y + scale * (padding + number * line_height)
+
+    // The padding leaves room for the outline.
     prove frame.y < top and top + scale * line_height < frame.bottom()
-    prove scale * line.size + 2 * scale * padding <= frame.width
     (first, end) = (max(top - 1, area.y), min(top + scale * line_height + 1, area.bottom()))
     if first >= end { continue }
 
@@ -39,17 +38,13 @@ pub fn draw(label: Label, edit canvas: Canvas) {
 
     columns = stretched(line, scale)
     for y in first..end {
-      invariant canvas.is_same_outside(frame, old canvas)
-
       row = font_row(y - top, scale)
       nearby = match label.style {
         :heading => Column(0)
         :centered => font_row(y - top - 1, scale) | row | font_row(y - top + 1, scale)
       }
 
-      spec before = canvas
       draw_row(columns, row, nearby, edit canvas.shades_in(y)[left..left + columns.size - 2])
-      proof only_row_changes(canvas, before, y, frame)
     }
   }
 }

@@ -50,10 +50,6 @@ pub inline fn look_up(quarters: Table, indexes: Block) -> Block {
     invariant every k in 0..64 { chosen[k] == found[min(indexes[k] / 64, number - 1)][k] }
 
     for k in 0..64 {
-      invariant every lane in 0..64 {
-        chosen[lane] == found[min(indexes[lane] / 64, number - Int(lane >= k))][lane]
-      }
-
       chosen[k] = if indexes[k] >= u8(64 * number) { found[number][k] } else { chosen[k] }
     }
   }

@@ -111,23 +111,15 @@ pub fn of(runs: [Run], ids: [Size], part_size: Int) -> Outline {
 
   var outline = Outline { part_size }
   for at, run in runs {
-    invariant outline.parts.is_empty() and outline.headings.size == at
     invariant every done in 0..at { outline.headings[done].prefix == prefix_inside(runs, done) }
 
     _ = outline.add_heading(group_name(run), run.parent else 0)
   }
 
   var order = List.filled_by(runs.size, at => at)
-  prove every at in 0..runs.size { order[at] == at and order.has(at) }
   order.sort_by_int(at => ids[at])
   prove every at in 0..runs.size { order.has(at) }
-  prove every i in 0..order.size, j in i + 1..order.size { order[i] != order[j] }
   for done, at in order {
-    invariant outline.headings.size >= runs.size
-    invariant every each in 0..runs.size {
-      outline.headings[each].prefix == prefix_inside(runs, each)
-    }
-
     invariant every row: Row {
       copies_listed(outline.parts, row)
         == if any each in order[..done] { each == row.run } { copies_due(runs, row) } else { 0 }
@@ -230,7 +222,6 @@ fn Outline.add_rows(edit self, run: Size, heading: Size, take rows: Rows) {
         == copies_listed(old @parts, row) + rows.between(0, from).copies_of(run, prefix, row)
     }
 
-    spec before = @parts
     if @room <= 0 {
       @parts.push([])
       @room = @part_size
@@ -238,7 +229,6 @@ fn Outline.add_rows(edit self, run: Size, heading: Size, take rows: Rows) {
 
     to = min(from + @room.ceil_div(size), count)
     stretch = Stretch { run, heading, rows: rows.between(from, to), prefix }
-    prove every row: Row { copies_listed(@parts, row) == copies_listed(before, row) }
     proof one_more_stretch(@parts, stretch)
     proof rows_add_up(rows, from, to, run, prefix)
     @parts[@parts.size - 1].push(stretch)

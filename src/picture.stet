@@ -64,8 +64,6 @@ pub fn Picture.new(
     invariant every pair in all_labels { pair.1.frame.is_inside(whole) }
 
     for entry in placed {
-      invariant every pair in all_labels { pair.1.frame.is_inside(whole) }
-
       if entry.1.label() is some(label) { all_labels.push((label.frame, label)) }
     }
   }
@@ -76,8 +74,6 @@ pub fn Picture.new(
     (top, bottom) = (number * height, (number + 1) * height)
     var section = Section { stacks: stacks_between(stacks, top, bottom), labels: [] }
     for (frame, label) in all_labels {
-      invariant every each in section.labels { each.frame.is_inside(whole) }
-
       if frame.y < bottom and frame.bottom() > top { section.labels.push(label) }
     }
 
@@ -92,9 +88,7 @@ fn stacks_between(stacks: [Stack], top: Int, bottom: Int) -> List<Remainder> {
   claim are_between(result, stacks, top, bottom)
 
   var found = List<Remainder>()
-  for at, stack in stacks {
-    invariant are_between(found, stacks[..at], top, bottom)
-
+  for stack in stacks {
     if stack.top < bottom and stack.bottom > top { found.push(stack.from_row(top)) }
   }
 
@@ -108,8 +102,6 @@ pub fn Picture.write_band(self, number: Size, edit canvas: Canvas, edit out: Buf
   @paint_band(number, edit canvas)
   area = canvas.area
   for label in @sections[number / @bands_per_section].labels {
-    invariant canvas.is_ready() and canvas.area == area
-
     if label.frame.overlaps(area) { lettering.draw(label, edit canvas) }
   }
 
@@ -130,8 +122,5 @@ fn Picture.paint_band(self, number: Size, edit canvas: Canvas) {
 
   top = number * @band_height
   canvas.move_to(Rect { ..@whole, y: top, height: min(@band_height, @whole.height - top) })
-  spec height = @bands_per_section * @band_height
-  prove number / @bands_per_section * height <= top
-  prove top + @band_height <= (number / @bands_per_section + 1) * height
   cushion.paint(@sections[number / @bands_per_section].stacks, edit canvas)
 }

@@ -110,10 +110,7 @@ fn add_pool(edit others: List<Piece>, take rest: Piece) {
 
   place = others.partition_point(piece => piece.amount >= rest.amount)
   proof insert_pool(others[..place], rest, others[place..])
-  prove others == others[..place] + others[place..]
-  spec expected = others[..place] + [rest] + others[place..]
   others.insert(place, rest)
-  prove others == expected
 }
 
 // A series is a unit of work for one core, so it's kept short.
@@ -222,7 +219,6 @@ fn drawn_counts(group: Group, area: Int, min_area: MinArea) -> (Size, Size) {
   // There's a drawn child for every pixel, so they're all equal. The last gives its pixel to the
   // pool.
   prove group.amount.units >= area * max(least, 1)
-  prove min_area == 1
   if subgroup_count > 0 { (award_count, subgroup_count - 1) } else { (award_count - 1, 0) }
 }
 
@@ -317,8 +313,6 @@ pub proof fn have_fewer_groups(pieces: [Piece], group: Group) {
   prove every piece in pieces {
     if piece.content is :group(child) { drawn(pieces).subgroups.has(child) }
   }
-
-  prove every child in group.subgroups { child.group_count() < group.group_count() }
 }
 
 // Whether a piece's tile may go before another. Among equal amounts, awards come first.

@@ -166,7 +166,6 @@ fn plan_strip(weights: [Int], total: Int, length: Side, breadth: Side) -> Strip 
 
   fewest = max(weights.size - (length - 1) * breadth, 1)
   count = best_count(weights, total, length, breadth).clamp(fewest, breadth)
-  proof parts_are_weights(weights, count)
   weight = weights[..count].sum()
   thickest = length - (weights.size - count).ceil_div(breadth)
   Strip { count, weight, thickness: share(length, weight, total).clamp(1, thickest) }

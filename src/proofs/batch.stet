@@ -17,16 +17,6 @@ proof fn digits_in_word(digits: u64, text: [u8], count: Int) {
   }
 }
 
-proof fn number_in_full(digits: u64) {
-  claim number_in(digits, 2) == 10 * byte_of(digits, 0) + byte_of(digits, 1)
-  claim every k in 1..4 {
-    number_in(digits, 2 * k + 2)
-      == 100 * number_in(digits, 2 * k) + 10 * byte_of(digits, 2 * k) + byte_of(digits, 2 * k + 1)
-  }
-}
-
-proof fn digit_value(byte: u8) { claim (byte ^ '0' <= 9) == ('0' <= byte <= '9') }
-
 proof fn family_fits(rows: [Row], family: Int, count: Int) {
   require 0 <= count <= rows.size
   claim start_of(rows, family) + members(rows, family).size == start_of(rows, family + 1)
@@ -47,9 +37,7 @@ proof fn place_row(order: [Int], before: [Int], rows: [Row], family: Int, at: In
 
   claim has_members(order, rows, family, at + 1)
 
-  prove rows[..at + 1][..at] == rows[..at]
   family_fits(rows, family, at + 1)
   family_fits(rows, own, at + 1)
-  starts_rise(rows, family + 1, own)
   starts_rise(rows, own + 1, family)
 }

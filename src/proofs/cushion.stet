@@ -66,8 +66,6 @@ proof fn lower_id_precedes(one: Stack, other: Stack, runs: [Run], ids: [Size]) {
     or one.first_tile + one.tiles.size <= other.first_tile
     or other.first_tile + other.tiles.size <= one.first_tile
   claim one.precedes(other)
-
-  layout.lies_in_first(runs, one.run)
 }
 
 proof fn sorted_stacks(sorted: [Stack], all: [Stack], runs: [Run], ids: [Size]) {
@@ -100,9 +98,4 @@ proof fn sorted_stacks(sorted: [Stack], all: [Stack], runs: [Run], ids: [Size]) 
 proof fn slope_falls(slope: Slope, from: Int, to: Int) {
   require slope.step <= 0, from <= to
   claim slope.cell_at(to) <= slope.cell_at(from)
-}
-
-proof fn stays_painted(stack: Stack, later: Stack, canvas: Canvas, before: Canvas) {
-  require stack.is_painted(before), stack.precedes(later), spare_others(later.tiles, canvas, before)
-  claim stack.is_painted(canvas)
 }

@@ -54,7 +54,6 @@ proof fn clear_below_headings(
     if entry.1.frame() is some(frame) and frame.overlaps(room) { headings.has(frame) }
   } by {
     layout.only_ancestors_overlap(runs, outer, entry.0, at, tile)
-    prove outer < placed.size
   }
 }
 

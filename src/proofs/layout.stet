@@ -29,7 +29,6 @@ proof fn add_level(runs: [Run], level: [Run], below: [Run], min_area: Int) {
   }
 
   prove every at in 0..runs.size { children_of(below, at) == [] }
-  prove every at in runs.size..runs.size + level.size { children_of(runs + level, at) == [] }
 }
 
 proof fn stay_nested(runs: [Run], level: [Run], below: [Run], depth: Int) {
@@ -47,10 +46,6 @@ proof fn stay_nested(runs: [Run], level: [Run], below: [Run], depth: Int) {
   }
 
   claim are_nested(runs + level + below)
-
-  prove every run in runs + level {
-    run.depth <= (runs + level)[runs.size + level.size - 1].depth
-  }
 }
 
 // What's inside a group, and no later in the list than one of its children, can't overlap that
@@ -160,7 +155,6 @@ proof fn numbered_earlier(runs: [Run], parent: Int, i: Int, j: Int) {
 
   if runs[i].parent is some(above) and above != parent {
     encloses_only_later(runs, parent, above)
-    within_parent(runs, above, i)
     numbered_earlier(runs, parent, above, j)
   } else {
     fewer_inside(runs, parent, i + 1, j)

@@ -35,9 +35,7 @@ proof fn insert_pool(first: [Piece], rest: Piece, last: [Piece]) {
 
   no_pool(first)
   no_pool(last)
-  joined(first, [rest])
   joined(first + [rest], last)
-  joined(first, last)
 }
 
 proof fn split_totals(group: Group, a: Size, s: Size) {

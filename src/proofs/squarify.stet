@@ -37,11 +37,7 @@ proof fn add_strip(
 
   claim follow_weights(parts + next, weights, whole)
 
-  prove is_strip(next, waiting, whole) by { unfold is_strip(next, waiting, whole) }
-  prove (parts + next)[parts.size..parts.size + next.size] == next
-  prove every first in 0..parts.size + 1, end in first..parts.size + 1 {
-    (parts + next)[first..end] == parts[first..end]
-  }
+  prove is_strip(next, waiting, whole)
 }
 
 proof fn clamped_cut(nearest: Int, at: Int, length: Int, part: Int, total: Int) {
