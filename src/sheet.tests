@@ -121,6 +121,11 @@ test "a header is required" {
   expect read_budget("Opera,5\nMime,6\n") fails :bad_row(1, :no_header)
 }
 
+test "an award whose amount can't be read isn't taken for the header" {
+  rows = "Science,Laser,\"2,400,000\"\nScience,Lens,500\n"
+  expect read_budget(rows) fails :bad_row(1, :no_header)
+}
+
 test "a budget with no money is refused" {
   expect read_budget(each("", "Award,Amount\n", "Award,Amount\nPrize,0\n")) fails :nothing_to_draw
 }
