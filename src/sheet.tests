@@ -126,6 +126,18 @@ test "an award whose amount can't be read isn't taken for the header" {
   expect read_budget(rows) fails :bad_row(1, :no_header)
 }
 
+test "no amount in figures and signs makes a header" {
+  figure = each("", "-", "1200", "1,200.50", "1.200,50", "1\u{a0}200", "1'200", "1,2E+03", "１２")
+  (before, after) = each(("", ""), (" ", " "), ("(", ")"), ("", "-"), ("-$", ""), ("", ",- €"))
+  rows = "Laser,\"{before}{figure}{after}\"\nLens,500\n"
+  expect read_budget(rows) fails :bad_row(1, :no_header)
+}
+
+test "the amounts can be headed by any words, or by a currency sign" {
+  heading = each("Amount", "FY27", "2027 budget", "Amount (£000)", "金额", "E", "€")
+  expect outline(read_budget("Award,{heading}\nPrize,2")) == " 2.00 (Prize 2.00)"
+}
+
 test "a budget with no money is refused" {
   expect read_budget(each("", "Award,Amount\n", "Award,Amount\nPrize,0\n")) fails :nothing_to_draw
 }
