@@ -6,6 +6,8 @@
   tiny award. So a pool can hold a single award, or only awards of zero.
 - **Are two rows with the same names one award?** They stay two, since the office wants to see every
   award. Groups with the same name and the same parent are one group.
+- **Should the header have fixed names?** Any words will do. So in a budget with no header, a first
+  award whose amount has letters, as `TBC` or `50k` does, is taken for the header and left out.
 - **Does a label need its amount?** No. The whole name is the label, and the amount is an extra.
 - **How large can a picture be?** The spec says one screen. Each side can be up to 16,384 pixels.
 
@@ -20,7 +22,8 @@
 
 ## Other rules
 - A negative amount is refused, and so is a budget whose total is zero or above 92233720368547758.07.
-- A first row that ends with a number, even a year, is refused, since it may be an award.
+- A first row is refused unless its last cell has a word or is a currency sign, since it may be an
+  award. So a blank, `1,200`, `$5` and even a year are refused there.
 - An award needs a name. A blank group can't have a named one inside it, as merged cells would give.
 - Spaces around a cell and empty rows are ignored. Case matters in a name, but not how an accent is
   encoded. An amount may have an exponent, as in 1e3.

@@ -11,7 +11,7 @@ import ./names { Names }
 
 pub table Problem  | message: Str {
   too_few_columns  | "expected a header with at least two columns, a name and an amount"
-  no_header        | "expected a header, but this row ends with a number"
+  no_header        | "expected a header that ends with a word, such as Amount"
   wrong_cell_count | "the row doesn't have as many cells as the header"
   blank_name       | "the award has no name"
   blank_group      | "a group is blank, but one inside it isn't"
@@ -202,7 +202,14 @@ fn check_header(cells: [Text]) {
   if cells.size < 2 { fail Problem.too_few_columns }
 
   // Taking the first award for a header would lose it.
-  if unicode.trim(cells[cells.size - 1]).to_float() is not none { fail Problem.no_header }
+  if not is_heading(unicode.trim(cells[cells.size - 1]).char_list()) { fail Problem.no_header }
+}
+
+// A heading is a currency sign, or has a letter that can't be an exponent's.
+fn is_heading(cell: [Char]) -> Bool {
+  if cell is [sign] and unicode.category(sign) is :currency_symbol { return true }
+  has_digit = cell.any(each => each.is_digit())
+  cell.any(each => unicode.is_letter(each) and not (has_digit and each is 'e' | 'E'))
 }
 
 fn read_amount(cell: Str) -> Amount {

@@ -6,7 +6,7 @@ import ./budget { Amount, Money, Node }
 
 pub table Problem  | message: Str {
   too_few_columns  | "expected a header with at least two columns, a name and an amount"
-  no_header        | "expected a header, but this row ends with a number"
+  no_header        | "expected a header that ends with a word, such as Amount"
   wrong_cell_count | "the row doesn't have as many cells as the header"
   blank_name       | "the award has no name"
   blank_group      | "a group is blank, but one inside it isn't"
@@ -53,7 +53,14 @@ fn check_header(cells: [Text]) {
   if cells.size < 2 { fail Problem.too_few_columns }
 
   // Taking the first award for a header would lose it.
-  if unicode.trim(cells[cells.size - 1]).to_float() is not none { fail Problem.no_header }
+  last = unicode.trim(cells[cells.size - 1]).char_list()
+  if last is [sign] and unicode.category(sign) is :currency_symbol { return }
+  var letters = last.filter(character => unicode.is_letter(character))
+  if last.any(character => character.is_digit()) {
+    letters.retain(letter => letter is not 'e' | 'E')
+  }
+
+  if letters.is_empty() { fail Problem.no_header }
 }
 
 fn read_amount(cell: Str) -> Amount {
