@@ -47,6 +47,10 @@ test "spaces, empty rows and the encoding of an accent don't matter" {
     == " 2.00 (Café 2.00 (a 2.00, b, c 0.00))"
 }
 
+test "an empty row above the header is ignored" {
+  expect outline(read_budget(",\nAward,Amount\nPrize,2\n")) == " 2.00 (Prize 2.00)"
+}
+
 test "a row that can't be read exactly is refused, with its line" {
   for (row, problem) in [
     ("A,B,5", Problem.wrong_cell_count),
