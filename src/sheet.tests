@@ -51,6 +51,13 @@ test "an empty row above the header is ignored" {
   expect outline(read_budget(",\nAward,Amount\nPrize,2\n")) == " 2.00 (Prize 2.00)"
 }
 
+test "any kind of empty row can go anywhere, and changes nothing" {
+  var rows: List<Text> = ["Group,Award,Amount", "Arts,Opera,2", "Arts,Mime,1"]
+  rows.insert(each(0..=3), each("", " ", ",", ",,", ",,,,", "\"\",\t,\u{a0}", "\"\n\",,"))
+  expect outline(read_budget(rows.join(each("\n", "\r\n")), each(1, 25, 1000)))
+    == " 3.00 (Arts 3.00 (Opera 2.00, Mime 1.00))"
+}
+
 test "a row that can't be read exactly is refused, with its line" {
   for (row, problem) in [
     ("A,B,5", Problem.wrong_cell_count),
