@@ -221,13 +221,13 @@ fn read_amount(cell: Str) -> Amount {
 fn read_name(cell: Str) -> Text { unicode.nfc(unicode.trim(cell)) }
 
 fn Builder.add_row(edit self, cells: [Text]) {
+  if cells.all(cell => unicode.trim(cell).is_empty()) { return }
   column_count = @column_count else {
     check_header(cells)
     @column_count = cells.size
     return
   }
 
-  if cells.all(cell => unicode.trim(cell).is_empty()) { return }
   if cells.size != column_count { fail Problem.wrong_cell_count }
   amount = read_amount(cells[cells.size - 1])
   @total = @total.checked_add(amount) else fail Problem.total_too_large

@@ -145,7 +145,7 @@ fn any_amount(edit rng: random.Rng, digits: Int) -> Text {
 // A valid budget with `levels` columns of groups.
 fn any_sheet(edit rng: random.Rng, row_count: Int, levels: Int) -> List<u8> {
   digits = rng.below(12)
-  var groups = List<Text>(), text = one_of(edit rng, ["", "", "\u{feff}", "\n\r\n"])
+  var groups = List<Text>(), text = one_of(edit rng, ["", "", "\u{feff}", "\n\r\n", ", ,\n"])
   for _ in 0..1 + rng.below(4) { groups.push(any_name(edit rng)) }
   groups.extend(["Arts", " Arts", "\"Arts\""].map(spelling => copy spelling))
   text.add("{"Group,".repeat(levels)}Award,Amount")

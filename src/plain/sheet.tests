@@ -31,13 +31,12 @@ type Builder {
 // Returns the group that holds the whole budget, whose name is empty.
 pub fn read(text: Str) -> Node {
   var reader = csv.reader(text, ',')
-  if not reader.next() { fail NothingToDraw {} }
+  if not next_row(edit reader) { fail NothingToDraw {} }
   column_count = reader.row.size
   check_header(reader.row) catch problem { fail BadRow { line: reader.line, problem } }
 
   var builder = Builder {}
-  while reader.next() {
-    if reader.row.all(cell => unicode.trim(cell).is_empty()) { continue }
+  while next_row(edit reader) {
     if reader.row.size != column_count {
       fail BadRow { line: reader.line, problem: :wrong_cell_count }
     }
@@ -47,6 +46,15 @@ pub fn read(text: Str) -> Node {
 
   if builder.total == 0 { fail NothingToDraw {} }
   builder.finish()
+}
+
+// Skips empty rows.
+fn next_row(edit reader: csv.Reader) -> Bool {
+  while reader.next() {
+    if reader.row.any(cell => not unicode.trim(cell).is_empty()) { return true }
+  }
+
+  false
 }
 
 fn check_header(cells: [Text]) {
