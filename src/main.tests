@@ -2,6 +2,7 @@
 import server/scenarios {
   CommandResult, main_host, power_loss, read_file, read_file_bytes, run_command, write_file,
 }
+import sim
 
 const awards = "Faculty,Award,Amount\nArts,Opera,100\nScience,Laser,200\nScience,Lens,100\n"
 
@@ -32,6 +33,37 @@ test "a budget comes from a file or from standard input" with scenarios {
   with_tool(() => {
     expect draw("in.csv") == CommandResult { stdout: awards_index }
     expect draw("", input: awards).stdout == awards_index
+  })
+}
+
+// Two awards of one amount, with `gap` bytes between them.
+fn two_awards(amount: Int, gap: Int) -> Text {
+  "Award,Amount\nOpera,{amount}\n{" ".repeat(gap)}Mime,{amount}\n"
+}
+
+// Rewrites the budget in place, before one of the run's file operations. Returns none if the run
+// makes fewer.
+fn draw_while_saving(operation: Int, new_budget: Str) -> CommandResult? {
+  (outcome, saved) = sim.pause_at_file_operation(
+    operation,
+    1m,
+    () => draw("in.csv"),
+    _ => {
+      main_host().edit_disk(disk => {
+        disk.time += 1_000_000_000
+        disk.write_file("in.csv", new_budget)
+      })
+    },
+  )
+
+  if saved is none { none } else { outcome }
+}
+
+test "a long budget that's saved between two chunks is read again" with scenarios {
+  with_tool(() => {
+    write_file("in.csv", two_awards(1, chunk_size))
+    expect draw_while_saving(each(1..=10), two_awards(2, chunk_size)) is some(outcome)
+      and outcome.stdout.lines()[1].split(',').list()[4] is "2.00" | "4.00"
   })
 }
 
