@@ -67,6 +67,20 @@ test "a long budget that's saved between two chunks is read again" with scenario
   })
 }
 
+test "whenever a budget of any size is saved, the run draws the old one or the new" with scenarios {
+  set_time_limit(120s)
+  most_operations = 30  // A run makes fewer than this.
+  gaps = [0, chunk_size * 3 / 4, chunk_size]
+  (before, after) = (two_awards(1, gaps[each(0..3)]), two_awards(2, gaps[each(0..3)]))
+  operation = each(1..=most_operations)
+  with_tool(() => {
+    write_file("in.csv", before)
+    outcome = draw_while_saving(operation, after) else return
+    expect operation < most_operations
+    expect [1, 2].any(amount => outcome == draw("", input: two_awards(amount, 0)))
+  })
+}
+
 test "a bad budget is refused" with scenarios {
   with_tool(() => {
     expect draw("", input: "Award,Amount\nOpera,-1\n")
