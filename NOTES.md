@@ -27,6 +27,8 @@
 - An award needs a name. A blank group can't have a named one inside it, as merged cells would give.
 - Spaces around a cell and empty rows are ignored. Case matters in a name, but not how an accent is
   encoded. An amount may have an exponent, as in 1e3.
+- A budget that's saved while it's being read is read again, and refused if that keeps happening. A
+  save that was already under way can be missed.
 - Siblings are laid out largest first, and a pool takes its place by its total. Among equal amounts,
   awards keep the order of their rows and come before groups.
 - A group that's too small is pooled whole. An award of zero is always pooled.

@@ -39,33 +39,23 @@ const chunk_size = 1 << 17
 
 // Also returns the identity of the file, if the input is one, as it is after `< FILE`.
 fn read_budget(options: Options) -> (Budget, io.Stat?) {
-  if options.file is some(named) {
-    (reader, source) = (io.reader(named.path()), io.stat(named.path()))
-    limit_cores(source, options)
-    if is_long(source) { return (read_long_file(io.open(named.path())), source) }
-    return (read_stream(reader), source)
+  file = if options.file is some(named) {
+    io.open(named.path())
+  } else {
+    io.open_stdin() else return (read_stream(io.stdin()), none)
   }
 
-  redirected = io.open_stdin() else return (read_stream(io.stdin()), none)
-  source = redirected.stat()
-  limit_cores(source, options)
-  if not is_long(source) { return (read_whole_file(redirected), source) }
-  found = redirected.fail_if_changed(() => read_long_file(redirected)) catch _ {
-    read_whole_file(redirected)
-  }
+  source = file.stat()
+  if source.kind is not :file { return (read_stream(file.into_reader()), source) }
 
-  (found, source)
+  // A small job would be over before more threads had started.
+  if source.size <= chunk_size and options.width * options.height < 1 << 19 { cores.at_most(1) }
+  (read_regular_file(file), source)
 }
 
-fn is_long(source: io.Stat?) -> Bool {
-  source is some(stat) and stat.kind is :file and stat.size > chunk_size
-}
-
-// A small job would be over before more threads had started.
-fn limit_cores(source: io.Stat?, options: Options) {
-  if source?.kind == :file and not is_long(source) and options.width * options.height < 1 << 19 {
-    cores.at_most(1)
-  }
+fn read_regular_file(file: io.File) -> Budget {
+  if file.size() <= chunk_size { return read_whole_file(file) }
+  file.fail_if_changed(() => read_long_file(file)) catch _ { read_whole_file(file) }
 }
 
 // Each core reads its own chunks, which is faster than taking turns.

@@ -29,6 +29,12 @@ expect_exit 0 "$PROGRAM" -o map.png < in.csv
 diff expected out
 cat in.csv | expect_exit 0 "$PROGRAM" -o map.png
 diff expected out
+cat in.csv | expect_exit 0 "$PROGRAM" /dev/stdin -o map.png
+diff expected out
+mkfifo pipe
+cat in.csv > pipe &
+expect_exit 0 "$PROGRAM" pipe -o map.png
+diff expected out
 expect_exit 2 "$PROGRAM" -o in.csv < in.csv
 expect_text err 'would overwrite the budget'
 ln -s in.csv link.csv
