@@ -40,6 +40,8 @@ expect_text err 'would overwrite the budget'
 ln -s in.csv link.csv
 expect_exit 2 "$PROGRAM" in.csv -o map.png --index link.csv
 cmp in.csv kept.csv
+expect_exit 2 sh -c '"$PROGRAM" in.csv -o map.png >> in.csv'
+cmp in.csv kept.csv
 
 expect_exit 0 "$PROGRAM" in.csv -o /dev/null --index /dev/null
 
