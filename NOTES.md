@@ -39,6 +39,7 @@
 - A group's heading is drawn over its children, whose own labels move below it or are left out.
 - A label breaks only at spaces. Ligatures, superscripts and subscripts are drawn as plain characters.
 - A path that a spreadsheet would run as a formula gets a ' before it in the index.
-- Each output file is replaced whole or not at all, the picture first. An `--index` that names the
-  picture is refused once the picture is written.
+- Each output file is replaced whole or not at all, the picture first.
+- The budget, the picture and the index can't share a file, even by a redirection. That's refused
+  before anything is written, or if both outputs name one new file, once the picture is.
 - A run that's killed may leave a hidden draft beside each output. The next run removes it.

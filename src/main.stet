@@ -37,25 +37,22 @@ type Failure = bad_budget(Text) | read_failed(Text) | same_file(Text) | write_fa
 
 const chunk_size = 1 << 17
 
-// Also returns the identity of the file, if the input is one, as it is after `< FILE`.
-fn read_budget(options: Options) -> (Budget, io.Stat?) {
+fn read_budget(options: Options) -> Budget {
   file = if options.file is some(named) {
     io.open(named.path())
   } else {
-    io.open_stdin() else return (read_stream(io.stdin()), none)
+    io.open_stdin() else return read_stream(io.stdin())
   }
 
-  source = file.stat()
-  if source.kind is not :file { return (read_stream(file.into_reader()), source) }
+  stat = file.stat()
+  if stat.kind is not :file { return read_stream(file.into_reader()) }
+  if stat.size > chunk_size {
+    return file.fail_if_changed(() => read_long_file(file)) catch _ { read_whole_file(file) }
+  }
 
   // A small job would be over before more threads had started.
-  if source.size <= chunk_size and options.width * options.height < 1 << 19 { cores.at_most(1) }
-  (read_regular_file(file), source)
-}
-
-fn read_regular_file(file: io.File) -> Budget {
-  if file.size() <= chunk_size { return read_whole_file(file) }
-  file.fail_if_changed(() => read_long_file(file)) catch _ { read_whole_file(file) }
+  if options.width * options.height < 1 << 19 { cores.at_most(1) }
+  read_whole_file(file)
 }
 
 // Each core reads its own chunks, which is faster than taking turns.
@@ -90,27 +87,39 @@ fn read_stream(take input: io.Reader) -> Budget {
   builder.finish()
 }
 
-fn identify(output: cli.File?) -> io.Stat? {
-  named = try output
-  io.stat(named.path()) catch e { fail Failure.write_failed("{e}") }
+// The budget and the outputs can't share a file, even by way of a standard stream.
+fn check_files_differ(options: Options) {
+  source = io.stat(options.file?.path() else "/dev/stdin") catch e {
+    fail Failure.read_failed("{e}")
+  }
+
+  picture_file = identify(options.out.path())
+  index_file = identify(options.index?.path() else "/dev/stdout")
+  index_name = if options.index is none { "standard output" } else { "--index" }
+  check_differ(picture_file, source, "--out would overwrite the budget")
+  check_differ(index_file, source, "{index_name} would overwrite the budget")
+  check_differ(index_file, picture_file, "{index_name} would overwrite the picture")
 }
 
-fn check_spares(output: cli.File?, kept: io.Stat?, message: Str) {
-  if kept is some(one) and one.kind is :file and identify(output) is some(other) {
-    if one.is_same_file(other) { fail Failure.same_file(message) }
+fn identify(output: Path) -> io.Stat? {
+  io.stat(output) catch e { fail Failure.write_failed("{e}") }
+}
+
+fn check_differ(output: io.Stat?, kept: io.Stat?, message: Str) {
+  if output is some(one) and kept is some(other) and one.kind is :file and one.is_same_file(other) {
+    fail Failure.same_file(message)
   }
 }
 
 fn run(options: Options) {
-  (Budget { root, names }, source) = read_budget(options) catch e {
+  Budget { root, names } = read_budget(options) catch e {
     fail match e {
       sheet.Refusal(refusal) => Failure.bad_budget(refusal.message())
       io.Error(error) => Failure.read_failed("{error}")
     }
   }
 
-  check_spares(options.out, source, "--out would overwrite the budget")
-  check_spares(options.index, source, "--index would overwrite the budget")
+  check_files_differ(options)
 
   whole = Rect { x: 0, y: 0, width: options.width, height: options.height }
   runs = layout.lay_out(root, whole, options.min_area)
@@ -126,14 +135,12 @@ fn save(outputs: Outputs, options: Options) {
   with Board = Jobs.new(outputs.piece_count(), 2 * core_count) {
     if core_count == 1 {
       save_picture(outputs, options)
-      return save_index(outputs, options.index)
+      return save_index(outputs, options)
     }
 
     cores.each(core_count, core => match core {
       0 => save_picture(outputs, options)
-      1 => if not save_index_early(outputs, options.index, options.out) {
-        save_index(outputs, options.index)
-      }
+      1 => if not save_index_early(outputs, options) { save_index(outputs, options) }
       else => outputs.help(outputs.piece_count()) catch _ {}  // The core that failed reports it.
     })
   }
@@ -148,16 +155,16 @@ fn save_picture(outputs: Outputs, options: Options) {
     }
   }
 
-  // Two names can only be compared once the file exists.
-  check_spares(options.index, identify(options.out), "--index would overwrite the picture")
+  // A new picture couldn't be compared with the index until it existed.
+  check_files_differ(options)
   Board.release()
 }
 
-fn save_index(outputs: Outputs, file: cli.File?) {
+fn save_index(outputs: Outputs, options: Options) {
   {
     outputs.help(outputs.picture.band_count())
     relay.wait_for_release()
-    io.save_or_print(file?.path(), add => outputs.write_index(add))
+    io.save_or_print(options.index?.path(), add => outputs.write_index(add))
   } catch e {
     fail lost_index("{e}")
   }
@@ -166,18 +173,18 @@ fn save_index(outputs: Outputs, file: cli.File?) {
 // Writes the index while the picture is still being saved, but doesn't put it in place until that
 // has succeeded. Returns false, having written nothing, unless it goes to a file that can be
 // replaced.
-fn save_index_early(outputs: Outputs, file: cli.File?, picture_file: cli.File) -> Bool {
-  named = file else return false
+fn save_index_early(outputs: Outputs, options: Options) -> Bool {
+  path = options.index?.path() else return false
 
   // A picture's pipe may be closed, which ends the program and would leave the index's draft
   // behind.
-  if not is_file_or_new(named) or not is_file_or_new(picture_file) { return false }
+  if not is_file_or_new(path) or not is_file_or_new(options.out.path()) { return false }
 
   var has_begun = false
   with Draft = DraftState {}, Disk, Fs = DraftWatcher {} {
-    file_changes.save_by_writer(named.path(), (edit out) => {
+    file_changes.save_by_writer(path, (edit out) => {
       has_begun = true
-      with_early_syncs(named.path(), bytes => out.add(bytes), write => outputs.write_index(write))
+      with_early_syncs(path, bytes => out.add(bytes), write => outputs.write_index(write))
       out.sync()
       relay.wait_for_release()
     }) catch e {
@@ -190,8 +197,8 @@ fn save_index_early(outputs: Outputs, file: cli.File?, picture_file: cli.File) -
   true
 }
 
-fn is_file_or_new(output: cli.File) -> Bool {
-  existing = io.stat(output.path()) catch _ { return false }
+fn is_file_or_new(output: Path) -> Bool {
+  existing = io.stat(output) catch _ { return false }
   existing?.kind is none | some(:file)
 }
 
