@@ -96,3 +96,8 @@ test "small parts aren't stretched along a large one" {
   expect parts[0].height == 600
   expect parts[1..].all(part => stretch(part) < 6.0)
 }
+
+test "a large part isn't squeezed by tiny ones in its strip" {
+  parts = divide(rect(0, 0, 200, 100), [100] + List.filled(9950, 2))
+  expect parts[0].area() == 100
+}
