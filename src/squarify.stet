@@ -55,6 +55,20 @@ spec fn is_slice(part: Rect, at: Int, weights: [Int], strip: Rect, axis: Axis) -
     )
 }
 
+// Whether each part's length is within a pixel of its share of the strip's.
+spec fn are_in_proportion(parts: [Rect], weights: [Int], strip: Rect, axis: Axis) -> Bool {
+  total = weights.sum()
+  every at, part in parts {
+    at < weights.size
+      and -total <= part.length(axis) * total - strip.length(axis) * weights[at] <= total
+  }
+}
+
+// Whether a pixel for each part would leave less than a row of the space to spare.
+spec fn is_crowded(part_count: Int, length: Int, breadth: Int) -> Bool {
+  part_count > (length - 1) * breadth
+}
+
 spec fn other(axis: Axis) -> Axis {
   if axis is :across { :down } else { :across }
 }
@@ -71,6 +85,8 @@ spec fn is_strip(parts: [Rect], weights: [Int], whole: Rect) -> Bool {
     strip.end(other(forward)) == whole.end(other(forward))
       and fill(parts, strip)
       and are_slices(parts, weights[..parts.size], strip, other(forward))
+      and (are_in_proportion(parts, weights[..parts.size], strip, other(forward))
+        or is_crowded(weights.size, length, strip.length(other(forward))))
       and is_fair_cut(
         thickness,
         length,

@@ -101,3 +101,24 @@ test "a large part isn't squeezed by tiny ones in its strip" {
   parts = divide(rect(0, 0, 200, 100), [100] + List.filled(9950, 2))
   expect parts[0].area() == 100
 }
+
+test "a few large parts among any number of tiny ones are within two pixels of their shares" (
+  seed: u32,
+) {
+  var rng = random.new(seed)
+  whole = rect(0, 0, 50 + rng.below(200), 50 + rng.below(200))
+
+  // A weight of 100 is about a pixel.
+  tiny = 100 + rng.below(500)
+  var weights = List<Int>()
+  for _ in 0..1 + rng.below(5) { weights.push(tiny * (1 + rng.below(60))) }
+  weights.sort_by_int(weight => -weight)
+  weights.grow_by((100 * whole.area() - weights.sum()) / tiny, tiny)
+
+  total = weights.sum()
+  for at, part in divide(whole, weights) {
+    fair = weights[at] * whole.area() / total
+    expect max(part.width - 2, 0) * max(part.height - 2, 0) <= fair
+    expect fair <= (part.width + 2) * (part.height + 2)
+  }
+}

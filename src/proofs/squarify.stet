@@ -26,6 +26,8 @@ proof fn add_strip(
 
   require strip.end(other(forward)) == whole.end(other(forward)), fill(next, strip)
   require are_slices(next, waiting[..next.size], strip, other(forward))
+  require are_in_proportion(next, waiting[..next.size], strip, other(forward))
+    or is_crowded(waiting.size, length, strip.length(other(forward)))
   require is_fair_cut(
     thickness,
     length,
