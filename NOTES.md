@@ -35,6 +35,8 @@
 - With `--min-area 1`, if a group has an award for every pixel and a pool too, the last award joins
   the pool.
 - Edges are whole pixels, so a tiny award beside a huge one is a thin strip, larger than its share.
+- If a group's last awards need nearly every pixel that's left, as they can with `--min-area 1`, each
+  still gets one, and the awards just before them get less than their share.
 - Hues go to the outermost level that has more than one rectangle, and repeat after twelve.
 - A group's heading is drawn over its children, whose own labels move below it or are left out.
 - A label breaks only at spaces. Ligatures, superscripts and subscripts are drawn as plain characters.

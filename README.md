@@ -60,8 +60,9 @@ Each stage is proved by itself. That main passes each one's answer to the next i
 - A child is drawn just if its share of its group's rectangle is at least `--min-area` pixels. The
   exception is at `--min-area 1`, where more may be pooled if the group has a rectangle for every pixel.
 - Each cut is at the pixel nearest to the amounts' share of the space that's being cut, unless it has
-  to move to leave each rectangle a pixel. That this rounding doesn't add up, and that rectangles are
-  close to square, are only tested.
+  to move to leave each rectangle a pixel. Siblings are laid in strips, and each is within a pixel of
+  its share of its strip's length, unless the space that's left has no row of pixels to spare.
+- That the strips' rounding doesn't add up, and that rectangles are close to square, are only tested.
 
 **The picture**
 - Before the labels go on, each pixel of a band has the shade of its own rectangle's bulge and those

@@ -168,6 +168,7 @@ fn plan_strip(weights: [Int], total: Int, length: Side, breadth: Side) -> Strip 
     and 1 <= weights.size <= length * breadth
   claim 1 <= result.count <= min(weights.size, breadth)
     and result.weight == weights[..result.count].sum()
+  claim have_room(weights[..result.count], breadth) or is_crowded(weights.size, length, breadth)
   claim result.thickness >= 1
     and weights.size - result.count <= (length - result.thickness) * breadth
   claim is_fair_cut(
@@ -181,10 +182,37 @@ fn plan_strip(weights: [Int], total: Int, length: Side, breadth: Side) -> Strip 
   claim never panics
 
   fewest = max(weights.size - (length - 1) * breadth, 1)
-  count = best_count(weights, total, length, breadth).clamp(fewest, breadth)
+  squarest = weights[..best_count(weights, total, length, breadth)]
+  count = count_with_room(squarest, breadth).clamp(fewest, breadth)
   weight = weights[..count].sum()
   thickest = length - (weights.size - count).ceil_div(breadth)
   Strip { count, weight, thickness: share(length, weight, total).clamp(1, thickest) }
+}
+
+// Returns how many of the first parts can share a strip. A part that was due less than a pixel of
+// its length would take the rest from the others.
+fn count_with_room(weights: [Int], length: Side) -> Int {
+  proved require are_weights(weights) and weights.size >= 1
+  claim 1 <= result <= weights.size and have_room(weights[..result], length)
+  claim never panics
+
+  var sum = 0, lightest = weights[0]
+  for at, weight in weights {
+    invariant sum == weights[..at].sum() and lightest * length >= sum
+    invariant every earlier in weights[..at] { earlier >= lightest }
+    invariant at > 0 or lightest == weights[0]
+
+    proof parts_are_weights(weights, at + 1)
+    (sum, lightest) = (sum + weight, min(lightest, weight))
+    if i128(lightest) * length < sum { return at }
+  }
+
+  weights.size
+}
+
+// Whether each part is due at least a pixel of the length.
+spec fn have_room(weights: [Int], length: Int) -> Bool {
+  every weight in weights { weight * length >= weights.sum() }
 }
 
 // Returns how many parts would make the best strip.
@@ -241,6 +269,10 @@ fn slice(strip: Rect, axis: Axis, weights: [Int]) -> List<Rect> {
   proved require are_weights(weights)
   claim fill(result, strip)
   claim are_slices(result, weights, strip, axis)
+  claim if have_room(weights, strip.length(axis)) {
+    are_in_proportion(result, weights, strip, axis)
+  }
+
   claim are_in_order(result) and every part in result { part.is_inside(strip) }
   claim never panics
 
@@ -259,6 +291,16 @@ fn slice(strip: Rect, axis: Axis, weights: [Int]) -> List<Rect> {
     }
 
     invariant are_slices(parts, weights, strip, axis)
+    invariant if have_room(weights, strip.length(axis)) {
+      are_in_proportion(parts, weights, strip, axis)
+        and is_rounded(
+          strip.length(axis) - space.length(axis),
+          strip.length(axis),
+          weight_done,
+          total,
+        )
+    }
+
     invariant are_in_order(parts) and every part in parts {
       part.is_inside(strip) and part.end(axis) <= space.start(axis)
     }
@@ -277,6 +319,7 @@ fn slice(strip: Rect, axis: Axis, weights: [Int]) -> List<Rect> {
       weight_done,
       total,
     )
+    proof unmoved_cut(weights, at, strip.length(axis), used, used + wanted)
     prove is_slice(part, at, weights, strip, axis)
     parts.push(part)
     space = rest
@@ -287,11 +330,17 @@ fn slice(strip: Rect, axis: Axis, weights: [Int]) -> List<Rect> {
   parts
 }
 
+// Whether it's the nearest whole number to part / whole of the amount, with a half rounded up.
+spec fn is_rounded(number: Int, amount: Int, part: Int, whole: Int) -> Bool {
+  excess = number * whole - amount * part
+  excess == 0 or -whole < 2 * excess <= whole
+}
+
 // Returns part / whole of an amount, to the nearest whole number. A part of nothing is nothing.
 fn share(amount: Int, part: Int, whole: Int) -> Int {
   proved require amount >= 0 and 0 <= part <= whole
   claim 0 <= result <= amount
-  claim -whole <= 2 * (result * whole - amount * part) <= whole
+  claim is_rounded(result, amount, part, whole)
   claim never panics
 
   if whole == 0 { return 0 }

@@ -46,3 +46,26 @@ proof fn clamped_cut(nearest: Int, at: Int, length: Int, part: Int, total: Int) 
   require total >= 0, is_fair_cut(nearest, length, part, total, false, false)
   claim is_fair_cut(at, length, part, total, at > nearest, at < nearest)
 }
+
+// If each part is due a pixel, then rounding leaves it one.
+proof fn unmoved_cut(weights: [Int], at: Int, length: Int, start: Int, end: Int) {
+  require are_weights(weights), 0 <= at < weights.size, length >= 1
+
+  spec total = weights.sum()
+  claim if total > 0
+      and have_room(weights, length)
+      and is_rounded(start, length, weights[..at].sum(), total)
+      and is_rounded(end, length, weights[..at + 1].sum(), total) {
+    start < end <= length - (weights.size - 1 - at)
+  }
+
+  parts_are_weights(weights, at + 1)
+  if have_room(weights, length) { room_adds_up(weights[at + 1..], length, total) }
+}
+
+proof fn room_adds_up(weights: [Int], length: Int, total: Int) {
+  require every weight in weights { weight * length >= total }
+  claim weights.sum() * length >= weights.size * total
+
+  if weights.size > 0 { room_adds_up(weights[..weights.size - 1], length, total) }
+}
