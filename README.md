@@ -75,7 +75,8 @@ Each stage is proved by itself. That main passes each one's answer to the next i
   rectangle and overlaps no other label's. Drawing it changes no pixel outside that frame.
 - A group, an award or a pool gets a label if the font has its name, and that fits below any headings
   in the smallest letters. The font has every name in printable ASCII.
-- The letters' shapes, and that every dot of a label is drawn, are only tested.
+- Finding a rectangle's name, splitting one that isn't ASCII into words, the amount's text, the
+  letters' shapes, and that every dot of a label is drawn, are only tested.
 
 **The index**
 - The list of rows to write has each rectangle and each pooled award once, under its own groups'

@@ -406,7 +406,19 @@ fn style_of(run: Run) -> Style {
   if run.is_final() { :centered } else { :heading }
 }
 
+// Whether these are the pixels of each of the words, or none because the font lacks one.
+spec fn spell(typeset: List<List<Column>>?, words: [Str]) -> Bool {
+  if typeset is some(found) {
+    found.size == words.size and every at, word in words { font.typeset(word) == found[at] }
+  } else {
+    any word in words { font.typeset(word) is none }
+  }
+}
+
 fn words_at(run: Run, at: Size, names: Names) -> List<List<Column>>? {
+  spec name = run.piece.name_at(at, names)
+  claim spell(result, words_of(name))
+  claim if font.is_printable_ascii(name) { result is not none }
   claim if result is some(words)
       and run.piece.content is :awards(awards)
       and font.is_printable_ascii(names.bytes_of(awards[at].name)) {
@@ -421,11 +433,7 @@ fn figure_at(run: Run, at: Size) -> List<Column>? {
 }
 
 fn typeset_words(name: Str) -> List<List<Column>>? {
-  claim if result is some(typeset) {
-    typeset.size == words_of(name).size
-      and every at, word in words_of(name) { font.typeset(word) == typeset[at] }
-  }
-
+  claim spell(result, words_of(name))
   claim if font.is_printable_ascii(name) {
     result is some(typeset)
       and typeset.map(word => word.size) == ascii_widths(name.bytes.word_list())

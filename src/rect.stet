@@ -47,6 +47,12 @@ pub fn Rect.cut(self, axis: Axis, at: Int) -> (Rect, Rect) {
 }
 
 pub fn Rect.overlaps(self, other: Rect) -> Bool {
+  claim result == any x: Int, y: Int { @covers(x, y) and other.covers(x, y) }
+
+  spec left = max(@x, other.x)
+  spec top = max(@y, other.y)
+  prove (@covers(left, top) and other.covers(left, top))
+    == (left < min(@right(), other.right()) and top < min(@bottom(), other.bottom()))
   @x < other.right() and other.x < @right() and @y < other.bottom() and other.y < @bottom()
 }
 
