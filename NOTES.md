@@ -10,6 +10,14 @@
   award whose amount has letters, as `TBC` or `50k` does, is taken for the header and left out.
 - **Does a label need its amount?** No. The whole name is the label, and the amount is an extra.
 - **How large can a picture be?** The spec says one screen. Each side can be up to 16,384 pixels.
+- **Is `250.000` a quarter of a million?** Zeros after the second decimal place are ignored, as
+  databases write them, so it's 250. Refusing it would catch a point that marks thousands.
+- **Should `10⁶` get a label?** It's drawn as `106`, by the rule that draws `CO₂` as `CO2`. It could be
+  left to the index instead.
+- **Do invisible characters count in a name?** Yes. So a zero-width space makes a second group that
+  looks like the first, and by itself it's a name whose label shows nothing. They could be dropped.
+- **May two runs write the same outputs at once?** They don't take turns, so one's picture can end up
+  beside the other's index. A lock would prevent that.
 
 ## Rules that must always hold
 1. Every pixel belongs to exactly one final rectangle.
@@ -40,7 +48,8 @@
 - Hues go to the outermost level that has more than one rectangle, and repeat after twelve.
 - A group's heading is drawn over its children, whose own labels move below it or are left out.
 - A label breaks only at spaces. Ligatures, superscripts and subscripts are drawn as plain characters.
-- A path that a spreadsheet would run as a formula gets a ' before it in the index.
+- In the index, any part of a path that a spreadsheet could run as a formula gets a ' before it.
+- The index is UTF-8 with no byte-order mark. If its pipe is closed, the run ends quietly with 141.
 - Each output file is replaced whole or not at all, the picture first.
 - The budget, the picture and the index can't share a file, even by a redirection. That's refused
   before anything is written, or if both outputs name one new file, once the picture is.

@@ -25,7 +25,7 @@ sits higher up. An amount has up to two decimal places, and no commas or currenc
 ## The picture
 Each faculty has a hue. Whatever would get fewer than `--min-area` pixels (36 by default) joins its
 small siblings in one pale rectangle, a pool. A label is a whole name, with the amount if that fits
-too. The font has Latin letters and their common accents, and any other name is only in the index.
+too. The font has most Latin letters and their common accents. Any other name is only in the index.
 
 ## The index
 | Column | Meaning |
@@ -89,10 +89,11 @@ Each stage is proved by itself. That main passes each one's answer to the next i
   run time, where a bug would stop the program.
 - The shades from integer differences are within one level of those of the exact surface.
 - The PNG file reads back in two other decoders, and the index agrees with it and with the budget.
-- A bad budget is refused, and no output overwrites the budget.
+- A bad budget is refused, one that's saved during a run is read again, and no output overwrites it.
 - The pixels, the index and the refusals are those of the plain version in src/plain, which only the
   tests use. A change to any of them has to be made there too. They're compared on pictures of up to
   11 million pixels, and on budgets of up to 30,000 rows or 40 levels. Labels are compared at any size.
+  The two share the font and the code that divides a rectangle, which have tests of their own.
 - The outputs are the same on one core as on four.
 - After a failed write or sync, a kill or a power cut, each output is the old file or the whole new
   one, and the index is only replaced after the picture.
