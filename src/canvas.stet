@@ -92,19 +92,6 @@ pub spec fn Canvas.is_same_outside(self, rect: Rect, other: Canvas) -> Bool {
   }
 }
 
-// Changing part of what `shades_in` gives leaves the other pixels alone.
-pub proof fn only_row_changes(canvas: Canvas, before: Canvas, y: Int, rect: Rect) {
-  spec start = (y - before.area.y) * (before.area.width + 64)
-
-  require canvas.has_ramps_of(before), before.area.x == 0, rect.y <= y < rect.bottom()
-  require every at in 0..before.shades.size {
-    canvas.shades[at] == before.shades[at]
-      or rect.x <= at - start < min(rect.right(), before.area.width)
-  }
-
-  claim canvas.is_same_outside(rect, before)
-}
-
 pub fn Canvas.ramp_at(self, x: Int, y: Int) -> Ramp? {
   @spans[y - @area.y].last_where(span => span.start <= x)?.ramp
 }

@@ -1,5 +1,5 @@
 // Draws labels on the picture.
-import ./canvas { Canvas, only_row_changes }
+import ./canvas { Canvas }
 import ./font { Column, line_height }
 import ./labels { Label, Scale, padding }
 import ./palette
@@ -15,9 +15,7 @@ pub fn draw(label: Label, edit canvas: Canvas) {
   (frame, scale, area) = (label.frame, label.scale, canvas.area)
   if label.style is :heading {
     for y in max(frame.y, area.y)..min(frame.bottom(), area.bottom()) {
-      spec before = canvas
       dim(edit canvas.shades_in(y)[frame.x..frame.right()])
-      proof only_row_changes(canvas, before, y, frame)
     }
   }
 

@@ -230,7 +230,6 @@ fn Outline.add_rows(edit self, run: Size, heading: Size, take rows: Rows) {
     to = min(from + @room.ceil_div(size), count)
     stretch = Stretch { run, heading, rows: rows.between(from, to), prefix }
     proof one_more_stretch(@parts, stretch)
-    proof rows_add_up(rows, from, to, run, prefix)
     @parts[@parts.size - 1].push(stretch)
     @room -= (to - from) * size
     from = to

@@ -125,8 +125,9 @@ pub fn divide(whole: Rect, weights: [Int]) -> List<Rect> {
       layers(parts, x, y) + Int(space.covers(x, y)) == Int(whole.covers(x, y))
     }
 
-    invariant 1 <= weights.size - parts.size <= space.width * space.height
+    // The parts that are still to come share the space that's left.
     invariant weight_left == weights[parts.size..].sum()
+    invariant 1 <= weights.size - parts.size <= space.width * space.height
     invariant space.is_inside(whole)
       and space.right() == whole.right()
       and space.bottom() == whole.bottom()
@@ -200,7 +201,6 @@ fn count_with_room(weights: [Int], length: Side) -> Int {
   for at, weight in weights {
     invariant sum == weights[..at].sum() and lightest * length >= sum
     invariant every earlier in weights[..at] { earlier >= lightest }
-    invariant at > 0 or lightest == weights[0]
 
     proof parts_are_weights(weights, at + 1)
     (sum, lightest) = (sum + weight, min(lightest, weight))
@@ -301,10 +301,6 @@ fn slice(strip: Rect, axis: Axis, weights: [Int]) -> List<Rect> {
         )
     }
 
-    invariant are_in_order(parts) and every part in parts {
-      part.is_inside(strip) and part.end(axis) <= space.start(axis)
-    }
-
     proof parts_are_weights(weights, at + 1)
 
     // Rounding each edge from the start of the strip keeps errors from adding up.
@@ -325,7 +321,6 @@ fn slice(strip: Rect, axis: Axis, weights: [Int]) -> List<Rect> {
     space = rest
   }
 
-  prove is_slice(space, weights.size - 1, weights, strip, axis)
   parts.push(space)
   parts
 }

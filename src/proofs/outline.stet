@@ -9,12 +9,3 @@ proof fn one_more_stretch(parts: [List<Stretch>], stretch: Stretch) {
     }
   }
 }
-
-proof fn rows_add_up(rows: Rows, from: Size, to: Size, run: Int, prefix: [u8]) {
-  require from <= to <= rows.count()
-  claim every row: Row {
-    rows.between(0, to).copies_of(run, prefix, row)
-      == rows.between(0, from).copies_of(run, prefix, row)
-        + rows.between(from, to).copies_of(run, prefix, row)
-  }
-}

@@ -19,12 +19,6 @@ proof fn no_pool(pieces: [Piece]) {
   if pieces.size > 0 { no_pool(pieces[..pieces.size - 1]) }
 }
 
-proof fn joined(a: [Piece], b: [Piece]) {
-  claim drawn(a + b).subgroups == drawn(a).subgroups + drawn(b).subgroups
-  claim pooled(a + b).awards == pooled(a).awards + pooled(b).awards
-  claim pooled(a + b).subgroups == pooled(a).subgroups + pooled(b).subgroups
-}
-
 proof fn insert_pool(first: [Piece], rest: Piece, last: [Piece]) {
   require count_pools(first) == 0, count_pools(last) == 0
   claim if rest.content is :pool(members) {
@@ -35,7 +29,6 @@ proof fn insert_pool(first: [Piece], rest: Piece, last: [Piece]) {
 
   no_pool(first)
   no_pool(last)
-  joined(first + [rest], last)
 }
 
 proof fn split_totals(group: Group, a: Size, s: Size) {

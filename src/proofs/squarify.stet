@@ -59,7 +59,6 @@ proof fn unmoved_cut(weights: [Int], at: Int, length: Int, start: Int, end: Int)
     start < end <= length - (weights.size - 1 - at)
   }
 
-  parts_are_weights(weights, at + 1)
   if have_room(weights, length) { room_adds_up(weights[at + 1..], length, total) }
 }
 
