@@ -1,23 +1,12 @@
 # Notes
 
 ## Open questions about the spec
-- **What if the pool is itself too small to draw?** It gets a strip one pixel thick, which may be more
-  than its share. Pooling it with larger siblings instead could hide a whole faculty behind one
-  tiny award. So a pool can hold a single award, or only awards of zero.
-- **Are two rows with the same names one award?** They stay two, since the office wants to see every
-  award. Groups with the same name and the same parent are one group.
-- **Should the header have fixed names?** Any words will do. So in a budget with no header, a first
-  award whose amount has letters, as `TBC` or `50k` does, is taken for the header and left out.
-- **Does a label need its amount?** No. The whole name is the label, and the amount is an extra.
-- **How large can a picture be?** The spec says one screen. Each side can be up to 16,384 pixels.
 - **Is `250.000` a quarter of a million?** Zeros after the second decimal place are ignored, as
   databases write them, so it's 250. Refusing it would catch a point that marks thousands.
 - **Should `10⁶` get a label?** It's drawn as `106`, by the rule that draws `CO₂` as `CO2`. It could be
   left to the index instead.
 - **Do invisible characters count in a name?** Yes. So a zero-width space makes a second group that
   looks like the first, and by itself it's a name whose label shows nothing. They could be dropped.
-- **May two runs write the same outputs at once?** They don't take turns, so one's picture can end up
-  beside the other's index. A lock would prevent that.
 
 ## Rules that must always hold
 1. Every pixel belongs to exactly one final rectangle.
@@ -33,6 +22,7 @@
 - A first row is refused unless its last cell has a word or is a currency sign, since it may be an
   award. So a blank, `1,200`, `$5` and even a year are refused there.
 - An award needs a name. A blank group can't have a named one inside it, as merged cells would give.
+- Rows with the same names stay separate awards.
 - Spaces around a cell and empty rows are ignored. Case matters in a name, but not how an accent is
   encoded. An amount may have an exponent, as in 1e3.
 - A budget that's saved while it's being read is read again, and refused if that keeps happening. A
@@ -40,6 +30,8 @@
 - Siblings are laid out largest first, and a pool takes its place by its total. Among equal amounts,
   awards keep the order of their rows and come before groups.
 - A group that's too small is pooled whole. An award of zero is always pooled.
+- A pool that's itself too small gets a strip one pixel thick, which may be more than its share. So a
+  pool can hold a single award, or only awards of zero.
 - With `--min-area 1`, if a group has an award for every pixel and a pool too, the last award joins
   the pool.
 - Edges are whole pixels, so a tiny award beside a huge one is a thin strip, larger than its share.

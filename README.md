@@ -9,8 +9,9 @@ creases between them show the hierarchy. It writes a PNG picture and a CSV index
     tmp/main --out small.png --width 800 --height 600 --min-area 400 < examples/awards.csv
 
 With no file it reads standard input, and with no `--index` it prints the index. The picture is
-1920 by 1080 unless you say otherwise. It exits with 1 for a mistake in the budget, with 2 for a
-wrong option or a file that can't be read, and with 3 if an output can't be written.
+1920 by 1080 unless you say otherwise, and a side can be up to 16,384 pixels. It exits with 1 for a
+mistake in the budget, with 2 for a wrong option or a file that can't be read, and with 3 if an
+output can't be written.
 
 ## The budget
 It's UTF-8 CSV with a header. The last two columns are an award's name and its amount, and any
@@ -38,6 +39,12 @@ too. The font has most Latin letters and their common accents. Any other name is
 | label | `name and amount`, `name`, `no room` or `not in font` |
 
 The `award` and `pool` rows add up to the total, and so do the `award` and `pooled` rows.
+
+## Limits
+- A header is required, and any words will do. So in a budget without one, a first award whose amount
+  has letters, as `TBC` or `50k` does, is taken for the header and lost.
+- Two runs on the same outputs don't take turns, so one's picture can end up beside the other's index.
+- At `--min-area 1`, a crowded group can shrink an award to less than its share.
 
 ## What's proved
 Each stage is proved by itself. That main passes each one's answer to the next is only tested.
