@@ -95,6 +95,32 @@ test "a bad budget is refused" with scenarios {
   })
 }
 
+test "a quarter of a million that's written as 250.000 isn't drawn as 250" with scenarios {
+  with_tool(() => {
+    expect draw("", input: "Award,Amount\nTravel,750\nSensors,250.000\n")
+      == refusal(1, "line 3: the point may mark thousands, so write an amount as 1200 or 1.20")
+    expect read_file_bytes("map.png") is none
+  })
+}
+
+// The index's rows below its header, for a picture that has room for labels.
+fn wide_index(input: Str) -> List<Text> {
+  outcome = run_command("--out map.png --width 600 --height 200", input: input)
+  expect outcome.exit_code == 0
+  outcome.stdout.lines()[1..].map(row => copy row)
+}
+
+test "zeros after a point that can't mark thousands are read" with scenarios {
+  with_tool(() => {
+    expect wide_index("Award,Amount\nA,1200.000\nB,900.0000\nC,1.500e3\n") == [
+      "0,,total,,3600.00,3,0,0,600,200,",
+      "1,0,award,C,1500.00,1,0,0,250,200,name and amount",
+      "2,0,award,A,1200.00,1,250,0,200,200,name and amount",
+      "3,0,award,B,900.00,1,450,0,150,200,name and amount",
+    ]
+  })
+}
+
 test "an option that's out of range is refused" with scenarios {
   with_tool(() => {
     for option in ["--width 0", "--height 16385", "--min-area 0"] {
