@@ -267,6 +267,11 @@ inline fn join_digits(digits: u64) -> Int {
 }
 
 fn read_other_amount(cell: [u8]) -> Amount? {
+  claim if result is not none {
+    (inside_quotes(cell) else cell).utf8() is some(text)
+      and not budget.is_in_thousands(unicode.trim(text))
+  }
+
   text = try (inside_quotes(cell) else cell).utf8()
   if text.has('\r') { return none }
   Amount.of(try Money.read(unicode.trim(text)))

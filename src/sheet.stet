@@ -213,6 +213,8 @@ fn is_heading(cell: [Char]) -> Bool {
 }
 
 fn read_amount(cell: Str) -> Amount {
+  claim if budget.is_in_thousands(unicode.trim(cell)) { fails }
+
   money = Money.read(unicode.trim(cell)) else fail Problem.bad_amount
   Amount.of(money) else fail Problem.negative_amount
 }

@@ -76,6 +76,36 @@ test "a row that can't be read exactly is refused, with its line" {
   }
 }
 
+// Short chunks are read plainly, as is a last row with no line break, and the rest in batches.
+test "a point that may mark thousands is refused on any line, however the budget is cut" {
+  figure = each("1.000", "12.340", "250.000", "999.990", "100.001")
+  (before, after) = each(("", ""), ("+", ""), ("\"", "\""), (" ", "\u{a0}"), ("\" +", "\t\""))
+  chunk_size = each(7, 100, 10_000)
+  for line in 2..=40 {
+    var rows = List.filled(40, "Science,Quantum sensors for ships,1200.50")
+    (rows[0], rows[line - 1]) = ("Group,Award,Amount", "Science,Laser,{before}{figure}{after}")
+    expect read_budget(rows.join("\n"), chunk_size) fails Refusal(refusal)
+      and refusal.message().starts_with("line {line}: the point may mark thousands")
+  }
+}
+
+test "no other amount is refused for its point" {
+  whole = each("", "0", "1", "01", "12", "012", "250", "0250", "1200")
+  places = each("", "5", "50", "500", "505", "5000")
+  (sign, exponent) = (each("", "+", "-"), each("", "e3", "E0"))
+  cell = "{sign}{whole}.{places}{exponent}"
+  rows = "Award,Amount\nLaser,{cell}\nLens,1\n"
+  outcome = read_budget(rows, each(1, 30)).root.amount catch refusal {
+    is_in_doubt =
+      whole is "1" | "12" | "250" and places.size == 3 and sign != "-" and exponent == ""
+    expect refusal.message().contains("thousands") == is_in_doubt
+    expect is_in_doubt or not (Money.read(cell) is some(money) and money >= 0)
+    return
+  }
+
+  expect Money.read(cell) == outcome - 1
+}
+
 test "it doesn't matter where the input is cut" {
   input = "\u{feff}\nG,A,Sum\r\n\"x\n\",\"a\nb,c,1\nd,e,2\n\",1.50\r\n\u{feff}x,é,2\nx,\"\"\"\",3"
   expect outline(read_budget(input, each(1..70)))
