@@ -1,8 +1,6 @@
 # Notes
 
 ## Open questions about the spec
-- **Is `250.000` a quarter of a million?** Zeros after the second decimal place are ignored, as
-  databases write them, so it's 250. Refusing it would catch a point that marks thousands.
 - **Should `10⁶` get a label?** It's drawn as `106`, by the rule that draws `CO₂` as `CO2`. It could be
   left to the index instead.
 - **Do invisible characters count in a name?** Yes. So a zero-width space makes a second group that
@@ -16,6 +14,7 @@
 5. A label appears only if it fits completely: inside its rectangle, uncut, and under no other label.
 6. The index describes the picture that was drawn.
 7. A budget that can't be read exactly is refused, and is never overwritten.
+8. An amount whose point may mark thousands is refused, on any line of a budget of any length.
 
 ## Other rules
 - A negative amount is refused, and so is a budget whose total is zero or above 92233720368547758.07.

@@ -23,6 +23,10 @@ sits higher up. An amount has up to two decimal places, and no commas or currenc
     Science,Physics,Conference travel,310.50
     Science,,Dean's discovery fund,300000
 
+An amount such as `250.000` or `12.340` is refused, since its point may mark thousands. That's one to
+three digits, the first not 0, then a point and exactly three digits, with or without a `+`.
+`1200.000`, `250.0000`, `0.500` and `1.250e3` aren't in doubt.
+
 ## The picture
 Each faculty has a hue. Whatever would get fewer than `--min-area` pixels (36 by default) joins its
 small siblings in one pale rectangle, a pool. A label is a whole name, with the amount if that fits
@@ -51,12 +55,14 @@ Each stage is proved by itself. That main passes each one's answer to the next i
 
 **Reading**
 - The shortcut for amounts such as 1200.50 gives the exact amount, and takes no other kind of text.
+- Reading any other amount refuses every number from 1.000 to 999.999 with three places, even with a
+  `+` or spaces around it. That the whole budget is then refused, on any line, is only tested.
 - Sorting a chunk's rows by group keeps each row once, with its own amount and name. A stored name
   reads back unchanged.
 - The tree has each award that was added to it, once and under the groups that it was added to. A
   group's money and count of awards are those of its children.
-- Splitting the input into rows and cells, tidying names, reading other amounts, and adding each
-  chunk's awards to the right groups are only tested.
+- Splitting the input into rows and cells, tidying names, the values of other amounts, and adding
+  each chunk's awards to the right groups are only tested.
 
 **The layout**
 - Every tree that has an award gets a layout, with no panic.

@@ -8,6 +8,7 @@ import unicode
 import ./budget { Amount, Award, Money }
 import ./lookup { Block, block_of }
 import ./names { Names }
+import ./sheet
 
 // The rows that begin with the same bytes, up to their names. Their awards are from `start` to
 // `end`.
@@ -274,7 +275,7 @@ fn read_other_amount(cell: [u8]) -> Amount? {
 
   text = try (inside_quotes(cell) else cell).utf8()
   if text.has('\r') { return none }
-  Amount.of(try Money.read(unicode.trim(text)))
+  sheet.read_amount(text) catch _ { return none }
 }
 
 fn inside_quotes(cell: [u8]) -> [u8]? { (try cell.strip_prefix("\"")).strip_suffix("\"") }

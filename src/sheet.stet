@@ -16,6 +16,7 @@ pub table Problem  | message: Str {
   blank_name       | "the award has no name"
   blank_group      | "a group is blank, but one inside it isn't"
   bad_amount       | "expected an amount such as 1200 or 1200.50"
+  doubtful_point   | "the point may mark thousands, so write an amount as 1200 or 1.20"
   negative_amount  | "a negative amount has no area to draw"
   total_too_large  | "the amounts add up to more than 92233720368547758.07"
 }
@@ -212,10 +213,22 @@ fn is_heading(cell: [Char]) -> Bool {
   cell.any(each => unicode.is_letter(each) and not (has_digit and each is 'e' | 'E'))
 }
 
-fn read_amount(cell: Str) -> Amount {
+// 250.000 is a quarter of a million in much of Europe, and 250 elsewhere.
+fn may_mark_thousands(figure: [u8]) -> Bool {
+  (before, some(after)) = (figure.strip_prefix("+") else figure).cut('.') else return false
+  before is ['1'..='9', ..]
+    and before.size <= 3
+    and after.size == 3
+    and before.all(byte => byte.is_digit())
+    and after.all(byte => byte.is_digit())
+}
+
+pub fn read_amount(cell: Str) -> Amount {
   claim if budget.is_in_thousands(unicode.trim(cell)) { fails }
 
-  money = Money.read(unicode.trim(cell)) else fail Problem.bad_amount
+  figure = unicode.trim(cell)
+  if may_mark_thousands(figure) { fail Problem.doubtful_point }
+  money = Money.read(figure) else fail Problem.bad_amount
   Amount.of(money) else fail Problem.negative_amount
 }
 

@@ -66,7 +66,8 @@ test "a row that can't be read exactly is refused, with its line" {
     (",B,C,5", :blank_group),
     ("A,B,C,", :bad_amount),
     ("A,B,C,\"1,200\"", :bad_amount),
-    ("A,B,C,1.005", :bad_amount),
+    ("A,B,C,1.005", :doubtful_point),
+    ("A,B,C,0.005", :bad_amount),
     ("A,B,C,99999999999999999999", :bad_amount),
     ("A,B,C,-0.01", :negative_amount),
     ("A,B,C,92233720368547758.07", :total_too_large),

@@ -119,7 +119,9 @@ const odd_words: List<Text> = [
   "#",
 ]
 
-const odd_amounts: List<Text> = ["0", "1", "1", "0.5", "007.10", "1e3", " 2 ", "+3", "\"4.25\""]
+const odd_amounts: List<Text> = [
+  "0", "1", "1", "0.5", "007.10", "1e3", " 2 ", "+3", "\"4.25\"", "0.500", "1200.000",
+]
 
 fn one_of(edit rng: random.Rng, choices: [Text]) -> Text { choices[rng.below(choices.size)] }
 
@@ -256,7 +258,7 @@ test "damaged budgets" (seed: u32) {
   var input = any_sheet(edit rng, seed % 20, levels)
   for _ in 0..1 + rng.below(2) {
     at = rng.below(input.size)
-    damage = one_of(edit rng, ["\"", ",", "\r", "\n", "-", ".", "x", " ", "92233720368547758"])
+    damage = one_of(edit rng, ["\"", ",", "\r", "\n", "-", ".", "0", "x", " ", "92233720368547758"])
     input.replace_range(at, at + rng.below(2), damage.into_bytes())
   }
 

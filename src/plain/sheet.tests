@@ -11,6 +11,7 @@ pub table Problem  | message: Str {
   blank_name       | "the award has no name"
   blank_group      | "a group is blank, but one inside it isn't"
   bad_amount       | "expected an amount such as 1200 or 1200.50"
+  doubtful_point   | "the point may mark thousands, so write an amount as 1200 or 1.20"
   negative_amount  | "a negative amount has no area to draw"
   total_too_large  | "the amounts add up to more than 92233720368547758.07"
 }
@@ -72,6 +73,10 @@ fn check_header(cells: [Text]) {
 }
 
 fn read_amount(cell: Str) -> Amount {
+  figure = unicode.trim(cell).trim_prefix("+")
+  shape = Text.from_chars(figure.char_list().map(each => if each.is_digit() { '9' } else { each }))
+  if shape is "9.999" | "99.999" | "999.999" and figure[0] != '0' { fail Problem.doubtful_point }
+
   money = Money.read(unicode.trim(cell)) else fail Problem.bad_amount
   Amount.of(money) else fail Problem.negative_amount
 }
