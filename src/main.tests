@@ -121,6 +121,40 @@ test "zeros after a point that can't mark thousands are read" with scenarios {
   })
 }
 
+test "invisible characters don't split a faculty" with scenarios {
+  with_tool(() => {
+    rows = "Science\u{200b},A,500\nScience,B,400\nSci\u{ad}ence,C,300\n"
+    expect wide_index("Faculty,Award,Amount\n{rows}") == [
+      "0,,total,,1200.00,3,0,0,600,200,",
+      "1,0,group,Science,1200.00,3,0,0,600,200,name and amount",
+      "2,1,award,Science / A,500.00,1,0,0,250,200,name and amount",
+      "3,1,award,Science / B,400.00,1,250,0,200,200,name and amount",
+      "4,1,award,Science / C,300.00,1,450,0,150,200,name and amount",
+    ]
+  })
+}
+
+test "odd spaces don't split a faculty, and an invisible group is blank" with scenarios {
+  with_tool(() => {
+    rows = "Law\u{a0}School,Legal  aid,500\nLaw \u{200b} School,Courts,400\n"
+      + "\u{200b},,\n\u{2060} \u{200d},Reserve,300\n"
+    expect wide_index("Faculty,Award,Amount\n{rows}") == [
+      "0,,total,,1200.00,3,0,0,600,200,",
+      "1,0,group,Law School,900.00,2,0,0,450,200,name and amount",
+      "2,1,award,Law School / Legal  aid,500.00,1,0,0,250,200,name and amount",
+      "3,1,award,Law School / Courts,400.00,1,250,0,200,200,name and amount",
+      "4,0,award,Reserve,300.00,1,450,0,150,200,name and amount",
+    ]
+  })
+}
+
+test "an award whose name is invisible is refused" with scenarios {
+  with_tool(() => {
+    expect draw("", input: "Faculty,Award,Amount\nScience,A,500\nScience,\u{200b},400\n")
+      == refusal(1, "line 3: the award has no name")
+  })
+}
+
 test "an option that's out of range is refused" with scenarios {
   with_tool(() => {
     for option in ["--width 0", "--height 16385", "--min-area 0"] {
