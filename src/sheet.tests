@@ -1,3 +1,4 @@
+import random
 import ./samples { read_budget }
 
 // Lists a group's awards, and then its subgroups.
@@ -56,6 +57,73 @@ test "any kind of empty row can go anywhere, and changes nothing" {
   rows.insert(each(0..=3), each("", " ", ",", ",,", ",,,,", "\"\",\t,\u{a0}", "\"\n\",,"))
   expect outline(read_budget(rows.join(each("\n", "\r\n")), each(1, 25, 1000)))
     == " 3.00 (Arts 3.00 (Opera 2.00, Mime 1.00))"
+}
+
+const dropped = "\u{ad}\u{200b}\u{200e}\u{200f}\u{202a}\u{202b}\u{202c}\u{202d}\u{202e}\u{2060}"
+  + "\u{2066}\u{2067}\u{2068}\u{2069}\u{feff}"
+
+const joiners = "\u{200c}\u{200d}"
+const spaces = " \t\n\r\u{b}\u{c}\u{85}\u{a0}\u{1680}\u{2003}\u{2007}\u{2028}\u{202f}\u{3000}"
+
+fn some_of(edit rng: random.Rng, characters: Str, at_least: Int = 0) -> Text {
+  choices = characters.char_list()
+  var text = ""
+  for _ in 0..at_least + rng.below(3) { text.push_char(choices[rng.below(choices.size)]) }
+  text
+}
+
+// Any way to write a name that looks the same, as a quoted cell.
+fn any_spelling(edit rng: random.Rng, name: Str) -> Text {
+  (gaps, hidden) = (if rng.below(2) == 0 { " " } else { spaces }, rng.below(2) == 0)
+  var cell = some_of(edit rng, gaps)
+  letters = if rng.below(2) == 0 { unicode.nfd(name) } else { copy name }
+  for character in letters.chars {
+    if hidden { cell.add(some_of(edit rng, dropped)) }
+    cell.add(if character == ' ' { some_of(edit rng, gaps, at_least: 1) } else { "{character}" })
+    if hidden and character == ' ' { cell.add(some_of(edit rng, gaps + dropped)) }
+  }
+
+  "\"{cell}{some_of(edit rng, if hidden { gaps + dropped } else { copy gaps })}\""
+}
+
+// Reads the rows both plainly and as a batch.
+fn expect_outcome(rows: Str, expected: Str) {
+  header = "Faculty,Department,Award,Amount\n"
+  for chunk_size in [1, header.size + rows.size] {
+    outcome = outline(read_budget(header + rows, chunk_size)) catch refusal { refusal.message() }
+    expect outcome == expected
+  }
+}
+
+test "however a group is spelled, it's one group that has all of its money" (seed: u32) {
+  var rng = random.new(seed), rows = ""
+  for award in ["a", "b", "c"] {
+    faculty = any_spelling(edit rng, "Law School")
+    rows.add("{faculty},{any_spelling(edit rng, "École de droit")},{award},1\n")
+  }
+
+  expect_outcome(rows, " 3.00 (Law School 3.00 (École de droit 3.00 (a 1.00, b 1.00, c 1.00)))")
+}
+
+test "a cell that shows nothing is blank, in every rule about blanks" (seed: u32) {
+  var rng = random.new(seed)
+  blank = "\"{some_of(edit rng, dropped + joiners + spaces, at_least: 1)}\""
+  expect_outcome("A,,a,1\n{blank},{blank},{blank},{blank}\n{blank}\n", " 1.00 (A 1.00 (a 1.00))")
+  expect_outcome("A,{blank},a,1\n{blank},{blank},b,1\n", " 2.00 (b 1.00, A 1.00 (a 1.00))")
+  expect_outcome("A,B,{blank},1\n", "line 2: the award has no name")
+  expect_outcome("{blank},B,a,1\n", "line 2: a group is blank, but one inside it isn't")
+  expect outline(read_budget("{blank},{blank}\nAward,Amount\na,1")) == " 1.00 (a 1.00)"
+  expect read_budget("Award,{blank}\na,1") fails :bad_row(1, :no_header)
+}
+
+test "a joiner, a space or a character that isn't dropped still tells two groups apart" {
+  other = "A{each("\u{200c}", "\u{200d}", " ", "\u{2061}", "\u{206a}", "\u{fe0f}")}B"
+  expect_outcome("AB,,a,2\n{other},,b,1\n", " 3.00 (AB 2.00 (a 2.00), {other} 1.00 (b 1.00))")
+}
+
+test "an award's name keeps its inner spaces and its invisible characters" {
+  name = "{dropped}a  b\u{a0}\nc{joiners}"
+  expect_outcome(",,\" {name} \",1\n", " 1.00 ({name} 1.00)")
 }
 
 test "a row that can't be read exactly is refused, with its line" {
