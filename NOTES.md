@@ -3,8 +3,6 @@
 ## Open questions about the spec
 - **Should `10⁶` get a label?** It's drawn as `106`, by the rule that draws `CO₂` as `CO2`. It could be
   left to the index instead.
-- **Do invisible characters count in a name?** Yes. So a zero-width space makes a second group that
-  looks like the first, and by itself it's a name whose label shows nothing. They could be dropped.
 
 ## Rules that must always hold
 1. Every pixel belongs to exactly one final rectangle.
@@ -15,6 +13,7 @@
 6. The index describes the picture that was drawn.
 7. A budget that can't be read exactly is refused, and is never overwritten.
 8. An amount whose point may mark thousands is refused, on any line of a budget of any length.
+9. Groups with the same parent and the same tidied name are one group, which holds all of their money.
 
 ## Other rules
 - A negative amount is refused, and so is a budget whose total is zero or above 92233720368547758.07.

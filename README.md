@@ -27,6 +27,15 @@ An amount such as `250.000` or `12.340` is refused, since its point may mark tho
 three digits, the first not 0, then a point and exactly three digits, with or without a `+`.
 `1200.000`, `250.0000`, `0.500` and `1.250e3` aren't in doubt.
 
+A group's name is tidied, and groups with the same parent and the same tidied name are one. The index
+and the heading show that name. In order:
+1. U+00AD, U+200B, U+200E, U+200F, U+202A to U+202E, U+2060, U+2066 to U+2069 and U+FEFF are dropped.
+   The joiners U+200C and U+200D stay.
+2. Each run of white space, including no-break spaces and line breaks, becomes one plain space.
+3. It's trimmed, and its accents are composed. Only this step applies to an award's own name.
+
+Any cell that has nothing but white space, those dropped characters and joiners is blank.
+
 ## The picture
 Each faculty has a hue. Whatever would get fewer than `--min-area` pixels (36 by default) joins its
 small siblings in one pale rectangle, a pool. A label is a whole name, with the amount if that fits

@@ -9,6 +9,7 @@ import ./budget { Amount, Award, Money }
 import ./lookup { Block, block_of }
 import ./names { Names }
 import ./sheet
+import ./tidy
 
 // The rows that begin with the same bytes, up to their names. Their awards are from `start` to
 // `end`.
@@ -190,7 +191,7 @@ fn is_empty_row(line: [u8]) -> Bool {
   if line.is_empty() { return true }
   var reader = csv.reader_with_blank_lines(line.utf8() else return false, ',')
   has_row = reader.next() catch _ { return false }
-  has_row and reader.row.all(cell => unicode.trim(cell).is_empty())
+  has_row and reader.row.all(cell => tidy.is_blank(cell))
 }
 
 inline fn read_amount(input: [u8], start: Size, end: Size) -> Amount? {
@@ -293,7 +294,7 @@ fn add_name(cell: [u8], edit out: List<u8>) -> Bool {
 fn add_tidied(name: [u8], edit out: List<u8>) -> Bool {
   text = unicode.trim(name.utf8() else return false)
   if name.is_ascii() { out.extend(text) } else { out.extend(unicode.nfc(text)) }
-  not text.is_empty()
+  not tidy.is_blank(text)
 }
 
 // The positions of a family's rows, in order.

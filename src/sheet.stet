@@ -8,6 +8,7 @@ import unicode
 import ./batch { Batch }
 import ./budget { Amount, Award, Budget, Group, Money }
 import ./names { Names }
+import ./tidy
 
 pub table Problem  | message: Str {
   too_few_columns  | "expected a header with at least two columns, a name and an amount"
@@ -232,11 +233,8 @@ pub fn read_amount(cell: Str) -> Amount {
   Amount.of(money) else fail Problem.negative_amount
 }
 
-// Composes accents, so that names which look the same are the same.
-fn read_name(cell: Str) -> Text { unicode.nfc(unicode.trim(cell)) }
-
 fn Builder.add_row(edit self, cells: [Text]) {
-  if cells.all(cell => unicode.trim(cell).is_empty()) { return }
+  if cells.all(cell => tidy.is_blank(cell)) { return }
   column_count = @column_count else {
     check_header(cells)
     @column_count = cells.size
@@ -246,7 +244,7 @@ fn Builder.add_row(edit self, cells: [Text]) {
   if cells.size != column_count { fail Problem.wrong_cell_count }
   amount = read_amount(cells[cells.size - 1])
   @total = @total.checked_add(amount) else fail Problem.total_too_large
-  name = read_name(cells[cells.size - 2])
+  name = tidy.award_name(cells[cells.size - 2])
   if name.is_empty() { fail Problem.blank_name }
 
   parent = @group_for(cells[..cells.size - 2])
@@ -255,7 +253,7 @@ fn Builder.add_row(edit self, cells: [Text]) {
 }
 
 spec fn path_of(cells: [Text]) -> List<Text> {
-  cells.map(cell => read_name(cell)).filter(name => not name.is_empty())
+  cells.map(cell => tidy.group_name(cell)).filter(name => not name.is_empty())
 }
 
 fn Builder.group_for(edit self, cells: [Text]) -> Size {
@@ -267,7 +265,7 @@ fn Builder.group_for(edit self, cells: [Text]) -> Size {
   for at, cell in cells {
     invariant parent < @groups.size and @groups[parent].path == path_of(cells[..at])
 
-    group_name = read_name(cell)
+    group_name = tidy.group_name(cell)
     if group_name.is_empty() {
       has_passed_blank = true
     } else {

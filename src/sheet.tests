@@ -178,7 +178,12 @@ test "no other amount is refused for its point" {
 test "it doesn't matter where the input is cut" {
   input = "\u{feff}\nG,A,Sum\r\n\"x\n\",\"a\nb,c,1\nd,e,2\n\",1.50\r\n\u{feff}x,é,2\nx,\"\"\"\",3"
   expect outline(read_budget(input, each(1..70)))
-    == " 6.50 (x 4.50 (\" 3.00, a\nb,c,1\nd,e,2 1.50), \u{feff}x 2.00 (é 2.00))"
+    == " 6.50 (x 6.50 (\" 3.00, é 2.00, a\nb,c,1\nd,e,2 1.50))"
+}
+
+test "U+FEFF is only a byte-order mark on the first line" {
+  expect outline(read_budget("\u{feff}\"A\",Sum\n\u{feff}x,2\n\u{feff}y,1", each(1..30)))
+    == " 3.00 (\u{feff}x 2.00, \u{feff}y 1.00)"
 }
 
 fn outcome_of(take builder: Builder) -> Text {

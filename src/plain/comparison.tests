@@ -106,6 +106,8 @@ const odd_words: List<Text> = [
   "\u{a0}",
   "\u{feff}",
   "\u{200b}",
+  "\u{200d}",
+  "\u{ad}",
   "物",
   "CO₂",
   "’",
@@ -149,7 +151,7 @@ fn any_sheet(edit rng: random.Rng, row_count: Int, levels: Int) -> List<u8> {
   digits = rng.below(12)
   var groups = List<Text>(), text = one_of(edit rng, ["", "", "\u{feff}", "\n\r\n", ", ,\n"])
   for _ in 0..1 + rng.below(4) { groups.push(any_name(edit rng)) }
-  groups.extend(["Arts", " Arts", "\"Arts\""].map(spelling => copy spelling))
+  groups.extend(["Arts", " Arts", "Arts\u{200b}", "\"Arts\""].map(spelling => copy spelling))
   text.add("{"Group,".repeat(levels)}Award,Amount")
   for _ in 0..row_count {
     text.add(if rng.below(5) == 0 { one_of(edit rng, ["\r\n", "\n\n", "\n, ,\n"]) } else { "\n" })

@@ -52,7 +52,7 @@ pub fn read(text: Str) -> Node {
 // Skips empty rows.
 fn next_row(edit reader: csv.Reader) -> Bool {
   while reader.next() {
-    if reader.row.any(cell => not unicode.trim(cell).is_empty()) { return true }
+    if reader.row.any(cell => not is_blank(cell)) { return true }
   }
 
   false
@@ -81,6 +81,18 @@ fn read_amount(cell: Str) -> Amount {
   Amount.of(money) else fail Problem.negative_amount
 }
 
+const dropped = "\u{ad}\u{200b}\u{200e}\u{200f}\u{202a}\u{202b}\u{202c}\u{202d}\u{202e}\u{2060}"
+  + "\u{2066}\u{2067}\u{2068}\u{2069}\u{feff}"
+
+fn without_dropped(cell: Str) -> Text {
+  unwanted = dropped.char_list()
+  Text.from_chars(cell.char_list().filter(each => not unwanted.has(each)))
+}
+
+fn is_blank(cell: Str) -> Bool {
+  without_dropped(cell).char_list().all(each => each.is_space() or each is '\u{200c}' | '\u{200d}')
+}
+
 // Composes accents, so that names which look the same are the same.
 fn read_name(cell: Str) -> Text { unicode.nfc(unicode.trim(cell)) }
 
@@ -88,16 +100,15 @@ fn Builder.add_row(edit self, cells: [Text]) {
   amount = read_amount(cells[cells.size - 1])
   @total = @total.checked_add(amount) else fail Problem.total_too_large
   name = read_name(cells[cells.size - 2])
-  if name.is_empty() { fail Problem.blank_name }
+  if is_blank(name) { fail Problem.blank_name }
 
   var parent: Size = 0, has_passed_blank = false
   for cell in cells[..cells.size - 2] {
-    group_name = read_name(cell)
-    if group_name.is_empty() {
+    if is_blank(cell) {
       has_passed_blank = true
     } else {
       if has_passed_blank { fail Problem.blank_group }
-      parent = @find_or_open(parent, group_name)
+      parent = @find_or_open(parent, read_name(unicode.words(without_dropped(cell)).join(" ")))
     }
   }
 

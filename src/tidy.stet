@@ -1,0 +1,40 @@
+// Turns a budget's cells into names, and says which cells are blank.
+import unicode
+
+// The soft hyphen, the zero-width spaces and the marks that set the direction of text.
+fn is_dropped(character: Char) -> Bool {
+  Int(character) is 0xad | 0x200b | 0x200e | 0x200f | 0x202a..=0x202e | 0x2060 | 0x2066..=0x2069
+    | 0xfeff
+}
+
+// These are invisible too, but some languages spell with them.
+fn is_joiner(character: Char) -> Bool { character is '\u{200c}' | '\u{200d}' }
+
+pub fn is_blank(cell: Str) -> Bool {
+  for character in cell.chars {
+    if not (character.is_space() or is_dropped(character) or is_joiner(character)) { return false }
+  }
+
+  true
+}
+
+// Spellings that look the same give the same name. It's empty if the cell is blank.
+pub fn group_name(cell: Str) -> Text {
+  if is_blank(cell) { return "" }
+  var spaced = ""
+  spaced.reserve(cell.size)
+  for character in cell.chars {
+    if character.is_space() {
+      if not spaced.ends_with(" ") { spaced.push(' ') }
+    } else if not is_dropped(character) {
+      spaced.push_char(character)
+    }
+  }
+
+  unicode.nfc(unicode.trim(spaced))
+}
+
+// It's empty if the cell is blank.
+pub fn award_name(cell: Str) -> Text {
+  if is_blank(cell) { "" } else { unicode.nfc(unicode.trim(cell)) }
+}
