@@ -203,6 +203,17 @@ test "the index says how each tile was labeled" with scenarios {
   })
 }
 
+test "a million cells aren't labeled as 106" with scenarios {
+  with_tool(() => {
+    expect wide_index("Award,Amount\n10⁶ cells,500\nCO₂ capture,400\n¹⁴C dating,300\n") == [
+      "0,,total,,1200.00,3,0,0,600,200,",
+      "1,0,award,10⁶ cells,500.00,1,0,0,250,200,not in font",
+      "2,0,award,CO₂ capture,400.00,1,250,0,200,200,name and amount",
+      "3,0,award,¹⁴C dating,300.00,1,450,0,150,200,name and amount",
+    ]
+  })
+}
+
 // Both outputs exist already, and hold "old".
 fn with_old_outputs(core_count: Int, budget_text: Str, scene: fn()) {
   scenarios.run(
