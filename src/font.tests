@@ -44,6 +44,42 @@ test "a word is never drawn with a part left out" {
   expect typeset(each("a物", "Ωmega", "\u{301}a", "Ế", "a\u{7}")) is none
 }
 
+const digits_by_kind: List<Text> = ["0123456789", "⁰¹²³⁴⁵⁶⁷⁸⁹", "₀₁₂₃₄₅₆₇₈₉"]
+
+test "two digits are drawn side by side just if they're of one kind" {
+  (left, right) = (each(0..3), each(0..3))
+  (before, after) = each(("", ""), ("É", "x"))
+  for one in digits_by_kind[left].chars {
+    for other in digits_by_kind[right].chars {
+      // None of these takes up a place of its own.
+      for hidden in ["", "\u{200b}", "\u{200d}\u{ad}", "\u{fe0f}", "\u{301}", "\u{323}\u{2062}"] {
+        expect (typeset("{before}{one}{hidden}{other}{after}") is not none) == (left == right)
+      }
+
+      for between in ["x", "é", "-", "⁺", "ₓ", "ﬁ"] {
+        expect typeset("{before}{one}{between}{other}{after}") is not none
+      }
+    }
+  }
+}
+
+// This finds the other ways to write a digit, such as ５ and ⑩, and all that's drawn as nothing.
+test "no character lets a superscript and a subscript be drawn as one number" {
+  set_time_limit(120s)
+  for code in 0..0x2_0000 {
+    character = Char.of(u32(code)) else continue
+    columns = typeset("{character}") else continue
+    if columns.is_empty() or unicode.nfkd("{character}").to_u64() is not none {
+      expect (code, typeset("²{character}₂")) == (code, none)
+    }
+  }
+}
+
+test "a digit that's part of another character has a kind too" {
+  expect typeset(each("１０⁶", "⑩₂", "㎡5", "㎤₂", "㍹1")) is none
+  expect typeset(each("１0", "5㎡", "₂㎦", "㎡²")) is not none
+}
+
 test "the shortcut for ASCII changes nothing" (word: Text) {
   expect typeset(word) == typeset_unicode(word)
 }

@@ -71,6 +71,15 @@ test "a name that the font can't draw in full gets no label" {
   expect award_outcome("Physics 物理", 500, 500) is :no_glyph
 }
 
+test "neither an award nor a group is labeled with two kinds of digit side by side in a word" {
+  (name, is_labeled) =
+    each(("10⁶ cells", false), ("Log 2₁₀", false), ("SO₄²", false), ("10\u{a0}⁶ H₂O2", true))
+  outcomes = outcomes_for("{name},{name},1", 500, 500)
+  for outcome in [outcomes[1], outcomes[2]] {
+    expect if is_labeled { outcome is :with_amount(_) } else { outcome is :no_glyph }
+  }
+}
+
 fn inked_columns(columns: [Column]) -> List<Column> { columns.filter(column => column != 0) }
 
 test "a label has all of its name, is inside its tile, and is under no other label" (
