@@ -1,8 +1,7 @@
 # Notes
 
 ## Open questions about the spec
-- **Should `10⁶` get a label?** It's drawn as `106`, by the rule that draws `CO₂` as `CO2`. It could be
-  left to the index instead.
+None.
 
 ## Rules that must always hold
 1. Every pixel belongs to exactly one final rectangle.
@@ -14,6 +13,7 @@
 7. A budget that can't be read exactly is refused, and is never overwritten.
 8. An amount whose point may mark thousands is refused, on any line of a budget of any length.
 9. Groups with the same parent and the same tidied name are one group, which holds all of their money.
+10. A label never runs two kinds of digit together into another number.
 
 ## Other rules
 - A negative amount is refused, and so is a budget whose total is zero or above 92233720368547758.07.
@@ -38,6 +38,9 @@
 - Hues go to the outermost level that has more than one rectangle, and repeat after twelve.
 - A group's heading is drawn over its children, whose own labels move below it or are left out.
 - A label breaks only at spaces. Ligatures, superscripts and subscripts are drawn as plain characters.
+- Two digits are still side by side with an accent or an invisible character between them. Full-width,
+  circled and other styled digits count as ordinary, and the one in `㎡` as a superscript.
+- If a rectangle hasn't the height for any label, its row says `no room`, whatever its name is.
 - In the index, any part of a path that a spreadsheet could run as a formula gets a ' before it.
 - The index is UTF-8 with no byte-order mark. If its pipe is closed, the run ends quietly with 141.
 - Each output file is replaced whole or not at all, the picture first.

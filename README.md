@@ -41,6 +41,9 @@ Each faculty has a hue. Whatever would get fewer than `--min-area` pixels (36 by
 small siblings in one pale rectangle, a pool. A label is a whole name, with the amount if that fits
 too. The font has most Latin letters and their common accents. Any other name is only in the index.
 
+Ordinary, superscript and subscript digits are all drawn alike. So a name that has two of those kinds
+side by side in a word, as `10⁶ cells` does, counts as not in the font. `CO₂` and `¹⁴C` are drawn.
+
 ## The index
 | Column | Meaning |
 |-|-|
@@ -98,7 +101,8 @@ Each stage is proved by itself. That main passes each one's answer to the next i
 - A group, an award or a pool gets a label if the font has its name, and that fits below any headings
   in the smallest letters. The font has every name in printable ASCII.
 - Finding a rectangle's name, splitting one that isn't ASCII into words, the amount's text, the
-  letters' shapes, and that every dot of a label is drawn, are only tested.
+  letters' shapes, that two kinds of digit are never run together, and that every dot of a label is
+  drawn, are only tested.
 
 **The index**
 - The list of rows to write has each rectangle and each pooled award once, under its own groups'

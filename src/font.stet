@@ -69,7 +69,7 @@ pub fn ascii_width(byte: u8) -> u8 { ascii_widths[byte] }
 // The width of a word of printable ASCII, which has a blank column between each two letters.
 pub spec fn ascii_word_width(word: [u8]) -> Int { word.sum(byte => Int(ascii_width(byte)) + 1) - 1 }
 
-// Returns a word's pixels, or none if the font can't draw all of it.
+// Returns a word's pixels, or none if the font can't draw all of it or would change a number in it.
 pub fn typeset(word: Str) -> List<Column>? {
   claim if word.size > 0 and every byte in word.bytes { '!' <= byte <= '~' } {
     result is some(columns) and columns.size == ascii_word_width(word.bytes)
@@ -92,11 +92,13 @@ pub fn typeset(word: Str) -> List<Column>? {
 
 // Gives the same answer as `typeset`, without its shortcut for ASCII.
 pub fn typeset_unicode(word: Str) -> List<Column>? {
+  if mixes_digits(word) { return none }
+
   var letters = List<List<Column>>(), previous = Char(' ')
   for character in unicode.nfkd(word).chars {
     if unicode.is_default_ignorable(character) { continue }
     glyph = try glyphs.get(character)
-    if unicode.category(character) is :nonspacing_mark {
+    if is_accent(character) {
       var letter = try letters.pop()
       if previous == 'i' and is_above(glyph) { letter = try glyphs.get('ı') }
       letters.push(try with_accent(letter, glyph))
@@ -115,6 +117,38 @@ pub fn typeset_unicode(word: Str) -> List<Column>? {
 
   columns
 }
+
+type DigitKind = ordinary | superscript | subscript
+
+// The kind of any digits that a character is drawn with.
+table digit_kind(character: Char) -> DigitKind {
+  '⁰' or '¹' or '²' or '³' or '⁴'..='⁹' => :superscript
+  '㍸' or '㍹' or '㎟'..='㎦'           => :superscript
+  '₀'..='₉'                             => :subscript
+  else                                  => :ordinary
+}
+
+// Whether digits of two kinds would be side by side. The font draws every kind alike, so 10⁶ would
+// read as 106. An accent or an invisible character doesn't keep them apart.
+fn mixes_digits(word: Str) -> Bool {
+  if word.char_list().all(each => digit_kind(each) is :ordinary) { return false }
+
+  var last_digit: DigitKind? = none
+  for character in word.chars {
+    for part in unicode.nfkd("{character}").chars {
+      if part.is_digit() {
+        if last_digit is some(kind) and kind != digit_kind(character) { return true }
+        last_digit = digit_kind(character)
+      } else if not unicode.is_default_ignorable(part) and not is_accent(part) {
+        last_digit = none
+      }
+    }
+  }
+
+  false
+}
+
+fn is_accent(character: Char) -> Bool { unicode.category(character) is :nonspacing_mark }
 
 // Returns the rows that have any ink.
 fn rows_of(glyph: [Column]) -> Column {
