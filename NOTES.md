@@ -42,7 +42,7 @@ None.
   circled and other styled digits count as ordinary, and the one in `㎡` as a superscript.
 - If a rectangle hasn't the height for any label, its row says `no room`, whatever its name is.
 - In the index, any part of a path that a spreadsheet could run as a formula gets a ' before it.
-- The index is UTF-8 with no byte-order mark. If its pipe is closed, the run ends quietly with 141.
+- If the index's pipe is closed, the run ends quietly with 141.
 - Each output file is replaced whole or not at all, the picture first.
 - The budget, the picture and the index can't share a file, even by a redirection. That's refused
   before anything is written, or if both outputs name one new file, once the picture is.

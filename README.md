@@ -56,6 +56,9 @@ side by side in a word, as `10⁶ cells` does, counts as not in the font. `CO₂
 
 The `award` and `pool` rows add up to the total, and so do the `award` and `pooled` rows.
 
+The index is UTF-8. It begins with a byte-order mark, which Excel needs to read accents, just if the
+budget did.
+
 ## Limits
 - A header is required, and any words will do. So in a budget without one, a first award whose amount
   has letters, as `TBC` or `50k` does, is taken for the header and lost.

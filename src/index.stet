@@ -8,7 +8,7 @@ import ./layout { Run }
 import ./names { Names }
 import ./outline { Outline, Stretch }
 
-pub const header = "id,parent,kind,path,amount,awards,x,y,width,height,label\n"
+const column_names = "id,parent,kind,path,amount,awards,x,y,width,height,label\n"
 
 // The most bytes in a row's numbers, quotes and label.
 const longest_rest = 128
@@ -21,19 +21,33 @@ pub type Index {
   names: read Names,
   ids: List<Size>,
   outline: Outline,
+  has_byte_order_mark: Bool,
 }
 
 pub fn Index.new(
   runs: [Run],
   outcomes: [Outcomes],
   names: Names,
+  has_byte_order_mark: Bool,
   part_size: Int = 1 << 17,
 ) -> Index {
   require outcomes.size == runs.size
   proved require layout.are_nested(runs)
 
   ids = layout.first_ids(runs)
-  Index { runs, outcomes, names, outline: outline.of(runs, ids, part_size), ids }
+  Index {
+    runs,
+    outcomes,
+    names,
+    outline: outline.of(runs, ids, part_size),
+    ids,
+    has_byte_order_mark,
+  }
+}
+
+// Excel needs a byte-order mark to read accents, and some other programs can't read one.
+pub fn Index.header(self) -> Text {
+  if @has_byte_order_mark { "\u{feff}{column_names}" } else { column_names }
 }
 
 // The index is `header`, and then each of the parts.

@@ -2,11 +2,11 @@ import ./budget { Budget }
 import ./samples { picture }
 
 fn rows_for(awards: Str) -> List<Text> {
-  Budget { root, names } = samples.read_budget("Faculty,Department,Award,Amount\n{awards}")
+  Budget { root, names, .. } = samples.read_budget("Faculty,Department,Award,Amount\n{awards}")
   runs = layout.lay_out(root, picture(20, 10), 30)
   outcomes = labels.place(runs, names)
   var out = Buffer.new()
-  Index.new(runs, outcomes, names).write_part(0, edit out)
+  Index.new(runs, outcomes, names, false).write_part(0, edit out)
   out.bytes().utf8_lossy().lines().map(line => copy line)
 }
 

@@ -27,7 +27,7 @@ fn tile_outcomes(runs: [Run], names: Names) -> List<Outcome> {
 }
 
 fn outcomes_for(rows: Str, width: Int, height: Int) -> List<Outcome> {
-  Budget { root, names } = samples.read_budget("Faculty,Award,Amount\n{rows}")
+  Budget { root, names, .. } = samples.read_budget("Faculty,Award,Amount\n{rows}")
   tile_outcomes(layout.lay_out(root, picture(width, height), 1), names)
 }
 
@@ -61,7 +61,7 @@ test "an award's label goes below its group's heading" {
 }
 
 test "a pool says how many awards it holds" {
-  Budget { root, names } = samples.read_budget("A,B\na,1\nb,2")
+  Budget { root, names, .. } = samples.read_budget("A,B\na,1\nb,2")
   expect tile_outcomes(layout.lay_out(root, picture(100, 50), 5000), names)[1]
       is :with_amount(label)
     and label.lines == [set("2 small awards"), set("3")]
@@ -87,7 +87,7 @@ test "a label has all of its name, is inside its tile, and is under no other lab
   width: ScreenSide,
   height: ScreenSide,
 ) {
-  Budget { root, names } = any_budget(seed)
+  Budget { root, names, .. } = any_budget(seed)
   runs = layout.lay_out(root, picture(width, height), 36)
   tiles = tiles_of(runs)
   var frames = List<Rect>()

@@ -40,7 +40,7 @@ test "final tiles fill the picture, and children fill their parent" (
 }
 
 test "each award is in exactly one final tile" (seed: u32, side: SmallSide, min_area: SmallSide) {
-  Budget { root, names } = any_budget(seed)
+  Budget { root, names, .. } = any_budget(seed)
   var found = List<Text>()
   for run in lay_out(root, picture(side, side), min_area) {
     match run.piece.content {

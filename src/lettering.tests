@@ -14,7 +14,7 @@ fn drawn(label: Label, width: Int, height: Int) -> Canvas {
 }
 
 test "a centered label has white letters with an outline" {
-  Budget { root, names } = samples.read_budget("Award,Amount\nTo,1")
+  Budget { root, names, .. } = samples.read_budget("Award,Amount\nTo,1")
   outcomes = labels.place(layout.lay_out(root, picture(14, 16), 1), names)
   canvas = drawn(outcomes[1][0].1.label() else panic("it fits"), 14, 16)
   rows = List.filled_by(9, y => {
@@ -44,7 +44,7 @@ test "all of a label is drawn, and nothing outside its frame changes" (
   height: ScreenSide,
   choice: u8,
 ) {
-  Budget { root, names } = any_budget(seed)
+  Budget { root, names, .. } = any_budget(seed)
   placed = labels.place(layout.lay_out(root, picture(width, height), 36), names)
     .flat_map(outcomes => outcomes.map(entry => copy entry.1))
     .filter(outcome => outcome.label() is not none)

@@ -112,7 +112,7 @@ fn check_differ(output: io.Stat?, kept: io.Stat?, message: Str) {
 }
 
 fn run(options: Options) {
-  Budget { root, names } = read_budget(options) catch e {
+  Budget { root, names, has_byte_order_mark } = read_budget(options) catch e {
     fail match e {
       sheet.Refusal(refusal) => Failure.bad_budget(refusal.message())
       io.Error(error) => Failure.read_failed("{error}")
@@ -125,7 +125,7 @@ fn run(options: Options) {
   runs = layout.lay_out(root, whole, options.min_area)
   (stacks, outcomes) = (cushion.stacks(runs), labels.place(runs, names))
   bands = picture.Picture.new(whole, picture.band_height_for(whole), stacks, outcomes)
-  rows = index.Index.new(runs, outcomes, names)
+  rows = index.Index.new(runs, outcomes, names, has_byte_order_mark)
   save(Outputs { picture: bands, index: rows }, options)
 }
 

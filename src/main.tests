@@ -171,6 +171,20 @@ test "the picture and the index are saved" with scenarios {
   })
 }
 
+test "the index begins with a byte-order mark if the budget does" with scenarios {
+  marked = "\u{feff}Award,Amount\nÉtude,500\n"
+  expected = "\u{feff}id,parent,kind,path,amount,awards,x,y,width,height,label\n"
+    + "0,,total,,500.00,1,0,0,600,200,\n1,0,award,Étude,500.00,1,0,0,600,200,name and amount\n"
+  (file, input) = each(("budget.csv", ""), ("", marked))
+  command = "{file} --out map.png --width 600 --height 200"
+  with_tool(() => {
+    write_file("budget.csv", marked)
+    expect run_command(command, input: input) == CommandResult { stdout: expected }
+    expect run_command("{command} --index map.csv", input: input) == CommandResult {}
+    expect read_file("map.csv") == expected
+  })
+}
+
 test "no output overwrites the budget or the other output" with scenarios {
   with_tool(() => {
     expect run_command("in.csv -o ./in.csv") == refusal(2, "--out would overwrite the budget")

@@ -44,6 +44,6 @@ pub fn Outputs.write_picture<E>(self, add: fn([u8]) fails E) {
 }
 
 pub fn Outputs.write_index<E>(self, add: fn([u8]) fails E) {
-  add(index.header)
+  add(@index.header())
   @pass_on(@picture.band_count(), @piece_count(), piece => add(piece.bytes.bytes()))
 }

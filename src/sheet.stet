@@ -69,6 +69,7 @@ pub type Builder {
   names: Names = Names.new(),
   column_count: Size? = none,  // known once the header has been read
   line_count: Size = 0,
+  has_byte_order_mark: Bool = false,
   refusal: Refusal? = none,
   unfinished: List<u8> = [],   // the start of a row
   is_in_quotes: Bool = false,  // at the end of `unfinished`
@@ -184,6 +185,7 @@ fn Builder.add_plainly(edit self, rows: [u8]) {
 fn Builder.add_rows(edit self, text: Str) {
   // The reader drops a byte-order mark that starts its text, which is only right on the first line.
   (guarded, lines_before) = if @line_count == 0 {
+    @has_byte_order_mark = text.starts_with("\u{feff}")
     (copy text, 0)
   } else {
     ("\n{text}", @line_count - 1)
@@ -292,8 +294,8 @@ pub fn Builder.finish(take self) -> Budget {
   @add_plainly(@unfinished.take())
   if @refusal is some(refusal) { fail refusal }
   if @total == 0 { fail Refusal.nothing_to_draw }
-  Builder { groups, names, .. } = take self
-  Budget { root: close(groups), names }
+  Builder { groups, names, has_byte_order_mark, .. } = take self
+  Budget { root: close(groups), names, has_byte_order_mark }
 }
 
 // Returns the whole budget's group.

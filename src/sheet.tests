@@ -186,6 +186,12 @@ test "U+FEFF is only a byte-order mark on the first line" {
     == " 3.00 (\u{feff}x 2.00, \u{feff}y 1.00)"
 }
 
+test "a budget has a byte-order mark just if that's its first character, wherever it's cut" {
+  (mark, above) = (each("", "\u{feff}"), each("", "\n\u{feff}", " \u{feff}\n", "\"\n\u{feff}\"\n"))
+  whole = read_budget("{mark}{above}Award,Amount\n\u{feff}a,1", each(1..30))
+  expect whole.has_byte_order_mark == (mark != "")
+}
+
 fn outcome_of(take builder: Builder) -> Text {
   outline(builder.finish()) catch refusal { refusal.message() }
 }

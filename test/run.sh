@@ -92,6 +92,22 @@ awk 'BEGIN {
 expect_text expected '0,,total,,1500000.00,30000,'
 "$PROGRAM" -o map.png < long.csv | cmp - expected
 cat long.csv | "$PROGRAM" -o map.png | cmp - expected
+
+# The index has the budget's byte-order mark, however that's supplied.
+for budget in in.csv long.csv; do
+  { printf '\357\273\277'; cat $budget; } > marked.csv
+  { printf '\357\273\277'; "$PROGRAM" $budget -o map.png; } > expected
+  "$PROGRAM" marked.csv -o map.png --index map.csv
+  cmp map.csv expected
+  "$PROGRAM" -o map.png < marked.csv | cmp - expected
+  cat marked.csv | "$PROGRAM" -o map.png | cmp - expected
+  cat marked.csv | "$PROGRAM" /dev/stdin -o map.png | cmp - expected
+done
+
+# A mistake is found on any line of a long budget.
+sed '45001s/,[0-9.]*$/,250.000/' long.csv > doubtful.csv
+expect_exit 1 "$PROGRAM" doubtful.csv -o map.png
+expect_text err 'line 44999: the point may mark thousands'
 echo 'G,Refund,-1' >> long.csv
 expect_exit 1 "$PROGRAM" long.csv -o map.png
 expect_text err 'line 90002: a negative amount'

@@ -43,21 +43,22 @@ fn plain_answer(input: [u8], whole: Rect, min_area: Int) -> Answer {
     if outcome.label() is some(label) { lettering.draw(label, edit canvas) }
   }
 
+  if text.starts_with("\u{feff}") { rows.extend("\u{feff}") }
   index.write(tiles, outcomes, row => rows.extend(row))
   :drawn(rows.utf8_lossy(), canvas.rgb())
 }
 
 fn fast_answer(input: [u8], whole: Rect, min_area: Int, band_height: Int) -> Answer {
   chunk_size = 1 + input.size / (1 + input.size % 7)
-  Budget { root, names } = read_budget(input, chunk_size) catch refusal {
+  Budget { root, names, has_byte_order_mark } = read_budget(input, chunk_size) catch refusal {
     return :refused(refusal.message())
   }
 
   runs = fast_layout.lay_out(root, whole, min_area)
   (stacks, outcomes) = (fast_cushion.stacks(runs), fast_labels.place(runs, names))
   var rows = Buffer.new(), file = Buffer.new(), checksum = Checksum.new()
-  listing = fast_index.Index.new(runs, outcomes, names, part_size: 2000)
-  rows.add(fast_index.header)
+  listing = fast_index.Index.new(runs, outcomes, names, has_byte_order_mark, part_size: 2000)
+  rows.add(listing.header())
   for number in 0..listing.part_count() { listing.write_part(number, edit rows) }
 
   var canvas = fast_canvas.Canvas.new(picture(1, 1))
@@ -233,7 +234,7 @@ test "the labels of a picture of any size" (seed: u32, width: Side, height: Side
   levels = rng.below(4)
   input = if seed % 4 == 0 { copy example } else { any_sheet(edit rng, 1 + seed % 50, levels) }
   whole = picture(max_side + 1 - width, max_side + 1 - height)
-  Budget { root, names } = read_budget(input) catch :nothing_to_draw { return }
+  Budget { root, names, .. } = read_budget(input) catch :nothing_to_draw { return }
   runs = fast_layout.lay_out(root, whole, 36)
   var found = List<(Size, Rect, Int, List<List<u16>>)>()
   ids = fast_layout.first_ids(runs)
