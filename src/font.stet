@@ -120,7 +120,7 @@ pub fn typeset_unicode(word: Str) -> List<Column>? {
 
 type DigitKind = ordinary | superscript | subscript
 
-// The kind of any digits that a character is drawn with.
+// The kind of any digits that a character is drawn with. A unit such as ㎡ ends in a superscript.
 table digit_kind(character: Char) -> DigitKind {
   '⁰' or '¹' or '²' or '³' or '⁴'..='⁹' => :superscript
   '㍸' or '㍹' or '㎟'..='㎦'           => :superscript

@@ -18,7 +18,8 @@ pub fn is_blank(cell: Str) -> Bool {
   true
 }
 
-// Spellings that look the same give the same name. It's empty if the cell is blank.
+// Spellings that differ only in their kind of space, dropped characters or how an accent is encoded
+// give the same name. It's empty if the cell is blank.
 pub fn group_name(cell: Str) -> Text {
   if is_blank(cell) { return "" }
   var spaced = ""
