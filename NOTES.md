@@ -6,19 +6,34 @@ None.
 ## Rules that must always hold
 1. Every pixel belongs to exactly one final rectangle.
 2. Children exactly fill their parent, with no border or gap between them.
-3. No award vanishes: each is drawn or pooled with its siblings, once, and the totals are exact.
+3. No award vanishes: each kept row is drawn or pooled with its siblings, once, and the totals are
+   exact.
 4. An award that's large enough to draw is never pooled, and its area follows its amount.
 5. A label appears only if it fits completely: inside its rectangle, uncut, and under no other label.
 6. The index describes the picture that was drawn.
 7. A budget that can't be read exactly is refused, and is never overwritten.
-8. An amount whose point may mark thousands is refused, on any line of a budget of any length.
+8. An amount whose point may mark thousands is refused, with or without a currency sign, in any kept
+   row of a budget of any length.
 9. Groups with the same parent and the same tidied name are one group, which holds all of their money.
 10. A label never runs two kinds of digit together into another number.
+11. The picture and the index are exactly those of the budget cut down by hand to the kept rows, the
+    chosen columns and plain amounts.
+12. Amounts with different currency signs are never added together.
+13. A run never succeeds with an `--only` value that matches no row.
 
 ## Other rules
 - A negative amount is refused, and so is a budget whose total is zero or above 92233720368547758.07.
-- A first row is refused unless its last cell has a word or is a currency sign, since it may be an
-  award. So a blank, `1,200`, `$5` and even a year are refused there.
+- Without `--name` and `--amount`, a first row is refused unless its last cell has a word or is a
+  currency sign, since it may be an award. So a blank, `1,200`, `$5` and even a year are refused
+  there. That comes before any heading is looked for.
+- A heading that's blank or chosen twice is refused before the budget is read. One that matches no
+  column or several is a mistake in the header, so bytes that aren't UTF-8 outrank it, with exit 1.
+- A budget with no rows at all has no header to look in, and gives exit 1 whatever the headings are.
+- The header and empty rows match no `--only` value, not even an empty one. The message lists every
+  value that matches no row.
+- If `--name`, `--amount` or `--currency` is repeated, the last one counts, as for `--width`.
+- A currency symbol is one character that Unicode classes as one, so `US$` and `kr` aren't. `￡` is a
+  different sign from `£`.
 - An award needs a name. A blank group can't have a named one inside it, as merged cells would give.
 - Rows with the same names stay separate awards.
 - Spaces around a cell and empty rows are ignored. Case matters in a name, but not how an accent is
