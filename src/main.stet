@@ -10,6 +10,7 @@ import io
 import system { Disk, Fs }
 import tasks
 import ./budget { Budget }
+import ./choices { Choices }
 import ./cushion
 import ./index
 import ./labels
@@ -29,39 +30,63 @@ data Options {
   width: Side = 1920,      // the picture's width in pixels
   height: Side = 1080,     // the picture's height in pixels
   min_area: MinArea = 36,  // pool whatever would get fewer pixels than this
+  group: List<Text>,       // a column of groups, repeated from the outermost in
+  name: Text?,             // the column of the awards' names
+  amount: Text?,           // the column of their amounts
+}
+  where (name is none) == (amount is none) and (group.is_empty() or name is not none),
+    "to choose columns, both --name and --amount are needed"
+
+Options is cli.Cli {
+  file as "FILE",
+  out as "-o --out",
+  group as "--group HEADING",
+  name as "--name HEADING",
+  amount as "--amount HEADING"
 }
 
-Options is cli.Cli { file as "FILE", out as "-o --out" }
+fn Options.choices(self) -> Choices {
+  var columns = @group
+  if @name is some(name) and @amount is some(amount) { columns.append([name, amount]) }
+  Choices { columns }
+}
 
-type Failure = bad_budget(Text) | read_failed(Text) | same_file(Text) | write_failed(Text)
+type Failure =
+  | bad_budget(Text)
+  | bad_option(Text)
+  | read_failed(Text)
+  | same_file(Text)
+  | write_failed(Text)
 
 const chunk_size = 1 << 17
 
-fn read_budget(options: Options) -> Budget {
+fn read_budget(options: Options, choices: Choices) -> Budget {
   file = if options.file is some(named) {
     io.open(named.path())
   } else {
-    io.open_stdin() else return read_stream(io.stdin())
+    io.open_stdin() else return read_stream(io.stdin(), choices)
   }
 
   stat = file.stat()
-  if stat.kind is not :file { return read_stream(file.into_reader()) }
+  if stat.kind is not :file { return read_stream(file.into_reader(), choices) }
   if stat.size > chunk_size {
-    return file.fail_if_changed(() => read_long_file(file)) catch _ { read_whole_file(file) }
+    return file.fail_if_changed(() => read_long_file(file, choices)) catch _ {
+      read_whole_file(file, choices)
+    }
   }
 
   // A small job would be over before more threads had started.
   if options.width * options.height < 1 << 19 { cores.at_most(1) }
-  read_whole_file(file)
+  read_whole_file(file, choices)
 }
 
 // Each core reads its own chunks, which is faster than taking turns.
-fn read_long_file(file: io.File) -> Budget {
+fn read_long_file(file: io.File, choices: Choices) -> Budget {
   size = file.size()
   builder = cores.fold(
     List.filled_by(size.ceil_div(chunk_size), number => number * chunk_size),
     :in_order,
-    Builder.new(),
+    Builder.new(choices),
     at => sheet.scan(file.read_exact(at, min(chunk_size, size - at)) else fail file.error(:busy)),
     (edit so_far, take chunk) => so_far.add(chunk),
   )
@@ -69,18 +94,18 @@ fn read_long_file(file: io.File) -> Budget {
 }
 
 // This starts again if the file changes while it's being read.
-fn read_whole_file(file: io.File) -> Budget {
-  var builder = Builder.new()
+fn read_whole_file(file: io.File, choices: Choices) -> Budget {
+  var builder = Builder.new(choices)
   builder.add(sheet.scan(file.read_all()))
   builder.finish()
 }
 
-fn read_stream(take input: io.Reader) -> Budget {
+fn read_stream(take input: io.Reader, choices: Choices) -> Budget {
   (builder, _) = cores.fold_stream(
     input,
     (edit rest) => rest.next(),
     :in_order,
-    Builder.new(),
+    Builder.new(choices),
     (take bytes) => sheet.scan(bytes),
     (edit so_far, take chunk) => so_far.add(chunk),
   )
@@ -112,8 +137,11 @@ fn check_differ(output: io.Stat?, kept: io.Stat?, message: Str) {
 }
 
 fn run(options: Options) {
-  Budget { root, names, has_byte_order_mark } = read_budget(options) catch e {
+  choices = options.choices()
+  choices.check() catch e { fail Failure.bad_option(e.message()) }
+  Budget { root, names, has_byte_order_mark } = read_budget(options, choices) catch e {
     fail match e {
+      sheet.Refusal(:bad_heading(error)) => Failure.bad_option(error.message())
       sheet.Refusal(refusal) => Failure.bad_budget(refusal.message())
       io.Error(error) => Failure.read_failed("{error}")
     }
@@ -215,6 +243,7 @@ fn main() -> u8 {
   run(options) catch failure {
     return match failure {
       :bad_budget(message) => report_error(1, message)
+      :bad_option(message) => report_error(2, message)
       :read_failed(message) => report_error(2, message)
       :same_file(message) => report_error(2, message)
       :write_failed(message) => report_error(3, message)

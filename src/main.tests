@@ -228,6 +228,84 @@ test "a million cells aren't labeled as 106" with scenarios {
   })
 }
 
+// Returns the index's rows below its header, and what's on standard error.
+fn draw_export(options: Str, input: Str) -> (List<Text>, Text) {
+  outcome = run_command("--out map.png --width 600 --height 200 {options}", input: input)
+  expect outcome.exit_code == 0
+  (outcome.stdout.lines()[1..].map(row => copy row), outcome.stderr)
+}
+
+fn expect_refused(options: Str, input: Str, exit_code: u8, message: Str) {
+  expect draw("--index map.csv {options}", input: input) == refusal(exit_code, message)
+  expect read_file_bytes("map.png") is none and read_file("map.csv") is none
+}
+
+test "columns are chosen by their headings, and the others may hold anything" with scenarios {
+  with_tool(() => {
+    export = "Project\u{a0} title,Notes,Notes,,Funder,2026/27\n"
+      + "A,\"x, y\",,1,Trust,500\nB,,TBC,,Trust,400\nC,-5,,,,300\n"
+    (rows, log) = draw_export("--amount 2026/27 --name 'Project title' --group Funder", export)
+    expect log == ""
+      and rows == [
+        "0,,total,,1200.00,3,0,0,600,200,",
+        "1,0,group,Trust,900.00,2,0,0,450,200,name and amount",
+        "2,1,award,Trust / A,500.00,1,0,0,250,200,name and amount",
+        "3,1,award,Trust / B,400.00,1,250,0,200,200,name and amount",
+        "4,0,award,C,300.00,1,450,0,150,200,name and amount",
+      ]
+  })
+}
+
+test "with no --group there are no groups" with scenarios {
+  with_tool(() => {
+    expect draw("in.csv --name Award --amount Amount")
+      == draw("", input: "Award,Amount\nOpera,100\nLaser,200\nLens,100\n")
+  })
+}
+
+test "choosing any column takes both a name and an amount" with scenarios {
+  with_tool(() => {
+    name_or_amount = each("--name Award", "--amount Amount", "")
+    group = if name_or_amount == "" or each(false, true) { "--group Faculty" } else { "" }
+    outcome = draw("in.csv {name_or_amount} {group}")
+    expect outcome.exit_code == 2 and outcome.stderr.contains("both --name and --amount")
+  })
+}
+
+test "a heading has to name one column, which is only chosen once" with scenarios {
+  with_tool(() => {
+    expect_refused(
+      "--name Title --amount Value",
+      "Title,Value,Value\nA,500,400\n",
+      2,
+      "the heading \"Value\" matches more than one column",
+    )
+    for (options, complaint) in [
+      ("--name title --amount Value", "\"title\" matches no column"),
+      ("--name Title --amount Value --group Notes", "\"Notes\" matches more than one column"),
+      ("--name '' --amount Value", "\"\" is blank"),
+      ("--name Title --amount Value --group ' '", "\" \" is blank"),
+      ("--name Value --amount Value", "\"Value\" is chosen twice"),
+      ("--name Title --amount Value --group 'Title '", "\"Title\" is chosen twice"),
+      ("--name Title --amount Value --group Ref --group Ref", "\"Ref\" is chosen twice"),
+    ] {
+      export = "Ref,Title,Value,,Notes, Notes\nR1,A,500,,,\n"
+      expect_refused(options, export, 2, "the heading {complaint}")
+    }
+  })
+}
+
+test "a row isn't empty just because its chosen cells are" with scenarios {
+  with_tool(() => {
+    expect_refused(
+      "--name Title --amount Value",
+      "Ref,Title,Value\nR1,A,500\nR2,,\n",
+      1,
+      "line 3: expected an amount such as 1200 or 1200.50",
+    )
+  })
+}
+
 // Both outputs exist already, and hold "old".
 fn with_old_outputs(core_count: Int, budget_text: Str, scene: fn()) {
   scenarios.run(

@@ -1,6 +1,7 @@
 // Budgets for the other modules' tests.
 import random
 import ./budget { Award, Budget, Children, Group, Money }
+import ./choices { Choices }
 import ./layout { Run }
 import ./names { Names }
 import ./rect { Rect }
@@ -10,8 +11,8 @@ pub type SmallSide = Int where 1 <= it <= 48
 
 pub fn picture(width: Int, height: Int) -> Rect { Rect { x: 0, y: 0, width, height } }
 
-pub fn read_budget(input: [u8], chunk_size: Size = 1000) -> Budget {
-  var builder = sheet.Builder.new()
+pub fn read_budget(input: [u8], chunk_size: Size = 1000, choices: Choices = Choices {}) -> Budget {
+  var builder = sheet.Builder.new(choices)
   for chunk in input.chunks(chunk_size) { builder.add(sheet.scan(chunk)) }
   builder.finish()
 }

@@ -1,5 +1,5 @@
 // Reads a budget from CSV. Below a header, each row is one award: the groups that hold it from the
-// outermost in, then its name, and then its amount.
+// outermost in, then its name, and then its amount. An export's rows are cut down to that first.
 part proofs/sheet
 
 import csv
@@ -7,6 +7,8 @@ import parallel
 import unicode
 import ./batch { Batch }
 import ./budget { Amount, Award, Budget, Group, Money }
+import ./choices { Choices }
+import ./headings { BadHeading }
 import ./names { Names }
 import ./tidy
 
@@ -25,6 +27,7 @@ pub table Problem  | message: Str {
 pub type Refusal =
   | not_utf8
   | bad_csv(csv.ParseError)
+  | bad_heading(BadHeading)
   | bad_row(line: Int, Problem)
   | nothing_to_draw
 
@@ -32,6 +35,7 @@ pub fn Refusal.message(self) -> Text {
   match self {
     :not_utf8 => "the budget isn't UTF-8"
     :bad_csv(error) => "{error}"
+    :bad_heading(error) => error.message()
     :bad_row(line, problem) => "line {line}: {problem.message}"
     :nothing_to_draw => "the budget has no money to draw"
   }
@@ -62,12 +66,14 @@ spec fn copies_added(groups: [OpenGroup], path: [Text], award: Award) -> Int {
 }
 
 pub type Builder {
+  choices: Choices,
   groups: List<OpenGroup> = [OpenGroup { name: "", parent: 0 }],
   positions: Map<(Size, Text), Size> = Map(),  // by a group's parent and name
   by_prefix: Map<List<u8>, Size> = Map(),      // by how a row spells its groups
   total: Amount = 0,
   names: Names = Names.new(),
-  column_count: Size? = none,  // known once the header has been read
+  column_count: Size? = none,       // known once the header has been read
+  chosen_columns: List<Size> = [],  // where the header has those of `choices`
   line_count: Size = 0,
   has_byte_order_mark: Bool = false,
   refusal: Refusal? = none,
@@ -81,7 +87,7 @@ pub type Builder {
   // So groups with the same name and the same parent are one group.
   claim every at in 1..@groups.size { @positions.get((@groups[at].parent, @groups[at].name)) == at }
 
-pub fn Builder.new() -> Builder { Builder {} }
+pub fn Builder.new(take choices: Choices = Choices {}) -> Builder { Builder { choices } }
 
 // Some of the input, cut anywhere. `rows` are its whole lines, from `start` to `end`, as they read
 // if `start` isn't inside quotes.
@@ -122,8 +128,9 @@ fn end_of_rows(bytes: [u8], ends_in_quotes: Bool) -> Size? {
   none
 }
 
-// Returns false, having added no award, if the batch has a mistake.
+// Returns false, having added no award, if the batch has a mistake or has to be cut down.
 fn Builder.add_batch(edit self, take found: Batch?) -> Bool {
+  if not @choices.takes_everything() { return false }
   var rows = found else return false
   if @refusal is not none or @column_count != rows.column_count { return false }
   total = @total.checked_add(rows.total) else return false
@@ -198,7 +205,12 @@ fn Builder.add_rows(edit self, text: Str) {
     }
 
     if not has_row { return }
-    @add_row(reader.row) catch problem { fail Refusal.bad_row(lines_before + reader.line, problem) }
+    @add_row(reader.row) catch e {
+      fail match e {
+        Problem(problem) => Refusal.bad_row(lines_before + reader.line, problem)
+        BadHeading(error) => Refusal.bad_heading(error)
+      }
+    }
   }
 }
 
@@ -237,13 +249,19 @@ pub fn read_amount(cell: Str) -> Amount {
 
 fn Builder.add_row(edit self, cells: [Text]) {
   if cells.all(cell => tidy.is_blank(cell)) { return }
-  column_count = @column_count else {
-    check_header(cells)
-    @column_count = cells.size
-    return
-  }
-
+  column_count = @column_count else return @read_header(cells)
   if cells.size != column_count { fail Problem.wrong_cell_count }
+  if @chosen_columns.is_empty() { return @add_award(cells) }
+  @add_award(@chosen_columns.map(at => cells[at]))
+}
+
+fn Builder.read_header(edit self, cells: [Text]) {
+  if @choices.columns.is_empty() { check_header(cells) }
+  @chosen_columns = @choices.columns.map(heading => headings.column_of(heading, cells))
+  @column_count = cells.size
+}
+
+fn Builder.add_award(edit self, cells: [Text]) {
   amount = read_amount(cells[cells.size - 1])
   @total = @total.checked_add(amount) else fail Problem.total_too_large
   name = tidy.award_name(cells[cells.size - 2])

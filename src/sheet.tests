@@ -270,3 +270,22 @@ test "damaged input is read or refused, and never panics" (position: u8, new_byt
   whole = read_budget(input.utf8_lossy()) catch _ { return }
   expect whole.root.amount > 0
 }
+
+// A batch would take the last two columns, which here hold a name and an amount too.
+test "the chosen columns are read in the order that they're given, however the export is cut" {
+  export = "Title,Unit,Value,School,Ref,2027\n" + "a,Music,2,Arts,R1,70.00\n".repeat(100)
+  whole = read_budget(export, each(1, 50, 1500, 10_000), Choices {
+    columns: ["School", "Unit", "Title", "Value"],
+  })
+
+  awards = List.filled(100, "a 2.00").join(", ")
+  expect outline(whole) == " 200.00 (Arts 200.00 (Music 200.00 ({awards})))"
+}
+
+test "a heading matches however it's spelled, on either side" (seed: u32) {
+  var rng = random.new(seed)
+  export = "{any_spelling(edit rng, "Coût total")},coût total,Title\n2,3,a\n"
+  heading = any_spelling(edit rng, "Coût total").trim_chars("\"")
+  whole = read_budget(export, choices: Choices { columns: ["Title", heading] })
+  expect outline(whole) == " 2.00 (a 2.00)"
+}
