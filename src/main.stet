@@ -11,6 +11,7 @@ import system { Disk, Fs }
 import tasks
 import ./budget { Budget }
 import ./choices { Choices }
+import ./currency { Sign }
 import ./cushion
 import ./index
 import ./labels
@@ -33,6 +34,7 @@ data Options {
   group: List<Text>,       // a column of groups, repeated from the outermost in
   name: Text?,             // the column of the awards' names
   amount: Text?,           // the column of their amounts
+  currency: Sign?,         // read amounts that have this sign, or commas between thousands
 }
   where (name is none) == (amount is none) and (group.is_empty() or name is not none),
     "to choose columns, both --name and --amount are needed"
@@ -42,13 +44,14 @@ Options is cli.Cli {
   out as "-o --out",
   group as "--group HEADING",
   name as "--name HEADING",
-  amount as "--amount HEADING"
+  amount as "--amount HEADING",
+  currency as "--currency SIGN"
 }
 
 fn Options.choices(self) -> Choices {
   var columns = @group
   if @name is some(name) and @amount is some(amount) { columns.append([name, amount]) }
-  Choices { columns }
+  Choices { columns, currency: @currency }
 }
 
 type Failure =

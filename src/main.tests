@@ -306,6 +306,33 @@ test "a row isn't empty just because its chosen cells are" with scenarios {
   })
 }
 
+test "amounts with a currency are drawn as plain ones are" with scenarios {
+  with_tool(() => {
+    expect draw("--currency €", input: "Award,Amount\nA,\"€1,200.00\"\nB,€ 250\n")
+      == draw("", input: "Award,Amount\nA,1200\nB,250\n")
+  })
+}
+
+test "a point that may mark thousands is refused after a sign too" with scenarios {
+  with_tool(() => {
+    expect_refused(
+      "--currency €",
+      "Award,Amount\nA,\"€1,200.00\"\nB,€250.000\n",
+      1,
+      "line 3: the point may mark thousands, so write an amount as 1200 or 1.20",
+    )
+  })
+}
+
+test "a currency is one symbol" with scenarios {
+  with_tool(() => {
+    for sign in ["", "GBP", "US$", "££", "£ ", "R", "1", ",", "#"] {
+      outcome = draw("in.csv --currency '{sign}'")
+      expect outcome.exit_code == 2 and outcome.stderr.contains("one currency symbol")
+    }
+  })
+}
+
 // Both outputs exist already, and hold "old".
 fn with_old_outputs(core_count: Int, budget_text: Str, scene: fn()) {
   scenarios.run(

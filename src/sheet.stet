@@ -8,6 +8,7 @@ import unicode
 import ./batch { Batch }
 import ./budget { Amount, Award, Budget, Group, Money }
 import ./choices { Choices }
+import ./currency { Sign }
 import ./headings { BadHeading }
 import ./names { Names }
 import ./tidy
@@ -223,7 +224,7 @@ fn check_header(cells: [Text]) {
 
 // A heading is a currency sign, or has a letter that can't be an exponent's.
 fn is_heading(cell: [Char]) -> Bool {
-  if cell is [sign] and unicode.category(sign) is :currency_symbol { return true }
+  if currency.is_sign(cell) { return true }
   has_digit = cell.any(each => each.is_digit())
   cell.any(each => unicode.is_letter(each) and not (has_digit and each is 'e' | 'E'))
 }
@@ -247,6 +248,10 @@ pub fn read_amount(cell: Str) -> Amount {
   Amount.of(money) else fail Problem.negative_amount
 }
 
+fn read_currency_amount(cell: Str, sign: Sign) -> Amount {
+  read_amount(currency.plain_figure(cell, sign) else fail Problem.bad_amount)
+}
+
 fn Builder.add_row(edit self, cells: [Text]) {
   if cells.all(cell => tidy.is_blank(cell)) { return }
   column_count = @column_count else return @read_header(cells)
@@ -262,7 +267,13 @@ fn Builder.read_header(edit self, cells: [Text]) {
 }
 
 fn Builder.add_award(edit self, cells: [Text]) {
-  amount = read_amount(cells[cells.size - 1])
+  figure = cells[cells.size - 1]
+  amount = if @choices.currency is some(sign) {
+    read_currency_amount(figure, sign)
+  } else {
+    read_amount(figure)
+  }
+
   @total = @total.checked_add(amount) else fail Problem.total_too_large
   name = tidy.award_name(cells[cells.size - 2])
   if name.is_empty() { fail Problem.blank_name }

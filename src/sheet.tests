@@ -289,3 +289,91 @@ test "a heading matches however it's spelled, on either side" (seed: u32) {
   whole = read_budget(export, choices: Choices { columns: ["Title", heading] })
   expect outline(whole) == " 2.00 (a 2.00)"
 }
+
+// The header is plain, so a batch is tried first unless the chunks are short.
+fn read_pounds(cell: Str) -> Amount {
+  export = "Award,Amount\nLaser,\"{cell}\"\nLens,1\n"
+  read_budget(export, each(1, 100), Choices { currency: "£" }).root.amount - 1
+}
+
+test "with a currency, an amount may have its sign and commas between thousands" {
+  for (cell, units) in [
+    ("£1,200.50", 120_050),
+    ("£ 75", 7500),
+    (" £\u{a0}\u{202f}75 ", 7500),
+    ("1,200", 120_000),
+    ("£999,000,012.5", 99_900_001_250),
+    ("£1200", 120_000),
+    ("£0", 0),
+    ("£.5", 50),
+    ("1,200.", 120_000),
+    ("£1,250.000", 125_000),
+    ("£0.500", 50),
+    ("+3", 300),
+    ("1.5e3", 150_000),
+    ("£92,233,720,368,547,757.07", Int.max_value() - 100),
+  ] {
+    expect read_pounds(cell).units == units
+  }
+}
+
+test "a sign or a comma that's out of place is refused" {
+  cell = each(
+    "12,50",
+    "1,20,000",
+    "1234,567",
+    "0,200",
+    "01,200",
+    ",200",
+    "1,",
+    "1,200,",
+    "1,,200",
+    "1,2000",
+    "1.200,50",
+    "1,200.5,0",
+    ".1,200",
+    "1, 200",
+    "1 200",
+    "1,200.005",
+    "75£",
+    "-£75",
+    "(£75)",
+    "£",
+    "££75",
+    "£+75",
+    "+£75",
+    "+1,200",
+    "-1,200",
+    "£1e3",
+    "1,200E0",
+    "£92,233,720,368,547,758.08",
+  )
+  expect read_pounds(cell) fails :bad_row(2, :bad_amount)
+}
+
+test "a sign doesn't excuse a doubtful point or a negative amount" {
+  sign = each("", "£", "£ ")
+  expect read_pounds("{sign}{each("1.000", "250.000")}") fails :bad_row(2, :doubtful_point)
+  expect read_pounds("{sign}-75") fails :bad_row(2, :negative_amount)
+}
+
+test "each currency's sign is only read if it's the one that was chosen" {
+  signs = List
+    .filled_by(0x2_0000, code => Char.of(u32(code)) else ' ')
+    .filter(each => unicode.category(each) is :currency_symbol)
+  expect "£$€¥₹￡".char_list().all(each => signs.has(each))
+  for chosen in signs {
+    expect read_currency_amount("{chosen}1,200", "{chosen}") == 1200
+    for other in signs.filter(each => each != chosen) {
+      for cell in ["{other}75", "{other}1,200", "{chosen}{other}75", "{chosen}75{other}"] {
+        expect read_currency_amount(cell, "{chosen}") fails :bad_amount
+      }
+    }
+  }
+}
+
+test "choosing columns doesn't allow a sign or commas" {
+  export = "Award,Amount\nLaser,\"{each("£75", "1,200")}\"\n"
+  choices = Choices { columns: ["Award", "Amount"] }
+  expect read_budget(export, choices: choices) fails :bad_row(2, :bad_amount)
+}
