@@ -12,7 +12,12 @@ pub spec fn is_in_thousands(text: [u8]) -> Bool {
 }
 
 // The root's name is empty.
-pub data Budget { root: Group, names: Names, has_byte_order_mark: Bool = false }
+pub data Budget {
+  root: Group,
+  names: Names,
+  has_byte_order_mark: Bool = false,
+  rows_left_out: Size = 0,
+}
 
 pub data Award { name: Name, amount: Amount }
 

@@ -1,5 +1,6 @@
 // What the options say about how to read an export. The defaults read a plain budget, whole.
 import ./currency { Sign }
+import ./filter { Condition }
 import ./headings
 
 pub data Choices {
@@ -7,10 +8,17 @@ pub data Choices {
   // column.
   columns: List<Text> = [],
   currency: Sign? = none,
+  only: List<Condition> = [],
+  skip: List<Condition> = [],
 } where columns.size != 1
 
 // Refuses the headings that no header could make right.
-pub fn Choices.check(self) { headings.check_choice(@columns) }
+pub fn Choices.check(self) {
+  headings.check_choice(@columns)
+  for condition in @only + @skip { headings.check_not_blank(condition.heading) }
+}
+
+pub fn Choices.has_filter(self) -> Bool { not @only.is_empty() or not @skip.is_empty() }
 
 // Whether every row is an award, and every column a part of it.
-pub fn Choices.takes_everything(self) -> Bool { @columns.is_empty() }
+pub fn Choices.takes_everything(self) -> Bool { @columns.is_empty() and not @has_filter() }

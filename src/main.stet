@@ -13,6 +13,7 @@ import ./budget { Budget }
 import ./choices { Choices }
 import ./currency { Sign }
 import ./cushion
+import ./filter { Condition }
 import ./index
 import ./labels
 import ./layout
@@ -25,16 +26,18 @@ import ./sheet { Builder }
 
 // Draws a budget as nested rectangles that are shaded like cushions.
 data Options {
-  file: cli.File?,         // a CSV file of groups, awards and amounts, or else standard input
-  out: cli.File,           // the PNG picture to write
-  index: cli.File?,        // the CSV index to write, or else standard output
-  width: Side = 1920,      // the picture's width in pixels
-  height: Side = 1080,     // the picture's height in pixels
-  min_area: MinArea = 36,  // pool whatever would get fewer pixels than this
-  group: List<Text>,       // a column of groups, repeated from the outermost in
-  name: Text?,             // the column of the awards' names
-  amount: Text?,           // the column of their amounts
-  currency: Sign?,         // read amounts that have this sign, or commas between thousands
+  file: cli.File?,           // a CSV file of groups, awards and amounts, or else standard input
+  out: cli.File,             // the PNG picture to write
+  index: cli.File?,          // the CSV index to write, or else standard output
+  width: Side = 1920,        // the picture's width in pixels
+  height: Side = 1080,       // the picture's height in pixels
+  min_area: MinArea = 36,    // pool whatever would get fewer pixels than this
+  group: List<Text>,         // a column of groups, repeated from the outermost in
+  name: Text?,               // the column of the awards' names
+  amount: Text?,             // the column of their amounts
+  currency: Sign?,           // read amounts that have this sign, or commas between thousands
+  only: List<(Text, Text)>,  // keep just the rows that have one of a column's given values
+  skip: List<(Text, Text)>,  // leave out the rows that have any of these values
 }
   where (name is none) == (amount is none) and (group.is_empty() or name is not none),
     "to choose columns, both --name and --amount are needed"
@@ -45,13 +48,19 @@ Options is cli.Cli {
   group as "--group HEADING",
   name as "--name HEADING",
   amount as "--amount HEADING",
-  currency as "--currency SIGN"
+  currency as "--currency SIGN",
+  only as "--only HEADING=VALUE",
+  skip as "--skip HEADING=VALUE"
 }
 
 fn Options.choices(self) -> Choices {
   var columns = @group
   if @name is some(name) and @amount is some(amount) { columns.append([name, amount]) }
-  Choices { columns, currency: @currency }
+  Choices { columns, currency: @currency, only: conditions(@only), skip: conditions(@skip) }
+}
+
+fn conditions(pairs: [(Text, Text)]) -> List<Condition> {
+  pairs.map(((heading, value)) => Condition { heading, value })
 }
 
 type Failure =
@@ -142,7 +151,9 @@ fn check_differ(output: io.Stat?, kept: io.Stat?, message: Str) {
 fn run(options: Options) {
   choices = options.choices()
   choices.check() catch e { fail Failure.bad_option(e.message()) }
-  Budget { root, names, has_byte_order_mark } = read_budget(options, choices) catch e {
+  Budget { root, names, has_byte_order_mark, rows_left_out } = read_budget(
+    options, choices,
+  ) catch e {
     fail match e {
       sheet.Refusal(:bad_heading(error)) => Failure.bad_option(error.message())
       sheet.Refusal(refusal) => Failure.bad_budget(refusal.message())
@@ -158,6 +169,9 @@ fn run(options: Options) {
   bands = picture.Picture.new(whole, picture.band_height_for(whole), stacks, outcomes)
   rows = index.Index.new(runs, outcomes, names, has_byte_order_mark)
   save(Outputs { picture: bands, index: rows }, options)
+  if choices.has_filter() {
+    io.print_error("kept {root.award_count} of {root.award_count + rows_left_out} rows")
+  }
 }
 
 fn save(outputs: Outputs, options: Options) {

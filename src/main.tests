@@ -333,6 +333,89 @@ test "a currency is one symbol" with scenarios {
   })
 }
 
+const finance_export = "Ref,Value,Title,Department,Faculty,Status,2026/27\n"
+  + "R1,\"£1,500.00\",Sensors,Physics,Science,Active,\n"
+  + "R2,TBC,,Physics,Science,Rejected,\"see\nnote\"\n"
+  + "R3,\"1,200\",Lasers,Physics,Science,Closed,7\n"
+  + ",,,,,,\n"
+  + "R4,£ 900,Courts,,Law\u{a0}School,Active,\n"
+  + "R5,$400,Opera,Music,Arts,Active,\n"
+  + "R6,\"£3,600.00\",Total,,Science,,\n"
+
+const finance_columns =
+  "--group Faculty --group Department --name Title --amount Value --currency £"
+
+test "an export is drawn without its rejected bids and its totals" with scenarios {
+  with_tool(() => {
+    only = "--only Faculty=Science --only 'Faculty=Law School'"
+    skip = "--skip Status=Rejected --skip Status= --skip Status=Withdrawn"
+    (rows, log) = draw_export("{finance_columns} {only} {skip}", finance_export)
+    expect log == "kept 3 of 6 rows\n"
+      and rows == [
+        "0,,total,,3600.00,3,0,0,600,200,",
+        "1,0,group,Science,2700.00,2,0,0,450,200,name and amount",
+        "2,1,group,Science / Physics,2700.00,2,0,0,450,200,name and amount",
+        "3,2,award,Science / Physics / Sensors,1500.00,1,0,0,250,200,name and amount",
+        "4,2,award,Science / Physics / Lasers,1200.00,1,250,0,200,200,name and amount",
+        "5,0,group,Law School,900.00,1,450,0,150,200,name and amount",
+        "6,5,award,Law School / Courts,900.00,1,450,0,150,200,name and amount",
+      ]
+  })
+}
+
+test "a row has to match in every column, by a cell's whole text" with scenarios {
+  with_tool(() => {
+    options =
+      "--only Faculty=Science --only Department=Chemistry --skip Award=Total --skip Award=E=mc2"
+    export = "Faculty,Department,Award,Amount\nScience,Chemistry,Total synthesis,900\n"
+      + "Science,Physics,B,400\nArts,Chemistry,C,-1\nScience,Chemistry,D,300\n"
+      + "Science,Chemistry,E=mc2,50\nScience,Chemistry,Total,1250\n"
+    (rows, log) = draw_export(options, export)
+    expect log == "kept 2 of 6 rows\n"
+      and rows == [
+        "0,,total,,1200.00,2,0,0,600,200,",
+        "1,0,group,Science,1200.00,2,0,0,600,200,name and amount",
+        "2,1,group,Science / Chemistry,1200.00,2,0,0,600,200,name and amount",
+        "3,2,award,Science / Chemistry / Total synthesis,900.00,1,0,0,450,200,name and amount",
+        "4,2,award,Science / Chemistry / D,300.00,1,450,0,150,200,name and amount",
+      ]
+  })
+}
+
+test "a kept row in another currency is refused, with its line in the export" with scenarios {
+  with_tool(() => {
+    options = "{finance_columns} --only Status=Active"
+    expect_refused(options, finance_export, 1, "line 8: expected an amount such as 1200 or 1200.50")
+  })
+}
+
+test "a condition needs an equals sign, and the heading of one column" with scenarios {
+  with_tool(() => {
+    (option, export) = (each("--only", "--skip"), "Unit,Unit,,Award,Amount\nA,B,,Opera,1\n")
+    for text in ["Award", "=A"] {
+      expect_refused("{option} {text}", export, 2, "{option} takes NAME=VALUE (see --help)")
+    }
+
+    expect_refused("{option} ' =A'", export, 2, "the heading \" \" is blank")
+    expect_refused("{option} unit=A", export, 2, "the heading \"unit\" matches no column")
+    expect_refused(
+      "{option} Unit=A",
+      export,
+      2,
+      "the heading \"Unit\" matches more than one column",
+    )
+  })
+}
+
+test "the rows are only counted aloud if the run succeeds" with scenarios {
+  with_tool(() => {
+    expect draw("in.csv --skip Faculty=Law")
+      == CommandResult { stdout: awards_index, stderr: "kept 3 of 3 rows\n" }
+    expect run_command("in.csv -o no/map.png --width 9 --height 9 --skip Faculty=Law")
+      == refusal(3, "\"no/map.png\": no such file or folder")
+  })
+}
+
 // Both outputs exist already, and hold "old".
 fn with_old_outputs(core_count: Int, budget_text: Str, scene: fn()) {
   scenarios.run(

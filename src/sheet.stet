@@ -9,6 +9,7 @@ import ./batch { Batch }
 import ./budget { Amount, Award, Budget, Group, Money }
 import ./choices { Choices }
 import ./currency { Sign }
+import ./filter { Filter }
 import ./headings { BadHeading }
 import ./names { Names }
 import ./tidy
@@ -75,6 +76,8 @@ pub type Builder {
   names: Names = Names.new(),
   column_count: Size? = none,       // known once the header has been read
   chosen_columns: List<Size> = [],  // where the header has those of `choices`
+  filter: Filter? = none,
+  rows_left_out: Size = 0,
   line_count: Size = 0,
   has_byte_order_mark: Bool = false,
   refusal: Refusal? = none,
@@ -256,6 +259,11 @@ fn Builder.add_row(edit self, cells: [Text]) {
   if cells.all(cell => tidy.is_blank(cell)) { return }
   column_count = @column_count else return @read_header(cells)
   if cells.size != column_count { fail Problem.wrong_cell_count }
+  if @filter is some(rules) and not rules.keeps(cells) {
+    @rows_left_out += 1
+    return
+  }
+
   if @chosen_columns.is_empty() { return @add_award(cells) }
   @add_award(@chosen_columns.map(at => cells[at]))
 }
@@ -263,6 +271,7 @@ fn Builder.add_row(edit self, cells: [Text]) {
 fn Builder.read_header(edit self, cells: [Text]) {
   if @choices.columns.is_empty() { check_header(cells) }
   @chosen_columns = @choices.columns.map(heading => headings.column_of(heading, cells))
+  if @choices.has_filter() { @filter = Filter.new(cells, @choices.only, @choices.skip) }
   @column_count = cells.size
 }
 
@@ -323,8 +332,8 @@ pub fn Builder.finish(take self) -> Budget {
   @add_plainly(@unfinished.take())
   if @refusal is some(refusal) { fail refusal }
   if @total == 0 { fail Refusal.nothing_to_draw }
-  Builder { groups, names, has_byte_order_mark, .. } = take self
-  Budget { root: close(groups), names, has_byte_order_mark }
+  Builder { groups, names, has_byte_order_mark, rows_left_out, .. } = take self
+  Budget { root: close(groups), names, has_byte_order_mark, rows_left_out }
 }
 
 // Returns the whole budget's group.

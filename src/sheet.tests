@@ -1,4 +1,5 @@
 import random
+import ./filter { Condition }
 import ./samples { read_budget }
 
 // Lists a group's awards, and then its subgroups.
@@ -376,4 +377,41 @@ test "choosing columns doesn't allow a sign or commas" {
   export = "Award,Amount\nLaser,\"{each("£75", "1,200")}\"\n"
   choices = Choices { columns: ["Award", "Amount"] }
   expect read_budget(export, choices: choices) fails :bad_row(2, :bad_amount)
+}
+
+fn status(value: Str) -> Condition { Condition { heading: "Status", value } }
+
+// The rows are read in chunks that would suit a batch, and in those that wouldn't.
+fn read_filtered(rows: [u8], only: List<Condition> = [], skip: List<Condition> = []) -> Text {
+  export = concat(["Status,Award,Amount\n", rows])
+  outline(read_budget(export, each(1, 1000), Choices { only, skip })) catch refusal {
+    refusal.message()
+  }
+}
+
+test "a row that's left out is only checked for being CSV of the right width" {
+  skip = [status("Old")]
+  unchecked = "Old,,1\nOld,a,-1\nOld,a,250.000\nOld,a,$5\nOld,a,92233720368547758.07\n"
+  expect read_filtered("{unchecked},b,2\n", skip: skip) == " 2.00 (b 2.00)"
+  expect read_filtered("Old,a,1\n,b,2\n", skip: skip) == " 2.00 (b 2.00)"
+  expect read_filtered("Old,a\n,b,2\n", skip: skip)
+    == "line 2: the row doesn't have as many cells as the header"
+  expect read_filtered(",b,2\nOld,\"a,1\n", skip: skip) == "a quote isn't closed, on line 3"
+  expect read_filtered(concat([",b,2\nOld,", [u8(0xe9)], ",1\n"]), skip: skip)
+    == "the budget isn't UTF-8"
+}
+
+test "a value matches a cell however either is spelled" (seed: u32) {
+  var rng = random.new(seed)
+  (name, is_blank) = if seed % 4 == 0 { ("", true) } else { ("Déjà vu", false) }
+  rows = "{any_spelling(edit rng, name)},a,1\ndéjà vu,b,2\n"
+  values = [status(any_spelling(edit rng, name).trim_chars("\""))]
+  expect read_filtered(rows, only: values)
+    == if is_blank { " 1.00 (a 1.00)" } else { " 1.00 (Déjà vu 1.00 (a 1.00))" }
+  expect read_filtered(rows, skip: values) == " 2.00 (déjà vu 2.00 (b 2.00))"
+}
+
+test "a --skip outranks an --only, and keeping no money is refused" {
+  expect read_filtered("Old,a,1\nNew,b,2\n", [status("Old")], [status("Old")])
+    == "the budget has no money to draw"
 }

@@ -50,7 +50,7 @@ fn plain_answer(input: [u8], whole: Rect, min_area: Int) -> Answer {
 
 fn fast_answer(input: [u8], whole: Rect, min_area: Int, band_height: Int) -> Answer {
   chunk_size = 1 + input.size / (1 + input.size % 7)
-  Budget { root, names, has_byte_order_mark } = read_budget(input, chunk_size) catch refusal {
+  Budget { root, names, has_byte_order_mark, .. } = read_budget(input, chunk_size) catch refusal {
     return :refused(refusal.message())
   }
 
