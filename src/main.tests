@@ -389,6 +389,13 @@ test "a kept row in another currency is refused, with its line in the export" wi
   })
 }
 
+test "a typing slip doesn't lose a faculty" with scenarios {
+  with_tool(() => {
+    options = "{finance_columns} --only 'Faculty=Law School' --only Faculty=Sceince"
+    expect_refused(options, finance_export, 1, "no row matches --only \"Faculty=Sceince\"")
+  })
+}
+
 test "a condition needs an equals sign, and the heading of one column" with scenarios {
   with_tool(() => {
     (option, export) = (each("--only", "--skip"), "Unit,Unit,,Award,Amount\nA,B,,Opera,1\n")

@@ -9,7 +9,7 @@ import ./batch { Batch }
 import ./budget { Amount, Award, Budget, Group, Money }
 import ./choices { Choices }
 import ./currency { Sign }
-import ./filter { Filter }
+import ./filter { Condition, Filter }
 import ./headings { BadHeading }
 import ./names { Names }
 import ./tidy
@@ -31,6 +31,7 @@ pub type Refusal =
   | bad_csv(csv.ParseError)
   | bad_heading(BadHeading)
   | bad_row(line: Int, Problem)
+  | unmatched(List<Condition>)
   | nothing_to_draw
 
 pub fn Refusal.message(self) -> Text {
@@ -39,6 +40,7 @@ pub fn Refusal.message(self) -> Text {
     :bad_csv(error) => "{error}"
     :bad_heading(error) => error.message()
     :bad_row(line, problem) => "line {line}: {problem.message}"
+    :unmatched(values) => "no row matches --only {values.map(each => each.text()).join(" or ")}"
     :nothing_to_draw => "the budget has no money to draw"
   }
 }
@@ -259,7 +261,7 @@ fn Builder.add_row(edit self, cells: [Text]) {
   if cells.all(cell => tidy.is_blank(cell)) { return }
   column_count = @column_count else return @read_header(cells)
   if cells.size != column_count { fail Problem.wrong_cell_count }
-  if @filter is some(rules) and not rules.keeps(cells) {
+  if edit @filter is some(rules) and not rules.judge(cells) {
     @rows_left_out += 1
     return
   }
@@ -331,6 +333,8 @@ fn Builder.find_or_open(edit self, parent: Size, take name: Text) -> Size {
 pub fn Builder.finish(take self) -> Budget {
   @add_plainly(@unfinished.take())
   if @refusal is some(refusal) { fail refusal }
+  unmatched = @filter?.unmatched() else @choices.only
+  if not unmatched.is_empty() { fail Refusal.unmatched(unmatched) }
   if @total == 0 { fail Refusal.nothing_to_draw }
   Builder { groups, names, has_byte_order_mark, rows_left_out, .. } = take self
   Budget { root: close(groups), names, has_byte_order_mark, rows_left_out }

@@ -298,7 +298,7 @@ fn read_pounds(cell: Str) -> Amount {
 }
 
 test "with a currency, an amount may have its sign and commas between thousands" {
-  for (cell, units) in [
+  (cell, units) = each(
     ("£1,200.50", 120_050),
     ("£ 75", 7500),
     (" £\u{a0}\u{202f}75 ", 7500),
@@ -313,9 +313,8 @@ test "with a currency, an amount may have its sign and commas between thousands"
     ("+3", 300),
     ("1.5e3", 150_000),
     ("£92,233,720,368,547,757.07", Int.max_value() - 100),
-  ] {
-    expect read_pounds(cell).units == units
-  }
+  )
+  expect read_pounds(cell).units == units
 }
 
 test "a sign or a comma that's out of place is refused" {
@@ -414,4 +413,28 @@ test "a value matches a cell however either is spelled" (seed: u32) {
 test "a --skip outranks an --only, and keeping no money is refused" {
   expect read_filtered("Old,a,1\nNew,b,2\n", [status("Old")], [status("Old")])
     == "the budget has no money to draw"
+}
+
+test "an --only value may match only rows that are left out" {
+  (opera, mime) =
+    (Condition { heading: "Award", value: "Opera" }, Condition { heading: "Award", value: "Mime" })
+  rows = "New,Opera,1\nOld,Mime,2\n"
+  expected = " 1.00 (New 1.00 (Opera 1.00))"
+  expect read_filtered(rows, [status("New"), opera, mime]) == expected
+  expect read_filtered(rows, [opera, status("New"), status("Old")]) == expected
+  expect read_filtered(rows, [opera, mime, opera], [status("Old")]) == expected
+}
+
+test "neither the header, an empty row nor another column matches an --only value" {
+  only = ["New", "Status", "", "Opera", "new"].map(value => status(value))
+  expect read_filtered("New,Opera,1\n,,\n", only)
+    == `no row matches --only "Status=Status" or "Status=" or "Status=Opera" or "Status=new"`
+}
+
+test "a value that matches nothing is reported after a row's mistake, and before a lack of money" {
+  only = [status("New"), status("Nwe")]
+  expect read_filtered("New,a,-1\n", only) == "line 2: a negative amount has no area to draw"
+  expect read_filtered("New,a,0\n", only) == `no row matches --only "Status=Nwe"`
+  expect read_budget("", choices: Choices { only }) fails Refusal(refusal)
+    and refusal == :unmatched(only)
 }
