@@ -6,8 +6,10 @@ import ../adler { Checksum }
 import ../budget { Budget, Money }
 import ../buffer { Buffer }
 import ../canvas as fast_canvas
+import ../choices { Choices }
 import ../cushion as fast_cushion
 import ../decoder { read_png }
+import ../filter { Condition }
 import ../index as fast_index
 import ../labels as fast_labels
 import ../layout as fast_layout
@@ -17,6 +19,7 @@ import ../rect { Rect, Side, max_side }
 import ../samples { picture, read_budget }
 import ./canvas { Canvas }
 import ./cushion
+import ./export
 import ./index
 import ./labels
 import ./layout
@@ -25,12 +28,13 @@ import ./sheet
 
 type Answer = drawn(index: Text, rgb: List<u8>) | refused(Text)
 
-fn plain_answer(input: [u8], whole: Rect, min_area: Int) -> Answer {
+fn plain_answer(input: [u8], whole: Rect, min_area: Int, choices: Choices) -> Answer {
   text = input.utf8() else return :refused("the budget isn't UTF-8")
-  root = sheet.read(text) catch e {
+  root = sheet.read(text, choices) catch e {
     return :refused(match e {
       sheet.BadRow(row) => "line {row.line}: {row.problem.message}"
       sheet.NothingToDraw(_) => "the budget has no money to draw"
+      export.Complaint(complaint) => complaint.message
       csv.ParseError(error) => "{error}"
     })
   }
@@ -48,9 +52,17 @@ fn plain_answer(input: [u8], whole: Rect, min_area: Int) -> Answer {
   :drawn(rows.utf8_lossy(), canvas.rgb())
 }
 
-fn fast_answer(input: [u8], whole: Rect, min_area: Int, band_height: Int) -> Answer {
+fn fast_answer(
+  input: [u8],
+  whole: Rect,
+  min_area: Int,
+  band_height: Int,
+  choices: Choices,
+) -> Answer {
   chunk_size = 1 + input.size / (1 + input.size % 7)
-  Budget { root, names, has_byte_order_mark, .. } = read_budget(input, chunk_size) catch refusal {
+  Budget { root, names, has_byte_order_mark, .. } = read_budget(
+    input, chunk_size, choices,
+  ) catch refusal {
     return :refused(refusal.message())
   }
 
@@ -73,9 +85,17 @@ fn fast_answer(input: [u8], whole: Rect, min_area: Int, band_height: Int) -> Ans
 }
 
 // Short bands cut through more of the tiles and the labels.
-fn expect_same(input: [u8], width: Int, height: Int, min_area: Int = 36, band_height: Int = 13) {
+fn expect_same(
+  input: [u8],
+  width: Int,
+  height: Int,
+  min_area: Int = 36,
+  band_height: Int = 13,
+  choices: Choices = Choices {},
+) {
   whole = picture(width, height)
-  expect fast_answer(input, whole, min_area, band_height) == plain_answer(input, whole, min_area)
+  expect fast_answer(input, whole, min_area, band_height, choices)
+    == plain_answer(input, whole, min_area, choices)
 }
 
 const example: [u8] = embed "../../examples/awards.csv"
@@ -255,16 +275,124 @@ test "the labels of a picture of any size" (seed: u32, width: Side, height: Side
   expect found.sorted_by(entry => entry.0) == expected
 }
 
+fn damage(edit rng: random.Rng, edit input: List<u8>) {
+  for _ in 0..1 + rng.below(2) {
+    at = rng.below(input.size)
+    junk = one_of(edit rng, ["\"", ",", "\r", "\n", "-", ".", "0", "x", " ", "92233720368547758"])
+    input.replace_range(at, at + rng.below(2), junk.into_bytes())
+  }
+
+  if rng.below(8) == 0 { input[rng.below(input.size)] = 0xe9 }
+}
+
 test "damaged budgets" (seed: u32) {
   var rng = random.new(seed)
   levels = rng.below(4)
   var input = any_sheet(edit rng, seed % 20, levels)
-  for _ in 0..1 + rng.below(2) {
-    at = rng.below(input.size)
-    damage = one_of(edit rng, ["\"", ",", "\r", "\n", "-", ".", "0", "x", " ", "92233720368547758"])
-    input.replace_range(at, at + rng.below(2), damage.into_bytes())
+  damage(edit rng, edit input)
+  expect_same(input, 20, 20)
+}
+
+const statuses: List<Text> = [
+  "Active",
+  "Active\u{a0}",
+  "active",
+  "On hold",
+  "On  hold",
+  "a=b",
+  "",
+  "\u{200d}",
+]
+
+const pounds: List<Text> = [
+  "£75", "£ 0.5", "\"1,200\"", "\"£12,345,678.90\"", "\" £1,250.000\"", "1e3",
+]
+
+// An export with its columns in any order, and some choices that suit it. Its rejected rows hold
+// what no kept row could.
+fn any_export(edit rng: random.Rng, row_count: Int) -> (List<u8>, Choices) {
+  var header: List<Text> = [
+    "Faculty", "Unit", "Title", "2027", "Status", "Year", "", "Notes", "Notes",
+  ]
+  rng.shuffle(edit header)
+  var text = one_of(edit rng, ["", "\u{feff}", ",\n"]) + header.join(",")
+  for _ in 0..row_count {
+    is_rejected = rng.below(5) == 0
+    cells = header.map(heading => match heading {
+      "Status" => if is_rejected { "Rejected" } else { one_of(edit rng, statuses) }
+      _ if is_rejected => one_of(edit rng, ["", "TBC", "-1", "$5", "250.000"])
+      "Faculty" => one_of(edit rng, ["Arts", " Arts", "Science", "Law"])
+      "2027" => if rng.below(2) == 0 { one_of(edit rng, pounds) } else { any_amount(edit rng, 3) }
+      "Year" => "{2025 + rng.below(3)}"
+      else => any_name(edit rng)
+    })
+
+    text.add(one_of(edit rng, ["\n", "\r\n", "\n, ,\n"]) + cells.join(","))
   }
 
-  if rng.below(8) == 0 { input[rng.below(input.size)] = 0xe9 }
-  expect_same(input, 20, 20)
+  var choices = Choices { columns: ["Title", "2027"], currency: "£" }
+  for heading in ["Faculty", "Unit", "Year"] {
+    if rng.below(2) == 0 {
+      choices.columns.insert(rng.below(choices.columns.size - 1), heading)
+    }
+  }
+
+  choices.skip.push(Condition { heading: "Status", value: "Rejected" })
+  for (heading, value) in [
+    ("Faculty", "Arts"),
+    ("Status", "On hold"),
+    (" Faculty", "Law "),
+    ("Status", "Active"),
+    ("Status", ""),
+    ("Year", "2026"),
+  ] {
+    match rng.below(6) {
+      0 | 1 => choices.only.push(Condition { heading, value })
+      2 => choices.skip.push(Condition { heading, value })
+      else => {}
+    }
+  }
+
+  (text.into_bytes(), choices)
+}
+
+test "generated exports" (seed: u32) {
+  var rng = random.new(seed)
+  (input, choices) = any_export(edit rng, 20 + seed % 50)
+  expect_same(input, 1 + rng.below(250), 1 + rng.below(150), choices: choices)
+}
+
+test "damaged exports" (seed: u32) {
+  var rng = random.new(seed)
+  (whole, choices) = any_export(edit rng, seed % 20)
+  var input = whole
+  damage(edit rng, edit input)
+  expect_same(input, 20, 20, choices: choices)
+}
+
+test "every short amount, with a currency" {
+  symbols = ["£", "$", "1", "0", "250", ",", ".", " ", "+", "-", "e"]
+  first = symbols[each(0..symbols.size)]
+  choices = Choices { currency: "£" }
+  for size in 0..=4 {
+    for number in 0..symbols.size.pow(size) {
+      rest = List.filled_by(size, at => symbols[number / symbols.size.pow(at) % symbols.size])
+      input = "Award,Amount\nLens,1\nLaser,\"{first}{rest.join("")}\""
+      found = read_budget(input, choices: choices).root.amount.units catch _ { 0 }
+      expected = sheet.read(input, choices).amount.units catch _ { 0 }
+      expect (input, found) == (input, expected)
+    }
+  }
+}
+
+// Otherwise the comparison would be of little but refusals.
+test "most generated exports are drawn" {
+  var rng = random.new(1), drawn = 0
+  for _ in 0..100 {
+    (input, choices) = any_export(edit rng, 40)
+    _ = read_budget(input, choices: choices) catch _ { continue }
+    drawn += 1
+  }
+
+  expect drawn >= 75
 }

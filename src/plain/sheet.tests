@@ -2,7 +2,9 @@
 // outermost in, then its name, and then its amount.
 import csv
 import unicode
+import ../choices { Choices }
 import ./budget { Amount, Money, Node }
+import ./export
 
 pub table Problem  | message: Str {
   too_few_columns  | "expected a header with at least two columns, a name and an amount"
@@ -30,21 +32,38 @@ type Builder {
 }
 
 // Returns the group that holds the whole budget, whose name is empty.
-pub fn read(text: Str) -> Node {
+pub fn read(text: Str, choices: Choices = Choices {}) -> Node {
   var reader = csv.reader(text, ',')
-  if not next_row(edit reader) { fail NothingToDraw {} }
-  column_count = reader.row.size
-  check_header(reader.row) catch problem { fail BadRow { line: reader.line, problem } }
-
-  var builder = Builder {}
-  while next_row(edit reader) {
-    if reader.row.size != column_count {
-      fail BadRow { line: reader.line, problem: :wrong_cell_count }
-    }
-
-    builder.add_row(reader.row) catch problem { fail BadRow { line: reader.line, problem } }
+  if not next_row(edit reader) {
+    export.check_values_match(choices.only, [], [])
+    fail NothingToDraw {}
   }
 
+  header = copy reader.row
+  if choices.columns.is_empty() {
+    check_header(header) catch problem { fail BadRow { line: reader.line, problem } }
+  }
+
+  chosen = choices.columns.map(heading => export.column_of(heading, header))
+  for condition in choices.only + choices.skip { _ = export.column_of(condition.heading, header) }
+
+  var builder = Builder {}, rows = List<List<Text>>()
+  while next_row(edit reader) {
+    (row, line) = (reader.row, reader.line)
+    if row.size != header.size { fail BadRow { line, problem: :wrong_cell_count } }
+    rows.push(row)
+    if not export.is_kept(choices, header, row) { continue }
+
+    var cells = if chosen.is_empty() { copy row } else { chosen.map(at => row[at]) }
+    if choices.currency is some(sign) {
+      cells[cells.size - 1] = export.without_currency(cells[cells.size - 1], sign)
+        else fail BadRow { line, problem: :bad_amount }
+    }
+
+    builder.add_row(cells) catch problem { fail BadRow { line, problem } }
+  }
+
+  export.check_values_match(choices.only, header, rows)
   if builder.total == 0 { fail NothingToDraw {} }
   builder.finish()
 }
@@ -96,6 +115,10 @@ fn is_blank(cell: Str) -> Bool {
 // Composes accents, so that names which look the same are the same.
 fn read_name(cell: Str) -> Text { unicode.nfc(unicode.trim(cell)) }
 
+pub fn tidied(cell: Str) -> Text {
+  if is_blank(cell) { "" } else { read_name(unicode.words(without_dropped(cell)).join(" ")) }
+}
+
 fn Builder.add_row(edit self, cells: [Text]) {
   amount = read_amount(cells[cells.size - 1])
   @total = @total.checked_add(amount) else fail Problem.total_too_large
@@ -108,7 +131,7 @@ fn Builder.add_row(edit self, cells: [Text]) {
       has_passed_blank = true
     } else {
       if has_passed_blank { fail Problem.blank_group }
-      parent = @find_or_open(parent, read_name(unicode.words(without_dropped(cell)).join(" ")))
+      parent = @find_or_open(parent, tidied(cell))
     }
   }
 
