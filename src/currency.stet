@@ -8,15 +8,17 @@ pub fn is_sign(text: [Char]) -> Bool {
   text is [symbol] and unicode.category(symbol) is :currency_symbol
 }
 
+const in_a_figure = ascii_set("0123456789.,+-eE")
 const plus_or_exponent = ascii_set("+eE")
 
-// Takes out the sign and the commas, or returns none if they're misused. What's left still has to
-// be read as any amount is, which refuses every other sign.
+// Takes out the sign and the commas. Returns none if they're misused, or if there's another sign.
+// What's left still has to be read as any amount is.
 pub fn plain_figure(cell: Str, sign: Sign) -> Text? {
   written = unicode.trim(cell)
-  if not written.starts_with(sign) and not written.has(',') { return written }
-
   figure = unicode.trim(written.trim_prefix(sign))
+  if not figure.bytes.all(byte => in_a_figure.has(byte)) { return none }
+  if not written.starts_with(sign) and not figure.has(',') { return figure }
+
   if figure.find_in(plus_or_exponent) is not none { return none }
   if figure.has(',') and not has_commas_between_thousands(figure) { return none }
   figure.replace(",", "")

@@ -14,7 +14,18 @@ fn cell_of(row: [Text], column: Size) -> Cell {
   Cell { column, text: tidy.group_name(row[column]) }
 }
 
+spec fn Cell.is_in(self, row: [Text]) -> Bool {
+  @column < row.size and tidy.group_name(row[@column]) == @text
+}
+
 fn Condition.cell(self, header: [Text]) -> Cell {
+  claim succeeds == (header.count(cell => headings.matches(cell, @heading)) == 1)
+  claim if succeeds {
+    result.column < header.size
+      and headings.matches(header[result.column], @heading)
+      and result.text == tidy.group_name(@value)
+  }
+
   Cell { column: headings.column_of(@heading, header), text: tidy.group_name(@value) }
 }
 
@@ -26,8 +37,21 @@ pub type Filter {
   skip_columns: List<Size>,
   seen: Set<Cell> = Set(),  // those of `only` that some row has had
 }
+  claim every column: Size {
+    @only_columns.has(column) == any cell, _ in @only { cell.column == column }
+  }
+  claim every column: Size {
+    @skip_columns.has(column) == any cell in @skip { cell.column == column }
+  }
 
 pub fn Filter.new(header: [Text], only: [Condition], skip: [Condition]) -> Filter {
+  claim if succeeds {
+    result.seen.is_empty() and every cell: Cell {
+      result.only.has(cell) == only.any(condition => condition.cell(header) == cell)
+        and result.skip.has(cell) == skip.any(condition => condition.cell(header) == cell)
+    }
+  }
+
   wanted = only.map(condition => condition.cell(header))
   unwanted = skip.map(condition => condition.cell(header))
   Filter {
@@ -40,19 +64,56 @@ pub fn Filter.new(header: [Text], only: [Condition], skip: [Condition]) -> Filte
 
 fn columns_of(cells: [Cell]) -> List<Size> { Set.of(cells.map(cell => cell.column)).into_list() }
 
+spec fn Filter.has_wanted_value(self, row: [Text], column: Size) -> Bool {
+  any value, _ in @only { value.column == column and value.is_in(row) }
+}
+
 // Returns whether the row is kept. It has as many cells as the header.
 pub fn Filter.judge(edit self, row: [Text]) -> Bool {
+  claim result
+    == (every named, _ in @only { @has_wanted_value(row, named.column) }
+      and every value in @skip { not value.is_in(row) })
+  claim every value: Cell {
+    @seen.has(value) == ((old @seen).has(value) or (@only.has(value) and value.is_in(row)))
+  }
+
+  claim identical(self, Filter { ..old self, seen: @seen })
+
   // A value counts as seen even in a row that's left out, so this can't stop early.
   var is_wanted = true
-  for column in @only_columns {
+  for at, column in @only_columns {
+    invariant is_wanted == every done in @only_columns[..at] { @has_wanted_value(row, done) }
+    invariant every value: Cell {
+      @seen.has(value)
+        == ((old @seen).has(value)
+          or (@only.has(value) and value.is_in(row) and @only_columns[..at].has(value.column)))
+    }
+
     cell = cell_of(row, column)
     if @only.has(cell) { @seen.add(cell) } else { is_wanted = false }
   }
 
-  is_wanted and not @skip_columns.any(column => @skip.has(cell_of(row, column)))
+  prove is_wanted == every named, _ in @only { @has_wanted_value(row, named.column) }
+  is_wanted and not @is_skipped(row)
+}
+
+fn Filter.is_skipped(self, row: [Text]) -> Bool {
+  claim result == any value in @skip { value.is_in(row) }
+
+  for at, column in @skip_columns {
+    invariant every value in @skip {
+      not (@skip_columns[..at].has(value.column) and value.is_in(row))
+    }
+
+    if @skip.has(cell_of(row, column)) { return true }
+  }
+
+  false
 }
 
 // The conditions of --only that no row has matched so far.
 pub fn Filter.unmatched(self) -> List<Condition> {
+  claim result.is_empty() == every value, _ in @only { @seen.has(value) }
+
   @only.filter_map((cell, condition) => if @seen.has(cell) { none } else { condition })
 }

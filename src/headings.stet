@@ -29,10 +29,20 @@ pub fn check_choice(chosen: [Text]) {
   }
 }
 
+pub spec fn matches(cell: Str, typed: Str) -> Bool {
+  tidy.group_name(cell) == tidy.group_name(typed)
+}
+
 pub fn column_of(heading: Str, header: [Text]) -> Size {
+  claim succeeds == (header.count(cell => matches(cell, heading)) == 1)
+  claim if succeeds { result < header.size and matches(header[result], heading) }
+
   wanted = tidy.group_name(heading)
   var found: Size? = none
   for at, cell in header {
+    invariant header[..at].count(each => matches(each, heading)) == Int(found is not none)
+    invariant if found is some(column) { column < at and matches(header[column], heading) }
+
     if tidy.group_name(cell) != wanted { continue }
     if found is not none { fail BadHeading { heading, problem: :several_columns } }
     found = at

@@ -254,6 +254,15 @@ pub fn read_amount(cell: Str) -> Amount {
 }
 
 fn read_currency_amount(cell: Str, sign: Sign) -> Amount {
+  spec figure = unicode.trim(unicode.trim(cell).trim_prefix(sign))
+
+  claim if budget.is_in_thousands(figure) { fails }
+
+  // Every currency sign but the dollar's is outside ASCII.
+  claim if succeeds {
+    every byte in figure.bytes { byte < 128 and byte != '$' }
+  }
+
   read_amount(currency.plain_figure(cell, sign) else fail Problem.bad_amount)
 }
 
