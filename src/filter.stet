@@ -100,11 +100,7 @@ pub fn Filter.judge(edit self, row: [Text]) -> Bool {
 fn Filter.is_skipped(self, row: [Text]) -> Bool {
   claim result == any value in @skip { value.is_in(row) }
 
-  for at, column in @skip_columns {
-    invariant every value in @skip {
-      not (@skip_columns[..at].has(value.column) and value.is_in(row))
-    }
-
+  for column in @skip_columns {
     if @skip.has(cell_of(row, column)) { return true }
   }
 

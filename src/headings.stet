@@ -41,7 +41,6 @@ pub fn column_of(heading: Str, header: [Text]) -> Size {
   var found: Size? = none
   for at, cell in header {
     invariant header[..at].count(each => matches(each, heading)) == Int(found is not none)
-    invariant if found is some(column) { column < at and matches(header[column], heading) }
 
     if tidy.group_name(cell) != wanted { continue }
     if found is not none { fail BadHeading { heading, problem: :several_columns } }
