@@ -16,7 +16,8 @@ output can't be written.
 ## The budget
 It's UTF-8 CSV with a header. The last two columns are an award's name and its amount, and any
 before them are its groups, from the outermost in. Leave the inner groups blank for an award that
-sits higher up. An amount has up to two decimal places, and no commas or currency sign.
+sits higher up. An amount has up to two decimal places, and without `--currency`, no commas or sign
+of a currency.
 
     Faculty,Department,Award,Amount
     Science,Physics,Quantum sensors,2400000
@@ -35,6 +36,41 @@ and the heading show that name. In order:
 3. It's trimmed, and its accents are composed. Only this step applies to an award's own name.
 
 Any cell that has nothing but white space, those dropped characters and joiners is blank.
+
+## A finance export
+An export can be drawn as it comes, whole or in part. The picture and the index are those of the
+budget that you'd get by cutting it down by hand. examples/export.csv has rows like these:
+
+    Ref,Title,Funder,Department,Faculty,Status,Value,Notes
+    R1,Catalysts for clean fuel,Energy Council,Chemistry,Science,Active,"£1,200,000.00",
+    R3,Self-healing polymers,Hale Trust,Chemistry,Science,Rejected,TBC,
+    ,Total,,,Science,,"£3,911,450.00",
+
+The first command draws it without its rejected bids and Total rows, and the second draws Chemistry
+alone, by funder. They print `kept 5 of 8 rows` and `kept 3 of 8 rows` on standard error.
+
+    tmp/main examples/export.csv --out map.png --index map.csv --currency £ \
+      --group Faculty --group Department --name Title --amount Value \
+      --skip Status=Rejected --skip Title=Total
+    tmp/main examples/export.csv --out chemistry.png --index chemistry.csv --currency £ \
+      --group Funder --name Title --amount Value \
+      --only Department=Chemistry --only Status=Active --only Status=Closed
+
+**Columns.** `--name` and `--amount` go together, and each `--group` adds a level, from the outermost
+in. No column can be chosen twice. The others may hold anything, and the header needn't end with a
+word. In every option, a heading matches a header's cell if they're equal once both are tidied as a
+group's name is. Case matters. A heading that's blank, or doesn't match just one column, gives exit 2.
+
+**Rows.** `--only` and `--skip` take `HEADING=VALUE`, which is split at its first `=`. They can be
+repeated, and can name any column. A value matches a whole cell as a heading does, and an empty one
+matches a blank cell. A row is kept if it matches one of the values for each column that `--only`
+names, and no `--skip`. Any other row only has to be UTF-8 CSV with as many cells as the header. An
+`--only` value that matches no row at all gives exit 1, since it may be a typing slip.
+
+**Amounts.** `--currency` takes one symbol, such as £, $ or €. An amount may then begin with it, and
+may have commas between its thousands, as in `£1,200.50`, `£ 75` and `1,200`. One that has either
+can't have a `+` or an exponent. `12,50`, `1,20,000`, `75£`, `-£75`, `(£75)`, `£250.000` and any other
+currency's sign are refused.
 
 ## The picture
 Each faculty has a hue. Whatever would get fewer than `--min-area` pixels (36 by default) joins its
@@ -60,8 +96,11 @@ The index is UTF-8. It begins with a byte-order mark, which Excel needs to read 
 budget did.
 
 ## Limits
-- A header is required, and any words will do. So in a budget without one, a first award whose amount
-  has letters, as `TBC` or `50k` does, is taken for the header and lost.
+- A header is required, and unless an option names a heading, any words will do. So in a budget without
+  one, a first award whose amount has letters, as `TBC` or `50k` does, is taken for the header and lost.
+- A Total row is an award unless it's left out, and a `--skip` may match nothing. So after a slip in
+  one, money can be counted twice. Check the count of kept rows.
+- Only a sign tells currencies apart. If an export gives them in a column, use `--only` on it.
 - Two runs on the same outputs don't take turns, so one's picture can end up beside the other's index.
 - At `--min-area 1`, a crowded group can shrink an award to less than its share.
 
@@ -78,6 +117,17 @@ Each stage is proved by itself. That main passes each one's answer to the next i
   group's money and count of awards are those of its children.
 - Splitting the input into rows and cells, tidying names, the values of other amounts, and adding
   each chunk's awards to the right groups are only tested.
+
+**Exports**
+- A heading finds a column just if exactly one matches it, and then finds that one.
+- The filter keeps a row just if it matches one of each column's `--only` values, and no `--skip`. It
+  reports an unmatched value just if some `--only` value has matched none of the rows that it was
+  given, kept or not.
+- The reader of amounts with a currency allows no currency sign but the chosen one, and that only at
+  the start. It refuses 1.000 to 999.999 with three places, with or without that sign.
+- Tidying headings and values, giving the filter every row, cutting a row down to its chosen cells,
+  the rules for commas, the values of these amounts and the count of kept rows are only tested. So is
+  that no sign is read without `--currency`.
 
 **The layout**
 - Every tree that has an award gets a layout, with no panic.
@@ -123,6 +173,7 @@ Each stage is proved by itself. That main passes each one's answer to the next i
   tests use. A change to any of them has to be made there too. They're compared on pictures of up to
   11 million pixels, and on budgets of up to 30,000 rows or 40 levels. Labels are compared at any size.
   The two share the font and the code that divides a rectangle, which have tests of their own.
+- An export of a million rows gives the same files, byte for byte, as its budget cut down by hand.
 - The outputs are the same on one core as on four.
 - After a failed write or sync, a kill or a power cut, each output is the old file or the whole new
   one, and the index is only replaced after the picture.
@@ -136,5 +187,9 @@ AVX-512, and include syncing both files to the disk. They vary by a third with t
 | 20,000 | 3840 by 2160 | 20 ms | 11 MB | 9 MB |
 | 1,000,000 | 15,360 by 8,640 | 0.25 s | 95 MB | 159 MB |
 
-Every stage uses all of the cores. The budget is read in chunks, and only its names and amounts are
-kept. The picture is painted and compressed a band of rows at a time, so it's never all in memory.
+An export of a million rows and twelve columns takes about half a second, since one core reads it row
+by row.
+
+Otherwise every stage uses all of the cores. The budget is read in chunks, and only its names and
+amounts are kept. The picture is painted and compressed a band of rows at a time, so it's never all
+in memory.

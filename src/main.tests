@@ -389,6 +389,28 @@ test "a kept row in another currency is refused, with its line in the export" wi
   })
 }
 
+const example_export: [u8] = embed "../examples/export.csv"
+
+test "the examples in the README" with scenarios {
+  (options, total, count) = each(
+    (
+      "--group Faculty --group Department --skip Status=Rejected --skip Title=Total",
+      "4331450.00",
+      5,
+    ),
+    (
+      "--group Funder --only Department=Chemistry --only Status=Active --only Status=Closed",
+      "1511450.00",
+      3,
+    ),
+  )
+  with_tool(() => {
+    (rows, log) =
+      draw_export("--currency £ --name Title --amount Value {options}", example_export.utf8_lossy())
+    expect (rows[0], log) == ("0,,total,,{total},{count},0,0,600,200,", "kept {count} of 8 rows\n")
+  })
+}
+
 test "a typing slip doesn't lose a faculty" with scenarios {
   with_tool(() => {
     options = "{finance_columns} --only 'Faculty=Law School' --only Faculty=Sceince"
