@@ -20,6 +20,9 @@ None.
     chosen columns and plain amounts.
 12. Amounts with different currency signs are never added together.
 13. A run never succeeds with an `--only` value that matches no row.
+14. The amount beside the title is exactly the total of the kept rows.
+15. A title changes no rectangle's place, size, hue or cushion, and no path but the `total` row's.
+16. Without `--title`, the whole picture has no label, and the `total` row's path and label are empty.
 
 ## Other rules
 - A negative amount is refused, and so is a budget whose total is zero or above 92233720368547758.07.
@@ -52,6 +55,9 @@ None.
   still gets one, and the awards just before them get less than their share.
 - Hues go to the outermost level that has more than one rectangle, and repeat after twelve.
 - A group's heading is drawn over its children, whose own labels move below it or are left out.
+- A title is the whole picture's heading, so rules 5 and 10 hold for it. It wraps, shrinks, loses its
+  total or is left out as a faculty's heading would. The run still succeeds, and only the index says so.
+- A blank title is refused before the budget is read, unless a later `--title` replaces it.
 - A label breaks only at spaces. Ligatures, superscripts and subscripts are drawn as plain characters.
 - Two digits are still side by side with an accent or an invisible character between them. Full-width,
   circled and other styled digits count as ordinary, and the one in `㎡` as a superscript.
