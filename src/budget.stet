@@ -11,7 +11,7 @@ pub spec fn is_in_thousands(text: [u8]) -> Bool {
   }
 }
 
-// The root's name is empty.
+// The root's name is the title, or is empty if there's none.
 pub data Budget {
   root: Group,
   names: Names,

@@ -1,4 +1,5 @@
 import ./budget { Budget }
+import ./choices { Choices }
 import ./samples { picture }
 
 fn rows_for(awards: Str) -> List<Text> {
@@ -31,4 +32,13 @@ test "a name can't break a row or run as a formula" {
   expect rows_for(",,\"a, \"\"b\"\"\",1\n")[1]
     == "1,0,award,\"a, \"\"b\"\"\",1.00,1,0,0,20,10,no room"
   expect csv.rows(rows_for(",,=1+1,1\n")[1], ',')[0][3] == "'=1+1"
+}
+
+test "a long title doesn't cut the index into a part for each row" {
+  choices = Choices { title: "x".repeat(100_000) }
+  input = "Award,Amount\n{"Opera,1\n".repeat(50)}"
+  Budget { root, names, .. } = samples.read_budget(input, choices: choices)
+  runs = layout.lay_out(root, picture(20, 10), 1)
+  outcomes = labels.place(runs, names)
+  expect Index.new(runs, outcomes, names, false).part_count() == 1
 }

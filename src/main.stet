@@ -23,6 +23,7 @@ import ./pooling { MinArea }
 import ./rect { Rect, Side }
 import ./relay { Board, Jobs }
 import ./sheet { Builder }
+import ./tidy
 
 // Draws a budget as nested rectangles that are shaded like cushions.
 data Options {
@@ -32,6 +33,7 @@ data Options {
   width: Side = 1920,        // the picture's width in pixels
   height: Side = 1080,       // the picture's height in pixels
   min_area: MinArea = 36,    // pool whatever would get fewer pixels than this
+  title: Text?,              // put this and the total in the picture's top left corner
   group: List<Text>,         // a column of groups, repeated from the outermost in
   name: Text?,               // the column of the awards' names
   amount: Text?,             // the column of their amounts
@@ -45,6 +47,7 @@ data Options {
 Options is cli.Cli {
   file as "FILE",
   out as "-o --out",
+  title as "--title TEXT",
   group as "--group HEADING",
   name as "--name HEADING",
   amount as "--amount HEADING",
@@ -56,7 +59,13 @@ Options is cli.Cli {
 fn Options.choices(self) -> Choices {
   var columns = @group
   if @name is some(name) and @amount is some(amount) { columns.append([name, amount]) }
-  Choices { columns, currency: @currency, only: conditions(@only), skip: conditions(@skip) }
+  Choices {
+    title: @title else "",
+    columns,
+    currency: @currency,
+    only: conditions(@only),
+    skip: conditions(@skip),
+  }
 }
 
 fn conditions(pairs: [(Text, Text)]) -> List<Condition> {
@@ -149,6 +158,10 @@ fn check_differ(output: io.Stat?, kept: io.Stat?, message: Str) {
 }
 
 fn run(options: Options) {
+  if options.title is some(title) and tidy.is_blank(title) {
+    fail Failure.bad_option("--title is blank")
+  }
+
   choices = options.choices()
   choices.check() catch e { fail Failure.bad_option(e.message()) }
   Budget { root, names, has_byte_order_mark, rows_left_out } = read_budget(

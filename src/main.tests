@@ -445,6 +445,26 @@ test "the rows are only counted aloud if the run succeeds" with scenarios {
   })
 }
 
+test "a blank title is refused, before the budget is read" with scenarios {
+  with_tool(() => {
+    for title in ["", " \u{200b}", "\u{a0}\u{200d}"] {
+      expect_refused("--title Draft --title '{title}'", awards, 2, "--title is blank")
+      expect_refused("--title '{title}' missing.csv", "", 2, "--title is blank")
+    }
+  })
+}
+
+test "the last title is tidied, and is the path of the total alone" with scenarios {
+  with_tool(() => {
+    expect draw("in.csv --title '' --title ' E\u{301}tudes\u{a0}\n2027\u{200b} '").stdout
+      == awards_index.replace(",total,,", ",total,Études 2027,")
+  })
+}
+
+test "the help has --title" with scenarios {
+  with_tool(() => { expect run_command("--help").stdout.contains("--title TEXT") })
+}
+
 // Both outputs exist already, and hold "old".
 fn with_old_outputs(core_count: Int, budget_text: Str, scene: fn()) {
   scenarios.run(

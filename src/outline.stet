@@ -142,8 +142,10 @@ fn Outline.add_heading(edit self, take name: Str, parent: Size) -> Size {
 
   prefix: Prefix =
     proof_only(if @headings.is_empty() { [] } else { joined(@headings[parent].prefix, name) })
-  above = @headings.get(parent)?.path_size else 0
-  @headings.push(Heading { name, parent, path_size: above + name.size + 3, prefix })
+
+  // The whole budget's name is in no path but its own.
+  path_size = if @headings.is_empty() { 0 } else { @headings[parent].path_size + name.size + 3 }
+  @headings.push(Heading { name, parent, path_size, prefix })
   @headings.size - 1
 }
 

@@ -71,7 +71,7 @@ spec fn copies_added(groups: [OpenGroup], path: [Text], award: Award) -> Int {
 
 pub type Builder {
   choices: Choices,
-  groups: List<OpenGroup> = [OpenGroup { name: "", parent: 0 }],
+  groups: List<OpenGroup>,
   positions: Map<(Size, Text), Size> = Map(),  // by a group's parent and name
   by_prefix: Map<List<u8>, Size> = Map(),      // by how a row spells its groups
   total: Amount = 0,
@@ -93,7 +93,10 @@ pub type Builder {
   // So groups with the same name and the same parent are one group.
   claim every at in 1..@groups.size { @positions.get((@groups[at].parent, @groups[at].name)) == at }
 
-pub fn Builder.new(take choices: Choices = Choices {}) -> Builder { Builder { choices } }
+pub fn Builder.new(take choices: Choices = Choices {}) -> Builder {
+  root = OpenGroup { name: tidy.group_name(choices.title), parent: 0 }
+  Builder { choices, groups: [root] }
+}
 
 // Some of the input, cut anywhere. `rows` are its whole lines, from `start` to `end`, as they read
 // if `start` isn't inside quotes.
