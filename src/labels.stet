@@ -15,7 +15,8 @@ pub const padding = 2
 const shortest = line_height + 2 * padding
 pub type Scale = Int where it >= 1
 
-// A group's label is a heading in its top left corner, over its children. Others are centered.
+// A group's label is a heading in its top left corner, over its children. So is the title, which is
+// the whole budget's label. Others are centered.
 pub type Style = heading | centered
 
 pub type Label {
@@ -197,13 +198,23 @@ pub fn place(runs: [Run], names: Names) -> List<Outcomes> {
   proved require layout.are_nested(runs)
   claim result.size == runs.size and are_inside(result, runs) and lie_in(result, runs[0].rect())
   claim every at in 1..runs.size { follow_rules(result[at], runs[at], result[..at], names) }
-  claim every entry in result[0] { entry.1 is :unnamed }
+  claim if has_title(runs[0]) {
+    follow_rules(result[0], runs[0], [], names)
+  } else {
+    every entry in result[0] { entry.1 is :unnamed }
+  }
 
   // Labels grow with the picture, once it's larger than an ordinary screen.
   zoom = 1 + runs[0].rect().area().isqrt() / 2500
 
+  title: Outcomes = if has_title(runs[0]) {
+    label_run(runs[0], names, [], zoom)
+  } else {
+    [(0, :unnamed)]
+  }
+
   // Only a tile's ancestors overlap it, so theirs are the only labels that can be in its way.
-  var placed: List<Outcomes> = [[(0, :unnamed)]]
+  var placed: List<Outcomes> = [title]
   while placed.size < runs.size {
     invariant placed.size >= 1 and are_inside(placed, runs)
 
@@ -233,6 +244,10 @@ pub fn place(runs: [Run], names: Names) -> List<Outcomes> {
 
   proof inside_picture(placed, runs)
   placed
+}
+
+fn has_title(whole: Run) -> Bool {
+  whole.piece.content is :group(root) and not root.name.is_empty()
 }
 
 pub spec fn lie_in(placed: [Outcomes], whole: Rect) -> Bool {
@@ -385,8 +400,8 @@ fn label_tile(run: Run, at: Size, names: Names, room: Rect, zoom: Int) -> Outcom
   words = words_at(run, at, names) else return :no_glyph
   figure = figure_at(run, at) else panic("the font has digits")
 
-  // Large tiles get large letters, and the outermost groups get the largest.
-  limit = zoom * if style is :heading and run.depth == 1 { 3 } else { 2 }
+  // Large tiles get large letters, and the title and the outermost groups get the largest.
+  limit = zoom * if style is :heading and run.depth <= 1 { 3 } else { 2 }
   largest = min(1 + room.area().isqrt() / 256, limit)
   for scale in reverse 1..largest + 1 {
     var lines = wrap(words, text_width(room, scale))

@@ -1,5 +1,6 @@
 import ./budget { Budget }
 import ./canvas { Canvas }
+import ./choices { Choices }
 import ./lettering
 import ./plain/canvas as plain_canvas
 import ./plain/labels as plain_labels
@@ -26,8 +27,9 @@ fn tile_outcomes(runs: [Run], names: Names) -> List<Outcome> {
   })
 }
 
-fn outcomes_for(rows: Str, width: Int, height: Int) -> List<Outcome> {
-  Budget { root, names, .. } = samples.read_budget("Faculty,Award,Amount\n{rows}")
+fn outcomes_for(rows: Str, width: Int, height: Int, title: Str = "") -> List<Outcome> {
+  Budget { root, names, .. } =
+    samples.read_budget("Faculty,Award,Amount\n{rows}", choices: Choices { title })
   tile_outcomes(layout.lay_out(root, picture(width, height), 1), names)
 }
 
@@ -80,6 +82,39 @@ test "neither an award nor a group is labeled with two kinds of digit side by si
   }
 }
 
+test "a title is in the top left corner, with the total, and a faculty's heading goes below it" {
+  rows = "Trust,Lasers,9000000\nCouncil,Catalysts,5498157\n,Stamps,0.05"
+  outcomes = outcomes_for(rows, 1920, 1080, "Chemistry by funder")
+  expect outcomes[0] is :with_amount(title)
+    and title.lines == [set("Chemistry by funder (14,498,157.05)")]
+    and (title.frame.x, title.frame.y, title.frame.height, title.scale) == (0, 0, 48, 3)
+    and title.style is :heading
+  expect outcomes[1] is :with_amount(heading)
+    and (heading.frame.x, heading.frame.y, heading.scale) == (0, 48, 3)
+}
+
+test "a title looks like the heading of a faculty that fills the picture" {
+  (width, height) = (each(1, 60, 100, 600, 1920, 16_384), each(15, 16, 28, 200, 1080, 16_384))
+  expect outcomes_for(",Opera,1250.50", width, height, "Arts by funder")[0]
+    == outcomes_for("Arts by funder,Opera,1250.50", width, height)[1]
+}
+
+test "neither a title nor its total is ever cut" {
+  (rows, width) = (",Opera,1200", set("Chemistry").size + 4)
+  expect outcomes_for(rows, width, 28, "Chemistry")[0] is :with_amount(title)
+    and title.lines == [set("Chemistry"), set("(1,200)")]
+  expect outcomes_for(rows, width, 27, "Chemistry")[0] is :name_only(title)
+    and title.lines == [set("Chemistry")]
+  expect outcomes_for(rows, width, 15, "Chemistry")[0] is :no_room
+  expect outcomes_for(rows, width - 1, 100, "Chemistry")[0] is :no_room
+}
+
+test "a label that has no room below the title is left out" {
+  expect outcomes_for(",Opera,1000", 100, 32, "Arts")[1] is :name_only(label)
+    and label.frame.y == 16
+  expect outcomes_for(",Opera,1000", 100, 31, "Arts")[1] is :no_room
+}
+
 fn inked_columns(columns: [Column]) -> List<Column> { columns.filter(column => column != 0) }
 
 test "a label has all of its name, is inside its tile, and is under no other label" (
@@ -87,7 +122,7 @@ test "a label has all of its name, is inside its tile, and is under no other lab
   width: ScreenSide,
   height: ScreenSide,
 ) {
-  Budget { root, names, .. } = any_budget(seed)
+  Budget { root, names, .. } = any_budget(seed, each("", "All of this year's awards"))
   runs = layout.lay_out(root, picture(width, height), 36)
   tiles = tiles_of(runs)
   var frames = List<Rect>()

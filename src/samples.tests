@@ -19,10 +19,10 @@ pub fn read_budget(input: [u8], chunk_size: Size = 1000, choices: Choices = Choi
 
 // A ragged tree of up to four levels, whose amounts range from zero to millions. No two nodes have
 // the same name.
-pub fn any_budget(seed: u32) -> Budget {
+pub fn any_budget(seed: u32, title: Str = "") -> Budget {
   var rng = random.new(seed), names = Names.new()
-  root = any_group(edit rng, edit names, "n", 3)
-  Budget { root, names }
+  tree = any_group(edit rng, edit names, "n", 3)
+  Budget { root: budget.group(title, tree.awards).with_subgroups(tree.subgroups), names }
 }
 
 fn any_group(edit rng: random.Rng, edit names: Names, name: Str, levels_below: Int) -> Group {
