@@ -91,3 +91,15 @@ test "with only one faculty, each department has a hue" {
   canvas = painted_rows("F,A,a,1\nF,A,b,1\nF,B,c,1\n", 60, 20)
   expect [10, 30, 50].map(x => canvas.ramp_at(x, 10)) == [0, 0, 2]
 }
+
+test "a title changes no rectangle, hue or cushion" (
+  seed: u32,
+  width: SmallSide,
+  height: SmallSide,
+) {
+  (untitled, titled) = (any_budget(seed).root, any_budget(seed, "Awards").root)
+  before = layout.lay_out(untitled, picture(width, height), 4)
+  after = layout.lay_out(titled, picture(width, height), 4)
+  expect tiles_of(after) == tiles_of(before)
+  expect painted(after) == painted(before)
+}

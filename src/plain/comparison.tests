@@ -254,7 +254,11 @@ test "the labels of a picture of any size" (seed: u32, width: Side, height: Side
   levels = rng.below(4)
   input = if seed % 4 == 0 { copy example } else { any_sheet(edit rng, 1 + seed % 50, levels) }
   whole = picture(max_side + 1 - width, max_side + 1 - height)
-  Budget { root, names, .. } = read_budget(input) catch :nothing_to_draw { return }
+  choices = Choices { title: each("", "Awards by faculty and department, 2026/27") }
+  Budget { root, names, .. } = read_budget(input, choices: choices) catch :nothing_to_draw {
+    return
+  }
+
   runs = fast_layout.lay_out(root, whole, 36)
   var found = List<(Size, Rect, Int, List<List<u16>>)>()
   ids = fast_layout.first_ids(runs)
@@ -265,7 +269,7 @@ test "the labels of a picture of any size" (seed: u32, width: Side, height: Side
     }
   }
 
-  plain_root = sheet.read(input.utf8_lossy())
+  plain_root = sheet.read(input.utf8_lossy(), choices)
   var expected = List<(Size, Rect, Int, List<List<u16>>)>()
   for id, outcome in labels.place(layout.lay_out(plain_root, whole, 36)) {
     label = outcome.label() else continue
@@ -360,6 +364,19 @@ test "generated exports" (seed: u32) {
   var rng = random.new(seed)
   (input, choices) = any_export(edit rng, 20 + seed % 50)
   expect_same(input, 1 + rng.below(250), 1 + rng.below(150), choices: choices)
+}
+
+test "generated titles, on budgets and on exports" (seed: u32) {
+  var rng = random.new(seed)
+  (title, levels) = (any_name(edit rng), rng.below(4))
+  (input, choices) = if rng.below(2) == 0 {
+    (any_sheet(edit rng, 1 + seed % 50, levels), Choices {})
+  } else {
+    any_export(edit rng, 20 + seed % 50)
+  }
+
+  (width, height) = (1 + rng.below(400), 1 + rng.below(250))
+  expect_same(input, width, height, 1 << rng.below(14), choices: Choices { ..choices, title })
 }
 
 test "damaged exports" (seed: u32) {

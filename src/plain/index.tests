@@ -17,7 +17,7 @@ fn Trail.visit(edit self, depth: Size, name: Str) {
   @path.truncate(@ends.last() else 0)
   if depth > 1 { @path.add(" / ") }
   @path.add(name)
-  @ends.push(@path.size)
+  @ends.push(if depth == 0 { 0 } else { @path.size })  // No other path gains the title.
 }
 
 // Passes the index to `add`, a row at a time. A tile's id is its position in `tiles`.

@@ -35,10 +35,12 @@ pub fn place(tiles: [Tile]) -> List<Outcome> {
   zoom = 1 + tiles[0].rect.area().isqrt() / 2500
 
   // Only a tile's ancestors overlap it, so theirs are the only labels that can be in its way.
-  var outcomes: List<Outcome> = [:unnamed], ancestors: List<Rect?> = [none]
-  for tile in tiles[1..] {
+  var outcomes = List<Outcome>(), ancestors = List<Rect?>()
+  for tile in tiles {
     ancestors.truncate(tile.depth)
-    outcome = if room_below(tile.rect, ancestors) is some(room) {
+    outcome = if tile.piece.name().is_empty() {
+      Outcome.unnamed
+    } else if room_below(tile.rect, ancestors) is some(room) {
       label_tile(tile, room, zoom)
     } else {
       Outcome.no_room
@@ -71,8 +73,9 @@ fn label_tile(tile: Tile, room: Rect, zoom: Int) -> Outcome {
   figure =
     font.typeset_unicode(amount_text(tile.piece.amount, style)) else panic("the font has digits")
 
-  // Large tiles get large letters, and the outermost groups get the largest.
-  limit = zoom * if style is :heading and tile.depth == 1 { 3 } else { 2 }
+  // Large tiles get large letters, and the outermost groups get the largest. A title has their
+  // look.
+  limit = zoom * if style is :heading and tile.depth is 0 | 1 { 3 } else { 2 }
   largest = min(1 + room.area().isqrt() / 256, limit)
   for scale in reverse 1..largest + 1 {
     var lines = wrap(words, text_width(room, scale))

@@ -26,12 +26,12 @@ type OpenGroup { name: Text, parent: Size, awards: List<Node> = [], subgroups: L
 
 // The first group is the whole budget, and every other comes after its parent.
 type Builder {
-  groups: List<OpenGroup> = [OpenGroup { name: "", parent: 0 }],
+  groups: List<OpenGroup>,
   positions: Map<(Size, Text), Size> = Map(),  // by a group's parent and name
   total: Amount = 0,
 }
 
-// Returns the group that holds the whole budget, whose name is empty.
+// Returns the group that holds the whole budget, whose name is the title.
 pub fn read(text: Str, choices: Choices = Choices {}) -> Node {
   var reader = csv.reader(text, ',')
   if not next_row(edit reader) {
@@ -47,7 +47,8 @@ pub fn read(text: Str, choices: Choices = Choices {}) -> Node {
   chosen = choices.columns.map(heading => export.column_of(heading, header))
   for condition in choices.only + choices.skip { _ = export.column_of(condition.heading, header) }
 
-  var builder = Builder {}, rows = List<List<Text>>()
+  root = OpenGroup { name: tidied(choices.title), parent: 0 }
+  var builder = Builder { groups: [root] }, rows = List<List<Text>>()
   while next_row(edit reader) {
     (row, line) = (reader.row, reader.line)
     if row.size != header.size { fail BadRow { line, problem: :wrong_cell_count } }
