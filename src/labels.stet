@@ -204,6 +204,16 @@ pub fn place(runs: [Run], names: Names) -> List<Outcomes> {
     every entry in result[0] { entry.1 is :unnamed }
   }
 
+  // Any amount after the title's words is the whole budget's.
+  claim every entry in result[0] {
+    if entry.1 is :with_amount(label) {
+      runs[0].piece.content is :group(root)
+        and words_at(runs[0], 0, names) is some(words)
+        and font.typeset(amount_text(root.amount, :heading)) is some(total)
+        and spaced(label.lines) == spaced(words + [total])
+    }
+  }
+
   // Labels grow with the picture, once it's larger than an ordinary screen.
   zoom = 1 + runs[0].rect().area().isqrt() / 2500
 
