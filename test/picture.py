@@ -13,10 +13,11 @@ from decimal import Decimal
 WHITE = b"\xff\xff\xff"
 
 
-def draw(rows, width, height, min_area=36):
+def draw(rows, width, height, min_area=36, title=None):
     with open("in.csv", "w", newline="") as file:
         csv.writer(file).writerows([["Level"] * (len(rows[0]) - 1) + ["Amount"]] + rows)
     options = f"--width {width} --height {height} --min-area {min_area}".split()
+    options += ["--title", title] if title else []
     command = [os.environ["PROGRAM"], "in.csv", "-o", "map.png", "--index", "map.csv"]
     subprocess.run(command + options, check=True, timeout=120)
     with open("map.csv", newline="") as file:
@@ -78,9 +79,9 @@ def check_awards(rows, index):
     assert Counter(listed) == Counter((" / ".join(row[:-1]), row[-1]) for row in rows)
 
 
-def check_picture(count, width, height):
+def check_picture(count, width, height, title=None):
     rows = awards(count)
-    index = draw(rows, width, height)
+    index = draw(rows, width, height, title=title)
     picture = read_picture(width, height)
     check_awards(rows, index)
     finals = [row for row in index if row["kind"] in ("award", "pool")]
@@ -112,11 +113,21 @@ def check_picture(count, width, height):
 
 for case in [(40, 640, 360), (3000, 801, 533), (500, 1, 1), (500, 1, 900), (500, 900, 2)]:
     check_picture(*case)
+    check_picture(*case, title="Awards 2026/27")
 
 # The largest picture, with a rectangle for most of 300,000 awards.
 many = awards(300_000)
-check_awards(many, draw(many, 16_384, 16_384, min_area=1))
+untitled = draw(many, 16_384, 16_384, min_area=1)
+check_awards(many, untitled)
 assert sum(1 for _ in png_lines(16_384, 16_384)) == 16_384
+
+# A title that's nearly as long as an argument can be moves nothing, and is in no other path.
+title = " ".join(["Awards"] * 18_000)
+total, *rest = draw(many, 16_384, 16_384, min_area=1, title=title)
+assert total == untitled[0] | {"path": title, "label": "name and amount"}
+assert Decimal(total["amount"]) == sum(Decimal(row[-1]) for row in many)
+for row, before in zip(rest, untitled[1:], strict=True):
+    assert row == before | {"label": row["label"]}
 os.remove("map.png")
 
 # One award for every pixel.
