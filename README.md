@@ -47,13 +47,14 @@ budget that you'd get by cutting it down by hand. examples/export.csv has rows l
     ,Total,,,Science,,"£3,911,450.00",
 
 The first command draws it without its rejected bids and Total rows, and the second draws Chemistry
-alone, by funder. They print `kept 5 of 8 rows` and `kept 3 of 8 rows` on standard error.
+alone, under the title `Chemistry by funder (1,511,450)`. They print `kept 5 of 8 rows` and
+`kept 3 of 8 rows` on standard error.
 
     tmp/main examples/export.csv --out map.png --index map.csv --currency £ \
       --group Faculty --group Department --name Title --amount Value \
       --skip Status=Rejected --skip Title=Total
     tmp/main examples/export.csv --out chemistry.png --index chemistry.csv --currency £ \
-      --group Funder --name Title --amount Value \
+      --group Funder --name Title --amount Value --title "Chemistry by funder" \
       --only Department=Chemistry --only Status=Active --only Status=Closed
 
 **Columns.** `--name` and `--amount` go together, and each `--group` adds a level, from the outermost
@@ -80,6 +81,11 @@ too. The font has most Latin letters and their common accents. Any other name is
 Ordinary, superscript and subscript digits are all drawn alike. So a name that has two of those kinds
 side by side in a word, as `10⁶ cells` does, counts as not in the font. `CO₂` and `¹⁴C` are drawn.
 
+**A title.** `--title TEXT` puts a heading in the picture's top left corner: the text, tidied as a
+group's name is, and then the total of the kept rows, with no currency sign. It's drawn over the
+rectangles and moves none of them. Labels in its way go below it, or are left out if there's no room
+there. A blank title gives exit 2, and if the option is repeated, the last one counts.
+
 ## The index
 | Column | Meaning |
 |-|-|
@@ -92,6 +98,9 @@ side by side in a word, as `10⁶ cells` does, counts as not in the font. `CO₂
 
 The `award` and `pool` rows add up to the total, and so do the `award` and `pooled` rows.
 
+The `total` row has the title as its path, and says how that was labeled. Without a title, both cells
+are empty. No other path has the title.
+
 The index is UTF-8. It begins with a byte-order mark, which Excel needs to read accents, just if the
 budget did.
 
@@ -101,6 +110,8 @@ budget did.
 - A Total row is an award unless it's left out, and a `--skip` may match nothing. So after a slip in
   one, money can be counted twice. Check the count of kept rows.
 - Only a sign tells currencies apart. If an export gives them in a column, use `--only` on it.
+- As with any label, a title loses its total if only its words fit, and is left out if they don't fit
+  or aren't in the font. The run still succeeds, so look at the picture or the `total` row's label.
 - Two runs on the same outputs don't take turns, so one's picture can end up beside the other's index.
 - At `--min-area 1`, a crowded group can shrink an award to less than its share.
 
@@ -153,6 +164,9 @@ Each stage is proved by itself. That main passes each one's answer to the next i
   rectangle and overlaps no other label's. Drawing it changes no pixel outside that frame.
 - A group, an award or a pool gets a label if the font has its name, and that fits below any headings
   in the smallest letters. The font has every name in printable ASCII.
+- Both of those hold for a title too, and any amount after it is the whole tree's. That this is the
+  total of the kept rows, that the title is in the corner, and that it changes no rectangle, hue or
+  cushion, are only tested.
 - Finding a rectangle's name, splitting one that isn't ASCII into words, the amount's text, the
   letters' shapes, that two kinds of digit are never run together, and that every dot of a label is
   drawn, are only tested.

@@ -395,19 +395,20 @@ test "the examples in the README" with scenarios {
   (options, total, count) = each(
     (
       "--group Faculty --group Department --skip Status=Rejected --skip Title=Total",
-      "4331450.00",
+      ",4331450.00,5,0,0,600,200,",
       5,
     ),
     (
-      "--group Funder --only Department=Chemistry --only Status=Active --only Status=Closed",
-      "1511450.00",
+      "--group Funder --only Department=Chemistry --only Status=Active --only Status=Closed "
+        + "--title 'Chemistry by funder'",
+      "Chemistry by funder,1511450.00,3,0,0,600,200,name and amount",
       3,
     ),
   )
   with_tool(() => {
     (rows, log) =
       draw_export("--currency £ --name Title --amount Value {options}", example_export.utf8_lossy())
-    expect (rows[0], log) == ("0,,total,,{total},{count},0,0,600,200,", "kept {count} of 8 rows\n")
+    expect (rows[0], log) == ("0,,total,{total}", "kept {count} of 8 rows\n")
   })
 }
 
