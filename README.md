@@ -116,18 +116,21 @@ budget did.
 - At `--min-area 1`, a crowded group can shrink an award to less than its share.
 
 ## What's proved
-Each stage is proved by itself. That main passes each one's answer to the next is only tested.
+Each proof below is about one step of the program. That each step is given the right options, and the
+answer of the step before it, is only tested.
 
 **Reading**
-- The shortcut for amounts such as 1200.50 gives the exact amount, and takes no other kind of text.
-- Reading any other amount refuses every number from 1.000 to 999.999 with three places, even with a
-  `+` or spaces around it. That the whole budget is then refused, on any line, is only tested.
-- Sorting a chunk's rows by group keeps each row once, with its own amount and name. A stored name
-  reads back unchanged.
+- A shortcut reads amounts such as 1200.50 exactly, and takes no other kind of text. It isn't used for
+  every row, nor at all with `--name`, `--only` or `--skip`. The value of an amount that's read without
+  it is only tested.
+- Every amount from 1.000 to 999.999 with three places is refused, even with a `+` or spaces around it.
+  That the whole budget is then refused, on any line, is only tested.
+- Sorting rows by group keeps each row once, with its own amount and name. A stored name reads back
+  unchanged.
 - The tree has each award that was added to it, once and under the groups that it was added to. A
   group's money and count of awards are those of its children.
-- Splitting the input into rows and cells, tidying names, the values of other amounts, and adding
-  each chunk's awards to the right groups are only tested.
+- Splitting the input into rows and cells, tidying names, and adding each row's award to the right
+  groups are only tested.
 
 **Exports**
 - A heading finds a column just if exactly one matches it, and then finds that one.
@@ -137,8 +140,8 @@ Each stage is proved by itself. That main passes each one's answer to the next i
 - The reader of amounts with a currency allows no currency sign but the chosen one, and that only at
   the start. It refuses 1.000 to 999.999 with three places, with or without that sign.
 - Tidying headings and values, giving the filter every row, cutting a row down to its chosen cells,
-  the rules for commas, the values of these amounts and the count of kept rows are only tested. So is
-  that no sign is read without `--currency`.
+  the rules for commas and the count of kept rows are only tested. So is that a valid amount is
+  accepted, and that no sign is read without `--currency`.
 
 **The layout**
 - Every tree that has an award gets a layout, with no panic.
@@ -148,33 +151,36 @@ Each stage is proved by itself. That main passes each one's answer to the next i
   largest first, with at most one pool, and they hold all of its money and its awards.
 - A child is drawn just if its share of its group's rectangle is at least `--min-area` pixels. The
   exception is at `--min-area 1`, where more may be pooled if the group has a rectangle for every pixel.
-- Each cut is at the pixel nearest to the amounts' share of the space that's being cut, unless it has
-  to move to leave each rectangle a pixel. Siblings are laid in strips, and each is within a pixel of
-  its share of its strip's length, unless the space that's left has no row of pixels to spare.
-- That the strips' rounding doesn't add up, and that rectangles are close to square, are only tested.
+- Siblings are laid in strips. Each edge is at the pixel nearest to where the amounts would put it,
+  unless it has to move to leave each rectangle a pixel. Each sibling is within a pixel of its share of
+  its strip's length, unless the space that's left has no row of pixels to spare.
+- That's a rule about edges, so a tiny or thin rectangle's area can still be far from its share. That
+  rounding doesn't add up from strip to strip, and that rectangles are close to square, are only tested.
 
 **The picture**
-- Before the labels go on, each pixel of a band has the shade of its own rectangle's bulge and those
-  of its groups, and is pale just if it's in a pool. Its color is the one for that shade and hue.
-- The lighting table, the palette, the choice of hues, and saving every band in a PNG file are only
-  tested.
+- Before the labels go on, each pixel has the shade of its own rectangle's bulge and those of its
+  groups, and is pale just if it's in a pool. Its color is the one for that shade and hue.
+- The lighting table, the palette, the choice of hues, and saving every row of pixels in a PNG file are
+  only tested.
 
 **Labels**
 - A label has all of its name's words, in order. Its lines fit in its frame, which is inside its
   rectangle and overlaps no other label's. Drawing it changes no pixel outside that frame.
 - A group, an award or a pool gets a label if the font has its name, and that fits below any headings
   in the smallest letters. The font has every name in printable ASCII.
-- Both of those hold for a title too, and any amount after it is the whole tree's. That this is the
-  total of the kept rows, that the title is in the corner, and that it changes no rectangle, hue or
-  cushion, are only tested.
-- Finding a rectangle's name, splitting one that isn't ASCII into words, the amount's text, the
-  letters' shapes, that two kinds of digit are never run together, and that every dot of a label is
-  drawn, are only tested.
+- Both of those hold for a title too. If it has an amount, that's the sum of every award on the map,
+  drawn or pooled. That those are exactly the kept rows, that the title is in the corner, and that it
+  changes no rectangle, hue or cushion, are only tested.
+- That a label or a title shows its amount whenever there's room, and with the right digits, is only
+  tested.
+- Finding a rectangle's name, splitting one that isn't ASCII into words, the letters' shapes, that two
+  kinds of digit are never run together, and that every dot of a label is drawn, are only tested.
 
 **The index**
 - The list of rows to write has each rectangle and each pooled award once, under its own groups'
   names, and nothing else. No two rectangles get the same id.
-- Turning that list into CSV text, and saving all of it in order, are only tested.
+- Filling in each row's cells, such as its amount, parent, place and label, and saving all of the rows
+  in order as CSV, are only tested.
 
 ## What else is only tested
 - A valid budget always gets its picture and its index. Laying out, painting the cushions, drawing a
@@ -182,7 +188,9 @@ Each stage is proved by itself. That main passes each one's answer to the next i
   run time, where a bug would stop the program.
 - The shades from integer differences are within one level of those of the exact surface.
 - The PNG file reads back in two other decoders, and the index agrees with it and with the budget.
-- A bad budget is refused, one that's saved during a run is read again, and no output overwrites it.
+- A bad budget is refused.
+- A budget's file is read again if a save begins while it's being read, and no output overwrites it.
+  Neither holds if the budget comes through a pipe.
 - The pixels, the index and the refusals are those of the plain version in src/plain, which only the
   tests use. A change to any of them has to be made there too. They're compared on pictures of up to
   11 million pixels, and on budgets of up to 30,000 rows or 40 levels. Labels are compared at any size.
