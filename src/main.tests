@@ -324,6 +324,39 @@ test "a point that may mark thousands is refused after a sign too" with scenario
   })
 }
 
+const number_for_name =
+  "the award's name is only a number, so choose the columns with --name and --amount"
+
+test "an amount that's split at its comma isn't drawn as an award called 300" with scenarios {
+  with_tool(() => {
+    input = "Faculty,Department,Award,Amount\nScience,Physics,Lasers,500\n"
+      + "Science,Dean fund,300,000\n"
+    expect_refused("", input, 1, "line 3: {number_for_name}")
+  })
+}
+
+test "the years after the amounts aren't added up" with scenarios {
+  with_tool(() => {
+    input = "Faculty,Award,Amount,Year\nScience,Lasers,\"£500,000.00\",2026\n"
+      + "Science,Optics,£ 100,2027\n"
+    expect_refused("--currency £", input, 1, "line 2: {number_for_name}")
+  })
+}
+
+test "with --name, awards can go by reference numbers" with scenarios {
+  with_tool(() => {
+    export = "Ref,Amount,Year\n204826,500,2026\n1.2,400,2026\n300,300,2027\n"
+    (rows, log) = draw_export("--name Ref --amount Amount", export)
+    expect log == ""
+      and rows == [
+        "0,,total,,1200.00,3,0,0,600,200,",
+        "1,0,award,204826,500.00,1,0,0,250,200,name and amount",
+        "2,0,award,1.2,400.00,1,250,0,200,200,name and amount",
+        "3,0,award,300,300.00,1,450,0,150,200,name and amount",
+      ]
+  })
+}
+
 test "a currency is one symbol" with scenarios {
   with_tool(() => {
     for sign in ["", "GBP", "US$", "££", "£ ", "R", "1", ",", "#"] {
