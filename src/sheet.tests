@@ -438,3 +438,49 @@ test "a value that matches nothing is reported after a row's mistake, and before
   expect read_budget("", choices: Choices { only }) fails Refusal(refusal)
     and refusal == :unmatched(only)
 }
+
+// A cell that has any mix of digits, points, commas, spaces and the sign.
+fn any_number(edit rng: random.Rng, sign: Str) -> Text {
+  var number = some_of(edit rng, "0123456789", at_least: 1)
+  for _ in 0..rng.below(4) {
+    number = some_of(edit rng, "09., {sign}") + number + some_of(edit rng, "09., {sign}")
+  }
+
+  if not number.has(',') and rng.below(2) == 0 { return number }
+  "\"{some_of(edit rng, spaces)}{number}{some_of(edit rng, spaces)}\""
+}
+
+test "no award on any line is named by a number, unless its column was chosen" (seed: u32) {
+  var rng = random.new(seed), choices = Choices {}
+  sign = each("", "$", "£", "€")
+  if sign != "" { choices.currency = sign }
+  if rng.below(4) == 0 { choices.skip = [status("Old")] }
+
+  var rows: List<Text> = List.filled(60, "New,Quantum sensors for ships,1200.50")
+  line = 2 + rng.below(59)
+  (rows[0], rows[line - 1]) = ("Status,Award,Amount", "New,{any_number(edit rng, sign)},2027")
+  chosen = Choices { ..choices, columns: ["Award", "Amount"] }
+  for chunk_size in [7, 100, 10_000] {
+    expect read_budget(rows.join("\n"), chunk_size, chosen).root.award_count == 59
+    expect read_budget(rows.join("\n"), chunk_size, choices) fails Refusal(refusal)
+      and refusal.message().starts_with("line {line}: the award's name is only a number")
+  }
+}
+
+test "a row that has another mistake too is refused for that one" {
+  expect_outcome(",B,300,1\n", "line 2: {Problem.blank_group.message}")
+  expect_outcome("A,300,1\n", "line 2: {Problem.wrong_cell_count.message}")
+  expect_outcome("A,B,300,TBC\n", "line 2: {Problem.bad_amount.message}")
+  expect_outcome("A,B,300,250.000\n", "line 2: {Problem.doubtful_point.message}")
+  expect_outcome("A,B,300,-1\n", "line 2: {Problem.negative_amount.message}")
+  expect_outcome(
+    "A,B,C,92233720368547758.07\nA,B,300,1\n",
+    "line 3: {Problem.total_too_large.message}",
+  )
+}
+
+test "a number can still name a group, a column or a row that's left out" {
+  expect_outcome("2026,1.2,a,1\n", " 1.00 (2026 1.00 (1.2 1.00 (a 1.00)))")
+  expect outline(read_budget("2026,Amount\na,1\n")) == " 1.00 (a 1.00)"
+  expect read_filtered("Old,300,1\n,b,2\n", skip: [status("Old")]) == " 2.00 (b 2.00)"
+}

@@ -162,6 +162,14 @@ fn any_name(edit rng: random.Rng) -> Text {
   if needs_quotes or rng.below(8) == 0 { "\"{name.replace("\"", "\"\"")}\"" } else { name }
 }
 
+// An award that's named by a number would get the whole budget refused.
+fn any_award_name(edit rng: random.Rng) -> Text {
+  loop {
+    name = any_name(edit rng)
+    if not sheet.is_number(name.trim_prefix("\"").trim_suffix("\""), "") { return name }
+  }
+}
+
 fn any_amount(edit rng: random.Rng, digits: Int) -> Text {
   if rng.below(5) == 0 { return one_of(edit rng, odd_amounts) }
   "{rng.below(10.pow(digits + rng.below(3)))}.{rng.below(100).zero_pad(2)}"
@@ -181,7 +189,7 @@ fn any_sheet(edit rng: random.Rng, row_count: Int, levels: Int) -> List<u8> {
       text.add(if level < depth { "{one_of(edit rng, groups)}," } else { "," })
     }
 
-    text.add("{any_name(edit rng)},{any_amount(edit rng, digits)}")
+    text.add("{any_award_name(edit rng)},{any_amount(edit rng, digits)}")
   }
 
   text.add(one_of(edit rng, ["", "\n", "\r\n"]))
@@ -221,7 +229,7 @@ test "the largest total, with extreme options" (seed: u32) {
   for _ in 0..rng.below(30) {
     units = (left / 2) >> rng.below(if rng.below(2) == 0 { 4 } else { 64 })
     rows.add(
-      "G{rng.below(3)},{one_of(edit rng, ["", "a", "b"])},{any_name(edit rng)},{Money.units(units)}\n"
+      "G{rng.below(3)},{one_of(edit rng, ["", "a", "b"])},{any_award_name(edit rng)},{Money.units(units)}\n"
     )
     left -= units
   }
@@ -402,7 +410,45 @@ test "every short amount, with a currency" {
   }
 }
 
-// Otherwise the comparison would be of little but refusals.
+test "every short name that's nearly a number, in a batch and not" {
+  symbols = [
+    "0",
+    "9",
+    ".",
+    ",",
+    " ",
+    "£",
+    "$",
+    "¢",
+    "\t",
+    "\u{a0}",
+    "\u{200b}",
+    "-",
+    "/",
+    "e",
+    "５",
+  ]
+  choices = each(Choices {}, Choices { currency: "£" }, Choices { currency: "$" })
+  for size in 1..=3 {
+    for number in 0..symbols.size.pow(size) {
+      name =
+        List.filled_by(size, at => symbols[number / symbols.size.pow(at) % symbols.size]).join("")
+      input = if name.has(',') { "A,Sum\n\"{name}\",1\n" } else { "A,Sum\n{name},1\n" }
+      expected = sheet.read(input, choices).amount.units catch _ { 0 }
+      for chunk_size in [1, input.size] {
+        found = read_budget(input, chunk_size, choices).root.amount.units catch _ { 0 }
+        expect (input, found) == (input, expected)
+      }
+    }
+  }
+}
+
+// Without these two, the comparison could be of little but refusals.
+test "a long generated budget is drawn" {
+  var rng = random.new(1)
+  expect read_budget(any_sheet(edit rng, 2500, 2)).root.award_count == 2500
+}
+
 test "most generated exports are drawn" {
   var rng = random.new(1), drawn = 0
   for _ in 0..100 {

@@ -16,6 +16,7 @@ pub table Problem  | message: Str {
   doubtful_point   | "the point may mark thousands, so write an amount as 1200 or 1.20"
   negative_amount  | "a negative amount has no area to draw"
   total_too_large  | "the amounts add up to more than 92233720368547758.07"
+  number_for_name  | "the award's name is only a number, so choose the columns with --name and --amount"
 }
 
 pub data BadRow { line: Int, problem: Problem }
@@ -62,6 +63,9 @@ pub fn read(text: Str, choices: Choices = Choices {}) -> Node {
     }
 
     builder.add_row(cells) catch problem { fail BadRow { line, problem } }
+    if chosen.is_empty() and is_number(cells[cells.size - 2], choices.currency else "") {
+      fail BadRow { line, problem: :number_for_name }
+    }
   }
 
   export.check_values_match(choices.only, header, rows)
@@ -99,6 +103,12 @@ fn read_amount(cell: Str) -> Amount {
 
   money = Money.read(unicode.trim(cell)) else fail Problem.bad_amount
   Amount.of(money) else fail Problem.negative_amount
+}
+
+pub fn is_number(cell: Str, sign: Str) -> Bool {
+  (name, others) = (unicode.trim(cell).char_list(), "., {sign}".char_list())
+  digits = name.filter(each => not others.has(each))
+  not digits.is_empty() and digits.all(each => each is '0'..='9')
 }
 
 const dropped = "\u{ad}\u{200b}\u{200e}\u{200f}\u{202a}\u{202b}\u{202c}\u{202d}\u{202e}\u{2060}"
