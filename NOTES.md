@@ -23,6 +23,7 @@ None.
 14. The amount beside the title is exactly the total of the kept rows.
 15. A title changes no rectangle's place, size, hue or cushion, and no path but the `total` row's.
 16. Without `--title`, the whole picture has no label, and the `total` row's path and label are empty.
+17. Without `--name`, no award on a map is named by just a number, on any line of a budget of any length.
 
 ## Other rules
 - A negative amount is refused, and so is a budget whose total is zero or above 92233720368547758.07.
@@ -38,6 +39,8 @@ None.
 - A currency symbol is one character that Unicode classes as one, so `US$` and `kr` aren't. `￡` is a
   different sign from `£`.
 - An award needs a name. A blank group can't have a named one inside it, as merged cells would give.
+- A name that's only a number is the last mistake to be looked for in its row. As with any other, the
+  first row that has a mistake is the one reported.
 - Rows with the same names stay separate awards.
 - Spaces around a cell and empty rows are ignored. Case matters in a name, but not how an accent is
   encoded. An amount may have an exponent, as in 1e3.

@@ -6,6 +6,7 @@ import csv
 import masks
 import unicode
 import ./budget { Amount, Award, Money }
+import ./currency { Sign }
 import ./lookup { Block, block_of }
 import ./names { Names }
 import ./sheet
@@ -34,6 +35,7 @@ type Sighting { start: Size = 0, size: Int = -1, family: Size = 0 }
 // A row's name is in `input`, or else in `rewritten` as if that followed the input.
 type Scan {
   input: [u8],
+  sign: Sign?,
   rewritten: List<u8> = [],
   rows: List<Row> = [],
   families: Map<[u8], Size> = Map(),
@@ -62,8 +64,8 @@ type Line {
 
 fn line_at(start: Size) -> Line { Line { start, name_start: start, amount_start: start } }
 
-pub simd fn read(input: [u8]) -> Batch? {
-  var scan = Scan { input }, line = line_at(0), line_count: Size = 0, quoted = u64(0)
+pub simd fn read(input: [u8], sign: Sign?) -> Batch? {
+  var scan = Scan { input, sign }, line = line_at(0), line_count: Size = 0, quoted = u64(0)
   scan.rows.reserve(input.size / 64)
   var marks = [u16(0); 4096 + 64]
   for base in 0..input.size by 4096 {
@@ -147,7 +149,10 @@ inline fn Scan.add_award(edit self, line: Line, end: Size) -> Bool {
     cell = input[name_start..name_end]
     name_start = input.size + @rewritten.size
     if not add_name(cell, edit @rewritten) { return false }
+    if tidy.is_number(@rewritten[name_start - input.size..], @sign) { return false }
     name_end = input.size + @rewritten.size
+  } else if tidy.is_number(input[name_start..name_end], @sign) {
+    return false
   }
 
   total = @total.checked_add(amount) else return false

@@ -19,9 +19,11 @@ test "an amount with any one byte changed reads as the library reads it" {
 test "ordinary rows are read without giving up" {
   row = each(
     "Arts,Opera,1200.50\n",
+    "2027,2026/27,1200.50\n",
+    "Arts,$500,1200.50\n",
     "Arts,\"Opera, \"\"new\"\"\",1200.5\r\n",
     ",Café ,\"1200.50\"\n,,\n",
   )
-  rows = read(row.repeat(300)) else panic("it gave up")
+  rows = read(row.repeat(300), "£") else panic("it gave up")
   expect (rows.awards.size, rows.families.size, rows.total) == (300, 1, 360_150)
 }

@@ -108,7 +108,10 @@ fn read_long_file(file: io.File, choices: Choices) -> Budget {
     List.filled_by(size.ceil_div(chunk_size), number => number * chunk_size),
     :in_order,
     Builder.new(choices),
-    at => sheet.scan(file.read_exact(at, min(chunk_size, size - at)) else fail file.error(:busy)),
+    at => sheet.scan(
+      file.read_exact(at, min(chunk_size, size - at)) else fail file.error(:busy),
+      choices,
+    ),
     (edit so_far, take chunk) => so_far.add(chunk),
   )
   builder.finish()
@@ -117,7 +120,7 @@ fn read_long_file(file: io.File, choices: Choices) -> Budget {
 // This starts again if the file changes while it's being read.
 fn read_whole_file(file: io.File, choices: Choices) -> Budget {
   var builder = Builder.new(choices)
-  builder.add(sheet.scan(file.read_all()))
+  builder.add(sheet.scan(file.read_all(), choices))
   builder.finish()
 }
 
@@ -127,7 +130,7 @@ fn read_stream(take input: io.Reader, choices: Choices) -> Budget {
     (edit rest) => rest.next(),
     :in_order,
     Builder.new(choices),
-    (take bytes) => sheet.scan(bytes),
+    (take bytes) => sheet.scan(bytes, choices),
     (edit so_far, take chunk) => so_far.add(chunk),
   )
   builder.finish()

@@ -13,7 +13,7 @@ pub fn picture(width: Int, height: Int) -> Rect { Rect { x: 0, y: 0, width, heig
 
 pub fn read_budget(input: [u8], chunk_size: Size = 1000, choices: Choices = Choices {}) -> Budget {
   var builder = sheet.Builder.new(choices)
-  for chunk in input.chunks(chunk_size) { builder.add(sheet.scan(chunk)) }
+  for chunk in input.chunks(chunk_size) { builder.add(sheet.scan(chunk, choices)) }
   builder.finish()
 }
 

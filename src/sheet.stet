@@ -24,6 +24,7 @@ pub table Problem  | message: Str {
   doubtful_point   | "the point may mark thousands, so write an amount as 1200 or 1.20"
   negative_amount  | "a negative amount has no area to draw"
   total_too_large  | "the amounts add up to more than 92233720368547758.07"
+  number_for_name  | "the award's name is only a number, so choose the columns with --name and --amount"
 }
 
 pub type Refusal =
@@ -103,13 +104,13 @@ pub fn Builder.new(take choices: Choices = Choices {}) -> Builder {
 pub type Chunk { bytes: List<u8>, start: Size, end: Size, rows: Batch? }
 
 // Does most of the work of reading a chunk, and needs nothing from those before it.
-pub fn scan(take bytes: List<u8>) -> Chunk {
+pub fn scan(take bytes: List<u8>, choices: Choices) -> Chunk {
   (start, end) = ((bytes.find('\n') else -1) + 1, (bytes.find_last('\n') else -1) + 1)
-  rows = batch.read(bytes[start..end])
+  rows = batch.read(bytes[start..end], choices.currency)
   Chunk { bytes, start, end, rows }
 }
 
-// Takes the chunks in order.
+// Takes the chunks in order, as they were scanned with its own choices.
 pub fn Builder.add(edit self, take chunk: Chunk) {
   Chunk { bytes, start, end, rows } = take chunk
   @add_bytes(bytes[..start])
@@ -123,7 +124,9 @@ fn Builder.add_bytes(edit self, bytes: [u8]) {
   end = end_of_rows(bytes, @is_in_quotes) else return @unfinished.extend(bytes)
   var rows = replace(edit @unfinished, copy bytes[end..])
   rows.extend(bytes[..end])
-  if rows.size < shortest_batch or not @add_batch(batch.read(rows)) { @add_plainly(rows) }
+  if rows.size < shortest_batch or not @add_batch(batch.read(rows, @choices.currency)) {
+    @add_plainly(rows)
+  }
 }
 
 // Returns where the last whole row ends, which is at a line break that's outside quotes.
@@ -302,6 +305,12 @@ fn Builder.add_award(edit self, cells: [Text]) {
   if name.is_empty() { fail Problem.blank_name }
 
   parent = @group_for(cells[..cells.size - 2])
+
+  // The name may be the real amount, or the first part of one that was split at a comma.
+  if @choices.columns.is_empty() and tidy.is_number(name, @choices.currency) {
+    fail Problem.number_for_name
+  }
+
   award = Award { name: @names.add(name), amount }
   @groups[parent].awards.push(award)
 }

@@ -201,8 +201,8 @@ fn outcome_of(take builder: Builder) -> Text {
 fn expect_batch_agrees(rows: Str) {
   header = "Group,Award,Amount"
   var fast = Builder.new(), slow = Builder.new()
-  fast.add(scan(header.bytes))
-  fast.add(scan("\n{rows}".bytes))
+  fast.add(scan(header.bytes, Choices {}))
+  fast.add(scan("\n{rows}".bytes, Choices {}))
   slow.add_plainly("{header}\n{rows}")
   expect (rows, outcome_of(fast)) == (rows, outcome_of(slow))
 }
@@ -210,7 +210,7 @@ fn expect_batch_agrees(rows: Str) {
 test "a batch splits every short text as the library does, in any cell" {
   set_time_limit(120s)
   (before, after) = each(("", ",a,1\n"), ("G,", ",1\n"), ("G,a,", "\n"), ("G,a,1\n", "\n"))
-  symbols = "1,\"\n\r "
+  symbols = each("1", "a") + ",\"\n\r "  // Only one makes an amount, and only the other a name.
   for size in 0..=5 {
     for number in 0..symbols.size.pow(size) {
       text = List.filled_by(size, at => symbols[number / symbols.size.pow(at) % symbols.size])

@@ -1,5 +1,6 @@
-// Turns a budget's cells into names, and says which cells are blank.
+// Turns a budget's cells into names, and says which are blank or only a number.
 import unicode
+import ./currency { Sign }
 
 // The soft hyphen, the zero-width spaces and the marks that set the direction of text.
 fn is_dropped(character: Char) -> Bool {
@@ -38,4 +39,18 @@ pub fn group_name(cell: Str) -> Text {
 // It's empty if the cell is blank.
 pub fn award_name(cell: Str) -> Text {
   if is_blank(cell) { "" } else { unicode.nfc(unicode.trim(cell)) }
+}
+
+const in_a_number = ascii_set("0123456789., ")
+
+// Whether a trimmed name has a digit, and nothing but digits, points, commas, spaces and the sign.
+pub inline fn is_number(name: [u8], sign: Sign?) -> Bool {
+  if name is [first, ..] and first.is_letter() { return false }  // This settles most names quickly.
+
+  var at = name.skip(0, in_a_number)
+  while sign is some(symbol) and name[at..].starts_with(symbol) {
+    at = name.skip(at + symbol.size, in_a_number)
+  }
+
+  at == name.size and name.any(byte => byte.is_digit())
 }

@@ -108,6 +108,11 @@ done
 sed '45001s/,[0-9.]*$/,250.000/' long.csv > doubtful.csv
 expect_exit 1 "$PROGRAM" doubtful.csv -o map.png
 expect_text err 'line 44999: the point may mark thousands'
+sed '45002s/^/G,"£300,000",2027\n/' long.csv > numbered.csv
+expect_exit 1 "$PROGRAM" numbered.csv -o map.png --currency £
+expect_text err "line 45002: the award's name is only a number"
+cat numbered.csv | expect_exit 1 "$PROGRAM" -o map.png --currency £
+expect_text err "line 45002: the award's name is only a number"
 echo 'G,Refund,-1' >> long.csv
 expect_exit 1 "$PROGRAM" long.csv -o map.png
 expect_text err 'line 90002: a negative amount'
