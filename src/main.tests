@@ -452,6 +452,29 @@ test "a typing slip doesn't lose a faculty" with scenarios {
   })
 }
 
+test "a slip in --skip doesn't double the total without a word" with scenarios {
+  with_tool(() => {
+    options = "{finance_columns} --skip Status=Rejected --skip Title=total"
+    (rows, log) = draw_export(options, example_export.utf8_lossy())
+    expect rows[0] == "0,,total,,8662900.00,7,0,0,600,200,"
+    expect log == "kept 7 of 8 rows\n--skip Title=total matches no row\n"
+  })
+}
+
+test "a number can be skipped, and a --skip in the wrong case is reported" with scenarios {
+  with_tool(() => {
+    export = "Award,Amount\n2027 fund,500\n2026,50\n2026/27,400\nReserve,300\n"
+    (rows, log) = draw_export("--skip Award=2026 --skip Award=reserve", export)
+    expect log == "kept 3 of 4 rows\n--skip Award=reserve matches no row\n"
+      and rows == [
+        "0,,total,,1200.00,3,0,0,600,200,",
+        "1,0,award,2027 fund,500.00,1,0,0,250,200,name and amount",
+        "2,0,award,2026/27,400.00,1,250,0,200,200,name and amount",
+        "3,0,award,Reserve,300.00,1,450,0,150,200,name and amount",
+      ]
+  })
+}
+
 test "a condition needs an equals sign, and the heading of one column" with scenarios {
   with_tool(() => {
     (option, export) = (each("--only", "--skip"), "Unit,Unit,,Award,Amount\nA,B,,Opera,1\n")
