@@ -1,8 +1,10 @@
 // These tests run the real main on a simulated machine.
+import random
 import server/scenarios {
   CommandResult, main_host, power_loss, read_file, read_file_bytes, run_command, write_file,
 }
 import sim
+import ./plain/export as plain_export
 
 const awards = "Faculty,Award,Amount\nArts,Opera,100\nScience,Laser,200\nScience,Lens,100\n"
 
@@ -383,7 +385,7 @@ test "an export is drawn without its rejected bids and its totals" with scenario
     only = "--only Faculty=Science --only 'Faculty=Law School'"
     skip = "--skip Status=Rejected --skip Status= --skip Status=Withdrawn"
     (rows, log) = draw_export("{finance_columns} {only} {skip}", finance_export)
-    expect log == "kept 3 of 6 rows\n"
+    expect log == "kept 3 of 6 rows\n--skip Status=Withdrawn matches no row\n"
       and rows == [
         "0,,total,,3600.00,3,0,0,600,200,",
         "1,0,group,Science,2700.00,2,0,0,450,200,name and amount",
@@ -475,6 +477,52 @@ test "a number can be skipped, and a --skip in the wrong case is reported" with 
   })
 }
 
+test "each --skip is reported just if it matches no row, kept or not" (seed: u32) with scenarios {
+  var rng = random.new(seed)
+  header: List<Text> = ["Unit", "Status", "Year", "Award", "Amount"]
+  values = ["", "Old", "old", " Old\u{a0}", "On  hold", "On hold", "a=b", "Status"]
+  var rows: List<List<Text>> = [["Arts", "New", "2027", "Opera", "1"]]
+  for _ in 0..rng.below(5) {
+    (status, year) = (values[rng.below(values.size)], values[rng.below(values.size)])
+    rows.insert(rng.below(rows.size + 1), [
+      ["Arts", "Law"][rng.below(2)],
+      status,
+      year,
+      "Mime",
+      "1",
+    ])
+  }
+
+  var choices = Choices {}, options = "--name Award --amount Amount", warnings = ""
+  if rng.below(2) == 0 {
+    choices.only.push(Condition { heading: "Unit", value: "Arts" })
+    options.add(" --only Unit=Arts")
+  }
+
+  for _ in 0..1 + rng.below(5) {
+    (heading, value) = (["Status", " Status", "Year"][rng.below(3)], values[rng.below(values.size)])
+    choices.skip.push(Condition { heading, value })
+    options.add(" --skip '{heading}={value}'")
+    if not rows.any(row => plain_export.matches(Condition { heading, value }, header, row)) {
+      warnings.add("--skip {heading}={value} matches no row\n")
+    }
+  }
+
+  export = "{header.join(",")}\n,,,,\n{rows.map(row => row.join(",")).join("\n")}"
+  kept = rows.count(row => plain_export.is_kept(choices, header, row))
+  with_tool(() => {
+    outcome = draw(options, input: export)
+    expect (outcome.exit_code, outcome.stderr) == (0, "kept {kept} of {rows.size} rows\n{warnings}")
+  })
+}
+
+test "a --skip that has a line break is still reported on one line" with scenarios {
+  with_tool(() => {
+    expect draw("in.csv --skip 'Award=Grand\ntotal'").stderr
+      == "kept 3 of 3 rows\n--skip Award=Grand\\ntotal matches no row\n"
+  })
+}
+
 test "a condition needs an equals sign, and the heading of one column" with scenarios {
   with_tool(() => {
     (option, export) = (each("--only", "--skip"), "Unit,Unit,,Award,Amount\nA,B,,Opera,1\n")
@@ -493,10 +541,13 @@ test "a condition needs an equals sign, and the heading of one column" with scen
   })
 }
 
-test "the rows are only counted aloud if the run succeeds" with scenarios {
+test "the rows are only counted aloud, and a --skip reported, if the run succeeds" with scenarios {
   with_tool(() => {
-    expect draw("in.csv --skip Faculty=Law")
-      == CommandResult { stdout: awards_index, stderr: "kept 3 of 3 rows\n" }
+    expect draw("in.csv --skip Faculty=Law") == CommandResult {
+      stdout: awards_index,
+      stderr: "kept 3 of 3 rows\n--skip Faculty=Law matches no row\n",
+    }
+
     expect run_command("in.csv -o no/map.png --width 9 --height 9 --skip Faculty=Law")
       == refusal(3, "\"no/map.png\": no such file or folder")
   })

@@ -19,7 +19,7 @@ pub fn column_of(heading: Str, header: [Text]) -> Size {
   matching[0]
 }
 
-fn matches(condition: Condition, header: [Text], row: [Text]) -> Bool {
+pub fn matches(condition: Condition, header: [Text], row: [Text]) -> Bool {
   tidied(row[column_of(condition.heading, header)]) == tidied(condition.value)
 }
 
