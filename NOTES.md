@@ -33,8 +33,10 @@ None.
 - A heading that's blank or chosen twice is refused before the budget is read. One that matches no
   column or several is a mistake in the header, so bytes that aren't UTF-8 outrank it, with exit 1.
 - A budget with no rows at all has no header to look in, and gives exit 1 whatever the headings are.
-- The header and empty rows match no `--only` value, not even an empty one. The message lists every
-  value that matches no row.
+- The header and empty rows match no `--only` or `--skip` value, not even an empty one. The refusal
+  lists every `--only` value that matches no row.
+- A `--skip` that's given twice is reported twice. A line break in it is shown as `\x0a`, and a mark of
+  direction or any other character that could garble the terminal is escaped in the same way.
 - If `--name`, `--amount` or `--currency` is repeated, the last one counts, as for `--width`.
 - A currency symbol is one character that Unicode classes as one, so `US$` and `kr` aren't. `￡` is a
   different sign from `£`.

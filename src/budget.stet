@@ -1,4 +1,5 @@
 // The tree of amounts: awards, and the groups that hold them.
+import ./filter { Condition }
 import ./names { Name, Names }
 
 pub type Money = Decimal(2)
@@ -17,6 +18,7 @@ pub data Budget {
   names: Names,
   has_byte_order_mark: Bool = false,
   rows_left_out: Size = 0,
+  unmatched_skips: List<Condition> = [],
 }
 
 pub data Award { name: Name, amount: Amount }

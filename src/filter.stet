@@ -35,7 +35,9 @@ pub type Filter {
   skip: Set<Cell>,
   only_columns: List<Size>,
   skip_columns: List<Size>,
-  seen: Set<Cell> = Set(),  // those of `only` that some row has had
+  seen: Set<Cell> = Set(),               // those of `only` that some row has had
+  skips_given: List<(Cell, Condition)>,  // in order, with any repeats
+  unseen_skips: Set<Cell>,               // those of `skip` that no row has had
 }
   claim every column: Size {
     @only_columns.has(column) == any cell, _ in @only { cell.column == column }
@@ -43,6 +45,7 @@ pub type Filter {
   claim every column: Size {
     @skip_columns.has(column) == any cell in @skip { cell.column == column }
   }
+  claim every cell in @unseen_skips { @skip.has(cell) }
 
 pub fn Filter.new(header: [Text], only: [Condition], skip: [Condition]) -> Filter {
   claim if succeeds {
@@ -52,6 +55,14 @@ pub fn Filter.new(header: [Text], only: [Condition], skip: [Condition]) -> Filte
     }
   }
 
+  claim if succeeds {
+    result.unseen_skips == result.skip
+      and result.skips_given.size == skip.size
+      and every at, condition in skip {
+        result.skips_given[at] == (condition.cell(header), condition)
+      }
+  }
+
   wanted = only.map(condition => condition.cell(header))
   unwanted = skip.map(condition => condition.cell(header))
   Filter {
@@ -59,6 +70,8 @@ pub fn Filter.new(header: [Text], only: [Condition], skip: [Condition]) -> Filte
     skip: Set.of(unwanted),
     only_columns: columns_of(wanted),
     skip_columns: columns_of(unwanted),
+    skips_given: List.filled_by(skip.size, at => (unwanted[at], skip[at])),
+    unseen_skips: Set.of(unwanted),
   }
 }
 
@@ -77,7 +90,11 @@ pub fn Filter.judge(edit self, row: [Text]) -> Bool {
     @seen.has(value) == ((old @seen).has(value) or (@only.has(value) and value.is_in(row)))
   }
 
-  claim identical(self, Filter { ..old self, seen: @seen })
+  claim every value: Cell {
+    @unseen_skips.has(value) == ((old @unseen_skips).has(value) and not value.is_in(row))
+  }
+
+  claim identical(self, Filter { ..old self, seen: @seen, unseen_skips: @unseen_skips })
 
   // A value counts as seen even in a row that's left out, so this can't stop early.
   var is_wanted = true
@@ -94,22 +111,42 @@ pub fn Filter.judge(edit self, row: [Text]) -> Bool {
   }
 
   prove is_wanted == every named, _ in @only { @has_wanted_value(row, named.column) }
-  is_wanted and not @is_skipped(row)
-}
 
-fn Filter.is_skipped(self, row: [Text]) -> Bool {
-  claim result == any value in @skip { value.is_in(row) }
+  var is_kept = is_wanted
+  for at, column in @skip_columns {
+    invariant is_kept
+      == (is_wanted
+        and not any value in @skip { value.is_in(row) and @skip_columns[..at].has(value.column) })
+    invariant every value: Cell {
+      @unseen_skips.has(value)
+        == ((old @unseen_skips).has(value)
+          and not (value.is_in(row) and @skip_columns[..at].has(value.column)))
+    }
 
-  for column in @skip_columns {
-    if @skip.has(cell_of(row, column)) { return true }
+    if not is_kept and @unseen_skips.is_empty() { return false }
+    cell = cell_of(row, column)
+    if @skip.has(cell) {
+      @unseen_skips.swap_remove(cell)
+      is_kept = false
+    }
   }
 
-  false
+  is_kept
 }
 
 // The conditions of --only that no row has matched so far.
-pub fn Filter.unmatched(self) -> List<Condition> {
+pub fn Filter.unmatched_only(self) -> List<Condition> {
   claim result.is_empty() == every value, _ in @only { @seen.has(value) }
 
   @only.filter_map((cell, condition) => if @seen.has(cell) { none } else { condition })
+}
+
+// The same for --skip, in the order that they were given.
+pub fn Filter.unmatched_skips(self) -> List<Condition> {
+  claim every condition: Condition {
+    result.has(condition)
+      == any given in @skips_given { given.1 == condition and @unseen_skips.has(given.0) }
+  }
+
+  @skips_given.filter(given => @unseen_skips.has(given.0)).map(given => given.1)
 }

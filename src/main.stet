@@ -167,7 +167,7 @@ fn run(options: Options) {
 
   choices = options.choices()
   choices.check() catch e { fail Failure.bad_option(e.message()) }
-  Budget { root, names, has_byte_order_mark, rows_left_out } = read_budget(
+  Budget { root, names, has_byte_order_mark, rows_left_out, unmatched_skips } = read_budget(
     options, choices,
   ) catch e {
     fail match e {
@@ -188,7 +188,12 @@ fn run(options: Options) {
   if choices.has_filter() {
     io.print_error("kept {root.award_count} of {root.award_count + rows_left_out} rows")
   }
+
+  for skip in unmatched_skips { warn("--skip {skip.heading}={skip.value} matches no row") }
 }
+
+// A warning takes one line, whatever was typed.
+fn warn(message: Str) { io.print_error(message.replace("\n", `\x0a`)) }
 
 fn save(outputs: Outputs, options: Options) {
   // It isn't worth starting a core for only a few pieces.

@@ -519,7 +519,7 @@ test "each --skip is reported just if it matches no row, kept or not" (seed: u32
 test "a --skip that has a line break is still reported on one line" with scenarios {
   with_tool(() => {
     expect draw("in.csv --skip 'Award=Grand\ntotal'").stderr
-      == "kept 3 of 3 rows\n--skip Award=Grand\\ntotal matches no row\n"
+      == "kept 3 of 3 rows\n--skip Award=Grand\\x0atotal matches no row\n"
   })
 }
 

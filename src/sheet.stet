@@ -106,8 +106,13 @@ pub type Chunk { bytes: List<u8>, start: Size, end: Size, rows: Batch? }
 // Does most of the work of reading a chunk, and needs nothing from those before it.
 pub fn scan(take bytes: List<u8>, choices: Choices) -> Chunk {
   (start, end) = ((bytes.find('\n') else -1) + 1, (bytes.find_last('\n') else -1) + 1)
-  rows = batch.read(bytes[start..end], choices.currency)
+  rows = read_batch(bytes[start..end], choices)
   Chunk { bytes, start, end, rows }
+}
+
+// Returns none if the rows have a mistake or have to be cut down.
+fn read_batch(rows: [u8], choices: Choices) -> Batch? {
+  if choices.takes_everything() { batch.read(rows, choices.currency) } else { none }
 }
 
 // Takes the chunks in order, as they were scanned with its own choices.
@@ -124,9 +129,7 @@ fn Builder.add_bytes(edit self, bytes: [u8]) {
   end = end_of_rows(bytes, @is_in_quotes) else return @unfinished.extend(bytes)
   var rows = replace(edit @unfinished, copy bytes[end..])
   rows.extend(bytes[..end])
-  if rows.size < shortest_batch or not @add_batch(batch.read(rows, @choices.currency)) {
-    @add_plainly(rows)
-  }
+  if rows.size < shortest_batch or not @add_batch(read_batch(rows, @choices)) { @add_plainly(rows) }
 }
 
 // Returns where the last whole row ends, which is at a line break that's outside quotes.
@@ -140,9 +143,8 @@ fn end_of_rows(bytes: [u8], ends_in_quotes: Bool) -> Size? {
   none
 }
 
-// Returns false, having added no award, if the batch has a mistake or has to be cut down.
+// Returns false, having added no award, if there's no batch or it has a mistake.
 fn Builder.add_batch(edit self, take found: Batch?) -> Bool {
-  if not @choices.takes_everything() { return false }
   var rows = found else return false
   if @refusal is not none or @column_count != rows.column_count { return false }
   total = @total.checked_add(rows.total) else return false
@@ -354,11 +356,12 @@ fn Builder.find_or_open(edit self, parent: Size, take name: Text) -> Size {
 pub fn Builder.finish(take self) -> Budget {
   @add_plainly(@unfinished.take())
   if @refusal is some(refusal) { fail refusal }
-  unmatched = @filter?.unmatched() else @choices.only
+  unmatched = @filter?.unmatched_only() else @choices.only
   if not unmatched.is_empty() { fail Refusal.unmatched(unmatched) }
   if @total == 0 { fail Refusal.nothing_to_draw }
+  unmatched_skips = @filter?.unmatched_skips() else []
   Builder { groups, names, has_byte_order_mark, rows_left_out, .. } = take self
-  Budget { root: close(groups), names, has_byte_order_mark, rows_left_out }
+  Budget { root: close(groups), names, has_byte_order_mark, rows_left_out, unmatched_skips }
 }
 
 // Returns the whole budget's group.

@@ -22,6 +22,7 @@ pub fn is_blank(cell: Str) -> Bool {
 // Spellings that differ only in their kind of space, dropped characters or how an accent is encoded
 // give the same name. It's empty if the cell is blank.
 pub fn group_name(cell: Str) -> Text {
+  if is_tidy_ascii(cell) { return cell }
   if is_blank(cell) { return "" }
   var spaced = ""
   spaced.reserve(cell.size)
@@ -34,6 +35,17 @@ pub fn group_name(cell: Str) -> Text {
   }
 
   unicode.nfc(unicode.trim(spaced))
+}
+
+// Whether it's words of printable ASCII with one space between them, as most cells are.
+fn is_tidy_ascii(cell: [u8]) -> Bool {
+  var previous = u8(' ')
+  for byte in cell {
+    if byte is not '!'..='~' and (byte != ' ' or previous == ' ') { return false }
+    previous = byte
+  }
+
+  previous != ' '
 }
 
 // It's empty if the cell is blank.
