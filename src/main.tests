@@ -152,7 +152,8 @@ test "odd spaces don't split a faculty, and an invisible group is blank" with sc
 
 test "an award whose name is invisible is refused" with scenarios {
   with_tool(() => {
-    expect draw("", input: "Faculty,Award,Amount\nScience,A,500\nScience,\u{200b},400\n")
+    name = each("\u{200b}", "\u{2061}")
+    expect draw("", input: "Faculty,Award,Amount\nScience,A,500\nScience,{name},400\n")
       == refusal(1, "line 3: the award has no name")
   })
 }
@@ -451,6 +452,22 @@ test "a typing slip doesn't lose a faculty" with scenarios {
   with_tool(() => {
     options = "{finance_columns} --only 'Faculty=Law School' --only Faculty=Sceince"
     expect_refused(options, finance_export, 1, "no row matches --only \"Faculty=Sceince\"")
+  })
+}
+
+test "neither a curly apostrophe nor an invisible mark splits a funder" with scenarios {
+  with_tool(() => {
+    export = "Funder,Award,Amount\nKing's,Dean’s fund,500\nKing’s\u{fe0f},B,400\nTrust,D,700\n"
+      + "\u{61c}King‘s\u{2061},C,300\n"
+    (rows, log) = draw_export("--only \"Funder=King{each("'", "’")}s\"", export)
+    expect log == "kept 3 of 4 rows\n"
+      and rows == [
+        "0,,total,,1200.00,3,0,0,600,200,",
+        "1,0,group,King's,1200.00,3,0,0,600,200,name and amount",
+        "2,1,award,King's / Dean’s fund,500.00,1,0,0,250,200,name and amount",
+        "3,1,award,King's / B,400.00,1,250,0,200,200,name and amount",
+        "4,1,award,King's / C,300.00,1,450,0,150,200,name and amount",
+      ]
   })
 }
 
