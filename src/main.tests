@@ -572,7 +572,7 @@ test "the rows are only counted aloud, and a --skip reported, if the run succeed
 
 test "a blank title is refused, before the budget is read" with scenarios {
   with_tool(() => {
-    for title in ["", " \u{200b}", "\u{a0}\u{200d}"] {
+    for title in ["", " \u{200b}", "\u{a0}\u{200d}", "\u{2061}\u{3164}"] {
       expect_refused("--title Draft --title '{title}'", awards, 2, "--title is blank")
       expect_refused("--title '{title}' missing.csv", "", 2, "--title is blank")
     }
@@ -583,6 +583,12 @@ test "the last title is tidied, and is the path of the total alone" with scenari
   with_tool(() => {
     expect draw("in.csv --title '' --title ' E\u{301}tudes\u{a0}\n2027\u{200b} '").stdout
       == awards_index.replace(",,400.00,3,0,0,40,20,", ",Études 2027,400.00,3,0,0,40,20,no room")
+  })
+}
+
+test "a title's apostrophes are straightened" with scenarios {
+  with_tool(() => {
+    expect draw("in.csv --title 'King’s\u{fe0f}'") == draw("in.csv --title \"King's\"")
   })
 }
 

@@ -61,7 +61,8 @@ test "any kind of empty row can go anywhere, and changes nothing" {
 }
 
 const dropped = "\u{ad}\u{200b}\u{200e}\u{200f}\u{202a}\u{202b}\u{202c}\u{202d}\u{202e}\u{2060}"
-  + "\u{2066}\u{2067}\u{2068}\u{2069}\u{feff}"
+  + "\u{2066}\u{2067}\u{2068}\u{2069}\u{feff}\u{34f}\u{61c}\u{115f}\u{1160}\u{17b4}\u{180e}"
+  + "\u{2061}\u{206a}\u{3164}\u{fe0f}\u{ffa0}\u{fff0}\u{1bca0}\u{1d173}\u{e0041}\u{e0fff}"
 
 const joiners = "\u{200c}\u{200d}"
 const spaces = " \t\n\r\u{b}\u{c}\u{85}\u{a0}\u{1680}\u{2003}\u{2007}\u{2028}\u{202f}\u{3000}"
@@ -80,7 +81,12 @@ fn any_spelling(edit rng: random.Rng, name: Str) -> Text {
   letters = if rng.below(2) == 0 { unicode.nfd(name) } else { copy name }
   for character in letters.chars {
     if hidden { cell.add(some_of(edit rng, dropped)) }
-    cell.add(if character == ' ' { some_of(edit rng, gaps, at_least: 1) } else { "{character}" })
+    match character {
+      ' ' => cell.add(some_of(edit rng, gaps, at_least: 1))
+      '\'' => cell.add(["'", "‘", "’"][rng.below(3)])
+      else => cell.push_char(character)
+    }
+
     if hidden and character == ' ' { cell.add(some_of(edit rng, gaps + dropped)) }
   }
 
@@ -99,11 +105,14 @@ fn expect_outcome(rows: Str, expected: Str) {
 test "however a group is spelled, it's one group that has all of its money" (seed: u32) {
   var rng = random.new(seed), rows = ""
   for award in ["a", "b", "c"] {
-    faculty = any_spelling(edit rng, "Law School")
+    faculty = any_spelling(edit rng, "King's Law School")
     rows.add("{faculty},{any_spelling(edit rng, "École de droit")},{award},1\n")
   }
 
-  expect_outcome(rows, " 3.00 (Law School 3.00 (École de droit 3.00 (a 1.00, b 1.00, c 1.00)))")
+  expect_outcome(
+    rows,
+    " 3.00 (King's Law School 3.00 (École de droit 3.00 (a 1.00, b 1.00, c 1.00)))",
+  )
 }
 
 test "a cell that shows nothing is blank, in every rule about blanks" (seed: u32) {
@@ -118,12 +127,12 @@ test "a cell that shows nothing is blank, in every rule about blanks" (seed: u32
 }
 
 test "a joiner, a space or a character that isn't dropped still tells two groups apart" {
-  other = "A{each("\u{200c}", "\u{200d}", " ", "\u{2061}", "\u{206a}", "\u{fe0f}")}B"
+  other = "A{each("\u{200c}", "\u{200d}", " ", "'", "\u{2800}", "\u{fff9}")}B"
   expect_outcome("AB,,a,2\n{other},,b,1\n", " 3.00 (AB 2.00 (a 2.00), {other} 1.00 (b 1.00))")
 }
 
-test "an award's name keeps its inner spaces and its invisible characters" {
-  name = "{dropped}a  b\u{a0}\nc{joiners}"
+test "an award's name keeps its inner spaces, its apostrophes and its invisible characters" {
+  name = "{dropped}‘a’  b\u{a0}\nc{joiners}"
   expect_outcome(",,\" {name} \",1\n", " 1.00 ({name} 1.00)")
 }
 
@@ -255,6 +264,14 @@ test "no amount in figures and signs makes a header" {
   expect read_budget(rows) fails :bad_row(1, :no_header)
 }
 
+test "no invisible character makes a header, though some are classed as letters" {
+  for hidden in dropped.chars {
+    for figure in ["", "500"] {
+      expect read_budget("Laser,{figure}{hidden}\nLens,500\n") fails :bad_row(1, :no_header)
+    }
+  }
+}
+
 test "the amounts can be headed by any words, or by a currency sign" {
   heading = each("Amount", "FY27", "2027 budget", "Amount (£000)", "金额", "E", "€")
   expect outline(read_budget("Award,{heading}\nPrize,2")) == " 2.00 (Prize 2.00)"
@@ -285,8 +302,8 @@ test "the chosen columns are read in the order that they're given, however the e
 
 test "a heading matches however it's spelled, on either side" (seed: u32) {
   var rng = random.new(seed)
-  export = "{any_spelling(edit rng, "Coût total")},coût total,Title\n2,3,a\n"
-  heading = any_spelling(edit rng, "Coût total").trim_chars("\"")
+  export = "{any_spelling(edit rng, "Coût d'achat")},coût d'achat,Title\n2,3,a\n"
+  heading = any_spelling(edit rng, "Coût d'achat").trim_chars("\"")
   whole = read_budget(export, choices: Choices { columns: ["Title", heading] })
   expect outline(whole) == " 2.00 (a 2.00)"
 }
@@ -402,12 +419,12 @@ test "a row that's left out is only checked for being CSV of the right width" {
 
 test "a value matches a cell however either is spelled" (seed: u32) {
   var rng = random.new(seed)
-  (name, is_blank) = if seed % 4 == 0 { ("", true) } else { ("Déjà vu", false) }
-  rows = "{any_spelling(edit rng, name)},a,1\ndéjà vu,b,2\n"
+  (name, is_blank) = if seed % 4 == 0 { ("", true) } else { ("Déjà 'vu'", false) }
+  rows = "{any_spelling(edit rng, name)},a,1\ndéjà 'vu',b,2\n"
   values = [status(any_spelling(edit rng, name).trim_chars("\""))]
   expect read_filtered(rows, only: values)
-    == if is_blank { " 1.00 (a 1.00)" } else { " 1.00 (Déjà vu 1.00 (a 1.00))" }
-  expect read_filtered(rows, skip: values) == " 2.00 (déjà vu 2.00 (b 2.00))"
+    == if is_blank { " 1.00 (a 1.00)" } else { " 1.00 (Déjà 'vu' 1.00 (a 1.00))" }
+  expect read_filtered(rows, skip: values) == " 2.00 (déjà 'vu' 2.00 (b 2.00))"
 }
 
 test "a --skip outranks an --only, and keeping no money is refused" {

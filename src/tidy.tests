@@ -11,3 +11,12 @@ test "the shortcut for ASCII changes no name" {
     }
   }
 }
+
+test "every character is tidied, and counts as blank, as in the plain version" {
+  set_time_limit(120s)
+  for code in 0..0x11_0000 {
+    character = Char.of(u32(code)) else continue
+    expect (code, group_name("a{character}b")) == (code, plain_sheet.tidied("a{character}b"))
+    expect (code, is_blank("{character}")) == (code, plain_sheet.tidied("{character}") == "")
+  }
+}

@@ -129,6 +129,8 @@ const odd_words: List<Text> = [
   "\u{200b}",
   "\u{200d}",
   "\u{ad}",
+  "\u{61c}",
+  "\u{fe0f}",
   "物",
   "CO₂",
   "’",

@@ -88,7 +88,7 @@ fn check_header(cells: [Text]) {
   // Taking the first award for a header would lose it.
   last = unicode.trim(cells[cells.size - 1]).char_list()
   if last is [sign] and unicode.category(sign) is :currency_symbol { return }
-  var letters = last.filter(character => unicode.is_letter(character))
+  var letters = last.filter(character => unicode.is_letter(character) and not is_dropped(character))
   if last.any(character => character.is_digit()) {
     letters.retain(letter => letter is not 'e' | 'E')
   }
@@ -111,12 +111,15 @@ pub fn is_number(cell: Str, sign: Str) -> Bool {
   not digits.is_empty() and digits.all(each => each is '0'..='9')
 }
 
-const dropped = "\u{ad}\u{200b}\u{200e}\u{200f}\u{202a}\u{202b}\u{202c}\u{202d}\u{202e}\u{2060}"
-  + "\u{2066}\u{2067}\u{2068}\u{2069}\u{feff}"
+// Default_Ignorable_Code_Point in Unicode's DerivedCoreProperties.txt, without the two joiners.
+fn is_dropped(character: Char) -> Bool {
+  Int(character) is 0xad | 0x34f | 0x61c | 0x115f | 0x1160 | 0x17b4 | 0x17b5 | 0x180b..=0x180f
+    | 0x200b | 0x200e | 0x200f | 0x202a..=0x202e | 0x2060..=0x206f | 0x3164 | 0xfe00..=0xfe0f
+    | 0xfeff | 0xffa0 | 0xfff0..=0xfff8 | 0x1bca0..=0x1bca3 | 0x1d173..=0x1d17a | 0xe0000..=0xe0fff
+}
 
 fn without_dropped(cell: Str) -> Text {
-  unwanted = dropped.char_list()
-  Text.from_chars(cell.char_list().filter(each => not unwanted.has(each)))
+  Text.from_chars(cell.char_list().filter(each => not is_dropped(each)))
 }
 
 fn is_blank(cell: Str) -> Bool {
@@ -127,7 +130,8 @@ fn is_blank(cell: Str) -> Bool {
 fn read_name(cell: Str) -> Text { unicode.nfc(unicode.trim(cell)) }
 
 pub fn tidied(cell: Str) -> Text {
-  if is_blank(cell) { "" } else { read_name(unicode.words(without_dropped(cell)).join(" ")) }
+  if is_blank(cell) { return "" }
+  read_name(unicode.words(without_dropped(cell)).join(" ")).replace("‘", "'").replace("’", "'")
 }
 
 fn Builder.add_row(edit self, cells: [Text]) {
