@@ -30,8 +30,8 @@ three digits, the first not 0, then a point and exactly three digits, with or wi
 
 A group's name is tidied, and groups with the same parent and the same tidied name are one. The index
 and the heading show that name. In order:
-1. U+00AD, U+200B, U+200E, U+200F, U+202A to U+202E, U+2060, U+2066 to U+2069 and U+FEFF are dropped.
-   The joiners U+200C and U+200D stay.
+1. Every character that Unicode classes as default ignorable is dropped, such as U+00AD, U+200B and
+   U+FE0F. Only the joiners U+200C and U+200D stay. `‘` and `’` become `'`.
 2. Each run of white space, including no-break spaces and line breaks, becomes one plain space.
 3. It's trimmed, and its accents are composed. Only this step applies to an award's own name.
 

@@ -235,11 +235,12 @@ fn check_header(cells: [Text]) {
   if not is_heading(unicode.trim(cells[cells.size - 1]).char_list()) { fail Problem.no_header }
 }
 
-// A heading is a currency sign, or has a letter that can't be an exponent's.
+// A heading is a currency sign, or has a visible letter that can't be an exponent's.
 fn is_heading(cell: [Char]) -> Bool {
   if currency.is_sign(cell) { return true }
   has_digit = cell.any(each => each.is_digit())
-  cell.any(each => unicode.is_letter(each) and not (has_digit and each is 'e' | 'E'))
+  visible = cell.filter(each => not unicode.is_default_ignorable(each))
+  visible.any(each => unicode.is_letter(each) and not (has_digit and each is 'e' | 'E'))
 }
 
 // 250.000 is a quarter of a million in much of Europe, and 250 elsewhere.

@@ -2,25 +2,23 @@
 import unicode
 import ./currency { Sign }
 
-// The soft hyphen, the zero-width spaces and the marks that set the direction of text.
 fn is_dropped(character: Char) -> Bool {
-  Int(character) is 0xad | 0x200b | 0x200e | 0x200f | 0x202a..=0x202e | 0x2060 | 0x2066..=0x2069
-    | 0xfeff
+  unicode.is_default_ignorable(character) and not is_joiner(character)
 }
 
-// These are invisible too, but some languages spell with them.
+// These are invisible, but some languages spell with them.
 fn is_joiner(character: Char) -> Bool { character is '\u{200c}' | '\u{200d}' }
 
 pub fn is_blank(cell: Str) -> Bool {
   for character in cell.chars {
-    if not (character.is_space() or is_dropped(character) or is_joiner(character)) { return false }
+    if not (character.is_space() or unicode.is_default_ignorable(character)) { return false }
   }
 
   true
 }
 
-// Spellings that differ only in their kind of space, dropped characters or how an accent is encoded
-// give the same name. It's empty if the cell is blank.
+// Spellings that differ only in their kind of space or apostrophe, dropped characters or how an
+// accent is encoded give the same name. It's empty if the cell is blank.
 pub fn group_name(cell: Str) -> Text {
   if is_tidy_ascii(cell) { return cell }
   if is_blank(cell) { return "" }
@@ -29,6 +27,8 @@ pub fn group_name(cell: Str) -> Text {
   for character in cell.chars {
     if character.is_space() {
       if not spaced.ends_with(" ") { spaced.push(' ') }
+    } else if character is '‘' | '’' {
+      spaced.push('\'')
     } else if not is_dropped(character) {
       spaced.push_char(character)
     }
