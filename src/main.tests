@@ -663,6 +663,31 @@ test "a title that the font can't draw truly is only in the index" with scenario
   })
 }
 
+test "a title that isn't in the font doesn't vanish without a word" with scenarios {
+  with_tool(() => {
+    (rows, log) = draw_export("--title 'Awards ≥ 1m'", "Award,Amount\nA,500\nB,400\nC,300\n")
+    expect log == "the title was left out: not in font\n"
+      and rows == [
+        "0,,total,Awards ≥ 1m,1200.00,3,0,0,600,200,not in font",
+        "1,0,award,A,500.00,1,0,0,250,200,name and amount",
+        "2,0,award,B,400.00,1,250,0,200,200,name and amount",
+        "3,0,award,C,300.00,1,450,0,150,200,name and amount",
+      ]
+  })
+}
+
+test "nor does one that has no room" with scenarios {
+  with_tool(() => {
+    command = "--out map.png --width 200 --height 10 --title Awards"
+    outcome = run_command(command, input: "Award,Amount\nSensors,1200.50\n")
+    expect (outcome.exit_code, outcome.stderr) == (0, "the title was left out: no room\n")
+    expect outcome.stdout.lines()[1..] == [
+      "0,,total,Awards,1200.50,1,0,0,200,10,no room",
+      "1,0,award,Sensors,1200.50,1,0,0,200,10,no room",
+    ]
+  })
+}
+
 test "the help has --title" with scenarios {
   with_tool(() => { expect run_command("--help").stdout.contains("--title TEXT") })
 }
