@@ -688,6 +688,41 @@ test "nor does one that has no room" with scenarios {
   })
 }
 
+test "a run warns just if a --skip matched no row, or it left out a title or its total"
+    with scenarios {
+  warnings = Map<Text, Text>.of_pairs([
+    ("", ""),
+    ("name and amount", ""),
+    ("name", "the title's total was left out: no room\n"),
+    ("no room", "the title was left out: no room\n"),
+    ("not in font", "the title was left out: not in font\n"),
+  ])
+  (skip, about_rows) = each(
+    ("", ""),
+    ("--skip Award=Lens", "kept 2 of 3 rows\n"),
+    ("--skip Award=lens", "kept 3 of 3 rows\n--skip Award=lens matches no row\n"),
+  )
+  with_tool(() => {
+    var seen = Set<Text>()
+    for title in ["", "--title Awards", "--title 'All of the awards'", "--title 10⁶"] {
+      for (width, height) in [(9, 40), (40, 15), (40, 16), (40, 28), (200, 16)] {
+        outcome = draw("in.csv --width {width} --height {height} {title} {skip}")
+        label = outcome.stdout.lines()[1].split(',').list()[10]
+        expect (outcome.exit_code, outcome.stderr) == (0, about_rows + warnings[label])
+        seen.add(label)
+      }
+    }
+
+    expect seen.size == warnings.size
+  })
+}
+
+test "a run that fails doesn't warn about its title" with scenarios {
+  with_tool(() => {
+    expect draw("in.csv --title ≥ --index no/map.csv") == draw("in.csv --index no/map.csv")
+  })
+}
+
 test "the help has --title" with scenarios {
   with_tool(() => { expect run_command("--help").stdout.contains("--title TEXT") })
 }
