@@ -24,6 +24,7 @@ None.
 15. A title changes no rectangle's place, size, hue or cushion, and no path but the `total` row's.
 16. Without `--title`, the whole picture has no label, and the `total` row's path and label are empty.
 17. Without `--name`, no award on a map is named by just a number, on any line of a budget of any length.
+18. A successful run warns just if a `--skip` matched no row, or a title or its total was left out.
 
 ## Other rules
 - A negative amount is refused, and so is a budget whose total is zero or above 92233720368547758.07.
@@ -61,7 +62,8 @@ None.
 - Hues go to the outermost level that has more than one rectangle, and repeat after twelve.
 - A group's heading is drawn over its children, whose own labels move below it or are left out.
 - A title is the whole picture's heading, so rules 5 and 10 hold for it. It wraps, shrinks, loses its
-  total or is left out as a faculty's heading would. The run still succeeds, and only the index says so.
+  total or is left out as a faculty's heading would.
+- Warnings come after the count of kept rows, with the title's last. A run that fails gives none.
 - A blank title is refused before the budget is read, unless a later `--title` replaces it.
 - A label breaks only at spaces. Ligatures, superscripts and subscripts are drawn as plain characters.
 - Two digits are still side by side with an accent or an invisible character between them. Full-width,
