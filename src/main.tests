@@ -723,6 +723,20 @@ test "a run that fails doesn't warn about its title" with scenarios {
   })
 }
 
+test "one Greek letter doesn't lose a label" with scenarios {
+  with_tool(() => {
+    input = "Award,Amount\nTGF-β and ΔF508,500\n5 × 5 \u{b5}m,400\n10⁻⁶ torr,300\n"
+    (rows, log) = draw_export("--title 'Awards · 2027'", input)
+    expect log == ""
+      and rows == [
+        "0,,total,Awards · 2027,1200.00,3,0,0,600,200,name and amount",
+        "1,0,award,TGF-β and ΔF508,500.00,1,0,0,250,200,name and amount",
+        "2,0,award,5 × 5 \u{b5}m,400.00,1,250,0,200,200,name and amount",
+        "3,0,award,10⁻⁶ torr,300.00,1,450,0,150,200,not in font",
+      ]
+  })
+}
+
 test "the help has --title" with scenarios {
   with_tool(() => { expect run_command("--help").stdout.contains("--title TEXT") })
 }
