@@ -31,6 +31,41 @@ test "every printable ASCII character has a glyph of its own" {
   }
 }
 
+test "so does each Greek letter, · and ×, unless it looks the same in print" {
+  (twins, originals) = ("ΑΒΕΖΗΙΚΜΝΟΡΤΥΧο\u{b5}", "ABEZHIKMNOPTYXo\u{3bc}")
+  expect drawn(twins) == drawn(originals)
+
+  var seen = Set<List<Text>>()
+  for code in 33..=0x3c9 {
+    character = Char.of(u32(code)) else panic("it's a character")
+    if character is '!'..='~' | 'ß' | '·' | '×' | 'Α'..='Ρ' | 'Σ'..='Ω' | 'α'..='ω' {
+      expect (character, seen.add(drawn("{character}")))
+        == (character, not twins.contains("{character}"))
+    }
+  }
+}
+
+test "Greek letters sit on the same line as Latin ones, and take accents as they do" {
+  expect drawn("aβ·Δ×\u{b5}ά") == [
+    ".................................",
+    ".................................",
+    "..............................#..",
+    "......##......#..............#...",
+    ".....#..#.....#..................",
+    ".##..#..#....#.#..#.#.#..#...##.#",
+    "...#.###..#..#.#...#..#..#..#..#.",
+    ".###.#..#...#...#.#.#.#..#..#..#.",
+    "#..#.#..#...#...#.....#..#..#..#.",
+    ".###.###....#####.....###.#..##.#",
+    ".....#................#..........",
+    ".....#................#..........",
+  ]
+}
+
+test "a power of ten isn't drawn" {
+  expect typeset(each("10⁶", "10⁻⁶", "5×10⁶", "5×10⁻⁶\u{b5}m")) is none
+}
+
 test "no glyph reaches outside its line" {
   for _, glyph in glyphs { expect 0 < rows_of(glyph) < 1 << line_height }
 }
@@ -41,7 +76,7 @@ test "European names can be drawn" {
 }
 
 test "a word is never drawn with a part left out" {
-  expect typeset(each("a物", "Ωmega", "\u{301}a", "Ế", "a\u{7}")) is none
+  expect typeset(each("a物", "Жmega", "\u{301}a", "Ế", "a\u{7}")) is none
 }
 
 const digits_by_kind: List<Text> = ["0123456789", "⁰¹²³⁴⁵⁶⁷⁸⁹", "₀₁₂₃₄₅₆₇₈₉"]
