@@ -66,6 +66,8 @@ None.
 - Warnings come after the count of kept rows, with the title's last. A run that fails gives none.
 - A blank title is refused before the budget is read, unless a later `--title` replaces it.
 - A label breaks only at spaces. Ligatures, superscripts and subscripts are drawn as plain characters.
+- A Greek letter takes the accents that a Latin one does, as in `ά`. Another form of a character in the
+  font, such as `ϑ`, `㎛` or `ŀ`, is drawn plainly, as `θ`, `μm` or `l·`.
 - Two digits are still side by side with an accent or an invisible character between them. Full-width,
   circled and other styled digits count as ordinary, and the one in `㎡` as a superscript.
 - If a rectangle hasn't the height for any label, its row says `no room`, whatever its name is.

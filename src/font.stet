@@ -1,4 +1,5 @@
-// A small proportional font for Latin letters, which builds accented ones from their parts.
+// A small proportional font for Latin and Greek letters, which builds accented ones from their
+// parts.
 //
 // font.txt has blocks of glyphs. A block's first line names its characters, and the rest draw them
 // from the top of a capital down. An accent that goes above a letter is drawn in the first two

@@ -47,18 +47,18 @@ test "so does each Greek letter, · and ×, unless it looks the same in print" {
 
 test "Greek letters sit on the same line as Latin ones, and take accents as they do" {
   expect drawn("aβ·Δ×\u{b5}ά") == [
-    ".................................",
-    ".................................",
-    "..............................#..",
-    "......##......#..............#...",
-    ".....#..#.....#..................",
-    ".##..#..#....#.#..#.#.#..#...##.#",
-    "...#.###..#..#.#...#..#..#..#..#.",
-    ".###.#..#...#...#.#.#.#..#..#..#.",
-    "#..#.#..#...#...#.....#..#..#..#.",
-    ".###.###....#####.....###.#..##.#",
-    ".....#................#..........",
-    ".....#................#..........",
+    ".....................................",
+    ".....................................",
+    "..................................#..",
+    "......##........#................#...",
+    ".....#..#.......#...#...#............",
+    ".##..#..#......#.#...#.#..#..#...##.#",
+    "...#.###...#...#.#....#...#..#..#..#.",
+    ".###.#..#.....#...#..#.#..#..#..#..#.",
+    "#..#.#..#.....#...#.#...#.#..#..#..#.",
+    ".###.###......#####.......###.#..##.#",
+    ".....#....................#..........",
+    ".....#....................#..........",
   ]
 }
 

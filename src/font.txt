@@ -77,6 +77,46 @@ n    o    p    q    r   s    t   u    v     w     x     y    z
 #..#... #..#... #..#... #..#... ##..# ##..# .#... .#. .#...# #..#. #..# #
 #..#### .##.### .###### .##.### ####. ####. .#### .#. .####. .###. #.#. #
 
+Α     Β     Γ     Δ     Ε     Ζ     Η     Θ     Ι   Κ     Λ     Μ
+.###. ####. ##### ..#.. ##### ##### #...# .###. ### #...# ..#.. #...#
+#...# #...# #.... ..#.. #.... ....# #...# #...# .#. #..#. ..#.. ##.##
+#...# #...# #.... .#.#. #.... ...#. #...# #...# .#. #.#.. .#.#. #.#.#
+##### ####. #.... .#.#. ####. ..#.. ##### ##### .#. ##... .#.#. #.#.#
+#...# #...# #.... #...# #.... .#... #...# #...# .#. #.#.. #...# #...#
+#...# #...# #.... #...# #.... #.... #...# #...# .#. #..#. #...# #...#
+#...# ####. #.... ##### ##### ##### #...# .###. ### #...# #...# #...#
+
+Ν     Ξ     Ο     Π     Ρ     Σ     Τ     Υ     Φ       Χ     Ψ       Ω
+#...# ##### .###. ##### ####. ##### ##### #...# ...#... #...# #..#..# .###.
+##..# ..... #...# #...# #...# #.... ..#.. #...# .#####. #...# #..#..# #...#
+##..# ..... #...# #...# #...# .#... ..#.. .#.#. #..#..# .#.#. #..#..# #...#
+#.#.# .###. #...# #...# ####. ..#.. ..#.. ..#.. #..#..# ..#.. #..#..# #...#
+#..## ..... #...# #...# #.... .#... ..#.. ..#.. #..#..# .#.#. .#####. #...#
+#..## ..... #...# #...# #.... #.... ..#.. ..#.. .#####. #...# ...#... .#.#.
+#...# ##### .###. #...# #.... ##### ..#.. ..#.. ...#... #...# ...#... ##.##
+
+α     β    γ     δ    ε    ζ    η    θ    ι  κ    λ     μ
+..... .##. ..... .### .... #### .... .##. .. .... .#... .....
+..... #..# ..... .#.. .... ..#. .... #..# .. .... ..#.. .....
+.##.# #..# #...# ..#. .### .#.. ###. #..# #. #..# ..#.. #..#.
+#..#. ###. .#..# .### #... #... #..# #### #. #.#. .#.#. #..#.
+#..#. #..# .#.#. #..# .##. #... #..# #..# #. ##.. .#.#. #..#.
+#..#. #..# .#.#. #..# #... #... #..# #..# #. #.#. #...# #..#.
+.##.# ###. ..#.. .##. .### .##. #..# .##. .# #..# #...# ###.#
+..... #... ..#.. .... .... ...# ...# .... .. .... ..... #....
+..... #... ..#.. .... .... ..#. ...# .... .. .... ..... #....
+
+ν     ξ    ο    π     ρ    ς    σ     τ     υ    φ     χ     ψ     ω       ·   ×
+..... #### .... ..... .... .... ..... ..... .... ..... ..... ..... ....... ... .....
+..... .#.. .... ..... .... .... ..... ..... .... ..... ..... ..... ....... ... #...#
+##..# #... .##. ##### .##. .### .#### ##### #..# .###. #...# #.#.# .#...#. ... .#.#.
+.#..# .##. #..# .#.#. #..# #... #..#. ..#.. #..# #.#.# .#.#. #.#.# #.....# .#. ..#..
+.#..# #... #..# .#.#. #..# #... #..#. ..#.. #..# #.#.# .#.#. #.#.# #..#..# ... .#.#.
+.#.#. #... #..# .#.#. #..# #... #..#. ..#.. #..# #.#.# ..#.. #.#.# #..#..# ... #...#
+.##.. .##. .##. .#..# ###. .##. .##.. ...#. .##. .###. .#.#. .###. .##.##. ... .....
+..... ...# .... ..... #... ...# ..... ..... .... ..#.. .#.#. ..#.. ....... ... .....
+..... ..#. .... ..... #... ..#. ..... ..... .... ..#.. #...# ..#.. ....... ... .....
+
 U+0300 U+0301 U+0302 U+0303 U+0304 U+0306 U+0307 U+0308 U+030A U+030B U+030C
 #.     .#     .#.    .#.#   ...    #..#   .      ...    ##     .#.#   #.#
 .#     #.     #.#    #.#.   ###    .##.   #      #.#    ##     #.#.   .#.
