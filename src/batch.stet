@@ -141,6 +141,10 @@ inline fn Scan.add(edit self, line: Line, end: Size) -> Bool {
 }
 
 inline fn Scan.add_award(edit self, line: Line, end: Size) -> Bool {
+  claim if result {
+    @rows.last() is some(row) and not tidy.is_number(@name_of(row), @sign)
+  }
+
   input = @input
   amount = read_amount(input, line.amount_start, end) else return false
   var name_start = line.name_start, name_end: Size = line.amount_start - 1

@@ -296,6 +296,10 @@ fn Builder.read_header(edit self, cells: [Text]) {
 }
 
 fn Builder.add_award(edit self, cells: [Text]) {
+  claim if succeeds and @choices.columns.is_empty() {
+    not tidy.is_number(tidy.award_name(cells[cells.size - 2]), @choices.currency)
+  }
+
   figure = cells[cells.size - 1]
   amount = if @choices.currency is some(sign) {
     read_currency_amount(figure, sign)

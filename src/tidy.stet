@@ -55,8 +55,20 @@ pub fn award_name(cell: Str) -> Text {
 
 const in_a_number = ascii_set("0123456789., ")
 
+spec fn is_figure(text: [u8]) -> Bool {
+  (any byte in text { '0' <= byte <= '9' })
+    and every byte in text { byte is '0'..='9' | '.' | ',' | ' ' }
+}
+
 // Whether a trimmed name has a digit, and nothing but digits, points, commas, spaces and the sign.
 pub inline fn is_number(name: [u8], sign: Sign?) -> Bool {
+  claim if is_figure(name) { result }
+  claim if sign is some(symbol) and name.strip_prefix(symbol) is some(rest) and is_figure(rest) {
+    result
+  }
+
+  claim if result and sign is none { is_figure(name) }
+
   if name is [first, ..] and first.is_letter() { return false }  // This settles most names quickly.
 
   var at = name.skip(0, in_a_number)
