@@ -11,7 +11,8 @@ None.
 4. An award that's large enough to draw is never pooled, and its area follows its amount.
 5. A label appears only if it fits completely: inside its rectangle, uncut, and under no other label.
 6. The index describes the picture that was drawn.
-7. A budget that can't be read exactly is refused, and is never overwritten.
+7. A budget that can't be read exactly is refused. A budget is never overwritten, unless it comes through
+   a pipe, which doesn't say where its bytes are from.
 8. An amount whose point may mark thousands is refused, with or without a currency sign, in any kept
    row of a budget of any length.
 9. Groups with the same parent and the same tidied name are one group, which holds all of their money.
@@ -30,7 +31,7 @@ None.
 - A negative amount is refused, and so is a budget whose total is zero or above 92233720368547758.07.
 - Without `--name` and `--amount`, a first row is refused unless its last cell has a word or is a
   currency sign, since it may be an award. So a blank, `1,200`, `$5` and even a year are refused
-  there. That comes before any heading is looked for.
+  there. An invisible letter, such as U+3164, isn't a word. That comes before any heading is looked for.
 - A heading that's blank or chosen twice is refused before the budget is read. One that matches no
   column or several is a mistake in the header, so bytes that aren't UTF-8 outrank it, with exit 1.
 - A budget with no rows at all has no header to look in, and gives exit 1 whatever the headings are.

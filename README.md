@@ -28,6 +28,10 @@ An amount such as `250.000` or `12.340` is refused, since its point may mark tho
 three digits, the first not 0, then a point and exactly three digits, with or without a `+`.
 `1200.000`, `250.0000`, `0.500` and `1.250e3` aren't in doubt.
 
+Without `--name`, an award whose name is only a number is refused, since the wrong cell may have been
+taken for its money. That's a name with a digit, and nothing but 0 to 9, points, commas, plain spaces
+and any `--currency` sign. If your awards go by reference numbers, give `--name` and `--amount`.
+
 A group's name is tidied, and groups with the same parent and the same tidied name are one. The index
 and the heading show that name. In order:
 1. Every character that Unicode classes as default ignorable is dropped, such as U+00AD, U+200B and
@@ -66,7 +70,9 @@ group's name is. Case matters. A heading that's blank, or doesn't match just one
 repeated, and can name any column. A value matches a whole cell as a heading does, and an empty one
 matches a blank cell. A row is kept if it matches one of the values for each column that `--only`
 names, and no `--skip`. Any other row only has to be UTF-8 CSV with as many cells as the header. An
-`--only` value that matches no row at all gives exit 1, since it may be a typing slip.
+`--only` value that matches no row at all gives exit 1, since it may be a typing slip. Some months have
+nothing to skip, so such a `--skip` only gets a line on standard error, as in
+`--skip Title=total matches no row`.
 
 **Amounts.** `--currency` takes one symbol, such as £, $ or €. An amount may then begin with it, and
 may have commas between its thousands, as in `£1,200.50`, `£ 75` and `1,200`. One that has either
@@ -76,15 +82,24 @@ currency's sign are refused.
 ## The picture
 Each faculty has a hue. Whatever would get fewer than `--min-area` pixels (36 by default) joins its
 small siblings in one pale rectangle, a pool. A label is a whole name, with the amount if that fits
-too. The font has most Latin letters and their common accents. Any other name is only in the index.
+too. The font has most Latin letters, the Greek ones and their common accents, and some signs such as
+`µ`, `·` and `×`. A name with any other character, such as `≥`, `•` or `−`, is only in the index.
 
 Ordinary, superscript and subscript digits are all drawn alike. So a name that has two of those kinds
-side by side in a word, as `10⁶ cells` does, counts as not in the font. `CO₂` and `¹⁴C` are drawn.
+side by side in a word, as `10⁶ cells` does, counts as not in the font. So does `10⁻⁶`, for its minus.
+`CO₂` and `¹⁴C` are drawn.
 
 **A title.** `--title TEXT` puts a heading in the picture's top left corner: the text, tidied as a
 group's name is, and then the total of the kept rows, with no currency sign. It's drawn over the
 rectangles and moves none of them. Labels in its way go below it, or are left out if there's no room
 there. A blank title gives exit 2, and if the option is repeated, the last one counts.
+
+As with any label, a title loses its total if only its words fit, and is left out if they don't fit or
+aren't in the font. The run still succeeds, and prints one of these on standard error:
+
+    the title's total was left out: no room
+    the title was left out: no room
+    the title was left out: not in font
 
 ## The index
 | Column | Meaning |
@@ -107,13 +122,22 @@ budget did.
 ## Limits
 - A header is required, and unless an option names a heading, any words will do. So in a budget without
   one, a first award whose amount has letters, as `TBC` or `50k` does, is taken for the header and lost.
-- A Total row is an award unless it's left out, and a `--skip` may match nothing. So after a slip in
-  one, money can be counted twice. Check the count of kept rows.
+- Without `--amount`, the last cell is the money, and that's only questioned if the name is a number.
+  `TBC,2026`, `-500,2026` and `Lasers;1200,50` all pass, as does a number with an invisible character.
+- A Total row is an award unless it's left out, so money can be counted twice. There's no warning if a
+  `--skip` matches some such rows and misses others. Check the count of kept rows.
 - Only a sign tells currencies apart. If an export gives them in a column, use `--only` on it.
-- As with any label, a title loses its total if only its words fit, and is left out if they don't fit
-  or aren't in the font. The run still succeeds, so look at the picture or the `total` row's label.
+- Other spellings that look alike still split a group, such as `ʼ` (U+02BC) for `'`, `–` for `-`, a
+  Greek `Α` for `A`, or a stray joiner.
+- A budget that's cut short, or is half saved when the run begins, can give a wrong total.
+- A budget that's piped in can be overwritten by an output, since a pipe doesn't say where it's from.
 - Two runs on the same outputs don't take turns, so one's picture can end up beside the other's index.
-- At `--min-area 1`, a crowded group can shrink an award to less than its share.
+- Two awards can have one path, if their names are the same or have ` / ` in them.
+- Only the index says when a label other than the title is left out.
+- A label can still read as another number: `2①` is drawn as `21`, `2.¹` as `2.1`, `10⁺⁶` as `10+6` and
+  `2ⁿ` as `2n`.
+- A small award's area can be far from its share, as in a thin strip beside a huge one. At
+  `--min-area 1`, a crowded group can shrink an award to much less than its share.
 
 ## What's proved
 Each proof below is about one step of the program. That each step is given the right options, and the
@@ -125,6 +149,9 @@ answer of the step before it, is only tested.
   it is only tested.
 - Every amount from 1.000 to 999.999 with three places is refused, even with a `+` or spaces around it.
   That the whole budget is then refused, on any line, is only tested.
+- Without `--name`, no row is accepted whose name is a number of digits, points, commas and spaces, even
+  after the currency sign. A sign elsewhere in the name, that the whole budget is then refused, on any
+  line, and that other names are accepted, are only tested.
 - Sorting rows by group keeps each row once, with its own amount and name. A stored name reads back
   unchanged.
 - The tree has each award that was added to it, once and under the groups that it was added to. A
@@ -136,7 +163,8 @@ answer of the step before it, is only tested.
 - A heading finds a column just if exactly one matches it, and then finds that one.
 - The filter keeps a row just if it matches one of each column's `--only` values, and no `--skip`. It
   reports an unmatched value just if some `--only` value has matched none of the rows that it was
-  given, kept or not.
+  given, kept or not. It lists a `--skip` just if that has matched none of them. The order of that list,
+  and printing it, are only tested.
 - The reader of amounts with a currency allows no currency sign but the chosen one, and that only at
   the start. It refuses 1.000 to 999.999 with three places, with or without that sign.
 - Tidying headings and values, giving the filter every row, cutting a row down to its chosen cells,
@@ -189,6 +217,7 @@ answer of the step before it, is only tested.
 - The shades from integer differences are within one level of those of the exact surface.
 - The PNG file reads back in two other decoders, and the index agrees with it and with the budget.
 - A bad budget is refused.
+- A successful run warns just if a `--skip` matched no row, or a title or its total was left out.
 - A budget's file is read again if a save begins while it's being read, and no output overwrites it.
   Neither holds if the budget comes through a pipe.
 - The pixels, the index and the refusals are those of the plain version in src/plain, which only the
