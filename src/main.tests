@@ -4,32 +4,11 @@ import server/scenarios {
   CommandResult, main_host, power_loss, read_file, read_file_bytes, run_command, write_file,
 }
 import sim
+import ./command {
+  awards, awards_index, draw, draw_wide, example_export, expect_refused, finance_columns,
+  finance_export, refusal, with_tool,
+}
 import ./plain/export as plain_export
-
-const awards = "Faculty,Award,Amount\nArts,Opera,100\nScience,Laser,200\nScience,Lens,100\n"
-
-const awards_index = """
-  id,parent,kind,path,amount,awards,x,y,width,height,label
-  0,,total,,400.00,3,0,0,40,20,
-  1,0,group,Science,300.00,2,0,0,30,20,no room
-  2,1,award,Science / Laser,200.00,1,0,0,20,20,no room
-  3,1,award,Science / Lens,100.00,1,20,0,10,20,no room
-  4,0,group,Arts,100.00,1,30,0,10,20,no room
-  5,4,award,Arts / Opera,100.00,1,30,0,10,20,no room
-
-  """
-
-fn with_tool(scene: fn()) {
-  scenarios.run(main, autostart: false, files: [("in.csv", awards)], scene)
-}
-
-fn draw(arguments: Str, input: Str = "") -> CommandResult {
-  run_command("-o map.png --width 40 --height 20 {arguments}", input: input)
-}
-
-fn refusal(exit_code: u8, message: Str) -> CommandResult {
-  CommandResult { exit_code, stderr: "cushion-map: {message}\n" }
-}
 
 test "a budget comes from a file or from standard input" with scenarios {
   with_tool(() => {
@@ -105,16 +84,9 @@ test "a quarter of a million that's written as 250.000 isn't drawn as 250" with 
   })
 }
 
-// The index's rows below its header, for a picture that has room for labels.
-fn wide_index(input: Str) -> List<Text> {
-  outcome = run_command("--out map.png --width 600 --height 200", input: input)
-  expect outcome.exit_code == 0
-  outcome.stdout.lines()[1..].map(row => copy row)
-}
-
 test "zeros after a point that can't mark thousands are read" with scenarios {
   with_tool(() => {
-    expect wide_index("Award,Amount\nA,1200.000\nB,900.0000\nC,1.500e3\n") == [
+    expect draw_wide("", "Award,Amount\nA,1200.000\nB,900.0000\nC,1.500e3\n").0 == [
       "0,,total,,3600.00,3,0,0,600,200,",
       "1,0,award,C,1500.00,1,0,0,250,200,name and amount",
       "2,0,award,A,1200.00,1,250,0,200,200,name and amount",
@@ -126,7 +98,7 @@ test "zeros after a point that can't mark thousands are read" with scenarios {
 test "invisible characters don't split a faculty" with scenarios {
   with_tool(() => {
     rows = "Science\u{200b},A,500\nScience,B,400\nSci\u{ad}ence,C,300\n"
-    expect wide_index("Faculty,Award,Amount\n{rows}") == [
+    expect draw_wide("", "Faculty,Award,Amount\n{rows}").0 == [
       "0,,total,,1200.00,3,0,0,600,200,",
       "1,0,group,Science,1200.00,3,0,0,600,200,name and amount",
       "2,1,award,Science / A,500.00,1,0,0,250,200,name and amount",
@@ -140,7 +112,7 @@ test "odd spaces don't split a faculty, and an invisible group is blank" with sc
   with_tool(() => {
     rows = "Law\u{a0}School,Legal  aid,500\nLaw \u{200b} School,Courts,400\n"
       + "\u{200b},,\n\u{2060} \u{200d},Reserve,300\n"
-    expect wide_index("Faculty,Award,Amount\n{rows}") == [
+    expect draw_wide("", "Faculty,Award,Amount\n{rows}").0 == [
       "0,,total,,1200.00,3,0,0,600,200,",
       "1,0,group,Law School,900.00,2,0,0,450,200,name and amount",
       "2,1,award,Law School / Legal  aid,500.00,1,0,0,250,200,name and amount",
@@ -222,7 +194,7 @@ test "the index says how each tile was labeled" with scenarios {
 
 test "a million cells aren't labeled as 106" with scenarios {
   with_tool(() => {
-    expect wide_index("Award,Amount\n10⁶ cells,500\nCO₂ capture,400\n¹⁴C dating,300\n") == [
+    expect draw_wide("", "Award,Amount\n10⁶ cells,500\nCO₂ capture,400\n¹⁴C dating,300\n").0 == [
       "0,,total,,1200.00,3,0,0,600,200,",
       "1,0,award,10⁶ cells,500.00,1,0,0,250,200,not in font",
       "2,0,award,CO₂ capture,400.00,1,250,0,200,200,name and amount",
@@ -231,23 +203,11 @@ test "a million cells aren't labeled as 106" with scenarios {
   })
 }
 
-// Returns the index's rows below its header, and what's on standard error.
-fn draw_export(options: Str, input: Str) -> (List<Text>, Text) {
-  outcome = run_command("--out map.png --width 600 --height 200 {options}", input: input)
-  expect outcome.exit_code == 0
-  (outcome.stdout.lines()[1..].map(row => copy row), outcome.stderr)
-}
-
-fn expect_refused(options: Str, input: Str, exit_code: u8, message: Str) {
-  expect draw("--index map.csv {options}", input: input) == refusal(exit_code, message)
-  expect read_file_bytes("map.png") is none and read_file("map.csv") is none
-}
-
 test "columns are chosen by their headings, and the others may hold anything" with scenarios {
   with_tool(() => {
     export = "Project\u{a0} title,Notes,Notes,,Funder,2026/27\n"
       + "A,\"x, y\",,1,Trust,500\nB,,TBC,,Trust,400\nC,-5,,,,300\n"
-    (rows, log) = draw_export("--amount 2026/27 --name 'Project title' --group Funder", export)
+    (rows, log) = draw_wide("--amount 2026/27 --name 'Project title' --group Funder", export)
     expect log == ""
       and rows == [
         "0,,total,,1200.00,3,0,0,600,200,",
@@ -349,7 +309,7 @@ test "the years after the amounts aren't added up" with scenarios {
 test "with --name, awards can go by reference numbers" with scenarios {
   with_tool(() => {
     export = "Ref,Amount,Year\n204826,500,2026\n1.2,400,2026\n300,300,2027\n"
-    (rows, log) = draw_export("--name Ref --amount Amount", export)
+    (rows, log) = draw_wide("--name Ref --amount Amount", export)
     expect log == ""
       and rows == [
         "0,,total,,1200.00,3,0,0,600,200,",
@@ -369,23 +329,11 @@ test "a currency is one symbol" with scenarios {
   })
 }
 
-const finance_export = "Ref,Value,Title,Department,Faculty,Status,2026/27\n"
-  + "R1,\"£1,500.00\",Sensors,Physics,Science,Active,\n"
-  + "R2,TBC,,Physics,Science,Rejected,\"see\nnote\"\n"
-  + "R3,\"1,200\",Lasers,Physics,Science,Closed,7\n"
-  + ",,,,,,\n"
-  + "R4,£ 900,Courts,,Law\u{a0}School,Active,\n"
-  + "R5,$400,Opera,Music,Arts,Active,\n"
-  + "R6,\"£3,600.00\",Total,,Science,,\n"
-
-const finance_columns =
-  "--group Faculty --group Department --name Title --amount Value --currency £"
-
 test "an export is drawn without its rejected bids and its totals" with scenarios {
   with_tool(() => {
     only = "--only Faculty=Science --only 'Faculty=Law School'"
     skip = "--skip Status=Rejected --skip Status= --skip Status=Withdrawn"
-    (rows, log) = draw_export("{finance_columns} {only} {skip}", finance_export)
+    (rows, log) = draw_wide("{finance_columns} {only} {skip}", finance_export)
     expect log == "kept 3 of 6 rows\n--skip Status=Withdrawn matches no row\n"
       and rows == [
         "0,,total,,3600.00,3,0,0,600,200,",
@@ -406,7 +354,7 @@ test "a row has to match in every column, by a cell's whole text" with scenarios
     export = "Faculty,Department,Award,Amount\nScience,Chemistry,Total synthesis,900\n"
       + "Science,Physics,B,400\nArts,Chemistry,C,-1\nScience,Chemistry,D,300\n"
       + "Science,Chemistry,E=mc2,50\nScience,Chemistry,Total,1250\n"
-    (rows, log) = draw_export(options, export)
+    (rows, log) = draw_wide(options, export)
     expect log == "kept 2 of 6 rows\n"
       and rows == [
         "0,,total,,1200.00,2,0,0,600,200,",
@@ -425,8 +373,6 @@ test "a kept row in another currency is refused, with its line in the export" wi
   })
 }
 
-const example_export: [u8] = embed "../examples/export.csv"
-
 test "the examples in the README" with scenarios {
   (options, total, count) = each(
     (
@@ -443,7 +389,7 @@ test "the examples in the README" with scenarios {
   )
   with_tool(() => {
     (rows, log) =
-      draw_export("--currency £ --name Title --amount Value {options}", example_export.utf8_lossy())
+      draw_wide("--currency £ --name Title --amount Value {options}", example_export.utf8_lossy())
     expect (rows[0], log) == ("0,,total,{total}", "kept {count} of 8 rows\n")
   })
 }
@@ -459,7 +405,7 @@ test "neither a curly apostrophe nor an invisible mark splits a funder" with sce
   with_tool(() => {
     export = "Funder,Award,Amount\nKing's,Dean’s fund,500\nKing’s\u{fe0f},B,400\nTrust,D,700\n"
       + "\u{61c}King‘s\u{2061},C,300\n"
-    (rows, log) = draw_export("--only \"Funder=King{each("'", "’")}s\"", export)
+    (rows, log) = draw_wide("--only \"Funder=King{each("'", "’")}s\"", export)
     expect log == "kept 3 of 4 rows\n"
       and rows == [
         "0,,total,,1200.00,3,0,0,600,200,",
@@ -474,7 +420,7 @@ test "neither a curly apostrophe nor an invisible mark splits a funder" with sce
 test "a slip in --skip doesn't double the total without a word" with scenarios {
   with_tool(() => {
     options = "{finance_columns} --skip Status=Rejected --skip Title=total"
-    (rows, log) = draw_export(options, example_export.utf8_lossy())
+    (rows, log) = draw_wide(options, example_export.utf8_lossy())
     expect rows[0] == "0,,total,,8662900.00,7,0,0,600,200,"
     expect log == "kept 7 of 8 rows\n--skip Title=total matches no row\n"
   })
@@ -483,7 +429,7 @@ test "a slip in --skip doesn't double the total without a word" with scenarios {
 test "a number can be skipped, and a --skip in the wrong case is reported" with scenarios {
   with_tool(() => {
     export = "Award,Amount\n2027 fund,500\n2026,50\n2026/27,400\nReserve,300\n"
-    (rows, log) = draw_export("--skip Award=2026 --skip Award=reserve", export)
+    (rows, log) = draw_wide("--skip Award=2026 --skip Award=reserve", export)
     expect log == "kept 3 of 4 rows\n--skip Award=reserve matches no row\n"
       and rows == [
         "0,,total,,1200.00,3,0,0,600,200,",
@@ -598,7 +544,7 @@ test "a title fills in the total's path and label" with scenarios {
     ("", "0,,total,,1200.00,3,0,0,600,200,"),
   )
   with_tool(() => {
-    (rows, log) = draw_export(option, "Award,Amount\nA,500\nB,400\nC,300\n")
+    (rows, log) = draw_wide(option, "Award,Amount\nA,500\nB,400\nC,300\n")
     expect log == "" and rows[0] == total
     expect rows[1..] == [
       "1,0,award,A,500.00,1,0,0,250,200,name and amount",
@@ -614,7 +560,7 @@ test "a part of an export can have a title" with scenarios {
       + "--only Department=Chemistry"
     export = "Title,Value,Funder,Department\nReserve,\"£9,000.00\",,Chemistry\n"
       + "Lasers,\"£4,000.00\",Trust,Physics\nCatalysts,\"£3,000.00\",Trust,Chemistry\n"
-    (rows, log) = draw_export(options, export)
+    (rows, log) = draw_wide(options, export)
     expect log == "kept 2 of 3 rows\n"
       and rows == [
         "0,,total,Chemistry,12000.00,2,0,0,600,200,name and amount",
@@ -626,7 +572,7 @@ test "a part of an export can have a title" with scenarios {
     // So the total that's drawn has no currency sign, and no money from the other row.
     from_export = read_file_bytes("map.png")
     by_hand = "Funder,Award,Amount\n,Reserve,9000\nTrust,Catalysts,3000\n"
-    _ = draw_export("--title Chemistry", by_hand)
+    _ = draw_wide("--title Chemistry", by_hand)
     expect from_export is not none and read_file_bytes("map.png") == from_export
   })
 }
@@ -647,7 +593,7 @@ test "a title is written as any path is" with scenarios {
     ),
   )
   with_tool(() => {
-    expect draw_export(options, "Award,Amount\nSensors,1200.50\n").0
+    expect draw_wide(options, "Award,Amount\nSensors,1200.50\n").0
       == [total, "1,0,award,Sensors,1200.50,1,0,0,600,200,name and amount"]
   })
 }
@@ -655,9 +601,9 @@ test "a title is written as any path is" with scenarios {
 test "a title that the font can't draw truly is only in the index" with scenarios {
   title = each("Physics 物理", "10⁶ cells")
   with_tool(() => {
-    rows = wide_index(awards)
+    rows = draw_wide("", awards).0
     untitled = read_file_bytes("map.png")
-    expect draw_export("--title '{title}'", awards).0
+    expect draw_wide("--title '{title}'", awards).0
       == ["0,,total,{title},400.00,3,0,0,600,200,not in font"] + rows[1..]
     expect read_file_bytes("map.png") == untitled
   })
@@ -665,7 +611,7 @@ test "a title that the font can't draw truly is only in the index" with scenario
 
 test "a title that isn't in the font doesn't vanish without a word" with scenarios {
   with_tool(() => {
-    (rows, log) = draw_export("--title 'Awards ≥ 1m'", "Award,Amount\nA,500\nB,400\nC,300\n")
+    (rows, log) = draw_wide("--title 'Awards ≥ 1m'", "Award,Amount\nA,500\nB,400\nC,300\n")
     expect log == "the title was left out: not in font\n"
       and rows == [
         "0,,total,Awards ≥ 1m,1200.00,3,0,0,600,200,not in font",
@@ -726,7 +672,7 @@ test "a run that fails doesn't warn about its title" with scenarios {
 test "one Greek letter doesn't lose a label" with scenarios {
   with_tool(() => {
     input = "Award,Amount\nTGF-β and ΔF508,500\n5 × 5 \u{b5}m,400\n10⁻⁶ torr,300\n"
-    (rows, log) = draw_export("--title 'Awards · 2027'", input)
+    (rows, log) = draw_wide("--title 'Awards · 2027'", input)
     expect log == ""
       and rows == [
         "0,,total,Awards · 2027,1200.00,3,0,0,600,200,name and amount",
