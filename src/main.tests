@@ -687,6 +687,99 @@ test "the help has --title" with scenarios {
   with_tool(() => { expect run_command("--help").stdout.contains("--title TEXT") })
 }
 
+test "small awards are pooled, and listed under their pool with the largest first" with scenarios {
+  with_tool(() => {
+    input = "Faculty,Award,Amount\n,Stamps,0\nArts,Dance,40.01\n,Opera,300\n,Travel,299.99\n"
+      + ",Lasers,500\nArts,Mime,60\n"
+    expect draw_wide("--min-area 30000", input).0 == [
+      "0,,total,,1200.00,6,0,0,600,200,",
+      "1,0,award,Lasers,500.00,1,0,0,250,200,name and amount",
+      "2,0,pool,4 small awards,400.00,4,250,0,200,200,name and amount",
+      ",2,pooled,Travel,299.99,1,,,,,",
+      ",2,pooled,Arts / Mime,60.00,1,,,,,",
+      ",2,pooled,Arts / Dance,40.01,1,,,,,",
+      ",2,pooled,Stamps,0.00,1,,,,,",
+      "3,0,award,Opera,300.00,1,450,0,150,200,name and amount",
+    ]
+  })
+}
+
+test "equal awards are drawn in the order of their rows, and before an equal group" with scenarios {
+  with_tool(() => {
+    input = "Faculty,Award,Amount\nArts,Trip,200\n,Reserve,400\nArts,Trip,200\n,Prize,400\n"
+    expect draw_wide("", input).0 == [
+      "0,,total,,1200.00,4,0,0,600,200,",
+      "1,0,award,Reserve,400.00,1,0,0,200,200,name and amount",
+      "2,0,award,Prize,400.00,1,200,0,200,200,name and amount",
+      "3,0,group,Arts,400.00,2,400,0,200,200,name and amount",
+      "4,3,award,Arts / Trip,200.00,1,400,0,200,100,name and amount",
+      "5,3,award,Arts / Trip,200.00,1,400,100,200,100,name and amount",
+    ]
+  })
+}
+
+test "a title loses its total, with a warning, if only its words fit" with scenarios {
+  with_tool(() => {
+    command = "--out map.png --width 50 --height 16 --title Awards"
+    outcome = run_command(command, input: "Award,Amount\nSensors,1200.50\n")
+    expect (outcome.exit_code, outcome.stderr) == (0, "the title's total was left out: no room\n")
+    expect outcome.stdout.lines()[1..] == [
+      "0,,total,Awards,1200.50,1,0,0,50,16,name",
+      "1,0,award,Sensors,1200.50,1,0,0,50,16,no room",
+    ]
+  })
+}
+
+test "a --skip isn't reported if it matches only a row that's left out anyway" with scenarios {
+  with_tool(() => {
+    export = "Faculty,Award,Amount\nScience,Lasers,900\nArts,Total,TBC\nScience,Optics,300\n"
+    options = "--only Faculty=Science --skip Award=Total --skip Award=Reserve"
+    (rows, log) = draw_wide(options, export)
+    expect log == "kept 2 of 3 rows\n--skip Award=Reserve matches no row\n"
+      and rows == [
+        "0,,total,,1200.00,2,0,0,600,200,",
+        "1,0,group,Science,1200.00,2,0,0,600,200,name and amount",
+        "2,1,award,Science / Lasers,900.00,1,0,0,450,200,name and amount",
+        "3,1,award,Science / Optics,300.00,1,450,0,150,200,name and amount",
+      ]
+  })
+}
+
+test "the first of two mistakes is reported, with its line in the file" with scenarios {
+  with_tool(() => {
+    input = "Faculty,Department,Award,Amount\nScience,Physics,\"Lasers,\nphase two\",500\n\n"
+      + ",Chemistry,Catalysts,400\nArts,Music,Refund,-1\n"
+    expect_refused("", input, 1, "line 5: a group is blank, but one inside it isn't")
+  })
+}
+
+test "an index that would overwrite the budget is refused before anything is written"
+    with scenarios {
+  with_tool(() => {
+    input = "Award,Amount\nSensors,1200.50\n"
+    write_file("budget.csv", input)
+    expect run_command("budget.csv --out map.png --width 600 --height 200 --index ./budget.csv")
+      == refusal(2, "--index would overwrite the budget")
+    expect read_file("budget.csv") == input and read_file_bytes("map.png") is none
+    expect draw_wide("budget.csv", "").0 == [
+      "0,,total,,1200.50,1,0,0,600,200,",
+      "1,0,award,Sensors,1200.50,1,0,0,600,200,name and amount",
+    ]
+  })
+}
+
+test "the picture is written whole even if its index can't be" with scenarios {
+  with_tool(() => {
+    (size, input) = ("--width 600 --height 200", "Award,Amount\nSensors,1200.50\n")
+    expect run_command("--out map.png {size} --index missing/map.csv", input: input) == refusal(
+      3,
+      "the picture was written, but not its index: \"missing/map.csv\": no such file or folder",
+    )
+    expect run_command("--out whole.png {size}", input: input).exit_code == 0
+    expect read_file_bytes("map.png") is some(png) and read_file_bytes("whole.png") == png
+  })
+}
+
 // Both outputs exist already, and hold "old".
 fn with_old_outputs(core_count: Int, budget_text: Str, scene: fn()) {
   scenarios.run(
