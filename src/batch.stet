@@ -5,11 +5,10 @@ part proofs/batch
 import csv
 import masks
 import unicode
-import ./budget { Amount, Award, Money }
-import ./currency { Sign }
+import ./amounts { Amount, Money, Sign }
+import ./budget { Award }
 import ./lookup { Block, block_of }
 import ./names { Names }
-import ./sheet
 import ./tidy
 
 // The rows that begin with the same bytes, up to their names. Their awards are from `start` to
@@ -146,7 +145,7 @@ inline fn Scan.add_award(edit self, line: Line, end: Size) -> Bool {
   }
 
   input = @input
-  amount = read_amount(input, line.amount_start, end) else return false
+  amount = amount_between(input, line.amount_start, end) else return false
   var name_start = line.name_start, name_end: Size = line.amount_start - 1
   if name_start == name_end { return false }
   if line.odd_cells & 2 != 0 or input[name_start] <= ' ' or input[name_end - 1] <= ' ' {
@@ -203,7 +202,8 @@ fn is_empty_row(line: [u8]) -> Bool {
   has_row and reader.row.all(cell => tidy.is_blank(cell))
 }
 
-inline fn read_amount(input: [u8], start: Size, end: Size) -> Amount? {
+// Takes only a plain amount, so a row with a currency is left to sheet.stet.
+inline fn amount_between(input: [u8], start: Size, end: Size) -> Amount? {
   read_short_amount(input, start, end) else read_other_amount(input[start..end])
 }
 
@@ -280,12 +280,12 @@ inline fn join_digits(digits: u64) -> Int {
 fn read_other_amount(cell: [u8]) -> Amount? {
   claim if result is not none {
     (inside_quotes(cell) else cell).utf8() is some(text)
-      and not budget.is_in_thousands(unicode.trim(text))
+      and not amounts.is_in_thousands(unicode.trim(text))
   }
 
   text = try (inside_quotes(cell) else cell).utf8()
   if text.has('\r') { return none }
-  sheet.read_amount(text) catch _ { return none }
+  amounts.read_plain(text) catch _ { return none }
 }
 
 fn inside_quotes(cell: [u8]) -> [u8]? { (try cell.strip_prefix("\"")).strip_suffix("\"") }

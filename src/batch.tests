@@ -1,6 +1,6 @@
 fn expect_as_library(cell: [u8], padding: u8) {
   input = concat([List.filled(11, padding), cell])
-  expect read_amount(input, 11, input.size) == read_other_amount(cell)
+  expect amount_between(input, 11, input.size) == read_other_amount(cell)
 }
 
 test "an amount with any one byte changed reads as the library reads it" {

@@ -1,16 +1,7 @@
 // The tree of amounts: awards, and the groups that hold them.
+import ./amounts { Amount, Money }
 import ./filter { Condition }
 import ./names { Name, Names }
-
-pub type Money = Decimal(2)
-pub type Amount = Money where it >= 0
-
-// Whether it's a whole number with one point, which marks its thousands, as in 250.000.
-pub spec fn is_in_thousands(text: [u8]) -> Bool {
-  any number in 1000..1_000_000 {
-    text == fixed_point_text(number, 3) or text == ['+'] + fixed_point_text(number, 3)
-  }
-}
 
 // The root's name is the title, or is empty if there's none.
 pub data Budget {

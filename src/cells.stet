@@ -1,7 +1,7 @@
 // Writes the common kinds of CSV cell quickly, exactly as `csv.Writer.for_people` would. Each `put`
 // returns where its text ends, and may write over `slack` bytes after that.
 import masks
-import ./budget { Amount }
+import ./amounts { Amount }
 import ./lookup { block_of, look_up, table_of }
 
 pub const slack = 64

@@ -1,5 +1,5 @@
 import csv
-import ./budget { Money }
+import ./amounts { Money }
 
 fn expect_as_library(name: Str) {
   var out = List.filled(name.size + slack, u8(0))

@@ -1,5 +1,5 @@
 // What the options say about how to read an export. The defaults read a plain budget, whole.
-import ./currency { Sign }
+import ./amounts { Sign }
 import ./filter { Condition }
 import ./headings
 

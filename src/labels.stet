@@ -4,7 +4,7 @@ part proofs/labels
 
 import parallel
 import unicode
-import ./budget { Amount }
+import ./amounts { Amount }
 import ./font { Column, line_height }
 import ./layout { Run }
 import ./names { Names }

@@ -9,9 +9,9 @@ import file_changes
 import io
 import system { Disk, Fs }
 import tasks
+import ./amounts { Sign }
 import ./budget { Budget }
 import ./choices { Choices }
-import ./currency { Sign }
 import ./cushion
 import ./filter { Condition }
 import ./index

@@ -1,7 +1,8 @@
 // Decides which of a group's children are drawn, and pools the rest.
 part proofs/pooling
 
-import ./budget { Amount, Award, Children, Group, Money }
+import ./amounts { Amount, Money }
+import ./budget { Award, Children, Group }
 import ./names { Names }
 
 pub type MinArea = Int where it >= 1

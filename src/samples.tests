@@ -1,6 +1,7 @@
 // Budgets for the other modules' tests.
 import random
-import ./budget { Award, Budget, Children, Group, Money }
+import ./amounts { Money }
+import ./budget { Award, Budget, Children, Group }
 import ./choices { Choices }
 import ./layout { Run }
 import ./names { Names }

@@ -5,27 +5,15 @@ part proofs/sheet
 import csv
 import parallel
 import unicode
+import ./amounts { Amount }
 import ./batch { Batch }
-import ./budget { Amount, Award, Budget, Group, Money }
+import ./budget { Award, Budget, Group }
 import ./choices { Choices }
-import ./currency { Sign }
 import ./filter { Condition, Filter }
 import ./headings { BadHeading }
 import ./names { Names }
+import ./problems { Problem }
 import ./tidy
-
-pub table Problem  | message: Str {
-  too_few_columns  | "expected a header with at least two columns, a name and an amount"
-  no_header        | "expected a header that ends with a word, such as Amount"
-  wrong_cell_count | "the row doesn't have as many cells as the header"
-  blank_name       | "the award has no name"
-  blank_group      | "a group is blank, but one inside it isn't"
-  bad_amount       | "expected an amount such as 1200 or 1200.50"
-  doubtful_point   | "the point may mark thousands, so write an amount as 1200 or 1.20"
-  negative_amount  | "a negative amount has no area to draw"
-  total_too_large  | "the amounts add up to more than 92233720368547758.07"
-  number_for_name  | "the award's name is only a number, so choose the columns with --name and --amount"
-}
 
 pub type Refusal =
   | not_utf8
@@ -237,42 +225,10 @@ fn check_header(cells: [Text]) {
 
 // A heading is a currency sign, or has a visible letter that can't be an exponent's.
 fn is_heading(cell: [Char]) -> Bool {
-  if currency.is_sign(cell) { return true }
+  if amounts.is_sign(cell) { return true }
   has_digit = cell.any(each => each.is_digit())
   visible = cell.filter(each => not unicode.is_default_ignorable(each))
   visible.any(each => unicode.is_letter(each) and not (has_digit and each is 'e' | 'E'))
-}
-
-// 250.000 is a quarter of a million in much of Europe, and 250 elsewhere.
-fn may_mark_thousands(figure: [u8]) -> Bool {
-  (before, some(after)) = (figure.strip_prefix("+") else figure).cut('.') else return false
-  before is ['1'..='9', ..]
-    and before.size <= 3
-    and after.size == 3
-    and before.all(byte => byte.is_digit())
-    and after.all(byte => byte.is_digit())
-}
-
-pub fn read_amount(cell: Str) -> Amount {
-  claim if budget.is_in_thousands(unicode.trim(cell)) { fails }
-
-  figure = unicode.trim(cell)
-  if may_mark_thousands(figure) { fail Problem.doubtful_point }
-  money = Money.read(figure) else fail Problem.bad_amount
-  Amount.of(money) else fail Problem.negative_amount
-}
-
-fn read_currency_amount(cell: Str, sign: Sign) -> Amount {
-  spec figure = unicode.trim(unicode.trim(cell).trim_prefix(sign))
-
-  claim if budget.is_in_thousands(figure) { fails }
-
-  // Every currency sign but the dollar's is outside ASCII.
-  claim if succeeds {
-    every byte in figure.bytes { byte < 128 and byte != '$' }
-  }
-
-  read_amount(currency.plain_figure(cell, sign) else fail Problem.bad_amount)
 }
 
 fn Builder.add_row(edit self, cells: [Text]) {
@@ -300,13 +256,7 @@ fn Builder.add_award(edit self, cells: [Text]) {
     not tidy.is_number(tidy.award_name(cells[cells.size - 2]), @choices.currency)
   }
 
-  figure = cells[cells.size - 1]
-  amount = if @choices.currency is some(sign) {
-    read_currency_amount(figure, sign)
-  } else {
-    read_amount(figure)
-  }
-
+  amount = amounts.read(cells[cells.size - 1], @choices.currency)
   @total = @total.checked_add(amount) else fail Problem.total_too_large
   name = tidy.award_name(cells[cells.size - 2])
   if name.is_empty() { fail Problem.blank_name }

@@ -1,4 +1,5 @@
 import random
+import ./amounts { Money }
 import ./filter { Condition }
 import ./samples { read_budget }
 
@@ -372,21 +373,6 @@ test "a sign doesn't excuse a doubtful point or a negative amount" {
   sign = each("", "£", "£ ")
   expect read_pounds("{sign}{each("1.000", "250.000")}") fails :bad_row(2, :doubtful_point)
   expect read_pounds("{sign}-75") fails :bad_row(2, :negative_amount)
-}
-
-test "each currency's sign is only read if it's the one that was chosen" {
-  signs = List
-    .filled_by(0x2_0000, code => Char.of(u32(code)) else ' ')
-    .filter(each => unicode.category(each) is :currency_symbol)
-  expect "£$€¥₹￡".char_list().all(each => signs.has(each))
-  for chosen in signs {
-    expect read_currency_amount("{chosen}1,200", "{chosen}") == 1200
-    for other in signs.filter(each => each != chosen) {
-      for cell in ["{other}75", "{other}1,200", "{chosen}{other}75", "{chosen}75{other}"] {
-        expect read_currency_amount(cell, "{chosen}") fails :bad_amount
-      }
-    }
-  }
 }
 
 test "choosing columns doesn't allow a sign or commas" {

@@ -1,6 +1,6 @@
 // Turns a budget's cells into names, and says which are blank or only a number.
 import unicode
-import ./currency { Sign }
+import ./amounts { Sign }
 
 fn is_dropped(character: Char) -> Bool {
   unicode.is_default_ignorable(character) and not is_joiner(character)

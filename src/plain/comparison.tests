@@ -3,7 +3,8 @@
 import csv
 import random
 import ../adler { Checksum }
-import ../budget { Budget, Money }
+import ../amounts { Money }
+import ../budget { Budget }
 import ../buffer { Buffer }
 import ../canvas as fast_canvas
 import ../choices { Choices }
