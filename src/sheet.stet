@@ -1,19 +1,16 @@
 // Reads a budget from CSV. Below a header, each row is one award: the groups that hold it from the
 // outermost in, then its name, and then its amount. An export's rows are cut down to that first.
-part proofs/sheet
-
 import csv
-import parallel
 import unicode
 import ./amounts { Amount }
 import ./batch { Batch }
-import ./budget { Award, Budget, Group }
+import ./budget { Budget }
 import ./choices { Choices }
 import ./filter { Condition, Filter }
 import ./headings { BadHeading }
-import ./names { Names }
 import ./problems { Problem }
 import ./tidy
+import ./tree { Tree }
 
 pub type Refusal =
   | not_utf8
@@ -37,34 +34,10 @@ pub fn Refusal.message(self) -> Text {
 // Fewer bytes than this are quicker to read plainly.
 const shortest_batch = 1024
 
-// A group whose rows are still being read. Its subgroups are added once they're complete.
-type OpenGroup {
-  name: Text,
-  parent: Size,
-  awards: List<Award> = [],
-  subgroups: List<Group> = [],
-  path: ProofOnly<List<Text>> = proof_only([]),
-}
-
-// The first group is the whole budget, and every other comes after its parent.
-spec fn form_tree(groups: [OpenGroup]) -> Bool {
-  groups.size >= 1 and groups[0].path == [] and every at in 1..groups.size {
-    groups[at].parent < at and groups[at].path == groups[groups[at].parent].path + [groups[at].name]
-  }
-}
-
-// How many times an award has been added to a group with this path.
-spec fn copies_added(groups: [OpenGroup], path: [Text], award: Award) -> Int {
-  groups.sum(open => if open.path == path { open.awards.count_of(award) } else { 0 })
-}
-
 pub type Builder {
   choices: Choices,
-  groups: List<OpenGroup>,
-  positions: Map<(Size, Text), Size> = Map(),  // by a group's parent and name
-  by_prefix: Map<List<u8>, Size> = Map(),      // by how a row spells its groups
+  tree: Tree,
   total: Amount = 0,
-  names: Names = Names.new(),
   column_count: Size? = none,       // known once the header has been read
   chosen_columns: List<Size> = [],  // where the header has those of `choices`
   filter: Filter? = none,
@@ -75,16 +48,9 @@ pub type Builder {
   unfinished: List<u8> = [],   // the start of a row
   is_in_quotes: Bool = false,  // at the end of `unfinished`
 }
-  claim form_tree(@groups) and every open in @groups { open.subgroups.is_empty() }
-  claim every key, at in @positions {
-    0 < at < @groups.size and key == (@groups[at].parent, @groups[at].name)
-  }
-  // So groups with the same name and the same parent are one group.
-  claim every at in 1..@groups.size { @positions.get((@groups[at].parent, @groups[at].name)) == at }
 
 pub fn Builder.new(take choices: Choices = Choices {}) -> Builder {
-  root = OpenGroup { name: tidy.group_name(choices.title), parent: 0 }
-  Builder { choices, groups: [root] }
+  Builder { tree: Tree.new(tidy.group_name(choices.title)), choices }
 }
 
 // Some of the input, cut anywhere. `rows` are its whole lines, from `start` to `end`, as they read
@@ -133,49 +99,14 @@ fn end_of_rows(bytes: [u8], ends_in_quotes: Bool) -> Size? {
 
 // Returns false, having added no award, if there's no batch or it has a mistake.
 fn Builder.add_batch(edit self, take found: Batch?) -> Bool {
-  var rows = found else return false
+  rows = found else return false
   if @refusal is not none or @column_count != rows.column_count { return false }
   total = @total.checked_add(rows.total) else return false
-  var parents = List<Size>()
-  for family in rows.families {
-    parents.push(@group_for_prefix(family.prefix) else return false)
-  }
-
-  first_page = @names.append(take rows.names)
-  if Set.of(parents).size == parents.size {
-    for at, family in rows.families {
-      @add_awards(parents[at], rows.awards[family.start..family.end], first_page)
-    }
-  } else {
-    // A group is spelled in two ways, and its awards still have to keep the order of their rows.
-    var by_row: List<(Size, Size)> = List.filled(rows.awards.size, (0, 0))
-    for number, family in rows.families {
-      for at in family.start..family.end { by_row[rows.row_numbers[at]] = (parents[number], at) }
-    }
-
-    for (parent, at) in by_row { @add_awards(parent, rows.awards[at..at + 1], first_page) }
-  }
-
+  line_count = rows.line_count
+  if not @tree.add_batch(rows) { return false }
   @total = total
-  @line_count += rows.line_count
+  @line_count += line_count
   true
-}
-
-fn Builder.add_awards(edit self, parent: Size, awards: [Award], first_page: Size) {
-  edit siblings = @groups[parent].awards
-  for award in awards {
-    siblings.push(Award { ..award, name: award.name.moved(first_page) })
-  }
-}
-
-fn Builder.group_for_prefix(edit self, prefix: [u8]) -> Size? {
-  if @by_prefix.get(prefix) is some(position) { return position }
-  row = "{try prefix.utf8()}name"
-  var reader = csv.reader_with_blank_lines(row, ',')
-  _ = reader.next() catch _ { return none }
-  position = @group_for(reader.row[..reader.row.size - 1]) catch _ { return none }
-  @by_prefix[prefix] = position
-  position
 }
 
 // Reads any rows, and keeps the first mistake. Bytes that aren't UTF-8 outrank it, wherever they
@@ -261,51 +192,14 @@ fn Builder.add_award(edit self, cells: [Text]) {
   name = tidy.award_name(cells[cells.size - 2])
   if name.is_empty() { fail Problem.blank_name }
 
-  parent = @group_for(cells[..cells.size - 2])
+  parent = @tree.group_for(cells[..cells.size - 2])
 
   // The name may be the real amount, or the first part of one that was split at a comma.
   if @choices.columns.is_empty() and tidy.is_number(name, @choices.currency) {
     fail Problem.number_for_name
   }
 
-  award = Award { name: @names.add(name), amount }
-  @groups[parent].awards.push(award)
-}
-
-spec fn path_of(cells: [Text]) -> List<Text> {
-  cells.map(cell => tidy.group_name(cell)).filter(name => not name.is_empty())
-}
-
-fn Builder.group_for(edit self, cells: [Text]) -> Size {
-  claim if succeeds {
-    result < @groups.size and @groups[result].path == path_of(cells)
-  }
-
-  var parent: Size = 0, has_passed_blank = false
-  for at, cell in cells {
-    invariant parent < @groups.size and @groups[parent].path == path_of(cells[..at])
-
-    group_name = tidy.group_name(cell)
-    if group_name.is_empty() {
-      has_passed_blank = true
-    } else {
-      if has_passed_blank { fail Problem.blank_group }
-      parent = @find_or_open(parent, group_name)
-    }
-  }
-
-  parent
-}
-
-fn Builder.find_or_open(edit self, parent: Size, take name: Text) -> Size {
-  proved require parent < @groups.size
-  claim result < @groups.size and @groups[result].path == (old @groups)[parent].path + [old name]
-
-  key = (parent, name)
-  if @positions.get(key) is some(position) { return position }
-  @groups.push(OpenGroup { name: key.1, parent, path: proof_only(@groups[parent].path + [key.1]) })
-  @positions[key] = @groups.size - 1
-  @groups.size - 1
+  @tree.add_award(parent, name, amount)
 }
 
 pub fn Builder.finish(take self) -> Budget {
@@ -315,47 +209,7 @@ pub fn Builder.finish(take self) -> Budget {
   if not unmatched.is_empty() { fail Refusal.unmatched(unmatched) }
   if @total == 0 { fail Refusal.nothing_to_draw }
   unmatched_skips = @filter?.unmatched_skips() else []
-  Builder { groups, names, has_byte_order_mark, rows_left_out, .. } = take self
-  Budget { root: close(groups), names, has_byte_order_mark, rows_left_out, unmatched_skips }
-}
-
-// Returns the whole budget's group.
-fn close(take groups: List<OpenGroup>) -> Group {
-  proved require form_tree(groups) and every open in groups { open.subgroups.is_empty() }
-
-  // The tree has each award that was added, once and under its own groups.
-  claim every path: List<Text>, award: Award {
-    result.copies_at([], path, award) == copies_added(old groups, path, award)
-  }
-
-  spec opened = groups
-  bounds = List.filled_by(groups.size + 1, at => at)
-  var closed = parallel.map_parts(edit groups, bounds, (_, edit part) => {
-    budget.group(replace(edit part[0].name, ""), part[0].awards.take())
-  })
-
-  loop {
-    invariant 1 <= groups.size <= opened.size and closed.size == groups.size
-    invariant every at, open in groups {
-      open.parent == opened[at].parent and open.path == opened[at].path
-    }
-
-    invariant every at, each in closed {
-      each.name == opened[at].name and is_permutation(each.awards, opened[at].awards)
-    }
-
-    invariant every path: List<Text>, award: Award {
-      copies_in_subgroups(groups, path, award) == copies_added(opened[groups.size..], path, award)
-    }
-
-    spec waiting = groups
-    var open = groups.pop() else panic("the whole budget is a group")
-    open.subgroups.reverse()  // They were completed from the last to the first.
-    group = closed.remove(groups.size).with_subgroups(open.subgroups.take())
-    proof closed_group(group, waiting, opened)
-    if groups.is_empty() { return group }
-    spec added = group
-    groups[open.parent].subgroups.push(group)
-    proof added_subgroup(groups, waiting[..groups.size], open.parent, added)
-  }
+  Builder { tree, has_byte_order_mark, rows_left_out, .. } = take self
+  (root, names) = tree.finish()
+  Budget { root, names, has_byte_order_mark, rows_left_out, unmatched_skips }
 }

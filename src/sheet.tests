@@ -1,6 +1,8 @@
 import random
 import ./amounts { Money }
+import ./budget { Group }
 import ./filter { Condition }
+import ./names { Names }
 import ./samples { read_budget }
 
 // Lists a group's awards, and then its subgroups.

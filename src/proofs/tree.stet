@@ -1,5 +1,5 @@
 // Lemmas about closing the groups, from the last to the first.
-part of sheet
+part of tree
 
 spec fn copies_in_subgroups(groups: [OpenGroup], path: [Text], award: Award) -> Int {
   groups.sum(
