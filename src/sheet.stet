@@ -9,6 +9,7 @@ import ./choices { Choices }
 import ./filter { Condition, Filter }
 import ./headings { BadHeading }
 import ./problems { Problem }
+import ./splicer { Splicer }
 import ./tidy
 import ./tree { Tree }
 
@@ -36,6 +37,7 @@ const shortest_batch = 1024
 
 pub type Builder {
   choices: Choices,
+  splicer: Splicer = Splicer.new(),
   tree: Tree,
   total: Amount = 0,
   column_count: Size? = none,       // known once the header has been read
@@ -45,8 +47,6 @@ pub type Builder {
   line_count: Size = 0,
   has_byte_order_mark: Bool = false,
   refusal: Refusal? = none,
-  unfinished: List<u8> = [],   // the start of a row
-  is_in_quotes: Bool = false,  // at the end of `unfinished`
 }
 
 pub fn Builder.new(take choices: Choices = Choices {}) -> Builder {
@@ -73,28 +73,17 @@ fn read_batch(rows: [u8], choices: Choices) -> Batch? {
 pub fn Builder.add(edit self, take chunk: Chunk) {
   Chunk { bytes, start, end, rows } = take chunk
   @add_bytes(bytes[..start])
-  was_right = @unfinished.is_empty() and @add_batch(rows)
-  @add_bytes(bytes[if was_right { end } else { start }..])
+
+  // `scan` guessed that a row begins at `start`, but the line break before it may be inside quotes.
+  // If so, or if the batch can't be added, its lines are read again.
+  is_batch_added = @splicer.is_between_rows() and @add_batch(rows)
+  @add_bytes(bytes[if is_batch_added { end } else { start }..])
 }
 
 // Adds the rows that these bytes complete.
 fn Builder.add_bytes(edit self, bytes: [u8]) {
-  @is_in_quotes = @is_in_quotes != (bytes.count(byte => byte == '"') % 2 == 1)
-  end = end_of_rows(bytes, @is_in_quotes) else return @unfinished.extend(bytes)
-  var rows = replace(edit @unfinished, copy bytes[end..])
-  rows.extend(bytes[..end])
+  rows = @splicer.add(bytes) else return
   if rows.size < shortest_batch or not @add_batch(read_batch(rows, @choices)) { @add_plainly(rows) }
-}
-
-// Returns where the last whole row ends, which is at a line break that's outside quotes.
-fn end_of_rows(bytes: [u8], ends_in_quotes: Bool) -> Size? {
-  var is_in_quotes = ends_in_quotes
-  for at, byte in reverse bytes {
-    if byte == '\n' and not is_in_quotes { return at + 1 }
-    if byte == '"' { is_in_quotes = not is_in_quotes }
-  }
-
-  none
 }
 
 // Returns false, having added no award, if there's no batch or it has a mistake.
@@ -203,7 +192,7 @@ fn Builder.add_award(edit self, cells: [Text]) {
 }
 
 pub fn Builder.finish(take self) -> Budget {
-  @add_plainly(@unfinished.take())
+  @add_plainly(@splicer.finish())
   if @refusal is some(refusal) { fail refusal }
   unmatched = @filter?.unmatched_only() else @choices.only
   if not unmatched.is_empty() { fail Refusal.unmatched(unmatched) }
