@@ -21,7 +21,10 @@ pub fn Choices.check(self) {
   for condition in @only + @skip { headings.check_not_blank(condition.heading) }
 }
 
+// Whether --name and --amount were given. Without them, they're taken to be the last two columns.
+pub fn Choices.has_chosen_columns(self) -> Bool { not @columns.is_empty() }
+
 pub fn Choices.has_filter(self) -> Bool { not @only.is_empty() or not @skip.is_empty() }
 
 // Whether every row is an award, and every column a part of it.
-pub fn Choices.takes_everything(self) -> Bool { @columns.is_empty() and not @has_filter() }
+pub fn Choices.takes_everything(self) -> Bool { not @has_chosen_columns() and not @has_filter() }

@@ -1,12 +1,12 @@
 // Reads a budget from CSV. Below a header, each row is one award: the groups that hold it from the
 // outermost in, then its name, and then its amount. An export's rows are cut down to that first.
 import csv
-import unicode
 import ./amounts { Amount }
 import ./batch { Batch }
 import ./budget { Budget }
 import ./choices { Choices }
 import ./filter { Condition, Filter }
+import ./header { Header }
 import ./headings { BadHeading }
 import ./problems { Problem }
 import ./splicer { Splicer }
@@ -40,8 +40,7 @@ pub type Builder {
   splicer: Splicer = Splicer.new(),
   tree: Tree,
   total: Amount = 0,
-  column_count: Size? = none,       // known once the header has been read
-  chosen_columns: List<Size> = [],  // where the header has those of `choices`
+  header: Header? = none,
   filter: Filter? = none,
   rows_left_out: Size = 0,
   line_count: Size = 0,
@@ -89,7 +88,7 @@ fn Builder.add_bytes(edit self, bytes: [u8]) {
 // Returns false, having added no award, if there's no batch or it has a mistake.
 fn Builder.add_batch(edit self, take found: Batch?) -> Bool {
   rows = found else return false
-  if @refusal is not none or @column_count != rows.column_count { return false }
+  if @refusal is not none or @header?.column_count != rows.column_count { return false }
   total = @total.checked_add(rows.total) else return false
   line_count = rows.line_count
   if not @tree.add_batch(rows) { return false }
@@ -136,43 +135,26 @@ fn Builder.add_rows(edit self, text: Str) {
   }
 }
 
-fn check_header(cells: [Text]) {
-  if cells.size < 2 { fail Problem.too_few_columns }
-
-  // Taking the first award for a header would lose it.
-  if not is_heading(unicode.trim(cells[cells.size - 1]).char_list()) { fail Problem.no_header }
-}
-
-// A heading is a currency sign, or has a visible letter that can't be an exponent's.
-fn is_heading(cell: [Char]) -> Bool {
-  if amounts.is_sign(cell) { return true }
-  has_digit = cell.any(each => each.is_digit())
-  visible = cell.filter(each => not unicode.is_default_ignorable(each))
-  visible.any(each => unicode.is_letter(each) and not (has_digit and each is 'e' | 'E'))
-}
-
 fn Builder.add_row(edit self, cells: [Text]) {
   if cells.all(cell => tidy.is_blank(cell)) { return }
-  column_count = @column_count else return @read_header(cells)
-  if cells.size != column_count { fail Problem.wrong_cell_count }
+  first_row = @header else return @read_header(cells)
+  if cells.size != first_row.column_count { fail Problem.wrong_cell_count }
   if edit @filter is some(rules) and not rules.judge(cells) {
     @rows_left_out += 1
     return
   }
 
-  if @chosen_columns.is_empty() { return @add_award(cells) }
-  @add_award(@chosen_columns.map(at => cells[at]))
+  if not @choices.has_chosen_columns() { return @add_award(cells) }
+  @add_award(first_row.chosen_cells(cells))
 }
 
 fn Builder.read_header(edit self, cells: [Text]) {
-  if @choices.columns.is_empty() { check_header(cells) }
-  @chosen_columns = @choices.columns.map(heading => headings.column_of(heading, cells))
+  @header = Header.read(cells, @choices)
   if @choices.has_filter() { @filter = Filter.new(cells, @choices.only, @choices.skip) }
-  @column_count = cells.size
 }
 
 fn Builder.add_award(edit self, cells: [Text]) {
-  claim if succeeds and @choices.columns.is_empty() {
+  claim if succeeds and not @choices.has_chosen_columns() {
     not tidy.is_number(tidy.award_name(cells[cells.size - 2]), @choices.currency)
   }
 
@@ -184,7 +166,7 @@ fn Builder.add_award(edit self, cells: [Text]) {
   parent = @tree.group_for(cells[..cells.size - 2])
 
   // The name may be the real amount, or the first part of one that was split at a comma.
-  if @choices.columns.is_empty() and tidy.is_number(name, @choices.currency) {
+  if not @choices.has_chosen_columns() and tidy.is_number(name, @choices.currency) {
     fail Problem.number_for_name
   }
 

@@ -1,4 +1,5 @@
 import random
+import unicode
 import ./amounts { Money }
 import ./budget { Group }
 import ./filter { Condition }
