@@ -10,12 +10,10 @@ pub fn Condition.text(self) -> Text { "\"{@heading}={@value}\"" }
 // A cell's position and its tidied text.
 type Cell { column: Size, text: Text }
 
-fn cell_of(row: [Text], column: Size) -> Cell {
-  Cell { column, text: tidy.group_name(row[column]) }
-}
+fn cell_of(row: [Text], column: Size) -> Cell { Cell { column, text: tidy.text(row[column]) } }
 
 spec fn Cell.is_in(self, row: [Text]) -> Bool {
-  @column < row.size and tidy.group_name(row[@column]) == @text
+  @column < row.size and tidy.text(row[@column]) == @text
 }
 
 fn Condition.cell(self, header: [Text]) -> Cell {
@@ -23,10 +21,10 @@ fn Condition.cell(self, header: [Text]) -> Cell {
   claim if succeeds {
     result.column < header.size
       and headings.matches(header[result.column], @heading)
-      and result.text == tidy.group_name(@value)
+      and result.text == tidy.text(@value)
   }
 
-  Cell { column: headings.column_of(@heading, header), text: tidy.group_name(@value) }
+  Cell { column: headings.column_of(@heading, header), text: tidy.text(@value) }
 }
 
 // A row takes one lookup for each column, however many values there are.

@@ -1,5 +1,5 @@
 // Finds the columns that the options name. A heading matches a header's cell if they're equal once
-// both are tidied as a group's name is.
+// both are tidied.
 import ./tidy
 
 pub table Problem | message: Str {
@@ -23,26 +23,22 @@ pub fn check_choice(chosen: [Text]) {
   var seen = Set<Text>()
   for heading in chosen {
     check_not_blank(heading)
-    if not seen.add(tidy.group_name(heading)) {
-      fail BadHeading { heading, problem: :chosen_twice }
-    }
+    if not seen.add(tidy.text(heading)) { fail BadHeading { heading, problem: :chosen_twice } }
   }
 }
 
-pub spec fn matches(cell: Str, typed: Str) -> Bool {
-  tidy.group_name(cell) == tidy.group_name(typed)
-}
+pub spec fn matches(cell: Str, typed: Str) -> Bool { tidy.text(cell) == tidy.text(typed) }
 
 pub fn column_of(heading: Str, header: [Text]) -> Size {
   claim succeeds == (header.count(cell => matches(cell, heading)) == 1)
   claim if succeeds { result < header.size and matches(header[result], heading) }
 
-  wanted = tidy.group_name(heading)
+  wanted = tidy.text(heading)
   var found: Size? = none
   for at, cell in header {
     invariant header[..at].count(each => matches(each, heading)) == Int(found is not none)
 
-    if tidy.group_name(cell) != wanted { continue }
+    if tidy.text(cell) != wanted { continue }
     if found is not none { fail BadHeading { heading, problem: :several_columns } }
     found = at
   }

@@ -49,7 +49,7 @@ pub type Builder {
 }
 
 pub fn Builder.new(take choices: Choices = Choices {}) -> Builder {
-  Builder { tree: Tree.new(tidy.group_name(choices.title)), choices }
+  Builder { tree: Tree.new(tidy.text(choices.title)), choices }
 }
 
 // Some of the input, cut anywhere. `rows` are its whole lines, from `start` to `end`, as they read

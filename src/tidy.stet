@@ -1,4 +1,4 @@
-// Turns a budget's cells into names, and says which are blank or only a number.
+// Tidies the spelling of cells and options, and says which are blank or only a number.
 import unicode
 import ./amounts { Sign }
 
@@ -17,9 +17,10 @@ pub fn is_blank(cell: Str) -> Bool {
   true
 }
 
-// Spellings that differ only in their kind of space or apostrophe, dropped characters or how an
-// accent is encoded give the same name. It's empty if the cell is blank.
-pub fn group_name(cell: Str) -> Text {
+// Tidies a group's name, a heading, a value to match or the title. Spellings that differ only in
+// their kind of space or apostrophe, dropped characters or how an accent is encoded give the same
+// text. It's empty if the cell is blank.
+pub fn text(cell: Str) -> Text {
   if is_tidy_ascii(cell) { return cell }
   if is_blank(cell) { return "" }
   var spaced = ""

@@ -48,7 +48,7 @@ pub fn Tree.new(take title: Text) -> Tree {
 }
 
 spec fn path_of(cells: [Text]) -> List<Text> {
-  cells.map(cell => tidy.group_name(cell)).filter(name => not name.is_empty())
+  cells.map(cell => tidy.text(cell)).filter(name => not name.is_empty())
 }
 
 // Returns the position of the innermost group that the cells name, and opens any that are new.
@@ -61,7 +61,7 @@ pub fn Tree.group_for(edit self, cells: [Text]) -> Size {
   for at, cell in cells {
     invariant parent < @groups.size and @groups[parent].path == path_of(cells[..at])
 
-    group_name = tidy.group_name(cell)
+    group_name = tidy.text(cell)
     if group_name.is_empty() {
       has_passed_blank = true
     } else {
