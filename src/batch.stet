@@ -73,6 +73,9 @@ type Line {
 
 fn line_at(start: Size) -> Line { Line { start, name_start: start, amount_start: start } }
 
+// The name is the last cell but one.
+inline fn Line.has_odd_name(self) -> Bool { @odd_cells & (1 << 1) != 0 }
+
 pub simd fn read(input: [u8], sign: Sign?) -> Batch? {
   var scan = Scan { input, sign }, line = line_at(0), line_count: Size = 0, quoted = u64(0)
   scan.rows.reserve(input.size / 64)
@@ -157,17 +160,17 @@ inline fn Scan.add_award(edit self, line: Line, end: Size) -> Bool {
   input = @input
   amount = amount_between(input, line.amount_start, end) else return false
   var name_start = line.name_start, name_end: Size = line.amount_start - 1
-  if name_start == name_end { return false }
-  if line.odd_cells & 2 != 0 or input[name_start] <= ' ' or input[name_end - 1] <= ' ' {
-    cell = input[name_start..name_end]
-    name_start = input.size + @rewritten.size
+  cell = input[name_start..name_end]
+  name = if not line.has_odd_name() and tidy.is_tidy_award_name(cell) {
+    cell
+  } else {
+    start = @rewritten.size
     if not add_name(cell, edit @rewritten) { return false }
-    if tidy.is_number(@rewritten[name_start - input.size..], @sign) { return false }
-    name_end = input.size + @rewritten.size
-  } else if tidy.is_number(input[name_start..name_end], @sign) {
-    return false
+    (name_start, name_end) = (input.size + start, input.size + @rewritten.size)
+    @rewritten[start..]
   }
 
+  if tidy.is_number(name, @sign) { return false }
   total = @total.checked_add(amount) else return false
   family = @family_of(line.start, line.name_start)
   @rows.push(Row { amount, family, name_start, name_end })
@@ -310,10 +313,8 @@ fn add_name(cell: [u8], edit out: List<u8>) -> Bool {
   not inside.replace("\"\"", "").has('"') and add_tidied(inside.replace("\"\"", "\""), edit out)
 }
 
-fn add_tidied(name: [u8], edit out: List<u8>) -> Bool {
-  text = unicode.trim(name.utf8() else return false)
-  if name.is_ascii() { out.extend(text) } else { out.extend(unicode.nfc(text)) }
-  not tidy.is_blank(text)
+inline fn add_tidied(name: [u8], edit out: List<u8>) -> Bool {
+  name.utf8() is some(text) and tidy.add_award_name(text, edit out)
 }
 
 // The positions of a family's rows, in order.

@@ -49,9 +49,25 @@ fn is_tidy_ascii(cell: [u8]) -> Bool {
   previous != ' '
 }
 
+// An award's own name is only trimmed, and has its accents composed. Returns false, having added
+// nothing to `out`, if the cell is blank.
+pub inline fn add_award_name(cell: Str, edit out: List<u8>) -> Bool {
+  name = unicode.trim(cell)
+  if is_blank(name) { return false }
+  if name.is_ascii() { out.extend(name) } else { out.extend(unicode.nfc(name)) }
+  true
+}
+
 // It's empty if the cell is blank.
-pub fn award_name(cell: Str) -> Text {
-  if is_blank(cell) { "" } else { unicode.nfc(unicode.trim(cell)) }
+pub fn award_name(cell: Str) -> List<u8> {
+  var name = List<u8>()
+  _ = add_award_name(cell, edit name)
+  name
+}
+
+// Whether an ASCII cell is sure to be an award's name as it stands, as most are.
+pub inline fn is_tidy_award_name(ascii: [u8]) -> Bool {
+  not ascii.is_empty() and ascii[0] > ' ' and ascii[ascii.size - 1] > ' '
 }
 
 const in_a_number = ascii_set("0123456789., ")
