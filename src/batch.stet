@@ -15,16 +15,6 @@ import ./tidy
 // `end`.
 pub data Family { prefix: List<u8>, start: Size, end: Size }
 
-// Returns the cells that name the family's groups, or none if they aren't valid CSV.
-pub fn Family.group_cells(self) -> List<Text>? {
-  // The prefix is only the start of a row, and is empty if there are no columns of groups. A
-  // stand-in for the award's name makes it a whole row, and is then dropped.
-  row = "{try @prefix.utf8()}name"
-  var reader = csv.reader_with_blank_lines(row, ',')
-  _ = reader.next() catch _ { return none }
-  copy reader.row[..reader.row.size - 1]
-}
-
 // The families are in the order that they first appear, and the awards are sorted by family.
 pub data Batch {
   families: List<Family>,

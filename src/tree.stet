@@ -1,9 +1,10 @@
 // Grows a budget's tree of groups, from awards that come in any order, one at a time or in batches.
 part proofs/tree
 
+import csv
 import parallel
 import ./amounts { Amount }
-import ./batch { Batch, Family }
+import ./batch { Batch }
 import ./budget { Award, Group }
 import ./names { Names }
 import ./problems { Problem }
@@ -93,7 +94,9 @@ pub fn Tree.add_award(edit self, parent: Size, name: [u8], amount: Amount) {
 // Returns false, having added no award, if the cells for some row's groups have a mistake.
 pub fn Tree.add_batch(edit self, take rows: Batch) -> Bool {
   var parents = List<Size>()
-  for family in rows.families { parents.push(@group_for_family(family) else return false) }
+  for family in rows.families {
+    parents.push(@group_for_prefix(family.prefix) else return false)
+  }
 
   first_page = @names.append(take rows.names)
   if Set.of(parents).size == parents.size {
@@ -113,10 +116,17 @@ pub fn Tree.add_batch(edit self, take rows: Batch) -> Bool {
   true
 }
 
-fn Tree.group_for_family(edit self, family: Family) -> Size? {
-  if @by_prefix.get(family.prefix) is some(position) { return position }
-  position = @group_for(try family.group_cells()) catch _ { return none }
-  @by_prefix[family.prefix] = position
+// Returns the group of the rows that begin with `prefix`, or none if that has a mistake.
+fn Tree.group_for_prefix(edit self, prefix: [u8]) -> Size? {
+  if @by_prefix.get(prefix) is some(position) { return position }
+
+  // The prefix is only the start of a row, and is empty if there are no columns of groups. A
+  // stand-in for the award's name makes it a whole row, and is then left out.
+  row = "{try prefix.utf8()}name"
+  var reader = csv.reader_with_blank_lines(row, ',')
+  _ = reader.next() catch _ { return none }
+  position = @group_for(reader.row[..reader.row.size - 1]) catch _ { return none }
+  @by_prefix[prefix] = position
   position
 }
 
