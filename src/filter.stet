@@ -27,124 +27,144 @@ fn Condition.cell(self, header: [Text]) -> Cell {
   Cell { column: headings.column_of(@heading, header), text: tidy.text(@value) }
 }
 
-// A row takes one lookup for each column, however many values there are.
-pub type Filter {
-  only: Map<Cell, Condition>,
-  skip: Set<Cell>,
-  only_columns: List<Size>,
-  skip_columns: List<Size>,
-  seen: Set<Cell> = Set(),               // those of `only` that some row has had
-  skips_given: List<(Cell, Condition)>,  // in order, with any repeats
-  unseen_skips: Set<Cell>,               // those of `skip` that no row has had
+// The values of one option, --only or --skip, and which of them some row has matched. A row takes
+// one lookup for each column, however many values there are.
+type Values {
+  given: List<(Cell, Condition)>,  // in order, with any repeats
+  columns: List<Size>,
+  is_matched: Map<Cell, Bool>,
+  unmatched_count: Size,
 }
   claim every column: Size {
-    @only_columns.has(column) == any cell, _ in @only { cell.column == column }
+    @columns.has(column) == any cell, _ in @is_matched { cell.column == column }
   }
-  claim every column: Size {
-    @skip_columns.has(column) == any cell in @skip { cell.column == column }
+  claim every value: Cell {
+    @has(value) == any entry in @given { entry.0 == value }
   }
-  claim every cell in @unseen_skips { @skip.has(cell) }
+  claim @unmatched_count == @is_matched.values().count(is_matched => not is_matched)
 
-pub fn Filter.new(header: [Text], only: [Condition], skip: [Condition]) -> Filter {
-  claim if succeeds {
-    result.seen.is_empty() and every cell: Cell {
-      result.only.has(cell) == only.any(condition => condition.cell(header) == cell)
-        and result.skip.has(cell) == skip.any(condition => condition.cell(header) == cell)
+spec fn Values.has(self, value: Cell) -> Bool { @is_matched.has(value) }
+
+spec fn Values.is_unmatched(self, value: Cell) -> Bool { @is_matched.get(value) == false }
+
+// Whether these are just the values of the conditions, and no row has matched any yet.
+spec fn Values.start_with(self, conditions: [Condition], header: [Text]) -> Bool {
+  @given.size == conditions.size
+    and (every at, condition in conditions { @given[at] == (condition.cell(header), condition) })
+    and every value: Cell {
+      @has(value) == conditions.any(condition => condition.cell(header) == value)
+        and @is_unmatched(value) == @has(value)
     }
-  }
+}
 
-  claim if succeeds {
-    result.unseen_skips == result.skip
-      and result.skips_given.size == skip.size
-      and every at, condition in skip {
-        result.skips_given[at] == (condition.cell(header), condition)
-      }
-  }
+fn Values.new(header: [Text], conditions: [Condition]) -> Values {
+  claim if succeeds { result.start_with(conditions, header) }
 
-  wanted = only.map(condition => condition.cell(header))
-  unwanted = skip.map(condition => condition.cell(header))
-  Filter {
-    only: Map.of_pairs(List.filled_by(only.size, at => (wanted[at], only[at]))),
-    skip: Set.of(unwanted),
-    only_columns: columns_of(wanted),
-    skip_columns: columns_of(unwanted),
-    skips_given: List.filled_by(skip.size, at => (unwanted[at], skip[at])),
-    unseen_skips: Set.of(unwanted),
+  cells = conditions.map(condition => condition.cell(header))
+  is_matched = Map.of(cells, cell => (cell, false))
+  Values {
+    given: List.filled_by(cells.size, at => (cells[at], conditions[at])),
+    columns: Set.of(cells.map(cell => cell.column)).into_list(),
+    unmatched_count: is_matched.size,
+    is_matched,
   }
 }
 
-fn columns_of(cells: [Cell]) -> List<Size> { Set.of(cells.map(cell => cell.column)).into_list() }
-
-spec fn Filter.has_wanted_value(self, row: [Text], column: Size) -> Bool {
-  any value, _ in @only { value.column == column and value.is_in(row) }
+// Whether the row has one of the values for this column.
+spec fn Values.match_in(self, row: [Text], column: Size) -> Bool {
+  any value, _ in @is_matched { value.column == column and value.is_in(row) }
 }
 
-// Returns whether the row is kept. It has as many cells as the header.
-pub fn Filter.judge(edit self, row: [Text]) -> Bool {
+// Whether the only change is that the values which the row has in these columns are now matched.
+spec fn Values.have_noted(self, before: Values, row: [Text], columns: [Size]) -> Bool {
+  @given == before.given and @columns == before.columns and every value: Cell {
+    @has(value) == before.has(value)
+      and @is_unmatched(value)
+        == (before.is_unmatched(value) and not (value.is_in(row) and columns.has(value.column)))
+  }
+}
+
+// Returns whether the row's cell in this column is one of the values, and notes it if so.
+inline fn Values.note(edit self, row: [Text], column: Size) -> Bool {
+  claim result == (old self).match_in(row, column) and @have_noted(old self, row, [column])
+
+  edit is_matched = @is_matched.get(cell_of(row, column)) else return false
+  if not is_matched {
+    is_matched = true
+    @unmatched_count -= 1
+  }
+
+  true
+}
+
+// Returns whether a row is still kept, if each of these columns has to match, or else none may.
+fn Values.judge(edit self, row: [Text], must_match: Bool, was_kept: Bool) -> Bool {
   claim result
-    == (every named, _ in @only { @has_wanted_value(row, named.column) }
-      and every value in @skip { not value.is_in(row) })
-  claim every value: Cell {
-    @seen.has(value) == ((old @seen).has(value) or (@only.has(value) and value.is_in(row)))
-  }
+    == (was_kept and every column in @columns { (old self).match_in(row, column) == must_match })
+  claim @have_noted(old self, row, @columns)
 
-  claim every value: Cell {
-    @unseen_skips.has(value) == ((old @unseen_skips).has(value) and not value.is_in(row))
-  }
-
-  claim identical(self, Filter { ..old self, seen: @seen, unseen_skips: @unseen_skips })
-
-  // A value counts as seen even in a row that's left out, so this can't stop early.
-  var is_wanted = true
-  for at, column in @only_columns {
-    invariant is_wanted == every done in @only_columns[..at] { @has_wanted_value(row, done) }
-    invariant every value: Cell {
-      @seen.has(value)
-        == ((old @seen).has(value)
-          or (@only.has(value) and value.is_in(row) and @only_columns[..at].has(value.column)))
-    }
-
-    cell = cell_of(row, column)
-    if @only.has(cell) { @seen.add(cell) } else { is_wanted = false }
-  }
-
-  prove is_wanted == every named, _ in @only { @has_wanted_value(row, named.column) }
-
-  var is_kept = is_wanted
-  for at, column in @skip_columns {
+  var is_kept = was_kept
+  for at in 0..@columns.size {
+    invariant @have_noted(old self, row, @columns[..at])
     invariant is_kept
-      == (is_wanted
-        and not any value in @skip { value.is_in(row) and @skip_columns[..at].has(value.column) })
-    invariant every value: Cell {
-      @unseen_skips.has(value)
-        == ((old @unseen_skips).has(value)
-          and not (value.is_in(row) and @skip_columns[..at].has(value.column)))
-    }
+      == (was_kept
+        and every column in @columns[..at] { (old self).match_in(row, column) == must_match })
 
-    if not is_kept and @unseen_skips.is_empty() { return false }
-    cell = cell_of(row, column)
-    if @skip.has(cell) {
-      @unseen_skips.swap_remove(cell)
-      is_kept = false
-    }
+    // A value counts as matched even by a row that's left out. So the rest of such a row can only
+    // be passed over once every value has been matched.
+    if not is_kept and @unmatched_count == 0 { return false }
+    if @note(row, @columns[at]) != must_match { is_kept = false }
   }
 
   is_kept
 }
 
-// The conditions of --only that no row has matched so far.
-pub fn Filter.unmatched_only(self) -> List<Condition> {
-  claim result.is_empty() == every value, _ in @only { @seen.has(value) }
+// Those that no row has matched so far, in the order that they were given.
+fn Values.unmatched(self) -> List<(Cell, Condition)> {
+  claim every entry: (Cell, Condition) {
+    result.has(entry) == (@given.has(entry) and @is_unmatched(entry.0))
+  }
 
-  @only.filter_map((cell, condition) => if @seen.has(cell) { none } else { condition })
+  @given.filter(entry => @is_matched.get(entry.0) == false)
 }
 
-// The same for --skip, in the order that they were given.
+pub type Filter { only: Values, skip: Values, pub readonly rows_left_out: Size = 0 }
+
+pub fn Filter.new(header: [Text], only: [Condition], skip: [Condition]) -> Filter {
+  claim if succeeds {
+    result.only.start_with(only, header) and result.skip.start_with(skip, header)
+  }
+
+  Filter { only: Values.new(header, only), skip: Values.new(header, skip) }
+}
+
+// Returns whether the row is kept. It has as many cells as the header.
+pub fn Filter.judge(edit self, row: [Text]) -> Bool {
+  claim result
+    == (every named, _ in @only.is_matched { @only.match_in(row, named.column) }
+      and every value, _ in @skip.is_matched { not value.is_in(row) })
+  claim @only.have_noted(old @only, row, @only.columns)
+  claim @skip.have_noted(old @skip, row, @skip.columns)
+
+  is_wanted = @only.judge(row, must_match: true, was_kept: true)
+  is_kept = @skip.judge(row, must_match: false, was_kept: is_wanted)
+  if not is_kept { @rows_left_out += 1 }
+  is_kept
+}
+
+// The conditions of --only that no row has matched so far. One that's repeated is listed once.
+pub fn Filter.unmatched_only(self) -> List<Condition> {
+  claim result.is_empty() == every value, _ in @only.is_matched { not @only.is_unmatched(value) }
+
+  Map.of_pairs(@only.unmatched()).values()
+}
+
+// The same for --skip, but with any repeats.
 pub fn Filter.unmatched_skips(self) -> List<Condition> {
   claim every condition: Condition {
     result.has(condition)
-      == any given in @skips_given { given.1 == condition and @unseen_skips.has(given.0) }
+      == any entry in @skip.given { entry.1 == condition and @skip.is_unmatched(entry.0) }
   }
 
-  @skips_given.filter(given => @unseen_skips.has(given.0)).map(given => given.1)
+  @skip.unmatched().map(entry => entry.1)
 }

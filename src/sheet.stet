@@ -42,7 +42,6 @@ pub type Builder {
   total: Amount = 0,
   header: Header? = none,
   filter: Filter? = none,
-  rows_left_out: Size = 0,
   line_count: Size = 0,
   has_byte_order_mark: Bool = false,
   refusal: Refusal? = none,
@@ -139,11 +138,7 @@ fn Builder.add_row(edit self, cells: [Text]) {
   if cells.all(cell => tidy.is_blank(cell)) { return }
   first_row = @header else return @read_header(cells)
   if cells.size != first_row.column_count { fail Problem.wrong_cell_count }
-  if edit @filter is some(rules) and not rules.judge(cells) {
-    @rows_left_out += 1
-    return
-  }
-
+  if edit @filter is some(rules) and not rules.judge(cells) { return }
   if not @choices.has_chosen_columns() { return @add_award(cells) }
   @add_award(first_row.chosen_cells(cells))
 }
@@ -180,7 +175,8 @@ pub fn Builder.finish(take self) -> Budget {
   if not unmatched.is_empty() { fail Refusal.unmatched(unmatched) }
   if @total == 0 { fail Refusal.nothing_to_draw }
   unmatched_skips = @filter?.unmatched_skips() else []
-  Builder { tree, has_byte_order_mark, rows_left_out, .. } = take self
+  rows_left_out = @filter?.rows_left_out else 0
+  Builder { tree, has_byte_order_mark, .. } = take self
   (root, names) = tree.finish()
   Budget { root, names, has_byte_order_mark, rows_left_out, unmatched_skips }
 }

@@ -437,6 +437,12 @@ test "neither the header, an empty row nor another column matches an --only valu
     == `no row matches --only "Status=Status" or "Status=" or "Status=Opera" or "Status=new"`
 }
 
+test "an --only value that's repeated is listed once, as it was last spelled" {
+  only = ["Nwe", "Odl", " Nwe"].map(value => status(value))
+  expect read_filtered("New,Opera,1\n", only)
+    == `no row matches --only "Status= Nwe" or "Status=Odl"`
+}
+
 test "a value that matches nothing is reported after a row's mistake, and before a lack of money" {
   only = [status("New"), status("Nwe")]
   expect read_filtered("New,a,-1\n", only) == "line 2: a negative amount has no area to draw"
