@@ -190,10 +190,10 @@ fn Index.tile_row(self, position: Size, at: Size, prefix: Str) -> Text {
 
 fn describe(outcomes: Outcomes, at: Size) -> Str {
   match labels.outcome_at(outcomes, at) {
-    some(:with_amount(_)) => "name and amount"
-    some(:name_only(_)) => "name"
-    some(:no_room) | none => "no room"
-    some(:no_glyph) => "not in font"
-    some(:unnamed) => ""
+    :with_amount(_) => "name and amount"
+    :name_only(_) => "name"
+    :no_room => "no room"
+    :no_glyph => "not in font"
+    :unnamed => ""
   }
 }

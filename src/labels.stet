@@ -45,22 +45,23 @@ spec fn Outcome.stays_inside(self, rect: Rect) -> Bool {
   }
 }
 
-// The outcomes of a run's tiles, in order, by their positions. Those with no room are left out.
+// The outcomes of a run's tiles, in order, by their positions. Most tiles have no room, and those
+// are left out to save memory. So ask `outcome_at` about any one tile.
 pub type Outcomes = List<(Size, Outcome)>
 
-pub fn outcome_at(outcomes: Outcomes, at: Size) -> read Outcome? {
+const unlisted: Outcome = :no_room
+
+pub fn outcome_at(outcomes: Outcomes, at: Size) -> read Outcome {
   claim if are_in_order(outcomes) {
     every entry in outcomes {
-      if entry.0 == at { result is some(outcome) and outcome == entry.1 }
+      if entry.0 == at { result == entry.1 }
     }
   }
 
-  claim if result is not none {
-    any entry in outcomes { entry.0 == at }
-  }
+  claim result is :no_room or any entry in outcomes { entry.0 == at }
 
   found = outcomes.partition_point(entry => entry.0 < at)
-  if found < outcomes.size and outcomes[found].0 == at { outcomes[found].1 } else { none }
+  if found < outcomes.size and outcomes[found].0 == at { outcomes[found].1 } else { unlisted }
 }
 
 spec fn stay_inside(outcomes: Outcomes, run: Run) -> Bool {

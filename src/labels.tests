@@ -18,13 +18,7 @@ fn tile_outcomes(runs: [Run], names: Names) -> List<Outcome> {
   proved require layout.are_nested(runs)
 
   placed = place(runs, names)
-  tiles_of(runs).map(tile => {
-    if outcome_at(placed[tile.position], tile.at) is some(outcome) {
-      copy outcome
-    } else {
-      Outcome.no_room
-    }
-  })
+  tiles_of(runs).map(tile => copy outcome_at(placed[tile.position], tile.at))
 }
 
 fn outcomes_for(rows: Str, width: Int, height: Int, title: Str = "") -> List<Outcome> {

@@ -191,10 +191,10 @@ fn run(options: Options) {
 
   for skip in unmatched_skips { warn("--skip {skip.heading}={skip.value} matches no row") }
   match labels.outcome_at(outcomes[0], 0) {
-    some(:with_amount(_)) | some(:unnamed) => {}
-    some(:name_only(_)) => warn("the title's total was left out: no room")
-    some(:no_room) | none => warn("the title was left out: no room")
-    some(:no_glyph) => warn("the title was left out: not in font")
+    :with_amount(_) | :unnamed => {}
+    :name_only(_) => warn("the title's total was left out: no room")
+    :no_room => warn("the title was left out: no room")
+    :no_glyph => warn("the title was left out: not in font")
   }
 }
 
