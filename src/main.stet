@@ -1,7 +1,7 @@
 // cushion-map [FILE] --out PICTURE [--index INDEX]
 //
-// Only this module reads or writes files.
-part early_sync
+// Only this module and its parts read or write files.
+part reading, saving, early_sync
 
 import cli
 import cores
@@ -79,87 +79,6 @@ type Failure =
   | same_file(Text)
   | write_failed(Text)
 
-const chunk_size = 1 << 17
-
-fn read_budget(options: Options, choices: Choices) -> Budget {
-  file = if options.file is some(named) {
-    io.open(named.path())
-  } else {
-    io.open_stdin() else return read_stream(io.stdin(), choices)
-  }
-
-  stat = file.stat()
-  if stat.kind is not :file { return read_stream(file.into_reader(), choices) }
-  if stat.size > chunk_size {
-    return file.fail_if_changed(() => read_long_file(file, choices)) catch _ {
-      read_whole_file(file, choices)
-    }
-  }
-
-  // A small job would be over before more threads had started.
-  if options.width * options.height < 1 << 19 { cores.at_most(1) }
-  read_whole_file(file, choices)
-}
-
-// Each core reads its own chunks, which is faster than taking turns.
-fn read_long_file(file: io.File, choices: Choices) -> Budget {
-  size = file.size()
-  builder = cores.fold(
-    List.filled_by(size.ceil_div(chunk_size), number => number * chunk_size),
-    :in_order,
-    Builder.new(choices),
-    at => sheet.scan(
-      file.read_exact(at, min(chunk_size, size - at)) else fail file.error(:busy),
-      choices,
-    ),
-    (edit so_far, take chunk) => so_far.add(chunk),
-  )
-  builder.finish()
-}
-
-// This starts again if the file changes while it's being read.
-fn read_whole_file(file: io.File, choices: Choices) -> Budget {
-  var builder = Builder.new(choices)
-  builder.add(sheet.scan(file.read_all(), choices))
-  builder.finish()
-}
-
-fn read_stream(take input: io.Reader, choices: Choices) -> Budget {
-  (builder, _) = cores.fold_stream(
-    input,
-    (edit rest) => rest.next(),
-    :in_order,
-    Builder.new(choices),
-    (take bytes) => sheet.scan(bytes, choices),
-    (edit so_far, take chunk) => so_far.add(chunk),
-  )
-  builder.finish()
-}
-
-// The budget and the outputs can't share a file, even by way of a standard stream.
-fn check_files_differ(options: Options) {
-  source = io.stat(options.file?.path() else "/dev/stdin") catch e {
-    fail Failure.read_failed("{e}")
-  }
-
-  picture_file = identify(options.out.path())
-  index_file = identify(options.index?.path() else "/dev/stdout")
-  index_name = if options.index is none { "standard output" } else { "--index" }
-  check_differ(picture_file, source, "--out would overwrite the budget")
-  check_differ(index_file, source, "{index_name} would overwrite the budget")
-  check_differ(index_file, picture_file, "{index_name} would overwrite the picture")
-}
-
-fn identify(output: Path) -> io.Stat? {
-  io.stat(output) catch e { fail Failure.write_failed("{e}") }
-}
-
-fn check_differ(output: io.Stat?, kept: io.Stat?, message: Str) {
-  if output is some(one) and kept is some(other) and one.kind is :file and one.is_same_file(other) {
-    fail Failure.same_file(message)
-  }
-}
-
 fn run(options: Options) {
   if options.title is some(title) and tidy.is_blank(title) {
     fail Failure.bad_option("--title is blank")
@@ -167,16 +86,8 @@ fn run(options: Options) {
 
   choices = options.choices()
   choices.check() catch e { fail Failure.bad_option(e.message()) }
-  Budget { root, names, has_byte_order_mark, rows_left_out, unmatched_skips } = read_budget(
-    options, choices,
-  ) catch e {
-    fail match e {
-      sheet.Refusal(:bad_heading(error)) => Failure.bad_option(error.message())
-      sheet.Refusal(refusal) => Failure.bad_budget(refusal.message())
-      io.Error(error) => Failure.read_failed("{error}")
-    }
-  }
-
+  Budget { root, names, has_byte_order_mark, rows_left_out, unmatched_skips } =
+    read_budget(options, choices)
   check_files_differ(options)
 
   whole = Rect { x: 0, y: 0, width: options.width, height: options.height }
@@ -200,83 +111,6 @@ fn run(options: Options) {
 
 // A warning takes one line, whatever was typed.
 fn warn(message: Str) { io.print_error(message.replace("\n", `\x0a`)) }
-
-fn save(outputs: Outputs, options: Options) {
-  // It isn't worth starting a core for only a few pieces.
-  core_count = max(min(cores.count(), min(outputs.piece_count() / 4, 256)), 1)
-  with Board = Jobs.new(outputs.piece_count(), 2 * core_count) {
-    if core_count == 1 {
-      save_picture(outputs, options)
-      return save_index(outputs, options)
-    }
-
-    cores.each(core_count, core => match core {
-      0 => save_picture(outputs, options)
-      1 => if not save_index_early(outputs, options) { save_index(outputs, options) }
-      else => outputs.help(outputs.piece_count()) catch _ {}  // The core that failed reports it.
-    })
-  }
-}
-
-fn save_picture(outputs: Outputs, options: Options) {
-  with Draft = DraftState {}, Disk, Fs = DraftWatcher {} {
-    io.save_or_print(options.out.path(), add => {
-      with_early_syncs(options.out.path(), add, write => outputs.write_picture(write))
-    }) catch e {
-      fail Failure.write_failed("{e}")
-    }
-  }
-
-  // A new picture couldn't be compared with the index until it existed.
-  check_files_differ(options)
-  Board.release()
-}
-
-fn save_index(outputs: Outputs, options: Options) {
-  {
-    outputs.help(outputs.picture.band_count())
-    relay.wait_for_release()
-    io.save_or_print(options.index?.path(), add => outputs.write_index(add))
-  } catch e {
-    fail lost_index("{e}")
-  }
-}
-
-// Writes the index while the picture is still being saved, but doesn't put it in place until that
-// has succeeded. Returns false, having written nothing, unless it goes to a file that can be
-// replaced.
-fn save_index_early(outputs: Outputs, options: Options) -> Bool {
-  path = options.index?.path() else return false
-
-  // A picture's pipe may be closed, which ends the program and would leave the index's draft
-  // behind.
-  if not is_file_or_new(path) or not is_file_or_new(options.out.path()) { return false }
-
-  var has_begun = false
-  with Draft = DraftState {}, Disk, Fs = DraftWatcher {} {
-    file_changes.save_by_writer(path, (edit out) => {
-      has_begun = true
-      with_early_syncs(path, bytes => out.add(bytes), write => outputs.write_index(write))
-      out.sync()
-      relay.wait_for_release()
-    }) catch e {
-      if not has_begun { return false }
-      relay.wait_for_release() catch _ { return true }  // The picture's failure comes first.
-      fail lost_index("{e}")
-    }
-  }
-
-  true
-}
-
-fn is_file_or_new(output: Path) -> Bool {
-  existing = io.stat(output) catch _ { return false }
-  existing?.kind is none | some(:file)
-}
-
-fn lost_index(reason: Str) -> Failure {
-  :write_failed("the picture was written, but not its index: {reason}")
-}
 
 fn report_error(exit_code: u8, message: Str) -> u8 {
   io.report(exit_code, "cushion-map: {system.unquoted_line(message)}")
