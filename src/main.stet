@@ -12,18 +12,14 @@ import tasks
 import ./amounts { Sign }
 import ./budget { Budget }
 import ./choices { Choices }
-import ./cushion
 import ./filter { Condition }
-import ./index
-import ./labels
-import ./layout
 import ./outputs { Outputs }
-import ./picture
 import ./pooling { MinArea }
 import ./rect { Rect, Side }
 import ./relay { Board, Jobs }
 import ./sheet { Builder }
 import ./tidy
+import ./warnings
 
 // Draws a budget as nested rectangles that are shaded like cushions.
 data Options {
@@ -86,31 +82,14 @@ fn run(options: Options) {
 
   choices = options.choices()
   choices.check() catch e { fail Failure.bad_option(e.message()) }
-  Budget { root, names, has_byte_order_mark, rows_left_out, unmatched_skips } =
-    read_budget(options, choices)
+  whole = read_budget(options, choices)
   check_files_differ(options)
 
-  whole = Rect { x: 0, y: 0, width: options.width, height: options.height }
-  runs = layout.lay_out(root, whole, options.min_area)
-  (stacks, outcomes) = (cushion.stacks(runs), labels.place(runs, names))
-  bands = picture.Picture.new(whole, picture.band_height_for(whole), stacks, outcomes)
-  rows = index.Index.new(runs, outcomes, names, has_byte_order_mark)
-  save(Outputs { picture: bands, index: rows }, options)
-  if choices.has_filter() {
-    io.print_error("kept {root.award_count} of {root.award_count + rows_left_out} rows")
-  }
-
-  for skip in unmatched_skips { warn("--skip {skip.heading}={skip.value} matches no row") }
-  match labels.outcome_at(outcomes[0], 0) {
-    :with_amount(_) | :unnamed => {}
-    :name_only(_) => warn("the title's total was left out: no room")
-    :no_room => warn("the title was left out: no room")
-    :no_glyph => warn("the title was left out: not in font")
-  }
+  area = Rect { x: 0, y: 0, width: options.width, height: options.height }
+  title = outputs.draw(whole, area, options.min_area, drawn => save(drawn, options))
+  if choices.has_filter() { io.print_error(warnings.count_of_rows(whole)) }
+  for line in warnings.about(whole, title) { io.print_error(line) }
 }
-
-// A warning takes one line, whatever was typed.
-fn warn(message: Str) { io.print_error(message.replace("\n", `\x0a`)) }
 
 fn report_error(exit_code: u8, message: Str) -> u8 {
   io.report(exit_code, "cushion-map: {system.unquoted_line(message)}")

@@ -1,13 +1,32 @@
-// The picture and the index as one series of pieces for relay.stet, the picture's first.
+// Draws a budget's picture and its index, as one series of pieces for relay.stet. The picture's
+// come first.
 import ./adler { Checksum }
+import ./budget { Budget }
 import ./canvas { Canvas }
+import ./cushion
 import ./index { Index }
+import ./labels { Outcome }
+import ./layout
 import ./picture { Picture }
 import ./png
+import ./pooling { MinArea }
 import ./rect { Rect }
 import ./relay { Piece }
 
 pub data Outputs { picture: read Picture, index: read Index }
+
+// Lays out and labels the budget, and lends its outputs to `save`. Returns how the title was
+// labeled.
+pub fn draw<E>(whole: Budget, area: Rect, min_area: MinArea, save: fn(Outputs) fails E) -> Outcome {
+  proved require area.x == 0 and area.y == 0
+
+  runs = layout.lay_out(whole.root, area, min_area)
+  (stacks, outcomes) = (cushion.stacks(runs), labels.place(runs, whole.names))
+  bands = Picture.new(area, picture.band_height_for(area), stacks, outcomes)
+  rows = Index.new(runs, outcomes, whole.names, whole.has_byte_order_mark)
+  save(Outputs { picture: bands, index: rows })
+  copy labels.outcome_at(outcomes[0], 0)
+}
 
 pub fn Outputs.piece_count(self) -> Size { @picture.band_count() + @index.part_count() }
 
