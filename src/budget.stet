@@ -2,6 +2,7 @@
 import ./amounts { Amount, Money }
 import ./filter { Condition }
 import ./names { Name, Names }
+import ./tidy
 
 // The root's name is the title, or is empty if there's none.
 pub data Budget {
@@ -10,6 +11,12 @@ pub data Budget {
   has_byte_order_mark: Bool = false,
   rows_left_out: Size = 0,
   unmatched_skips: List<Condition> = [],
+}
+
+// Takes the title as it was typed.
+pub fn Budget.with_title(take self, title: Str) -> Budget {
+  @root.name = tidy.text(title)
+  self
 }
 
 pub data Award { name: Name, amount: Amount }

@@ -4,9 +4,6 @@ import ./filter { Condition }
 import ./headings
 
 pub data Choices {
-  // The whole budget's name, as it was typed.
-  title: Text = "",
-
   // The headings of the groups, the name and the amount, in that order. With none, it's every
   // column.
   columns: List<Text> = [],

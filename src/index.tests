@@ -1,5 +1,4 @@
 import ./budget { Budget }
-import ./choices { Choices }
 import ./samples { picture }
 
 fn rows_for(awards: Str) -> List<Text> {
@@ -35,9 +34,8 @@ test "a name can't break a row or run as a formula" {
 }
 
 test "a long title doesn't cut the index into a part for each row" {
-  choices = Choices { title: "x".repeat(100_000) }
   input = "Award,Amount\n{"Opera,1\n".repeat(50)}"
-  Budget { root, names, .. } = samples.read_budget(input, choices: choices)
+  Budget { root, names, .. } = samples.read_budget(input).with_title("x".repeat(100_000))
   runs = layout.lay_out(root, picture(20, 10), 1)
   outcomes = labels.place(runs, names)
   expect Index.new(runs, outcomes, names, false).part_count() == 1

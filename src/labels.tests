@@ -1,6 +1,5 @@
 import ./budget { Budget }
 import ./canvas { Canvas }
-import ./choices { Choices }
 import ./lettering
 import ./plain/canvas as plain_canvas
 import ./plain/labels as plain_labels
@@ -22,8 +21,7 @@ fn tile_outcomes(runs: [Run], names: Names) -> List<Outcome> {
 }
 
 fn outcomes_for(rows: Str, width: Int, height: Int, title: Str = "") -> List<Outcome> {
-  Budget { root, names, .. } =
-    samples.read_budget("Faculty,Award,Amount\n{rows}", choices: Choices { title })
+  Budget { root, names, .. } = samples.read_budget("Faculty,Award,Amount\n{rows}").with_title(title)
   tile_outcomes(layout.lay_out(root, picture(width, height), 1), names)
 }
 

@@ -52,16 +52,16 @@ Options is cli.Cli {
   skip as "--skip HEADING=VALUE"
 }
 
+// Refuses the options that no budget could make right.
+fn Options.check(self) {
+  if @title is some(title) and tidy.is_blank(title) { fail Failure.bad_option("--title is blank") }
+  @choices().check() catch e { fail Failure.bad_option(e.message()) }
+}
+
 fn Options.choices(self) -> Choices {
   var columns = @group
   if @name is some(name) and @amount is some(amount) { columns.append([name, amount]) }
-  Choices {
-    title: @title else "",
-    columns,
-    currency: @currency,
-    only: conditions(@only),
-    skip: conditions(@skip),
-  }
+  Choices { columns, currency: @currency, only: conditions(@only), skip: conditions(@skip) }
 }
 
 fn conditions(pairs: [(Text, Text)]) -> List<Condition> {
@@ -76,13 +76,9 @@ type Failure =
   | write_failed(Text)
 
 fn run(options: Options) {
-  if options.title is some(title) and tidy.is_blank(title) {
-    fail Failure.bad_option("--title is blank")
-  }
-
+  options.check()
   choices = options.choices()
-  choices.check() catch e { fail Failure.bad_option(e.message()) }
-  whole = read_budget(options, choices)
+  whole = read_budget(options, choices).with_title(options.title else "")
   check_files_differ(options)
 
   area = Rect { x: 0, y: 0, width: options.width, height: options.height }

@@ -38,7 +38,7 @@ const shortest_batch = 1024
 pub type Builder {
   choices: Choices,
   splicer: Splicer = Splicer.new(),
-  tree: Tree,
+  tree: Tree = Tree.new(),
   total: Amount = 0,
   header: Header? = none,
   filter: Filter? = none,
@@ -47,9 +47,7 @@ pub type Builder {
   refusal: Refusal? = none,
 }
 
-pub fn Builder.new(take choices: Choices = Choices {}) -> Builder {
-  Builder { tree: Tree.new(tidy.text(choices.title)), choices }
-}
+pub fn Builder.new(take choices: Choices = Choices {}) -> Builder { Builder { choices } }
 
 // Some of the input, cut anywhere. `rows` are its whole lines, from `start` to `end`, as they read
 // if `start` isn't inside quotes.

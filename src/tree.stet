@@ -44,9 +44,7 @@ pub type Tree {
   // So groups with the same name and the same parent are one group.
   claim every at in 1..@groups.size { @positions.get((@groups[at].parent, @groups[at].name)) == at }
 
-pub fn Tree.new(take title: Text) -> Tree {
-  Tree { groups: [OpenGroup { name: title, parent: 0 }] }
-}
+pub fn Tree.new() -> Tree { Tree { groups: [OpenGroup { name: "", parent: 0 }] } }
 
 spec fn path_of(cells: [Text]) -> List<Text> {
   cells.map(cell => tidy.text(cell)).filter(name => not name.is_empty())

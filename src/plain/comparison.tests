@@ -29,9 +29,9 @@ import ./sheet
 
 type Answer = drawn(index: Text, rgb: List<u8>) | refused(Text)
 
-fn plain_answer(input: [u8], whole: Rect, min_area: Int, choices: Choices) -> Answer {
+fn plain_answer(input: [u8], whole: Rect, min_area: Int, choices: Choices, title: Str) -> Answer {
   text = input.utf8() else return :refused("the budget isn't UTF-8")
-  root = sheet.read(text, choices) catch e {
+  root = sheet.read(text, choices, title) catch e {
     return :refused(match e {
       sheet.BadRow(row) => "line {row.line}: {row.problem.message}"
       sheet.NothingToDraw(_) => "the budget has no money to draw"
@@ -59,14 +59,14 @@ fn fast_answer(
   min_area: Int,
   band_height: Int,
   choices: Choices,
+  title: Str,
 ) -> Answer {
   chunk_size = 1 + input.size / (1 + input.size % 7)
-  Budget { root, names, has_byte_order_mark, .. } = read_budget(
-    input, chunk_size, choices,
-  ) catch refusal {
+  untitled = read_budget(input, chunk_size, choices) catch refusal {
     return :refused(refusal.message())
   }
 
+  Budget { root, names, has_byte_order_mark, .. } = untitled.with_title(title)
   runs = fast_layout.lay_out(root, whole, min_area)
   (stacks, outcomes) = (fast_cushion.stacks(runs), fast_labels.place(runs, names))
   var rows = Buffer.new(), file = Buffer.new(), checksum = Checksum.new()
@@ -93,10 +93,11 @@ fn expect_same(
   min_area: Int = 36,
   band_height: Int = 13,
   choices: Choices = Choices {},
+  title: Str = "",
 ) {
   whole = picture(width, height)
-  expect fast_answer(input, whole, min_area, band_height, choices)
-    == plain_answer(input, whole, min_area, choices)
+  expect fast_answer(input, whole, min_area, band_height, choices, title)
+    == plain_answer(input, whole, min_area, choices, title)
 }
 
 const example: [u8] = embed "../../examples/awards.csv"
@@ -265,8 +266,8 @@ test "the labels of a picture of any size" (seed: u32, width: Side, height: Side
   levels = rng.below(4)
   input = if seed % 4 == 0 { copy example } else { any_sheet(edit rng, 1 + seed % 50, levels) }
   whole = picture(max_side + 1 - width, max_side + 1 - height)
-  choices = Choices { title: each("", "Awards by faculty and department, 2026/27") }
-  Budget { root, names, .. } = read_budget(input, choices: choices) catch :nothing_to_draw {
+  title = each("", "Awards by faculty and department, 2026/27")
+  Budget { root, names, .. } = read_budget(input).with_title(title) catch :nothing_to_draw {
     return
   }
 
@@ -280,7 +281,7 @@ test "the labels of a picture of any size" (seed: u32, width: Side, height: Side
     }
   }
 
-  plain_root = sheet.read(input.utf8_lossy(), choices)
+  plain_root = sheet.read(input.utf8_lossy(), title: title)
   var expected = List<(Size, Rect, Int, List<List<u16>>)>()
   for id, outcome in labels.place(layout.lay_out(plain_root, whole, 36)) {
     label = outcome.label() else continue
@@ -387,7 +388,7 @@ test "generated titles, on budgets and on exports" (seed: u32) {
   }
 
   (width, height) = (1 + rng.below(400), 1 + rng.below(250))
-  expect_same(input, width, height, 1 << rng.below(14), choices: Choices { ..choices, title })
+  expect_same(input, width, height, 1 << rng.below(14), choices: choices, title: title)
 }
 
 test "damaged exports" (seed: u32) {

@@ -33,7 +33,7 @@ type Builder {
 }
 
 // Returns the group that holds the whole budget, whose name is the title.
-pub fn read(text: Str, choices: Choices = Choices {}) -> Node {
+pub fn read(text: Str, choices: Choices = Choices {}, title: Str = "") -> Node {
   var reader = csv.reader(text, ',')
   if not next_row(edit reader) {
     export.check_values_match(choices.only, [], [])
@@ -48,7 +48,7 @@ pub fn read(text: Str, choices: Choices = Choices {}) -> Node {
   chosen = choices.columns.map(heading => export.column_of(heading, header))
   for condition in choices.only + choices.skip { _ = export.column_of(condition.heading, header) }
 
-  root = OpenGroup { name: tidied(choices.title), parent: 0 }
+  root = OpenGroup { name: tidied(title), parent: 0 }
   var builder = Builder { groups: [root] }, rows = List<List<Text>>()
   while next_row(edit reader) {
     (row, line) = (reader.row, reader.line)
