@@ -5,8 +5,8 @@ import ./buffer { Buffer }
 import ./cells { Quoting, put, put_amount, put_number }
 import ./labels { Outcomes }
 import ./layout { Run }
+import ./listing { Listing, Stretch }
 import ./names { Names }
-import ./outline { Outline, Stretch }
 
 const column_names = "id,parent,kind,path,amount,awards,x,y,width,height,label\n"
 
@@ -20,7 +20,7 @@ pub type Index {
   outcomes: [Outcomes],
   names: read Names,
   ids: List<Size>,
-  outline: Outline,
+  listing: Listing,
   has_byte_order_mark: Bool,
 }
 
@@ -39,7 +39,7 @@ pub fn Index.new(
     runs,
     outcomes,
     names,
-    outline: outline.of(runs, ids, part_size),
+    listing: listing.of(runs, ids, part_size),
     ids,
     has_byte_order_mark,
   }
@@ -51,11 +51,11 @@ pub fn Index.header(self) -> Text {
 }
 
 // The index is `header`, and then each of the parts.
-pub fn Index.part_count(self) -> Size { @outline.parts.size }
+pub fn Index.part_count(self) -> Size { @listing.parts.size }
 
 pub fn Index.write_part(self, number: Size, edit out: Buffer) {
-  for stretch in @outline.parts[number] {
-    prefix = @outline.prefix(stretch.heading)
+  for stretch in @listing.parts[number] {
+    prefix = @listing.prefix(stretch.branch)
     match stretch.rows {
       :tiles(from, to) => @write_tiles(stretch.run, from, to, prefix, edit out)
       :pooled(awards) => @write_pooled(@ids[stretch.run], awards, prefix, edit out)

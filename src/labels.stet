@@ -15,9 +15,9 @@ pub const padding = 2
 const shortest = line_height + 2 * padding
 pub type Scale = Int where it >= 1
 
-// A group's label is a heading in its top left corner, over its children. So is the title, which is
+// A group's label is a banner in its top left corner, over its children. So is the title, which is
 // the whole budget's label. Others are centered.
-pub type Style = heading | centered
+pub type Style = banner | centered
 
 pub type Label {
   pub readonly frame: Rect,
@@ -105,17 +105,17 @@ spec fn follow_rules(outcomes: Outcomes, run: Run, earlier: [Outcomes], names: N
     }
 }
 
-// The same, given just the headings that could be in the way.
-spec fn follow_rules_under(outcomes: Outcomes, run: Run, headings: [Rect], names: Names) -> Bool {
+// The same, given just the banners that could be in the way.
+spec fn follow_rules_under(outcomes: Outcomes, run: Run, banners: [Rect], names: Names) -> Bool {
   opaque
 
   (every entry in outcomes { entry.1.is_true_of(run, entry.0, names) })
     and (every entry in outcomes {
-      if entry.1.frame() is some(frame) { avoids(frame, headings) }
+      if entry.1.frame() is some(frame) { avoids(frame, banners) }
     })
     and every at in 0..run.tiles.size, room: Rect {
       if room.is_lower_part_of(run.tiles[at].rect())
-          and avoids(room, headings)
+          and avoids(room, banners)
           and name_fits(run, at, names, room) {
         has_label(outcomes, at)
       }
@@ -123,7 +123,7 @@ spec fn follow_rules_under(outcomes: Outcomes, run: Run, headings: [Rect], names
 }
 
 // Whether the frames are those of the labels of a run's ancestors.
-spec fn are_headings(frames: [Rect], runs: [Run], parent: Size?, placed: [Outcomes]) -> Bool {
+spec fn are_banners(frames: [Rect], runs: [Run], parent: Size?, placed: [Outcomes]) -> Bool {
   opaque
 
   parent is some(inner)
@@ -210,7 +210,7 @@ pub fn place(runs: [Run], names: Names) -> List<Outcomes> {
     if entry.1 is :with_amount(label) {
       runs[0].piece.content is :group(root)
         and words_at(runs[0], 0, names) is some(words)
-        and font.typeset(amount_text(root.amount, :heading)) is some(total)
+        and font.typeset(amount_text(root.amount, :banner)) is some(total)
         and spaced(label.lines) == spaced(words + [total])
     }
   }
@@ -232,18 +232,18 @@ pub fn place(runs: [Run], names: Names) -> List<Outcomes> {
     first = placed.size
     count = runs[first..].partition_point(run => run.depth == runs[first].depth)
     level = parallel.map(runs[first..first + count], run => {
-      label_run(run, names, headings_over(run, runs, placed), zoom)
+      label_run(run, names, banners_over(run, runs, placed), zoom)
     })
 
     prove every at in first..first + count { runs[at].depth == runs[first].depth }
     prove every at in 0..count {
       follow_rules(level[at], runs[first + at], (placed + level)[..first + at], names)
     } by {
-      only_headings_matter(
+      only_banners_matter(
         level[at],
         runs,
         first + at,
-        headings_over(runs[first + at], runs, placed),
+        banners_over(runs[first + at], runs, placed),
         placed,
         level[..at],
         names,
@@ -278,10 +278,10 @@ pub proof fn labels_are_apart(runs: [Run], names: Names, i: Size, a: Size, j: Si
 }
 
 // Returns the frames of the labels of a run's ancestors, from the outermost in.
-fn headings_over(run: Run, runs: [Run], placed: [Outcomes]) -> List<Rect> {
+fn banners_over(run: Run, runs: [Run], placed: [Outcomes]) -> List<Rect> {
   proved require layout.are_nested(runs) and are_inside(placed, runs)
   proved require run.parent is some(parent) and parent < runs.size and not runs[parent].is_final()
-  claim are_headings(result, runs, run.parent, placed)
+  claim are_banners(result, runs, run.parent, placed)
 
   var frames = List<Rect>(), ancestor = run.parent
   spec inner = run.parent else 0
@@ -306,27 +306,27 @@ fn headings_over(run: Run, runs: [Run], placed: [Outcomes]) -> List<Rect> {
   frames
 }
 
-fn label_run(run: Run, names: Names, headings: [Rect], zoom: Int) -> Outcomes {
+fn label_run(run: Run, names: Names, banners: [Rect], zoom: Int) -> Outcomes {
   claim stay_inside(result, run) and are_in_order(result)
-  claim follow_rules_under(result, run, headings, names)
+  claim follow_rules_under(result, run, banners, names)
 
   var outcomes = Outcomes()
   for at in 0..run.tiles.size {
     invariant every entry in outcomes { entry.0 < at and entry.1.is_true_of(run, entry.0, names) }
     invariant every entry in outcomes {
-      if entry.1.frame() is some(frame) { avoids(frame, headings) }
+      if entry.1.frame() is some(frame) { avoids(frame, banners) }
     }
 
     invariant every done in 0..at, free: Rect {
       if free.is_lower_part_of(run.tiles[done].rect())
-          and avoids(free, headings)
+          and avoids(free, banners)
           and name_fits(run, done, names, free) {
         has_label(outcomes, done)
       }
     }
 
     if run.tiles[at].rect().height < shortest { continue }
-    room = room_below(run.tiles[at].rect(), headings) else continue
+    room = room_below(run.tiles[at].rect(), banners) else continue
     if run.piece.content is :awards(awards) {
       if at + 4 < awards.size { names.prefetch(awards[at + 4].name) }
       if surely_has_no_room(names.bytes_of(awards[at].name), room) { continue }
@@ -412,12 +412,12 @@ fn label_tile(run: Run, at: Size, names: Names, room: Rect, zoom: Int) -> Outcom
   figure = figure_at(run, at) else panic("the font has digits")
 
   // Large tiles get large letters, and the title and the outermost groups get the largest.
-  limit = zoom * if style is :heading and run.depth <= 1 { 3 } else { 2 }
+  limit = zoom * if style is :banner and run.depth <= 1 { 3 } else { 2 }
   largest = min(1 + room.area().isqrt() / 256, limit)
   for scale in reverse 1..largest + 1 {
     var lines = wrap(words, text_width(room, scale))
     match style {
-      :heading => add_word(edit lines, figure, text_width(room, scale))
+      :banner => add_word(edit lines, figure, text_width(room, scale))
       :centered => lines.push(copy figure)
     }
 
@@ -429,7 +429,7 @@ fn label_tile(run: Run, at: Size, names: Names, room: Rect, zoom: Int) -> Outcom
 }
 
 fn style_of(run: Run) -> Style {
-  if run.is_final() { :centered } else { :heading }
+  if run.is_final() { :centered } else { :banner }
 }
 
 // Whether these are the pixels of each of the words, or none because the font lacks one.
@@ -487,7 +487,7 @@ fn words_of(name: Str) -> List<Str> {
 fn amount_text(amount: Amount, style: Style) -> Text {
   digits = amount.text().with_commas()
   short = digits.trim_suffix(".00")
-  if style is :heading { "({short})" } else { short }
+  if style is :banner { "({short})" } else { short }
 }
 
 fn text_width(room: Rect, scale: Scale) -> Int { room.width / scale - 2 * padding }
@@ -541,7 +541,7 @@ fn fit(take lines: List<List<Column>>, room: Rect, scale: Scale, style: Style) -
   if width > room.width or height > room.height { return none }
 
   (x, y) = match style {
-    :heading => (room.x, room.y)
+    :banner => (room.x, room.y)
     :centered => (room.x + (room.width - width) / 2, room.y + (room.height - height) / 2)
   }
 

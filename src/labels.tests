@@ -47,7 +47,7 @@ test "a name breaks between words, and the amount follows if there's room" {
     and label.lines == [set("Deep sea"), set("vents"), set("1,250.50")]
 }
 
-test "an award's label goes below its group's heading" {
+test "an award's label goes below its group's banner" {
   outcomes = outcomes_for("Arts,Opera,1000", 100, 44)
   expect outcomes[1] is :with_amount(label) and label.lines == [set("Arts (1,000)")]
   expect outcomes[2] is :with_amount(label) and label.frame.y == 16
@@ -74,18 +74,18 @@ test "neither an award nor a group is labeled with two kinds of digit side by si
   }
 }
 
-test "a title is in the top left corner, with the total, and a faculty's heading goes below it" {
+test "a title is in the top left corner, with the total, and a faculty's banner goes below it" {
   rows = "Trust,Lasers,9000000\nCouncil,Catalysts,5498157\n,Stamps,0.05"
   outcomes = outcomes_for(rows, 1920, 1080, "Chemistry by funder")
   expect outcomes[0] is :with_amount(title)
     and title.lines == [set("Chemistry by funder (14,498,157.05)")]
     and (title.frame.x, title.frame.y, title.frame.height, title.scale) == (0, 0, 48, 3)
-    and title.style is :heading
-  expect outcomes[1] is :with_amount(heading)
-    and (heading.frame.x, heading.frame.y, heading.scale) == (0, 48, 3)
+    and title.style is :banner
+  expect outcomes[1] is :with_amount(banner)
+    and (banner.frame.x, banner.frame.y, banner.scale) == (0, 48, 3)
 }
 
-test "a title looks like the heading of a faculty that fills the picture" {
+test "a title looks like the banner of a faculty that fills the picture" {
   (width, height) = (each(1, 60, 100, 600, 1920, 16_384), each(15, 16, 28, 200, 1080, 16_384))
   expect outcomes_for(",Opera,1250.50", width, height, "Arts by funder")[0]
     == outcomes_for("Arts by funder,Opera,1250.50", width, height)[1]
@@ -137,14 +137,13 @@ test "a label has all of its name, is inside its tile, and is under no other lab
   }
 }
 
-// A heading in the largest picture has a scale of 21.
+// A banner in the largest picture has a scale of 21.
 test "letters of any size are drawn as the plain version draws them" {
-  (scale, is_heading) = (each(1..=21), each(false, true))
+  (scale, is_banner) = (each(1..=21), each(false, true))
   lines: List<List<Column>> = [set("Égy"), set("Å 1")]
   room = picture(30 * scale + 1, 30 * scale + 1)
-  label =
-    fit(lines, room, scale, if is_heading { :heading } else { :centered }) else panic("it fits")
-  plain_label = plain_labels.fit(lines, room, scale, if is_heading { :heading } else { :centered })
+  label = fit(lines, room, scale, if is_banner { :banner } else { :centered }) else panic("it fits")
+  plain_label = plain_labels.fit(lines, room, scale, if is_banner { :banner } else { :centered })
     else panic("it fits")
 
   var expected = plain_canvas.Canvas.new(room.width, room.height)

@@ -5,7 +5,7 @@ import ./labels { Label, Scale, padding }
 import ./palette
 import ./rect { max_side }
 
-// Draws white letters, on a darkened frame for a heading, and otherwise with a dark outline. It
+// Draws white letters, on a darkened frame for a banner, and otherwise with a dark outline. It
 // leaves out the rows that the canvas doesn't have.
 pub fn draw(label: Label, edit canvas: Canvas) {
   proved require canvas.is_ready() and label.frame.right() <= canvas.area.width
@@ -13,7 +13,7 @@ pub fn draw(label: Label, edit canvas: Canvas) {
   claim never panics
 
   (frame, scale, area) = (label.frame, label.scale, canvas.area)
-  if label.style is :heading {
+  if label.style is :banner {
     for y in max(frame.y, area.y)..min(frame.bottom(), area.bottom()) {
       dim(edit canvas.shades_in(y)[frame.x..frame.right()])
     }
@@ -30,7 +30,7 @@ pub fn draw(label: Label, edit canvas: Canvas) {
     if first >= end { continue }
 
     left = frame.x - 1 + match label.style {
-      :heading => scale * padding
+      :banner => scale * padding
       :centered => (frame.width - scale * line.size) / 2
     }
 
@@ -38,7 +38,7 @@ pub fn draw(label: Label, edit canvas: Canvas) {
     for y in first..end {
       row = font_row(y - top, scale)
       nearby = match label.style {
-        :heading => Column(0)
+        :banner => Column(0)
         :centered => font_row(y - top - 1, scale) | row | font_row(y - top + 1, scale)
       }
 

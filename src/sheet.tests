@@ -7,16 +7,16 @@ import ./names { Names }
 import ./samples { read_budget }
 
 // Lists a group's awards, and then its subgroups.
-fn outline_group(group: Group, names: Names) -> Text {
+fn group_text(group: Group, names: Names) -> Text {
   inside = group.awards.map(award => "{names.text_of(award.name)} {award.amount}")
-    + group.subgroups.map(child => outline_group(child, names))
+    + group.subgroups.map(child => group_text(child, names))
   "{group.name} {group.amount} ({inside.join(", ")})"
 }
 
-fn outline(whole: Budget) -> Text { outline_group(whole.root, whole.names) }
+fn tree_text(whole: Budget) -> Text { group_text(whole.root, whole.names) }
 
 fn read_rows(rows: Str) -> Text {
-  outline(read_budget("Faculty,Department,Award,Amount\n{rows}"))
+  tree_text(read_budget("Faculty,Department,Award,Amount\n{rows}"))
 }
 
 test "rows in any order become a tree, with the largest child first" {
@@ -35,7 +35,7 @@ test "equal awards keep their order, even if their group is spelled in two ways"
 
 test "an award can sit at any level" {
   expect read_rows("Arts,,Prize,2\n,,Reserve,1\n") == " 3.00 (Reserve 1.00, Arts 2.00 (Prize 2.00))"
-  expect outline(read_budget("Award,Amount\nPrize,2")) == " 2.00 (Prize 2.00)"
+  expect tree_text(read_budget("Award,Amount\nPrize,2")) == " 2.00 (Prize 2.00)"
 }
 
 test "rows with the same names stay separate awards" {
@@ -54,13 +54,13 @@ test "spaces, empty rows and the encoding of an accent don't matter" {
 }
 
 test "an empty row above the header is ignored" {
-  expect outline(read_budget(",\nAward,Amount\nPrize,2\n")) == " 2.00 (Prize 2.00)"
+  expect tree_text(read_budget(",\nAward,Amount\nPrize,2\n")) == " 2.00 (Prize 2.00)"
 }
 
 test "any kind of empty row can go anywhere, and changes nothing" {
   var rows: List<Text> = ["Group,Award,Amount", "Arts,Opera,2", "Arts,Mime,1"]
   rows.insert(each(0..=3), each("", " ", ",", ",,", ",,,,", "\"\",\t,\u{a0}", "\"\n\",,"))
-  expect outline(read_budget(rows.join(each("\n", "\r\n")), each(1, 25, 1000)))
+  expect tree_text(read_budget(rows.join(each("\n", "\r\n")), each(1, 25, 1000)))
     == " 3.00 (Arts 3.00 (Opera 2.00, Mime 1.00))"
 }
 
@@ -101,7 +101,7 @@ fn any_spelling(edit rng: random.Rng, name: Str) -> Text {
 fn expect_outcome(rows: Str, expected: Str) {
   header = "Faculty,Department,Award,Amount\n"
   for chunk_size in [1, header.size + rows.size] {
-    outcome = outline(read_budget(header + rows, chunk_size)) catch refusal { refusal.message() }
+    outcome = tree_text(read_budget(header + rows, chunk_size)) catch refusal { refusal.message() }
     expect outcome == expected
   }
 }
@@ -126,7 +126,7 @@ test "a cell that shows nothing is blank, in every rule about blanks" (seed: u32
   expect_outcome("A,{blank},a,1\n{blank},{blank},b,1\n", " 2.00 (b 1.00, A 1.00 (a 1.00))")
   expect_outcome("A,B,{blank},1\n", "line 2: the award has no name")
   expect_outcome("{blank},B,a,1\n", "line 2: a group is blank, but one inside it isn't")
-  expect outline(read_budget("{blank},{blank}\nAward,Amount\na,1")) == " 1.00 (a 1.00)"
+  expect tree_text(read_budget("{blank},{blank}\nAward,Amount\na,1")) == " 1.00 (a 1.00)"
   expect read_budget("Award,{blank}\na,1") fails :bad_row(1, :no_header)
 }
 
@@ -191,12 +191,12 @@ test "no other amount is refused for its point" {
 
 test "it doesn't matter where the input is cut" {
   input = "\u{feff}\nG,A,Sum\r\n\"x\n\",\"a\nb,c,1\nd,e,2\n\",1.50\r\n\u{feff}x,é,2\nx,\"\"\"\",3"
-  expect outline(read_budget(input, each(1..70)))
+  expect tree_text(read_budget(input, each(1..70)))
     == " 6.50 (x 6.50 (\" 3.00, é 2.00, a\nb,c,1\nd,e,2 1.50))"
 }
 
 test "U+FEFF is only a byte-order mark on the first line" {
-  expect outline(read_budget("\u{feff}\"A\",Sum\n\u{feff}x,2\n\u{feff}y,1", each(1..30)))
+  expect tree_text(read_budget("\u{feff}\"A\",Sum\n\u{feff}x,2\n\u{feff}y,1", each(1..30)))
     == " 3.00 (\u{feff}x 2.00, \u{feff}y 1.00)"
 }
 
@@ -207,7 +207,7 @@ test "a budget has a byte-order mark just if that's its first character, whereve
 }
 
 fn outcome_of(take builder: Builder) -> Text {
-  outline(builder.finish()) catch refusal { refusal.message() }
+  tree_text(builder.finish()) catch refusal { refusal.message() }
 }
 
 // The header comes in a chunk of its own, so the rows are read as a batch unless it gives up.
@@ -278,7 +278,7 @@ test "no invisible character makes a header, though some are classed as letters"
 
 test "the amounts can be headed by any words, or by a currency sign" {
   heading = each("Amount", "FY27", "2027 budget", "Amount (£000)", "金额", "E", "€")
-  expect outline(read_budget("Award,{heading}\nPrize,2")) == " 2.00 (Prize 2.00)"
+  expect tree_text(read_budget("Award,{heading}\nPrize,2")) == " 2.00 (Prize 2.00)"
 }
 
 test "a budget with no money is refused" {
@@ -301,7 +301,7 @@ test "the chosen columns are read in the order that they're given, however the e
   })
 
   awards = List.filled(100, "a 2.00").join(", ")
-  expect outline(whole) == " 200.00 (Arts 200.00 (Music 200.00 ({awards})))"
+  expect tree_text(whole) == " 200.00 (Arts 200.00 (Music 200.00 ({awards})))"
 }
 
 test "a heading matches however it's spelled, on either side" (seed: u32) {
@@ -309,7 +309,7 @@ test "a heading matches however it's spelled, on either side" (seed: u32) {
   export = "{any_spelling(edit rng, "Coût d'achat")},coût d'achat,Title\n2,3,a\n"
   heading = any_spelling(edit rng, "Coût d'achat").trim_chars("\"")
   whole = read_budget(export, choices: Choices { columns: ["Title", heading] })
-  expect outline(whole) == " 2.00 (a 2.00)"
+  expect tree_text(whole) == " 2.00 (a 2.00)"
 }
 
 // The header is plain, so a batch is tried first unless the chunks are short.
@@ -389,7 +389,7 @@ fn status(value: Str) -> Condition { Condition { heading: "Status", value } }
 // The rows are read in chunks that would suit a batch, and in those that wouldn't.
 fn read_filtered(rows: [u8], only: List<Condition> = [], skip: List<Condition> = []) -> Text {
   export = concat(["Status,Award,Amount\n", rows])
-  outline(read_budget(export, each(1, 1000), Choices { only, skip })) catch refusal {
+  tree_text(read_budget(export, each(1, 1000), Choices { only, skip })) catch refusal {
     refusal.message()
   }
 }
@@ -493,6 +493,6 @@ test "a row that has another mistake too is refused for that one" {
 
 test "a number can still name a group, a column or a row that's left out" {
   expect_outcome("2026,1.2,a,1\n", " 1.00 (2026 1.00 (1.2 1.00 (a 1.00)))")
-  expect outline(read_budget("2026,Amount\na,1\n")) == " 1.00 (a 1.00)"
+  expect tree_text(read_budget("2026,Amount\na,1\n")) == " 1.00 (a 1.00)"
   expect read_filtered("Old,300,1\n,b,2\n", skip: [status("Old")]) == " 2.00 (b 2.00)"
 }

@@ -70,9 +70,9 @@ fn fast_answer(
   runs = fast_layout.lay_out(root, whole, min_area)
   (stacks, outcomes) = (fast_cushion.stacks(runs), fast_labels.place(runs, names))
   var rows = Buffer.new(), file = Buffer.new(), checksum = Checksum.new()
-  listing = fast_index.Index.new(runs, outcomes, names, has_byte_order_mark, part_size: 2000)
-  rows.add(listing.header())
-  for number in 0..listing.part_count() { listing.write_part(number, edit rows) }
+  fast_rows = fast_index.Index.new(runs, outcomes, names, has_byte_order_mark, part_size: 2000)
+  rows.add(fast_rows.header())
+  for number in 0..fast_rows.part_count() { fast_rows.write_part(number, edit rows) }
 
   var canvas = fast_canvas.Canvas.new(picture(1, 1))
   file.add(png.start(whole.width, whole.height))

@@ -10,8 +10,8 @@ import ../rect { Rect }
 pub const padding = 2
 pub type Scale = Int where it >= 1
 
-// A group's label is a heading in its top left corner, over its children. Others are centered.
-pub type Style = heading | centered
+// A group's label is a banner in its top left corner, over its children. Others are centered.
+pub type Style = banner | centered
 
 pub type Label {
   pub readonly frame: Rect,
@@ -68,19 +68,19 @@ fn room_below(rect: Rect, frames: [Rect?]) -> Rect? {
 
 fn label_tile(tile: Tile, room: Rect, zoom: Int) -> Outcome {
   if room.height < line_height + 2 * padding { return :no_room }
-  style = if tile.is_final() { Style.centered } else { Style.heading }
+  style = if tile.is_final() { Style.centered } else { Style.banner }
   words = typeset_words(tile.piece.name()) else return :no_glyph
   figure =
     font.typeset_unicode(amount_text(tile.piece.amount, style)) else panic("the font has digits")
 
   // Large tiles get large letters, and the outermost groups get the largest. A title has their
   // look.
-  limit = zoom * if style is :heading and tile.depth is 0 | 1 { 3 } else { 2 }
+  limit = zoom * if style is :banner and tile.depth is 0 | 1 { 3 } else { 2 }
   largest = min(1 + room.area().isqrt() / 256, limit)
   for scale in reverse 1..largest + 1 {
     var lines = wrap(words, text_width(room, scale))
     match style {
-      :heading => add_word(edit lines, figure, text_width(room, scale))
+      :banner => add_word(edit lines, figure, text_width(room, scale))
       :centered => lines.push(copy figure)
     }
 
@@ -100,7 +100,7 @@ fn typeset_words(name: Str) -> List<List<Column>>? {
 fn amount_text(amount: Amount, style: Style) -> Text {
   digits = amount.text().with_commas()
   short = digits.trim_suffix(".00")
-  if style is :heading { "({short})" } else { short }
+  if style is :banner { "({short})" } else { short }
 }
 
 fn text_width(room: Rect, scale: Scale) -> Int { room.width / scale - 2 * padding }
@@ -130,7 +130,7 @@ pub fn fit(take lines: List<List<Column>>, room: Rect, scale: Scale, style: Styl
   if width > room.width or height > room.height { return none }
 
   (x, y) = match style {
-    :heading => (room.x, room.y)
+    :banner => (room.x, room.y)
     :centered => (room.x + (room.width - width) / 2, room.y + (room.height - height) / 2)
   }
 

@@ -4,11 +4,11 @@ import ../font { line_height }
 import ./labels { Label, padding }
 import ./palette
 
-// Draws white letters, on a darkened frame for a heading, and otherwise with a dark outline.
+// Draws white letters, on a darkened frame for a banner, and otherwise with a dark outline.
 pub fn draw(label: Label, edit canvas: Canvas) {
   (frame, scale) = (label.frame, label.scale)
   match label.style {
-    :heading => for y in frame.y..frame.bottom() {
+    :banner => for y in frame.y..frame.bottom() {
       for edit ink in canvas.row(y)[frame.x..frame.right()] { ink = palette.dimmed(ink) }
     }
     :centered => each_dot(label, (left, top) => {
@@ -29,7 +29,7 @@ fn each_dot(label: Label, visit: fn(Int, Int)) {
   for number, line in label.lines {
     top = frame.y + scale * (padding + number * line_height)
     left = frame.x + match label.style {
-      :heading => scale * padding
+      :banner => scale * padding
       :centered => (frame.width - scale * line.size) / 2
     }
 

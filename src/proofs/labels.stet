@@ -11,47 +11,47 @@ proof fn more_words_need_more_lines(widths: [Int], count: Int, limit: Int) {
 }
 
 // `peers` are the outcomes of the runs that come before this one in its level.
-proof fn only_headings_matter(
+proof fn only_banners_matter(
   outcomes: Outcomes,
   runs: [Run],
   at: Int,
-  headings: [Rect],
+  banners: [Rect],
   placed: [Outcomes],
   peers: [Outcomes],
   names: Names,
 ) {
   require layout.are_nested(runs), placed.size >= 1, at == placed.size + peers.size, at < runs.size
   require are_inside(placed + peers, runs), runs[placed.size].depth == runs[at].depth
-  require are_headings(headings, runs, runs[at].parent, placed)
-  require stay_inside(outcomes, runs[at]), follow_rules_under(outcomes, runs[at], headings, names)
+  require are_banners(banners, runs, runs[at].parent, placed)
+  require stay_inside(outcomes, runs[at]), follow_rules_under(outcomes, runs[at], banners, names)
   claim follow_rules(outcomes, runs[at], placed + peers, names)
 
   prove every tile in 0..runs[at].tiles.size, room: Rect {
     if room.is_inside(runs[at].tiles[tile].rect()) {
-      is_clear(room, placed + peers) == avoids(room, headings)
+      is_clear(room, placed + peers) == avoids(room, banners)
     }
   } by {
-    clear_below_headings(room, tile, runs, at, headings, placed, peers)
+    clear_below_banners(room, tile, runs, at, banners, placed, peers)
   }
 }
 
-proof fn clear_below_headings(
+proof fn clear_below_banners(
   room: Rect,
   tile: Int,
   runs: [Run],
   at: Int,
-  headings: [Rect],
+  banners: [Rect],
   placed: [Outcomes],
   peers: [Outcomes],
 ) {
   require layout.are_nested(runs), placed.size >= 1, at == placed.size + peers.size, at < runs.size
   require are_inside(placed + peers, runs), runs[placed.size].depth == runs[at].depth
-  require are_headings(headings, runs, runs[at].parent, placed)
+  require are_banners(banners, runs, runs[at].parent, placed)
   require 0 <= tile < runs[at].tiles.size, room.is_inside(runs[at].tiles[tile].rect())
-  claim is_clear(room, placed + peers) == avoids(room, headings)
+  claim is_clear(room, placed + peers) == avoids(room, banners)
 
   prove every outer, outcomes in placed + peers, entry in outcomes {
-    if entry.1.frame() is some(frame) and frame.overlaps(room) { headings.has(frame) }
+    if entry.1.frame() is some(frame) and frame.overlaps(room) { banners.has(frame) }
   } by {
     layout.only_ancestors_overlap(runs, outer, entry.0, at, tile)
   }

@@ -1,5 +1,5 @@
 // Puts the index's rows in order, in parts that can be written separately.
-part proofs/outline
+part proofs/listing
 
 import ./budget { Award, Children, Group }
 import ./layout { Run }
@@ -11,7 +11,7 @@ const row_size = 100
 type Prefix = ProofOnly<List<u8>>
 
 // A group that has rows inside it. The first is the whole budget.
-type Heading { name: Str, parent: Size, path_size: Size, prefix: Prefix }
+type Branch { name: Str, parent: Size, path_size: Size, prefix: Prefix }
 
 pub type Rows = tiles(from: Size, to: Size) | pooled([Award])
 
@@ -30,24 +30,23 @@ fn Rows.between(self, from: Size, to: Size) -> Rows {
 }
 
 // Rows of siblings. They're some of a run's tiles, or some of the awards in its pool.
-pub data Stretch { run: Size, heading: Size, rows: Rows, prefix: Prefix }
+pub data Stretch { run: Size, branch: Size, rows: Rows, prefix: Prefix }
 
-pub type Outline {
+pub type Listing {
   pub readonly parts: List<List<Stretch>> = [],
-  headings: List<Heading> = [],
+  branches: List<Branch> = [],
   part_size: Int where it >= 1,
   room: Int = 0,  // what's left of the last part
 }
-  claim every at, heading in @headings {
+  claim every at, branch in @branches {
     if at == 0 {
-      heading.prefix == []
+      branch.prefix == []
     } else {
-      heading.parent < at
-        and heading.prefix == joined(@headings[heading.parent].prefix, heading.name)
+      branch.parent < at and branch.prefix == joined(@branches[branch.parent].prefix, branch.name)
     }
   }
   claim every part in @parts, stretch in part {
-    stretch.heading < @headings.size and stretch.prefix == @headings[stretch.heading].prefix
+    stretch.branch < @branches.size and stretch.prefix == @branches[stretch.branch].prefix
   }
 
 spec fn joined(prefix: [u8], name: Str) -> List<u8> { prefix + name.bytes + " / ".bytes }
@@ -102,18 +101,18 @@ spec fn copies_listed(parts: [List<Stretch>], row: Row) -> Int {
 }
 
 // Each part is about `part_size` bytes. `ids` has each run's first id.
-pub fn of(runs: [Run], ids: [Size], part_size: Int) -> Outline {
+pub fn of(runs: [Run], ids: [Size], part_size: Int) -> Listing {
   from runs
   proved require layout.are_nested(runs)
 
   // Each tile and each pooled award is listed once, under its own groups, and nothing else is.
   claim every row: Row { copies_listed(result.parts, row) == copies_due(runs, row) }
 
-  var outline = Outline { part_size }
+  var listing = Listing { part_size }
   for at, run in runs {
-    invariant every done in 0..at { outline.headings[done].prefix == prefix_inside(runs, done) }
+    invariant every done in 0..at { listing.branches[done].prefix == prefix_inside(runs, done) }
 
-    _ = outline.add_heading(group_name(run), run.parent else 0)
+    _ = listing.add_branch(group_name(run), run.parent else 0)
   }
 
   var order = List.filled_by(runs.size, at => at)
@@ -121,36 +120,36 @@ pub fn of(runs: [Run], ids: [Size], part_size: Int) -> Outline {
   prove every at in 0..runs.size { order.has(at) }
   for done, at in order {
     invariant every row: Row {
-      copies_listed(outline.parts, row)
+      copies_listed(listing.parts, row)
         == if any each in order[..done] { each == row.run } { copies_due(runs, row) } else { 0 }
     }
 
-    heading = runs[at].parent else 0
-    outline.add_rows(at, heading, :tiles(0, runs[at].tiles.size))
-    if runs[at].piece.content is :pool(members) { outline.add_pool(at, heading, members) }
+    branch = runs[at].parent else 0
+    listing.add_rows(at, branch, :tiles(0, runs[at].tiles.size))
+    if runs[at].piece.content is :pool(members) { listing.add_pool(at, branch, members) }
   }
 
-  outline
+  listing
 }
 
 fn group_name(run: Run) -> Str {
   if run.piece.content is :group(group) { group.name[..] } else { "" }
 }
 
-fn Outline.add_heading(edit self, take name: Str, parent: Size) -> Size {
-  proved require @headings.is_empty() or parent < @headings.size
+fn Listing.add_branch(edit self, take name: Str, parent: Size) -> Size {
+  proved require @branches.is_empty() or parent < @branches.size
 
   prefix: Prefix =
-    proof_only(if @headings.is_empty() { [] } else { joined(@headings[parent].prefix, name) })
+    proof_only(if @branches.is_empty() { [] } else { joined(@branches[parent].prefix, name) })
 
   // The whole budget's name is in no path but its own.
-  path_size = if @headings.is_empty() { 0 } else { @headings[parent].path_size + name.size + 3 }
-  @headings.push(Heading { name, parent, path_size, prefix })
-  @headings.size - 1
+  path_size = if @branches.is_empty() { 0 } else { @branches[parent].path_size + name.size + 3 }
+  @branches.push(Branch { name, parent, path_size, prefix })
+  @branches.size - 1
 }
 
 // Some of a pool's members that have yet to be listed.
-type Waiting { members: Children, heading: Size, prefix: Prefix }
+type Waiting { members: Children, branch: Size, prefix: Prefix }
 
 spec fn Waiting.copies_of(self, run: Int, row: Row) -> Int {
   if row.run == run {
@@ -161,27 +160,26 @@ spec fn Waiting.copies_of(self, run: Int, row: Row) -> Int {
 }
 
 // Adds each award in or below `members`, depth first.
-fn Outline.add_pool(edit self, run: Size, outermost: Size, take members: Children) {
-  proved require outermost < @headings.size
+fn Listing.add_pool(edit self, run: Size, outermost: Size, take members: Children) {
+  proved require outermost < @branches.size
   spec all = Waiting {
     members: old members,
-    heading: outermost,
-    prefix: (old @headings)[outermost].prefix,
+    branch: outermost,
+    prefix: (old @branches)[outermost].prefix,
   }
 
-  claim (old @headings).is_prefix_of(@headings)
+  claim (old @branches).is_prefix_of(@branches)
   claim every row: Row {
     copies_listed(@parts, row) == copies_listed(old @parts, row) + all.copies_of(run, row)
   }
 
   var waiting: List<Waiting> = [
-    Waiting { members, heading: outermost, prefix: @headings[outermost].prefix },
+    Waiting { members, branch: outermost, prefix: @branches[outermost].prefix },
   ]
-  while waiting.pop()
-      is some(Waiting { members: Children { awards, subgroups }, heading, prefix }) {
-    invariant (old @headings).is_prefix_of(@headings)
+  while waiting.pop() is some(Waiting { members: Children { awards, subgroups }, branch, prefix }) {
+    invariant (old @branches).is_prefix_of(@branches)
     invariant every each in waiting {
-      each.heading < @headings.size and each.prefix == @headings[each.heading].prefix
+      each.branch < @branches.size and each.prefix == @branches[each.branch].prefix
     }
 
     invariant every row: Row {
@@ -195,28 +193,28 @@ fn Outline.add_pool(edit self, run: Size, outermost: Size, take members: Childre
       awards.size
     }
 
-    @add_rows(run, heading, :pooled(awards[..count]))
+    @add_rows(run, branch, :pooled(awards[..count]))
     if subgroups.is_empty() { continue }
     rest = Children { awards: awards[count..], subgroups: subgroups[1..] }
-    waiting.push(Waiting { members: rest, heading, prefix })
-    inner = @add_heading(subgroups[0].name, heading)
+    waiting.push(Waiting { members: rest, branch, prefix })
+    inner = @add_branch(subgroups[0].name, branch)
     waiting.push(Waiting {
       members: subgroups[0].children(),
-      heading: inner,
-      prefix: @headings[inner].prefix,
+      branch: inner,
+      prefix: @branches[inner].prefix,
     })
   }
 }
 
-fn Outline.add_rows(edit self, run: Size, heading: Size, take rows: Rows) {
-  proved require heading < @headings.size
+fn Listing.add_rows(edit self, run: Size, branch: Size, take rows: Rows) {
+  proved require branch < @branches.size
   claim every row: Row {
     copies_listed(@parts, row)
-      == copies_listed(old @parts, row) + rows.copies_of(run, @headings[heading].prefix, row)
+      == copies_listed(old @parts, row) + rows.copies_of(run, @branches[branch].prefix, row)
   }
 
-  (count, prefix) = (rows.count(), @headings[heading].prefix)
-  size = row_size + @headings[heading].path_size
+  (count, prefix) = (rows.count(), @branches[branch].prefix)
+  size = row_size + @branches[branch].path_size
   var from: Size = 0
   while from < count {
     invariant from <= count and every row: Row {
@@ -230,7 +228,7 @@ fn Outline.add_rows(edit self, run: Size, heading: Size, take rows: Rows) {
     }
 
     to = min(from + @room.ceil_div(size), count)
-    stretch = Stretch { run, heading, rows: rows.between(from, to), prefix }
+    stretch = Stretch { run, branch, rows: rows.between(from, to), prefix }
     proof one_more_stretch(@parts, stretch)
     @parts[@parts.size - 1].push(stretch)
     @room -= (to - from) * size
@@ -238,19 +236,19 @@ fn Outline.add_rows(edit self, run: Size, heading: Size, take rows: Rows) {
   }
 }
 
-// Returns what comes before a name under the heading.
-pub fn Outline.prefix(self, heading: Size) -> Text {
-  claim if heading < @headings.size { result.bytes == @headings[heading].prefix }
+// Returns what comes before a name inside the branch.
+pub fn Listing.prefix(self, branch: Size) -> Text {
+  claim if branch < @branches.size { result.bytes == @branches[branch].prefix }
 
-  var inner_first = List<Str>(), at = heading, text = ""
+  var inner_first = List<Str>(), at = branch, text = ""
   while at != 0 {
-    invariant if heading < @headings.size {
-      at <= heading
-        and @headings[heading].prefix == @headings[at].prefix + from_outermost(inner_first)
+    invariant if branch < @branches.size {
+      at <= branch
+        and @branches[branch].prefix == @branches[at].prefix + from_outermost(inner_first)
     }
 
-    inner_first.push(@headings[at].name)
-    at = @headings[at].parent
+    inner_first.push(@branches[at].name)
+    at = @branches[at].parent
   }
 
   for left, name in reverse inner_first {

@@ -1,5 +1,5 @@
 // Lemmas about how many times a row is listed.
-part of outline
+part of listing
 
 proof fn one_more_stretch(parts: [List<Stretch>], stretch: Stretch) {
   claim if parts.last() is some(last) {
