@@ -7,7 +7,7 @@ import masks
 import unicode
 import ./amounts { Amount, Money, Sign }
 import ./budget { Award }
-import ./lookup { Block, block_of }
+import ./lookup { Block, block_of, slack }
 import ./names { Names }
 import ./tidy
 
@@ -69,7 +69,7 @@ inline fn Line.has_odd_name(self) -> Bool { @odd_cells & (1 << 1) != 0 }
 pub simd fn read(input: [u8], sign: Sign?) -> Batch? {
   var scan = Scan { input, sign }, line = line_at(0), line_count: Size = 0, quoted = u64(0)
   scan.rows.reserve(input.size / 64)
-  var marks = [u16(0); 4096 + 64]
+  var marks = [u16(0); 4096 + slack]
   for base in 0..input.size by 4096 {
     part = input[base..min(base + 4096, input.size)]
     count = find_marks(part, edit marks, edit quoted, edit line_count)

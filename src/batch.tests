@@ -1,5 +1,5 @@
-fn expect_as_library(cell: [u8], padding: u8) {
-  input = concat([List.filled(11, padding), cell])
+fn expect_as_library(cell: [u8], filler: u8) {
+  input = concat([List.filled(11, filler), cell])
   expect amount_between(input, 11, input.size) == read_other_amount(cell)
 }
 

@@ -1,7 +1,7 @@
 // A band of the picture's rows, in memory. Rows are counted from the top of the whole picture.
 part proofs/canvas
 
-import ./lookup { Block, block_of, look_up, table_of }
+import ./lookup { Block, block_of, look_up, slack, table_of }
 import ./palette { Ramp }
 import ./rect { Rect, Side }
 
@@ -10,7 +10,7 @@ type Span { start: Size, ramp: Ramp }
 
 const no_ramp: Ramp = 255
 
-// Each row has a block to spare, so that its last pixels can be handled a block at a time too.
+// Each row has `slack`, so that its last pixels can be handled a block at a time too.
 pub type Canvas {
   pub readonly area: Rect,
   shades: List<u8> = [],
@@ -21,7 +21,7 @@ pub type Canvas {
 // Whether there's room for the area's rows, and each row's spans are in order.
 pub spec fn Canvas.is_ready(self) -> Bool {
   @area.x == 0
-    and @shades.size >= @area.height * (@area.width + 64)
+    and @shades.size >= @area.height * (@area.width + slack)
     and @spans.size >= @area.height
     and @last_ramps.size == @area.height
     and every row in 0..@area.height { are_spans(@spans[row], @last_ramps[row], @area.width) }
@@ -41,7 +41,7 @@ pub spec fn Canvas.is_open_for(self, rect: Rect) -> Bool {
 }
 
 pub spec fn Canvas.shade_of(self, x: Int, y: Int) -> Int {
-  @shades.get((y - @area.y) * (@area.width + 64) + x) else 0
+  @shades.get((y - @area.y) * (@area.width + slack) + x) else 0
 }
 
 pub spec fn Canvas.ramp_of(self, x: Int, y: Int) -> Int {
@@ -79,7 +79,7 @@ pub fn Canvas.move_to(edit self, area: Rect) {
   @last_ramps = List.filled(area.height, no_ramp)
 }
 
-inline fn Canvas.position(self, x: Int, y: Int) -> Int { (y - @area.y) * (@area.width + 64) + x }
+inline fn Canvas.position(self, x: Int, y: Int) -> Int { (y - @area.y) * (@area.width + slack) + x }
 
 pub fn Canvas.shades_in(self, y: Int) -> edit [u8] {
   @shades[@position(0, y)..@position(@area.width, y)]
@@ -90,10 +90,6 @@ pub spec fn Canvas.is_same_outside(self, rect: Rect, other: Canvas) -> Bool {
   @has_ramps_of(other) and every x: Int, y: Int {
     if @area.covers(x, y) and not rect.covers(x, y) { @shade_of(x, y) == other.shade_of(x, y) }
   }
-}
-
-pub fn Canvas.ramp_at(self, x: Int, y: Int) -> Ramp? {
-  @spans[y - @area.y].last_where(span => span.start <= x)?.ramp
 }
 
 // Gives these rows a ramp from here to their ends, so each row has to be painted from left to
@@ -131,7 +127,7 @@ pub inline fn Canvas.paint(edit self, x: Int, top: Int, height: Side, next_row: 
   proved require @is_ready() and @area.covers(x, top) and top + height <= @area.bottom()
 
   var at = @position(x, top)
-  stride = @area.width + 64
+  stride = @area.width + slack
   edit shades = @shades[..]
   for y in top..top + height {
     invariant at == (y - @area.y) * stride + x
@@ -151,9 +147,9 @@ spec fn Canvas.has_colors(self, y: Int, end: Int, rgb: [u8]) -> Bool {
   }
 }
 
-// Sets the red, green and blue of a row's pixels. `rgb` needs room for a block more.
+// Sets the red, green and blue of a row's pixels. `rgb` needs room for `slack` more.
 pub simd fn Canvas.find_colors(self, y: Int, edit rgb: [u8]) {
-  proved require @is_ready() and @area.covers(0, y) and rgb.size >= 3 * (@area.width + 64)
+  proved require @is_ready() and @area.covers(0, y) and rgb.size >= 3 * (@area.width + slack)
   claim @has_colors(y, @area.width, rgb)
   claim never panics
 

@@ -2,9 +2,7 @@
 // returns where its text ends, and may write over `slack` bytes after that.
 import masks
 import ./amounts { Amount }
-import ./lookup { block_of, look_up, table_of }
-
-pub const slack = 64
+import ./lookup { block_of, look_up, slack, table_of }
 
 // What some text needs, in a cell where it follows a space. Whatever a spreadsheet might take for a
 // formula or a separator is `unusual`, and is left to the library.
@@ -27,12 +25,12 @@ fn class_of(byte: u8) -> u8 {
   }
 }
 
-// Copies the first `size` bytes of `padded`, which has to have `slack` more, and says what they
+// Copies the first `size` bytes of `source`, which has to have `slack` more, and says what they
 // need.
-pub inline fn copy_text(padded: [u8], size: Size, edit out: [u8]) -> Quoting {
+pub inline fn copy_text(source: [u8], size: Size, edit out: [u8]) -> Quoting {
   var commas = u64(0), doubts = u64(0), non_ascii = u64(0), carried = u64(0)
   for at in 0..size by 64 {
-    block = block_of(padded[at..at + 64])
+    block = block_of(source[at..at + 64])
     out[at..at + 64].copy_from(block)
 
     // A sign is harmless straight after a letter or a digit.
@@ -45,7 +43,7 @@ pub inline fn copy_text(padded: [u8], size: Size, edit out: [u8]) -> Quoting {
     non_ascii |= inside & masks.bitmask_x64(k => block[k] >= 128)
   }
 
-  if doubts != 0 or (non_ascii != 0 and has_doubtful_char(padded[..size])) { return :unusual }
+  if doubts != 0 or (non_ascii != 0 and has_doubtful_char(source[..size])) { return :unusual }
   if commas != 0 { :quoted } else { :bare }
 }
 

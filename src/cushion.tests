@@ -1,4 +1,5 @@
 import ./budget { Group }
+import ./canvas { ramp_at }
 import ./samples { SmallSide, Tile, any_budget, picture, tiles_of }
 
 fn painted(runs: [Run]) -> Canvas {
@@ -83,13 +84,13 @@ test "the higher the level that a crease divides, the darker it is" {
 
 test "each faculty has a hue, and its pool has the paler ramp of that hue" {
   canvas = painted_rows("A,,a,2\nA,,b,2\nB,,c,2\nB,,d,0\n", 60, 20)
-  expect [10, 30, 50].map(x => canvas.ramp_at(x, 10)) == [0, 0, 2]
-  expect canvas.ramp_at(59, 19) == 3
+  expect [10, 30, 50].map(x => ramp_at(canvas, x, 10)) == [0, 0, 2]
+  expect ramp_at(canvas, 59, 19) == 3
 }
 
 test "with only one faculty, each department has a hue" {
   canvas = painted_rows("F,A,a,1\nF,A,b,1\nF,B,c,1\n", 60, 20)
-  expect [10, 30, 50].map(x => canvas.ramp_at(x, 10)) == [0, 0, 2]
+  expect [10, 30, 50].map(x => ramp_at(canvas, x, 10)) == [0, 0, 2]
 }
 
 test "a title changes no rectangle, hue or cushion" (

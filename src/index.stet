@@ -6,6 +6,7 @@ import ./cells { Quoting, put, put_amount, put_number }
 import ./labels { Outcomes }
 import ./layout { Run }
 import ./listing { Listing, Stretch }
+import ./lookup { slack }
 import ./names { Names }
 
 const column_names = "id,parent,kind,path,amount,awards,x,y,width,height,label\n"
@@ -94,8 +95,8 @@ fn Lead.new(before_path: Str, prefix: Str) -> Lead {
 // the library has to write it.
 inline fn Lead.begin_row(self, id: Size?, award: Award, names: Names, edit out: Buffer) -> Int? {
   if @quoting is :unusual { return none }
-  (name, size) = names.padded(award.name)
-  out.reserve(@text.size + size + longest_rest + cells.slack)
+  (name, size) = names.with_slack(award.name)
+  out.reserve(@text.size + size + longest_rest + slack)
   edit row = out.spare()
   start = if id is some(number) { put_number(number, edit row, 0) } else { 0 }
   var at = put(@text, edit row, start)

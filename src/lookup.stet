@@ -2,6 +2,9 @@
 
 pub type Block = [u8; 64]
 
+// The spare items at the end of a buffer, which let its last ones be handled as a whole block.
+pub const slack = 64
+
 // 256 entries. One shuffle reads a quarter of them.
 pub type Table = [Block; 4]
 

@@ -1,4 +1,5 @@
 // The awards' names, packed into pages so that each needs no memory of its own.
+import ./lookup { slack }
 
 const page_stride = 1 << 40
 
@@ -8,10 +9,7 @@ const long_marker = 255
 // A page's number times `page_stride`, plus a position in that page.
 pub type Name { place: Int where it >= 0 }
 
-// A page has this many bytes after its last name, so that a name can be read in whole blocks.
-const padding = 64
-
-// `used` is where the next name goes in the first page.
+// `used` is where the next name goes in the first page. Each page has `slack` after its last name.
 pub type Names { pages: List<List<u8>>, used: Int where 0 <= it < page_stride = 0 }
   claim @pages.size >= 1
 
@@ -22,7 +20,7 @@ pub spec fn Names.holds(self, name: Name, text: [u8]) -> Bool {
   (number, at) = (name.place / page_stride, name.place % page_stride)
   page = @pages.get(number) else return false
   start = at + if text.size < long_marker { 1 } else { 9 }
-  start + text.size + padding <= page.size
+  start + text.size + slack <= page.size
     and (number > 0 or start + text.size <= @used)
     and page[at] == min(text.size, long_marker)
     and (text.size < long_marker or page.load_le64(at + 1) == text.size)
@@ -34,7 +32,7 @@ pub spec fn Names.holds_all_of(self, earlier: Names) -> Bool {
 }
 
 // `room` is how many bytes to expect: those of the names, and one more for each.
-pub fn Names.new(room: Size = 0) -> Names { Names { pages: [List.filled(room + padding, 0)] } }
+pub fn Names.new(room: Size = 0) -> Names { Names { pages: [List.filled(room + slack, 0)] } }
 
 // Takes over the other's pages. Pass the result to `moved`, for each of its names.
 pub fn Names.append(edit self, take other: Names) -> Size {
@@ -67,19 +65,19 @@ pub inline fn Names.add(edit self, name: [u8]) -> Name {
   start = at + if name.size < long_marker { 1 } else { 9 }
   @used = start + name.size
   edit page = @pages[0]
-  page.grow_to(start + name.size + padding, 0)
+  page.grow_to(start + name.size + slack, 0)
   page[at] = u8(min(name.size, long_marker))
   if name.size >= long_marker { page.store_le64(at + 1, u64(name.size)) }
   page[start..start + name.size].copy_from(name)
   Name { place: at }
 }
 
-// Returns the name with at least `padding` bytes after it, and its size.
-pub inline fn Names.padded(self, name: Name) -> ([u8], Size) {
+// Returns the name with at least `slack` bytes after it, and its size.
+pub inline fn Names.with_slack(self, name: Name) -> ([u8], Size) {
   from self
   claim every text: List<u8> {
     if @holds(name, text) {
-      result.1 + padding <= result.0.size and result.0[..result.1] == text
+      result.1 + slack <= result.0.size and result.0[..result.1] == text
     }
   }
 
@@ -92,7 +90,7 @@ pub inline fn Names.bytes_of(self, name: Name) -> [u8] {
   from self
   claim every text: List<u8> { not @holds(name, text) or result == text }
 
-  (bytes, size) = @padded(name)
+  (bytes, size) = @with_slack(name)
   bytes[..size]
 }
 

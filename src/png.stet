@@ -3,6 +3,7 @@
 import crc
 import ./adler { Checksum }
 import ./buffer { Buffer }
+import ./lookup { slack }
 import ./rect { Side }
 import ./zlib
 
@@ -12,9 +13,6 @@ const filter_paeth: u8 = 4
 
 // A row is compressed in pieces that stay in the fastest cache.
 const piece_size = 6144
-
-// A row's buffer has room for this many pixels after its last.
-const spare_pixels = 64
 
 pub fn start(width: Side, height: Side) -> List<u8> {
   var header = List<u8>()
@@ -27,7 +25,8 @@ pub fn start(width: Side, height: Side) -> List<u8> {
 // Takes the checksum of all the bands.
 pub fn end(checksum: Checksum) -> List<u8> { chunk("IDAT", zlib.end(checksum)) + chunk("IEND", []) }
 
-// `fill_row` sets the red, green and blue bytes of each pixel of one of the band's rows.
+// `fill_row` sets the red, green and blue bytes of each pixel of one of the band's rows. It may
+// write over `slack` pixels after those.
 pub fn write_band(
   width: Side,
   row_count: Side,
@@ -35,7 +34,7 @@ pub fn write_band(
   edit out: Buffer,
 ) -> Checksum {
   size = 3 * width
-  var above = List.filled(size + 3 * spare_pixels, u8(0)), row = copy above
+  var above = List.filled(size + 3 * slack, u8(0)), row = copy above
   var differences = [u8(0); piece_size]
   chunk_start = begin_chunk("IDAT", edit out)
   var part = zlib.Part.begin(edit out)
