@@ -150,6 +150,7 @@ inline fn Scan.add_award(edit self, line: Line, end: Size) -> Bool {
   input = @input
   amount = amount_between(input, line.amount_start, end) else return false
   var name_start = line.name_start, name_end: Size = line.amount_start - 1
+  if name_start >= name_end { return false }  // This also saves a guard on the slice below.
   cell = input[name_start..name_end]
   name = if not line.has_odd_name() and tidy.is_tidy_award_name(cell) {
     cell
