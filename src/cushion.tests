@@ -1,6 +1,6 @@
 import ./budget { Group }
 import ./canvas { ramp_at }
-import ./samples { SmallSide, Tile, any_budget, picture, tiles_of }
+import ./samples { SideUpTo48, Tile, any_budget, picture, tiles_of }
 
 fn painted(runs: [Run]) -> Canvas {
   proved require layout.are_nested(runs)
@@ -47,8 +47,8 @@ fn expect_plain_shades(root: Group, width: Int, height: Int) {
 
 test "differences give the shades of the true surface" (
   seed: u32,
-  width: SmallSide,
-  height: SmallSide,
+  width: SideUpTo48,
+  height: SideUpTo48,
 ) {
   expect_plain_shades(any_budget(seed).root, width, height)
 }
@@ -95,8 +95,8 @@ test "with only one faculty, each department has a hue" {
 
 test "a title changes no rectangle, hue or cushion" (
   seed: u32,
-  width: SmallSide,
-  height: SmallSide,
+  width: SideUpTo48,
+  height: SideUpTo48,
 ) {
   (untitled, titled) = (any_budget(seed).root, any_budget(seed, "Awards").root)
   before = layout.lay_out(untitled, picture(width, height), 4)

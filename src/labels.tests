@@ -4,9 +4,7 @@ import ./lettering
 import ./plain/canvas as plain_canvas
 import ./plain/labels as plain_labels
 import ./plain/lettering as plain_lettering
-import ./samples { any_budget, picture, tiles_of }
-
-type ScreenSide = Int where 1 <= it <= 700
+import ./samples { SideUpTo700, any_budget, picture, tiles_of }
 
 fn set(text: Str) -> List<Column> {
   words = text.words().map(word => font.typeset(word) else panic("the font has these letters"))
@@ -111,8 +109,8 @@ fn inked_columns(columns: [Column]) -> List<Column> { columns.filter(column => c
 
 test "a label has all of its name, is inside its tile, and is under no other label" (
   seed: u32,
-  width: ScreenSide,
-  height: ScreenSide,
+  width: SideUpTo700,
+  height: SideUpTo700,
 ) {
   Budget { root, names, .. } = any_budget(seed, each("", "All of this year's awards"))
   runs = layout.lay_out(root, picture(width, height), 36)

@@ -1,6 +1,8 @@
 import random
 import ./budget { Budget }
-import ./samples { SmallSide, any_budget, award_names, picture, tiles_of }
+import ./samples { SideUpTo2000, SideUpTo48, any_budget, award_names, picture, tiles_of }
+
+type AreaUpTo48 = Int where 1 <= it <= 48
 
 // Returns each pixel of each rectangle, in order, including any repeats.
 fn pixels(rects: [Rect]) -> List<(Int, Int)> {
@@ -16,9 +18,9 @@ fn pixels(rects: [Rect]) -> List<(Int, Int)> {
 
 test "final tiles fill the picture, and children fill their parent" (
   seed: u32,
-  width: SmallSide,
-  height: SmallSide,
-  min_area: SmallSide,
+  width: SideUpTo48,
+  height: SideUpTo48,
+  min_area: AreaUpTo48,
 ) {
   root = any_budget(seed).root
   runs = lay_out(root, picture(width, height), min_area)
@@ -39,7 +41,7 @@ test "final tiles fill the picture, and children fill their parent" (
   }
 }
 
-test "each award is in exactly one final tile" (seed: u32, side: SmallSide, min_area: SmallSide) {
+test "each award is in exactly one final tile" (seed: u32, side: SideUpTo48, min_area: AreaUpTo48) {
   Budget { root, names, .. } = any_budget(seed)
   var found = List<Text>()
   for run in lay_out(root, picture(side, side), min_area) {
@@ -53,14 +55,12 @@ test "each award is in exactly one final tile" (seed: u32, side: SmallSide, min_
   expect found.sorted() == award_names(root.children(), names).sorted()
 }
 
-type ScreenSide = Int where 1 <= it <= 2000
-
 // The claims are about one cut at a time. This shows that their rounding doesn't add up.
 test "each tile is within two pixels each way of its share of its parent" (
   seed: u32,
-  width: ScreenSide,
-  height: ScreenSide,
-  min_area: SmallSide,
+  width: SideUpTo2000,
+  height: SideUpTo2000,
+  min_area: AreaUpTo48,
 ) {
   var rng = random.new(seed), rows = "Faculty,Award,Amount\n,Reserve,{1 + seed % 1000}e{seed % 9}\n"
   spread = 1 + rng.below(20)

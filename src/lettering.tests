@@ -1,8 +1,6 @@
 import ./budget { Budget }
 import ./layout
-import ./samples { any_budget, picture }
-
-type ScreenSide = Int where 1 <= it <= 260
+import ./samples { SideUpTo260, any_budget, picture }
 
 const background: u8 = 200
 
@@ -40,8 +38,8 @@ test "a centered label has white letters with an outline" {
 
 test "all of a label is drawn, and nothing outside its frame changes" (
   seed: u32,
-  width: ScreenSide,
-  height: ScreenSide,
+  width: SideUpTo260,
+  height: SideUpTo260,
   choice: u8,
 ) {
   Budget { root, names, .. } = any_budget(seed)

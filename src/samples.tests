@@ -1,4 +1,4 @@
-// Budgets for the other modules' tests.
+// Inputs and helpers for the other modules' tests.
 import random
 import ./amounts { Money }
 import ./budget { Award, Budget, Children, Group }
@@ -8,7 +8,26 @@ import ./names { Names }
 import ./rect { Rect }
 import ./sheet
 
-pub type SmallSide = Int where 1 <= it <= 48
+pub type SideUpTo24 = Int where 1 <= it <= 24
+pub type SideUpTo48 = Int where 1 <= it <= 48
+pub type SideUpTo260 = Int where 1 <= it <= 260
+pub type SideUpTo700 = Int where 1 <= it <= 700
+pub type SideUpTo2000 = Int where 1 <= it <= 2000
+
+// Every text of `shortest` to `longest` symbols.
+pub fn short_texts(symbols: [Str], shortest: Size, longest: Size) -> List<Text> {
+  var texts = List<Text>()
+  for size in shortest..=longest {
+    for number in 0..symbols.size.pow(size) {
+      picked = List.filled_by(size, at => symbols[number / symbols.size.pow(at) % symbols.size])
+      texts.push(picked.join(""))
+    }
+  }
+
+  texts
+}
+
+expect short_texts(["a", "£"], 0, 2) == ["", "a", "£", "aa", "£a", "a£", "££"]
 
 pub fn picture(width: Int, height: Int) -> Rect { Rect { x: 0, y: 0, width, height } }
 

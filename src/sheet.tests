@@ -4,7 +4,7 @@ import ./amounts { Money }
 import ./budget { Group }
 import ./filter { Condition }
 import ./names { Names }
-import ./samples { read_budget }
+import ./samples { read_budget, short_texts }
 
 // Lists a group's awards, and then its subgroups.
 fn group_text(group: Group, names: Names) -> Text {
@@ -223,12 +223,9 @@ fn expect_batch_agrees(rows: Str) {
 test "a batch splits every short text as the library does, in any cell" {
   set_time_limit(120s)
   (before, after) = each(("", ",a,1\n"), ("G,", ",1\n"), ("G,a,", "\n"), ("G,a,1\n", "\n"))
-  symbols = each("1", "a") + ",\"\n\r "  // Only one makes an amount, and only the other a name.
-  for size in 0..=5 {
-    for number in 0..symbols.size.pow(size) {
-      text = List.filled_by(size, at => symbols[number / symbols.size.pow(at) % symbols.size])
-      expect_batch_agrees("{before}{text.utf8_lossy()}{after}G,b,2\n")
-    }
+  first = each("1", "a")  // Only one makes an amount, and only the other a name.
+  for text in short_texts([first, ",", "\"", "\n", "\r", " "], 0, 5) {
+    expect_batch_agrees("{before}{text}{after}G,b,2\n")
   }
 }
 

@@ -1,6 +1,5 @@
 import random
-
-type SmallSide = Int where 1 <= it <= 24
+import ./samples { SideUpTo24 }
 
 fn rect(x: Int, y: Int, width: Int, height: Int) -> Rect { Rect { x, y, width, height } }
 
@@ -40,8 +39,8 @@ test "the example from the paper" {
 }
 
 test "any weights fill the rectangle exactly" (
-  width: SmallSide,
-  height: SmallSide,
+  width: SideUpTo24,
+  height: SideUpTo24,
   first: u32,
   others: List<u32>,
   is_sorted: Bool,

@@ -1,13 +1,10 @@
 import ./plain/sheet as plain_sheet
+import ./samples { short_texts }
 
 test "the shortcut for ASCII changes no name" {
   for code in 0..128 {
-    symbols = ["a", " ", "{Char(u8(code))}"]
-    for size in 0..=4 {
-      for number in 0..3.pow(size) {
-        cell = List.filled_by(size, at => symbols[number / 3.pow(at) % 3]).join("")
-        expect text(cell) == plain_sheet.tidied(cell)
-      }
+    for cell in short_texts(["a", " ", "{Char(u8(code))}"], 0, 4) {
+      expect text(cell) == plain_sheet.tidied(cell)
     }
   }
 }

@@ -17,7 +17,7 @@ import ../layout as fast_layout
 import ../picture as drawing { Picture }
 import ../png
 import ../rect { Rect, Side, max_side }
-import ../samples { picture, read_budget }
+import ../samples { picture, read_budget, short_texts }
 import ./canvas { Canvas }
 import ./cushion
 import ./export
@@ -403,14 +403,11 @@ test "every short amount, with a currency" {
   symbols = ["£", "$", "1", "0", "250", ",", ".", " ", "+", "-", "e"]
   first = symbols[each(0..symbols.size)]
   choices = Choices { currency: "£" }
-  for size in 0..=4 {
-    for number in 0..symbols.size.pow(size) {
-      rest = List.filled_by(size, at => symbols[number / symbols.size.pow(at) % symbols.size])
-      input = "Award,Amount\nLens,1\nLaser,\"{first}{rest.join("")}\""
-      found = read_budget(input, choices: choices).root.amount.units catch _ { 0 }
-      expected = sheet.read(input, choices).amount.units catch _ { 0 }
-      expect (input, found) == (input, expected)
-    }
+  for rest in short_texts(symbols, 0, 4) {
+    input = "Award,Amount\nLens,1\nLaser,\"{first}{rest}\""
+    found = read_budget(input, choices: choices).root.amount.units catch _ { 0 }
+    expected = sheet.read(input, choices).amount.units catch _ { 0 }
+    expect (input, found) == (input, expected)
   }
 }
 
@@ -433,16 +430,12 @@ test "every short name that's nearly a number, in a batch and not" {
     "５",
   ]
   choices = each(Choices {}, Choices { currency: "£" }, Choices { currency: "$" })
-  for size in 1..=3 {
-    for number in 0..symbols.size.pow(size) {
-      name =
-        List.filled_by(size, at => symbols[number / symbols.size.pow(at) % symbols.size]).join("")
-      input = if name.has(',') { "A,Sum\n\"{name}\",1\n" } else { "A,Sum\n{name},1\n" }
-      expected = sheet.read(input, choices).amount.units catch _ { 0 }
-      for chunk_size in [1, input.size] {
-        found = read_budget(input, chunk_size, choices).root.amount.units catch _ { 0 }
-        expect (input, found) == (input, expected)
-      }
+  for name in short_texts(symbols, 1, 3) {
+    input = if name.has(',') { "A,Sum\n\"{name}\",1\n" } else { "A,Sum\n{name},1\n" }
+    expected = sheet.read(input, choices).amount.units catch _ { 0 }
+    for chunk_size in [1, input.size] {
+      found = read_budget(input, chunk_size, choices).root.amount.units catch _ { 0 }
+      expect (input, found) == (input, expected)
     }
   }
 }
