@@ -2,7 +2,6 @@ import random
 import unicode
 import ./amounts { Money }
 import ./budget { Group }
-import ./filter { Condition }
 import ./names { Names }
 import ./samples { read_budget, short_texts }
 
