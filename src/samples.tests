@@ -3,6 +3,7 @@ import random
 import ./amounts { Money }
 import ./budget { Award, Budget, Children, Group }
 import ./choices { Choices }
+import ./filter { Condition }
 import ./layout { Run }
 import ./names { Names }
 import ./rect { Rect }
@@ -77,4 +78,36 @@ pub fn tiles_of(runs: [Run]) -> List<Tile> {
 pub fn award_names(children: Children, names: Names) -> List<Text> {
   children.awards.map(award => copy names.text_of(award.name))
     + children.subgroups.flat_map(child => award_names(child.children(), names))
+}
+
+// Lists a group's awards, and then its subgroups.
+fn group_text(group: Group, names: Names) -> Text {
+  inside = group.awards.map(award => "{names.text_of(award.name)} {award.amount}")
+    + group.subgroups.map(child => group_text(child, names))
+  "{group.name} {group.amount} ({inside.join(", ")})"
+}
+
+pub fn tree_text(whole: Budget) -> Text { group_text(whole.root, whole.names) }
+
+pub fn read_rows(rows: Str) -> Text {
+  tree_text(read_budget("Faculty,Department,Award,Amount\n{rows}"))
+}
+
+// Reads the rows both plainly and as a batch.
+pub fn expect_outcome(rows: Str, expected: Str) {
+  header = "Faculty,Department,Award,Amount\n"
+  for chunk_size in [1, header.size + rows.size] {
+    outcome = tree_text(read_budget(header + rows, chunk_size)) catch refusal { refusal.message() }
+    expect outcome == expected
+  }
+}
+
+pub fn status(value: Str) -> Condition { Condition { heading: "Status", value } }
+
+// The rows are read in chunks that would suit a batch, and in those that wouldn't.
+pub fn read_filtered(rows: [u8], only: List<Condition> = [], skip: List<Condition> = []) -> Text {
+  export = concat(["Status,Award,Amount\n", rows])
+  tree_text(read_budget(export, each(1, 1000), Choices { only, skip })) catch refusal {
+    refusal.message()
+  }
 }

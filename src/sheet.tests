@@ -1,22 +1,9 @@
 import random
-import unicode
 import ./amounts { Money }
-import ./budget { Group }
-import ./names { Names }
-import ./samples { read_budget, short_texts }
-
-// Lists a group's awards, and then its subgroups.
-fn group_text(group: Group, names: Names) -> Text {
-  inside = group.awards.map(award => "{names.text_of(award.name)} {award.amount}")
-    + group.subgroups.map(child => group_text(child, names))
-  "{group.name} {group.amount} ({inside.join(", ")})"
+import ./samples {
+  expect_outcome, read_budget, read_filtered, read_rows, short_texts, status, tree_text,
 }
-
-fn tree_text(whole: Budget) -> Text { group_text(whole.root, whole.names) }
-
-fn read_rows(rows: Str) -> Text {
-  tree_text(read_budget("Faculty,Department,Award,Amount\n{rows}"))
-}
+import ./spellings { any_spelling, dropped, joiners, some_of, spaces }
 
 test "rows in any order become a tree, with the largest child first" {
   expect read_rows("Arts,Music,Opera,5\nScience,Physics,Laser,7.5\nArts,Drama,Mime,6\n")
@@ -61,48 +48,6 @@ test "any kind of empty row can go anywhere, and changes nothing" {
   rows.insert(each(0..=3), each("", " ", ",", ",,", ",,,,", "\"\",\t,\u{a0}", "\"\n\",,"))
   expect tree_text(read_budget(rows.join(each("\n", "\r\n")), each(1, 25, 1000)))
     == " 3.00 (Arts 3.00 (Opera 2.00, Mime 1.00))"
-}
-
-const dropped = "\u{ad}\u{200b}\u{200e}\u{200f}\u{202a}\u{202b}\u{202c}\u{202d}\u{202e}\u{2060}"
-  + "\u{2066}\u{2067}\u{2068}\u{2069}\u{feff}\u{34f}\u{61c}\u{115f}\u{1160}\u{17b4}\u{180e}"
-  + "\u{2061}\u{206a}\u{3164}\u{fe0f}\u{ffa0}\u{fff0}\u{1bca0}\u{1d173}\u{e0041}\u{e0fff}"
-
-const joiners = "\u{200c}\u{200d}"
-const spaces = " \t\n\r\u{b}\u{c}\u{85}\u{a0}\u{1680}\u{2003}\u{2007}\u{2028}\u{202f}\u{3000}"
-
-fn some_of(edit rng: random.Rng, characters: Str, at_least: Int = 0) -> Text {
-  choices = characters.char_list()
-  var text = ""
-  for _ in 0..at_least + rng.below(3) { text.push_char(choices[rng.below(choices.size)]) }
-  text
-}
-
-// Any way to write a name that looks the same, as a quoted cell.
-fn any_spelling(edit rng: random.Rng, name: Str) -> Text {
-  (gaps, hidden) = (if rng.below(2) == 0 { " " } else { spaces }, rng.below(2) == 0)
-  var cell = some_of(edit rng, gaps)
-  letters = if rng.below(2) == 0 { unicode.nfd(name) } else { copy name }
-  for character in letters.chars {
-    if hidden { cell.add(some_of(edit rng, dropped)) }
-    match character {
-      ' ' => cell.add(some_of(edit rng, gaps, at_least: 1))
-      '\'' => cell.add(["'", "‘", "’"][rng.below(3)])
-      else => cell.push_char(character)
-    }
-
-    if hidden and character == ' ' { cell.add(some_of(edit rng, gaps + dropped)) }
-  }
-
-  "\"{cell}{some_of(edit rng, if hidden { gaps + dropped } else { copy gaps })}\""
-}
-
-// Reads the rows both plainly and as a batch.
-fn expect_outcome(rows: Str, expected: Str) {
-  header = "Faculty,Department,Award,Amount\n"
-  for chunk_size in [1, header.size + rows.size] {
-    outcome = tree_text(read_budget(header + rows, chunk_size)) catch refusal { refusal.message() }
-    expect outcome == expected
-  }
 }
 
 test "however a group is spelled, it's one group that has all of its money" (seed: u32) {
@@ -378,16 +323,6 @@ test "choosing columns doesn't allow a sign or commas" {
   export = "Award,Amount\nLaser,\"{each("£75", "1,200")}\"\n"
   choices = Choices { columns: ["Award", "Amount"] }
   expect read_budget(export, choices: choices) fails :bad_row(2, :bad_amount)
-}
-
-fn status(value: Str) -> Condition { Condition { heading: "Status", value } }
-
-// The rows are read in chunks that would suit a batch, and in those that wouldn't.
-fn read_filtered(rows: [u8], only: List<Condition> = [], skip: List<Condition> = []) -> Text {
-  export = concat(["Status,Award,Amount\n", rows])
-  tree_text(read_budget(export, each(1, 1000), Choices { only, skip })) catch refusal {
-    refusal.message()
-  }
 }
 
 test "a row that's left out is only checked for being CSV of the right width" {
