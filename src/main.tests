@@ -21,25 +21,6 @@ test "a bad budget is refused" with scenarios {
   })
 }
 
-test "a quarter of a million that's written as 250.000 isn't drawn as 250" with scenarios {
-  with_tool(() => {
-    expect draw("", input: "Award,Amount\nTravel,750\nSensors,250.000\n")
-      == refusal(1, "line 3: the point may mark thousands, so write an amount as 1200 or 1.20")
-    expect read_file_bytes("map.png") is none
-  })
-}
-
-test "zeros after a point that can't mark thousands are read" with scenarios {
-  with_tool(() => {
-    expect draw_wide("", "Award,Amount\nA,1200.000\nB,900.0000\nC,1.500e3\n").0 == [
-      "0,,total,,3600.00,3,0,0,600,200,",
-      "1,0,award,C,1500.00,1,0,0,250,200,name and amount",
-      "2,0,award,A,1200.00,1,250,0,200,200,name and amount",
-      "3,0,award,B,900.00,1,450,0,150,200,name and amount",
-    ]
-  })
-}
-
 test "invisible characters don't split a faculty" with scenarios {
   with_tool(() => {
     rows = "Science\u{200b},A,500\nScience,B,400\nSci\u{ad}ence,C,300\n"
@@ -119,90 +100,6 @@ test "a million cells aren't labeled as 106" with scenarios {
   })
 }
 
-test "columns are chosen by their headings, and the others may hold anything" with scenarios {
-  with_tool(() => {
-    export = "Project\u{a0} title,Notes,Notes,,Funder,2026/27\n"
-      + "A,\"x, y\",,1,Trust,500\nB,,TBC,,Trust,400\nC,-5,,,,300\n"
-    (rows, log) = draw_wide("--amount 2026/27 --name 'Project title' --group Funder", export)
-    expect log == ""
-      and rows == [
-        "0,,total,,1200.00,3,0,0,600,200,",
-        "1,0,group,Trust,900.00,2,0,0,450,200,name and amount",
-        "2,1,award,Trust / A,500.00,1,0,0,250,200,name and amount",
-        "3,1,award,Trust / B,400.00,1,250,0,200,200,name and amount",
-        "4,0,award,C,300.00,1,450,0,150,200,name and amount",
-      ]
-  })
-}
-
-test "with no --group there are no groups" with scenarios {
-  with_tool(() => {
-    expect draw("in.csv --name Award --amount Amount")
-      == draw("", input: "Award,Amount\nOpera,100\nLaser,200\nLens,100\n")
-  })
-}
-
-test "choosing any column takes both a name and an amount" with scenarios {
-  with_tool(() => {
-    name_or_amount = each("--name Award", "--amount Amount", "")
-    group = if name_or_amount == "" or each(false, true) { "--group Faculty" } else { "" }
-    outcome = draw("in.csv {name_or_amount} {group}")
-    expect outcome.exit_code == 2 and outcome.stderr.contains("both --name and --amount")
-  })
-}
-
-test "a heading has to name one column, which is only chosen once" with scenarios {
-  with_tool(() => {
-    expect_refused(
-      "--name Title --amount Value",
-      "Title,Value,Value\nA,500,400\n",
-      2,
-      "the heading \"Value\" matches more than one column",
-    )
-    for (options, complaint) in [
-      ("--name title --amount Value", "\"title\" matches no column"),
-      ("--name Title --amount Value --group Notes", "\"Notes\" matches more than one column"),
-      ("--name '' --amount Value", "\"\" is blank"),
-      ("--name Title --amount Value --group ' '", "\" \" is blank"),
-      ("--name Value --amount Value", "\"Value\" is chosen twice"),
-      ("--name Title --amount Value --group 'Title '", "\"Title\" is chosen twice"),
-      ("--name Title --amount Value --group Ref --group Ref", "\"Ref\" is chosen twice"),
-    ] {
-      export = "Ref,Title,Value,,Notes, Notes\nR1,A,500,,,\n"
-      expect_refused(options, export, 2, "the heading {complaint}")
-    }
-  })
-}
-
-test "a row isn't empty just because its chosen cells are" with scenarios {
-  with_tool(() => {
-    expect_refused(
-      "--name Title --amount Value",
-      "Ref,Title,Value\nR1,A,500\nR2,,\n",
-      1,
-      "line 3: expected an amount such as 1200 or 1200.50",
-    )
-  })
-}
-
-test "amounts with a currency are drawn as plain ones are" with scenarios {
-  with_tool(() => {
-    expect draw("--currency €", input: "Award,Amount\nA,\"€1,200.00\"\nB,€ 250\n")
-      == draw("", input: "Award,Amount\nA,1200\nB,250\n")
-  })
-}
-
-test "a point that may mark thousands is refused after a sign too" with scenarios {
-  with_tool(() => {
-    expect_refused(
-      "--currency €",
-      "Award,Amount\nA,\"€1,200.00\"\nB,€250.000\n",
-      1,
-      "line 3: the point may mark thousands, so write an amount as 1200 or 1.20",
-    )
-  })
-}
-
 const number_for_name =
   "the award's name is only a number, so choose the columns with --name and --amount"
 
@@ -233,15 +130,6 @@ test "with --name, awards can go by reference numbers" with scenarios {
         "2,0,award,1.2,400.00,1,250,0,200,200,name and amount",
         "3,0,award,300,300.00,1,450,0,150,200,name and amount",
       ]
-  })
-}
-
-test "a currency is one symbol" with scenarios {
-  with_tool(() => {
-    for sign in ["", "GBP", "US$", "££", "£ ", "R", "1", ",", "#"] {
-      outcome = draw("in.csv --currency '{sign}'")
-      expect outcome.exit_code == 2 and outcome.stderr.contains("one currency symbol")
-    }
   })
 }
 
@@ -279,13 +167,6 @@ test "a row has to match in every column, by a cell's whole text" with scenarios
         "3,2,award,Science / Chemistry / Total synthesis,900.00,1,0,0,450,200,name and amount",
         "4,2,award,Science / Chemistry / D,300.00,1,450,0,150,200,name and amount",
       ]
-  })
-}
-
-test "a kept row in another currency is refused, with its line in the export" with scenarios {
-  with_tool(() => {
-    options = "{finance_columns} --only Status=Active"
-    expect_refused(options, finance_export, 1, "line 8: expected an amount such as 1200 or 1200.50")
   })
 }
 

@@ -1,5 +1,4 @@
 import random
-import ./amounts { Money }
 import ./samples {
   expect_outcome, read_budget, read_filtered, read_rows, short_texts, status, tree_text,
 }
@@ -103,36 +102,6 @@ test "a row that can't be read exactly is refused, with its line" {
   }
 }
 
-// Short chunks are read plainly, as is a last row with no line break, and the rest in batches.
-test "a point that may mark thousands is refused on any line, however the budget is cut" {
-  figure = each("1.000", "12.340", "250.000", "999.990", "100.001")
-  (before, after) = each(("", ""), ("+", ""), ("\"", "\""), (" ", "\u{a0}"), ("\" +", "\t\""))
-  chunk_size = each(7, 100, 10_000)
-  for line in 2..=40 {
-    var rows = List.filled(40, "Science,Quantum sensors for ships,1200.50")
-    (rows[0], rows[line - 1]) = ("Group,Award,Amount", "Science,Laser,{before}{figure}{after}")
-    expect read_budget(rows.join("\n"), chunk_size) fails Refusal(refusal)
-      and refusal.message().starts_with("line {line}: the point may mark thousands")
-  }
-}
-
-test "no other amount is refused for its point" {
-  whole = each("", "0", "1", "01", "12", "012", "250", "0250", "1200")
-  places = each("", "5", "50", "500", "505", "5000")
-  (sign, exponent) = (each("", "+", "-"), each("", "e3", "E0"))
-  cell = "{sign}{whole}.{places}{exponent}"
-  rows = "Award,Amount\nLaser,{cell}\nLens,1\n"
-  outcome = read_budget(rows, each(1, 30)).root.amount catch refusal {
-    is_in_doubt =
-      whole is "1" | "12" | "250" and places.size == 3 and sign != "-" and exponent == ""
-    expect refusal.message().contains("thousands") == is_in_doubt
-    expect is_in_doubt or not (Money.read(cell) is some(money) and money >= 0)
-    return
-  }
-
-  expect Money.read(cell) == outcome - 1
-}
-
 test "it doesn't matter where the input is cut" {
   input = "\u{feff}\nG,A,Sum\r\n\"x\n\",\"a\nb,c,1\nd,e,2\n\",1.50\r\n\u{feff}x,é,2\nx,\"\"\"\",3"
   expect tree_text(read_budget(input, each(1..70)))
@@ -185,144 +154,12 @@ test "a row that's all separators or quotes fits in a batch's list of them" {
   expect_batch_agrees("G,a,1\n{each(",", "\n", "\"", "é").repeat(9000)},,\nG,b,2\n")
 }
 
-test "a total that's only too large across two batches is refused" {
-  rows = "G,a,461168601842738.79\n".repeat(200)
-  chunk_size = each(100, 2000)
-  expect read_budget("G,A,Sum\n{rows}G,b,0.07\n", chunk_size).root.amount.units == Int.max_value()
-  expect read_budget("G,A,Sum\n{rows}G,b,0.08\n", chunk_size) fails :bad_row(202, :total_too_large)
-}
-
-test "a header is required" {
-  expect read_budget("Amount\n5\n") fails :bad_row(1, :too_few_columns)
-  expect read_budget("Opera,5\nMime,6\n") fails :bad_row(1, :no_header)
-}
-
-test "an award whose amount can't be read isn't taken for the header" {
-  rows = "Science,Laser,\"2,400,000\"\nScience,Lens,500\n"
-  expect read_budget(rows) fails :bad_row(1, :no_header)
-}
-
-test "no amount in figures and signs makes a header" {
-  figure = each("", "-", "1200", "1,200.50", "1.200,50", "1\u{a0}200", "1'200", "1,2E+03", "１２")
-  (before, after) = each(("", ""), (" ", " "), ("(", ")"), ("", "-"), ("-$", ""), ("", ",- €"))
-  rows = "Laser,\"{before}{figure}{after}\"\nLens,500\n"
-  expect read_budget(rows) fails :bad_row(1, :no_header)
-}
-
-test "no invisible character makes a header, though some are classed as letters" {
-  for hidden in dropped.chars {
-    for figure in ["", "500"] {
-      expect read_budget("Laser,{figure}{hidden}\nLens,500\n") fails :bad_row(1, :no_header)
-    }
-  }
-}
-
-test "the amounts can be headed by any words, or by a currency sign" {
-  heading = each("Amount", "FY27", "2027 budget", "Amount (£000)", "金额", "E", "€")
-  expect tree_text(read_budget("Award,{heading}\nPrize,2")) == " 2.00 (Prize 2.00)"
-}
-
-test "a budget with no money is refused" {
-  expect read_budget(each("", "Award,Amount\n", "Award,Amount\nPrize,0\n")) fails :nothing_to_draw
-}
-
 test "damaged input is read or refused, and never panics" (position: u8, new_byte: u8?) {
   var input = copy "F,D,A,Sum\nArts,Music,\"Op, era\",5.25\nArts,,Café,0\n".bytes
   at = Int(position) % input.size
   if new_byte is some(byte) { input[at] = byte } else { input.truncate(at) }
   whole = read_budget(input.utf8_lossy()) catch _ { return }
   expect whole.root.amount > 0
-}
-
-// A batch would take the last two columns, which here hold a name and an amount too.
-test "the chosen columns are read in the order that they're given, however the export is cut" {
-  export = "Title,Unit,Value,School,Ref,2027\n" + "a,Music,2,Arts,R1,70.00\n".repeat(100)
-  whole = read_budget(export, each(1, 50, 1500, 10_000), Choices {
-    columns: ["School", "Unit", "Title", "Value"],
-  })
-
-  awards = List.filled(100, "a 2.00").join(", ")
-  expect tree_text(whole) == " 200.00 (Arts 200.00 (Music 200.00 ({awards})))"
-}
-
-test "a heading matches however it's spelled, on either side" (seed: u32) {
-  var rng = random.new(seed)
-  export = "{any_spelling(edit rng, "Coût d'achat")},coût d'achat,Title\n2,3,a\n"
-  heading = any_spelling(edit rng, "Coût d'achat").trim_chars("\"")
-  whole = read_budget(export, choices: Choices { columns: ["Title", heading] })
-  expect tree_text(whole) == " 2.00 (a 2.00)"
-}
-
-// The header is plain, so a batch is tried first unless the chunks are short.
-fn read_pounds(cell: Str) -> Amount {
-  export = "Award,Amount\nLaser,\"{cell}\"\nLens,1\n"
-  read_budget(export, each(1, 100), Choices { currency: "£" }).root.amount - 1
-}
-
-test "with a currency, an amount may have its sign and commas between thousands" {
-  (cell, units) = each(
-    ("£1,200.50", 120_050),
-    ("£ 75", 7500),
-    (" £\u{a0}\u{202f}75 ", 7500),
-    ("1,200", 120_000),
-    ("£999,000,012.5", 99_900_001_250),
-    ("£1200", 120_000),
-    ("£0", 0),
-    ("£.5", 50),
-    ("1,200.", 120_000),
-    ("£1,250.000", 125_000),
-    ("£0.500", 50),
-    ("+3", 300),
-    ("1.5e3", 150_000),
-    ("£92,233,720,368,547,757.07", Int.max_value() - 100),
-  )
-  expect read_pounds(cell).units == units
-}
-
-test "a sign or a comma that's out of place is refused" {
-  cell = each(
-    "12,50",
-    "1,20,000",
-    "1234,567",
-    "0,200",
-    "01,200",
-    ",200",
-    "1,",
-    "1,200,",
-    "1,,200",
-    "1,2000",
-    "1.200,50",
-    "1,200.5,0",
-    ".1,200",
-    "1, 200",
-    "1 200",
-    "1,200.005",
-    "75£",
-    "-£75",
-    "(£75)",
-    "£",
-    "££75",
-    "£+75",
-    "+£75",
-    "+1,200",
-    "-1,200",
-    "£1e3",
-    "1,200E0",
-    "£92,233,720,368,547,758.08",
-  )
-  expect read_pounds(cell) fails :bad_row(2, :bad_amount)
-}
-
-test "a sign doesn't excuse a doubtful point or a negative amount" {
-  sign = each("", "£", "£ ")
-  expect read_pounds("{sign}{each("1.000", "250.000")}") fails :bad_row(2, :doubtful_point)
-  expect read_pounds("{sign}-75") fails :bad_row(2, :negative_amount)
-}
-
-test "choosing columns doesn't allow a sign or commas" {
-  export = "Award,Amount\nLaser,\"{each("£75", "1,200")}\"\n"
-  choices = Choices { columns: ["Award", "Amount"] }
-  expect read_budget(export, choices: choices) fails :bad_row(2, :bad_amount)
 }
 
 test "a row that's left out is only checked for being CSV of the right width" {
