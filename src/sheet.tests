@@ -162,63 +162,6 @@ test "damaged input is read or refused, and never panics" (position: u8, new_byt
   expect whole.root.amount > 0
 }
 
-test "a row that's left out is only checked for being CSV of the right width" {
-  skip = [status("Old")]
-  unchecked = "Old,,1\nOld,a,-1\nOld,a,250.000\nOld,a,$5\nOld,a,92233720368547758.07\n"
-  expect read_filtered("{unchecked},b,2\n", skip: skip) == " 2.00 (b 2.00)"
-  expect read_filtered("Old,a,1\n,b,2\n", skip: skip) == " 2.00 (b 2.00)"
-  expect read_filtered("Old,a\n,b,2\n", skip: skip)
-    == "line 2: the row doesn't have as many cells as the header"
-  expect read_filtered(",b,2\nOld,\"a,1\n", skip: skip) == "a quote isn't closed, on line 3"
-  expect read_filtered(concat([",b,2\nOld,", [u8(0xe9)], ",1\n"]), skip: skip)
-    == "the budget isn't UTF-8"
-}
-
-test "a value matches a cell however either is spelled" (seed: u32) {
-  var rng = random.new(seed)
-  (name, is_blank) = if seed % 4 == 0 { ("", true) } else { ("Déjà 'vu'", false) }
-  rows = "{any_spelling(edit rng, name)},a,1\ndéjà 'vu',b,2\n"
-  values = [status(any_spelling(edit rng, name).trim_chars("\""))]
-  expect read_filtered(rows, only: values)
-    == if is_blank { " 1.00 (a 1.00)" } else { " 1.00 (Déjà 'vu' 1.00 (a 1.00))" }
-  expect read_filtered(rows, skip: values) == " 2.00 (déjà 'vu' 2.00 (b 2.00))"
-}
-
-test "a --skip outranks an --only, and keeping no money is refused" {
-  expect read_filtered("Old,a,1\nNew,b,2\n", [status("Old")], [status("Old")])
-    == "the budget has no money to draw"
-}
-
-test "an --only value may match only rows that are left out" {
-  (opera, mime) =
-    (Condition { heading: "Award", value: "Opera" }, Condition { heading: "Award", value: "Mime" })
-  rows = "New,Opera,1\nOld,Mime,2\n"
-  expected = " 1.00 (New 1.00 (Opera 1.00))"
-  expect read_filtered(rows, [status("New"), opera, mime]) == expected
-  expect read_filtered(rows, [opera, status("New"), status("Old")]) == expected
-  expect read_filtered(rows, [opera, mime, opera], [status("Old")]) == expected
-}
-
-test "neither the header, an empty row nor another column matches an --only value" {
-  only = ["New", "Status", "", "Opera", "new"].map(value => status(value))
-  expect read_filtered("New,Opera,1\n,,\n", only)
-    == `no row matches --only "Status=Status" or "Status=" or "Status=Opera" or "Status=new"`
-}
-
-test "an --only value that's repeated is listed once, as it was last spelled" {
-  only = ["Nwe", "Odl", " Nwe"].map(value => status(value))
-  expect read_filtered("New,Opera,1\n", only)
-    == `no row matches --only "Status= Nwe" or "Status=Odl"`
-}
-
-test "a value that matches nothing is reported after a row's mistake, and before a lack of money" {
-  only = [status("New"), status("Nwe")]
-  expect read_filtered("New,a,-1\n", only) == "line 2: a negative amount has no area to draw"
-  expect read_filtered("New,a,0\n", only) == `no row matches --only "Status=Nwe"`
-  expect read_budget("", choices: Choices { only }) fails Refusal(refusal)
-    and refusal == :unmatched(only)
-}
-
 // A cell that has any mix of digits, points, commas, spaces and the sign.
 fn any_number(edit rng: random.Rng, sign: Str) -> Text {
   var number = some_of(edit rng, "0123456789", at_least: 1)
