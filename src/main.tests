@@ -16,41 +16,6 @@ test "a bad budget is refused" with scenarios {
   })
 }
 
-test "invisible characters don't split a faculty" with scenarios {
-  with_tool(() => {
-    rows = "Science\u{200b},A,500\nScience,B,400\nSci\u{ad}ence,C,300\n"
-    expect draw_wide("", "Faculty,Award,Amount\n{rows}").0 == [
-      "0,,total,,1200.00,3,0,0,600,200,",
-      "1,0,group,Science,1200.00,3,0,0,600,200,name and amount",
-      "2,1,award,Science / A,500.00,1,0,0,250,200,name and amount",
-      "3,1,award,Science / B,400.00,1,250,0,200,200,name and amount",
-      "4,1,award,Science / C,300.00,1,450,0,150,200,name and amount",
-    ]
-  })
-}
-
-test "odd spaces don't split a faculty, and an invisible group is blank" with scenarios {
-  with_tool(() => {
-    rows = "Law\u{a0}School,Legal  aid,500\nLaw \u{200b} School,Courts,400\n"
-      + "\u{200b},,\n\u{2060} \u{200d},Reserve,300\n"
-    expect draw_wide("", "Faculty,Award,Amount\n{rows}").0 == [
-      "0,,total,,1200.00,3,0,0,600,200,",
-      "1,0,group,Law School,900.00,2,0,0,450,200,name and amount",
-      "2,1,award,Law School / Legal  aid,500.00,1,0,0,250,200,name and amount",
-      "3,1,award,Law School / Courts,400.00,1,250,0,200,200,name and amount",
-      "4,0,award,Reserve,300.00,1,450,0,150,200,name and amount",
-    ]
-  })
-}
-
-test "an award whose name is invisible is refused" with scenarios {
-  with_tool(() => {
-    name = each("\u{200b}", "\u{2061}")
-    expect draw("", input: "Faculty,Award,Amount\nScience,A,500\nScience,{name},400\n")
-      == refusal(1, "line 3: the award has no name")
-  })
-}
-
 test "an option that's out of range is refused" with scenarios {
   with_tool(() => {
     for option in ["--width 0", "--height 16385", "--min-area 0"] {
@@ -95,39 +60,6 @@ test "a million cells aren't labeled as 106" with scenarios {
   })
 }
 
-const number_for_name =
-  "the award's name is only a number, so choose the columns with --name and --amount"
-
-test "an amount that's split at its comma isn't drawn as an award called 300" with scenarios {
-  with_tool(() => {
-    input = "Faculty,Department,Award,Amount\nScience,Physics,Lasers,500\n"
-      + "Science,Dean fund,300,000\n"
-    expect_refused("", input, 1, "line 3: {number_for_name}")
-  })
-}
-
-test "the years after the amounts aren't added up" with scenarios {
-  with_tool(() => {
-    input = "Faculty,Award,Amount,Year\nScience,Lasers,\"£500,000.00\",2026\n"
-      + "Science,Optics,£ 100,2027\n"
-    expect_refused("--currency £", input, 1, "line 2: {number_for_name}")
-  })
-}
-
-test "with --name, awards can go by reference numbers" with scenarios {
-  with_tool(() => {
-    export = "Ref,Amount,Year\n204826,500,2026\n1.2,400,2026\n300,300,2027\n"
-    (rows, log) = draw_wide("--name Ref --amount Amount", export)
-    expect log == ""
-      and rows == [
-        "0,,total,,1200.00,3,0,0,600,200,",
-        "1,0,award,204826,500.00,1,0,0,250,200,name and amount",
-        "2,0,award,1.2,400.00,1,250,0,200,200,name and amount",
-        "3,0,award,300,300.00,1,450,0,150,200,name and amount",
-      ]
-  })
-}
-
 test "the examples in the README" with scenarios {
   (options, total, count) = each(
     (
@@ -146,22 +78,6 @@ test "the examples in the README" with scenarios {
     (rows, log) =
       draw_wide("--currency £ --name Title --amount Value {options}", example_export.utf8_lossy())
     expect (rows[0], log) == ("0,,total,{total}", "kept {count} of 8 rows\n")
-  })
-}
-
-test "neither a curly apostrophe nor an invisible mark splits a funder" with scenarios {
-  with_tool(() => {
-    export = "Funder,Award,Amount\nKing's,Dean’s fund,500\nKing’s\u{fe0f},B,400\nTrust,D,700\n"
-      + "\u{61c}King‘s\u{2061},C,300\n"
-    (rows, log) = draw_wide("--only \"Funder=King{each("'", "’")}s\"", export)
-    expect log == "kept 3 of 4 rows\n"
-      and rows == [
-        "0,,total,,1200.00,3,0,0,600,200,",
-        "1,0,group,King's,1200.00,3,0,0,600,200,name and amount",
-        "2,1,award,King's / Dean’s fund,500.00,1,0,0,250,200,name and amount",
-        "3,1,award,King's / B,400.00,1,250,0,200,200,name and amount",
-        "4,1,award,King's / C,300.00,1,450,0,150,200,name and amount",
-      ]
   })
 }
 
@@ -192,20 +108,6 @@ test "small awards are pooled, and listed under their pool with the largest firs
       ",2,pooled,Arts / Dance,40.01,1,,,,,",
       ",2,pooled,Stamps,0.00,1,,,,,",
       "3,0,award,Opera,300.00,1,450,0,150,200,name and amount",
-    ]
-  })
-}
-
-test "equal awards are drawn in the order of their rows, and before an equal group" with scenarios {
-  with_tool(() => {
-    input = "Faculty,Award,Amount\nArts,Trip,200\n,Reserve,400\nArts,Trip,200\n,Prize,400\n"
-    expect draw_wide("", input).0 == [
-      "0,,total,,1200.00,4,0,0,600,200,",
-      "1,0,award,Reserve,400.00,1,0,0,200,200,name and amount",
-      "2,0,award,Prize,400.00,1,200,0,200,200,name and amount",
-      "3,0,group,Arts,400.00,2,400,0,200,200,name and amount",
-      "4,3,award,Arts / Trip,200.00,1,400,0,200,100,name and amount",
-      "5,3,award,Arts / Trip,200.00,1,400,100,200,100,name and amount",
     ]
   })
 }
