@@ -25,13 +25,13 @@ test "each pair of ASCII characters is written as the library would, even across
   }
 }
 
-test "so is each other character of the first plane" {
+test "each character of the first plane beyond ASCII is written as the library would" {
   for code in 128..0x1_0000 {
     if Char.of(u32(code)) is some(character) { expect_as_library("a{character}b") }
   }
 }
 
-test "and so is any name" (text: Text) { expect_as_library("{text}x") }
+test "any name is written as the library would" (text: Text) { expect_as_library("{text}x") }
 
 test "an amount of any length is written in full" {
   units = if each(false, true) { Int.max_value() } else { 10.pow(each(0..19)) + each(-1, 0, 7) }

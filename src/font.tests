@@ -31,7 +31,7 @@ test "every printable ASCII character has a glyph of its own" {
   }
 }
 
-test "so does each Greek letter, · and ×, unless it looks the same in print" {
+test "each Greek letter, · and × has a glyph of its own, unless it looks the same in print" {
   (twins, originals) = ("ΑΒΕΖΗΙΚΜΝΟΡΤΥΧο\u{b5}", "ABEZHIKMNOPTYXo\u{3bc}")
   expect drawn(twins) == drawn(originals)
 

@@ -1,4 +1,6 @@
+import server/scenarios { run_command }
 import ./budget { Budget }
+import ./command { draw_wide, with_tool }
 import ./samples { picture }
 
 fn rows_for(awards: Str) -> List<Text> {
@@ -8,6 +10,23 @@ fn rows_for(awards: Str) -> List<Text> {
   var out = Buffer.new()
   Index.new(runs, outcomes, names, false).write_part(0, edit out)
   out.bytes().utf8_lossy().lines().map(line => copy line)
+}
+
+test "small awards are pooled, and listed under their pool with the largest first" with scenarios {
+  with_tool(() => {
+    input = "Faculty,Award,Amount\n,Stamps,0\nArts,Dance,40.01\n,Opera,300\n,Travel,299.99\n"
+      + ",Lasers,500\nArts,Mime,60\n"
+    expect draw_wide("--min-area 30000", input).0 == [
+      "0,,total,,1200.00,6,0,0,600,200,",
+      "1,0,award,Lasers,500.00,1,0,0,250,200,name and amount",
+      "2,0,pool,4 small awards,400.00,4,250,0,200,200,name and amount",
+      ",2,pooled,Travel,299.99,1,,,,,",
+      ",2,pooled,Arts / Mime,60.00,1,,,,,",
+      ",2,pooled,Arts / Dance,40.01,1,,,,,",
+      ",2,pooled,Stamps,0.00,1,,,,,",
+      "3,0,award,Opera,300.00,1,450,0,150,200,name and amount",
+    ]
+  })
 }
 
 test "each pooled award is listed under its pool, even from a group that was pooled whole" {
@@ -25,6 +44,17 @@ test "each pooled award is listed under its pool, even from a group that was poo
       "4,0,group,Law,40.00,1,12,0,8,10,no room",
       "5,4,award,Law / Tort,40.00,1,12,0,8,10,no room",
     ]
+}
+
+test "the index says how each tile was labeled" with scenarios {
+  with_tool(() => {
+    input = "Award,Amount\nOpera,4\nLens,3.99\n物理,3.98\nAstrophysics,3.97\n"
+    rows = run_command("-o map.png --width 144 --height 30", input: input).stdout
+    expect rows.lines()[2..].map(row => copy row.cut_last(',').1)
+      == ["name and amount", "name and amount", "not in font", "no room"]
+    expect run_command("-o map.png --width 144 --height 20", input: input).stdout.lines()[2]
+      == "1,0,award,Opera,4.00,1,0,0,36,20,name"
+  })
 }
 
 test "a name can't break a row or run as a formula" {

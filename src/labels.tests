@@ -1,5 +1,7 @@
+import server/scenarios
 import ./budget { Budget }
 import ./canvas { Canvas }
+import ./command { draw_wide, with_tool }
 import ./lettering
 import ./plain/canvas as plain_canvas
 import ./plain/labels as plain_labels
@@ -26,6 +28,8 @@ fn outcomes_for(rows: Str, width: Int, height: Int, title: Str = "") -> List<Out
 fn award_outcome(name: Str, width: Int, height: Int) -> Outcome {
   outcomes_for(",{name},1250.50", width, height)[1]
 }
+
+fn inked_columns(columns: [Column]) -> List<Column> { columns.filter(column => column != 0) }
 
 test "a name needs its whole width and height, to the pixel" {
   width = set("Astronomy").size + 4
@@ -63,6 +67,20 @@ test "a name that the font can't draw in full gets no label" {
   expect award_outcome("Physics 物理", 500, 500) is :no_glyph
 }
 
+test "labels and titles can have Greek letters, µ, · and ×" with scenarios {
+  with_tool(() => {
+    input = "Award,Amount\nTGF-β and ΔF508,500\n5 × 5 \u{b5}m,400\n10⁻⁶ torr,300\n"
+    (rows, log) = draw_wide("--title 'Awards · 2027'", input)
+    expect log == ""
+      and rows == [
+        "0,,total,Awards · 2027,1200.00,3,0,0,600,200,name and amount",
+        "1,0,award,TGF-β and ΔF508,500.00,1,0,0,250,200,name and amount",
+        "2,0,award,5 × 5 \u{b5}m,400.00,1,250,0,200,200,name and amount",
+        "3,0,award,10⁻⁶ torr,300.00,1,450,0,150,200,not in font",
+      ]
+  })
+}
+
 test "neither an award nor a group is labeled with two kinds of digit side by side in a word" {
   (name, is_labeled) =
     each(("10⁶ cells", false), ("Log 2₁₀", false), ("SO₄²", false), ("10\u{a0}⁶ H₂O2", true))
@@ -70,6 +88,18 @@ test "neither an award nor a group is labeled with two kinds of digit side by si
   for outcome in [outcomes[1], outcomes[2]] {
     expect if is_labeled { outcome is :with_amount(_) } else { outcome is :no_glyph }
   }
+}
+
+test "a name isn't labeled if its kinds of digit would run together, but one kind is drawn"
+    with scenarios {
+  with_tool(() => {
+    expect draw_wide("", "Award,Amount\n10⁶ cells,500\nCO₂ capture,400\n¹⁴C dating,300\n").0 == [
+      "0,,total,,1200.00,3,0,0,600,200,",
+      "1,0,award,10⁶ cells,500.00,1,0,0,250,200,not in font",
+      "2,0,award,CO₂ capture,400.00,1,250,0,200,200,name and amount",
+      "3,0,award,¹⁴C dating,300.00,1,450,0,150,200,name and amount",
+    ]
+  })
 }
 
 test "a title is in the top left corner, with the total, and a faculty's banner goes below it" {
@@ -104,8 +134,6 @@ test "a label that has no room below the title is left out" {
     and label.frame.y == 16
   expect outcomes_for(",Opera,1000", 100, 31, "Arts")[1] is :no_room
 }
-
-fn inked_columns(columns: [Column]) -> List<Column> { columns.filter(column => column != 0) }
 
 test "a label has all of its name, is inside its tile, and is under no other label" (
   seed: u32,

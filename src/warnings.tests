@@ -132,7 +132,7 @@ test "a --skip isn't reported if it matches only a row that's left out anyway" w
   })
 }
 
-test "a --skip that has a line break is still reported on one line" with scenarios {
+test "a --skip that has a line break is reported on one line" with scenarios {
   with_tool(() => {
     expect draw("in.csv --skip 'Award=Grand\ntotal'").stderr
       == "kept 3 of 3 rows\n--skip Award=Grand\\x0atotal matches no row\n"

@@ -200,27 +200,27 @@ fn any_sheet(edit rng: random.Rng, row_count: Int, levels: Int) -> List<u8> {
   text.into_bytes()
 }
 
-test "the example" { expect_same(example, 800, 450) }
+test "the versions agree on the example" { expect_same(example, 800, 450) }
 
-test "generated budgets" (seed: u32) {
+test "the versions agree on generated budgets" (seed: u32) {
   var rng = random.new(seed)
   levels = rng.below(4)
   input = any_sheet(edit rng, 1 + seed % 50, levels)
   expect_same(input, 1 + rng.below(250), 1 + rng.below(150), 1 << rng.below(10))
 }
 
-test "ties, in a picture with a pixel or so for each child" {
+test "the versions agree on ties, in a picture with a pixel or so for each child" {
   rows = "G,Award,Amount\nA,a,1\n,b,1\nB,c,{each(0..3)}\n,d,{each(0..3)}\n{each("", "C")},e,0\n"
   expect_same(rows, each(1..7), 1, each(1, 2))
 }
 
-test "long budgets" {
+test "the versions agree on long budgets" {
   levels = each(0..4)
   var rng = random.new(u32(levels))
   expect_same(any_sheet(edit rng, 2500, levels), 300, 200, 8)
 }
 
-test "deep budgets" (seed: u32) {
+test "the versions agree on deep budgets" (seed: u32) {
   var rng = random.new(seed)
   levels = 4 + rng.below(40)
   input = any_sheet(edit rng, 1 + seed % 30, levels)
@@ -228,7 +228,7 @@ test "deep budgets" (seed: u32) {
 }
 
 // Nothing may overflow, however lopsided the budget or the picture is.
-test "the largest total, with extreme options" (seed: u32) {
+test "the versions agree on the largest total, with extreme options" (seed: u32) {
   var rng = random.new(seed), rows = "G,G,Award,Amount\n", left = Int.max_value()
   for _ in 0..rng.below(30) {
     units = (left / 2) >> rng.below(if rng.below(2) == 0 { 4 } else { 64 })
@@ -247,21 +247,25 @@ test "the largest total, with extreme options" (seed: u32) {
 }
 
 // It has many pages of names, and groups with many series of awards.
-test "a very long budget" {
+test "the versions agree on a very long budget" {
   set_time_limit(120s)
   var rng = random.new(1)
   expect_same(any_sheet(edit rng, 30_000, each(1, 5)), 500, 400, 1)
 }
 
 // Above 2500 by 2500 pixels, letters can be twice as large.
-test "a large picture" {
+test "the versions agree on a large picture" {
   set_time_limit(120s)
   (width, height) = each((2600, 2500), (max_side, 700))
   expect_same(example, width, height, band_height: drawing.band_height_for(picture(width, height)))
 }
 
 // The plain version can't paint the largest pictures, but it can label them.
-test "the labels of a picture of any size" (seed: u32, width: Side, height: Side) {
+test "the versions agree on the labels of a picture of any size" (
+  seed: u32,
+  width: Side,
+  height: Side,
+) {
   var rng = random.new(seed)
   levels = rng.below(4)
   input = if seed % 4 == 0 { copy example } else { any_sheet(edit rng, 1 + seed % 50, levels) }
@@ -301,7 +305,7 @@ fn damage(edit rng: random.Rng, edit input: List<u8>) {
   if rng.below(8) == 0 { input[rng.below(input.size)] = 0xe9 }
 }
 
-test "damaged budgets" (seed: u32) {
+test "the versions agree on damaged budgets" (seed: u32) {
   var rng = random.new(seed)
   levels = rng.below(4)
   var input = any_sheet(edit rng, seed % 20, levels)
@@ -372,13 +376,13 @@ fn any_export(edit rng: random.Rng, row_count: Int) -> (List<u8>, Choices) {
   (text.into_bytes(), choices)
 }
 
-test "generated exports" (seed: u32) {
+test "the versions agree on generated exports" (seed: u32) {
   var rng = random.new(seed)
   (input, choices) = any_export(edit rng, 20 + seed % 50)
   expect_same(input, 1 + rng.below(250), 1 + rng.below(150), choices: choices)
 }
 
-test "generated titles, on budgets and on exports" (seed: u32) {
+test "the versions agree on generated titles, for budgets and for exports" (seed: u32) {
   var rng = random.new(seed)
   (title, levels) = (any_name(edit rng), rng.below(4))
   (input, choices) = if rng.below(2) == 0 {
@@ -391,7 +395,7 @@ test "generated titles, on budgets and on exports" (seed: u32) {
   expect_same(input, width, height, 1 << rng.below(14), choices: choices, title: title)
 }
 
-test "damaged exports" (seed: u32) {
+test "the versions agree on damaged exports" (seed: u32) {
   var rng = random.new(seed)
   (whole, choices) = any_export(edit rng, seed % 20)
   var input = whole
@@ -399,7 +403,7 @@ test "damaged exports" (seed: u32) {
   expect_same(input, 20, 20, choices: choices)
 }
 
-test "every short amount, with a currency" {
+test "the versions agree on every short amount, with a currency" {
   symbols = ["£", "$", "1", "0", "250", ",", ".", " ", "+", "-", "e"]
   first = symbols[each(0..symbols.size)]
   choices = Choices { currency: "£" }
@@ -411,7 +415,7 @@ test "every short amount, with a currency" {
   }
 }
 
-test "every short name that's nearly a number, in a batch and not" {
+test "the versions agree on every short name that's nearly a number, in a batch and not" {
   symbols = [
     "0",
     "9",
