@@ -1,4 +1,3 @@
-// Which rows are kept
 import random
 import server/scenarios
 import ./choices { Choices }
@@ -6,6 +5,8 @@ import ./command { draw_wide, expect_refused, finance_columns, finance_export, w
 import ./samples { read_budget, read_filtered, status }
 import ./sheet { Refusal }
 import ./spellings { any_spelling }
+
+// Which rows are kept
 
 test "an export is drawn without its rejected bids and its totals" with scenarios {
   with_tool(() => {

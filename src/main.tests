@@ -1,4 +1,4 @@
-// These tests run the real main on a simulated machine.
+// The command as a whole. Each rule's tests are beside its module, and use command.tests to run it.
 import server/scenarios { run_command }
 import ./command { draw_wide, example_export, with_tool }
 

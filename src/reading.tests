@@ -1,8 +1,8 @@
-// Two awards of one amount, with `gap` bytes between them.
 import sim
 import server/scenarios { CommandResult, main_host, write_file }
 import ./command { awards, awards_index, draw, with_tool }
 
+// Two awards of one amount, with `gap` bytes between them.
 fn two_awards(amount: Int, gap: Int) -> Text {
   "Award,Amount\nOpera,{amount}\n{" ".repeat(gap)}Mime,{amount}\n"
 }

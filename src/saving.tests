@@ -1,9 +1,9 @@
-// Both outputs exist already, and hold "old".
 import server/scenarios {
   CommandResult, main_host, power_loss, read_file, read_file_bytes, run_command, write_file,
 }
 import ./command { awards, awards_index, draw, draw_wide, refusal, with_tool }
 
+// Both outputs exist already, and hold "old".
 fn with_old_outputs(core_count: Int, budget_text: Str, scene: fn()) {
   scenarios.run(
     main,
