@@ -1,6 +1,23 @@
 // The command as a whole. Each rule's tests are beside its module, and use command.tests to run it.
-import server/scenarios { run_command }
+import server/scenarios { run_command, write_file }
 import ./command { draw_wide, example_export, with_tool }
+
+const readme: [u8] = embed "../README.md"
+const small_budget: [u8] = embed "../examples/small.csv"
+
+fn indented(text: Str) -> Text { text.lines().map(line => "    {line}\n").join("") }
+
+test "the README's first command prints the index that it shows" with scenarios {
+  arguments = "examples/small.csv --out map.png --width 600 --height 200"
+  with_tool(() => {
+    write_file("examples/small.csv", small_budget)
+    outcome = run_command(arguments)
+    expect (outcome.exit_code, outcome.stderr) == (0, "")
+    for shown in [small_budget.utf8_lossy(), "stet build\ntmp/main {arguments}", outcome.stdout] {
+      expect readme.contains("\n\n{indented(shown)}\n")
+    }
+  })
+}
 
 test "an option that's out of range is refused" with scenarios {
   with_tool(() => {
