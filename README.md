@@ -205,15 +205,15 @@ your options, is only tested.
   is. No two rectangles get the same id.
 
 **The budget and the options**
-- An amount from 1.000 to 999.999 with three places is never read as money, even with a `+`, spaces or
-  the `--currency` sign.
-- With `--currency`, an amount is never read if it has another currency's sign, or has the chosen one
-  anywhere but at its start.
+- An amount from 1.000 to 999.999 with three places is never read as money, even with a `+` or spaces
+  around it.
+- In an export that's read with `--name` and `--currency`, such an amount isn't read after the sign
+  either. Nor is one that has another currency's sign, or has the chosen one anywhere but at its start.
 - Without `--name`, an award is never accepted if its tidied name is a number made of digits, points,
   commas and spaces, even after the `--currency` sign.
 - A heading finds a column just if exactly one matches it, and then finds that one.
-- `--only` and `--skip` keep just the rows that their rule says. An `--only` value that matches no row
-  is always noticed, and so is each such `--skip`, and neither is ever blamed wrongly.
+- `--only` and `--skip` keep just the rows that their rule says. The program knows whether any
+  `--only` value has matched no row, and exactly which `--skip` values have matched none.
 
 ## What's only tested
 `stet test --scripts` checks these promises on examples and on generated budgets. They aren't proved.
@@ -223,8 +223,8 @@ your options, is only tested.
   award is put in the right group.
 - Every amount is read at its exact value. The proofs cover this for only some rows of a plain budget.
 - A valid budget is accepted. A bad one is refused as a whole, on whichever line its mistake is. That
-  includes a misplaced comma, a currency sign without `--currency`, a name that's a number with the sign
-  inside it, and an `--only` value that matches no row.
+  includes a misplaced comma, the rules for currency signs without `--name` or without `--currency`, and a
+  name that's a number with the sign inside it. A refusal lists the `--only` values that matched no row.
 - Every row of an export is put to `--only` and `--skip`, and the map has exactly the kept rows. An export
   of a million rows gives the same files, byte for byte, as its budget cut down by hand.
 - The count of kept rows is right. A successful run warns, in order, just if a `--skip` matched no row, or
